@@ -1,0 +1,116 @@
+// Rectangles, and the pictures that every other module works on.
+
+// The pixels from `left` and `top` up to, but not including, `right` and `bottom`.
+pub data Rect { left: Int, top: Int, right: Int, bottom: Int } where left <= right, top <= bottom
+
+pub fn Rect.sized(left: Int, top: Int, width: Size, height: Size) -> Rect {
+  Rect { left, top, right: left + width, bottom: top + height }
+}
+
+pub fn Rect.width(self) -> Int { @right - @left }
+pub fn Rect.height(self) -> Int { @bottom - @top }
+pub fn Rect.long_side(self) -> Int { max(@width(), @height()) }
+pub fn Rect.has(self, x: Int, y: Int) -> Bool { @left <= x < @right and @top <= y < @bottom }
+
+pub fn Rect.grown(self, margin: Size) -> Rect {
+  Rect {
+    left: @left - margin,
+    top: @top - margin,
+    right: @right + margin,
+    bottom: @bottom + margin,
+  }
+}
+
+// Returns the smallest rectangle that covers both.
+pub fn Rect.union(self, other: Rect) -> Rect {
+  Rect {
+    left: min(@left, other.left),
+    top: min(@top, other.top),
+    right: max(@right, other.right),
+    bottom: max(@bottom, other.bottom),
+  }
+}
+
+// Returns the pixels that are in both, or none if there aren't any.
+pub fn Rect.overlap(self, other: Rect) -> Rect? {
+  (left, right) = (max(@left, other.left), min(@right, other.right))
+  (top, bottom) = (max(@top, other.top), min(@bottom, other.bottom))
+  if left < right and top < bottom { Rect { left, top, right, bottom } } else { none }
+}
+
+// A byte for each pixel of an area, row by row. In a picture it's the darkness, from 0 for paper to
+// 255 for black. A plane keeps its coordinates when it's cropped, and is 0 outside its area.
+pub data Plane { area: Rect, pixels: List<u8> }
+
+pub fn Plane.blank(area: Rect) -> Plane {
+  Plane { area, pixels: List.filled(area.width() * area.height(), u8(0)) }
+}
+
+pub fn Plane.index(self, x: Int, y: Int) -> Int {
+  (y - @area.top) * @area.width() + (x - @area.left)
+}
+
+pub fn Plane.at(self, x: Int, y: Int) -> u8 {
+  if @area.has(x, y) { @pixels[@index(x, y)] } else { 0 }
+}
+
+pub fn Plane.set(edit self, x: Int, y: Int, value: u8) {
+  require @area.has(x, y)
+
+  @pixels[@index(x, y)] = value
+}
+
+pub fn Plane.row(self, y: Int) -> [u8] {
+  require @area.top <= y < @area.bottom
+
+  @pixels.chunk(y - @area.top, @area.width())
+}
+
+// Copies in the pixels of `source`, wherever the two overlap.
+pub fn Plane.paste(edit self, source: Plane) {
+  both = @area.overlap(source.area) else return
+  for y in both.top..both.bottom {
+    (to, from) = (@index(both.left, y), source.index(both.left, y))
+    @pixels[to..to + both.width()].copy_from(source.pixels[from..from + both.width()])
+  }
+}
+
+// The new area may reach beyond the old one.
+pub fn Plane.crop(self, area: Rect) -> Plane {
+  var cropped = Plane.blank(area)
+  cropped.paste(self)
+  cropped
+}
+
+// Averages each square of `factor` pixels a side, counted from the plane's top left corner. The
+// result's corner is at (0, 0).
+pub fn Plane.shrunk(self, factor: Int) -> Plane {
+  require factor >= 1
+
+  (width, height) = (@area.width().ceil_div(factor), @area.height().ceil_div(factor))
+  var small = Plane.blank(Rect.sized(0, 0, width, height))
+  if width == 0 { return small }
+  small.pixels.parallel_chunks(width, (start, edit row) => {
+    top = @area.top + start / width * factor
+    var sums = List.filled(width * factor, u32(0))
+    for y in top..min(top + factor, @area.bottom) { add_row(edit sums, @row(y)) }
+    average_columns(sums, factor, edit row)
+  })
+
+  small
+}
+
+simd fn add_row(edit sums: [u32], row: [u8]) {
+  require row.size <= sums.size
+
+  for x in 0..row.size { sums[x] += u32(row[x]) }
+}
+
+fn average_columns(sums: [u32], factor: Int, edit row: [u8]) {
+  count = factor * factor
+  for x in 0..row.size {
+    var sum = count / 2
+    for column in sums.chunk(x, factor) { sum += column }
+    row[x] = u8(sum / count)
+  }
+}

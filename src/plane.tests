@@ -1,0 +1,44 @@
+type Place = Int where -6 <= it <= 6
+type Length = Int where 0 <= it <= 9
+type Factor = Int where 1 <= it <= 5
+
+// Every pixel has a value of its own.
+fn numbered(area: Rect) -> Plane {
+  Plane { area, pixels: List.filled_by(area.width() * area.height(), i => u8(255 - 3 * i)) }
+}
+
+test "a crop keeps its coordinates, and is paper beyond the original" (
+  left: Place,
+  top: Place,
+  width: Length,
+  height: Length,
+) {
+  original = numbered(Rect.sized(-1, 2, 5, 4))
+  area = Rect.sized(left, top, width, height)
+  cropped = original.crop(area)
+  for y in -8..16 {
+    for x in -8..16 {
+      expect cropped.at(x, y) == if area.has(x, y) { original.at(x, y) } else { 0 }
+    }
+  }
+}
+
+test "shrinking averages each square" (width: Length, height: Length, factor: Factor) {
+  original = numbered(Rect.sized(-2, 3, width, height))
+  small = original.shrunk(factor)
+  expect small.area == Rect.sized(0, 0, width.ceil_div(factor), height.ceil_div(factor))
+  for y in 0..small.area.bottom {
+    for x in 0..small.area.right {
+      square = original.crop(Rect.sized(x * factor - 2, y * factor + 3, factor, factor))
+      mean = F64(square.pixels.sum(pixel => Int(pixel))) / F64(factor * factor)
+      expect F64(small.at(x, y)) == mean.round()
+    }
+  }
+}
+
+test "rectangles that only touch don't overlap" {
+  square = Rect.sized(0, 0, 4, 4)
+  expect square.overlap(Rect.sized(4, 0, 4, 4)) is none
+  expect square.overlap(Rect.sized(3, -1, 4, 4)) == Rect.sized(3, 0, 1, 3)
+  expect square.union(Rect.sized(3, -1, 4, 4)) == Rect.sized(0, -1, 7, 5)
+}
