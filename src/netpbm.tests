@@ -1,0 +1,40 @@
+import ./plane { Rect }
+
+fn file(header: Str, body: [u8]) -> List<u8> { concat([header, body]) }
+
+test "each kind of file gives darkness" {
+  expect decode(file("P5\n# a comment\n2 2\n255\n", [255, 0, 10, 32]))
+    == Plane { area: Rect.sized(0, 0, 2, 2), pixels: [0, 255, 245, 223] }
+  expect decode(file("P4 3 2\n", [0b1010_0000, 0b0101_1111])).pixels == [255, 0, 255, 0, 255, 0]
+  expect decode(file("P6 2 1 255\n", [255, 255, 255, 255, 250, 5])).pixels == [0, 250]
+  expect decode(file("P5 3 1 15\n", [0, 5, 15])).pixels == [255, 170, 0]
+  expect decode(file("P6 1 1 65535\n", [255, 255, 128, 128, 200, 0])).pixels == [127]
+}
+
+test "a file that's cut short anywhere is refused" {
+  whole = file("P5 # note\n2 2 255\n", [1, 2, 3, 4])
+  for size in 2..whole.size { expect decode(whole[..size]) fails :truncated }
+}
+
+test "a second page in the file isn't passed over" {
+  page = file("P5 1 1 255\n", [7])
+  expect decode(page + page) fails :trailing_data
+  expect decode(file("P5 1 1 255\n", [7, '\n'])).pixels == [248]
+}
+
+test "impossible headers and samples are refused" {
+  expect decode("P2 1 1 255\n0") fails :unknown_format
+  expect decode("P5 0 1 255\n") fails :bad_size
+  expect decode("P5 1 20001 255\n") fails :bad_size
+  expect decode("P5 1 1 0\na") fails :damaged
+  expect decode("P5 1 1 65536\nab") fails :damaged
+  expect decode("P5 1 1 255xa") fails :damaged
+  expect decode("P5 99999999999999999999 1 255\n") fails :damaged
+  expect decode("P5 1 1 15\na") fails :damaged
+}
+
+test "damage never causes a panic" (position: u8, byte: u8) {
+  var damaged = file("P6 #\n2 1 255\n", [1, 2, 3, 4, 5, 6])
+  damaged[Int(position) % damaged.size] = byte
+  _ = decode(damaged) catch _ { return }
+}

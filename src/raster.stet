@@ -1,0 +1,47 @@
+// What the readers of picture files share: their limit, their failures, and how colors become ink.
+import ./plane { Rect }
+
+// This is more than an A3 sheet at 1,200 dpi. It stops a small file from asking for all of memory.
+pub const max_side = 20_000
+
+pub table Problem | message: LogLine {
+  unknown_format  | "it isn't a PNG file, or a binary PBM, PGM or PPM file"
+  truncated       | "it's cut short"
+  damaged         | "it's damaged"
+  trailing_data   | "it has more data after its picture, and each page needs a file of its own"
+  bad_size        | "its sides have to be from 1 to 20,000 pixels"
+}
+
+pub fn area_of(width: Int, height: Int) -> Rect {
+  if not (1 <= width <= max_side and 1 <= height <= max_side) { fail Problem.bad_size }
+  Rect.sized(0, 0, width, height)
+}
+
+// The darkest channel counts, so that a yellow pen shows as well as a blue one.
+pub inline fn color_darkness(red: u8, green: u8, blue: u8) -> u8 {
+  255 - min(red, min(green, blue))
+}
+
+pub simd fn read_gray_row(samples: [u8], edit row: [u8]) {
+  require samples.size == row.size
+
+  for x in 0..row.size { row[x] = 255 - samples[x] }
+}
+
+pub simd fn read_color_row(samples: [u8], edit row: [u8]) {
+  require samples.size == 3 * row.size
+
+  for x in 0..row.size {
+    row[x] = color_darkness(samples[3 * x], samples[3 * x + 1], samples[3 * x + 2])
+  }
+}
+
+// Returns a sample from a row in which each has `depth` bits, highest bit first.
+pub inline fn sample_at(samples: [u8], index: Int, depth: Int) -> Int {
+  if depth == 16 { return samples.load_be16(2 * index) }
+  bit = index * depth
+  (Int(samples[bit / 8]) >> (8 - depth - bit % 8)) & ((1 << depth) - 1)
+}
+
+// Rescales a sample, for which `white` is the brightest, to a byte.
+pub inline fn to_byte(sample: Int, white: Int) -> u8 { u8((sample * 255 + white / 2) / white) }
