@@ -1,0 +1,80 @@
+// Another encoder wrote one picture in each of these layouts, with every filter in each.
+const samples = embed "../test/png/"
+
+test "every layout gives the same picture" {
+  expected = List.filled_by(11 * 9, i => {
+    (x, y) = (i % 11, i / 11)
+    u8((x * x + 3 * y + x * y) % 4 * 85)
+  })
+
+  expect samples.size == 15
+  for (_, file) in samples {
+    expect decode(file) == Plane { area: Rect.sized(0, 0, 11, 9), pixels: expected }
+  }
+}
+
+test "the Paeth guess follows the standard" (left: u8, up: u8, corner: u8) {
+  guess = Int(left) + Int(up) - Int(corner)
+  expect paeth(left, up, corner) == [left, up, corner].min_by(near => (guess - Int(near)).abs())
+}
+
+fn chunk(name: Str, body: [u8]) -> List<u8> {
+  named = concat([name, body])
+  concat([u32(body.size).be_bytes(), named, crc.crc32(0, named).be_bytes()])
+}
+
+// Makes a file with true checksums around any contents.
+fn file_of(width: u32, height: u32, layout: [u8], rows: [u8], extra: [u8] = []) -> List<u8> {
+  header = chunk("IHDR", concat([width.be_bytes(), height.be_bytes(), layout]))
+  concat([
+    signature,
+    header,
+    extra,
+    chunk("IDAT", gzip.compress(rows, format: :zlib)),
+    chunk("IEND", []),
+  ])
+}
+
+test "one-bit pixels, and interlacing with empty passes" {
+  expect decode(file_of(3, 1, [1, 0, 0, 0, 0], [0, 0b1010_0000])).pixels == [0, 255, 0]
+  expect decode(file_of(1, 2, [8, 0, 0, 0, 1], [0, 5, 0, 6])).pixels == [250, 249]
+}
+
+test "a file that's cut short, changed or added to is refused" {
+  (_, whole) = samples[0]
+  for at in signature.size..whole.size {
+    expect decode(whole[..at]) fails :truncated
+    var changed = copy whole
+    changed[at] ^= 1
+    expect decode(changed) fails :damaged | :truncated
+  }
+
+  expect decode(concat([whole, whole])) fails :trailing_data
+}
+
+test "impossible contents are refused" {
+  gray: [u8; 5] = [8, 0, 0, 0, 0]
+  expect decode(file_of(20_001, 1, gray, [])) fails :bad_size
+  expect decode(file_of(20_000, 20_000, gray, [0, 0])) fails :damaged
+  expect decode(file_of(1, 1, gray, [0, 0, 0])) fails :damaged
+  expect decode(file_of(1, 1, gray, [5, 0])) fails :damaged
+  expect decode(file_of(1, 1, gray, [0, 0], chunk("WHAT", []))) fails :damaged
+  expect decode(file_of(1, 1, [3, 0, 0, 0, 0], [0, 0])) fails :damaged
+  expect decode(file_of(1, 1, [8, 3, 0, 0, 0], [0, 1], chunk("PLTE", [0, 0, 0]))) fails :damaged
+}
+
+test "no contents cause a panic" (
+  color_type: ColorType,
+  fill: u8,
+  palette: List<u8>,
+  alpha: List<u8>,
+) {
+  for depth in [1, 2, 4, 8, 16] {
+    var rows = List.filled(1 + (3 * color_type.channels * depth).ceil_div(8), fill)
+    rows[0] = fill % 5
+    extra = chunk("PLTE", palette) + chunk("tRNS", alpha)
+    _ = decode(file_of(3, 1, [u8(depth), color_type.code, 0, 0, 0], rows, extra)) catch _ {
+      continue
+    }
+  }
+}
