@@ -1,0 +1,146 @@
+// Finds how far a small square of the approved page has moved in the scan.
+import ./plane { Plane, Rect }
+import ./warp { Point }
+
+// A pixel this dark counts as ink. It's low because shrinking makes text pale.
+const least_ink = 32
+
+// The least `likeness` of a square and its own scan. Unrelated text seldom reaches it.
+const least_likeness = 0.7
+
+// The center of a square, and how far it moved. A ruled line only shows a move across it, and a
+// row of dots fits in many places, so either part of the shift may be a mere guess.
+pub data Match { center: Point, shift: Point, is_x_sure: Bool, is_y_sure: Bool }
+
+pub type Finding =
+  | blank   // The approved square has no ink.
+  | erased  // The scan has no ink near it.
+  | unlike  // Both have ink, but nothing fits.
+  | found(Match)
+
+pub fn has_ink(picture: Plane) -> Bool { darkest(picture.pixels) >= least_ink }
+
+simd fn darkest(pixels: [u8]) -> u8 {
+  var most = u8(0)
+  for pixel in pixels { most = max(most, pixel) }
+  most
+}
+
+// Tries every shift of up to `reach` pixels, and refines the best to a fraction of a pixel. The
+// square's side has to be a multiple of 32.
+pub fn find(approved: Plane, scan: Plane, square: Rect, reach: Int) -> Finding {
+  require square.width() == square.height(), square.width() % block == 0, reach >= 1
+
+  patch = approved.crop(square)
+  if not has_ink(patch) { return :blank }
+  window = scan.crop(square.grown(reach))
+  if not has_ink(window) { return :erased }
+
+  costs = Costs.of(patch, window, reach)
+  (x, y) = costs.best()
+  cost = costs.at(x, y)
+  fitted = window.crop(Rect.sized(square.left + x, square.top + y, square.width(), square.width()))
+  total_energy = energy(patch.pixels) + energy(fitted.pixels)
+  likeness = 1.0 - F64(cost) / F64(total_energy)
+  if likeness < least_likeness { return :unlike }
+
+  // A shift is sure if it's inside the search, and every clearly different one fits clearly worse.
+  worse = cost + cost / 4 + total_energy / 100
+  is_x_sure = x.abs() < reach and not costs.any_below(worse, (other, _) => (other - x).abs() >= 2)
+  is_y_sure = y.abs() < reach and not costs.any_below(worse, (_, other) => (other - y).abs() >= 2)
+
+  var shift = Point { x: F64(x), y: F64(y) }
+  if is_x_sure {
+    shift.x += lowest_point(costs.at(x - 1, y), cost, costs.at(x + 1, y))
+  }
+
+  if is_y_sure {
+    shift.y += lowest_point(costs.at(x, y - 1), cost, costs.at(x, y + 1))
+  }
+
+  :found(Match { center: warp.center_of(square), shift, is_x_sure, is_y_sure })
+}
+
+// Returns where the parabola through three costs is lowest, measured from the middle one, which is
+// the least of them.
+fn lowest_point(before: Int, middle: Int, after: Int) -> F64 {
+  if before == after { 0.0 } else { F64(before - after) / F64(2 * (before + after - 2 * middle)) }
+}
+
+// The sum of squared differences for each shift, row by row.
+type Costs { reach: Int, sums: List<Int> }
+
+fn Costs.of(patch: Plane, window: Plane, reach: Int) -> Costs {
+  count = 2 * reach + 1
+  var sums = List.filled(count * count, 0)
+  stride = window.area.width()
+  for top in 0..patch.area.height() by block {
+    for left in 0..patch.area.width() by block {
+      piece = patch.crop(Rect.sized(patch.area.left + left, patch.area.top + top, block, block))
+      for y in 0..count {
+        add_costs(
+          piece.pixels,
+          window.pixels[(top + y) * stride + left..],
+          stride,
+          edit sums.chunk(y, count),
+        )
+      }
+    }
+  }
+
+  Costs { reach, sums }
+}
+
+fn Costs.at(self, x: Int, y: Int) -> Int { @sums[(y + @reach) * (2 * @reach + 1) + x + @reach] }
+
+// A tie goes to the shortest shift.
+fn Costs.best(self) -> (Int, Int) {
+  var best_x = 0, best_y = 0
+  for y in -@reach..=@reach {
+    for x in -@reach..=@reach {
+      if (@at(x, y), x * x + y * y) < (@at(best_x, best_y), best_x * best_x + best_y * best_y) {
+        (best_x, best_y) = (x, y)
+      }
+    }
+  }
+
+  (best_x, best_y)
+}
+
+fn Costs.any_below(self, limit: Int, is_rival: fn(Int, Int) -> Bool) -> Bool {
+  for y in -@reach..=@reach {
+    for x in -@reach..=@reach {
+      if @at(x, y) < limit and is_rival(x, y) { return true }
+    }
+  }
+
+  false
+}
+
+// The side of the squares that the vector code compares. A row of one is an AVX2 vector.
+const block = 32
+
+// Adds to `sums[x]` the cost of laying a block on the window at column x. A block's cost is at most
+// 32 * 32 * 255 * 255, so it can't wrap.
+simd fn add_costs(piece: [u8], window: [u8], stride: Int, edit sums: [Int]) {
+  require piece.size == block * block
+
+  for x in 0..sums.size {
+    var sum = i32(0)
+    for y in 0..block {
+      (ours, theirs) = (piece.chunk(y, block), window[y * stride + x..][..block])
+      for k in 0..block {
+        gap = i32(i16(ours[k]) - i16(theirs[k]))
+        sum = sum +% gap * gap
+      }
+    }
+
+    sums[x] += sum
+  }
+}
+
+simd fn energy(pixels: [u8]) -> Int {
+  var sum = 0
+  for pixel in pixels { sum = sum +% Int(u32(pixel) * u32(pixel)) }
+  sum
+}
