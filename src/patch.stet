@@ -12,6 +12,8 @@ const least_likeness = 0.7
 // row of dots fits in many places, so either part of the shift may be a mere guess.
 pub data Match { center: Point, shift: Point, is_x_sure: Bool, is_y_sure: Bool }
 
+pub fn Match.destination(self) -> Point { @center.plus(@shift) }
+
 pub type Finding =
   | blank   // The approved square has no ink.
   | erased  // The scan has no ink near it.

@@ -24,6 +24,8 @@ pub fn Affine.scaling(factor: F64) -> Affine {
   Affine { across: Point { x: factor, y: 0.0 }, down: Point { x: 0.0, y: factor }, offset: origin }
 }
 
+pub const identity = Affine.scaling(1.0)
+
 // Returns the map that only turns and scales, and that takes `from` to `to`.
 pub fn Affine.similarity(across: Point, from: Point, to: Point) -> Affine {
   turned = Affine { across, down: Point { x: -across.y, y: across.x }, offset: origin }
@@ -37,6 +39,11 @@ pub fn Affine.apply(self, point: Point) -> Point { @step(point).plus(@offset) }
 // Returns the map that applies `first`, and then this one.
 pub fn Affine.after(self, first: Affine) -> Affine {
   Affine { across: @step(first.across), down: @step(first.down), offset: @apply(first.offset) }
+}
+
+// How differently the two maps turn, scale or shear a step of one pixel.
+pub fn Affine.distance_from(self, other: Affine) -> F64 {
+  max(@across.minus(other.across).length(), @down.minus(other.down).length())
 }
 
 pub fn Affine.inverse(self) -> Affine {
