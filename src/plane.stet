@@ -10,6 +10,7 @@ pub fn Rect.sized(left: Int, top: Int, width: Size, height: Size) -> Rect {
 pub fn Rect.width(self) -> Int { @right - @left }
 pub fn Rect.height(self) -> Int { @bottom - @top }
 pub fn Rect.long_side(self) -> Int { max(@width(), @height()) }
+pub fn Rect.short_side(self) -> Int { min(@width(), @height()) }
 pub fn Rect.has(self, x: Int, y: Int) -> Bool { @left <= x < @right and @top <= y < @bottom }
 
 pub fn Rect.grown(self, margin: Size) -> Rect {

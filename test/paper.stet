@@ -34,6 +34,11 @@ pub fn Printer.write(self, edit page: Plane, left: Int, top: Int, text: Str) -> 
   x
 }
 
+fn Printer.width_of(self, text: Str) -> Int {
+  var nowhere = Plane.blank(Rect.sized(0, 0, 0, 0))
+  @write(edit nowhere, 0, 0, text)
+}
+
 const vocabulary = """
   the of and to in any party shall agreement under notice within days 30 buyer seller such by or
   not be goods payment, terms. written (a) liability 14.2 Supplier may this all for price
@@ -46,8 +51,10 @@ pub fn Printer.write_prose(self, edit page: Plane, area: Rect, seed: Int) {
   for top in area.top..=area.bottom - cell by line_height {
     right = area.right - if rng.chance(0.2) { rng.below(area.width()) } else { 0 }
     var x = area.left
-    while x < right - 120 {
-      x = @write(edit page, x, top, words[rng.below(words.size)]) + 13
+    loop {
+      word = words[rng.below(words.size)]
+      if x + @width_of(word) > right { break }
+      x = @write(edit page, x, top, word) + 13
     }
   }
 }

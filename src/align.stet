@@ -1,0 +1,151 @@
+// Lays a scan over its approved page.
+//
+// Squares of the page are looked for in the scan, first in very small copies of both, where a wide
+// search is cheap, and then in larger ones. The matches give one map for the whole page. What
+// that leaves, such as the waves of a sheet feeder, is then measured tile by tile.
+import parallel
+import ./fit
+import ./patch { Finding, Match }
+import ./plane { Plane, Rect }
+import ./warp { Affine, Point }
+import ./wobble { Wobble }
+
+// The long side of the page, roughly, in the copies that are searched.
+const coarse_page_size = 420
+const fine_page_size = 1700
+
+// The wide search is for this many squares at most, and goes a tenth of the page each way.
+const landmark_count = 48
+const landmark_side = 32
+const landmark_reach_divisor = 10
+
+const tile_side = 64
+const tile_reach = 5
+
+// How different the proportions of a scan and its page may be. Legal and letter paper are 1.27.
+const most_shape_ratio = 1.35
+
+// Both pictures, shrunk to about the same size.
+type Level { page: Plane, page_factor: Int, scan: Plane, scan_factor: Int }
+
+fn Level.of(page: Plane, scan: Plane, page_size: Int) -> Level {
+  page_factor = max(1, (page.area.long_side() + page_size / 2) / page_size)
+  scan_factor = max(1, warp.whole(F64(page_factor) * nominal_scale(page.area, scan.area)))
+  Level { page: page.shrunk(page_factor), page_factor, scan: scan.shrunk(scan_factor), scan_factor }
+}
+
+// Looks for each square of the small page, near where the map puts it.
+fn Level.search(self, map: Affine, squares: [Rect], reach: Int) -> List<Finding> {
+  small_map =
+    Affine.scaling(1.0 / F64(@scan_factor)).after(map).after(Affine.scaling(F64(@page_factor)))
+  view = warp.resample(@scan, @page.area.grown(reach), point => small_map.apply(point))
+  parallel.map(squares, square => patch.find(@page, view, square, reach))
+}
+
+// Applies a correction that was measured in this level's pixels.
+fn Level.correct(self, map: Affine, correction: Affine) -> Affine {
+  factor = F64(@page_factor)
+  map.after(Affine.scaling(factor)).after(correction).after(Affine.scaling(1.0 / factor))
+}
+
+// Searches near the map, and improves it by what's found.
+fn Level.refine(self, map: Affine, squares: [Rect], reach: Int) -> Affine {
+  matches = matches_in(@search(map, squares, reach))
+  rough = fit.improve(warp.identity, matches, F64(reach))
+  @correct(map, fit.improve(rough, matches, F64(reach) / 2.0))
+}
+
+fn matches_in(findings: [Finding]) -> List<Match> {
+  findings.filter_map(finding => if finding is :found(found) { found } else { none })
+}
+
+// Covers the area with squares, row by row.
+fn squares_over(area: Rect, side: Int, step: Int) -> List<Rect> {
+  var squares = List<Rect>()
+  for top in area.top..area.bottom by step {
+    for left in area.left..area.right by step { squares.push(Rect.sized(left, top, side, side)) }
+  }
+
+  squares
+}
+
+// Picks inked squares from all over the page. They overlap, so that even one line of text has
+// several.
+fn landmarks_of(page: Plane) -> List<Rect> {
+  squares = squares_over(page.area, landmark_side, landmark_side / 2)
+  inked = squares.filter(square => patch.has_ink(page.crop(square)))
+  count = min(inked.size, landmark_count)
+  List.filled_by(count, i => inked[i * inked.size / count])
+}
+
+// A scan is taken to show the page's whole width.
+fn nominal_scale(page: Rect, scan: Rect) -> F64 { F64(scan.short_side()) / F64(page.short_side()) }
+
+// Returns the ways that the page could lie squarely in the scan: upright, upside down or sideways.
+fn placements(page: Rect, scan: Rect) -> List<Affine> {
+  var maps = List<Affine>()
+  for (x, y) in [(1.0, 0.0), (-1.0, 0.0), (0.0, 1.0), (0.0, -1.0)] {
+    (width, height) = if y == 0.0 {
+      (scan.width(), scan.height())
+    } else {
+      (scan.height(), scan.width())
+    }
+
+    shape_ratio = F64(width * page.height()) / F64(height * page.width())
+    if max(shape_ratio, 1.0 / shape_ratio) > most_shape_ratio { continue }
+    across = Point { x, y }.times(nominal_scale(page, scan))
+    maps.push(Affine.similarity(across, warp.center_of(page), warp.center_of(scan)))
+  }
+
+  maps
+}
+
+// Whether at least half of the tiles that could be compared were found. A tile that was erased has
+// no say, so that a page that lost most of its text is still aligned, and the loss is shown.
+fn is_convincing(tiles: [Finding]) -> Bool {
+  found = tiles.count(tile => tile is :found(_))
+  tiles.all(tile => tile is :blank) or found >= max(1, tiles.count(tile => tile is :unlike))
+}
+
+// Returns the scan, redrawn in the page's coordinates, or none if the page can't be found in it.
+// The result covers the whole page and the whole scan, so that no ink is cut off.
+pub fn align(page: Plane, scan: Plane) -> Plane? {
+  starts = placements(page.area, scan.area)
+  if starts.is_empty() { return none }
+  coarse = Level.of(page, scan, coarse_page_size)
+  fine = Level.of(page, scan, fine_page_size)
+  landmarks = landmarks_of(coarse.page)
+  tiles = squares_over(fine.page.area, tile_side, tile_side)
+
+  for start in starts {
+    reach = coarse.page.area.long_side().ceil_div(landmark_reach_divisor)
+    matches = matches_in(coarse.search(start, landmarks, reach))
+    var map = coarse.correct(start, fit.improve(fit.consensus(matches, 1.5), matches, 1.5))
+    map = coarse.refine(map, landmarks, 3)
+    map = fine.refine(map, tiles, tile_reach)
+    if start.inverse().after(map).distance_from(warp.identity) > fit.most_distortion { continue }
+
+    findings = fine.search(map, tiles, tile_reach)
+    if not is_convincing(findings) { continue }
+    columns = fine.page.area.width().ceil_div(tile_side)
+    wobble = Wobble.of(findings, columns, tile_side, fine.page_factor)
+    return redraw(page.area, scan, map, wobble, tile_reach * fine.page_factor)
+  }
+
+  none
+}
+
+fn redraw(page: Rect, scan: Plane, map: Affine, wobble: Wobble, most_wobble: Size) -> Plane {
+  area = page.union(map.inverse().bounds(scan.area)).grown(most_wobble)
+
+  // A sample reads two pixels each way, so a much finer scan is averaged first, or thin strokes
+  // could fall between samples.
+  factor = max(1, warp.whole(nominal_scale(page, scan.area)))
+  to_source = Affine.scaling(1.0 / F64(factor)).after(map)
+  if factor == 1 { return resample(scan, area, to_source, wobble) }
+  resample(scan.shrunk(factor), area, to_source, wobble)
+}
+
+fn resample(source: Plane, area: Rect, map: Affine, wobble: Wobble) -> Plane {
+  warp.resample(source, area, point => map.apply(point.plus(wobble.at(point))))
+}

@@ -1,0 +1,64 @@
+import /test/paper { Printer, Scanner }
+import ./difference
+import ./picture
+
+// A slip of paper at 150 dpi.
+fn slip(seed: Int) -> Plane {
+  var page = Plane.blank(Rect.sized(0, 0, 480, 680))
+  Printer.new().write_prose(edit page, Rect.sized(50, 60, 380, 560), seed)
+  page.shrunk(2)
+}
+
+fn scanned(page: Plane, scanner: Scanner) -> Plane {
+  var scan = scanner.scan(page)
+  picture.whiten_paper(edit scan)
+  scan
+}
+
+// Returns how many pixels are more than one pixel out of place, or none if it isn't aligned.
+fn strays(page: Plane, scan: Plane) -> Int? {
+  aligned = try align(page, scan)
+  difference.find(page.crop(aligned.area), aligned, 1).pixels.count(pixel => pixel != 0)
+}
+
+test "a scan that's moved, turned and scaled is laid back on its page" {
+  page = slip(1)
+  scanner = each(
+    Scanner { shift: (14.3, -20.5) },
+    Scanner { degrees: 4.0, zoom: 0.96, stretch: 1.01 },
+    Scanner { degrees: -1.0, resolution: 1.33 },
+    Scanner { degrees: 0.5, resolution: 3.0 },
+    Scanner { degrees: 181.0 },
+    Scanner { degrees: 269.0, is_sideways: true },
+  )
+
+  expect strays(page, scanned(page, scanner)) == 0
+}
+
+test "waves that no one map can follow are taken out tile by tile" {
+  var page = Plane.blank(Rect.sized(0, 0, 300, 900))
+  Printer.new().write_prose(edit page, Rect.sized(20, 30, 260, 840), 3)
+  expect strays(page, scanned(page, Scanner { wobble: 4.0, seed: each(1, 2) })) == 0
+}
+
+test "another page, a blank, a black sheet and a strip can't be aligned" {
+  page = slip(1)
+  var black = Plane.blank(page.area)
+  black.pixels.fill(255)
+  scan = each(slip(2), Plane.blank(page.area), black, page.crop(Rect.sized(0, 0, 240, 200)))
+  expect align(page, scan) is none
+}
+
+test "ink beyond the edge of the page is kept" {
+  page = slip(1)
+  var scan = scanned(page, Scanner { shift: (15.0, 0.0) })
+  paper.paint(edit scan, Rect.sized(2, 100, 4, 4), 255)
+  aligned = align(page, scan) else panic("not aligned")
+  expect aligned.at(-11, 102) > 200
+}
+
+test "a blank page is aligned with anything of its shape" {
+  blank = Plane.blank(slip(1).area)
+  expect strays(blank, scanned(blank, Scanner {})) == 0
+  expect strays(blank, slip(1)) is some(count) and count > 1000
+}
