@@ -25,13 +25,19 @@ const tile_reach = 5
 // How different the proportions of a scan and its page may be. Legal and letter paper are 1.27.
 const most_shape_ratio = 1.35
 
-// Both pictures, shrunk to about the same size.
+// Both pictures, shrunk to about the same size. They're blurred too, so that a sharp page looks
+// like its soft scan, and a thin line looks the same wherever it falls between pixels.
 type Level { page: Plane, page_factor: Int, scan: Plane, scan_factor: Int }
 
 fn Level.of(page: Plane, scan: Plane, page_size: Int) -> Level {
   page_factor = max(1, (page.area.long_side() + page_size / 2) / page_size)
   scan_factor = max(1, warp.whole(F64(page_factor) * nominal_scale(page.area, scan.area)))
-  Level { page: page.shrunk(page_factor), page_factor, scan: scan.shrunk(scan_factor), scan_factor }
+  Level {
+    page: page.shrunk(page_factor).blurred(),
+    page_factor,
+    scan: scan.shrunk(scan_factor).blurred(),
+    scan_factor,
+  }
 }
 
 // Looks for each square of the small page, near where the map puts it.
@@ -69,13 +75,31 @@ fn squares_over(area: Rect, side: Int, step: Int) -> List<Rect> {
   squares
 }
 
-// Picks inked squares from all over the page. They overlap, so that even one line of text has
-// several.
+// Picks squares from all over the page, among those with the most detail. They overlap, so that
+// even one line of text has several.
 fn landmarks_of(page: Plane) -> List<Rect> {
   squares = squares_over(page.area, landmark_side, landmark_side / 2)
   inked = squares.filter(square => patch.has_ink(page.crop(square)))
-  count = min(inked.size, landmark_count)
-  List.filled_by(count, i => inked[i * inked.size / count])
+  ranked = inked.map(square => (-detail(page.crop(square)), square.top, square.left)).sorted()
+  best = ranked.first_items(4 * landmark_count).map(((_, top, left)) => (top, left)).sorted()
+  count = min(best.size, landmark_count)
+  List.filled_by(count, i => {
+    (top, left) = best[i * best.size / count]
+    Rect.sized(left, top, landmark_side, landmark_side)
+  })
+}
+
+// Adds up the corners in a picture. Text has many, and a straight line has none.
+fn detail(picture: Plane) -> Int {
+  var total = 0
+  for y in picture.area.top + 1..picture.area.bottom {
+    (above, row) = (picture.row(y - 1), picture.row(y))
+    for x in 1..row.size {
+      total += (Int(row[x]) - row[x - 1] - above[x] + above[x - 1]).abs()
+    }
+  }
+
+  total
 }
 
 // A scan is taken to show the page's whole width.

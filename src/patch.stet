@@ -2,11 +2,11 @@
 import ./plane { Plane, Rect }
 import ./warp { Point }
 
-// A pixel this dark counts as ink. It's low because shrinking makes text pale.
-const least_ink = 32
+// A square with less contrast than this is blank. It's low because shrinking makes text pale.
+const least_contrast = 16
 
-// The least `likeness` of a square and its own scan. Unrelated text seldom reaches it.
-const least_likeness = 0.7
+// The least correlation of a square with its own scan. Unrelated text seldom reaches it.
+const least_correlation = 0.8
 
 // The center of a square, and how far it moved. A ruled line only shows a move across it, and a
 // row of dots fits in many places, so either part of the shift may be a mere guess.
@@ -20,12 +20,13 @@ pub type Finding =
   | unlike  // Both have ink, but nothing fits.
   | found(Match)
 
-pub fn has_ink(picture: Plane) -> Bool { darkest(picture.pixels) >= least_ink }
+pub simd fn has_ink(picture: Plane) -> Bool {
+  var lightest = u8(255), darkest = u8(0)
+  for pixel in picture.pixels {
+    (lightest, darkest) = (min(lightest, pixel), max(darkest, pixel))
+  }
 
-simd fn darkest(pixels: [u8]) -> u8 {
-  var most = u8(0)
-  for pixel in pixels { most = max(most, pixel) }
-  most
+  Int(darkest) - Int(lightest) >= least_contrast
 }
 
 // Tries every shift of up to `reach` pixels, and refines the best to a fraction of a pixel. The
@@ -42,12 +43,14 @@ pub fn find(approved: Plane, scan: Plane, square: Rect, reach: Int) -> Finding {
   (x, y) = costs.best()
   cost = costs.at(x, y)
   fitted = window.crop(Rect.sized(square.left + x, square.top + y, square.width(), square.width()))
-  total_energy = energy(patch.pixels) + energy(fitted.pixels)
-  likeness = 1.0 - F64(cost) / F64(total_energy)
-  if likeness < least_likeness { return :unlike }
+  (ours, theirs) =
+    (covariance(patch.pixels, patch.pixels), covariance(fitted.pixels, fitted.pixels))
+  if covariance(patch.pixels, fitted.pixels) <= least_correlation * (ours * theirs).sqrt() {
+    return :unlike
+  }
 
   // A shift is sure if it's inside the search, and every clearly different one fits clearly worse.
-  worse = cost + cost / 4 + total_energy / 100
+  worse = cost + cost / 4 + warp.whole((ours + theirs) / 100.0)
   is_x_sure = x.abs() < reach and not costs.any_below(worse, (other, _) => (other - x).abs() >= 2)
   is_y_sure = y.abs() < reach and not costs.any_below(worse, (_, other) => (other - y).abs() >= 2)
 
@@ -141,8 +144,15 @@ simd fn add_costs(piece: [u8], window: [u8], stride: Int, edit sums: [Int]) {
   }
 }
 
-simd fn energy(pixels: [u8]) -> Int {
-  var sum = 0
-  for pixel in pixels { sum = sum +% Int(u32(pixel) * u32(pixel)) }
-  sum
+// This is a sum over the pixels, and not a mean, so that it's in the same units as a cost.
+simd fn covariance(first: [u8], second: [u8]) -> F64 {
+  require first.size == second.size, first.size <= 1 << 16
+
+  var first_sum = u32(0), second_sum = u32(0), products = u32(0)
+  for i in 0..first.size {
+    (first_sum, second_sum) = (first_sum +% u32(first[i]), second_sum +% u32(second[i]))
+    products = products +% u32(first[i]) * u32(second[i])
+  }
+
+  F64(products) - F64(first_sum) * F64(second_sum) / F64(first.size)
 }

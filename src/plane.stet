@@ -115,3 +115,30 @@ fn average_columns(sums: [u32], factor: Int, edit row: [u8]) {
     row[x] = u8(sum / count)
   }
 }
+
+// Spreads each pixel over its neighbors, with the weights 1, 2, 1 both across and down.
+pub fn Plane.blurred(self) -> Plane {
+  var soft = Plane.blank(@area)
+  if @area.width() == 0 { return soft }
+  padded = @crop(@area.grown(1))
+  soft.pixels.parallel_chunks(@area.width(), (start, edit row) => {
+    y = @area.top + start / row.size
+    blur_row(padded.row(y - 1), padded.row(y), padded.row(y + 1), edit row)
+  })
+
+  soft
+}
+
+simd fn blur_row(above: [u8], middle: [u8], below: [u8], edit row: [u8]) {
+  require above.size == row.size + 2, middle.size == row.size + 2, below.size == row.size + 2
+
+  for x in 0..row.size {
+    row[x] = u8((weigh(above, x) + 2 * weigh(middle, x) + weigh(below, x) + 8) / 16)
+  }
+}
+
+inline fn weigh(row: [u8], x: Size) -> u16 {
+  require x + 2 < row.size
+
+  u16(row[x]) + 2 * u16(row[x + 1]) + u16(row[x + 2])
+}

@@ -42,3 +42,9 @@ test "rectangles that only touch don't overlap" {
   expect square.overlap(Rect.sized(3, -1, 4, 4)) == Rect.sized(3, 0, 1, 3)
   expect square.union(Rect.sized(3, -1, 4, 4)) == Rect.sized(0, -1, 7, 5)
 }
+
+test "blurring spreads a dot, even at an edge" {
+  var dot = Plane.blank(Rect.sized(5, 5, 4, 3))
+  dot.set(7, 5, 160)
+  expect dot.blurred().pixels == [0, 20, 40, 20, 0, 10, 20, 10, 0, 0, 0, 0]
+}
