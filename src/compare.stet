@@ -10,12 +10,12 @@ pub data Settings { tolerance: Tolerance? = none, speck_size: Size? = none }
 // The distances for one page, in its own pixels. A mark of at most `speck_size` pixels is dust.
 data Limits { tolerance: Tolerance, speck_size: Size, cell_side: Int }
 
-// The long side of a letter or A4 page at 150 dpi, roughly.
-const small_page_size = 1700
+// Letter and A4 pages are a little wider than this at 150 dpi.
+const small_page_width = 1200
 
 fn limits_for(page: Rect, settings: Settings) -> Limits {
-  scale = max(1, (page.long_side() + small_page_size / 2) / small_page_size)
-  tolerance = settings.tolerance else scale
+  scale = max(1, page.short_side() / small_page_width)
+  tolerance = settings.tolerance else min(scale, difference.max_tolerance)
 
   // More tolerance leaves wider gaps between the pieces of one altered letter.
   cell_side = 8 * max(scale, tolerance)

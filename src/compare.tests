@@ -32,6 +32,7 @@ test "small additions and removals are both found" {
   (approved, signed, kind) = each(
     ("USD 3,500", "USD 8,500", marks.Kind.added),
     ("USD 8,500", "USD 3,500", :removed),
+    ("USD 6,500", "USD 8,500", :altered),
     ("USD 3 500", "USD 3.500", :added),
     ("USD 3.500", "USD 3 500", :removed),
     ("USD 3,100", "USD 3,700", :altered),

@@ -1,21 +1,44 @@
 import random
-import ./plane { Rect }
 
 // Works on one pixel at a time, and shares no code with `find`.
 fn plain_difference(approved: Plane, scan: Plane, tolerance: Int, x: Int, y: Int) -> u8 {
-  var is_added = true, is_removed = true
-  for near_y in y - tolerance..=y + tolerance {
-    for near_x in x - tolerance..=x + tolerance {
-      if Int(scan.at(x, y)) - 2 * Int(approved.at(near_x, near_y)) < 56 { is_added = false }
-      if Int(approved.at(x, y)) - 2 * Int(scan.at(near_x, near_y)) < 56 { is_removed = false }
+  (scan_is_dark, scan_is_light) = stands_out(scan, approved, tolerance, x, y)
+  (approved_is_dark, approved_is_light) = stands_out(approved, scan, tolerance, x, y)
+  if scan_is_dark or approved_is_light {
+    added
+  } else if scan_is_light or approved_is_dark {
+    removed
+  } else {
+    0
+  }
+}
+
+// Returns whether the picture is too dark at (x, y) to be the other, and whether it's too light.
+fn stands_out(picture: Plane, other: Plane, tolerance: Int, x: Int, y: Int) -> (Bool, Bool) {
+  var lightest = 255, darkest = 0, weighted = 0
+  for down in -tolerance..=tolerance {
+    for across in -tolerance..=tolerance {
+      if F64(across).hypot(F64(down)) > F64(tolerance) + 0.25 { continue }
+      lightest = min(lightest, Int(other.at(x + across, y + down)))
+      darkest = max(darkest, Int(other.at(x + across, y + down)))
     }
   }
 
-  if is_added { added } else if is_removed { removed } else { 0 }
+  for down in -1..=1 {
+    for across in -1..=1 {
+      weighted += (2 - across.abs()) * (2 - down.abs()) * Int(picture.at(x + across, y + down))
+    }
+  }
+
+  shades = [Int(picture.at(x, y)), (weighted + 8) / 16]
+  leeway = (darkest - lightest) * 3 / 4
+  is_dark = shades.all(shade => shade - darkest * 5 / 4 - leeway >= 56)
+  (is_dark, shades.all(shade => lightest - shade * 5 / 4 - leeway >= 112))
 }
 
 fn speckled(edit rng: random.Rng, area: Rect) -> Plane {
   var picture = Plane.blank(area)
+  if rng.chance(0.5) { picture.pixels.fill(u8(rng.below(256))) }
   density = 0.3 * rng.float().powi(3)
   for edit pixel in picture.pixels {
     if rng.chance(density) { pixel = u8(rng.below(256)) }
@@ -54,7 +77,26 @@ test "a dot may move as far as the tolerance, and no farther" {
   expect find(approved, strip([0, 0, 0, 255]), 2).pixels == [removed, 0, 0, added]
 }
 
-test "a blurred line is explained, and writing on light shading isn't" {
+test "a blurred line is explained" {
   expect find(strip([0, 255, 0]), strip([70, 115, 70]), 1).pixels == [0, 0, 0]
-  expect find(strip([50, 50, 50]), strip([50, 200, 50]), 1).pixels == [0, added, 0]
+}
+
+// A square of one shade, with a dot of another in the middle.
+fn dotted(background: Int, dot: Int) -> Plane {
+  var picture = Plane { area: Rect.sized(0, 0, 7, 7), pixels: List.filled(49, u8(background)) }
+  picture.paste(Plane { area: Rect.sized(2, 2, 3, 3), pixels: List.filled(9, u8(dot)) })
+  picture
+}
+
+test "a dot that comes or goes is found on shading, and on black" {
+  (background, dot, kind, opposite) =
+    each((50, 200, added, removed), (128, 255, added, removed), (255, 0, removed, added))
+
+  (plain, marked) = (dotted(background, background), dotted(background, dot))
+  expect find(plain, marked, 1).at(3, 3) == kind
+  expect find(marked, plain, 1).at(3, 3) == opposite
+}
+
+test "faded ink isn't a difference" {
+  expect find(dotted(255, 255), dotted(180, 170), 1).pixels.all(pixel => pixel == 0)
 }

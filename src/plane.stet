@@ -129,7 +129,8 @@ pub fn Plane.blurred(self) -> Plane {
   soft
 }
 
-simd fn blur_row(above: [u8], middle: [u8], below: [u8], edit row: [u8]) {
+// The three rows each have a pixel to spare at both ends.
+pub simd fn blur_row(above: [u8], middle: [u8], below: [u8], edit row: [u8]) {
   require above.size == row.size + 2, middle.size == row.size + 2, below.size == row.size + 2
 
   for x in 0..row.size {
