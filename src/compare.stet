@@ -22,24 +22,62 @@ fn limits_for(page: Rect, settings: Settings) -> Limits {
   Limits { tolerance, speck_size: settings.speck_size else scale * scale, cell_side }
 }
 
-pub data Comparison { changes: List<Mark>, speck_count: Size }
+// `box_ink` has the number of pixels of new ink in each signature box.
+pub data Comparison { changes: List<Mark>, speck_count: Size, box_ink: List<Int> }
 
 // Returns none if the scan can't be aligned with the page.
-pub fn compare(page: Plane, scan: Plane, settings: Settings) -> Comparison? {
+pub fn compare(page: Plane, scan: Plane, boxes: [Rect], settings: Settings) -> Comparison? {
   // Identical pages give exactly zero differences.
   claim if page == scan {
-    result is some(found) and found.changes.is_empty() and found.speck_count == 0
+    result is some(found)
+      and found.changes.is_empty()
+      and found.speck_count == 0
+      and found.box_ink.all(pixels => pixels == 0)
   }
 
   // These need no search, which may find nothing to hold on to in a pattern or a faint page.
-  if page == scan { return Comparison { changes: [], speck_count: 0 } }
+  if page == scan {
+    return Comparison { changes: [], speck_count: 0, box_ink: List.filled(boxes.size, 0) }
+  }
 
   aligned = try align.align(page, scan)
-  compare_aligned(page.crop(aligned.area), aligned, limits_for(page.area, settings))
+  compare_aligned(page.crop(aligned.area), aligned, boxes, limits_for(page.area, settings))
 }
 
-fn compare_aligned(page: Plane, scan: Plane, limits: Limits) -> Comparison {
-  all = marks.group(difference.find(page, scan, limits.tolerance), limits.cell_side)
+fn compare_aligned(page: Plane, scan: Plane, boxes: [Rect], limits: Limits) -> Comparison {
+  var differences = difference.find(page, unsigned(page, scan, boxes), limits.tolerance)
+  var box_ink = List<Int>()
+  for box in boxes {
+    // Ink may be added to a box, but what's removed from it is still a change.
+    inside = differences_in(box, page, scan, limits.tolerance)
+    copy_removals(inside, edit differences)
+    box_marks = marks.group(inside, limits.cell_side)
+    box_ink.push(box_marks.sum(mark => if mark.added > limits.speck_size { mark.added } else { 0 }))
+  }
+
+  all = marks.group(differences, limits.cell_side)
   changes = all.filter(mark => mark.pixel_count() > limits.speck_size)
-  Comparison { changes, speck_count: all.size - changes.size }
+  Comparison { changes, speck_count: all.size - changes.size, box_ink }
+}
+
+// Returns the scan with its boxes as they were approved. The rest of the page is judged from this,
+// because a signature's thickened ink would reach over its box's edge, and could stand in for a
+// stroke that was erased there.
+fn unsigned(page: Plane, scan: Plane, boxes: [Rect]) -> Plane {
+  var restored = copy scan
+  for box in boxes { restored.paste(page.crop(box)) }
+  restored
+}
+
+fn differences_in(box: Rect, page: Plane, scan: Plane, tolerance: Tolerance) -> Plane {
+  around = box.grown(difference.reach(tolerance))
+  difference.find(page.crop(around), scan.crop(around), tolerance).crop(box)
+}
+
+fn copy_removals(from: Plane, edit to: Plane) {
+  for y in from.area.top..from.area.bottom {
+    for i, pixel in from.row(y) {
+      if pixel == difference.removed { to.set(from.area.left + i, y, pixel) }
+    }
+  }
 }

@@ -16,10 +16,10 @@ fn slip(amount: Str) -> Plane {
   page
 }
 
-fn compared(page: Plane, sheet: Plane, scanner: Scanner) -> Comparison {
+fn compared(page: Plane, sheet: Plane, scanner: Scanner, boxes: [Rect] = []) -> Comparison {
   var scan = scanner.scan(sheet)
   picture.whiten_paper(edit scan)
-  compare(page, scan, at_300_dpi) else panic("not aligned")
+  compare(page, scan, boxes, at_300_dpi) else panic("not aligned")
 }
 
 test "wobble alone isn't a change" (seed: u16) {
@@ -47,9 +47,9 @@ test "dust is counted, and isn't a change" {
   page = slip("USD 3,500")
   var dusty = copy page
   paper.paint(edit dusty, Rect.sized(200, 500, 2, 1), 255)
-  found = compare(page, dusty, at_300_dpi) else panic("not aligned")
+  found = compare(page, dusty, [], at_300_dpi) else panic("not aligned")
   expect found.changes == [] and found.speck_count == 1
-  expect compare(page, dusty, Settings { speck_size: 0 })?.changes.size == 1
+  expect compare(page, dusty, [], Settings { speck_size: 0 })?.changes.size == 1
 }
 
 test "no picture is too small or too odd to compare" (seed: u32) {
@@ -58,6 +58,82 @@ test "no picture is too small or too odd to compare" (seed: u32) {
   page = Plane { area: Rect.sized(0, 0, width, height), pixels: rng.bytes(width * height) }
   factor = 1 + rng.below(3)
   scan = page.crop(Rect.sized(0, 0, width + rng.below(4), height + rng.below(4))).shrunk(factor)
-  _ = compare(page, scan, Settings {})
-  _ = compare(scan, page, Settings {})
+  _ = compare(page, scan, [], Settings {})
+  _ = compare(scan, page, [], Settings {})
+}
+
+const first_box = Rect.sized(40, 400, 200, 100)
+const second_box = Rect.sized(260, 400, 110, 100)
+
+// It has a line to sign on, which runs through both boxes and beyond them.
+fn form() -> Plane {
+  var page = slip("USD 3,500")
+  paper.paint(edit page, Rect.sized(30, 480, 350, 3), 255)
+  page
+}
+
+test "a signature is new ink in its own box, and isn't a change" {
+  var sheet = form()
+  paper.sign(edit sheet, Rect.sized(46, 406, 188, 88))
+  found = compared(form(), sheet, Scanner.any(each(1, 2)), [first_box, second_box])
+  expect found.changes == []
+  expect found.box_ink[0] > 1000 and found.box_ink[1] == 0
+}
+
+test "the part of a stroke that leaves its box is a change" {
+  var sheet = form()
+  paper.paint(edit sheet, Rect.sized(100, 385, 4, 60), 255)
+  found = compared(form(), sheet, Scanner.any(3), [first_box])
+  expect found.changes.map(mark => mark.kind()) == [:added]
+  expect found.changes[0].area.bottom == first_box.top and found.box_ink[0] > 0
+}
+
+test "ink that's removed from a box is a change" {
+  var sheet = form()
+  paper.paint(edit sheet, Rect.sized(100, 470, 40, 20), 0)
+  found = compared(form(), sheet, Scanner.any(4), [first_box])
+  expect found.changes.map(mark => mark.kind()) == [:removed] and found.box_ink == [0]
+}
+
+test "ink at the edge of a box doesn't stand in for a line that was erased beside it" {
+  var page = Plane.blank(Rect.sized(0, 0, 40, 40)), scan = Plane.blank(Rect.sized(0, 0, 40, 40))
+  box = Rect.sized(5, 20, 30, 15)
+  paper.paint(edit page, Rect.sized(10, 18, 20, 2), 255)
+  paper.paint(edit scan, box, 255)
+  found = compare_aligned(page, scan, [box], limits_for(page.area, at_300_dpi))
+  expect found.changes == [Mark { area: Rect.sized(10, 18, 20, 2), added: 0, removed: 40 }]
+}
+
+fn blotted(edit rng: random.Rng) -> Plane {
+  var picture = Plane.blank(Rect.sized(0, 0, 32, 32))
+  for _ in 0..8 {
+    paper.paint(edit picture, any_rect(edit rng, 5), u8(rng.below(256)))
+  }
+
+  picture
+}
+
+fn any_rect(edit rng: random.Rng, most_side: Int) -> Rect {
+  Rect.sized(rng.below(16), rng.below(16), 1 + rng.below(most_side), 1 + rng.below(most_side))
+}
+
+test "no ink that's written in a box takes away a change outside it" (seed: u32) {
+  var rng = random.new(seed)
+  (page, scan) = (blotted(edit rng), blotted(edit rng))
+  boxes = [any_rect(edit rng, 12), any_rect(edit rng, 12)]
+  var clean = copy scan, signed = copy scan
+  for box in boxes {
+    clean.paste(page.crop(box))
+    signed.paste(blotted(edit rng).crop(box))
+  }
+
+  limits = Limits { tolerance: rng.below(4), speck_size: rng.below(5), cell_side: 2 }
+  reported = compare_aligned(page, signed, boxes, limits).changes
+  for change in compare_aligned(page, clean, boxes, limits).changes {
+    expect reported.any(
+      mark => mark.area.union(change.area) == mark.area
+        and mark.added >= change.added
+        and mark.removed >= change.removed
+    )
+  }
 }

@@ -1,4 +1,5 @@
 // Judges a whole contract by what became of each of its pages.
+import ./boxes { SignatureBox }
 import ./compare { Comparison }
 import ./marks { Mark }
 
@@ -44,4 +45,28 @@ pub fn ranked_changes(pages: [Outcome]) -> List<Change> {
 
   changes.sort_by(change => -change.mark.pixel_count())
   changes
+}
+
+pub type BoxState = new_ink(Int) | empty | not_checked
+
+// Returns the state of each box. A page's boxes were given to `compare` in this same order.
+pub fn box_states(pages: [Outcome], all_boxes: [SignatureBox]) -> List<BoxState> {
+  require every box in all_boxes { 1 <= box.page <= pages.size }
+
+  var seen_on_page = List.filled(pages.size, 0), states = List<BoxState>()
+  for box in all_boxes {
+    edit seen = seen_on_page[box.page - 1]
+    states.push(match pages[box.page - 1] {
+      :compared(found) => if found.box_ink[seen] > 0 {
+        :new_ink(found.box_ink[seen])
+      } else {
+        :empty
+      }
+      :unaligned => :not_checked
+    })
+
+    seen += 1
+  }
+
+  states
 }

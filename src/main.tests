@@ -1,7 +1,6 @@
 // These tests run the real main on a simulated machine.
 import server/scenarios { CommandResult, run_command, write_file }
 import /test/paper { Printer }
-import ./plane { Rect }
 
 fn slip(text: Str) -> Plane {
   var page = Plane.blank(Rect.sized(0, 0, 128, 96))
@@ -63,5 +62,37 @@ test "a file that can't be read gives no verdict" with scenarios {
 
     expect run_command("page nothing")
       == CommandResult { exit_code: 2, stderr: "pagecheck: nothing: no such file or folder\n" }
+  })
+}
+
+test "each signature box is reported" with scenarios {
+  page = slip("Pay 3")
+  with_pages([("page", page), ("signed", with_dot(page, 4)), ("blank", slip(""))], () => {
+    write_file("boxes", "1 70 60 50 30 Buyer\n1 10 60 50 30 Seller\n")
+    expect run_command("page signed --boxes boxes") == CommandResult {
+      stdout: """
+        page 1: unchanged
+        box "Buyer" on page 1: new ink (16 pixels)
+        box "Seller" on page 1: no new ink
+        {unchanged}
+        """,
+    }
+
+    expect run_command("page blank --boxes boxes").stdout
+      .contains("\"Buyer\" on page 1: not checked\n")
+  })
+}
+
+test "a box that isn't on an approved page is refused" with scenarios {
+  (line, message) = each(
+    ("1 70 60 50 Buyer", "boxes:1: expected PAGE LEFT TOP WIDTH HEIGHT NAME"),
+    ("2 70 60 50 30 Buyer", `the box "Buyer" is on page 2, which wasn't approved`),
+    ("1 70 60 59 30 Buyer", `the box "Buyer" goes beyond the edge of page 1`),
+  )
+
+  with_pages([("page", slip("Pay 3"))], () => {
+    write_file("boxes", line)
+    expect run_command("page page --boxes boxes")
+      == CommandResult { exit_code: 2, stderr: "pagecheck: {message}\n" }
   })
 }
