@@ -3,7 +3,11 @@ import ./boxes { SignatureBox }
 import ./compare { Comparison }
 import ./marks { Mark }
 
-pub type Outcome = compared(Comparison) | unaligned
+pub type Outcome =
+  | compared(Comparison)
+  | unaligned
+  | missing  // It was approved, and has no scan.
+  | extra    // It was scanned, and wasn't approved.
 
 pub table Verdict | exit_code: u8 | sentence: Str {
   unchanged       | 0             | "UNCHANGED: no changes were found"
@@ -15,6 +19,7 @@ pub fn Outcome.verdict(self) -> Verdict {
   match self {
     :compared(found) => if found.changes.is_empty() { :unchanged } else { :changed }
     :unaligned => :not_verified
+    :missing | :extra => :changed
   }
 }
 
@@ -62,7 +67,7 @@ pub fn box_states(pages: [Outcome], all_boxes: [SignatureBox]) -> List<BoxState>
       } else {
         :empty
       }
-      :unaligned => :not_checked
+      :unaligned | :missing | :extra => :not_checked
     })
 
     seen += 1

@@ -9,6 +9,7 @@ test "the worst page decides" {
   expect verdict([page_with([]), page_with([])]) == :unchanged
   expect verdict([page_with([]), :unaligned]) == :not_verified
   expect verdict([:unaligned, page_with([7])]) == :changed
+  expect verdict([page_with([]), each(Outcome.missing, :extra)]) == :changed
 }
 
 test "changes are ranked across pages, and a tie goes to the earlier page" {

@@ -2,12 +2,15 @@
 //
 // This is the only module that reads or writes files.
 import cli
+import cores
 import io
+import parallel
 import system
 import ./boxes { SignatureBox }
 import ./compare
 import ./contract { Outcome }
 import ./difference { Tolerance }
+import ./page_order
 import ./picture
 import ./plane { Plane, Rect }
 import ./summary
@@ -15,8 +18,8 @@ import ./summary
 // Compares a scanned, signed contract with the approved page images. Exits with 0 if it's
 // unchanged, 1 if it changed, 2 for an error, and 3 if a page can't be aligned.
 data Options {
-  approved: cli.File,     // the approved page
-  scan: cli.File,         // its scan
+  approved: cli.File,     // an approved page, or a folder of them
+  scan: cli.File,         // its scan, or a folder of scans in the same order
   boxes: cli.File?,       // the signature boxes, as lines of PAGE LEFT TOP WIDTH HEIGHT NAME
   tolerance: Tolerance?,  // how many pixels ink may stray (2 at 300 dpi)
   speck: Size?,           // ignore marks of up to N pixels (4 at 300 dpi)
@@ -29,9 +32,28 @@ data BadInput { message: Text }
 
 const error_code: u8 = 2
 
-fn read_picture(path: Path) -> Plane {
-  file = io.read(path)
-  picture.read(file) catch problem { fail BadInput { message: "{path}: {problem.message}" } }
+// Returns the file itself, or the files of a folder.
+fn list_pages(path: Path) -> List<Path> {
+  if io.stat(path)?.kind != :folder { return [path] }
+  names = page_order.sorted(io.list_names(path))
+  if names.is_empty() { fail BadInput { message: "{path}: the folder has no pages" } }
+  var pages = List<Path>()
+  for name in names { pages.push("{path}/{name}") }
+  pages
+}
+
+// Decoding is most of a page's work, so the two pictures are decoded side by side.
+fn read_pictures(first: Path, second: Path) -> (Plane, Plane) {
+  (first_file, second_file) = (io.read(first), io.read(second))
+  (first_name, second_name) = ("{first}", "{second}")
+  parallel.both_complete(
+    () => decode(first_file, first_name),
+    () => decode(second_file, second_name),
+  )
+}
+
+fn decode(file: [u8], name: Str) -> Plane {
+  picture.read(file) catch problem { fail BadInput { message: "{name}: {problem.message}" } }
 }
 
 fn read_boxes(path: Path, page_count: Int) -> List<SignatureBox> {
@@ -58,22 +80,35 @@ fn boxes_on(number: Int, page: Rect, all_boxes: [SignatureBox]) -> List<Rect> {
   })
 }
 
-fn check_pages(options: Options, all_boxes: [SignatureBox]) -> List<Outcome> {
-  settings = compare.Settings { tolerance: options.tolerance, speck_size: options.speck }
-  (page, scan) = (read_picture(options.approved.path()), read_picture(options.scan.path()))
-  found = compare.compare(page, scan, boxes_on(1, page.area, all_boxes), settings)
-    else return [:unaligned]
-  [:compared(found)]
+// Pairs the approved pages with the scans, in order.
+fn check_pages(
+  approved: [Path],
+  scans: [Path],
+  all_boxes: [SignatureBox],
+  settings: compare.Settings,
+) -> List<Outcome> {
+  indexes = List.filled_by(max(approved.size, scans.size), index => index)
+  cores.map(indexes, index => {
+    if index >= scans.size { return Outcome.missing }
+    if index >= approved.size { return Outcome.extra }
+    (page, scan) = read_pictures(approved[index], scans[index])
+    page_boxes = boxes_on(index + 1, page.area, all_boxes)
+    Outcome.compared(
+      compare.compare(page, scan, page_boxes, settings) else return Outcome.unaligned
+    )
+  })
 }
 
 fn run(options: Options) -> u8 {
+  (approved, scans) = (list_pages(options.approved.path()), list_pages(options.scan.path()))
   all_boxes: List<SignatureBox> = if options.boxes is some(file) {
-    read_boxes(file.path(), 1)
+    read_boxes(file.path(), approved.size)
   } else {
     []
   }
 
-  pages = check_pages(options, all_boxes)
+  settings = compare.Settings { tolerance: options.tolerance, speck_size: options.speck }
+  pages = check_pages(approved, scans, all_boxes, settings)
   io.write_stdout(summary.text(pages, all_boxes))
   contract.verdict(pages).exit_code
 }

@@ -96,3 +96,38 @@ test "a box that isn't on an approved page is refused" with scenarios {
       == CommandResult { exit_code: 2, stderr: "pagecheck: {message}\n" }
   })
 }
+
+test "folders are paired in order, and a page that has no partner is a change" with scenarios {
+  (first, second) = (slip("Pay 3"), slip("By Al"))
+  files: List<(Str, Plane)> = [
+    ("approved/a.pgm", first),
+    ("approved/b.pgm", second),
+    ("whole/9.pgm", first),
+    ("whole/10.pgm", second),
+    ("swapped/1.pgm", second),
+    ("swapped/2.pgm", first),
+    ("short/1.pgm", first),
+  ]
+
+  with_pages(files, () => {
+    expect run_command("approved whole")
+      == CommandResult { stdout: "page 1: unchanged\npage 2: unchanged\n{unchanged}" }
+    expect run_command("approved swapped").exit_code == 3
+    expect run_command("approved short") == CommandResult {
+      exit_code: 1,
+      stdout: "page 1: unchanged\npage 2: missing from the scan\n{changed}",
+    }
+
+    expect run_command("short whole") == CommandResult {
+      exit_code: 1,
+      stdout: "page 1: unchanged\npage 2: in the scan, but not approved\n{changed}",
+    }
+  })
+}
+
+test "folders with no pages aren't called unchanged" with scenarios {
+  with_pages([("empty/.hidden", slip(""))], () => {
+    expect run_command("empty empty")
+      == CommandResult { exit_code: 2, stderr: "pagecheck: empty: the folder has no pages\n" }
+  })
+}

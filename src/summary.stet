@@ -27,6 +27,8 @@ pub fn describe_page(outcome: Outcome) -> Text {
       "{changes} ({found.speck_count.with_noun("speck", "specks")} ignored)"
     }
     :unaligned => "can't be aligned, so it wasn't compared"
+    :missing => "missing from the scan"
+    :extra => "in the scan, but not approved"
   }
 }
 
