@@ -1,4 +1,5 @@
 // Reads PNG files of every color type and depth. Transparent pixels are taken to be on white paper.
+// It also writes the one kind that crops need.
 import crc
 import cursor
 import gzip
@@ -109,9 +110,9 @@ fn read_chunks(chunks: [u8]) -> Contents {
 // Returns a chunk's name and its body.
 fn read_chunk(edit input: cursor.Cursor) -> ([u8], [u8]) {
   size = Int(input.be32())
-  chunk = input.bytes(4 + size)
-  if input.be32() != crc.crc32(0, chunk) { fail Problem.damaged }
-  (chunk[..4], chunk[4..])
+  named = input.bytes(4 + size)
+  if input.be32() != crc.crc32(0, named) { fail Problem.damaged }
+  (named[..4], named[4..])
 }
 
 fn read_header(body: [u8]) -> Header {
@@ -221,4 +222,28 @@ fn place_row(darkness: [u8], pass: Pass, y: Int, edit picture: Plane) {
   edit row = picture.pixels.chunk(y, picture.area.width())
   if pass.x_step == 1 { return row.copy_from(darkness) }
   for i, pixel in darkness { row[pass.left + i * pass.x_step] = pixel }
+}
+
+// Each pixel is an index into `palette`, which has three bytes for each color.
+pub fn encode_indexed(picture: Plane, palette: [u8]) -> List<u8> {
+  area = picture.area
+  var rows = List<u8>()
+  for y in area.top..area.bottom {
+    rows.push(0)  // The row has no filter.
+    rows.extend(picture.row(y))
+  }
+
+  layout: [u8; 5] = [8, ColorType.indexed.code, 0, 0, 0]
+  concat([
+    signature,
+    chunk("IHDR", concat([u32(area.width()).be_bytes(), u32(area.height()).be_bytes(), layout])),
+    chunk("PLTE", palette),
+    chunk("IDAT", gzip.compress(rows, format: :zlib)),
+    chunk("IEND", []),
+  ])
+}
+
+fn chunk(name: Str, body: [u8]) -> List<u8> {
+  named = concat([name, body])
+  concat([u32(body.size).be_bytes(), named, crc.crc32(0, named).be_bytes()])
 }

@@ -18,11 +18,6 @@ test "the Paeth guess follows the standard" (left: u8, up: u8, corner: u8) {
   expect paeth(left, up, corner) == [left, up, corner].min_by(near => (guess - Int(near)).abs())
 }
 
-fn chunk(name: Str, body: [u8]) -> List<u8> {
-  named = concat([name, body])
-  concat([u32(body.size).be_bytes(), named, crc.crc32(0, named).be_bytes()])
-}
-
 // Makes a file with true checksums around any contents.
 fn file_of(width: u32, height: u32, layout: [u8], rows: [u8], extra: [u8] = []) -> List<u8> {
   header = chunk("IHDR", concat([width.be_bytes(), height.be_bytes(), layout]))

@@ -1,0 +1,72 @@
+// Draws one place on a page three times, side by side: as approved, as scanned, and with its
+// differences in color.
+import ./difference
+import ./plane { Plane, Rect }
+import ./png
+
+// A larger place is shrunk to fit this.
+const max_panel_side = 900
+
+const gutter = 8
+
+// The palette has grays from white to black, and then these.
+const gray_count = 64
+const added_color: u8 = 64
+const removed_color: u8 = 65
+const frame_color: u8 = 66
+const gutter_color: u8 = 67
+
+const palette: List<u8> = List.filled_by(
+  3 * gray_count,
+  i => u8(255 - i / 3 * 255 / (gray_count - 1)),
+) + [u8(0), 80, 255, 230, 0, 0, 255, 170, 0, 120, 130, 145]
+
+fn gray(darkness: u8) -> u8 { darkness / (256 / gray_count) }
+
+// Returns a PNG file of `place`, with a margin around it so that it can be read in its context.
+pub fn draw(page: Plane, scan: Plane, differences: Plane, place: Rect, margin: Size) -> List<u8> {
+  png.encode_indexed(panels(page, scan, differences, place, margin), palette)
+}
+
+fn panels(page: Plane, scan: Plane, differences: Plane, place: Rect, margin: Size) -> Plane {
+  require margin >= 2
+
+  // Text runs across, so the margin is wider than it's tall.
+  view = Rect {
+    ..place.grown(margin),
+    left: place.left - 3 * margin,
+    right: place.right + 3 * margin,
+  }
+
+  factor = view.long_side().ceil_div(max_panel_side)
+  (approved, scanned) = (page.crop(view).shrunk(factor), scan.crop(view).shrunk(factor))
+  (width, height) = (approved.area.width(), approved.area.height())
+  step = width + gutter
+
+  var sheet = Plane.blank(Rect.sized(0, 0, 2 * step + width, height))
+  sheet.pixels.fill(gutter_color)
+  for y in 0..height {
+    for x in 0..width {
+      sheet.set(x, y, gray(approved.at(x, y)))
+      sheet.set(step + x, y, gray(scanned.at(x, y)))
+      sheet.set(2 * step + x, y, gray(max(approved.at(x, y), scanned.at(x, y)) / 4))
+    }
+  }
+
+  // These are drawn a pixel at a time from the full size, so that shrinking can't lose a small one.
+  frame = place.grown(margin / 4 + 1)
+  inside = place.grown(margin / 4)
+  for y in frame.top..frame.bottom {
+    for x in frame.left..frame.right {
+      color = match differences.at(x, y) {
+        _ if not inside.has(x, y) => frame_color
+        0 => continue
+        kind => if kind == difference.added { added_color } else { removed_color }
+      }
+
+      sheet.set(2 * step + (x - view.left) / factor, (y - view.top) / factor, color)
+    }
+  }
+
+  sheet
+}

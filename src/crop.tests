@@ -1,0 +1,32 @@
+import /test/paper
+
+// The page has a dot at (10, 10), and the scan has one at (`x`, 10) instead.
+fn moved_dot(x: Int) -> (Plane, Plane, Plane) {
+  area = Rect.sized(0, 0, x + 20, 30)
+  var page = Plane.blank(area), scan = Plane.blank(area)
+  paper.paint(edit page, Rect.sized(10, 10, 3, 3), 255)
+  paper.paint(edit scan, Rect.sized(x, 10, 3, 3), 255)
+  (page, scan, difference.find(page, scan, 1))
+}
+
+test "the approved page is on the left, then the scan, and then the differences" {
+  (page, scan, differences) = moved_dot(20)
+  sheet = panels(page, scan, differences, Rect.sized(10, 10, 13, 3), 4)
+  expect sheet.area == Rect.sized(0, 0, 3 * 37 + 2 * gutter, 11)
+  expect [13, 23].map(x => sheet.at(x, 5)) == [gray(255), gray(0)]
+  expect [13, 23].map(x => sheet.at(45 + x, 5)) == [gray(0), gray(255)]
+  expect [10, 13, 23].map(x => sheet.at(90 + x, 5)) == [frame_color, removed_color, added_color]
+}
+
+test "a wide place is shrunk, and keeps its small differences" {
+  (page, scan, differences) = moved_dot(4000)
+  sheet = panels(page, scan, differences, Rect.sized(10, 10, 3993, 3), 40)
+  expect sheet.area.width() <= 3 * max_panel_side + 2 * gutter
+  expect sheet.pixels.has(added_color) and sheet.pixels.has(removed_color)
+}
+
+test "a crop is a PNG file" {
+  (page, scan, differences) = moved_dot(20)
+  picture = png.decode(draw(page, scan, differences, Rect.sized(10, 10, 13, 3), 4))
+  expect picture.at(13, 5) == 255 and picture.at(23, 5) == 0
+}
