@@ -1,11 +1,17 @@
 // Compares one scan with its approved page.
+import parallel
 import ./align
+import ./crop
 import ./difference { Tolerance }
 import ./marks { Mark }
 import ./plane { Plane, Rect }
 
 // A setting that's left out is chosen by the page's size.
-pub data Settings { tolerance: Tolerance? = none, speck_size: Size? = none }
+pub data Settings {
+  tolerance: Tolerance? = none,
+  speck_size: Size? = none,
+  draws_crops: Bool = false,
+}
 
 // The distances for one page, in its own pixels. A mark of at most `speck_size` pixels is dust.
 data Limits { tolerance: Tolerance, speck_size: Size, cell_side: Int }
@@ -22,8 +28,12 @@ fn limits_for(page: Rect, settings: Settings) -> Limits {
   Limits { tolerance, speck_size: settings.speck_size else scale * scale, cell_side }
 }
 
-// `box_ink` has the number of pixels of new ink in each signature box.
-pub data Comparison { changes: List<Mark>, speck_count: Size, box_ink: List<Int> }
+pub data Comparison {
+  changes: List<Mark>,
+  speck_count: Size,
+  box_ink: List<Int>,                  // the pixels of new ink in each signature box
+  crops: Map<Rect, List<u8>> = Map(),  // a PNG file for the area of each change and box
+}
 
 // Returns none if the scan can't be aligned with the page.
 pub fn compare(page: Plane, scan: Plane, boxes: [Rect], settings: Settings) -> Comparison? {
@@ -41,10 +51,17 @@ pub fn compare(page: Plane, scan: Plane, boxes: [Rect], settings: Settings) -> C
   }
 
   aligned = try align.align(page, scan)
-  compare_aligned(page.crop(aligned.area), aligned, boxes, limits_for(page.area, settings))
+  limits = limits_for(page.area, settings)
+  compare_aligned(page.crop(aligned.area), aligned, boxes, limits, settings.draws_crops)
 }
 
-fn compare_aligned(page: Plane, scan: Plane, boxes: [Rect], limits: Limits) -> Comparison {
+fn compare_aligned(
+  page: Plane,
+  scan: Plane,
+  boxes: [Rect],
+  limits: Limits,
+  draws_crops: Bool = false,
+) -> Comparison {
   var differences = difference.find(page, unsigned(page, scan, boxes), limits.tolerance)
   var box_ink = List<Int>()
   for box in boxes {
@@ -57,7 +74,22 @@ fn compare_aligned(page: Plane, scan: Plane, boxes: [Rect], limits: Limits) -> C
 
   all = marks.group(differences, limits.cell_side)
   changes = all.filter(mark => mark.pixel_count() > limits.speck_size)
-  Comparison { changes, speck_count: all.size - changes.size, box_ink }
+  var found = Comparison { changes, speck_count: all.size - changes.size, box_ink }
+  if draws_crops {
+    for box in boxes {
+      differences.paste(differences_in(box, page, scan, limits.tolerance))
+    }
+
+    places = changes.map(mark => mark.area) + boxes.list()
+    found.crops = Map.of_pairs(
+      parallel.map(
+        places,
+        place => (place, crop.draw(page, scan, differences, place, 4 * limits.cell_side)),
+      )
+    )
+  }
+
+  found
 }
 
 // Returns the scan with its boxes as they were approved. The rest of the page is judged from this,

@@ -1,4 +1,4 @@
-// pagecheck APPROVED SCAN [--boxes FILE]
+// pagecheck APPROVED SCAN [--boxes FILE] [--report FILE]
 //
 // This is the only module that reads or writes files.
 import cli
@@ -13,6 +13,7 @@ import ./difference { Tolerance }
 import ./page_order
 import ./picture
 import ./plane { Plane, Rect }
+import ./report
 import ./summary
 
 // Compares a scanned, signed contract with the approved page images. Exits with 0 if it's
@@ -21,6 +22,7 @@ data Options {
   approved: cli.File,     // an approved page, or a folder of them
   scan: cli.File,         // its scan, or a folder of scans in the same order
   boxes: cli.File?,       // the signature boxes, as lines of PAGE LEFT TOP WIDTH HEIGHT NAME
+  report: cli.File?,      // write an HTML report with side-by-side crops
   tolerance: Tolerance?,  // how many pixels ink may stray (2 at 300 dpi)
   speck: Size?,           // ignore marks of up to N pixels (4 at 300 dpi)
 }
@@ -99,7 +101,24 @@ fn check_pages(
   })
 }
 
+fn refuse_to_overwrite(report_path: Path, input: cli.File) {
+  if io.is_within(report_path, input.path()) or io.is_same_file(report_path, input.path()) {
+    fail BadInput { message: "the report can't replace {input.text()}, or go inside it" }
+  }
+}
+
+fn save_report(path: Path, options: Options, pages: [Outcome], all_boxes: [SignatureBox]) {
+  title = "{options.scan.text()}, compared with {options.approved.text()}"
+  io.save(path, report.html(title, pages, all_boxes).text())
+}
+
 fn run(options: Options) -> u8 {
+  if options.report is some(file) {
+    refuse_to_overwrite(file.path(), options.approved)
+    refuse_to_overwrite(file.path(), options.scan)
+    if options.boxes is some(input) { refuse_to_overwrite(file.path(), input) }
+  }
+
   (approved, scans) = (list_pages(options.approved.path()), list_pages(options.scan.path()))
   all_boxes: List<SignatureBox> = if options.boxes is some(file) {
     read_boxes(file.path(), approved.size)
@@ -107,8 +126,14 @@ fn run(options: Options) -> u8 {
     []
   }
 
-  settings = compare.Settings { tolerance: options.tolerance, speck_size: options.speck }
+  settings = compare.Settings {
+    tolerance: options.tolerance,
+    speck_size: options.speck,
+    draws_crops: options.report is not none,
+  }
+
   pages = check_pages(approved, scans, all_boxes, settings)
+  if options.report is some(file) { save_report(file.path(), options, pages, all_boxes) }
   io.write_stdout(summary.text(pages, all_boxes))
   contract.verdict(pages).exit_code
 }

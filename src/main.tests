@@ -1,5 +1,5 @@
 // These tests run the real main on a simulated machine.
-import server/scenarios { CommandResult, run_command, write_file }
+import server/scenarios { CommandResult, read_file, read_file_bytes, run_command, write_file }
 import /test/paper { Printer }
 
 fn slip(text: Str) -> Plane {
@@ -129,5 +129,39 @@ test "folders with no pages aren't called unchanged" with scenarios {
   with_pages([("empty/.hidden", slip(""))], () => {
     expect run_command("empty empty")
       == CommandResult { exit_code: 2, stderr: "pagecheck: empty: the folder has no pages\n" }
+  })
+}
+
+test "the report has a crop for each change, largest first, and for each box" with scenarios {
+  page = slip("Pay 3")
+  var scan = with_dot(page, 4)
+  paper.paint(edit scan, Rect.sized(10, 70, 6, 6), 255)
+  with_pages([("page", page), ("scan", scan)], () => {
+    write_file("boxes", "1 40 60 30 30 <Buyer>\n")
+    expect run_command("page scan --boxes boxes --report out.html").exit_code == 1
+    html = read_file("out.html") else panic("no report")
+    expect html.contains(`<h1 class="changed">CHANGED`)
+    expect html.count(`<img src="data:image/png;base64,`) == 3
+    (before, some(after)) = html.cut_text("added, 16 pixels") else panic("a change is missing")
+    expect before.contains("added, 36 pixels") and after.contains("&lt;Buyer&gt;")
+  })
+}
+
+test "the report never replaces an input, or becomes a page" with scenarios {
+  page = slip("Pay 3")
+  with_pages([("page", page), ("scans/1", page)], () => {
+    write_file("boxes", "")
+    target = each("page", "./boxes", "scans/1", "scans/out.html")
+    before = read_file_bytes(target)
+    result = run_command("page scans --boxes boxes --report {target}")
+    expect result.exit_code == 2 and result.stderr.contains("the report can't replace")
+    expect read_file_bytes(target) == before
+  })
+}
+
+test "a report that can't be saved is an error" with scenarios {
+  with_pages([("page", slip("Pay 3"))], () => {
+    result = run_command("page page --report nowhere/out.html")
+    expect result.exit_code == 2 and result.stdout == ""
   })
 }
