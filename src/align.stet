@@ -124,11 +124,16 @@ fn placements(page: Rect, scan: Rect) -> List<Affine> {
   maps
 }
 
+// A map for the whole page, and what was found of each tile near where it puts it.
+data Attempt { map: Affine, tiles: List<Finding> }
+
+fn Attempt.found_count(self) -> Int { @tiles.count(tile => tile is :found(_)) }
+
 // Whether at least half of the tiles that could be compared were found. A tile that was erased has
 // no say, so that a page that lost most of its text is still aligned, and the loss is shown.
-fn is_convincing(tiles: [Finding]) -> Bool {
-  found = tiles.count(tile => tile is :found(_))
-  tiles.all(tile => tile is :blank) or found >= max(1, tiles.count(tile => tile is :unlike))
+fn Attempt.is_convincing(self) -> Bool {
+  @tiles.all(tile => tile is :blank)
+    or @found_count() >= max(1, @tiles.count(tile => tile is :unlike))
 }
 
 // Returns the scan, redrawn in the page's coordinates, or none if the page can't be found in it.
@@ -141,6 +146,8 @@ pub fn align(page: Plane, scan: Plane) -> Plane? {
   landmarks = landmarks_of(coarse.page)
   tiles = squares_over(fine.page.area, tile_side, tile_side)
 
+  // A table can look convincing upside down too, so the placement that finds the most tiles wins.
+  var best: Attempt? = none
   for start in starts {
     reach = coarse.page.area.long_side().ceil_div(landmark_reach_divisor)
     matches = matches_in(coarse.search(start, landmarks, reach))
@@ -149,14 +156,19 @@ pub fn align(page: Plane, scan: Plane) -> Plane? {
     map = fine.refine(map, tiles, tile_reach)
     if start.inverse().after(map).distance_from(warp.identity) > fit.most_distortion { continue }
 
-    findings = fine.search(map, tiles, tile_reach)
-    if not is_convincing(findings) { continue }
-    columns = fine.page.area.width().ceil_div(tile_side)
-    wobble = Wobble.of(findings, columns, tile_side, fine.page_factor)
-    return redraw(page.area, scan, map, wobble, tile_reach * fine.page_factor)
+    attempt = Attempt { map, tiles: fine.search(map, tiles, tile_reach) }
+    if not attempt.is_convincing() { continue }
+    if best is none or best is some(other) and attempt.found_count() > other.found_count() {
+      best = attempt
+    }
+
+    if attempt.tiles.all(tile => tile is :blank | :found(_)) { break }
   }
 
-  none
+  chosen = try best
+  columns = fine.page.area.width().ceil_div(tile_side)
+  wobble = Wobble.of(chosen.tiles, columns, tile_side, fine.page_factor)
+  redraw(page.area, scan, chosen.map, wobble, tile_reach * fine.page_factor)
 }
 
 fn redraw(page: Rect, scan: Plane, map: Affine, wobble: Wobble, most_wobble: Size) -> Plane {

@@ -62,3 +62,21 @@ test "a blank page is aligned with anything of its shape" {
   expect strays(blank, scanned(blank, Scanner {})) == 0
   expect strays(blank, slip(1)) is some(count) and count > 1000
 }
+
+test "a table that's nearly the same upside down is turned the right way" {
+  var page = Plane.blank(Rect.sized(0, 0, 240, 340))
+  for i in 0..5 {
+    paper.paint(edit page, Rect.sized(20, 29 + 70 * i, 200, 2), 255)
+  }
+
+  for x in [20, 218] { paper.paint(edit page, Rect.sized(x, 29, 2, 282), 255) }
+  Printer.new().write(edit page, 70, 40, "Sum")
+  expect strays(page, scanned(page, Scanner { degrees: 180.5 })) == 0
+}
+
+test "a page that lost most of its text is still aligned" {
+  page = slip(1)
+  var sheet = copy page
+  paper.paint(edit sheet, Rect.sized(0, 128, 240, 212), 0)
+  expect strays(page, scanned(sheet, Scanner { degrees: 1.0 })) is some(count) and count > 1000
+}
