@@ -18,11 +18,21 @@ expect_text() {
   grep -qF -- "$2" "$1" || { echo "expected '$2' in $1, but got: $(cat "$1")"; exit 1; }
 }
 
-font=$(dirname "$0")/font.png
-expect_exit 0 "$PROGRAM" "$font" "$font"
-expect_text out 'UNCHANGED'
+# This is the example in README.md.
+cp -R "$(dirname "$0")/../example" .
+expect_exit 1 "$PROGRAM" example/approved example/signed --boxes example/boxes.txt --report report.html
+expect_text out 'page 1: 2 changes'
+expect_text out 'page 2: unchanged'
+expect_text out 'change 1: page 1, removed'
+expect_text out 'change 2: page 1, added'
+expect_text out 'box "Buyer" on page 2: new ink'
+expect_text out 'box "Seller" on page 2: no new ink'
+[ "$(grep -c '<img' report.html)" = 4 ]
 
-expect_exit 2 "$PROGRAM" "$font" missing
+expect_exit 0 "$PROGRAM" example/signed example/signed
+expect_exit 3 "$PROGRAM" example/approved/page-1.png example/signed/page-2.png
+
+expect_exit 2 "$PROGRAM" example/approved missing
 expect_text err 'no such file or folder'
 
 expect_exit 0 "$PROGRAM" --help
