@@ -140,23 +140,29 @@ simd fn unfilter(filter: u8, step: Int, above: [u8], edit row: [u8]) {
         row[x] = row[x] +% u8((Int(row[x - step]) + Int(above[x])) / 2)
       }
     }
-    4 => {
-      for x in 0..step { row[x] = row[x] +% above[x] }
-      for x in step..row.size {
-        row[x] = row[x] +% paeth(row[x - step], above[x], above[x - step])
-      }
-    }
+    4 => for channel in 0..step { unfilter_paeth(above[channel..], edit row[channel..], step) }
     else => fail Problem.damaged
+  }
+}
+
+// Each byte waits for the one before it, so that one is kept in a register.
+fn unfilter_paeth(above: [u8], edit row: [u8], step: Int) {
+  require above.size == row.size, 1 <= step <= 8
+
+  var left = u8(0), corner = u8(0)
+  for x in 0..row.size by step {
+    left = row[x] +% paeth(left, above[x], corner)
+    (row[x], corner) = (left, above[x])
   }
 }
 
 // Returns the neighbor that's nearest to left + up - corner. It picks by masks, because a scan's
 // noise makes branches unpredictable.
 inline fn paeth(left: u8, up: u8, corner: u8) -> u8 {
-  (rise, run) = (Int(up) - Int(corner), Int(left) - Int(corner))
-  (to_left, to_up, to_corner) = (rise.abs(), run.abs(), (rise + run).abs())
-  other = up ^ ((up ^ corner) & u8.wrap((to_corner - to_up) >> 63))
-  left ^ ((left ^ other) & u8.wrap((min(to_up, to_corner) - to_left) >> 63))
+  (low, high) = (Int(min(left, up)), Int(max(left, up)))
+  threshold = 3 * Int(corner) - Int(up) - Int(left)
+  other = low ^ ((low ^ Int(corner)) & ((threshold - high) >> 63))
+  u8.wrap(high ^ ((high ^ other) & ((low - threshold) >> 63)))
 }
 
 // Returns the darkness of each possible sample, for the color types that have one to a pixel.

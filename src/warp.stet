@@ -116,22 +116,48 @@ fn Position.is_within(self, area: Rect) -> Bool {
   0 <= @x >> fraction_bits < area.width() - 1 and 0 <= @y >> fraction_bits < area.height() - 1
 }
 
-// Fills `out` with samples along the line, which reaches `to` after a whole span.
-fn sample_line(source: Plane, from: Position, to: Position, edit out: [u8]) {
+// Fills `out` with samples along the line, which reaches `to` after a whole span. The pixels around
+// each sample are fetched one at a time, and then all are blended in vectors.
+simd fn sample_line(source: Plane, from: Position, to: Position, edit out: [u8]) {
   (x_step, y_step) = ((to.x - from.x) / span, (to.y - from.y) / span)
-  var x = from.x, y = from.y
-  width = source.area.width()
-  is_inside = from.is_within(source.area) and to.is_within(source.area)
-  for edit pixel in out {
-    (column, row) = (x >> fraction_bits, y >> fraction_bits)
-    if is_inside {
-      at = row * width + column
-      pixel = blend(source.pixels.load_le16(at), source.pixels.load_le16(at + width), x, y)
-    } else {
-      pixel = blend(pair_at(source, column, row), pair_at(source, column, row + 1), x, y)
+  var upper = [u16(0); span], lower = [u16(0); span]
+  if from.is_within(source.area) and to.is_within(source.area) {
+    fetch_pairs(source.pixels, source.area.width(), from, x_step, y_step, edit upper, edit lower)
+  } else {
+    for k in 0..span {
+      (column, row) =
+        ((from.x + k * x_step) >> fraction_bits, (from.y + k * y_step) >> fraction_bits)
+      (upper[k], lower[k]) = (pair_at(source, column, row), pair_at(source, column, row + 1))
     }
+  }
 
-    (x, y) = (x + x_step, y + y_step)
+  // Wrapping to 16 bits leaves just a position's fraction.
+  var samples = [u8(0); span]
+  for k in 0..span {
+    right = u16.wrap(from.x) +% u16(k) *% u16.wrap(x_step)
+    down = u16.wrap(from.y) +% u16(k) *% u16.wrap(y_step)
+    samples[k] = blend(upper[k], lower[k], right >> 8, down >> 8)
+  }
+
+  out.copy_from(samples[..out.size])
+}
+
+// The whole line is within the picture, so no sum here can wrap.
+inline fn fetch_pairs(
+  pixels: [u8],
+  width: Int,
+  from: Position,
+  x_step: Int,
+  y_step: Int,
+  edit upper: [u16; span],
+  edit lower: [u16; span],
+) {
+  below = pixels[width..]
+  var x = from.x, y = from.y
+  for k in 0..span {
+    at = (y >> fraction_bits) *% width +% (x >> fraction_bits)
+    (upper[k], lower[k]) = (pixels.load_le16(at), below.load_le16(at))
+    (x, y) = (x +% x_step, y +% y_step)
   }
 }
 
@@ -141,10 +167,11 @@ fn pair_at(source: Plane, column: Int, row: Int) -> u16 {
   u16(source.at(x, y)) | (u16(source.at(x + 1, y)) << 8)
 }
 
-// Weighs two pairs of pixels by how near the position is to each.
-inline fn blend(upper: u16, lower: u16, x: Int, y: Int) -> u8 {
-  (right, down) = ((x >> (fraction_bits - 8)) & 255, (y >> (fraction_bits - 8)) & 255)
-  above = Int(upper & 255) * (256 - right) + Int(upper >> 8) * right
-  below = Int(lower & 255) * (256 - right) + Int(lower >> 8) * right
-  u8.wrap((above * (256 - down) + below * down + (1 << 15)) >> 16)
+// Weighs two pairs of pixels by how far right and down the sample is, in 256ths of a pixel.
+inline fn blend(upper: u16, lower: u16, right: u16, down: u16) -> u8 {
+  require right < 256, down < 256
+
+  above = (upper & 255) *% (256 - right) +% (upper >> 8) *% right
+  below = (lower & 255) *% (256 - right) +% (lower >> 8) *% right
+  u8.wrap((u32(above) *% u32(256 - down) +% u32(below) *% u32(down) +% (1 << 15)) >> 16)
 }
