@@ -25,6 +25,9 @@ const tile_reach = 5
 // How different the proportions of a scan and its page may be. Legal and letter paper are 1.27.
 const most_shape_ratio = 1.35
 
+// How different their resolutions may be. Beyond this, a pen's stroke in one is lost in the other.
+const most_resolution_ratio = 4.5
+
 // Both pictures, shrunk to about the same size. They're blurred too, so that a sharp page looks
 // like its soft scan, and a thin line looks the same wherever it falls between pixels.
 type Level { page: Plane, page_factor: Int, scan: Plane, scan_factor: Int }
@@ -106,8 +109,12 @@ fn detail(picture: Plane) -> Int {
 fn nominal_scale(page: Rect, scan: Rect) -> F64 { F64(scan.short_side()) / F64(page.short_side()) }
 
 // Returns the ways that the page could lie squarely in the scan: upright, upside down or sideways.
+// If one is much longer than the other, the page may be at either end as well as in the middle.
 fn placements(page: Rect, scan: Rect) -> List<Affine> {
   var maps = List<Affine>()
+  scale = nominal_scale(page, scan)
+  if max(scale, 1.0 / scale) > most_resolution_ratio { return maps }
+
   for (x, y) in [(1.0, 0.0), (-1.0, 0.0), (0.0, 1.0), (0.0, -1.0)] {
     (width, height) = if y == 0.0 {
       (scan.width(), scan.height())
@@ -117,8 +124,18 @@ fn placements(page: Rect, scan: Rect) -> List<Affine> {
 
     shape_ratio = F64(width * page.height()) / F64(height * page.width())
     if max(shape_ratio, 1.0 / shape_ratio) > most_shape_ratio { continue }
-    across = Point { x, y }.times(nominal_scale(page, scan))
-    maps.push(Affine.similarity(across, warp.center_of(page), warp.center_of(scan)))
+
+    spare = Point {
+      x: F64(width) / scale - F64(page.width()),
+      y: F64(height) / scale - F64(page.height()),
+    }
+
+    is_loose = spare.length() > F64(page.long_side()) / F64(landmark_reach_divisor)
+    for end in [0.0, 0.5, -0.5] {
+      if end != 0.0 and not is_loose { break }
+      anchor = warp.center_of(page).plus(spare.times(end))
+      maps.push(Affine.similarity(Point { x, y }.times(scale), anchor, warp.center_of(scan)))
+    }
   }
 
   maps

@@ -80,3 +80,25 @@ test "a page that lost most of its text is still aligned" {
   paper.paint(edit sheet, Rect.sized(0, 128, 240, 212), 0)
   expect strays(page, scanned(sheet, Scanner { degrees: 1.0 })) is some(count) and count > 1000
 }
+
+test "a page is found at either end of a longer scan" {
+  page = slip(1)
+  scan = scanned(page, Scanner { degrees: 1.0 }).crop(Rect.sized(0, each(0, -92), 240, 432))
+  expect strays(page, Plane { ..scan, area: Rect.sized(0, 0, 240, 432) }) == 0
+}
+
+test "a dark border around the scan doesn't upset the alignment" {
+  // As on a real page, the margins are wider than a tile. A tile that the border crosses is lost.
+  page = Plane { ..slip(1).crop(Rect.sized(-64, -64, 368, 468)), area: Rect.sized(0, 0, 368, 468) }
+  var scan = Plane.blank(page.area)
+  scan.pixels.fill(255)
+  scan.paste(scanned(page, Scanner { degrees: 1.0 }).crop(Rect.sized(6, 6, 356, 456)))
+  aligned = align(page, scan) else panic("not aligned")
+  text = Rect.sized(15, 15, 338, 438)
+  expect difference.find(page.crop(text), aligned.crop(text), 1).pixels.all(pixel => pixel == 0)
+}
+
+test "a thumbnail isn't aligned with a full page, in which it would lose every mark" {
+  thumbnail = Plane.blank(Rect.sized(0, 0, 12, 17))
+  expect align(thumbnail, slip(1)) is none
+}
