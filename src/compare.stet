@@ -45,6 +45,9 @@ pub fn compare(page: Plane, scan: Plane, boxes: [Rect], settings: Settings) -> C
       and found.box_ink.all(pixels => pixels == 0)
   }
 
+  // Any others are compared only if they can be aligned.
+  claim if page != scan { (result is none) == (align.align(page, scan) is none) }
+
   // These need no search, which may find nothing to hold on to in a pattern or a faint page.
   if page == scan {
     return Comparison { changes: [], speck_count: 0, box_ink: List.filled(boxes.size, 0) }
@@ -96,8 +99,29 @@ fn compare_aligned(
 // because a signature's thickened ink would reach over its box's edge, and could stand in for a
 // stroke that was erased there.
 fn unsigned(page: Plane, scan: Plane, boxes: [Rect]) -> Plane {
+  require page.area == scan.area
+
+  // Nothing that's in a box on the scan gets through, and nothing outside the boxes is hidden.
+  claim result.area == scan.area
+  claim every x: Int, y: Int {
+    result.at(x, y) == if boxes.any(box => box.has(x, y)) { page.at(x, y) } else { scan.at(x, y) }
+  }
+
   var restored = copy scan
-  for box in boxes { restored.paste(page.crop(box)) }
+  for done, box in boxes {
+    invariant restored.area == scan.area
+    invariant every x: Int, y: Int {
+      restored.at(x, y)
+        == if boxes[..done].any(earlier => earlier.has(x, y)) {
+          page.at(x, y)
+        } else {
+          scan.at(x, y)
+        }
+    }
+
+    restored.paste(page.crop(box))
+  }
+
   restored
 }
 

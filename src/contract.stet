@@ -42,6 +42,14 @@ pub data Change { page: Int, mark: Mark }
 
 // Returns the changes on all pages, largest first. Equal ones stay in the order of the pages.
 pub fn ranked_changes(pages: [Outcome]) -> List<Change> {
+  claim every i in 1..result.size {
+    result[i - 1].mark.pixel_count() >= result[i].mark.pixel_count()
+  }
+
+  // No change is left off the list.
+  claim result.size
+    == pages.sum(page => if page is :compared(found) { found.changes.size } else { 0 })
+
   var changes = List<Change>()
   for index, outcome in pages {
     :compared(found) = outcome else continue

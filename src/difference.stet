@@ -28,6 +28,13 @@ const band_height = 32
 // stand out even when it's `blurred`, and the range is widened by a part of its own contrast. Even
 // shading has no contrast, so it doesn't explain what's written on it.
 inline fn is_unexplained(pixel: u8, blurred: u8, lightest: u8, darkest: u8) -> Bool {
+  // A shade that the other picture has nearby is always explained.
+  claim if lightest <= pixel <= darkest { not result }
+
+  // Ink where the other picture has only paper never is, and nor is paper where it has only black.
+  claim if darkest == 0 and pixel >= 56 and blurred >= 56 { result }
+  claim if lightest == 255 and pixel <= 100 and blurred <= 100 { result }
+
   leeway = u16(max(darkest, lightest) - lightest) * 3 / 4
   is_ink = u16(min(pixel, blurred)) >= unfaded(darkest) + leeway + least_ink
   is_hole = u16(lightest) >= unfaded(max(pixel, blurred)) + leeway + least_hole

@@ -89,6 +89,9 @@ fn check_pages(
   all_boxes: [SignatureBox],
   settings: compare.Settings,
 ) -> List<Outcome> {
+  // No approved page, and no scan, is passed over.
+  claim if succeeds { result.size >= approved.size and result.size >= scans.size }
+
   indexes = List.filled_by(max(approved.size, scans.size), index => index)
   cores.map(indexes, index => {
     if index >= scans.size { return Outcome.missing }
@@ -113,6 +116,12 @@ fn save_report(path: Path, options: Options, pages: [Outcome], all_boxes: [Signa
 }
 
 fn run(options: Options) -> u8 {
+  // It exits with 0 only if every page was compared, and none has a change.
+  claim if succeeds and result == 0 {
+    last check_pages returned outcomes
+      and every page in outcomes { page is :compared(found) and found.changes.size == 0 }
+  }
+
   if options.report is some(file) {
     refuse_to_overwrite(file.path(), options.approved)
     refuse_to_overwrite(file.path(), options.scan)

@@ -41,7 +41,7 @@ pub fn Rect.overlap(self, other: Rect) -> Rect? {
 
 // A byte for each pixel of an area, row by row. In a picture it's the darkness, from 0 for paper to
 // 255 for black. A plane keeps its coordinates when it's cropped, and is 0 outside its area.
-pub data Plane { area: Rect, pixels: List<u8> }
+pub data Plane { area: Rect, pixels: List<u8> } where pixels.size == area.width() * area.height()
 
 pub fn Plane.blank(area: Rect) -> Plane {
   Plane { area, pixels: List.filled(area.width() * area.height(), u8(0)) }
@@ -69,15 +69,60 @@ pub fn Plane.row(self, y: Int) -> [u8] {
 
 // Copies in the pixels of `source`, wherever the two overlap.
 pub fn Plane.paste(edit self, source: Plane) {
-  both = @area.overlap(source.area) else return
-  for y in both.top..both.bottom {
-    (to, from) = (@index(both.left, y), source.index(both.left, y))
-    @pixels[to..to + both.width()].copy_from(source.pixels[from..from + both.width()])
+  claim @area == old @area
+  claim every x: Int, y: Int {
+    @at(x, y)
+      == if @area.has(x, y) and source.area.has(x, y) {
+        source.at(x, y)
+      } else {
+        (old self).at(x, y)
+      }
   }
+
+  both = @area.overlap(source.area) else return
+  for row in both.top..both.bottom {
+    invariant @area == old @area
+    invariant every x: Int, y: Int {
+      @at(x, y) == if both.has(x, y) and y < row { source.at(x, y) } else { (old self).at(x, y) }
+    }
+
+    @paste_run(source, both.left, both.right, row)
+  }
+}
+
+fn Plane.paste_run(edit self, source: Plane, left: Int, right: Int, row: Int) {
+  require @area.has(left, row), source.area.has(left, row)
+  require left <= right, right <= @area.right, right <= source.area.right
+  claim @area == old @area
+  claim every x: Int, y: Int {
+    @at(x, y) == if y == row and left <= x < right { source.at(x, y) } else { (old self).at(x, y) }
+  }
+
+  (to, from) = (@index(left, row), source.index(left, row))
+  @pixels[to..to + right - left].copy_from(source.pixels[from..from + right - left])
+
+  // The run is one stretch of the list, which no other row shares.
+  prove every x: Int, y: Int {
+    if @area.has(x, y) {
+      (to <= @index(x, y) < to + right - left) == (y == row and left <= x < right)
+    }
+  } by {
+    rows_are_apart(y - @area.top, row - @area.top, @area.width())
+  }
+}
+
+proof fn rows_are_apart(first: Int, second: Int, width: Int) {
+  claim if first < second and width >= 0 { first * width + width <= second * width }
+  claim if second < first and width >= 0 { second * width + width <= first * width }
 }
 
 // The new area may reach beyond the old one.
 pub fn Plane.crop(self, area: Rect) -> Plane {
+  claim result.area == area
+  claim every x: Int, y: Int {
+    result.at(x, y) == if area.has(x, y) { @at(x, y) } else { 0 }
+  }
+
   var cropped = Plane.blank(area)
   cropped.paste(self)
   cropped
