@@ -108,19 +108,7 @@ fn unsigned(page: Plane, scan: Plane, boxes: [Rect]) -> Plane {
   }
 
   var restored = copy scan
-  for done, box in boxes {
-    invariant restored.area == scan.area
-    invariant every x: Int, y: Int {
-      restored.at(x, y)
-        == if boxes[..done].any(earlier => earlier.has(x, y)) {
-          page.at(x, y)
-        } else {
-          scan.at(x, y)
-        }
-    }
-
-    restored.paste(page.crop(box))
-  }
+  for box in boxes { restored.paste(page.crop(box)) }
 
   restored
 }

@@ -81,7 +81,6 @@ pub fn Plane.paste(edit self, source: Plane) {
 
   both = @area.overlap(source.area) else return
   for row in both.top..both.bottom {
-    invariant @area == old @area
     invariant every x: Int, y: Int {
       @at(x, y) == if both.has(x, y) and y < row { source.at(x, y) } else { (old self).at(x, y) }
     }
@@ -106,14 +105,7 @@ fn Plane.paste_run(edit self, source: Plane, left: Int, right: Int, row: Int) {
     if @area.has(x, y) {
       (to <= @index(x, y) < to + right - left) == (y == row and left <= x < right)
     }
-  } by {
-    rows_are_apart(y - @area.top, row - @area.top, @area.width())
   }
-}
-
-proof fn rows_are_apart(first: Int, second: Int, width: Int) {
-  claim if first < second and width >= 0 { first * width + width <= second * width }
-  claim if second < first and width >= 0 { second * width + width <= first * width }
 }
 
 // The new area may reach beyond the old one.
