@@ -43,6 +43,13 @@ test "small additions and removals are both found" {
   expect amount_area.overlap(changes[0].area) == changes[0].area
 }
 
+test "a tolerance of 1 tells an i from an l in a gray scan" {
+  var scan = Scanner.any(7).scan(slip("the ball"))
+  picture.whiten_paper(edit scan)
+  found = compare(slip("the bali"), scan, [], Settings { ..at_300_dpi, tolerance: 1 })
+  expect found?.changes.size == 1
+}
+
 test "dust is counted, and isn't a change" {
   page = slip("USD 3,500")
   var dusty = copy page

@@ -17,6 +17,8 @@ pub fn Printer.new() -> Printer {
 
 // Returns where the text ends.
 pub fn Printer.write(self, edit page: Plane, left: Int, top: Int, text: Str) -> ignorable Int {
+  require text.bytes.all(letter => letter is ' '..='~')
+
   var x = left
   for letter in text.bytes {
     var width = 0
