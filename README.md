@@ -42,9 +42,9 @@ thickens each version's ink in vector loops, and finds the pixels of each that t
 explain. src/marks.stet groups them, and src/compare.stet deals with the signature boxes.
 
 ## What's proved
-- A run that finishes exits with 0 only if every page has a comparison, and none has a change. So a
-  page that's missing, extra or can't be aligned never passes. Deciding whether a page can be aligned
-  is only tested.
+- A run that finishes exits with 0 only if every page has a comparison, and none has a change. A scan
+  that differs from its page gets no comparison unless it can be aligned. Deciding whether it can be,
+  and pairing each page with its own scan and comparison, are only tested.
 - Two pictures with the same pixels give no changes, no specks and no new ink.
 - The picture from which the rest of a page is judged has none of the scan's ink from inside a
   signature box, and all of it from outside. That this keeps every outside change in the report is
