@@ -1,4 +1,5 @@
 // Prints, signs and scans pages for the tests. Sizes are in pixels at 300 dpi.
+import math { tau }
 import random
 import /src/plane { Plane, Rect }
 import /src/png
@@ -85,6 +86,11 @@ pub fn sign(edit page: Plane, area: Rect) {
 
 fn floor(number: F64) -> Int { number.floor().to_int() else panic("not a number") }
 
+// A feeder moves each row of the paper by up to `height`, with `length` rows from crest to crest.
+pub data Wave { height: F64 = 0.0, length: F64 = 1.0, phase: F64 = 0.0 }
+
+fn Wave.at(self, y: F64) -> F64 { @height * (tau * y / @length + @phase).sin() }
+
 pub data Scanner {
   degrees: F64 = 0.0,
   shift: (F64, F64) = (0.0, 0.0),
@@ -92,6 +98,8 @@ pub data Scanner {
   zoom: F64 = 1.0,            // how the printer scaled the page
   stretch: F64 = 1.0,         // down the page, as when a feeder runs slow
   wobble: F64 = 0.0,          // the farthest that the paper's waves move its ink
+  sway: Wave = Wave {},       // the feeder's waves from side to side
+  surge: Wave = Wave {},      // and up and down
   blur: F64 = 0.5,            // how far the sensor sees to each side
   noise: Int = 10,            // the most that a pixel's darkness is off by
   paper: F64 = 20.0,          // the darkness of paper
@@ -131,9 +139,10 @@ pub fn Scanner.scan(self, page: Plane) -> Plane {
   var scan = Plane.blank(Rect.sized(0, 0, width, height))
   scan.pixels.parallel_chunks(width, (start, edit row) => {
     var rng = random.stream(@seed, start)
-    down = (F64(start / width) + 0.5 - F64(height) / 2.0 - @shift.1) * scale
+    fed = (F64(start / width) + 0.5 - F64(height) / 2.0 - @shift.1) * scale
+    (sway, down) = (@sway.at(fed), fed + @surge.at(fed))
     for column in 0..row.size {
-      across = (F64(column) + 0.5 - F64(width) / 2.0 - @shift.0) * scale
+      across = (F64(column) + 0.5 - F64(width) / 2.0 - @shift.0) * scale + sway
       (flat_x, flat_y) = (across * cos + down * sin, (down * cos - across * sin) / @stretch)
       x = page_width / 2.0 + flat_x + @wobble * (flat_y / 260.0 + flat_x / 900.0 + phase).sin()
       y = page_height / 2.0
