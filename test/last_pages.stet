@@ -6,14 +6,23 @@ import random
 import /src/plane { Plane, Rect }
 import ./paper { Printer, Scanner, Wave }
 
-// Some text, and then two columns of four lines to sign on.
-fn last_page(printer: Printer, seed: Int) -> Plane {
-  var rng = random.new(seed)
-  var page = Plane.blank(Rect.sized(0, 0, 2550, 3300))
-  text_height = paper.line_height * rng.between(3, 14)
-  printer.write_prose(edit page, Rect.sized(300, 380, 1900, text_height), seed)
-  printer.write(edit page, 1200, 3140, "Page 9")
+// How many pages each check draws.
+const draws = 12
 
+// A page whose text ends early, far above its number.
+fn short_page(printer: Printer, line_count: Size, seed: Int) -> Plane {
+  var page = Plane.blank(Rect.sized(0, 0, 2550, 3300))
+  printer.write_prose(edit page, Rect.sized(300, 300, 1900, paper.line_height * line_count), seed)
+  printer.write(edit page, 1200, 3140, "Page 9")
+  page
+}
+
+data Form { page: Plane, lines: List<Rect> }
+
+// Some text, and then two columns of four lines to sign on.
+fn form(printer: Printer, seed: Int) -> Form {
+  var rng = random.new(seed)
+  var page = short_page(printer, rng.between(3, 14), seed), lines = List<Rect>()
   (margin, top) = (rng.between(270, 334), rng.between(1500, 2000))
   for left in [margin, margin + 1050] {
     printer.write(edit page, left, top - 270, "For the Buyer")
@@ -21,32 +30,69 @@ fn last_page(printer: Printer, seed: Int) -> Plane {
       line = Rect.sized(left + 170, top + 200 * row, 710, 3)
       paper.paint(edit page, line, 255)
       printer.write(edit page, left, line.top - 39, label)
+      lines.push(line)
     }
   }
 
-  page
+  Form { page, lines }
 }
 
-// Returns the lines that report a change.
-fn changes_in(page: Plane, scan: Plane) -> List<Text> {
+// Panics unless the program reports one change in each of the places, and no other.
+fn expect_changes(page: Plane, scan: Plane, places: [Rect]) {
   io.save("page.pgm", paper.to_pgm(page), durable: false)
   io.save("scan.pgm", paper.to_pgm(scan), durable: false)
   program = Env.get("PROGRAM") else panic("PROGRAM isn't set")
   result = exec.run("{program} page.pgm scan.pgm", timeout: 2m)
   output = result.unchecked_output.utf8_lossy()
-  Console.print(output)
-  changes = output.lines().filter(line => line.starts_with("change ")).map(line => copy line)
-  if result.status != :exited(Int(not changes.is_empty())) { panic("the page wasn't compared") }
-  changes
+  corners = output.lines().filter_map(corner_of_change)
+  if result.status != :exited(Int(not places.is_empty()))
+      or corners.size != places.size
+      or not places.all(place => corners.any(((x, y)) => place.grown(2).has(x, y))) {
+    Console.print("expected changes at {places}, but got:\n{output}")
+    panic("a wrong report")
+  }
 }
 
-fn main() {
-  page = last_page(Printer.new(), 1)
-  scanner = Scanner {
+// Reads the place from a line such as "change 1: page 1, … at 460,1520".
+fn corner_of_change(line: Str) -> (Int, Int)? {
+  if not line.starts_with("change ") { return none }
+  (left, top) = (try line.cut_last(' ').1).cut(',')
+  (try left.to_int(), try (try top).to_int())
+}
+
+fn waves_are_not_a_change(printer: Printer) {
+  swaying = Scanner {
     sway: Wave { height: 2.0, length: 700.0, phase: 1.0 },
     surge: Wave { height: 2.0, length: 950.0 },
   }
 
-  changes = changes_in(page, scanner.scan(page))
-  if not changes.is_empty() { panic("a false alarm") }
+  first = form(printer, 1).page
+  expect_changes(first, swaying.scan(first), [])
+  for seed in 0..draws {
+    for page in [form(printer, seed).page, short_page(printer, 8 + seed % 12, seed)] {
+      expect_changes(page, Scanner.wavy(seed).scan(page), [])
+    }
+  }
+}
+
+// The end of a line is easily mistaken for a wave.
+fn waves_hide_no_change(printer: Printer) {
+  for seed in draws..2 * draws {
+    Form { page, lines } = form(printer, seed)
+    (longer, shorter) = (lines[seed % 8], lines[(seed + 2) % 8])
+    added = Rect.sized(longer.right, longer.top, 6, 3)
+    erased = Rect.sized(shorter.right - 8, shorter.top, 8, 3)
+    var sheet = copy page
+    paper.paint(edit sheet, added, 255)
+    paper.paint(edit sheet, erased, 0)
+    end = printer.write(edit sheet, 300, 2900, ",")
+    comma = Rect { left: 300, top: 2900, right: end, bottom: 2948 }
+    expect_changes(page, Scanner.wavy(seed).scan(sheet), [added, erased, comma])
+  }
+}
+
+fn main() {
+  printer = Printer.new()
+  waves_are_not_a_change(printer)
+  waves_hide_no_change(printer)
 }

@@ -125,6 +125,16 @@ pub fn Scanner.any(seed: Int) -> Scanner {
   }
 }
 
+// The same, with waves as high as README.md allows, which are often as short as it allows too.
+pub fn Scanner.wavy(seed: Int) -> Scanner {
+  var rng = random.stream(seed, 1)
+  Scanner { ..Scanner.any(seed), wobble: 0.0, sway: any_wave(edit rng), surge: any_wave(edit rng) }
+}
+
+fn any_wave(edit rng: random.Rng) -> Wave {
+  Wave { height: 2.0, length: 600.0 + 1800.0 * rng.float().powi(2), phase: tau * rng.float() }
+}
+
 fn spread(edit rng: random.Rng, most: F64) -> F64 { most * (2.0 * rng.float() - 1.0) }
 
 // This shares no geometry with the program.
