@@ -161,6 +161,9 @@ pub fn align(page: Plane, scan: Plane) -> Plane? {
   coarse = Level.of(page, scan, coarse_page_size)
   fine = Level.of(page, scan, fine_page_size)
   landmarks = landmarks_of(coarse.page)
+
+  // These take in what's too plain to be a landmark, such as a page number far below the text.
+  coarse_tiles = squares_over(coarse.page.area, landmark_side, landmark_side)
   tiles = squares_over(fine.page.area, tile_side, tile_side)
 
   // A table can look convincing upside down too, so the placement that finds the most tiles wins.
@@ -169,7 +172,7 @@ pub fn align(page: Plane, scan: Plane) -> Plane? {
     reach = coarse.page.area.long_side().ceil_div(landmark_reach_divisor)
     matches = matches_in(coarse.search(start, landmarks, reach))
     var map = coarse.correct(start, fit.improve(fit.consensus(matches, 1.5), matches, 1.5))
-    map = coarse.refine(map, landmarks, 3)
+    map = coarse.refine(map, coarse_tiles, tile_reach)
     map = fine.refine(map, tiles, tile_reach)
     if start.inverse().after(map).distance_from(warp.identity) > fit.most_distortion { continue }
 

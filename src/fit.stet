@@ -1,5 +1,5 @@
 // Finds the one map that best explains where many squares moved, although some matches are wrong.
-import ./patch { Match }
+import ./patch { Certainty, Match }
 import ./warp { Affine, Point }
 
 // How far a map may turn or scale the page, as a distance moved for each unit of length. It's about
@@ -13,14 +13,15 @@ fn miss(found: Match, map: Affine) -> Point { found.destination().minus(map.appl
 fn support(matches: [Match], map: Affine, slack: F64) -> Int {
   matches.sum(found => {
     off = miss(found, map)
-    Int(found.is_x_sure and off.x.abs() <= slack) + Int(found.is_y_sure and off.y.abs() <= slack)
+    Int(found.x_certainty != :guess and off.x.abs() <= slack)
+      + Int(found.y_certainty != :guess and off.y.abs() <= slack)
   })
 }
 
 // Tries the map that each sure match suggests, and then each pair, and returns the first with the
 // most support. Its time grows with the cube of the number of matches.
 pub fn consensus(matches: [Match], slack: F64) -> Affine {
-  sure = matches.filter(found => found.is_x_sure and found.is_y_sure)
+  sure = matches.filter(found => found.x_certainty != :guess and found.y_certainty != :guess)
   var candidates: List<Affine> = [warp.identity]
   for found in sure {
     candidates.push(Affine { ..warp.identity, offset: found.shift })
@@ -54,6 +55,13 @@ const stiffness: [F64; unknowns] = [0.001, 0.001, 30.0, 30.0, 3000.0, 3000.0]
 // Each row has the factors of the unknowns, and then what they should add up to.
 type Equation = [F64; unknowns + 1]
 
+// A feeder's wave moves a whole row, so what's measured in a row shares one say. Otherwise the
+// slope of the wave under a paragraph would be taken for the whole page's.
+fn weight_of(certainty: Certainty, count_in_row: Int) -> F64 {
+  say = if certainty == :firm { 10.0 } else { 1.0 }
+  say / F64(count_in_row)
+}
+
 // Corrects the map by least squares, going by the matches that it already gets within `slack`.
 pub fn improve(map: Affine, matches: [Match], slack: F64) -> Affine {
   if matches.is_empty() { return map }
@@ -67,12 +75,15 @@ pub fn improve(map: Affine, matches: [Match], slack: F64) -> Affine {
   for found in matches {
     Point { x, y } = found.center.minus(middle)
     off = miss(found, map)
-    if found.is_x_sure and off.x.abs() <= slack {
-      observe(edit system, [1.0, 0.0, x, -y, x, y, off.x])
+    row = matches.filter(other => other.center.y == found.center.y)
+    if found.x_certainty != :guess and off.x.abs() <= slack {
+      weight = weight_of(found.x_certainty, row.count(other => other.x_certainty != :guess))
+      observe(edit system, [1.0, 0.0, x, -y, x, y, off.x], weight)
     }
 
-    if found.is_y_sure and off.y.abs() <= slack {
-      observe(edit system, [0.0, 1.0, y, x, -y, x, off.y])
+    if found.y_certainty != :guess and off.y.abs() <= slack {
+      weight = weight_of(found.y_certainty, row.count(other => other.y_certainty != :guess))
+      observe(edit system, [0.0, 1.0, y, x, -y, x, off.y], weight)
     }
   }
 
@@ -88,9 +99,9 @@ pub fn improve(map: Affine, matches: [Match], slack: F64) -> Affine {
 }
 
 // Adds an observation to the normal equations.
-fn observe(edit system: [Equation; unknowns], seen: Equation) {
+fn observe(edit system: [Equation; unknowns], seen: Equation, weight: F64) {
   for row in 0..unknowns {
-    for column in 0..=unknowns { system[row][column] += seen[row] * seen[column] }
+    for column in 0..=unknowns { system[row][column] += weight * seen[row] * seen[column] }
   }
 }
 

@@ -2,7 +2,7 @@ import random
 
 fn match_for(map: Affine, x: Int, y: Int) -> Match {
   center = Point { x: F64(x), y: F64(y) }
-  Match { center, shift: map.apply(center).minus(center), is_x_sure: true, is_y_sure: true }
+  Match { center, shift: map.apply(center).minus(center), x_certainty: :firm, y_certainty: :firm }
 }
 
 fn corner_error(map: Affine, truth: Affine) -> F64 {
@@ -31,12 +31,19 @@ test "one line of text shows a turn, and not a shear" {
   expect corner_error(improve(warp.identity, matches, 2.0), truth) < 0.05
 }
 
+test "a wave under a paragraph doesn't outvote the foot of the page" {
+  wave = Affine { ..warp.identity, down: Point { x: 0.01, y: 1.0 } }
+  var matches = List.filled_by(80, i => match_for(wave, i % 16 * 20, i / 16 * 20))
+  matches.push(match_for(warp.identity, 150, 400))
+  expect miss(matches[80], improve(warp.identity, matches, 2.0)).length() < 0.25
+}
+
 test "a guessed part of a shift is ignored, and no matches change nothing" {
   line = Match {
     center: warp.origin,
     shift: Point { x: 1.0, y: 1.0 },
-    is_x_sure: false,
-    is_y_sure: true,
+    x_certainty: :guess,
+    y_certainty: :firm,
   }
 
   map = improve(consensus([line], 2.0), [line], 2.0)

@@ -8,9 +8,17 @@ const least_contrast = 16
 // The least correlation of a square with its own scan. Unrelated text seldom reaches it.
 const least_correlation = 0.8
 
-// The center of a square, and how far it moved. A ruled line only shows a move across it, and a
-// row of dots fits in many places, so either part of the shift may be a mere guess.
-pub data Match { center: Point, shift: Point, is_x_sure: Bool, is_y_sure: Bool }
+// How much a pixel's move has to cost for a shift to be firm. The end of a ruled line costs less,
+// and the stem of a letter several times as much.
+const least_firmness = 60_000
+
+// How well one part of a shift is known. A ruled line only shows a move across it, and a row of
+// dots fits in many places, so a part may be a mere guess. A weak one rests on so little ink, such
+// as the end of a line, that a small change could fake it.
+pub type Certainty = guess | weak | firm
+
+// The center of a square, and how far it moved.
+pub data Match { center: Point, shift: Point, x_certainty: Certainty, y_certainty: Certainty }
 
 pub fn Match.destination(self) -> Point { @center.plus(@shift) }
 
@@ -55,15 +63,24 @@ pub fn find(approved: Plane, scan: Plane, square: Rect, reach: Int) -> Finding {
   is_y_sure = y.abs() < reach and not costs.any_below(worse, (_, other) => (other - y).abs() >= 2)
 
   var shift = Point { x: F64(x), y: F64(y) }
+  var x_certainty = Certainty.guess, y_certainty = Certainty.guess
   if is_x_sure {
-    shift.x += lowest_point(costs.at(x - 1, y), cost, costs.at(x + 1, y))
+    (before, after) = (costs.at(x - 1, y), costs.at(x + 1, y))
+    shift.x += lowest_point(before, cost, after)
+    x_certainty = certainty(before, cost, after)
   }
 
   if is_y_sure {
-    shift.y += lowest_point(costs.at(x, y - 1), cost, costs.at(x, y + 1))
+    (before, after) = (costs.at(x, y - 1), costs.at(x, y + 1))
+    shift.y += lowest_point(before, cost, after)
+    y_certainty = certainty(before, cost, after)
   }
 
-  :found(Match { center: warp.center_of(square), shift, is_x_sure, is_y_sure })
+  :found(Match { center: warp.center_of(square), shift, x_certainty, y_certainty })
+}
+
+fn certainty(before: Int, middle: Int, after: Int) -> Certainty {
+  if (before + after) / 2 - middle >= least_firmness { :firm } else { :weak }
 }
 
 // Returns where the parabola through three costs is lowest, measured from the middle one, which is

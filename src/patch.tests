@@ -35,7 +35,7 @@ test "text is found to a fraction of a pixel" {
   page = page_with("Buyer", "pays 30")
   for (x, y) in [(0.0, 0.0), (2.5, -1.25), (-3.7, 3.4)] {
     :found(found) = find(page, moved(page, x, y), square, 5) else panic("not found")
-    expect found.is_x_sure and found.is_y_sure
+    expect found.x_certainty == :firm and found.y_certainty == :firm
     expect found.shift.minus(Point { x, y }).length() < 0.15
   }
 }
@@ -44,8 +44,19 @@ test "a ruled line only shows a move across it" {
   var page = Plane.blank(page_area)
   paper.paint(edit page, Rect.sized(0, 60, 128, 3), 255)
   :found(found) = find(page, moved(page, 3.0, 2.0), square, 5) else panic("not found")
-  expect found.is_y_sure and not found.is_x_sure
+  expect found.y_certainty == :firm and found.x_certainty == :guess
   expect (found.shift.y - 2.0).abs() < 0.1
+}
+
+test "the end of a line shows a move along it, but only weakly" {
+  var page = Plane.blank(page_area)
+  paper.paint(edit page, Rect.sized(0, 60, 42, 2), 255)
+  :found(found) = find(page.blurred(), moved(page.blurred(), 3.0, 0.0), square, 5) else {
+    panic("not found")
+  }
+
+  // The scan's ink is faded, so its line seems to end a fraction of a pixel early.
+  expect found.x_certainty == :weak and warp.whole(found.shift.x) == 3
 }
 
 test "blank, erased and different squares are told apart" {

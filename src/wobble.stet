@@ -16,10 +16,14 @@ pub type Wobble { columns: Int, rows: Int, tile_side: F64, shifts: List<Point> }
 pub fn Wobble.of(tiles: [Finding], columns: Int, side: Int, factor: Int) -> Wobble {
   require columns >= 1, tiles.size >= columns, tiles.size % columns == 0
 
-  across =
-    settle(sure_parts(tiles, found => if found.is_x_sure { found.shift.x } else { none }), columns)
-  down =
-    settle(sure_parts(tiles, found => if found.is_y_sure { found.shift.y } else { none }), columns)
+  across = settle(
+    sure_parts(tiles, found => if found.x_certainty != :guess { found.shift.x } else { none }),
+    columns,
+  )
+  down = settle(
+    sure_parts(tiles, found => if found.y_certainty != :guess { found.shift.y } else { none }),
+    columns,
+  )
   shifts = List.filled_by(tiles.size, i => Point { x: across[i], y: down[i] }.times(F64(factor)))
   Wobble { columns, rows: tiles.size / columns, tile_side: F64(side * factor), shifts }
 }

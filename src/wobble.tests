@@ -1,5 +1,5 @@
-fn moved(x: F64, y: F64, is_x_sure: Bool = true) -> Finding {
-  :found(Match { center: warp.origin, shift: Point { x, y }, is_x_sure, is_y_sure: true })
+fn moved(x: F64, y: F64, x_certainty: patch.Certainty = :firm) -> Finding {
+  :found(Match { center: warp.origin, shift: Point { x, y }, x_certainty, y_certainty: :firm })
 }
 
 test "shifts are blended between tiles, in the page's own pixels" {
@@ -11,7 +11,7 @@ test "shifts are blended between tiles, in the page's own pixels" {
 
 test "a tile that slid away, or can't be measured, follows its neighbors" {
   var tiles = List.filled(9, moved(1.0, -1.0))
-  tiles[4] = each(moved(4.0, 3.0), moved(0.0, -1.0, is_x_sure: false), :blank, :erased, :unlike)
+  tiles[4] = each(moved(4.0, 3.0), moved(0.0, -1.0, :guess), :blank, :erased, :unlike)
   expect Wobble.of(tiles, 3, 10, 1).shifts.all(shift => shift == Point { x: 1.0, y: -1.0 })
 }
 
