@@ -17,7 +17,7 @@
 3. A page that can't be aligned is never called unchanged.
 4. Identical pages give exactly zero differences.
 5. A contract is called unchanged only if every one of its pages was compared and found unchanged.
-6. Scanner wobble alone isn't reported as a change.
+6. Scanner wobble within README.md's limit isn't reported as a change.
 
 ## Other rules
 - Ink that's removed from inside a signature box is a change. Any mark that's added there and is

@@ -26,6 +26,9 @@ found but a page couldn't be aligned.
   `pdftoppm -r 300 contract.pdf folder/page`.
 - Use 300 dpi for both, and scan in gray or color. A coarser or black-and-white scan loses thin
   strokes, which are then reported as removed. A scan may be skewed, upside down or sideways.
+- A feeder's waves may move the rows of a page by up to 2 pixels each way at 300 dpi, both across and
+  down, if they're smooth and at least 600 pixels (2 inches) from crest to crest. Higher or shorter
+  waves may be reported as changes, first at the ends of ruled lines.
 - `--boxes FILE` has a line `PAGE LEFT TOP WIDTH HEIGHT NAME` for each signature box. These and all
   reported places are in the approved page's pixels.
 - `--tolerance N` is how many pixels ink may stray, which is 2 at 300 dpi. A change that stays so

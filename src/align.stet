@@ -22,6 +22,9 @@ const landmark_reach_divisor = 10
 const tile_side = 64
 const tile_reach = 5
 
+// The waves are measured in smaller tiles, of which at least nine go from one crest to the next.
+const wave_tile_side = 32
+
 // How different the proportions of a scan and its page may be. Legal and letter paper are 1.27.
 const most_shape_ratio = 1.35
 
@@ -62,6 +65,12 @@ fn Level.refine(self, map: Affine, squares: [Rect], reach: Int) -> Affine {
   matches = matches_in(@search(map, squares, reach))
   rough = fit.improve(warp.identity, matches, F64(reach))
   @correct(map, fit.improve(rough, matches, F64(reach) / 2.0))
+}
+
+// Measures what the map leaves.
+fn Level.wobble(self, map: Affine) -> Wobble {
+  tiles = @search(map, squares_over(@page.area, wave_tile_side, wave_tile_side), tile_reach)
+  Wobble.of(tiles, @page.area.width().ceil_div(wave_tile_side), wave_tile_side, @page_factor)
 }
 
 fn matches_in(findings: [Finding]) -> List<Match> {
@@ -186,9 +195,7 @@ pub fn align(page: Plane, scan: Plane) -> Plane? {
   }
 
   chosen = try best
-  columns = fine.page.area.width().ceil_div(tile_side)
-  wobble = Wobble.of(chosen.tiles, columns, tile_side, fine.page_factor)
-  redraw(page.area, scan, chosen.map, wobble, tile_reach * fine.page_factor)
+  redraw(page.area, scan, chosen.map, fine.wobble(chosen.map), tile_reach * fine.page_factor)
 }
 
 fn redraw(page: Rect, scan: Plane, map: Affine, wobble: Wobble, most_wobble: Size) -> Plane {

@@ -58,7 +58,8 @@ pub fn find(approved: Plane, scan: Plane, square: Rect, reach: Int) -> Finding {
   }
 
   // A shift is sure if it's inside the search, and every clearly different one fits clearly worse.
-  worse = cost + cost / 4 + warp.whole((ours + theirs) / 100.0)
+  // The margin is small enough that the end of a long line makes that much difference.
+  worse = cost + cost / 8 + warp.whole((ours + theirs) / 400.0)
   is_x_sure = x.abs() < reach and not costs.any_below(worse, (other, _) => (other - x).abs() >= 2)
   is_y_sure = y.abs() < reach and not costs.any_below(worse, (_, other) => (other - y).abs() >= 2)
 

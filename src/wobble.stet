@@ -1,12 +1,20 @@
 // The small shifts that are left after a page is aligned overall, as a smooth field.
 //
 // The field has no seams, so no ink can hide between two tiles. And a tile has to agree with its
-// neighbors, so it can't slide away to make an altered word fit.
-import ./patch { Finding, Match }
+// neighbors, so it can't slide away to make an altered word fit. A feeder moves a whole row of the
+// paper at once, so a tile with little ink goes by the rest of its row, even where that's far off.
+import ./patch { Certainty, Finding, Match }
 import ./warp { Point }
 
 // How far a tile's shift may be from its neighbors', in the pixels that it was measured in.
 const most_disagreement = 1.25
+
+// How far it may be from what's expected, if there's little to go by. This allows for a wave's
+// whole swing, from trough to crest.
+const most_swing = 2.25
+
+// This many tiles along a row are as far as one tile up or down.
+const row_stretch = 12.0
 
 // The shift at the center of each tile, row by row.
 pub type Wobble { columns: Int, rows: Int, tile_side: F64, shifts: List<Point> }
@@ -16,51 +24,78 @@ pub type Wobble { columns: Int, rows: Int, tile_side: F64, shifts: List<Point> }
 pub fn Wobble.of(tiles: [Finding], columns: Int, side: Int, factor: Int) -> Wobble {
   require columns >= 1, tiles.size >= columns, tiles.size % columns == 0
 
-  across = settle(
-    sure_parts(tiles, found => if found.x_certainty != :guess { found.shift.x } else { none }),
-    columns,
-  )
-  down = settle(
-    sure_parts(tiles, found => if found.y_certainty != :guess { found.shift.y } else { none }),
-    columns,
-  )
+  across = settle(tiles, columns, found => (found.shift.x, found.x_certainty))
+  down = settle(tiles, columns, found => (found.shift.y, found.y_certainty))
   shifts = List.filled_by(tiles.size, i => Point { x: across[i], y: down[i] }.times(F64(factor)))
   Wobble { columns, rows: tiles.size / columns, tile_side: F64(side * factor), shifts }
 }
 
-fn sure_parts(tiles: [Finding], part_of: fn(Match) -> F64?) -> List<F64?> {
-  tiles.map(tile => if tile is :found(found) { part_of(found) } else { none })
-}
-
 // Drops the measurements that stand out, and fills each gap from the nearest that are left.
-fn settle(measured: [F64?], columns: Int) -> List<F64> {
-  var known = List<F64?>.filled_by(measured.size, i => {
-    shift = try measured[i]
+fn settle(tiles: [Finding], columns: Int, part_of: fn(Match) -> (F64, Certainty)) -> List<F64> {
+  parts = tiles.map(tile => if tile is :found(found) { part_of(found) } else { (0.0, :guess) })
+  measured = parts.map(((shift, certainty)) => if certainty == :guess { none } else { some(shift) })
+
+  // An anchor is a firm shift that agrees with those around it.
+  anchors = List<F64?>.filled_by(parts.size, i => {
+    (shift, :firm) = parts[i] else return none
     usual = try median(around(measured, columns, i))
     if (shift - usual).abs() <= most_disagreement { shift } else { none }
   })
 
-  loop {
-    grown = List<F64?>.filled_by(known.size, i => known[i] else median(around(known, columns, i)))
-    if grown == known { break }
-    known = grown
-  }
+  // Any other shift could come from a change, such as a line that was made longer. So it's kept
+  // only if it's close to what the anchors say or, where there are none, to the rest of its row.
+  known = List<F64?>.filled_by(parts.size, i => {
+    if anchors[i] is not none { return anchors[i] }
+    shift = try measured[i]
+    (expected, limit) = match estimate(anchors, columns, i) {
+      none => (majority(measured.chunk(i / columns, columns)) else 0.0, most_swing)
+      some(nearby) if parts[i].1 == :firm and around(measured, columns, i).is_empty() =>
+        (nearby, most_swing)
+      some(nearby) => (nearby, most_disagreement)
+    }
 
-  // A gap is only left if nothing was measured, and then the overall alignment stands.
-  known.map(shift => shift else 0.0)
+    if (shift - expected).abs() <= limit { shift } else { none }
+  })
+
+  // Where nothing was measured, the overall alignment stands.
+  List.filled_by(known.size, i => known[i] else estimate(known, columns, i) else 0.0)
 }
 
-// Returns what's known of a tile and the eight that touch it.
+// Blends what's known of the rows around a tile, of which the nearest shifts count by far the most.
+fn estimate(shifts: [F64?], columns: Int, index: Int) -> F64? {
+  require shifts[index] is none
+
+  (column, row) = (index % columns, index / columns)
+  var sum = 0.0, total_weight = 0.0
+  for y in max(row - 1, 0)..min(row + 2, shifts.size / columns) {
+    for x, known in shifts.chunk(y, columns) {
+      shift = known else continue
+      squared_distance = (F64(x - column) / row_stretch).powi(2) + F64(y - row).powi(2)
+      weight = 1.0 / squared_distance.powi(3)
+      (sum, total_weight) = (sum + weight * shift, total_weight + weight)
+    }
+  }
+
+  if total_weight > 0.0 { sum / total_weight } else { none }
+}
+
+// Returns what's known of the eight tiles that touch one.
 fn around(shifts: [F64?], columns: Int, index: Int) -> List<F64> {
   (column, row) = (index % columns, index / columns)
   var near = List<F64>()
   for y in max(row - 1, 0)..min(row + 2, shifts.size / columns) {
     for x in max(column - 1, 0)..min(column + 2, columns) {
-      if shifts[y * columns + x] is some(shift) { near.push(shift) }
+      if (x, y) != (column, row) and shifts[y * columns + x] is some(shift) { near.push(shift) }
     }
   }
 
   near
+}
+
+// Returns the median of a row's shifts, if there are enough of them to outvote a wrong one.
+fn majority(row: [F64?]) -> F64? {
+  shifts = row.filter_map(shift => shift)
+  if shifts.size >= 3 { median(shifts) } else { none }
 }
 
 fn median(take values: List<F64>) -> F64? {
