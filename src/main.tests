@@ -83,6 +83,62 @@ test "each signature box is reported" with scenarios {
   })
 }
 
+// A form with two lines to sign on, and scans of it. A form is named for the width of its boxes.
+const signing = embed "../test/signing/"
+
+fn check_form(box_width: Int, scan: Str, check: fn(CommandResult)) {
+  scenarios.run(main, autostart: false, () => {
+    for (name, file) in signing { write_file(name, file) }
+    write_file("boxes", "1 64 54 {box_width} 54 By\n1 64 114 {box_width} 54 Name\n")
+    check(run_command("form-{box_width}.png {scan}.png --boxes boxes"))
+  })
+}
+
+test "an honestly signed form is unchanged" with scenarios {
+  (box_width, scan) = each((153, "signed"), (150, "signed-skewed"))
+  check_form(box_width, scan, result => {
+    expect result.exit_code == 0 and result.stdout.count(": new ink") == 2
+  })
+}
+
+const lengthened = "page 1: 1 change\nchange 1: page 1, added, 10 pixels in 5x2 at 205,156\n"
+
+test "a lengthened line is reported" with scenarios {
+  check_form(140, "lengthened", result => {
+    boxes = "box \"By\" on page 1: no new ink\nbox \"Name\" on page 1: no new ink\n"
+    expect result == CommandResult { exit_code: 1, stdout: "{lengthened}{boxes}{changed}" }
+  })
+}
+
+test "signing doesn't hide a lengthened line" with scenarios {
+  check_form(140, "lengthened-signed", result => {
+    expect result.exit_code == 1 and result.stdout.starts_with(lengthened)
+  })
+}
+
+test "the erased end of a signed line is the only change" with scenarios {
+  check_form(153, "erased-signed", result => {
+    expect result.exit_code == 1
+    expect result.stdout.starts_with("page 1: 1 change\nchange 1: page 1, removed, ")
+    expect result.stdout.contains("x2 at 204,96\n")
+  })
+}
+
+test "signatures on a blank sheet can't be aligned" with scenarios {
+  check_form(153, "signatures-only", result => {
+    expect result == CommandResult {
+      exit_code: 3,
+      stdout: """
+        page 1: can't be aligned, so it wasn't compared
+        box "By" on page 1: not checked
+        box "Name" on page 1: not checked
+        NOT VERIFIED: a page couldn't be aligned
+
+        """,
+    }
+  })
+}
+
 test "a box that isn't on an approved page is refused" with scenarios {
   (line, message) = each(
     ("1 70 60 50 Buyer", "boxes:1: expected PAGE LEFT TOP WIDTH HEIGHT NAME"),
