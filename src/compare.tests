@@ -111,6 +111,40 @@ test "ink at the edge of a box doesn't stand in for a line that was erased besid
   expect found.changes == [Mark { area: Rect.sized(10, 18, 20, 2), added: 0, removed: 40 }]
 }
 
+test "whatever is written in the boxes, the same changes are reported" (seed: u32) {
+  set_time_limit(120s)
+  var rng = random.new(seed)
+  var page = Plane.blank(Rect.sized(0, 0, 224, 160))
+  printer = Printer.new()
+  printer.write(edit page, 8, 0, "Pay 3,500")
+  width = rng.between(90, 130)
+  boxes = [Rect.sized(70, 54, width, 44), Rect.sized(70, 106, width, 44)]
+  for box in boxes {
+    printer.write(edit page, 4, box.top, "By")
+    paper.paint(edit page, Rect.sized(box.left, box.bottom - 12, width, 2), 255)
+  }
+
+  // Half of the sheets have a line that was lengthened, outside its box.
+  var sheet = copy page, expected = List<Mark>()
+  if rng.chance(0.5) {
+    (box, extra) = (boxes[rng.below(2)], rng.between(5, 9))
+    paper.paint(edit sheet, Rect.sized(box.right, box.bottom - 12, extra, 2), 255)
+    beyond_tolerance = Rect.sized(box.right + 2, box.bottom - 12, extra - 2, 2)
+    expected.push(Mark { area: beyond_tolerance, added: 2 * (extra - 2), removed: 0 })
+  }
+
+  expect compare(page, sheet, boxes, at_300_dpi)?.changes == expected
+  for box in boxes {
+    paper.scribble(edit sheet, Rect { ..box, right: box.right - rng.below(40) }, edit rng)
+
+    // A forger might trace the line a little to one side, to drag the page after it.
+    traced = Rect.sized(box.left, box.bottom - 12 + rng.between(-4, 4), width - rng.below(8), 2)
+    if rng.chance(0.5) { paper.paint(edit sheet, traced, 255) }
+  }
+
+  expect compare(page, sheet, boxes, at_300_dpi)?.changes == expected
+}
+
 fn blotted(edit rng: random.Rng) -> Plane {
   var picture = Plane.blank(Rect.sized(0, 0, 32, 32))
   for _ in 0..8 {

@@ -37,15 +37,19 @@ fn form(printer: Printer, seed: Int) -> Form {
   Form { page, lines }
 }
 
-// Panics unless the program reports one change in each of the places, and no other.
-fn expect_changes(page: Plane, scan: Plane, places: [Rect]) {
+// Panics unless the program reports one change in each of the places and no other, and new ink in
+// every box.
+fn expect_changes(page: Plane, scan: Plane, places: [Rect], boxes: [Rect] = []) {
   io.save("page.pgm", paper.to_pgm(page), durable: false)
   io.save("scan.pgm", paper.to_pgm(scan), durable: false)
+  box_lines = boxes.map(box => "1 {box.left} {box.top} {box.width()} {box.height()} Box\n")
+  io.save("boxes", box_lines.join(""), durable: false)
   program = Env.get("PROGRAM") else panic("PROGRAM isn't set")
-  result = exec.run("{program} page.pgm scan.pgm", timeout: 2m)
+  result = exec.run("{program} page.pgm scan.pgm --boxes boxes", timeout: 2m)
   output = result.unchecked_output.utf8_lossy()
   corners = output.lines().filter_map(corner_of_change)
   if result.status != :exited(Int(not places.is_empty()))
+      or output.count(": new ink") != boxes.size
       or corners.size != places.size
       or not places.all(place => corners.any(((x, y)) => place.grown(2).has(x, y))) {
     Console.print("expected changes at {places}, but got:\n{output}")
@@ -91,8 +95,36 @@ fn waves_hide_no_change(printer: Printer) {
   }
 }
 
+fn signing_changes_nothing(printer: Printer) {
+  for seed in 0..2 * draws {
+    var rng = random.new(seed)
+    Form { page, lines } = form(printer, seed)
+    var sheet = copy page, boxes = List<Rect>(), places = List<Rect>()
+    for line in lines {
+      // On every third page the boxes take in the labels, so nothing outside shows how they moved.
+      left = line.left - if seed % 3 == 0 { 190 } else { 15 }
+      boxes.push(Rect { left, top: line.top - 139, right: line.right, bottom: line.top + 46 })
+      (width, height) = (rng.between(300, 680), rng.between(50, 130))
+      (x, y) = (line.left + rng.below(690 - width), line.top + rng.between(3, 30) - height)
+      paper.scribble(edit sheet, Rect.sized(x, y, width, height), edit rng)
+    }
+
+    if seed >= draws {
+      (longer, shorter) = (lines[seed % 8], lines[(seed + 2) % 8])
+      places.push(Rect.sized(longer.right, longer.top, 6, 3))
+      places.push(Rect.sized(shorter.right - 8, shorter.top, 8, 3))
+      paper.paint(edit sheet, places[0], 255)
+      paper.paint(edit sheet, places[1], 0)
+    }
+
+    scan = if seed % 4 == 1 { sheet } else { Scanner.wavy(seed).scan(sheet) }
+    expect_changes(page, scan, places, boxes)
+  }
+}
+
 fn main() {
   printer = Printer.new()
   waves_are_not_a_change(printer)
   waves_hide_no_change(printer)
+  signing_changes_nothing(printer)
 }
