@@ -25,15 +25,29 @@ const tile_reach = 5
 // The waves are measured in smaller tiles, of which at least nine go from one crest to the next.
 const wave_tile_side = 32
 
+// How far shrinking and blurring spread ink, in a level's pixels.
+const ink_spread = 2
+
 // How different the proportions of a scan and its page may be. Legal and letter paper are 1.27.
 const most_shape_ratio = 1.35
 
 // How different their resolutions may be. Beyond this, a pen's stroke in one is lost in the other.
 const most_resolution_ratio = 4.5
 
+// Whether what was printed in the signature boxes helps to align the page. While it's ignored, the
+// scan's boxes aren't looked at, so nothing that's written there can drag the rest of the page.
+pub type BoxPrint = ignored | followed
+
 // Both pictures, shrunk to about the same size. They're blurred too, so that a sharp page looks
 // like its soft scan, and a thin line looks the same wherever it falls between pixels.
-type Level { page: Plane, page_factor: Int, scan: Plane, scan_factor: Int }
+type Level {
+  page: Plane,
+  page_factor: Int,
+  scan: Plane,
+  scan_factor: Int,
+  boxes: List<Rect> = [],
+  box_print: BoxPrint = :ignored,
+}
 
 fn Level.of(page: Plane, scan: Plane, page_size: Int) -> Level {
   page_factor = max(1, (page.area.long_side() + page_size / 2) / page_size)
@@ -46,12 +60,30 @@ fn Level.of(page: Plane, scan: Plane, page_size: Int) -> Level {
   }
 }
 
+// Marks the signature boxes, with a margin in this level's pixels.
+fn Level.mark_boxes(edit self, boxes: [Rect], margin: Size, box_print: BoxPrint) {
+  shrink = Affine.scaling(1.0 / F64(@page_factor))
+  @boxes = boxes.map(box => shrink.bounds(box).grown(margin))
+  @box_print = box_print
+
+  // The scan's ink counts in a box only where the page has ink, so this blinds the search there.
+  if box_print == :ignored {
+    for box in @boxes { @page.paste(Plane.blank(box)) }
+  }
+}
+
 // Looks for each square of the small page, near where the map puts it.
 fn Level.search(self, map: Affine, squares: [Rect], reach: Int) -> List<Finding> {
   small_map =
     Affine.scaling(1.0 / F64(@scan_factor)).after(map).after(Affine.scaling(F64(@page_factor)))
   view = warp.resample(@scan, @page.area.grown(reach), point => small_map.apply(point))
-  parallel.map(squares, square => patch.find(@page, view, square, reach))
+  parallel.map(squares, square => {
+    if @box_print == :followed and @boxes.any(box => box.overlap(square) is not none) {
+      patch.find_signed(@page, view, square, reach, @boxes)
+    } else {
+      patch.find(@page, view, square, reach, @boxes)
+    }
+  })
 }
 
 // Applies a correction that was measured in this level's pixels.
@@ -74,7 +106,7 @@ fn Level.wobble(self, map: Affine) -> Wobble {
 }
 
 fn matches_in(findings: [Finding]) -> List<Match> {
-  findings.filter_map(finding => if finding is :found(found) { found } else { none })
+  findings.filter_map(finding => finding.best_match())
 }
 
 // Covers the area with squares, row by row.
@@ -156,7 +188,8 @@ data Attempt { map: Affine, tiles: List<Finding> }
 fn Attempt.found_count(self) -> Int { @tiles.count(tile => tile is :found(_)) }
 
 // Whether at least half of the tiles that could be compared were found. A tile that was erased has
-// no say, so that a page that lost most of its text is still aligned, and the loss is shown.
+// no say, so that a page that lost most of its text is still aligned, and the loss is shown. Nor
+// has one that's covered by a signature.
 fn Attempt.is_convincing(self) -> Bool {
   @tiles.all(tile => tile is :blank)
     or @found_count() >= max(1, @tiles.count(tile => tile is :unlike))
@@ -164,11 +197,19 @@ fn Attempt.is_convincing(self) -> Bool {
 
 // Returns the scan, redrawn in the page's coordinates, or none if the page can't be found in it.
 // The result covers the whole page and the whole scan, so that no ink is cut off.
-pub fn align(page: Plane, scan: Plane) -> Plane? {
+pub fn align(
+  page: Plane,
+  scan: Plane,
+  boxes: [Rect] = [],
+  box_print: BoxPrint = :ignored,
+) -> Plane? {
   starts = placements(page.area, scan.area)
   if starts.is_empty() { return none }
-  coarse = Level.of(page, scan, coarse_page_size)
-  fine = Level.of(page, scan, fine_page_size)
+  var coarse = Level.of(page, scan, coarse_page_size), fine = Level.of(page, scan, fine_page_size)
+
+  // No shift of a fine tile reaches into a box. A margin that wide would hide too many landmarks.
+  coarse.mark_boxes(boxes, ink_spread, box_print)
+  fine.mark_boxes(boxes, ink_spread + tile_reach, box_print)
   landmarks = landmarks_of(coarse.page)
 
   // These take in what's too plain to be a landmark, such as a page number far below the text.

@@ -46,16 +46,39 @@ pub fn compare(page: Plane, scan: Plane, boxes: [Rect], settings: Settings) -> C
   }
 
   // Any others are compared only if they can be aligned.
-  claim if page != scan { (result is none) == (align.align(page, scan) is none) }
+  claim if page != scan {
+    (result is none)
+      == (lay_over(page, scan, boxes, limits_for(page.area, settings).tolerance) is none)
+  }
 
   // These need no search, which may find nothing to hold on to in a pattern or a faint page.
   if page == scan {
     return Comparison { changes: [], speck_count: 0, box_ink: List.filled(boxes.size, 0) }
   }
 
-  aligned = try align.align(page, scan)
   limits = limits_for(page.area, settings)
+  aligned = try lay_over(page, scan, boxes, limits.tolerance)
   compare_aligned(page.crop(aligned.area), aligned, boxes, limits, settings.draws_crops)
+}
+
+// Aligns the scan without looking in its boxes. That leaves their print out of place only if it was
+// altered, or if too little is printed around them, and only then does it have to be followed.
+fn lay_over(page: Plane, scan: Plane, boxes: [Rect], tolerance: Tolerance) -> Plane? {
+  claim result == align.align(page, scan, boxes, :ignored)
+    or result == align.align(page, scan, boxes, :followed)
+
+  by_the_rest = align.align(page, scan, boxes, :ignored)
+  if boxes.all(box => by_the_rest is some(aligned) and holds_print(box, page, aligned, tolerance)) {
+    return by_the_rest
+  }
+
+  align.align(page, scan, boxes, :followed) else by_the_rest
+}
+
+// Whether the scan has all that was printed in the box, well within the tolerance. It looks only
+// for missing ink, so that handwriting doesn't count against it.
+fn holds_print(box: Rect, page: Plane, scan: Plane, tolerance: Tolerance) -> Bool {
+  not differences_in(box, page, scan, tolerance / 2).pixels.has(difference.removed)
 }
 
 fn compare_aligned(

@@ -87,6 +87,13 @@ test "a signature is new ink in its own box, and isn't a change" {
   expect found.box_ink[0] > 1000 and found.box_ink[1] == 0
 }
 
+test "a page whose only print is in a box is aligned by that" {
+  var sheet = form()
+  paper.sign(edit sheet, Rect.sized(46, 406, 188, 88))
+  found = compared(form(), sheet, Scanner.any(5), [Rect.sized(25, 35, 360, 480)])
+  expect found.changes == [] and found.box_ink[0] > 1000
+}
+
 test "the part of a stroke that leaves its box is a change" {
   var sheet = form()
   paper.paint(edit sheet, Rect.sized(100, 385, 4, 60), 255)

@@ -32,7 +32,8 @@ pub fn Wobble.of(tiles: [Finding], columns: Int, side: Int, factor: Int) -> Wobb
 
 // Drops the measurements that stand out, and fills each gap from the nearest that are left.
 fn settle(tiles: [Finding], columns: Int, part_of: fn(Match) -> (F64, Certainty)) -> List<F64> {
-  parts = tiles.map(tile => if tile is :found(found) { part_of(found) } else { (0.0, :guess) })
+  parts =
+    tiles.map(tile => if tile.best_match() is some(found) { part_of(found) } else { (0.0, :guess) })
   measured = parts.map(((shift, certainty)) => if certainty == :guess { none } else { some(shift) })
 
   // An anchor is a firm shift that agrees with those around it.

@@ -88,7 +88,8 @@ pub fn sign(edit page: Plane, area: Rect) {
 pub fn scribble(edit page: Plane, area: Rect, edit rng: random.Rng) {
   (pen, ink) = (rng.between(2, 7), u8(rng.between(150, 255)))
   (width, height) = (F64(area.width() - pen), F64(area.height() - pen))
-  (turns, slant, swell) = (10.0 + 70.0 * rng.float().powi(2), 0.08 * rng.float(), 15.0 * rng.float())
+  (turns, slant, swell) =
+    (10.0 + 70.0 * rng.float().powi(2), 0.08 * rng.float(), 15.0 * rng.float())
   phase = tau * rng.float()
   steps = 20 * area.long_side()
   for step in 0..=steps {
@@ -96,7 +97,9 @@ pub fn scribble(edit page: Plane, area: Rect, edit rng: random.Rng) {
     angle = turns * t + phase
     x = floor(0.5 + width * (slant + (1.0 - 2.0 * slant) * t + slant * angle.cos()))
     y = floor(0.5 + height * (0.5 + 0.5 * angle.sin() * (0.7 + 0.3 * (swell * t).cos())))
-    for i in 0..pen * pen { stain(edit page, area.left + x + i % pen, area.top + y + i / pen, ink) }
+    for i in 0..pen * pen {
+      stain(edit page, area.left + x + i % pen, area.top + y + i / pen, ink)
+    }
   }
 }
 
