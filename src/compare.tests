@@ -102,6 +102,13 @@ test "the part of a stroke that leaves its box is a change" {
   expect found.changes[0].area.bottom == first_box.top and found.box_ink[0] > 0
 }
 
+test "a stroke along the inside of a box's edge isn't a change, though it wobbles over" {
+  var sheet = form()
+  paper.paint(edit sheet, Rect.sized(100, first_box.bottom - 4, 80, 4), 255)
+  found = compared(form(), sheet, Scanner.wavy(each(13, 23)), [first_box])
+  expect found.changes == [] and found.box_ink[0] > 0
+}
+
 test "ink that's removed from a box is a change" {
   var sheet = form()
   paper.paint(edit sheet, Rect.sized(100, 470, 40, 20), 0)
