@@ -122,9 +122,31 @@ fn signing_changes_nothing(printer: Printer) {
   }
 }
 
+// Ink at a box's edge wobbles like any other, and so lands on either side of it.
+fn handwriting_may_fill_its_box(printer: Printer) {
+  for seed in 0..draws {
+    var rng = random.new(seed)
+    Form { page, lines } = form(printer, seed)
+    boxes = lines.map(line => Rect.sized(line.left, line.top - 139, line.width(), 185))
+    var sheet = copy page, places = List<Rect>()
+    for box in boxes { paper.scribble(edit sheet, box, edit rng) }
+
+    // On every other page, one stroke does leave its box.
+    if seed % 2 == 1 {
+      box = boxes[rng.below(8)]
+      stroke = Rect.sized(box.left + rng.below(700), box.top - 5, 4, 30)
+      paper.paint(edit sheet, stroke, 255)
+      places.push(Rect { ..box, top: stroke.top, bottom: box.top })
+    }
+
+    expect_changes(page, Scanner.wavy(seed).scan(sheet), places, boxes)
+  }
+}
+
 fn main() {
   printer = Printer.new()
   waves_are_not_a_change(printer)
   waves_hide_no_change(printer)
   signing_changes_nothing(printer)
+  handwriting_may_fill_its_box(printer)
 }
