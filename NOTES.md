@@ -22,6 +22,9 @@
 ## Other rules
 - Ink that's removed from inside a signature box is a change. Any mark that's added there and is
   larger than a speck is new ink, whether or not it's a signature.
+- Handwriting may wobble out of its box by the tolerance. So new ink that lies wholly that close to a
+  box counts as a speck, whether or not the box is signed. A mark that reaches farther is reported in
+  full. There's no such allowance if all the print outside the boxes is exactly in place.
 - Everything in the scan is compared, even beyond the page's edge, where a place can be negative. So
   staples, punched holes and a scanner's dark border are reported as added.
 - A color counts by its darkest channel, so a highlighter is ink. A change of color alone isn't seen.

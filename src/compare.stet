@@ -58,7 +58,21 @@ pub fn compare(page: Plane, scan: Plane, boxes: [Rect], settings: Settings) -> C
 
   limits = limits_for(page.area, settings)
   aligned = try lay_over(page, scan, boxes, limits.tolerance)
-  compare_aligned(page.crop(aligned.area), aligned, boxes, limits, settings.draws_crops)
+  spill = if boxes.is_empty() or is_in_place(page, scan, boxes) { 0 } else { limits.tolerance }
+  compare_aligned(page.crop(aligned.area), aligned, boxes, limits, spill, settings.draws_crops)
+}
+
+// Whether all the print outside the boxes is exactly where it was, so that nothing has wobbled.
+fn is_in_place(page: Plane, scan: Plane, boxes: [Rect]) -> Bool {
+  if page.area != scan.area { return false }
+  for y in page.area.top..page.area.bottom {
+    scanned = scan.row(y)
+    for i, ink in page.row(y) {
+      if scanned[i] < ink and not boxes.any(box => box.has(page.area.left + i, y)) { return false }
+    }
+  }
+
+  true
 }
 
 // Aligns the scan without looking in its boxes. That leaves their print out of place only if it was
@@ -81,11 +95,13 @@ fn holds_print(box: Rect, page: Plane, scan: Plane, tolerance: Tolerance) -> Boo
   not differences_in(box, page, scan, tolerance / 2).pixels.has(difference.removed)
 }
 
+// Handwriting may have wobbled out of its box by up to `spill` pixels.
 fn compare_aligned(
   page: Plane,
   scan: Plane,
   boxes: [Rect],
   limits: Limits,
+  spill: Size = 0,
   draws_crops: Bool = false,
 ) -> Comparison {
   var differences = difference.find(page, unsigned(page, scan, boxes), limits.tolerance)
@@ -99,7 +115,10 @@ fn compare_aligned(
   }
 
   all = marks.group(differences, limits.cell_side)
-  changes = all.filter(mark => mark.pixel_count() > limits.speck_size)
+  rims = boxes.map(box => box.grown(spill))
+  changes = all.filter(
+    mark => mark.pixel_count() > limits.speck_size and not is_spilled(mark, differences, rims)
+  )
   var found = Comparison { changes, speck_count: all.size - changes.size, box_ink }
   if draws_crops {
     for box in boxes {
@@ -116,6 +135,19 @@ fn compare_aligned(
   }
 
   found
+}
+
+// Whether the mark is only new ink on the rims of boxes. What's written in the boxes has no say in
+// this, or it could excuse a mark beside it.
+fn is_spilled(mark: Mark, differences: Plane, rims: [Rect]) -> Bool {
+  if mark.removed > 0 { return false }
+  for y in mark.area.top..mark.area.bottom {
+    for x in mark.area.left..mark.area.right {
+      if differences.at(x, y) != 0 and not rims.any(rim => rim.has(x, y)) { return false }
+    }
+  }
+
+  true
 }
 
 // Returns the scan with its boxes as they were approved. The rest of the page is judged from this,

@@ -109,6 +109,17 @@ test "a stroke along the inside of a box's edge isn't a change, though it wobble
   expect found.changes == [] and found.box_ink[0] > 0
 }
 
+test "where nothing has wobbled, a stroke may not leave its box at all" {
+  var sheet = form()
+  paper.paint(edit sheet, Rect.sized(100, first_box.top - 1, 80, 4), 255)
+  sliver = Mark { area: Rect.sized(100, first_box.top - 1, 80, 1), added: 80, removed: 0 }
+  expect compare(form(), sheet, [first_box], at_300_dpi)?.changes == [sliver]
+
+  // A pen that grays the print in the box doesn't pass for wobble.
+  paper.paint(edit sheet, Rect.sized(100, 470, 4, 20), 220)
+  expect compare(form(), sheet, [first_box], at_300_dpi)?.changes == [sliver]
+}
+
 test "ink that's removed from a box is a change" {
   var sheet = form()
   paper.paint(edit sheet, Rect.sized(100, 470, 40, 20), 0)
@@ -121,7 +132,7 @@ test "ink at the edge of a box doesn't stand in for a line that was erased besid
   box = Rect.sized(5, 20, 30, 15)
   paper.paint(edit page, Rect.sized(10, 18, 20, 2), 255)
   paper.paint(edit scan, box, 255)
-  found = compare_aligned(page, scan, [box], limits_for(page.area, at_300_dpi))
+  found = compare_aligned(page, scan, [box], limits_for(page.area, at_300_dpi), each(0, 2))
   expect found.changes == [Mark { area: Rect.sized(10, 18, 20, 2), added: 0, removed: 40 }]
 }
 
@@ -183,8 +194,9 @@ test "no ink that's written in a box takes away a change outside it" (seed: u32)
   }
 
   limits = Limits { tolerance: rng.below(4), speck_size: rng.below(5), cell_side: 2 }
-  reported = compare_aligned(page, signed, boxes, limits).changes
-  for change in compare_aligned(page, clean, boxes, limits).changes {
+  spill = if rng.chance(0.5) { limits.tolerance } else { 0 }
+  reported = compare_aligned(page, signed, boxes, limits, spill).changes
+  for change in compare_aligned(page, clean, boxes, limits, spill).changes {
     expect reported.any(
       mark => mark.area.union(change.area) == mark.area
         and mark.added >= change.added
