@@ -12,8 +12,8 @@ approved page, the scan and their differences side by side.
     page 1: 2 changes
     page 2: unchanged
     change 1: page 1, removed, 626 pixels in 66x29 at 698,708
-    change 2: page 1, added, 44 pixels in 7x14 at 894,554
-    box "Buyer" on page 2: new ink (6,193 pixels)
+    change 2: page 1, added, 42 pixels in 7x13 at 894,555
+    box "Buyer" on page 2: new ink (6,305 pixels)
     box "Seller" on page 2: no new ink
     CHANGED: the scan differs from what was approved
 
@@ -28,7 +28,9 @@ found but a page couldn't be aligned.
   strokes, which are then reported as removed. A scan may be skewed, upside down or sideways.
 - A feeder's waves may move the rows of a page by up to 2 pixels each way at 300 dpi, both across and
   down, if they're smooth and at least 600 pixels (2 inches) from crest to crest. Higher or shorter
-  waves may be reported as changes, first at the ends of ruled lines.
+  waves may be reported as changes, first at the ends of ruled lines. Waves are measured from the
+  print, so a ruled line needs some text in its rows, such as "Date:". On pages whose lines had none,
+  about 1 simulated scan in 100 got a false change.
 - `--boxes FILE` has a line `PAGE LEFT TOP WIDTH HEIGHT NAME` for each signature box. These and all
   reported places are in the approved page's pixels.
 - `--tolerance N` is how many pixels ink may stray, which is 2 at 300 dpi. A change that stays so
@@ -44,6 +46,9 @@ src/align.stet finds the page in the scan overall, and then tile by tile. src/di
 thickens each version's ink in vector loops, and finds the pixels of each that the other can't
 explain. src/marks.stet groups them, and src/compare.stet deals with the signature boxes.
 
+A page is aligned by what's outside its boxes, so that handwriting can't drag it. Only if that leaves
+a box's own print missing or out of place is the page aligned again, with that print's help.
+
 ## What's proved
 - A run that finishes exits with 0 only if every page has a comparison, and none has a change. A scan
   that differs from its page gets no comparison unless it can be aligned. Deciding whether it can be,
@@ -51,15 +56,16 @@ explain. src/marks.stet groups them, and src/compare.stet deals with the signatu
 - Two pictures with the same pixels give no changes, no specks and no new ink.
 - The picture from which the rest of a page is judged has none of the scan's ink from inside a
   signature box, and all of it from outside. That this keeps every outside change in the report is
-  only tested.
+  only tested, and so is that handwriting doesn't mislead the alignment.
 - A pixel is never a difference if its shade is within the other version's nearby shades. Solid ink
   where the other has only paper nearby always is. Finding those nearby shades is only tested.
 - The ranking has as many changes as the pages have, with the largest first.
 
 ## What's only tested
 - Thickening, resampling and matching agree with plain versions on generated pictures.
-- Wobble isn't reported, and altered digits, erased strokes and signatures are. These tests use a
-  simulated scanner, with up to full pages. **No real scans have been tried.**
+- Wobble isn't reported, and altered digits, erased strokes and signatures are. Waves up to the limit
+  and handwriting in the boxes neither make a change nor hide one. These tests use a simulated
+  scanner, with up to full pages. **No real scans have been tried.**
 - The picture readers, grouping, the order of pages, the boxes file, the crops and the printed words.
 
 Indexes and arithmetic that aren't proved safe are checked at run time, so a bug there stops the
