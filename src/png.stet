@@ -5,6 +5,7 @@ import cursor
 import gzip
 import ./plane { Plane, Rect }
 import ./raster { Problem }
+import ./unfilter { Band }
 
 const signature: [u8; 8] = [0x89, 'P', 'N', 'G', '\r', '\n', 0x1a, '\n']
 
@@ -61,7 +62,7 @@ pub fn decode(file: [u8]) -> Plane {
 
   // Each row has a byte for its filter, and then its samples.
   size = passes.sum(pass => pass.height(area) * (1 + header.row_bytes(pass.width(area))))
-  var rows = gzip.decompress(contents.compressed, max_output: size, format: :zlib) catch _ {
+  rows = gzip.decompress(contents.compressed, max_output: size, format: :zlib) catch _ {
     fail Problem.damaged
   }
 
@@ -70,17 +71,13 @@ pub fn decode(file: [u8]) -> Plane {
   shades = shades_of(contents)
   var picture = Plane.blank(area), at = 0
   for pass in passes {
-    row_bytes = header.row_bytes(pass.width(area))
-    var above = List.filled(row_bytes, u8(0)), darkness = List.filled(pass.width(area), u8(0))
-    for i in 0..pass.height(area) {
-      filter = rows[at]
-      edit samples = rows[at + 1..at + 1 + row_bytes]
-      unfilter(filter, header.row_bytes(1), above, edit samples)
-      above.copy_from(samples)
+    var band = Band.new(header.row_bytes(1), header.row_bytes(pass.width(area)), pass.height(area))
+    var darkness = List.filled(pass.width(area), u8(0)), y = pass.top
+    at += band.add(rows[at..], samples => {
       read_row(contents, shades, samples, edit darkness)
-      place_row(darkness, pass, pass.top + i * pass.y_step, edit picture)
-      at += 1 + row_bytes
-    }
+      place_row(darkness, pass, y, edit picture)
+      y += pass.y_step
+    })
   }
 
   picture
@@ -123,46 +120,6 @@ fn read_header(body: [u8]) -> Header {
   if not is_allowed or interlace > 1 { fail Problem.damaged }
   area = raster.area_of(body.load_be32(0), body.load_be32(4))
   Header { area, color_type, depth, is_interlaced: interlace == 1 }
-}
-
-// Each filter stores a byte's difference from a guess that's made from its neighbors. `step` is the
-// distance to the same byte of the pixel on the left.
-simd fn unfilter(filter: u8, step: Int, above: [u8], edit row: [u8]) {
-  require above.size == row.size, 1 <= step <= row.size
-
-  match filter {
-    0 => {}
-    1 => for x in step..row.size { row[x] = row[x] +% row[x - step] }
-    2 => for x in 0..row.size { row[x] = row[x] +% above[x] }
-    3 => {
-      for x in 0..step { row[x] = row[x] +% above[x] / 2 }
-      for x in step..row.size {
-        row[x] = row[x] +% u8((Int(row[x - step]) + Int(above[x])) / 2)
-      }
-    }
-    4 => for channel in 0..step { unfilter_paeth(above[channel..], edit row[channel..], step) }
-    else => fail Problem.damaged
-  }
-}
-
-// Each byte waits for the one before it, so that one is kept in a register.
-fn unfilter_paeth(above: [u8], edit row: [u8], step: Int) {
-  require above.size == row.size, 1 <= step <= 8
-
-  var left = u8(0), corner = u8(0)
-  for x in 0..row.size by step {
-    left = row[x] +% paeth(left, above[x], corner)
-    (row[x], corner) = (left, above[x])
-  }
-}
-
-// Returns the neighbor that's nearest to left + up - corner. It picks by masks, because a scan's
-// noise makes branches unpredictable.
-inline fn paeth(left: u8, up: u8, corner: u8) -> u8 {
-  (low, high) = (Int(min(left, up)), Int(max(left, up)))
-  threshold = 3 * Int(corner) - Int(up) - Int(left)
-  other = low ^ ((low ^ Int(corner)) & ((threshold - high) >> 63))
-  u8.wrap(high ^ ((high ^ other) & ((low - threshold) >> 63)))
 }
 
 // Returns the darkness of each possible sample, for the color types that have one to a pixel.

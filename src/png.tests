@@ -13,11 +13,6 @@ test "every layout gives the same picture" {
   }
 }
 
-test "the Paeth guess follows the standard" (left: u8, up: u8, corner: u8) {
-  guess = Int(left) + Int(up) - Int(corner)
-  expect paeth(left, up, corner) == [left, up, corner].min_by(near => (guess - Int(near)).abs())
-}
-
 // Makes a file with true checksums around any contents.
 fn file_of(width: u32, height: u32, layout: [u8], rows: [u8], extra: [u8] = []) -> List<u8> {
   header = chunk("IHDR", concat([width.be_bytes(), height.be_bytes(), layout]))
