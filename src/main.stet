@@ -4,7 +4,6 @@
 import cli
 import cores
 import io
-import parallel
 import system
 import ./boxes { SignatureBox }
 import ./compare
@@ -13,6 +12,8 @@ import ./difference { Tolerance }
 import ./page_order
 import ./picture
 import ./plane { Plane, Rect }
+import ./png
+import ./raster
 import ./report
 import ./summary
 
@@ -44,18 +45,36 @@ fn list_pages(path: Path) -> List<Path> {
   pages
 }
 
-// Decoding is most of a page's work, so the two pictures are decoded side by side.
-fn read_pictures(first: Path, second: Path) -> (Plane, Plane) {
-  (first_file, second_file) = (io.read(first), io.read(second))
-  (first_name, second_name) = ("{first}", "{second}")
-  parallel.both_complete(
-    () => decode(first_file, first_name),
-    () => decode(second_file, second_name),
-  )
+// A PNG file is decoded as it's read. Any other file, or a pipe, is read whole.
+type PictureFile = open_png(io.File) | whole(List<u8>)
+
+fn open_picture(path: Path) -> PictureFile {
+  file = io.open(path)
+  is_png = file.stat().kind == :file
+    and file.read_exact(0, png.signature.size) is some(start)
+    and png.is_png(start)
+  if is_png { :open_png(file) } else { :whole(file.read_all()) }
 }
 
-fn decode(file: [u8], name: Str) -> Plane {
-  picture.read(file) catch problem { fail BadInput { message: "{name}: {problem.message}" } }
+fn read_picture(path: Path, take source: PictureFile) -> Plane {
+  match source {
+    :open_png(file) => file.fail_if_changed(() => picture.read_png(file.size(), (at, edit into) => {
+      if file.read_at(at, edit into) < into.size { fail file.error(:changed) }
+    }))
+    :whole(bytes) => picture.read(bytes)
+  } catch e {
+    match e {
+      // Another program is rewriting the file, and `io.read` tries again until that's over.
+      io.Error { reason: :changed, .. } => read_picture(path, :whole(io.read(path)))
+      io.Error(failure) => fail failure
+      raster.Problem(problem) => fail BadInput { message: "{path}: {problem.message}" }
+    }
+  }
+}
+
+fn read_pictures(first: Path, second: Path) -> (Plane, Plane) {
+  (first_file, second_file) = (open_picture(first), open_picture(second))
+  (read_picture(first, first_file), read_picture(second, second_file))
 }
 
 fn read_boxes(path: Path, page_count: Int) -> List<SignatureBox> {

@@ -2,6 +2,7 @@
 import ./netpbm
 import ./plane { Plane }
 import ./png
+import ./raster { Problem }
 
 // A sheet that's darker than this counts as inked, so that a black scan isn't taken for a blank.
 const darkest_paper = 80
@@ -11,6 +12,12 @@ const grain = 8
 
 pub fn read(file: [u8]) -> Plane {
   var picture = if png.is_png(file) { png.decode(file) } else { netpbm.decode(file) }
+  whiten_paper(edit picture)
+  picture
+}
+
+pub fn read_png<E>(size: Size, read_at: fn(Int, edit [u8]) fails E | Problem) -> Plane {
+  var picture = png.decode_in_pieces(size, read_at)
   whiten_paper(edit picture)
   picture
 }

@@ -1,13 +1,12 @@
 // Reads PNG files of every color type and depth. Transparent pixels are taken to be on white paper.
 // It also writes the one kind that crops need.
 import crc
-import cursor
 import gzip
 import ./plane { Plane, Rect }
 import ./raster { Problem }
 import ./unfilter { Band }
 
-const signature: [u8; 8] = [0x89, 'P', 'N', 'G', '\r', '\n', 0x1a, '\n']
+pub const signature: [u8; 8] = [0x89, 'P', 'N', 'G', '\r', '\n', 0x1a, '\n']
 
 table ColorType | code: u8 | channels: Int | least_depth: Int | most_depth: Int {
   gray          | 0        | 1             | 1                | 16
@@ -19,13 +18,8 @@ table ColorType | code: u8 | channels: Int | least_depth: Int | most_depth: Int 
 
 data Header { area: Rect, color_type: ColorType, depth: Int, is_interlaced: Bool }
 
-// The chunks that bear on the pixels.
-data Contents {
-  header: Header,
-  palette: [u8] = [],
-  transparency: [u8] = [],
-  compressed: List<u8> = [],
-}
+// The chunks that say what the samples mean.
+data Contents { header: Header, palette: List<u8> = [], transparency: List<u8> = [] }
 
 // The pixels that one pass of an interlaced file holds.
 data Pass { left: Int, top: Int, x_step: Int, y_step: Int }
@@ -55,61 +49,206 @@ pub fn is_png(file: [u8]) -> Bool { file.starts_with(signature) }
 
 pub fn decode(file: [u8]) -> Plane {
   if not is_png(file) { fail Problem.unknown_format }
-  contents = read_chunks(file[signature.size..]) catch cursor.Error(_) { fail Problem.truncated }
-  header = contents.header
-  area = header.area
-  passes = if header.is_interlaced { adam7[..] } else { whole_picture[..] }
-
-  // Each row has a byte for its filter, and then its samples.
-  size = passes.sum(pass => pass.height(area) * (1 + header.row_bytes(pass.width(area))))
-  rows = gzip.decompress(contents.compressed, max_output: size, format: :zlib) catch _ {
-    fail Problem.damaged
-  }
-
-  if rows.size != size { fail Problem.damaged }
-
-  shades = shades_of(contents)
-  var picture = Plane.blank(area), at = 0
-  for pass in passes {
-    var band = Band.new(header.row_bytes(1), header.row_bytes(pass.width(area)), pass.height(area))
-    var darkness = List.filled(pass.width(area), u8(0)), y = pass.top
-    at += band.add(rows[at..], samples => {
-      read_row(contents, shades, samples, edit darkness)
-      place_row(darkness, pass, y, edit picture)
-      y += pass.y_step
-    })
-  }
-
-  picture
+  decode_in_pieces(file.size, (at, edit into) => into.copy_from(file[at..at + into.size]))
 }
 
-fn read_chunks(chunks: [u8]) -> Contents {
-  var input = cursor.new(chunks)
-  (first_name, first_body) = read_chunk(edit input)
+// Reads a file of `size` bytes that begins with the signature. Neither it nor its samples are ever
+// in memory whole. `read_at` fills its slice with the bytes from an offset.
+pub fn decode_in_pieces<E>(size: Size, read_at: fn(Int, edit [u8]) fails E | Problem) -> Plane {
+  var (painter, contents) = read_chunks(size, none, read_at)
+
+  // The standard puts the colors before the pixels, but they count wherever they are.
+  if painter.contents != contents { painter = read_chunks(size, contents, read_at).0 }
+  painter.finish()
+}
+
+// Paints the pixels as they come, with the colors that came before them unless they're `known`.
+fn read_chunks<E>(
+  size: Size,
+  known: Contents?,
+  read_at: fn(Int, edit [u8]) fails E | Problem,
+) -> (Painter, Contents) {
+  var input = Input.new(size, signature.size), body = List<u8>()
+  first_name = input.read_chunk(read_at, (_, piece) => body.extend(piece))
   if first_name != "IHDR".bytes { fail Problem.damaged }
-  var contents = Contents { header: read_header(first_body) }
+
+  var contents = Contents { header: read_header(body) }, painter: Painter? = none
   loop {
-    (name, body) = read_chunk(edit input)
+    body.clear()
+    name = input.read_chunk(read_at, (kind, piece) => match kind {
+      ['I', 'D', 'A', 'T'] => {
+        if painter is none { painter = Painter.new(known else contents, size) }
+        if edit painter is some(started) { started.add(piece) }
+      }
+      ['P', 'L', 'T', 'E'] | ['t', 'R', 'N', 'S'] => body.extend(piece)
+      else => {}
+    })
+
     match name {
       ['I', 'E', 'N', 'D'] => break
-      ['I', 'D', 'A', 'T'] => contents.compressed.extend(body)
       ['P', 'L', 'T', 'E'] => contents.palette = body
       ['t', 'R', 'N', 'S'] => contents.transparency = body
+      ['I', 'D', 'A', 'T'] => {}
       ['a'..='z', ..] => {}  // A small first letter marks a chunk that may be skipped.
       else => fail Problem.damaged
     }
   }
 
-  if not input.rest.trim().is_empty() { fail Problem.trailing_data }
-  contents
+  while input.at < size {
+    if not input.next_piece(size, read_at).trim().is_empty() { fail Problem.trailing_data }
+  }
+
+  (painter else fail Problem.damaged, contents)
 }
 
-// Returns a chunk's name and its body.
-fn read_chunk(edit input: cursor.Cursor) -> ([u8], [u8]) {
-  size = Int(input.be32())
-  named = input.bytes(4 + size)
-  if input.be32() != crc.crc32(0, named) { fail Problem.damaged }
-  (named[..4], named[4..])
+// How much is read or unpacked at a time. A few such pieces fit in a core's own cache.
+const piece_size = 1 << 17
+
+// A file's bytes from `start` on are in the `window`, and `at` is the next to be read.
+type Input { size: Size, at: Int, start: Int, window: List<u8> = [] }
+
+fn Input.new(size: Size, at: Int) -> Input { Input { size, at, start: at } }
+
+// Returns the next few bytes, and at least one.
+fn Input.next_piece<E>(
+  edit self,
+  most: Int,
+  read_at: fn(Int, edit [u8]) fails E | Problem,
+) -> edit [u8] fails E | Problem {
+  if @at >= @size { fail Problem.truncated }
+  if @at == @start + @window.size {
+    @start = @at
+    @window.grow_to(min(piece_size, @size - @at), 0)
+    @window.truncate(@size - @at)
+    read_at(@at, edit @window)
+  }
+
+  from = @at - @start
+  count = min(most, @window.size - from)
+  @at += count
+  @window[from..from + count]
+}
+
+fn Input.next_word<E>(edit self, read_at: fn(Int, edit [u8]) fails E | Problem) -> [u8; 4] {
+  var word = [u8(0); 4]
+  for edit byte in word { byte = @next_piece(1, read_at)[0] }
+  word
+}
+
+// Passes a chunk's name to `use` with each piece of its body, and then returns the name.
+fn Input.read_chunk<E>(
+  edit self,
+  read_at: fn(Int, edit [u8]) fails E | Problem,
+  use: fn([u8; 4], [u8]),
+) -> [u8; 4] {
+  var left = Int(@next_word(read_at).load_be32(0))
+  name = @next_word(read_at)
+  var checksum = crc.crc32(0, name)
+  while left > 0 {
+    piece = @next_piece(left, read_at)
+    checksum = crc.crc32(checksum, piece)
+    use(name, piece)
+    left -= piece.size
+  }
+
+  if @next_word(read_at).load_be32(0) != checksum { fail Problem.damaged }
+  name
+}
+
+// Turns the compressed rows into pixels. It keeps any damage until `finish`, because a fault in
+// the chunks, such as that the file was cut short, says more about what went wrong.
+type Painter {
+  contents: Contents,
+  shades: List<u8>,
+  unpacker: gzip.Decompressor,
+  waiting: Size = 0,   // The bytes that it has been given since it last ran.
+  passes: List<Pass>,  // Those that are left, with the current one last.
+  band: Band,
+  y: Int = 0,
+  pixels: List<u8>,  // These reach as far down as the lowest row that has come.
+  is_damaged: Bool = false,
+}
+
+// Deflate packs at most 1,032 bytes into one, and each of those holds at most 8 pixels.
+const most_pixels_per_byte = 8 * 1032
+
+fn Painter.new(contents: Contents, file_size: Size) -> Painter {
+  header = contents.header
+  area = header.area
+  all = if header.is_interlaced { adam7[..] } else { whole_picture[..] }
+  passes = all.filter(pass => pass.height(area) > 0).reversed()
+
+  // Each row has a byte for its filter, and then its samples.
+  size = passes.sum(pass => pass.height(area) * (1 + header.row_bytes(pass.width(area))))
+  var pixels = List<u8>()
+  if area.width() * area.height() / most_pixels_per_byte <= file_size {
+    pixels.reserve(area.width() * area.height())
+  }
+
+  Painter {
+    contents,
+    shades: shades_of(contents),
+    unpacker: gzip.Decompressor.new(:zlib, size),
+    passes,
+    band: header.band_for(all[0]),
+    pixels,
+  }
+}
+
+fn Header.band_for(self, pass: Pass) -> Band {
+  Band.new(@row_bytes(1), @row_bytes(pass.width(@area)), pass.height(@area))
+}
+
+fn Painter.add(edit self, compressed: [u8]) {
+  if @is_damaged { return }
+  @unpacker.push(compressed)
+  @waiting += compressed.size
+
+  // It's fastest with a long stretch of input to work on.
+  if @waiting >= piece_size { @unpack() }
+}
+
+fn Painter.unpack(edit self) {
+  @waiting = 0
+  while not @is_damaged {
+    rows = @unpacker.read(2 * piece_size) catch _ { break }
+    if rows.is_empty() { return }
+    @paint(rows) catch _ { break }
+  }
+
+  @is_damaged = true
+}
+
+fn Painter.paint(edit self, rows: [u8]) {
+  area = @contents.header.area
+  var at = 0
+  while at < rows.size {
+    pass = @passes.last() else fail Problem.damaged
+    var spaced = List.filled(if pass.x_step > 1 { pass.width(area) } else { 0 }, u8(0))
+    at += @band.add(rows[at..], samples => {
+      @pixels.grow_to((@y + 1) * area.width(), 0)
+      edit row = @pixels.chunk(@y, area.width())
+      if pass.x_step == 1 {
+        read_row(@contents, @shades, samples, edit row)
+      } else {
+        read_row(@contents, @shades, samples, edit spaced)
+        for i, pixel in spaced { row[pass.left + i * pass.x_step] = pixel }
+      }
+
+      @y += pass.y_step
+    })
+
+    if not @band.is_finished() { continue }
+    _ = @passes.pop()
+    if @passes.last() is some(next) { (@band, @y) = (@contents.header.band_for(next), next.top) }
+  }
+}
+
+fn Painter.finish(take self) -> Plane {
+  @unpack()
+  @unpacker.finish() catch _ { fail Problem.damaged }
+  if @is_damaged or not @passes.is_empty() { fail Problem.damaged }
+  Plane { area: @contents.header.area, pixels: take @pixels }
 }
 
 fn read_header(body: [u8]) -> Header {
@@ -179,12 +318,6 @@ fn read_row(contents: Contents, shades: [u8], samples: [u8], edit row: [u8]) {
 
 fn is_transparent(color: [u8], depth: Int, transparent: [u8]) -> Bool {
   [0, 1, 2].all(i => transparent.be16(2 * i) == u16(raster.sample_at(color, i, depth)))
-}
-
-fn place_row(darkness: [u8], pass: Pass, y: Int, edit picture: Plane) {
-  edit row = picture.pixels.chunk(y, picture.area.width())
-  if pass.x_step == 1 { return row.copy_from(darkness) }
-  for i, pixel in darkness { row[pass.left + i * pass.x_step] = pixel }
 }
 
 // Each pixel is an index into `palette`, which has three bytes for each color.

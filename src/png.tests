@@ -1,3 +1,5 @@
+import random
+
 // Another encoder wrote one picture in each of these layouts, with every filter in each.
 const samples = embed "../test/png/"
 
@@ -67,4 +69,50 @@ test "no contents cause a panic" (
       continue
     }
   }
+}
+
+fn header_chunk(width: u32, height: u32, color_type: ColorType) -> List<u8> {
+  layout: [u8; 5] = [8, color_type.code, 0, 0, 0]
+  chunk("IHDR", concat([width.be_bytes(), height.be_bytes(), layout]))
+}
+
+test "a palette counts even after the pixels, and the last one wins" {
+  (header, end) = (header_chunk(2, 1, :indexed), chunk("IEND", []))
+  pixels = chunk("IDAT", gzip.compress([0, 0, 1], format: :zlib))
+  (short, palette) = (chunk("PLTE", [9, 9, 9]), chunk("PLTE", [0, 0, 0, 55, 55, 55]))
+  expect decode(concat([signature, header, pixels, palette, end])).pixels == [255, 200]
+  expect decode(concat([signature, header, short, pixels, palette, end])).pixels == [255, 200]
+  expect decode(concat([signature, header, palette, pixels, short, end])) fails :damaged
+}
+
+test "the compressed rows have to be whole, with nothing after them" {
+  (header, end) = (header_chunk(1, 1, :gray), chunk("IEND", []))
+  packed = gzip.compress([0, 7], format: :zlib)
+  var wrong_sum = copy packed
+  wrong_sum[packed.size - 1] ^= 1
+  for body in [wrong_sum, packed[..packed.size - 1].list(), packed + [u8(0)], packed + packed, []] {
+    expect decode(concat([signature, header, chunk("IDAT", body), end])) fails :damaged
+    expect decode(concat([signature, header, chunk("IDAT", body)])) fails :truncated
+  }
+
+  expect decode(concat([signature, header, end])) fails :damaged
+}
+
+test "a file that's longer than a piece is read whole, however it's cut into chunks" {
+  var rng = random.new(1)
+  var rows = rng.bytes(401 * 400), pixels = List<u8>()
+  for y in 0..400 {
+    rows[401 * y] = 0
+    pixels.append(rows.chunk(y, 401)[1..].map(sample => 255 - sample))
+  }
+
+  packed = gzip.compress(rows, format: :zlib)
+  chunks = packed.chunks(each(1021, packed.size)).map(body => chunk("IDAT", body)).flatten()
+  expect packed.size > piece_size
+  expect decode(concat([
+    signature,
+    header_chunk(400, 400, :gray),
+    chunks,
+    chunk("IEND", []),
+  ])).pixels == pixels
 }
