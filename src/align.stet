@@ -7,6 +7,7 @@ import parallel
 import ./fit
 import ./patch { Finding, Match }
 import ./plane { Plane, Rect }
+import ./view { View }
 import ./warp { Affine, Point }
 import ./wobble { Wobble }
 
@@ -76,7 +77,7 @@ fn Level.mark_boxes(edit self, boxes: [Rect], margin: Size, box_print: BoxPrint)
 fn Level.search(self, map: Affine, squares: [Rect], reach: Int) -> List<Finding> {
   small_map =
     Affine.scaling(1.0 / F64(@scan_factor)).after(map).after(Affine.scaling(F64(@page_factor)))
-  view = warp.resample(@scan, @page.area.grown(reach), point => small_map.apply(point))
+  view = View { area: @page.area.grown(reach), map: small_map }.whole(@scan)
   parallel.map(squares, square => {
     if @box_print == :followed and @boxes.any(box => box.overlap(square) is not none) {
       patch.find_signed(@page, view, square, reach, @boxes)
@@ -246,10 +247,6 @@ fn redraw(page: Rect, scan: Plane, map: Affine, wobble: Wobble, most_wobble: Siz
   // could fall between samples.
   factor = max(1, warp.whole(nominal_scale(page, scan.area)))
   to_source = Affine.scaling(1.0 / F64(factor)).after(map)
-  if factor == 1 { return resample(scan, area, to_source, wobble) }
-  resample(scan.shrunk(factor), area, to_source, wobble)
-}
-
-fn resample(source: Plane, area: Rect, map: Affine, wobble: Wobble) -> Plane {
-  warp.resample(source, area, point => map.apply(point.plus(wobble.at(point))))
+  view = View { area, map: to_source, wobble }
+  if factor == 1 { view.whole(scan) } else { view.whole(scan.shrunk(factor)) }
 }

@@ -19,6 +19,10 @@ const row_stretch = 12.0
 // The shift at the center of each tile, row by row.
 pub type Wobble { columns: Int, rows: Int, tile_side: F64, shifts: List<Point> }
 
+pub fn Wobble.still() -> Wobble {
+  Wobble { columns: 1, rows: 1, tile_side: 1.0, shifts: [warp.origin] }
+}
+
 // `tiles` go row by row from the page's corner. They were measured on a copy that was shrunk by
 // `factor`, in which each had `side` pixels a side.
 pub fn Wobble.of(tiles: [Finding], columns: Int, side: Int, factor: Int) -> Wobble {
@@ -107,13 +111,23 @@ fn median(take values: List<F64>) -> F64? {
 
 // Blends the four nearest tiles. Beyond the outermost centers, the shift stays as it is there.
 pub fn Wobble.at(self, point: Point) -> Point {
-  x = (point.x / @tile_side - 0.5).clamp(0.0, F64(@columns - 1))
-  y = (point.y / @tile_side - 0.5).clamp(0.0, F64(@rows - 1))
-  (left, top) = (warp.whole(x.floor()), warp.whole(y.floor()))
-  (right, bottom) = (min(left + 1, @columns - 1), min(top + 1, @rows - 1))
-  above = mix(@shifts[top * @columns + left], @shifts[top * @columns + right], x - F64(left))
-  below = mix(@shifts[bottom * @columns + left], @shifts[bottom * @columns + right], x - F64(left))
-  mix(above, below, y - F64(top))
+  (row, share) = @row_above(point.y)
+  mix(@in_row(row, point.x), @in_row(row + 1, point.x), share)
+}
+
+// Returns the row of tiles whose centers are next above `y`, and how far it is toward the next.
+pub fn Wobble.row_above(self, y: F64) -> (Int, F64) { @tile_before(y, @rows) }
+
+// Returns the shift at `x` on the line through the centers of a row of tiles.
+pub fn Wobble.in_row(self, row: Int, x: F64) -> Point {
+  shifts = @shifts.chunk(min(row, @rows - 1), @columns)
+  (left, share) = @tile_before(x, @columns)
+  mix(shifts[left], shifts[min(left + 1, @columns - 1)], share)
+}
+
+fn Wobble.tile_before(self, coordinate: F64, count: Int) -> (Int, F64) {
+  place = (coordinate / @tile_side - 0.5).clamp(0.0, F64(count - 1))
+  (warp.whole(place.floor()), place - place.floor())
 }
 
 fn mix(from: Point, to: Point, share: F64) -> Point { from.plus(to.minus(from).times(share)) }
