@@ -3,9 +3,10 @@
 // Squares of the page are looked for in the scan, first in very small copies of both, where a wide
 // search is cheap, and then in larger ones. The matches give one map for the whole page. What
 // that leaves, such as the waves of a sheet feeder, is then measured tile by tile.
+import arrays
 import parallel
 import ./fit
-import ./patch { Finding, Match }
+import ./patch { Finding, Match, Tally }
 import ./plane { Plane, Rect }
 import ./view { View }
 import ./warp { Affine, Point }
@@ -23,8 +24,9 @@ const landmark_reach_divisor = 10
 const tile_side = 64
 const tile_reach = 5
 
-// The waves are measured in smaller tiles, of which at least nine go from one crest to the next.
-const wave_tile_side = 32
+// The waves are measured in quarters of tiles, of which at least nine go from one crest to the
+// next.
+const wave_tile_side = tile_side / 2
 
 // How far shrinking and blurring spread ink, in a level's pixels.
 const ink_spread = 2
@@ -42,7 +44,8 @@ pub type BoxPrint = ignored | followed
 // Both pictures, shrunk to about the same size. They're blurred too, so that a sharp page looks
 // like its soft scan, and a thin line looks the same wherever it falls between pixels.
 type Level {
-  page: Plane,
+  area: Rect,
+  page: Plane,  // It has blank paper beyond the `area`, as far as a square can reach.
   page_factor: Int,
   scan: Plane,
   scan_factor: Int,
@@ -53,12 +56,23 @@ type Level {
 fn Level.of(page: Plane, scan: Plane, page_size: Int) -> Level {
   page_factor = max(1, (page.area.long_side() + page_size / 2) / page_size)
   scan_factor = max(1, warp.whole(F64(page_factor) * nominal_scale(page.area, scan.area)))
+  small = page.shrunk(page_factor).blurred()
   Level {
-    page: page.shrunk(page_factor).blurred(),
+    area: small.area,
+    page: small.crop(with_room_for_squares(small.area)),
     page_factor,
     scan: scan.shrunk(scan_factor).blurred(),
     scan_factor,
   }
+}
+
+fn with_room_for_squares(area: Rect) -> Rect {
+  Rect.sized(
+    0,
+    0,
+    area.width().round_up(tile_side) + landmark_side,
+    area.height().round_up(tile_side) + landmark_side,
+  )
 }
 
 // Marks the signature boxes, with a margin in this level's pixels.
@@ -73,18 +87,83 @@ fn Level.mark_boxes(edit self, boxes: [Rect], margin: Size, box_print: BoxPrint)
   }
 }
 
-// Looks for each square of the small page, near where the map puts it.
-fn Level.search(self, map: Affine, squares: [Rect], reach: Int) -> List<Finding> {
+// Draws what's within `reach` of a part of the small page, where the map puts that in the scan.
+fn Level.seen(self, map: Affine, part: Rect, reach: Int) -> Plane {
   small_map =
     Affine.scaling(1.0 / F64(@scan_factor)).after(map).after(Affine.scaling(F64(@page_factor)))
-  view = View { area: @page.area.grown(reach), map: small_map }.whole(@scan)
-  parallel.map(squares, square => {
-    if @box_print == :followed and @boxes.any(box => box.overlap(square) is not none) {
-      patch.find_signed(@page, view, square, reach, @boxes)
-    } else {
-      patch.find(@page, view, square, reach, @boxes)
-    }
-  })
+  View { area: @area.grown(reach), map: small_map }.cover(@scan, part.grown(reach))
+}
+
+fn Level.find(self, seen: Plane, square: Rect, reach: Int) -> Finding {
+  if @box_print == :followed and @boxes.any(box => box.overlap(square) is not none) {
+    patch.find_signed(@page, seen, square, reach, @boxes)
+  } else {
+    patch.find(@page, seen, square, reach, @boxes)
+  }
+}
+
+// Looks for each square of the small page, near where the map puts it.
+fn Level.search(self, map: Affine, squares: [Rect], reach: Int) -> List<Finding> {
+  seen = @seen(map, @page.area, reach)
+  parallel
+    .map(squares.chunks(2).list(), two => {
+      if two is [first, second]
+          and two.all(square => patch.is_ordinary(@page, seen, square, reach, @boxes)) {
+        patch.find_two(@page, seen, [first, second], reach).list()
+      } else {
+        two.map(square => @find(seen, square, reach))
+      }
+    })
+    .flatten()
+}
+
+// A square of the fine page, and what's in each of its quarters.
+data Tile { square: Rect, tallies: [Tally; 4] }
+
+// Covers the page with rows of tiles.
+fn Level.tiles(self) -> List<List<Tile>> {
+  squares = squares_over(@area, tile_side, tile_side)
+  parallel.map(squares.chunks(@area.width().ceil_div(tile_side)).list(), row => row.map(square => {
+    Tile { square, tallies: arrays.map(patch.quarters_of(square), part => Tally.of(@page, part)) }
+  }))
+}
+
+// What was found of a tile, and of its quarters if they were looked for.
+data TileFinding { whole: Finding = :blank, quarters: [Finding; 4] = [Finding.blank; 4] }
+
+// The scan is drawn a row of tiles at a time, and only as far as the page has ink in that row.
+fn Level.search_tiles(
+  self,
+  map: Affine,
+  tiles: [List<Tile>],
+  wants_quarters: Bool,
+) -> List<TileFinding> {
+  parallel
+    .map(tiles, row => {
+      inked =
+        row.filter_map(tile => if patch.total(tile.tallies).has_ink() { tile.square } else { none })
+      [first, ..] = inked else return row.map(_ => TileFinding {})
+      seen = @seen(map, first.union(inked[inked.size - 1]), tile_reach)
+      row.map(tile => @find_tile(seen, tile, wants_quarters))
+    })
+    .flatten()
+}
+
+fn Level.find_tile(self, seen: Plane, tile: Tile, wants_quarters: Bool) -> TileFinding {
+  Tile { square, tallies } = tile
+  if not patch.total(tallies).has_ink() { return TileFinding {} }
+  if patch.is_ordinary(@page, seen, square, tile_reach, @boxes) {
+    (whole, quarters) =
+      patch.find_with_quarters(@page, seen, square, tallies, tile_reach, wants_quarters)
+    return TileFinding { whole, quarters }
+  }
+
+  var found = TileFinding { whole: @find(seen, square, tile_reach) }
+  if wants_quarters {
+    found.quarters = arrays.map(patch.quarters_of(square), part => @find(seen, part, tile_reach))
+  }
+
+  found
 }
 
 // Applies a correction that was measured in this level's pixels.
@@ -93,17 +172,23 @@ fn Level.correct(self, map: Affine, correction: Affine) -> Affine {
   map.after(Affine.scaling(factor)).after(correction).after(Affine.scaling(1.0 / factor))
 }
 
-// Searches near the map, and improves it by what's found.
-fn Level.refine(self, map: Affine, squares: [Rect], reach: Int) -> Affine {
-  matches = matches_in(@search(map, squares, reach))
-  rough = fit.improve(warp.identity, matches, F64(reach))
-  @correct(map, fit.improve(rough, matches, F64(reach) / 2.0))
+// Improves the map by what was found near it.
+fn Level.refine(self, map: Affine, findings: [Finding]) -> Affine {
+  matches = matches_in(findings)
+  rough = fit.improve(warp.identity, matches, F64(tile_reach))
+  @correct(map, fit.improve(rough, matches, F64(tile_reach) / 2.0))
 }
 
-// Measures what the map leaves.
-fn Level.wobble(self, map: Affine) -> Wobble {
-  tiles = @search(map, squares_over(@page.area, wave_tile_side, wave_tile_side), tile_reach)
-  Wobble.of(tiles, @page.area.width().ceil_div(wave_tile_side), wave_tile_side, @page_factor)
+// Returns what a map leaves, going by the quarters of the tiles that were looked for near it.
+fn Level.wobble(self, tiles: [TileFinding]) -> Wobble {
+  (columns, rows) =
+    (@area.width().ceil_div(wave_tile_side), @area.height().ceil_div(wave_tile_side))
+  quarters = List.filled_by(columns * rows, i => {
+    (x, y) = (i % columns, i / columns)
+    tiles[y / 2 * columns.ceil_div(2) + x / 2].quarters[y % 2 * 2 + x % 2]
+  })
+
+  Wobble.of(quarters, columns, wave_tile_side, @page_factor)
 }
 
 fn matches_in(findings: [Finding]) -> List<Match> {
@@ -122,10 +207,10 @@ fn squares_over(area: Rect, side: Int, step: Int) -> List<Rect> {
 
 // Picks squares from all over the page, among those with the most detail. They overlap, so that
 // even one line of text has several.
-fn landmarks_of(page: Plane) -> List<Rect> {
-  squares = squares_over(page.area, landmark_side, landmark_side / 2)
-  inked = squares.filter(square => patch.has_ink(page.crop(square)))
-  ranked = inked.map(square => (-detail(page.crop(square)), square.top, square.left)).sorted()
+fn Level.landmarks(self) -> List<Rect> {
+  squares = squares_over(@area, landmark_side, landmark_side / 2)
+  inked = squares.filter(square => Tally.of(@page, square).has_ink())
+  ranked = inked.map(square => (-detail(@page, square), square.top, square.left)).sorted()
   best = ranked.first_items(4 * landmark_count).map(((_, top, left)) => (top, left)).sorted()
   count = min(best.size, landmark_count)
   List.filled_by(count, i => {
@@ -134,14 +219,24 @@ fn landmarks_of(page: Plane) -> List<Rect> {
   })
 }
 
-// Adds up the corners in a picture. Text has many, and a straight line has none.
-fn detail(picture: Plane) -> Int {
-  var total = 0
-  for y in picture.area.top + 1..picture.area.bottom {
-    (above, row) = (picture.row(y - 1), picture.row(y))
-    for x in 1..row.size {
-      total += (Int(row[x]) - row[x - 1] - above[x] + above[x - 1]).abs()
+// Adds up the corners in a landmark's square. Text has many, and a straight line has none.
+simd fn detail(picture: Plane, square: Rect) -> Int {
+  (pixels, stride) = (picture.from(square), picture.area.width())
+  var totals = [u16(0); landmark_side]
+  for y in 1..landmark_side {
+    (above, row) =
+      (pixels[(y - 1) * stride..][..=landmark_side], pixels[y * stride..][..=landmark_side])
+
+    // A corner is at most 510, so a column of them can't wrap.
+    for x in 0..landmark_side {
+      corner = i16(row[x + 1]) - i16(row[x]) - i16(above[x + 1]) + i16(above[x])
+      totals[x] = totals[x] +% corner.abs()
     }
+  }
+
+  var total = u32(0)
+  for x in 0..landmark_side {
+    total += if x < landmark_side - 1 { u32(totals[x]) } else { 0 }
   }
 
   total
@@ -184,16 +279,16 @@ fn placements(page: Rect, scan: Rect) -> List<Affine> {
 }
 
 // A map for the whole page, and what was found of each tile near where it puts it.
-data Attempt { map: Affine, tiles: List<Finding> }
+data Attempt { map: Affine, tiles: List<TileFinding> }
 
-fn Attempt.found_count(self) -> Int { @tiles.count(tile => tile is :found(_)) }
+fn Attempt.found_count(self) -> Int { @tiles.count(tile => tile.whole is :found(_)) }
 
 // Whether at least half of the tiles that could be compared were found. A tile that was erased has
 // no say, so that a page that lost most of its text is still aligned, and the loss is shown. Nor
 // has one that's covered by a signature.
 fn Attempt.is_convincing(self) -> Bool {
-  @tiles.all(tile => tile is :blank)
-    or @found_count() >= max(1, @tiles.count(tile => tile is :unlike))
+  @tiles.all(tile => tile.whole is :blank)
+    or @found_count() >= max(1, @tiles.count(tile => tile.whole is :unlike))
 }
 
 // Returns the scan, redrawn in the page's coordinates, or none if the page can't be found in it.
@@ -211,33 +306,36 @@ pub fn align(
   // No shift of a fine tile reaches into a box. A margin that wide would hide too many landmarks.
   coarse.mark_boxes(boxes, ink_spread, box_print)
   fine.mark_boxes(boxes, ink_spread + tile_reach, box_print)
-  landmarks = landmarks_of(coarse.page)
+  landmarks = coarse.landmarks()
 
   // These take in what's too plain to be a landmark, such as a page number far below the text.
-  coarse_tiles = squares_over(coarse.page.area, landmark_side, landmark_side)
-  tiles = squares_over(fine.page.area, tile_side, tile_side)
+  coarse_tiles = squares_over(coarse.area, landmark_side, landmark_side)
+  tiles = fine.tiles()
 
   // A table can look convincing upside down too, so the placement that finds the most tiles wins.
   var best: Attempt? = none
   for start in starts {
-    reach = coarse.page.area.long_side().ceil_div(landmark_reach_divisor)
+    reach = coarse.area.long_side().ceil_div(landmark_reach_divisor)
     matches = matches_in(coarse.search(start, landmarks, reach))
     var map = coarse.correct(start, fit.improve(fit.consensus(matches, 1.5), matches, 1.5))
-    map = coarse.refine(map, coarse_tiles, tile_reach)
-    map = fine.refine(map, tiles, tile_reach)
+    map = coarse.refine(map, coarse.search(map, coarse_tiles, tile_reach))
+    map = fine.refine(
+      map,
+      fine.search_tiles(map, tiles, wants_quarters: false).map(tile => tile.whole),
+    )
     if start.inverse().after(map).distance_from(warp.identity) > fit.most_distortion { continue }
 
-    attempt = Attempt { map, tiles: fine.search(map, tiles, tile_reach) }
+    attempt = Attempt { map, tiles: fine.search_tiles(map, tiles, wants_quarters: true) }
     if not attempt.is_convincing() { continue }
     if best is none or best is some(other) and attempt.found_count() > other.found_count() {
       best = attempt
     }
 
-    if attempt.tiles.all(tile => tile is :blank | :found(_)) { break }
+    if attempt.tiles.all(tile => tile.whole is :blank | :found(_)) { break }
   }
 
   chosen = try best
-  redraw(page.area, scan, chosen.map, fine.wobble(chosen.map), tile_reach * fine.page_factor)
+  redraw(page.area, scan, chosen.map, fine.wobble(chosen.tiles), tile_reach * fine.page_factor)
 }
 
 fn redraw(page: Rect, scan: Plane, map: Affine, wobble: Wobble, most_wobble: Size) -> Plane {

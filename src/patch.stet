@@ -1,4 +1,7 @@
 // Finds how far a small square of the approved page has moved in the scan.
+import arrays
+import cpu/simd512
+import ./costs { Block, Costs, block }
 import ./plane { Plane, Rect }
 import ./warp { Point }
 
@@ -36,18 +39,98 @@ pub fn Finding.best_match(self) -> Match? {
   if self is :found(best) | :covered(best) { best } else { none }
 }
 
-pub simd fn has_ink(picture: Plane) -> Bool {
+// What's known of the pixels of a square.
+pub data Tally {
+  count: Int = 0,
+  sum: Int = 0,
+  squares: Int = 0,
+  lightest: u8 = 255,
+  darkest: u8 = 0,
+}
+
+pub fn Tally.has_ink(self) -> Bool { Int(@darkest) - Int(@lightest) >= least_contrast }
+
+fn Tally.plus(self, other: Tally) -> Tally {
+  Tally {
+    count: @count + other.count,
+    sum: @sum + other.sum,
+    squares: @squares + other.squares,
+    lightest: min(@lightest, other.lightest),
+    darkest: max(@darkest, other.darkest),
+  }
+}
+
+// This is a sum over the pixels, and not a mean, so that it's in the same units as a cost.
+fn Tally.covariance(self, other: Tally, products: Int) -> F64 {
+  F64(products) - F64(@sum) * F64(other.sum) / F64(@count)
+}
+
+// The square is one block or four.
+pub fn Tally.of(picture: Plane, square: Rect) -> Tally {
+  if not picture.area.covers(square) { return Tally.of(picture.crop(square), square) }
+  stride = picture.area.width()
+  if square.width() == block { return tally_block(picture.from(square), stride) }
+  total(arrays.map(quarters_of(square), quarter => tally_block(picture.from(quarter), stride)))
+}
+
+pub fn total(tallies: [Tally; 4]) -> Tally {
+  tallies[0].plus(tallies[1]).plus(tallies[2]).plus(tallies[3])
+}
+
+simd fn tally_block(pixels: [u8], stride: Size) -> Tally {
+  require (block - 1) * stride + block <= pixels.size
+
+  simd512.enable()
+  var lightest = [u8(255); 2 * block], darkest = [u8(0); 2 * block]
+  var sums = [i32(0); block / 2], products = [i32(0); block / 2]
+  for y in 0..block / 2 {
+    rows = costs.side_by_side(pixels, pixels[block / 2 * stride..], y * stride)
+    var centered = [i8(0); 2 * block]
+    for k in 0..2 * block {
+      (lightest[k], darkest[k]) = (min(lightest[k], rows[k]), max(darkest[k], rows[k]))
+      centered[k] = i8.wrap(rows[k] ^ 128)
+    }
+
+    costs.add_products(edit sums, rows, [i8(1); 2 * block])
+    costs.add_products(edit products, rows, centered)
+  }
+
+  // A block has too few pixels for these to wrap.
+  var sum = i32(0), product = i32(0), least = u8(255), most = u8(0)
+  for k in 0..block / 2 { (sum, product) = (sum +% sums[k], product +% products[k]) }
+  for k in 0..2 * block {
+    (least, most) = (min(least, lightest[k]), max(most, darkest[k]))
+  }
+
+  squares = Int(product) + 128 * Int(sum)
+  Tally { count: block * block, sum, squares, lightest: least, darkest: most }
+}
+
+// Returns the four blocks of a square, row by row.
+pub fn quarters_of(square: Rect) -> [Rect; 4] {
+  require square.width() == 2 * block, square.height() == 2 * block
+
+  (left, top) = (square.left, square.top)
+  [
+    Rect.sized(left, top, block, block),
+    Rect.sized(left + block, top, block, block),
+    Rect.sized(left, top + block, block, block),
+    Rect.sized(left + block, top + block, block, block),
+  ]
+}
+
+simd fn has_ink(picture: Plane) -> Bool {
   var lightest = u8(255), darkest = u8(0)
   for pixel in picture.pixels {
     (lightest, darkest) = (min(lightest, pixel), max(darkest, pixel))
   }
 
-  Int(darkest) - Int(lightest) >= least_contrast
+  Tally { lightest, darkest }.has_ink()
 }
 
 // Tries every shift of up to `reach` pixels, and refines the best to a fraction of a pixel. The
-// square's side has to be a multiple of 32. In the `boxes`, the scan's ink counts only where the
-// approved square has as much.
+// square is one block or four. In the `boxes`, the scan's ink counts only where the approved square
+// has as much.
 pub fn find(
   approved: Plane,
   scan: Plane,
@@ -64,39 +147,125 @@ pub fn find(
   if not has_ink(window) { return :erased }
 
   ceiling = ceiling_over(square, approved, boxes)
-  costs = Costs.of(patch, ceiling, window, reach)
-  (x, y) = costs.best()
-  cost = costs.at(x, y)
-  place = Rect.sized(square.left + x, square.top + y, square.width(), square.width())
-  fitted = capped(window.crop(place), ceiling)
-  (ours, theirs) =
-    (covariance(patch.pixels, patch.pixels), covariance(fitted.pixels, fitted.pixels))
-  if covariance(patch.pixels, fitted.pixels) <= least_correlation * (ours * theirs).sqrt() {
-    is_inked = has_ink(capped(window, ceiling_over(window.area, approved, boxes)))
-    return if is_inked { :unlike } else { :erased }
+  shifts = Costs.capped(patch, ceiling, window, reach)
+  (x, y) = shifts.best()
+  fitted = capped(window.crop(square.moved(x, y)), ceiling)
+  (ours, theirs) = (Tally.of(patch, square), Tally.of(fitted, fitted.area))
+  if match_at(square, shifts, x, y, ours, theirs, least_correlation) is some(best) {
+    return :found(best)
   }
+
+  if has_ink(capped(window, ceiling_over(window.area, approved, boxes))) {
+    :unlike
+  } else {
+    :erased
+  }
+}
+
+// Whether `find_two` and `find_with_quarters` can look for this square. They give what `find` does,
+// many times faster.
+pub fn is_ordinary(approved: Plane, scan: Plane, square: Rect, reach: Int, boxes: [Rect]) -> Bool {
+  window = square.grown(reach)
+  reach >= costs.least_fast_reach
+    and approved.area.covers(square)
+    and scan.area.covers(window)
+    and boxes.all(box => box.overlap(window) is none)
+}
+
+// Finds two squares of one block each.
+pub fn find_two(approved: Plane, scan: Plane, squares: [Rect; 2], reach: Int) -> [Finding; 2] {
+  tallies = [Tally.of(approved, squares[0]), Tally.of(approved, squares[1])]
+  (first, second) = costs_of_two(approved, scan, squares, tallies, reach)
+  [judge(scan, squares[0], tallies[0], first), judge(scan, squares[1], tallies[1], second)]
+}
+
+// Finds a square of four blocks, whose `tallies` are known, and if asked each of those too.
+// That takes little longer, since the square's costs are the sum of theirs.
+pub fn find_with_quarters(
+  approved: Plane,
+  scan: Plane,
+  square: Rect,
+  tallies: [Tally; 4],
+  reach: Int,
+  wants_quarters: Bool,
+) -> (Finding, [Finding; 4]) {
+  var findings = [Finding.blank; 4]
+  quarters = quarters_of(square)
+  var (first, second) = costs_of_two(approved, scan, quarters[..2], tallies[..2], reach)
+  (third, fourth) = costs_of_two(approved, scan, quarters[2..], tallies[2..], reach)
+  if wants_quarters {
+    findings = [
+      judge(scan, quarters[0], tallies[0], first),
+      judge(scan, quarters[1], tallies[1], second),
+      judge(scan, quarters[2], tallies[2], third),
+      judge(scan, quarters[3], tallies[3], fourth),
+    ]
+  }
+
+  first.add(second)
+  first.add(third)
+  first.add(fourth)
+  (judge(scan, square, total(tallies), first), findings)
+}
+
+fn costs_of_two(
+  approved: Plane,
+  scan: Plane,
+  squares: [Rect],
+  tallies: [Tally],
+  reach: Int,
+) -> (Costs, Costs) {
+  first = Block { area: squares[0], squares: tallies[0].squares }
+  second = Block { area: squares[1], squares: tallies[1].squares }
+  Costs.of_two(approved, scan, first, second, reach)
+}
+
+fn judge(scan: Plane, square: Rect, ours: Tally, shifts: Costs) -> Finding {
+  if not ours.has_ink() { return :blank }
+  (x, y) = shifts.best()
+  theirs = Tally.of(scan, square.moved(x, y))
+  if not theirs.has_ink() and not has_ink(scan.crop(square.grown(shifts.reach))) { return :erased }
+  :found(match_at(square, shifts, x, y, ours, theirs, usual_correlation) else return :unlike)
+}
+
+// Returns none unless the square is like the scan at its best shift, which is (`x`, `y`).
+fn match_at(
+  square: Rect,
+  shifts: Costs,
+  x: Int,
+  y: Int,
+  patch: Tally,
+  fitted: Tally,
+  least_correlation: F64,
+) -> Match? {
+  cost = shifts.at(x, y)
+  (ours, theirs) =
+    (patch.covariance(patch, patch.squares), fitted.covariance(fitted, fitted.squares))
+  shared_part = patch.covariance(fitted, (patch.squares + fitted.squares - cost) / 2)
+  if shared_part <= least_correlation * (ours * theirs).sqrt() { return none }
 
   // A shift is sure if it's inside the search, and every clearly different one fits clearly worse.
   // The margin is small enough that the end of a long line makes that much difference.
   worse = cost + cost / 8 + warp.whole((ours + theirs) / 400.0)
-  is_x_sure = x.abs() < reach and not costs.any_below(worse, (other, _) => (other - x).abs() >= 2)
-  is_y_sure = y.abs() < reach and not costs.any_below(worse, (_, other) => (other - y).abs() >= 2)
+  (x_spread, y_spread) = shifts.spread_below(worse, x, y)
+  is_x_sure = x.abs() < shifts.reach and x_spread < 2
+  is_y_sure = y.abs() < shifts.reach and y_spread < 2
 
   var shift = Point { x: F64(x), y: F64(y) }
   var x_certainty = Certainty.guess, y_certainty = Certainty.guess
   if is_x_sure {
-    (before, after) = (costs.at(x - 1, y), costs.at(x + 1, y))
+    (before, after) = (shifts.at(x - 1, y), shifts.at(x + 1, y))
     shift.x += lowest_point(before, cost, after)
     x_certainty = certainty(before, cost, after)
   }
 
   if is_y_sure {
-    (before, after) = (costs.at(x, y - 1), costs.at(x, y + 1))
+    (before, after) = (shifts.at(x, y - 1), shifts.at(x, y + 1))
     shift.y += lowest_point(before, cost, after)
     y_certainty = certainty(before, cost, after)
   }
 
-  :found(Match { center: warp.center_of(square), shift, x_certainty, y_certainty })
+  Match { center: warp.center_of(square), shift, x_certainty, y_certainty }
 }
 
 fn certainty(before: Int, middle: Int, after: Int) -> Certainty {
@@ -151,92 +320,4 @@ simd fn capped(take picture: Plane, ceiling: Plane) -> Plane {
 // the least of them.
 fn lowest_point(before: Int, middle: Int, after: Int) -> F64 {
   if before == after { 0.0 } else { F64(before - after) / F64(2 * (before + after - 2 * middle)) }
-}
-
-// The sum of squared differences for each shift, row by row.
-type Costs { reach: Int, sums: List<Int> }
-
-fn Costs.of(patch: Plane, ceiling: Plane, window: Plane, reach: Int) -> Costs {
-  count = 2 * reach + 1
-  var sums = List.filled(count * count, 0)
-  stride = window.area.width()
-  for top in 0..patch.area.height() by block {
-    for left in 0..patch.area.width() by block {
-      piece = patch.crop(Rect.sized(patch.area.left + left, patch.area.top + top, block, block))
-      most = ceiling.crop(piece.area)
-      for y in 0..count {
-        add_costs(
-          piece.pixels,
-          most.pixels,
-          window.pixels[(top + y) * stride + left..],
-          stride,
-          edit sums.chunk(y, count),
-        )
-      }
-    }
-  }
-
-  Costs { reach, sums }
-}
-
-fn Costs.at(self, x: Int, y: Int) -> Int { @sums[(y + @reach) * (2 * @reach + 1) + x + @reach] }
-
-// A tie goes to the shortest shift.
-fn Costs.best(self) -> (Int, Int) {
-  var best_x = 0, best_y = 0
-  for y in -@reach..=@reach {
-    for x in -@reach..=@reach {
-      if (@at(x, y), x * x + y * y) < (@at(best_x, best_y), best_x * best_x + best_y * best_y) {
-        (best_x, best_y) = (x, y)
-      }
-    }
-  }
-
-  (best_x, best_y)
-}
-
-fn Costs.any_below(self, limit: Int, is_rival: fn(Int, Int) -> Bool) -> Bool {
-  for y in -@reach..=@reach {
-    for x in -@reach..=@reach {
-      if @at(x, y) < limit and is_rival(x, y) { return true }
-    }
-  }
-
-  false
-}
-
-// The side of the squares that the vector code compares. A row of one is an AVX2 vector.
-const block = 32
-
-// Adds to `sums[x]` the cost of laying a block on the window at column x. A block's cost is at most
-// 32 * 32 * 255 * 255, so it can't wrap.
-simd fn add_costs(piece: [u8], ceiling: [u8], window: [u8], stride: Int, edit sums: [Int]) {
-  require piece.size == block * block, ceiling.size == block * block
-
-  for x in 0..sums.size {
-    var sum = i32(0)
-    for y in 0..block {
-      (ours, theirs) = (piece.chunk(y, block), window[y * stride + x..][..block])
-      most = ceiling.chunk(y, block)
-      for k in 0..block {
-        gap = i32(i16(ours[k]) - i16(min(theirs[k], most[k])))
-        sum = sum +% gap * gap
-      }
-    }
-
-    sums[x] += sum
-  }
-}
-
-// This is a sum over the pixels, and not a mean, so that it's in the same units as a cost.
-simd fn covariance(first: [u8], second: [u8]) -> F64 {
-  require first.size == second.size, first.size <= 1 << 16
-
-  var first_sum = u32(0), second_sum = u32(0), products = u32(0)
-  for i in 0..first.size {
-    (first_sum, second_sum) = (first_sum +% u32(first[i]), second_sum +% u32(second[i]))
-    products = products +% u32(first[i]) * u32(second[i])
-  }
-
-  F64(products) - F64(first_sum) * F64(second_sum) / F64(first.size)
 }

@@ -16,23 +16,6 @@ fn moved(page: Plane, x: F64, y: F64) -> Plane {
   Scanner { shift: (x, y), paper: 0.0, noise: 4 }.scan(page)
 }
 
-test "the costs match a plain version" (seed: u32) {
-  var rng = random.new(seed)
-  patch = Plane { area: square, pixels: rng.bytes(64 * 64) }
-  ceiling = Plane { area: square, pixels: rng.bytes(64 * 64) }
-  window = Plane { area: square.grown(2), pixels: rng.bytes(68 * 68) }
-  (shift_x, shift_y) = (rng.between(-2, 2), rng.between(-2, 2))
-  var sum = 0
-  for y in 32..96 {
-    for x in 32..96 {
-      seen = min(window.at(x + shift_x, y + shift_y), ceiling.at(x, y))
-      sum += (Int(patch.at(x, y)) - Int(seen)).pow(2)
-    }
-  }
-
-  expect Costs.of(patch, ceiling, window, 2).at(shift_x, shift_y) == sum
-}
-
 test "text is found to a fraction of a pixel" {
   page = page_with("Buyer", "pays 30")
   for (x, y) in [(0.0, 0.0), (2.5, -1.25), (-3.7, 3.4)] {
@@ -92,4 +75,126 @@ test "a line is found under handwriting, but only weakly" {
   }
 
   expect under.y_certainty == :weak and (under.shift.y - 2.0).abs() < 0.3
+}
+
+// Works on one pixel at a time, and shares no sums with the others.
+fn plain_find(approved: Plane, scan: Plane, area: Rect, reach: Int, boxes: [Rect] = []) -> Finding {
+  ours = approved.crop(area).pixels
+  if not plain_has_ink(ours) { return :blank }
+  if not plain_has_ink(scan.crop(area.grown(reach)).pixels) { return :erased }
+
+  var tried = List<(Int, Int, Int, Int)>()
+  for y in -reach..=reach {
+    for x in -reach..=reach {
+      var cost = 0
+      for i, pixel in plain_seen(approved, scan, area, x, y, boxes) {
+        cost += (Int(pixel) - ours[i]) * (Int(pixel) - ours[i])
+      }
+
+      tried.push((cost, x * x + y * y, y, x))
+    }
+  }
+
+  (cost, _, y, x) = tried.min() else panic("a shift was tried")
+  theirs = plain_seen(approved, scan, area, x, y, boxes)
+  (our_part, their_part) = (plain_covariance(ours, ours), plain_covariance(theirs, theirs))
+  if plain_covariance(ours, theirs) <= 0.8 * (our_part * their_part).sqrt() {
+    is_inked = plain_has_ink(plain_seen(approved, scan, area.grown(reach), 0, 0, boxes))
+    return if is_inked { :unlike } else { :erased }
+  }
+
+  worse = cost + cost / 8 + warp.whole((our_part + their_part) / 400.0)
+  rivals = tried.filter(other => other.0 < worse)
+  (count, at) = (2 * reach + 1, (y + reach) * (2 * reach + 1) + x + reach)
+  var found = Match {
+    center: warp.center_of(area),
+    shift: Point { x: F64(x), y: F64(y) },
+    x_certainty: :guess,
+    y_certainty: :guess,
+  }
+
+  if x.abs() < reach and rivals.all(other => (other.3 - x).abs() < 2) {
+    found.shift.x += lowest_point(tried[at - 1].0, cost, tried[at + 1].0)
+    found.x_certainty = certainty(tried[at - 1].0, cost, tried[at + 1].0)
+  }
+
+  if y.abs() < reach and rivals.all(other => (other.2 - y).abs() < 2) {
+    found.shift.y += lowest_point(tried[at - count].0, cost, tried[at + count].0)
+    found.y_certainty = certainty(tried[at - count].0, cost, tried[at + count].0)
+  }
+
+  :found(found)
+}
+
+fn plain_has_ink(pixels: [u8]) -> Bool { (pixels.max() else 0) - (pixels.min() else 0) >= 16 }
+
+// Returns the scan's pixels at a shift, with no more ink in the boxes than the page has.
+fn plain_seen(approved: Plane, scan: Plane, area: Rect, x: Int, y: Int, boxes: [Rect]) -> List<u8> {
+  var seen = Plane { area, pixels: scan.crop(area.moved(x, y)).pixels }
+  for box in boxes {
+    both = box.overlap(area) else continue
+    for row in both.top..both.bottom {
+      for column in both.left..both.right {
+        seen.set(column, row, min(seen.at(column, row), approved.at(column, row)))
+      }
+    }
+  }
+
+  seen.pixels
+}
+
+fn plain_covariance(first: [u8], second: [u8]) -> F64 {
+  var products = 0
+  for i, pixel in first { products += Int(pixel) * second[i] }
+  sums = F64(first.sum(pixel => Int(pixel))) * F64(second.sum(pixel => Int(pixel)))
+  F64(products) - sums / F64(first.size)
+}
+
+// A few blots and lines, and a copy that's moved and may have gained or lost some.
+fn any_pictures(edit rng: random.Rng) -> (Plane, Plane) {
+  var page = Plane.blank(page_area), scan = Plane.blank(page_area)
+  (x, y) = (rng.between(-6, 6), rng.between(-6, 6))
+  for _ in 0..rng.below(1 << rng.below(7)) {
+    blot = Rect.sized(rng.below(100), rng.below(100), 1 << rng.below(8), 1 << rng.below(6))
+    darkness = [u8(15), 16, 255, u8(rng.below(256))][rng.below(4)]
+    if rng.chance(0.9) { paper.paint(edit page, blot, darkness) }
+    if rng.chance(0.9) { paper.paint(edit scan, blot.moved(x, y), darkness) }
+  }
+
+  (page, scan)
+}
+
+test "a square is found as a plain version finds it, in boxes or out of them" (seed: u32) {
+  set_time_limit(120s)
+  var rng = random.new(seed)
+  (page, scan) = any_pictures(edit rng)
+  side = [32, 64][rng.below(2)]
+  area = Rect.sized(rng.below(100), rng.below(100), side, side)
+  boxes = List.filled_by(rng.below(3), _ => Rect.sized(rng.below(100), rng.below(100), 40, 20))
+  reach = rng.between(1, 3)
+  expect find(page, scan, area, reach, boxes) == plain_find(page, scan, area, reach, boxes)
+}
+
+test "two squares at once are found as a plain version finds each" (seed: u32) {
+  set_time_limit(120s)
+  var rng = random.new(seed)
+  (page, scan) = any_pictures(edit rng)
+  reach = rng.between(5, 6)
+  two = arrays.map([0, 1], _ => Rect.sized(rng.between(6, 90), rng.between(6, 90), 32, 32))
+  expect two.all(area => is_ordinary(page, scan, area, reach, []))
+  expect find_two(page, scan, two, reach)
+    == arrays.map(two, area => plain_find(page, scan, area, reach))
+}
+
+test "a square and its quarters are found as a plain version finds each" (seed: u32) {
+  set_time_limit(120s)
+  var rng = random.new(seed)
+  (page, scan) = any_pictures(edit rng)
+  quarters = quarters_of(square)
+  tallies = arrays.map(quarters, area => Tally.of(page, area))
+  expect find_with_quarters(page, scan, square, tallies, 5, wants_quarters: true)
+    == (
+      plain_find(page, scan, square, 5),
+      arrays.map(quarters, area => plain_find(page, scan, area, 5)),
+    )
 }

@@ -13,6 +13,14 @@ pub fn Rect.long_side(self) -> Int { max(@width(), @height()) }
 pub fn Rect.short_side(self) -> Int { min(@width(), @height()) }
 pub fn Rect.has(self, x: Int, y: Int) -> Bool { @left <= x < @right and @top <= y < @bottom }
 
+pub fn Rect.covers(self, other: Rect) -> Bool {
+  @left <= other.left and other.right <= @right and @top <= other.top and other.bottom <= @bottom
+}
+
+pub fn Rect.moved(self, across: Int, down: Int) -> Rect {
+  Rect { left: @left + across, top: @top + down, right: @right + across, bottom: @bottom + down }
+}
+
 pub fn Rect.grown(self, margin: Size) -> Rect {
   Rect {
     left: @left - margin,
@@ -65,6 +73,13 @@ pub fn Plane.row(self, y: Int) -> [u8] {
   require @area.top <= y < @area.bottom
 
   @pixels.chunk(y - @area.top, @area.width())
+}
+
+// Returns the pixels from the top left corner of `part` on, to the end of the plane.
+pub fn Plane.from(self, part: Rect) -> [u8] {
+  require @area.covers(part)
+
+  @pixels[@index(part.left, part.top)..]
 }
 
 // Copies in the pixels of `source`, wherever the two overlap.
