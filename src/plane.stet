@@ -1,4 +1,5 @@
 // Rectangles, and the pictures that every other module works on.
+import cpu/simd512
 
 // The pixels from `left` and `top` up to, but not including, `right` and `bottom`.
 pub data Rect { left: Int, top: Int, right: Int, bottom: Int } where left <= right, top <= bottom
@@ -135,50 +136,136 @@ pub fn Plane.crop(self, area: Rect) -> Plane {
   cropped
 }
 
+// The sums down a square's columns are kept in 16 bits. No picture needs shrinking further.
+pub type Factor = Int where 1 <= it <= 257
+
+// The rows that a thread takes at a time.
+const band_height = 16
+
+pub fn Rect.shrunk(self, factor: Factor) -> Rect {
+  Rect.sized(0, 0, @width().ceil_div(factor), @height().ceil_div(factor))
+}
+
 // Averages each square of `factor` pixels a side, counted from the plane's top left corner. The
 // result's corner is at (0, 0).
-pub fn Plane.shrunk(self, factor: Int) -> Plane {
-  require factor >= 1
-
-  (width, height) = (@area.width().ceil_div(factor), @area.height().ceil_div(factor))
-  var small = Plane.blank(Rect.sized(0, 0, width, height))
+pub fn Plane.shrunk(self, factor: Factor) -> Plane {
+  var small = Plane.blank(@area.shrunk(factor))
+  (width, small_width) = (@area.width(), small.area.width())
   if width == 0 { return small }
-  small.pixels.parallel_chunks(width, (start, edit row) => {
-    top = @area.top + start / width * factor
-    var sums = List.filled(width * factor, u32(0))
-    for y in top..min(top + factor, @area.bottom) { add_row(edit sums, @row(y)) }
-    average_columns(sums, factor, edit row)
+  small.pixels.parallel_chunks(band_height * small_width, (start, edit band) => {
+    rows = @pixels.chunk_up_to(start / band_height / small_width, band_height * factor * width)
+    shrink_rows(rows, width, factor, edit band)
   })
 
   small
 }
 
-simd fn add_row(edit sums: [u32], row: [u8]) {
-  require row.size <= sums.size
+// Shrinks whole rows of `width` pixels.
+pub fn shrink_rows(rows: [u8], width: Int, factor: Factor, edit small: [u8]) {
+  require width >= 1
 
-  for x in 0..row.size { sums[x] += u32(row[x]) }
+  if factor == 1 { return small.copy_from(rows) }
+
+  // Where a square's columns can be added in pairs, there are half as many sums to keep.
+  is_paired = factor % 2 == 0 and factor <= 128
+  sums_per_square = if is_paired { factor / 2 } else { factor }
+  small_width = width.ceil_div(factor)
+  var sums = List.filled(small_width * sums_per_square, u16(0))
+  for y in 0..small.size / small_width {
+    sums.fill(0)
+    for row in rows.chunk_up_to(y, factor * width).chunks(width) {
+      if is_paired { add_pairs(edit sums, row) } else { add_row(edit sums, row) }
+    }
+
+    edit averages = small.chunk(y, small_width)
+    match factor {
+      2 => average_pairs<1>(sums, edit averages)
+      4 => average_pairs<2>(sums, edit averages)
+      8 => average_pairs<4>(sums, edit averages)
+      else => average_sums(sums, sums_per_square, u32(factor * factor), edit averages)
+    }
+  }
 }
 
-fn average_columns(sums: [u32], factor: Int, edit row: [u8]) {
-  count = factor * factor
+// A `Factor` keeps these sums from wrapping.
+simd fn add_row(edit sums: [u16], row: [u8]) {
+  require row.size <= sums.size
+
+  simd512.enable()
+  for x in 0..row.size { sums[x] = sums[x] +% u16(row[x]) }
+}
+
+simd fn add_pairs(edit sums: [u16], row: [u8]) {
+  require row.size <= 2 * sums.size
+
+  simd512.enable()
+  for x in 0..row.size / 2 { sums[x] = sums[x] +% (u16(row[2 * x]) + u16(row[2 * x + 1])) }
+  if row.size % 2 == 1 { sums[row.size / 2] += row[row.size - 1] }
+}
+
+// Each square is `pairs` pairs wide, and has so few pixels that their sum fits in 16 bits.
+simd fn average_pairs<pairs>(sums: [u16], edit row: [u8]) {
+  require sums.size == pairs * row.size, pairs <= 8
+
+  simd512.enable()
+  for x in 0..row.size {
+    var sum = u16(2 * pairs * pairs)
+    for k in 0..pairs { sum = sum +% sums[pairs * x + k] }
+    row[x] = u8.wrap(sum / u16(4 * pairs * pairs))
+  }
+}
+
+fn average_sums(sums: [u16], sums_per_square: Int, count: u32, edit row: [u8]) {
   for x in 0..row.size {
     var sum = count / 2
-    for column in sums.chunk(x, factor) { sum += column }
+    for column in sums.chunk(x, sums_per_square) { sum += column }
     row[x] = u8(sum / count)
   }
 }
 
 // Spreads each pixel over its neighbors, with the weights 1, 2, 1 both across and down.
-pub fn Plane.blurred(self) -> Plane {
-  var soft = Plane.blank(@area)
-  if @area.width() == 0 { return soft }
-  padded = @crop(@area.grown(1))
-  soft.pixels.parallel_chunks(@area.width(), (start, edit row) => {
-    y = @area.top + start / row.size
-    blur_row(padded.row(y - 1), padded.row(y), padded.row(y + 1), edit row)
-  })
+pub fn Plane.blurred(take self) -> Plane {
+  (width, height) = (@area.width(), @area.height())
+  if height == 0 { return self }
 
-  soft
+  // Each row is blurred across before it's overwritten, and waits here for the two below it.
+  var above = List.filled(width, u16(0)), middle = List.filled(width, u16(0))
+  var below = List.filled(width, u16(0))
+  blur_across(@pixels[..width], edit middle)
+  for y in 0..height {
+    if y + 1 < height {
+      blur_across(@pixels.chunk(y + 1, width), edit below)
+    } else {
+      below.fill(0)
+    }
+
+    blur_down(above, middle, below, edit @pixels.chunk(y, width))
+    swap(edit above, edit middle)
+    swap(edit middle, edit below)
+  }
+
+  self
+}
+
+simd fn blur_across(row: [u8], edit sums: [u16]) {
+  require sums.size == row.size
+
+  simd512.enable()
+  for x in 1..row.size - 1 { sums[x] = weigh(row, x - 1) }
+  for x in [0, row.size - 1] {
+    middle = row.get(x) else continue
+    sums[x] = u16(row.get(x - 1) else 0) + 2 * u16(middle) + u16(row.get(x + 1) else 0)
+  }
+}
+
+// A sum across is at most 4 * 255, so nothing here wraps.
+simd fn blur_down(above: [u16], middle: [u16], below: [u16], edit row: [u8]) {
+  require above.size == row.size, middle.size == row.size, below.size == row.size
+
+  simd512.enable()
+  for x in 0..row.size {
+    row[x] = u8.wrap((above[x] +% 2 *% middle[x] +% below[x] +% 8) / 16)
+  }
 }
 
 // The three rows each have a pixel to spare at both ends.

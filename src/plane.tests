@@ -1,6 +1,8 @@
+import random
+
 type Place = Int where -6 <= it <= 6
 type Length = Int where 0 <= it <= 9
-type Factor = Int where 1 <= it <= 5
+type SmallFactor = Int where 1 <= it <= 5
 
 // Every pixel has a value of its own.
 fn numbered(area: Rect) -> Plane {
@@ -23,7 +25,7 @@ test "a crop keeps its coordinates, and is paper beyond the original" (
   }
 }
 
-test "shrinking averages each square" (width: Length, height: Length, factor: Factor) {
+test "shrinking averages each square" (width: Length, height: Length, factor: SmallFactor) {
   original = numbered(Rect.sized(-2, 3, width, height))
   small = original.shrunk(factor)
   expect small.area == Rect.sized(0, 0, width.ceil_div(factor), height.ceil_div(factor))
@@ -47,4 +49,37 @@ test "blurring spreads a dot, even at an edge" {
   var dot = Plane.blank(Rect.sized(5, 5, 4, 3))
   dot.set(7, 5, 160)
   expect dot.blurred().pixels == [0, 20, 40, 20, 0, 10, 20, 10, 0, 0, 0, 0]
+}
+
+// The widths reach past a vector, and a black picture makes the largest sums.
+test "shrinking by any factor matches a plain version" (seed: u32) {
+  var rng = random.new(seed)
+  factor = [2, 4, 8, rng.between(1, 16), 128, 130, 257][rng.below(7)]
+  area = Rect.sized(0, 0, rng.between(1, 300), rng.between(1, factor + 35))
+  var original = Plane { area, pixels: rng.bytes(area.width() * area.height()) }
+  if rng.chance(0.3) { original.pixels.fill(255) }
+  small = original.shrunk(factor)
+  var sums = List.filled(small.pixels.size, factor * factor / 2)
+  for i, pixel in original.pixels {
+    sums[small.index(i % area.width() / factor, i / area.width() / factor)] += pixel
+  }
+
+  expect small.pixels == sums.map(sum => u8(sum / (factor * factor)))
+}
+
+test "blurring matches a plain version" (seed: u32) {
+  var rng = random.new(seed)
+  area = Rect.sized(-3, 2, rng.below(1 << rng.below(8)), rng.below(6))
+  original = Plane { area, pixels: rng.bytes(area.width() * area.height()) }
+  soft = original.blurred()
+  for y in area.top..area.bottom {
+    for x in area.left..area.right {
+      var sum = 8
+      for i, weight in [1, 2, 1, 2, 4, 2, 1, 2, 1] {
+        sum += weight * original.at(x + i % 3 - 1, y + i / 3 - 1)
+      }
+
+      expect Int(soft.at(x, y)) == sum / 16
+    }
+  }
 }
