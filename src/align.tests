@@ -1,6 +1,5 @@
 import /test/paper { Printer, Scanner }
 import ./difference
-import ./picture
 
 // A slip of paper at 150 dpi.
 fn slip(seed: Int) -> Plane {
@@ -11,7 +10,7 @@ fn slip(seed: Int) -> Plane {
 
 fn scanned(page: Plane, scanner: Scanner) -> Plane {
   var scan = scanner.scan(page)
-  picture.whiten_paper(edit scan)
+  paper.whiten(edit scan)
   scan
 }
 

@@ -1,6 +1,5 @@
 import random
 import /test/paper { Printer, Scanner }
-import ./picture
 
 // A slip of paper is too small to have the defaults of a whole page at 300 dpi.
 const at_300_dpi = Settings { tolerance: 2, speck_size: 4 }
@@ -18,7 +17,7 @@ fn slip(amount: Str) -> Plane {
 
 fn compared(page: Plane, sheet: Plane, scanner: Scanner, boxes: [Rect] = []) -> Comparison {
   var scan = scanner.scan(sheet)
-  picture.whiten_paper(edit scan)
+  paper.whiten(edit scan)
   compare(page, scan, boxes, at_300_dpi) else panic("not aligned")
 }
 
@@ -45,7 +44,7 @@ test "small additions and removals are both found" {
 
 test "a tolerance of 1 tells an i from an l in a gray scan" {
   var scan = Scanner.any(7).scan(slip("the ball"))
-  picture.whiten_paper(edit scan)
+  paper.whiten(edit scan)
   found = compare(slip("the bali"), scan, [], Settings { ..at_300_dpi, tolerance: 1 })
   expect found?.changes.size == 1
 }

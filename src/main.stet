@@ -10,7 +10,7 @@ import ./compare
 import ./contract { Outcome }
 import ./difference { Tolerance }
 import ./page_order
-import ./picture
+import ./picture { Paper, Tints }
 import ./plane { Plane, Rect }
 import ./png
 import ./raster
@@ -56,20 +56,43 @@ fn open_picture(path: Path) -> PictureFile {
   if is_png { :open_png(file) } else { :whole(file.read_all()) }
 }
 
-fn read_picture(path: Path, take source: PictureFile) -> Plane {
+// Passes each row of darkness to `use`, and returns the shade of the paper.
+fn read_rows(path: Path, take source: PictureFile, use: fn(Rect, Int, [u8])) -> Paper {
+  var tints = Tints.new()
+  decode(path, source, (area, y, row) => {
+    tints.add_row(y, row)
+    use(area, y, row)
+  }) catch raster.Problem(problem) {
+    fail BadInput { message: "{path}: {problem.message}" }
+  }
+
+  tints.paper()
+}
+
+fn decode(path: Path, take source: PictureFile, use: fn(Rect, Int, [u8])) {
   match source {
-    :open_png(file) => file.fail_if_changed(() => picture.read_png(file.size(), (at, edit into) => {
-      if file.read_at(at, edit into) < into.size { fail file.error(:changed) }
-    }))
-    :whole(bytes) => picture.read(bytes)
-  } catch e {
-    match e {
+    :whole(bytes) => picture.each_row(bytes, use)
+    :open_png(file) => stream_rows(file, use) catch io.Error { reason: :changed, .. } {
       // Another program is rewriting the file, and `io.read` tries again until that's over.
-      io.Error { reason: :changed, .. } => read_picture(path, :whole(io.read(path)))
-      io.Error(failure) => fail failure
-      raster.Problem(problem) => fail BadInput { message: "{path}: {problem.message}" }
+      picture.each_row(io.read(path), use)
     }
   }
+}
+
+fn stream_rows(file: io.File, use: fn(Rect, Int, [u8])) {
+  file.fail_if_changed(
+    () => png.stream_rows(file.size(), (at, edit into) => {
+      if file.read_at(at, edit into) < into.size { fail file.error(:changed) }
+    }, use)
+  )
+}
+
+fn read_picture(path: Path, take source: PictureFile) -> Plane {
+  var canvas = raster.Canvas.new()
+  paper = read_rows(path, source, (area, y, row) => canvas.add_row(area, y, row))
+  var whole = canvas.finish()
+  picture.whiten(edit whole.pixels, paper)
+  whole
 }
 
 fn read_pictures(first: Path, second: Path) -> (Plane, Plane) {

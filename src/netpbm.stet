@@ -1,10 +1,10 @@
 // Reads binary PBM, PGM and PPM files, which scanimage and pdftoppm write by default.
-import ./plane { Plane }
+import ./plane { Rect }
 import ./raster { Problem }
 
 pub fn is_netpbm(file: [u8]) -> Bool { file is ['P', '4'..='6', ..] }
 
-pub fn decode(file: [u8]) -> Plane {
+pub fn each_row(file: [u8], use: fn(Rect, Int, [u8])) {
   if not is_netpbm(file) { fail Problem.unknown_format }
   is_bitmap = file[1] == '4'
   channels = if file[1] == '6' { 3 } else { 1 }
@@ -22,33 +22,47 @@ pub fn decode(file: [u8]) -> Plane {
   if body.size < row_bytes * area.height() { fail Problem.truncated }
   if not body[row_bytes * area.height()..].trim().is_empty() { fail Problem.trailing_data }
 
-  var picture = Plane.blank(area)
-  picture.pixels.parallel_chunks(width, (start, edit row) => {
-    samples = body.chunk(start / width, row_bytes)
+  shades = List.filled_by(white + 1, sample => 255 - raster.to_byte(sample, white))
+  var row = List.filled(width.round_up(8), u8(0))
+  for y in 0..area.height() {
+    samples = body.chunk(y, row_bytes)
     if is_bitmap {
-      for x in 0..row.size { row[x] = u8(255 * raster.sample_at(samples, x, 1)) }
+      read_bit_row(samples, edit row)
     } else if white != 255 {
-      read_scaled_row(samples, channels, depth, white, edit row)
+      read_scaled_row(samples, channels, depth, shades, edit row[..width])
     } else if channels == 3 {
-      raster.read_color_row(samples, edit row)
+      raster.read_color_row(samples, edit row[..width])
     } else {
-      raster.read_gray_row(samples, edit row)
+      raster.read_gray_row(samples, edit row[..width])
     }
-  })
 
-  picture
+    use(area, y, row[..width])
+  }
 }
 
-fn read_scaled_row(samples: [u8], channels: Int, depth: Int, white: Int, edit row: [u8]) {
+// The eight pixels for each byte, with the leftmost in the highest byte.
+const bit_pixels: List<u64> = List.filled_by(256, byte => {
+  var pixels = u64(0)
+  for bit in 0..8 { pixels |= u64(255 * ((byte >> bit) & 1)) << (8 * bit) }
+  pixels
+})
+
+fn read_bit_row(samples: [u8], edit row: [u8]) {
+  require row.size == 8 * samples.size
+
+  for i, byte in samples { row.store_be64(8 * i, bit_pixels[byte]) }
+}
+
+// `shades` has the darkness of each sample that's allowed.
+fn read_scaled_row(samples: [u8], channels: Int, depth: Int, shades: [u8], edit row: [u8]) {
   for x in 0..row.size {
-    var darkest = white
+    var darkness = u8(0)
     for index in x * channels..(x + 1) * channels {
-      sample = raster.sample_at(samples, index, depth)
-      if sample > white { fail Problem.damaged }
-      darkest = min(darkest, sample)
+      sample = if depth == 8 { u16(samples[index]) } else { samples.load_be16(2 * index) }
+      darkness = max(darkness, shades.get(sample) else fail Problem.damaged)
     }
 
-    row[x] = 255 - raster.to_byte(darkest, white)
+    row[x] = darkness
   }
 }
 

@@ -1,4 +1,10 @@
-import ./plane { Rect }
+import ./plane { Plane }
+
+fn decode(file: [u8]) -> Plane {
+  var canvas = raster.Canvas.new()
+  each_row(file, (area, y, row) => canvas.add_row(area, y, row))
+  canvas.finish()
+}
 
 fn file(header: Str, body: [u8]) -> List<u8> { concat([header, body]) }
 

@@ -1,8 +1,8 @@
-// Turns a picture file into a plane of ink, in which the paper is 0 whatever its tint.
+// Turns a picture file into rows of ink, in which the paper is 0 whatever its tint.
+import cpu/simd512
 import ./netpbm
-import ./plane { Plane }
+import ./plane { Rect }
 import ./png
-import ./raster { Problem }
 
 // A sheet that's darker than this counts as inked, so that a black scan isn't taken for a blank.
 const darkest_paper = 80
@@ -10,42 +10,49 @@ const darkest_paper = 80
 // How much darker than its usual tint a sheet's grain may be.
 const grain = 8
 
-pub fn read(file: [u8]) -> Plane {
-  var picture = if png.is_png(file) { png.decode(file) } else { netpbm.decode(file) }
-  whiten_paper(edit picture)
-  picture
+// The darkest shade that's still paper.
+pub type Paper = u8 where it <= darkest_paper + grain
+
+pub fn each_row(file: [u8], use: fn(Rect, Int, [u8])) {
+  if png.is_png(file) { png.each_row(file, use) } else { netpbm.each_row(file, use) }
 }
 
-pub fn read_png<E>(size: Size, read_at: fn(Int, edit [u8]) fails E | Problem) -> Plane {
-  var picture = png.decode_in_pieces(size, read_at)
-  whiten_paper(edit picture)
-  picture
-}
+// The tint is judged from one pixel in this many.
+const sample_step = 13
 
-pub fn whiten_paper(edit picture: Plane) {
-  stretch(edit picture.pixels, min(paper_tint(picture.pixels), darkest_paper) + grain)
-}
+// Counts the shades of a picture's rows as they're read. Most are the same, so neighboring samples
+// have counts of their own, and don't have to wait for each other.
+pub type Tints { counts: [[Int; 256]; 4] }
 
-// Returns the darkness that a quarter of the pixels don't exceed, judged from a sample of them.
-fn paper_tint(pixels: [u8]) -> u8 {
-  var counts = [0; 256]
-  for i in 0..pixels.size by 13 { counts[Int(pixels[i])] += 1 }
+pub fn Tints.new() -> Tints { Tints { counts: [[0; 256]; 4] } }
 
-  var left = counts.sum().ceil_div(4)
-  for darkness, count in counts {
-    left -= count
-    if left <= 0 { return u8(darkness) }
+pub fn Tints.add_row(edit self, y: Int, row: [u8]) {
+  if y == 0 { self = Tints.new() }
+  var at = (-y * row.size).floor_mod(sample_step)
+  while at + 3 * sample_step < row.size {
+    for k in 0..4 { @counts[k][row[at + k * sample_step]] += 1 }
+    at += 4 * sample_step
   }
 
-  panic("the counts add up to more than a quarter of their sum")
+  for x in at..row.size by sample_step { @counts[0][row[x]] += 1 }
+}
+
+// The usual tint is the darkness that a quarter of the pixels don't exceed.
+pub fn Tints.paper(self) -> Paper {
+  var left = @counts.sum(counts => counts.sum()).ceil_div(4)
+  for darkness in 0..darkest_paper {
+    left -= @counts.sum(counts => counts[darkness])
+    if left <= 0 { return u8(darkness + grain) }
+  }
+
+  darkest_paper + grain
 }
 
 // Maps `paper` and anything paler to 0, and keeps black at 255.
-simd fn stretch(edit pixels: [u8], paper: u8) {
-  require paper <= darkest_paper + grain
-
+pub simd fn whiten(edit pixels: [u8], paper: Paper) {
+  simd512.enable()
   gain = u16((255 * 256).ceil_div(255 - Int(paper)))
   for edit pixel in pixels {
-    pixel = u8.wrap((u16(max(pixel, paper) - paper) *% gain) >> 8)
+    pixel = u8.wrap((u16(pixel.saturating_sub(paper)) *% gain) >> 8)
   }
 }

@@ -1,4 +1,33 @@
-import ./plane { Rect }
+import random
+import /test/paper
+import ./plane { Plane }
+import ./raster
+
+fn whiten_paper(edit picture: Plane) {
+  var tints = Tints.new()
+  for y in 0..picture.area.bottom { tints.add_row(y, picture.row(y)) }
+  whiten(edit picture.pixels, tints.paper())
+}
+
+fn read(file: [u8]) -> Plane {
+  var canvas = raster.Canvas.new()
+  each_row(file, (area, y, row) => canvas.add_row(area, y, row))
+  var picture = canvas.finish()
+  whiten_paper(edit picture)
+  picture
+}
+
+test "whitening matches a plain version" (seed: u32) {
+  var rng = random.new(seed)
+  area = Rect.sized(0, 0, rng.between(1, 150), rng.between(1, 15))
+  shift = rng.below(3)
+  pixels =
+    rng.bytes(area.width() * area.height()).map(pixel => (pixel >> shift) | u8(seed % 2 * 64))
+  var picture = Plane { area, pixels }, expected = Plane { area, pixels }
+  whiten_paper(edit picture)
+  paper.whiten(edit expected)
+  expect picture == expected
+}
 
 test "tinted paper becomes 0, black stays black, and shades keep their order" {
   for tint in 0..=darkest_paper {

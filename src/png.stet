@@ -48,18 +48,28 @@ fn Header.row_bytes(self, width: Int) -> Int { (width * @color_type.channels * @
 pub fn is_png(file: [u8]) -> Bool { file.starts_with(signature) }
 
 pub fn decode(file: [u8]) -> Plane {
+  var canvas = raster.Canvas.new()
+  each_row(file, (area, y, row) => canvas.add_row(area, y, row))
+  canvas.finish()
+}
+
+pub fn each_row(file: [u8], use: fn(Rect, Int, [u8])) {
   if not is_png(file) { fail Problem.unknown_format }
-  decode_in_pieces(file.size, (at, edit into) => into.copy_from(file[at..at + into.size]))
+  stream_rows(file.size, (at, edit into) => into.copy_from(file[at..at + into.size]), use)
 }
 
 // Reads a file of `size` bytes that begins with the signature. Neither it nor its samples are ever
 // in memory whole. `read_at` fills its slice with the bytes from an offset.
-pub fn decode_in_pieces<E>(size: Size, read_at: fn(Int, edit [u8]) fails E | Problem) -> Plane {
-  var (painter, contents) = read_chunks(size, none, read_at)
+pub fn stream_rows<E>(
+  size: Size,
+  read_at: fn(Int, edit [u8]) fails E | Problem,
+  use: fn(Rect, Int, [u8]),
+) {
+  var (painter, contents) = read_chunks(size, none, read_at, use)
 
   // The standard puts the colors before the pixels, but they count wherever they are.
-  if painter.contents != contents { painter = read_chunks(size, contents, read_at).0 }
-  painter.finish()
+  if painter.contents != contents { painter = read_chunks(size, contents, read_at, use).0 }
+  painter.finish(use)
 }
 
 // Paints the pixels as they come, with the colors that came before them unless they're `known`.
@@ -67,6 +77,7 @@ fn read_chunks<E>(
   size: Size,
   known: Contents?,
   read_at: fn(Int, edit [u8]) fails E | Problem,
+  use: fn(Rect, Int, [u8]),
 ) -> (Painter, Contents) {
   var input = Input.new(size, signature.size), body = List<u8>()
   first_name = input.read_chunk(read_at, (_, piece) => body.extend(piece))
@@ -78,7 +89,7 @@ fn read_chunks<E>(
     name = input.read_chunk(read_at, (kind, piece) => match kind {
       ['I', 'D', 'A', 'T'] => {
         if painter is none { painter = Painter.new(known else contents, size) }
-        if edit painter is some(started) { started.add(piece) }
+        if edit painter is some(started) { started.add(piece, use) }
       }
       ['P', 'L', 'T', 'E'] | ['t', 'R', 'N', 'S'] => body.extend(piece)
       else => {}
@@ -165,12 +176,12 @@ type Painter {
   passes: List<Pass>,  // Those that are left, with the current one last.
   band: Band,
   y: Int = 0,
-  pixels: List<u8>,  // These reach as far down as the lowest row that has come.
+  woven: List<u8> = [],  // The passes of an interlaced file, which has no whole row until its end.
   is_damaged: Bool = false,
 }
 
-// Deflate packs at most 1,032 bytes into one, and each of those holds at most 8 pixels.
-const most_pixels_per_byte = 8 * 1032
+// Deflate packs at most this many bytes into one.
+const most_ratio = 1032
 
 fn Painter.new(contents: Contents, file_size: Size) -> Painter {
   header = contents.header
@@ -180,18 +191,15 @@ fn Painter.new(contents: Contents, file_size: Size) -> Painter {
 
   // Each row has a byte for its filter, and then its samples.
   size = passes.sum(pass => pass.height(area) * (1 + header.row_bytes(pass.width(area))))
-  var pixels = List<u8>()
-  if area.width() * area.height() / most_pixels_per_byte <= file_size {
-    pixels.reserve(area.width() * area.height())
-  }
-
   Painter {
     contents,
     shades: shades_of(contents),
     unpacker: gzip.Decompressor.new(:zlib, size),
     passes,
     band: header.band_for(all[0]),
-    pixels,
+
+    // This keeps a file that's too small for its picture from asking for the memory to hold it.
+    is_damaged: size / most_ratio > file_size,
   }
 }
 
@@ -199,40 +207,40 @@ fn Header.band_for(self, pass: Pass) -> Band {
   Band.new(@row_bytes(1), @row_bytes(pass.width(@area)), pass.height(@area))
 }
 
-fn Painter.add(edit self, compressed: [u8]) {
+fn Painter.add(edit self, compressed: [u8], use: fn(Rect, Int, [u8])) {
   if @is_damaged { return }
   @unpacker.push(compressed)
   @waiting += compressed.size
 
   // It's fastest with a long stretch of input to work on.
-  if @waiting >= piece_size { @unpack() }
+  if @waiting >= piece_size { @unpack(use) }
 }
 
-fn Painter.unpack(edit self) {
+fn Painter.unpack(edit self, use: fn(Rect, Int, [u8])) {
   @waiting = 0
   while not @is_damaged {
     rows = @unpacker.read(2 * piece_size) catch _ { break }
     if rows.is_empty() { return }
-    @paint(rows) catch _ { break }
+    @paint(rows, use) catch _ { break }
   }
 
   @is_damaged = true
 }
 
-fn Painter.paint(edit self, rows: [u8]) {
+fn Painter.paint(edit self, rows: [u8], use: fn(Rect, Int, [u8])) {
   area = @contents.header.area
   var at = 0
   while at < rows.size {
     pass = @passes.last() else fail Problem.damaged
-    var spaced = List.filled(if pass.x_step > 1 { pass.width(area) } else { 0 }, u8(0))
+    var darkness = List.filled(pass.width(area), u8(0))
     at += @band.add(rows[at..], samples => {
-      @pixels.grow_to((@y + 1) * area.width(), 0)
-      edit row = @pixels.chunk(@y, area.width())
-      if pass.x_step == 1 {
-        read_row(@contents, @shades, samples, edit row)
+      read_row(@contents, @shades, samples, edit darkness)
+      if @contents.header.is_interlaced {
+        @woven.grow_to(area.width() * area.height(), 0)
+        edit row = @woven.chunk(@y, area.width())
+        for i, pixel in darkness { row[pass.left + i * pass.x_step] = pixel }
       } else {
-        read_row(@contents, @shades, samples, edit spaced)
-        for i, pixel in spaced { row[pass.left + i * pass.x_step] = pixel }
+        use(area, @y, darkness)
       }
 
       @y += pass.y_step
@@ -244,11 +252,12 @@ fn Painter.paint(edit self, rows: [u8]) {
   }
 }
 
-fn Painter.finish(take self) -> Plane {
-  @unpack()
+fn Painter.finish(edit self, use: fn(Rect, Int, [u8])) {
+  @unpack(use)
   @unpacker.finish() catch _ { fail Problem.damaged }
   if @is_damaged or not @passes.is_empty() { fail Problem.damaged }
-  Plane { area: @contents.header.area, pixels: take @pixels }
+  area = @contents.header.area
+  for y in 0..@woven.size / area.width() { use(area, y, @woven.chunk(y, area.width())) }
 }
 
 fn read_header(body: [u8]) -> Header {

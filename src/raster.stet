@@ -1,5 +1,6 @@
 // What the readers of picture files share: their limit, their failures, and how colors become ink.
-import ./plane { Rect }
+import cpu/simd512
+import ./plane { Plane, Rect }
 
 // This is more than an A3 sheet at 1,200 dpi. It stops a small file from asking for all of memory.
 pub const max_side = 20_000
@@ -17,6 +18,24 @@ pub fn area_of(width: Int, height: Int) -> Rect {
   Rect.sized(0, 0, width, height)
 }
 
+// A reader passes on the rows of darkness from the top down, each with the whole picture's area and
+// its own number. It may start again from the top. This collects them.
+pub type Canvas { area: Rect, pixels: List<u8> }
+
+pub fn Canvas.new() -> Canvas { Canvas { area: Rect.sized(0, 0, 0, 0), pixels: [] } }
+
+pub fn Canvas.add_row(edit self, area: Rect, y: Int, row: [u8]) {
+  if y == 0 {
+    @area = area
+    @pixels.clear()
+    @pixels.reserve(area.width() * area.height())
+  }
+
+  @pixels.extend(row)
+}
+
+pub fn Canvas.finish(take self) -> Plane { Plane { area: @area, pixels: take @pixels } }
+
 // The darkest channel counts, so that a yellow pen shows as well as a blue one.
 pub inline fn color_darkness(red: u8, green: u8, blue: u8) -> u8 {
   255 - min(red, min(green, blue))
@@ -25,12 +44,14 @@ pub inline fn color_darkness(red: u8, green: u8, blue: u8) -> u8 {
 pub simd fn read_gray_row(samples: [u8], edit row: [u8]) {
   require samples.size == row.size
 
+  simd512.enable()
   for x in 0..row.size { row[x] = 255 - samples[x] }
 }
 
 pub simd fn read_color_row(samples: [u8], edit row: [u8]) {
   require samples.size == 3 * row.size
 
+  simd512.enable()
   for x in 0..row.size {
     row[x] = color_darkness(samples[3 * x], samples[3 * x + 1], samples[3 * x + 2])
   }

@@ -201,6 +201,17 @@ fn shade(page: Plane, x: F64, y: F64) -> F64 {
   above * (1.0 - down) + below * down
 }
 
+// A plain version of what the program does to each picture that it reads.
+pub fn whiten(edit picture: Plane) {
+  var counts = [0; 256]
+  for i in 0..picture.pixels.size by 13 { counts[picture.pixels[i]] += 1 }
+  var tint = 0
+  while 4 * counts[..=tint].sum() < counts.sum() { tint += 1 }
+  white = min(tint, 80) + 8
+  gain = (255 * 256).ceil_div(255 - white)
+  for edit pixel in picture.pixels { pixel = u8(max(Int(pixel) - white, 0) * gain / 256) }
+}
+
 pub fn to_pgm(page: Plane) -> List<u8> {
   concat(["P5 {page.area.width()} {page.area.height()} 255\n", page.pixels.map(ink => 255 - ink)])
 }
