@@ -8,13 +8,10 @@ import parallel
 import ./fit
 import ./patch { Finding, Match, Tally }
 import ./plane { Plane, Rect }
+import ./prepare { Page, Scan, Small, nominal_scale }
 import ./view { View }
 import ./warp { Affine, Point }
 import ./wobble { Wobble }
-
-// The long side of the page, roughly, in the copies that are searched.
-const coarse_page_size = 420
-const fine_page_size = 1700
 
 // The wide search is for this many squares at most, and goes a tenth of the page each way.
 const landmark_count = 48
@@ -34,84 +31,62 @@ const ink_spread = 2
 // How different the proportions of a scan and its page may be. Legal and letter paper are 1.27.
 const most_shape_ratio = 1.35
 
-// How different their resolutions may be. Beyond this, a pen's stroke in one is lost in the other.
-const most_resolution_ratio = 4.5
-
 // Whether what was printed in the signature boxes helps to align the page. While it's ignored, the
 // scan's boxes aren't looked at, so nothing that's written there can drag the rest of the page.
 pub type BoxPrint = ignored | followed
 
-// Both pictures, shrunk to about the same size. They're blurred too, so that a sharp page looks
-// like its soft scan, and a thin line looks the same wherever it falls between pixels.
-type Level {
-  area: Rect,
-  page: Plane,  // It has blank paper beyond the `area`, as far as a square can reach.
-  page_factor: Int,
-  scan: Plane,
-  scan_factor: Int,
-  boxes: List<Rect> = [],
-  box_print: BoxPrint = :ignored,
+// Both pictures, shrunk to about the same size, with the signature boxes in the small page's
+// pixels.
+type Level { page: read Small, scan: read Small, boxes: List<Rect>, box_print: BoxPrint }
+
+// The boxes get a margin in this level's pixels.
+fn Level.of(page: Small, scan: Small, boxes: [Rect], margin: Size, box_print: BoxPrint) -> Level {
+  shrink = Affine.scaling(1.0 / F64(page.factor))
+  Level { page, scan, boxes: boxes.map(box => shrink.bounds(box).grown(margin)), box_print }
 }
 
-fn Level.of(page: Plane, scan: Plane, page_size: Int) -> Level {
-  page_factor = max(1, (page.area.long_side() + page_size / 2) / page_size)
-  scan_factor = max(1, warp.whole(F64(page_factor) * nominal_scale(page.area, scan.area)))
-  small = page.shrunk(page_factor).blurred()
-  Level {
-    area: small.area,
-    page: small.crop(with_room_for_squares(small.area)),
-    page_factor,
-    scan: scan.shrunk(scan_factor).blurred(),
-    scan_factor,
-  }
-}
+fn Level.area(self) -> Rect { @page.picture.area }
 
-fn with_room_for_squares(area: Rect) -> Rect {
-  Rect.sized(
-    0,
-    0,
-    area.width().round_up(tile_side) + landmark_side,
-    area.height().round_up(tile_side) + landmark_side,
-  )
-}
-
-// Marks the signature boxes, with a margin in this level's pixels.
-fn Level.mark_boxes(edit self, boxes: [Rect], margin: Size, box_print: BoxPrint) {
-  shrink = Affine.scaling(1.0 / F64(@page_factor))
-  @boxes = boxes.map(box => shrink.bounds(box).grown(margin))
-  @box_print = box_print
+// Returns a part of the small page, as the search is to see it.
+fn Level.printed(self, part: Rect) -> Plane {
+  var printed = @page.picture.crop(part)
 
   // The scan's ink counts in a box only where the page has ink, so this blinds the search there.
-  if box_print == :ignored {
-    for box in @boxes { @page.paste(Plane.blank(box)) }
+  if @box_print == :ignored {
+    for box in @boxes {
+      if box.overlap(part) is some(both) { printed.paste(Plane.blank(both)) }
+    }
   }
+
+  printed
 }
 
 // Draws what's within `reach` of a part of the small page, where the map puts that in the scan.
 fn Level.seen(self, map: Affine, part: Rect, reach: Int) -> Plane {
   small_map =
-    Affine.scaling(1.0 / F64(@scan_factor)).after(map).after(Affine.scaling(F64(@page_factor)))
-  View { area: @area.grown(reach), map: small_map }.cover(@scan, part.grown(reach))
+    Affine.scaling(1.0 / F64(@scan.factor)).after(map).after(Affine.scaling(F64(@page.factor)))
+  View { area: @area().grown(reach), map: small_map }.cover(@scan.picture, part.grown(reach))
 }
 
-fn Level.find(self, seen: Plane, square: Rect, reach: Int) -> Finding {
+fn Level.find(self, printed: Plane, seen: Plane, square: Rect, reach: Int) -> Finding {
   if @box_print == :followed and @boxes.any(box => box.overlap(square) is not none) {
-    patch.find_signed(@page, seen, square, reach, @boxes)
+    patch.find_signed(printed, seen, square, reach, @boxes)
   } else {
-    patch.find(@page, seen, square, reach, @boxes)
+    patch.find(printed, seen, square, reach, @boxes)
   }
 }
 
 // Looks for each square of the small page, near where the map puts it.
 fn Level.search(self, map: Affine, squares: [Rect], reach: Int) -> List<Finding> {
-  seen = @seen(map, @page.area, reach)
+  part = @area().grown(landmark_side)
+  (printed, seen) = (@printed(part.grown(reach)), @seen(map, part, reach))
   parallel
     .map(squares.chunks(2).list(), two => {
       if two is [first, second]
-          and two.all(square => patch.is_ordinary(@page, seen, square, reach, @boxes)) {
-        patch.find_two(@page, seen, [first, second], reach).list()
+          and two.all(square => patch.is_ordinary(printed, seen, square, reach, @boxes)) {
+        patch.find_two(printed, seen, [first, second], reach).list()
       } else {
-        two.map(square => @find(seen, square, reach))
+        two.map(square => @find(printed, seen, square, reach))
       }
     })
     .flatten()
@@ -122,10 +97,16 @@ data Tile { square: Rect, tallies: [Tally; 4] }
 
 // Covers the page with rows of tiles.
 fn Level.tiles(self) -> List<List<Tile>> {
-  squares = squares_over(@area, tile_side, tile_side)
-  parallel.map(squares.chunks(@area.width().ceil_div(tile_side)).list(), row => row.map(square => {
-    Tile { square, tallies: arrays.map(patch.quarters_of(square), part => Tally.of(@page, part)) }
-  }))
+  squares = squares_over(@area(), tile_side, tile_side)
+  parallel.map(squares.chunks(@area().width().ceil_div(tile_side)).list(), row => {
+    printed = @printed(row[0].union(row[row.size - 1]))
+    row.map(square => {
+      Tile {
+        square,
+        tallies: arrays.map(patch.quarters_of(square), part => Tally.of(printed, part)),
+      }
+    })
+  })
 }
 
 // What was found of a tile, and of its quarters if they were looked for.
@@ -143,24 +124,32 @@ fn Level.search_tiles(
       inked =
         row.filter_map(tile => if patch.total(tile.tallies).has_ink() { tile.square } else { none })
       [first, ..] = inked else return row.map(_ => TileFinding {})
-      seen = @seen(map, first.union(inked[inked.size - 1]), tile_reach)
-      row.map(tile => @find_tile(seen, tile, wants_quarters))
+      part = first.union(inked[inked.size - 1])
+      (printed, seen) = (@printed(part.grown(tile_reach)), @seen(map, part, tile_reach))
+      row.map(tile => @find_tile(printed, seen, tile, wants_quarters))
     })
     .flatten()
 }
 
-fn Level.find_tile(self, seen: Plane, tile: Tile, wants_quarters: Bool) -> TileFinding {
+fn Level.find_tile(
+  self,
+  printed: Plane,
+  seen: Plane,
+  tile: Tile,
+  wants_quarters: Bool,
+) -> TileFinding {
   Tile { square, tallies } = tile
   if not patch.total(tallies).has_ink() { return TileFinding {} }
-  if patch.is_ordinary(@page, seen, square, tile_reach, @boxes) {
+  if patch.is_ordinary(printed, seen, square, tile_reach, @boxes) {
     (whole, quarters) =
-      patch.find_with_quarters(@page, seen, square, tallies, tile_reach, wants_quarters)
+      patch.find_with_quarters(printed, seen, square, tallies, tile_reach, wants_quarters)
     return TileFinding { whole, quarters }
   }
 
-  var found = TileFinding { whole: @find(seen, square, tile_reach) }
+  var found = TileFinding { whole: @find(printed, seen, square, tile_reach) }
   if wants_quarters {
-    found.quarters = arrays.map(patch.quarters_of(square), part => @find(seen, part, tile_reach))
+    found.quarters =
+      arrays.map(patch.quarters_of(square), part => @find(printed, seen, part, tile_reach))
   }
 
   found
@@ -168,7 +157,7 @@ fn Level.find_tile(self, seen: Plane, tile: Tile, wants_quarters: Bool) -> TileF
 
 // Applies a correction that was measured in this level's pixels.
 fn Level.correct(self, map: Affine, correction: Affine) -> Affine {
-  factor = F64(@page_factor)
+  factor = F64(@page.factor)
   map.after(Affine.scaling(factor)).after(correction).after(Affine.scaling(1.0 / factor))
 }
 
@@ -182,13 +171,13 @@ fn Level.refine(self, map: Affine, findings: [Finding]) -> Affine {
 // Returns what a map leaves, going by the quarters of the tiles that were looked for near it.
 fn Level.wobble(self, tiles: [TileFinding]) -> Wobble {
   (columns, rows) =
-    (@area.width().ceil_div(wave_tile_side), @area.height().ceil_div(wave_tile_side))
+    (@area().width().ceil_div(wave_tile_side), @area().height().ceil_div(wave_tile_side))
   quarters = List.filled_by(columns * rows, i => {
     (x, y) = (i % columns, i / columns)
     tiles[y / 2 * columns.ceil_div(2) + x / 2].quarters[y % 2 * 2 + x % 2]
   })
 
-  Wobble.of(quarters, columns, wave_tile_side, @page_factor)
+  Wobble.of(quarters, columns, wave_tile_side, @page.factor)
 }
 
 fn matches_in(findings: [Finding]) -> List<Match> {
@@ -208,9 +197,10 @@ fn squares_over(area: Rect, side: Int, step: Int) -> List<Rect> {
 // Picks squares from all over the page, among those with the most detail. They overlap, so that
 // even one line of text has several.
 fn Level.landmarks(self) -> List<Rect> {
-  squares = squares_over(@area, landmark_side, landmark_side / 2)
-  inked = squares.filter(square => Tally.of(@page, square).has_ink())
-  ranked = inked.map(square => (-detail(@page, square), square.top, square.left)).sorted()
+  squares = squares_over(@area(), landmark_side, landmark_side / 2)
+  printed = @printed(@area().grown(landmark_side))
+  inked = squares.filter(square => Tally.of(printed, square).has_ink())
+  ranked = inked.map(square => (-detail(printed, square), square.top, square.left)).sorted()
   best = ranked.first_items(4 * landmark_count).map(((_, top, left)) => (top, left)).sorted()
   count = min(best.size, landmark_count)
   List.filled_by(count, i => {
@@ -242,16 +232,11 @@ simd fn detail(picture: Plane, square: Rect) -> Int {
   total
 }
 
-// A scan is taken to show the page's whole width.
-fn nominal_scale(page: Rect, scan: Rect) -> F64 { F64(scan.short_side()) / F64(page.short_side()) }
-
 // Returns the ways that the page could lie squarely in the scan: upright, upside down or sideways.
 // If one is much longer than the other, the page may be at either end as well as in the middle.
 fn placements(page: Rect, scan: Rect) -> List<Affine> {
   var maps = List<Affine>()
   scale = nominal_scale(page, scan)
-  if max(scale, 1.0 / scale) > most_resolution_ratio { return maps }
-
   for (x, y) in [(1.0, 0.0), (-1.0, 0.0), (0.0, 1.0), (0.0, -1.0)] {
     (width, height) = if y == 0.0 {
       (scan.width(), scan.height())
@@ -291,31 +276,25 @@ fn Attempt.is_convincing(self) -> Bool {
     or @found_count() >= max(1, @tiles.count(tile => tile.whole is :unlike))
 }
 
-// Returns the scan, redrawn in the page's coordinates, or none if the page can't be found in it.
-// The result covers the whole page and the whole scan, so that no ink is cut off.
-pub fn align(
-  page: Plane,
-  scan: Plane,
-  boxes: [Rect] = [],
-  box_print: BoxPrint = :ignored,
-) -> Plane? {
-  starts = placements(page.area, scan.area)
+// Returns how to redraw the scan's source in the page's coordinates, or none if the page can't be
+// found in it. The view covers the whole page and the whole scan, so that no ink is cut off.
+pub fn align(page: Page, scan: Scan, boxes: [Rect] = [], box_print: BoxPrint = :ignored) -> View? {
+  starts = placements(page.sheet.area, scan.area)
   if starts.is_empty() { return none }
-  var coarse = Level.of(page, scan, coarse_page_size), fine = Level.of(page, scan, fine_page_size)
 
   // No shift of a fine tile reaches into a box. A margin that wide would hide too many landmarks.
-  coarse.mark_boxes(boxes, ink_spread, box_print)
-  fine.mark_boxes(boxes, ink_spread + tile_reach, box_print)
+  coarse = Level.of(page.copies.coarse, scan.copies.coarse, boxes, ink_spread, box_print)
+  fine = Level.of(page.copies.fine, scan.copies.fine, boxes, ink_spread + tile_reach, box_print)
   landmarks = coarse.landmarks()
 
   // These take in what's too plain to be a landmark, such as a page number far below the text.
-  coarse_tiles = squares_over(coarse.area, landmark_side, landmark_side)
+  coarse_tiles = squares_over(coarse.area(), landmark_side, landmark_side)
   tiles = fine.tiles()
 
   // A table can look convincing upside down too, so the placement that finds the most tiles wins.
   var best: Attempt? = none
   for start in starts {
-    reach = coarse.area.long_side().ceil_div(landmark_reach_divisor)
+    reach = coarse.area().long_side().ceil_div(landmark_reach_divisor)
     matches = matches_in(coarse.search(start, landmarks, reach))
     var map = coarse.correct(start, fit.improve(fit.consensus(matches, 1.5), matches, 1.5))
     map = coarse.refine(map, coarse.search(map, coarse_tiles, tile_reach))
@@ -335,16 +314,10 @@ pub fn align(
   }
 
   chosen = try best
-  redraw(page.area, scan, chosen.map, fine.wobble(chosen.tiles), tile_reach * fine.page_factor)
-}
-
-fn redraw(page: Rect, scan: Plane, map: Affine, wobble: Wobble, most_wobble: Size) -> Plane {
-  area = page.union(map.inverse().bounds(scan.area)).grown(most_wobble)
-
-  // A sample reads two pixels each way, so a much finer scan is averaged first, or thin strokes
-  // could fall between samples.
-  factor = max(1, warp.whole(nominal_scale(page, scan.area)))
-  to_source = Affine.scaling(1.0 / F64(factor)).after(map)
-  view = View { area, map: to_source, wobble }
-  if factor == 1 { view.whole(scan) } else { view.whole(scan.shrunk(factor)) }
+  most_wobble = tile_reach * fine.page.factor
+  View {
+    area: page.sheet.area.union(chosen.map.inverse().bounds(scan.area)).grown(most_wobble),
+    map: Affine.scaling(1.0 / F64(scan.factor)).after(chosen.map),
+    wobble: fine.wobble(chosen.tiles),
+  }
 }

@@ -1,5 +1,6 @@
 import /test/paper { Printer, Scanner }
 import ./difference
+import ./sheet { Sheet }
 
 // A slip of paper at 150 dpi.
 fn slip(seed: Int) -> Plane {
@@ -14,9 +15,15 @@ fn scanned(page: Plane, scanner: Scanner) -> Plane {
   scan
 }
 
+fn redrawn(page: Plane, scan: Plane) -> Plane? {
+  approved = Page.of(Sheet.of(page))
+  ready = try Scan.of(scan, approved)
+  (try align(approved, ready)).whole(ready.source)
+}
+
 // Returns how many pixels are more than one pixel out of place, or none if it isn't aligned.
 fn strays(page: Plane, scan: Plane) -> Int? {
-  aligned = try align(page, scan)
+  aligned = try redrawn(page, scan)
   difference.find(page.crop(aligned.area), aligned, 1).pixels.count(pixel => pixel != 0)
 }
 
@@ -45,14 +52,14 @@ test "another page, a blank, a black sheet and a strip can't be aligned" {
   var black = Plane.blank(page.area)
   black.pixels.fill(255)
   scan = each(slip(2), Plane.blank(page.area), black, page.crop(Rect.sized(0, 0, 240, 200)))
-  expect align(page, scan) is none
+  expect redrawn(page, scan) is none
 }
 
 test "ink beyond the edge of the page is kept" {
   page = slip(1)
   var scan = scanned(page, Scanner { shift: (15.0, 0.0) })
   paper.paint(edit scan, Rect.sized(2, 100, 4, 4), 255)
-  aligned = align(page, scan) else panic("not aligned")
+  aligned = redrawn(page, scan) else panic("not aligned")
   expect aligned.at(-11, 102) > 200
 }
 
@@ -92,12 +99,12 @@ test "a dark border around the scan doesn't upset the alignment" {
   var scan = Plane.blank(page.area)
   scan.pixels.fill(255)
   scan.paste(scanned(page, Scanner { degrees: 1.0 }).crop(Rect.sized(6, 6, 356, 456)))
-  aligned = align(page, scan) else panic("not aligned")
+  aligned = redrawn(page, scan) else panic("not aligned")
   text = Rect.sized(15, 15, 338, 438)
   expect difference.find(page.crop(text), aligned.crop(text), 1).pixels.all(pixel => pixel == 0)
 }
 
 test "a thumbnail isn't aligned with a full page, in which it would lose every mark" {
   thumbnail = Plane.blank(Rect.sized(0, 0, 12, 17))
-  expect align(thumbnail, slip(1)) is none
+  expect redrawn(thumbnail, slip(1)) is none
 }

@@ -5,6 +5,9 @@ import ./crop
 import ./difference { Tolerance }
 import ./marks { Mark }
 import ./plane { Plane, Rect }
+import ./prepare { Page, Scan }
+import ./sheet { Sheet }
+import ./view { View }
 
 // A setting that's left out is chosen by the page's size.
 pub data Settings {
@@ -36,9 +39,9 @@ pub data Comparison {
 }
 
 // Returns none if the scan can't be aligned with the page.
-pub fn compare(page: Plane, scan: Plane, boxes: [Rect], settings: Settings) -> Comparison? {
+pub fn compare(page: Page, scan: Scan, boxes: [Rect], settings: Settings) -> Comparison? {
   // Identical pages give exactly zero differences.
-  claim if page == scan {
+  claim if scan.factor == 1 and page.sheet.crop(page.sheet.area) == scan.source {
     result is some(found)
       and found.changes.is_empty()
       and found.speck_count == 0
@@ -46,29 +49,43 @@ pub fn compare(page: Plane, scan: Plane, boxes: [Rect], settings: Settings) -> C
   }
 
   // Any others are compared only if they can be aligned.
-  claim if page != scan {
+  claim if not (scan.factor == 1 and page.sheet.crop(page.sheet.area) == scan.source) {
     (result is none)
-      == (lay_over(page, scan, boxes, limits_for(page.area, settings).tolerance) is none)
+      == (lay_over(page, scan, boxes, limits_for(page.sheet.area, settings).tolerance) is none)
   }
 
   // These need no search, which may find nothing to hold on to in a pattern or a faint page.
-  if page == scan {
+  if scan.factor == 1 and page.sheet.has_same_pixels(scan.source) {
     return Comparison { changes: [], speck_count: 0, box_ink: List.filled(boxes.size, 0) }
   }
 
-  limits = limits_for(page.area, settings)
-  aligned = try lay_over(page, scan, boxes, limits.tolerance)
-  spill = if boxes.is_empty() or is_in_place(page, scan, boxes) { 0 } else { limits.tolerance }
-  compare_aligned(page.crop(aligned.area), aligned, boxes, limits, spill, settings.draws_crops)
+  limits = limits_for(page.sheet.area, settings)
+  view = try lay_over(page, scan, boxes, limits.tolerance)
+  spill = if boxes.is_empty() or is_in_place(page.sheet, scan, boxes) {
+    0
+  } else {
+    limits.tolerance
+  }
+
+  aligned = view.whole(scan.source)
+  compare_aligned(
+    page.sheet.crop(aligned.area),
+    aligned,
+    boxes,
+    limits,
+    spill,
+    settings.draws_crops,
+  )
 }
 
 // Whether all the print outside the boxes is exactly where it was, so that nothing has wobbled.
-fn is_in_place(page: Plane, scan: Plane, boxes: [Rect]) -> Bool {
+fn is_in_place(page: Sheet, scan: Scan, boxes: [Rect]) -> Bool {
   if page.area != scan.area { return false }
-  for y in page.area.top..page.area.bottom {
-    scanned = scan.row(y)
-    for i, ink in page.row(y) {
-      if scanned[i] < ink and not boxes.any(box => box.has(page.area.left + i, y)) { return false }
+  for row, run in page.runs {
+    y = page.area.top + row
+    scanned = scan.source.row(y)[run.left - page.area.left..]
+    for i, ink in run.pixels {
+      if scanned[i] < ink and not boxes.any(box => box.has(run.left + i, y)) { return false }
     }
   }
 
@@ -77,12 +94,12 @@ fn is_in_place(page: Plane, scan: Plane, boxes: [Rect]) -> Bool {
 
 // Aligns the scan without looking in its boxes. That leaves their print out of place only if it was
 // altered, or if too little is printed around them, and only then does it have to be followed.
-fn lay_over(page: Plane, scan: Plane, boxes: [Rect], tolerance: Tolerance) -> Plane? {
+fn lay_over(page: Page, scan: Scan, boxes: [Rect], tolerance: Tolerance) -> View? {
   claim result == align.align(page, scan, boxes, :ignored)
     or result == align.align(page, scan, boxes, :followed)
 
   by_the_rest = align.align(page, scan, boxes, :ignored)
-  if boxes.all(box => by_the_rest is some(aligned) and holds_print(box, page, aligned, tolerance)) {
+  if boxes.all(box => by_the_rest is some(view) and holds_print(box, page, scan, view, tolerance)) {
     return by_the_rest
   }
 
@@ -91,8 +108,10 @@ fn lay_over(page: Plane, scan: Plane, boxes: [Rect], tolerance: Tolerance) -> Pl
 
 // Whether the scan has all that was printed in the box, well within the tolerance. It looks only
 // for missing ink, so that handwriting doesn't count against it.
-fn holds_print(box: Rect, page: Plane, scan: Plane, tolerance: Tolerance) -> Bool {
-  not differences_in(box, page, scan, tolerance / 2).pixels.has(difference.removed)
+fn holds_print(box: Rect, page: Page, scan: Scan, view: View, tolerance: Tolerance) -> Bool {
+  around = box.grown(difference.reach(tolerance))
+  (printed, seen) = (page.sheet.crop(around), view.crop(scan.source, around))
+  not differences_in(box, printed, seen, tolerance / 2).pixels.has(difference.removed)
 }
 
 // Handwriting may have wobbled out of its box by up to `spill` pixels.

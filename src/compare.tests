@@ -15,10 +15,15 @@ fn slip(amount: Str) -> Plane {
   page
 }
 
+fn compare_planes(page: Plane, scan: Plane, boxes: [Rect], settings: Settings) -> Comparison? {
+  approved = Page.of(Sheet.of(page))
+  compare(approved, try Scan.of(scan, approved), boxes, settings)
+}
+
 fn compared(page: Plane, sheet: Plane, scanner: Scanner, boxes: [Rect] = []) -> Comparison {
   var scan = scanner.scan(sheet)
   paper.whiten(edit scan)
-  compare(page, scan, boxes, at_300_dpi) else panic("not aligned")
+  compare_planes(page, scan, boxes, at_300_dpi) else panic("not aligned")
 }
 
 test "wobble alone isn't a change" (seed: u16) {
@@ -45,7 +50,7 @@ test "small additions and removals are both found" {
 test "a tolerance of 1 tells an i from an l in a gray scan" {
   var scan = Scanner.any(7).scan(slip("the ball"))
   paper.whiten(edit scan)
-  found = compare(slip("the bali"), scan, [], Settings { ..at_300_dpi, tolerance: 1 })
+  found = compare_planes(slip("the bali"), scan, [], Settings { ..at_300_dpi, tolerance: 1 })
   expect found?.changes.size == 1
 }
 
@@ -53,9 +58,9 @@ test "dust is counted, and isn't a change" {
   page = slip("USD 3,500")
   var dusty = copy page
   paper.paint(edit dusty, Rect.sized(200, 500, 2, 1), 255)
-  found = compare(page, dusty, [], at_300_dpi) else panic("not aligned")
+  found = compare_planes(page, dusty, [], at_300_dpi) else panic("not aligned")
   expect found.changes == [] and found.speck_count == 1
-  expect compare(page, dusty, [], Settings { speck_size: 0 })?.changes.size == 1
+  expect compare_planes(page, dusty, [], Settings { speck_size: 0 })?.changes.size == 1
 }
 
 test "no picture is too small or too odd to compare" (seed: u32) {
@@ -64,8 +69,8 @@ test "no picture is too small or too odd to compare" (seed: u32) {
   page = Plane { area: Rect.sized(0, 0, width, height), pixels: rng.bytes(width * height) }
   factor = 1 + rng.below(3)
   scan = page.crop(Rect.sized(0, 0, width + rng.below(4), height + rng.below(4))).shrunk(factor)
-  _ = compare(page, scan, [], Settings {})
-  _ = compare(scan, page, [], Settings {})
+  _ = compare_planes(page, scan, [], Settings {})
+  _ = compare_planes(scan, page, [], Settings {})
 }
 
 const first_box = Rect.sized(40, 400, 200, 100)
@@ -112,11 +117,11 @@ test "where nothing has wobbled, a stroke may not leave its box at all" {
   var sheet = form()
   paper.paint(edit sheet, Rect.sized(100, first_box.top - 1, 80, 4), 255)
   sliver = Mark { area: Rect.sized(100, first_box.top - 1, 80, 1), added: 80, removed: 0 }
-  expect compare(form(), sheet, [first_box], at_300_dpi)?.changes == [sliver]
+  expect compare_planes(form(), sheet, [first_box], at_300_dpi)?.changes == [sliver]
 
   // A pen that grays the print in the box doesn't pass for wobble.
   paper.paint(edit sheet, Rect.sized(100, 470, 4, 20), 220)
-  expect compare(form(), sheet, [first_box], at_300_dpi)?.changes == [sliver]
+  expect compare_planes(form(), sheet, [first_box], at_300_dpi)?.changes == [sliver]
 }
 
 test "ink that's removed from a box is a change" {
@@ -157,7 +162,7 @@ test "whatever is written in the boxes, the same changes are reported" (seed: u3
     expected.push(Mark { area: beyond_tolerance, added: 2 * (extra - 2), removed: 0 })
   }
 
-  expect compare(page, sheet, boxes, at_300_dpi)?.changes == expected
+  expect compare_planes(page, sheet, boxes, at_300_dpi)?.changes == expected
   for box in boxes {
     paper.scribble(edit sheet, Rect { ..box, right: box.right - rng.below(40) }, edit rng)
 
@@ -166,7 +171,7 @@ test "whatever is written in the boxes, the same changes are reported" (seed: u3
     if rng.chance(0.5) { paper.paint(edit sheet, traced, 255) }
   }
 
-  expect compare(page, sheet, boxes, at_300_dpi)?.changes == expected
+  expect compare_planes(page, sheet, boxes, at_300_dpi)?.changes == expected
 }
 
 fn blotted(edit rng: random.Rng) -> Plane {

@@ -5,16 +5,19 @@ import cli
 import cores
 import io
 import system
+import tasks
 import ./boxes { SignatureBox }
 import ./compare
 import ./contract { Outcome }
 import ./difference { Tolerance }
 import ./page_order
 import ./picture { Paper, Tints }
-import ./plane { Plane, Rect }
+import ./plane { Rect }
 import ./png
+import ./prepare { Page, Scan }
 import ./raster
 import ./report
+import ./sheet { Sheet }
 import ./summary
 
 // Compares a scanned, signed contract with the approved page images. Exits with 0 if it's
@@ -87,17 +90,15 @@ fn stream_rows(file: io.File, use: fn(Rect, Int, [u8])) {
   )
 }
 
-fn read_picture(path: Path, take source: PictureFile) -> Plane {
-  var canvas = raster.Canvas.new()
-  paper = read_rows(path, source, (area, y, row) => canvas.add_row(area, y, row))
-  var whole = canvas.finish()
-  picture.whiten(edit whole.pixels, paper)
-  whole
-}
-
-fn read_pictures(first: Path, second: Path) -> (Plane, Plane) {
-  (first_file, second_file) = (open_picture(first), open_picture(second))
-  (read_picture(first, first_file), read_picture(second, second_file))
+// There's no scan if its resolution is too far from the page's.
+fn read_pictures(page_path: Path, scan_path: Path) -> (Page, Scan?) {
+  (page_file, scan_file) = (open_picture(page_path), open_picture(scan_path))
+  var sheet = Sheet.blank(Rect.sized(0, 0, 0, 0)), canvas = raster.Canvas.new()
+  page_paper = read_rows(page_path, page_file, (area, y, row) => sheet.add_row(area, y, row))
+  page = Page.of(sheet, page_paper)
+  scan_paper = read_rows(scan_path, scan_file, (area, y, row) => canvas.add_row(area, y, row))
+  scan = Scan.of(canvas.finish(), page, scan_paper)
+  (page, scan)
 }
 
 fn read_boxes(path: Path, page_count: Int) -> List<SignatureBox> {
@@ -138,8 +139,11 @@ fn check_pages(
   cores.map(indexes, index => {
     if index >= scans.size { return Outcome.missing }
     if index >= approved.size { return Outcome.extra }
-    (page, scan) = read_pictures(approved[index], scans[index])
-    page_boxes = boxes_on(index + 1, page.area, all_boxes)
+
+    // If a later page's failure could cancel this one's, the error would vary from run to run.
+    (page, scanned) = tasks.uncanceled(forever, () => read_pictures(approved[index], scans[index]))
+    page_boxes = boxes_on(index + 1, page.sheet.area, all_boxes)
+    scan = scanned else return Outcome.unaligned
     Outcome.compared(
       compare.compare(page, scan, page_boxes, settings) else return Outcome.unaligned
     )

@@ -1,6 +1,7 @@
 // These tests run the real main on a simulated machine.
 import server/scenarios { CommandResult, read_file, read_file_bytes, run_command, write_file }
 import /test/paper { Printer }
+import ./plane { Plane }
 
 fn slip(text: Str) -> Plane {
   var page = Plane.blank(Rect.sized(0, 0, 128, 96))

@@ -1,0 +1,114 @@
+// Gets an approved page and its scan ready to be compared. A page is far larger than a core's
+// cache, so each band of rows is whitened and shrunk at one visit.
+import parallel
+import ./picture { Paper }
+import ./plane { Factor, Plane, Rect }
+import ./sheet { Sheet }
+import ./warp
+
+// The long side of the page, roughly, in the copies that are searched.
+const coarse_page_size = 420
+const fine_page_size = 1700
+
+// How different the resolutions of a scan and its page may be. Beyond this, a pen's stroke in one
+// is lost in the other.
+const most_resolution_ratio = 4.5
+
+const least_band_height = 32
+
+// A copy that's shrunk. It's blurred too, so that a sharp page looks like its soft scan, and a thin
+// line looks the same wherever it falls between pixels.
+pub data Small { picture: Plane, factor: Factor }
+
+pub data Copies { coarse: Small, fine: Small }
+
+fn Copies.blank(area: Rect, coarse_factor: Factor, fine_factor: Factor) -> Copies {
+  Copies {
+    coarse: Small { picture: Plane.blank(area.shrunk(coarse_factor)), factor: coarse_factor },
+    fine: Small { picture: Plane.blank(area.shrunk(fine_factor)), factor: fine_factor },
+  }
+}
+
+// A band has whole rows of both copies.
+fn Copies.band_height(self) -> Int {
+  (coarse, fine) = (@coarse.factor, @fine.factor)
+  least_band_height.round_up(coarse * fine / coarse.gcd(fine))
+}
+
+// How many of its pixels a band makes.
+fn Small.share(self, band_height: Int) -> Int { band_height / @factor * @picture.area.width() }
+
+fn Copies.blurred(take self) -> Copies {
+  Copies {
+    coarse: Small { factor: @coarse.factor, picture: (take @coarse.picture).blurred() },
+    fine: Small { factor: @fine.factor, picture: (take @fine.picture).blurred() },
+  }
+}
+
+pub data Page { sheet: Sheet, copies: Copies }
+
+pub fn Page.of(take sheet: Sheet, paper: Paper = 0) -> Page {
+  area = sheet.area
+  (coarse_factor, fine_factor) =
+    (factor_for(area, coarse_page_size), factor_for(area, fine_page_size))
+  var copies = Copies.blank(area, coarse_factor, fine_factor)
+  (width, height) = (area.width(), copies.band_height())
+  (coarse_share, fine_share) = (copies.coarse.share(height), copies.fine.share(height))
+  edit runs = sheet.runs[..]
+  edit coarse = copies.coarse.picture.pixels[..]
+  edit fine = copies.fine.picture.pixels[..]
+  parallel.each_index(area.height().ceil_div(height), k => {
+    edit band = runs.chunk_up_to(k, height)
+    if band.all(run => run.pixels.is_empty()) { return }
+    var rows = List.filled(band.size * width, u8(0))
+    for y, edit run in band {
+      if run.pixels.is_empty() { continue }
+      picture.whiten(edit run.pixels, paper)
+      rows[y * width + run.left - area.left..][..run.pixels.size].copy_from(run.pixels)
+    }
+
+    plane.shrink_rows(rows, width, coarse_factor, edit coarse.chunk_up_to(k, coarse_share))
+    plane.shrink_rows(rows, width, fine_factor, edit fine.chunk_up_to(k, fine_share))
+  })
+
+  Page { sheet, copies: copies.blurred() }
+}
+
+fn factor_for(page: Rect, size: Int) -> Factor { max(1, (page.long_side() + size / 2) / size) }
+
+// A scan is taken to show the page's whole width.
+pub fn nominal_scale(page: Rect, scan: Rect) -> F64 {
+  F64(scan.short_side()) / F64(page.short_side())
+}
+
+// A sample reads two pixels each way, so a much finer scan is averaged by `factor`, or thin strokes
+// could fall between samples. `area` is the scan's before that.
+pub data Scan { area: Rect, source: Plane, factor: Factor, copies: Copies }
+
+// Returns none if the scan's resolution is too far from the page's.
+pub fn Scan.of(take scan: Plane, page: Page, paper: Paper = 0) -> Scan? {
+  area = scan.area
+  scale = nominal_scale(page.sheet.area, area)
+  if max(scale, 1.0 / scale) > most_resolution_ratio { return none }
+
+  coarse_factor = scaled(page.copies.coarse.factor, scale)
+  fine_factor = scaled(page.copies.fine.factor, scale)
+  var copies = Copies.blank(area, coarse_factor, fine_factor)
+  (width, height) = (area.width(), copies.band_height())
+  (coarse_share, fine_share) = (copies.coarse.share(height), copies.fine.share(height))
+  edit pixels = scan.pixels[..]
+  edit coarse = copies.coarse.picture.pixels[..]
+  edit fine = copies.fine.picture.pixels[..]
+  parallel.each_index(area.height().ceil_div(height), k => {
+    edit rows = pixels.chunk_up_to(k, height * width)
+    picture.whiten(edit rows, paper)
+    plane.shrink_rows(rows, width, coarse_factor, edit coarse.chunk_up_to(k, coarse_share))
+    plane.shrink_rows(rows, width, fine_factor, edit fine.chunk_up_to(k, fine_share))
+  })
+
+  factor = scaled(1, scale)
+  if factor > 1 { scan = scan.shrunk(factor) }
+  Scan { area, source: scan, factor, copies: copies.blurred() }
+}
+
+fn scaled(factor: Factor, scale: F64) -> Factor { max(1, warp.whole(F64(factor) * scale)) }

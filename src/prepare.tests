@@ -1,0 +1,31 @@
+import random
+
+fn expect_copy(small: Small, whitened: Plane, factor: Int) {
+  expect small == Small { picture: whitened.shrunk(factor).blurred(), factor }
+}
+
+// Noise with blank margins. It's long enough to be shrunk, and narrow enough to be quick.
+fn any_picture(edit rng: random.Rng, width: Int, height: Int) -> Plane {
+  inked = Rect.sized(rng.below(3), rng.below(100), width - rng.below(3), height)
+  Plane { area: inked, pixels: rng.bytes(inked.width() * height) }.crop(
+    Rect.sized(0, 0, width, height)
+  )
+}
+
+test "working in bands gives what whole pictures do" (seed: u32) {
+  set_time_limit(120s)
+  var rng = random.new(seed)
+  (height, coarse, fine) = [(300, 1, 1), (1300, 3, 1), (3301, 8, 2), (4500, 11, 3)][rng.below(4)]
+  (tint, scale) = (u8(rng.below(89)), rng.between(1, 2))
+  var page = any_picture(edit rng, 5, height), scan = any_picture(edit rng, 5 * scale, height)
+  ready = Page.of(Sheet.of(page), tint)
+  scanned = Scan.of(scan, ready, tint) else panic("the resolutions are close")
+
+  picture.whiten(edit page.pixels, tint)
+  picture.whiten(edit scan.pixels, tint)
+  expect ready.sheet.crop(page.area) == page and scanned.source == scan.shrunk(scale)
+  expect_copy(ready.copies.coarse, page, coarse)
+  expect_copy(ready.copies.fine, page, fine)
+  expect_copy(scanned.copies.coarse, scan, coarse * scale)
+  expect_copy(scanned.copies.fine, scan, fine * scale)
+}

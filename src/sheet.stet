@@ -1,0 +1,76 @@
+// A picture that's mostly blank. It keeps only the stretch of each row that has something in it.
+import masks
+import cpu/simd512
+import ./plane { Plane, Rect }
+
+// Some pixels of a row, from the column `left` on.
+pub data Run { left: Int = 0, pixels: List<u8> = [] }
+
+pub fn Run.right(self) -> Int { @left + @pixels.size }
+
+// Trims a row that begins at the column `left`.
+pub fn Run.of(left: Int, row: [u8]) -> Run {
+  (start, end) = extent(row, 1)
+  Run { left: left + start, pixels: copy row[start..end] }
+}
+
+// Returns a stretch of the row outside which every pixel is paler than `least`.
+pub simd fn extent(row: [u8], least: u8) -> (Int, Int) {
+  simd512.enable()
+  var start = 0, end = row.size
+  while start + 64 <= end and masks.bitmask_x64(k => row[start + k] >= least) == 0 { start += 64 }
+  while start < end and row[start] < least { start += 1 }
+  while start + 64 <= end and masks.bitmask_x64(k => row[end - 64 + k] >= least) == 0 { end -= 64 }
+  while start < end and row[end - 1] < least { end -= 1 }
+  (start, end)
+}
+
+// There's a run for each row of the area. Like a plane, a sheet is 0 everywhere else.
+pub data Sheet { area: Rect, runs: List<Run> } where runs.size == area.height()
+
+pub fn Sheet.blank(area: Rect) -> Sheet { Sheet { area, runs: List.filled(area.height(), Run {}) } }
+
+pub fn Sheet.of(picture: Plane) -> Sheet {
+  area = picture.area
+  Sheet {
+    area,
+    runs: List.filled_by(area.height(), i => Run.of(area.left, picture.row(area.top + i))),
+  }
+}
+
+// Collects the rows from a reader, as a `raster.Canvas` does.
+pub fn Sheet.add_row(edit self, area: Rect, y: Int, row: [u8]) {
+  if y == 0 { self = Sheet.blank(area) }
+  @runs[y] = Run.of(0, row)
+}
+
+pub fn Sheet.at(self, x: Int, y: Int) -> u8 {
+  if not @area.has(x, y) { return 0 }
+  run = @runs[y - @area.top]
+  if run.left <= x < run.right() { run.pixels[x - run.left] } else { 0 }
+}
+
+// The new area may reach beyond the old one.
+pub fn Sheet.crop(self, area: Rect) -> Plane {
+  var cropped = Plane.blank(area)
+  both = area.overlap(@area) else return cropped
+  for y in both.top..both.bottom {
+    run = @runs[y - @area.top]
+    (left, right) = (max(run.left, both.left), min(run.right(), both.right))
+    if left >= right { continue }
+    to = cropped.index(left, y)
+    cropped.pixels[to..to + right - left].copy_from(run.pixels[left - run.left..right - run.left])
+  }
+
+  cropped
+}
+
+pub fn Sheet.has_same_pixels(self, picture: Plane) -> Bool {
+  if @area != picture.area { return false }
+  for y in @area.top..@area.bottom {
+    row = Rect { ..@area, top: y, bottom: y + 1 }
+    if @crop(row) != picture.crop(row) { return false }
+  }
+
+  true
+}

@@ -1,0 +1,35 @@
+import random
+
+// The widths reach past two vectors, and most rows have only a few dots.
+fn dotted(edit rng: random.Rng) -> Plane {
+  var picture = Plane.blank(Rect.sized(-3, 2, rng.below(200), rng.below(6)))
+  density = rng.float().powi(8)
+  for edit pixel in picture.pixels {
+    if rng.chance(density) { pixel = u8(1 << rng.below(8)) }
+  }
+
+  picture
+}
+
+test "a sheet has the pixels of the plane that it was made from" (seed: u32) {
+  var rng = random.new(seed)
+  picture = dotted(edit rng)
+  sheet = Sheet.of(picture)
+  part = Rect.sized(rng.between(-9, 99), rng.below(5), rng.below(200), rng.below(9))
+  expect sheet.crop(part) == picture.crop(part)
+  expect sheet.has_same_pixels(picture)
+  for y in part.top..part.bottom {
+    for x in part.left..part.right { expect sheet.at(x, y) == picture.at(x, y) }
+  }
+}
+
+test "any one pixel makes a picture differ from a sheet" (seed: u32) {
+  var rng = random.new(seed)
+  var picture = dotted(edit rng)
+  sheet = Sheet.of(picture)
+  expect not sheet.has_same_pixels(picture.crop(picture.area.grown(1)))
+  if picture.pixels.is_empty() { return }
+  at = rng.below(picture.pixels.size)
+  picture.pixels[at] ^= 1
+  expect not sheet.has_same_pixels(picture)
+}
