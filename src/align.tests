@@ -21,10 +21,15 @@ fn redrawn(page: Plane, scan: Plane) -> Plane? {
   (try align(approved, ready)).whole(ready.source)
 }
 
+fn strays_in(area: Rect, page: Plane, aligned: Plane) -> Int {
+  differences = difference.find(page.crop(area.grown(1)), aligned.crop(area.grown(1)), area, 1)
+  differences.crop(area).pixels.count(pixel => pixel != 0)
+}
+
 // Returns how many pixels are more than one pixel out of place, or none if it isn't aligned.
 fn strays(page: Plane, scan: Plane) -> Int? {
   aligned = try redrawn(page, scan)
-  difference.find(page.crop(aligned.area), aligned, 1).pixels.count(pixel => pixel != 0)
+  strays_in(aligned.area, page, aligned)
 }
 
 test "a scan that's moved, turned and scaled is laid back on its page" {
@@ -101,7 +106,7 @@ test "a dark border around the scan doesn't upset the alignment" {
   scan.paste(scanned(page, Scanner { degrees: 1.0 }).crop(Rect.sized(6, 6, 356, 456)))
   aligned = redrawn(page, scan) else panic("not aligned")
   text = Rect.sized(15, 15, 338, 438)
-  expect difference.find(page.crop(text), aligned.crop(text), 1).pixels.all(pixel => pixel == 0)
+  expect strays_in(text, page.crop(text), aligned.crop(text)) == 0
 }
 
 test "a thumbnail isn't aligned with a full page, in which it would lose every mark" {

@@ -67,15 +67,7 @@ pub fn compare(page: Page, scan: Scan, boxes: [Rect], settings: Settings) -> Com
     limits.tolerance
   }
 
-  aligned = view.whole(scan.source)
-  compare_aligned(
-    page.sheet.crop(aligned.area),
-    aligned,
-    boxes,
-    limits,
-    spill,
-    settings.draws_crops,
-  )
+  Overlay { page: page.sheet, scan, view }.compare(boxes, limits, spill, settings.draws_crops)
 }
 
 // Whether all the print outside the boxes is exactly where it was, so that nothing has wobbled.
@@ -99,35 +91,64 @@ fn lay_over(page: Page, scan: Scan, boxes: [Rect], tolerance: Tolerance) -> View
     or result == align.align(page, scan, boxes, :followed)
 
   by_the_rest = align.align(page, scan, boxes, :ignored)
-  if boxes.all(box => by_the_rest is some(view) and holds_print(box, page, scan, view, tolerance)) {
+  if boxes.all(
+    box => by_the_rest is some(view)
+      and Overlay { page: page.sheet, scan, view }.holds_print(box, tolerance)
+  ) {
     return by_the_rest
   }
 
   align.align(page, scan, boxes, :followed) else by_the_rest
 }
 
+// A scan that's laid over its page. It's never redrawn whole, but only where it's looked at.
+data Overlay { page: read Sheet, scan: read Scan, view: read View }
+
+// Returns the same area of both pictures, which covers `part` and what's needed to judge it.
+fn Overlay.around(self, part: Rect, tolerance: Tolerance) -> (Plane, Plane) {
+  seen = @view.cover(@scan.source, part.grown(difference.reach(tolerance)))
+  (@page.crop(seen.area), seen)
+}
+
+fn Overlay.differences_in(self, box: Rect, tolerance: Tolerance) -> Sheet {
+  (printed, seen) = @around(box, tolerance)
+  difference.find(printed, seen, box, tolerance)
+}
+
 // Whether the scan has all that was printed in the box, well within the tolerance. It looks only
 // for missing ink, so that handwriting doesn't count against it.
-fn holds_print(box: Rect, page: Page, scan: Scan, view: View, tolerance: Tolerance) -> Bool {
-  around = box.grown(difference.reach(tolerance))
-  (printed, seen) = (page.sheet.crop(around), view.crop(scan.source, around))
-  not differences_in(box, printed, seen, tolerance / 2).pixels.has(difference.removed)
+fn Overlay.holds_print(self, box: Rect, tolerance: Tolerance) -> Bool {
+  @differences_in(box, tolerance / 2).runs.all(run => not run.pixels.has(difference.removed))
+}
+
+// The rows that are judged at a time, which stay in a core's cache from drawing to judging.
+const band_height = 96
+
+// Returns the differences that the scan would have if its boxes were as they were approved.
+fn Overlay.unsigned_differences(self, boxes: [Rect], tolerance: Tolerance) -> Sheet {
+  area = @view.area
+  bands = parallel.filled_by(area.height().ceil_div(band_height), i => {
+    top = area.top + i * band_height
+    band = Rect { ..area, top, bottom: min(top + band_height, area.bottom) }
+    (printed, seen) = @around(band, tolerance)
+    difference.find(printed, unsigned(printed, seen, boxes), band, tolerance).runs
+  })
+
+  Sheet { area, runs: bands.flatten() }
 }
 
 // Handwriting may have wobbled out of its box by up to `spill` pixels.
-fn compare_aligned(
-  page: Plane,
-  scan: Plane,
+fn Overlay.compare(
+  self,
   boxes: [Rect],
   limits: Limits,
   spill: Size = 0,
   draws_crops: Bool = false,
 ) -> Comparison {
-  var differences = difference.find(page, unsigned(page, scan, boxes), limits.tolerance)
-  var box_ink = List<Int>()
-  for box in boxes {
+  var differences = @unsigned_differences(boxes, limits.tolerance), box_ink = List<Int>()
+  insides = boxes.map(box => @differences_in(box, limits.tolerance))
+  for inside in insides {
     // Ink may be added to a box, but what's removed from it is still a change.
-    inside = differences_in(box, page, scan, limits.tolerance)
     copy_removals(inside, edit differences)
     box_marks = marks.group(inside, limits.cell_side)
     box_ink.push(box_marks.sum(mark => if mark.added > limits.speck_size { mark.added } else { 0 }))
@@ -140,15 +161,11 @@ fn compare_aligned(
   )
   var found = Comparison { changes, speck_count: all.size - changes.size, box_ink }
   if draws_crops {
-    for box in boxes {
-      differences.paste(differences_in(box, page, scan, limits.tolerance))
-    }
-
     places = changes.map(mark => mark.area) + boxes.list()
     found.crops = Map.of_pairs(
       parallel.map(
         places,
-        place => (place, crop.draw(page, scan, differences, place, 4 * limits.cell_side)),
+        place => (place, @draw(place, differences, insides, 4 * limits.cell_side)),
       )
     )
   }
@@ -156,9 +173,20 @@ fn compare_aligned(
   found
 }
 
+// In a crop, each box shows the differences that are `inside` it.
+fn Overlay.draw(self, place: Rect, differences: Sheet, insides: [Sheet], margin: Size) -> List<u8> {
+  shown = crop.surroundings(place, margin)
+  var marked = differences.crop(shown)
+  for inside in insides {
+    if inside.area.overlap(shown) is some(both) { marked.paste(inside.crop(both)) }
+  }
+
+  crop.draw(@page.crop(shown), @view.cover(@scan.source, shown), marked, place, margin)
+}
+
 // Whether the mark is only new ink on the rims of boxes. What's written in the boxes has no say in
 // this, or it could excuse a mark beside it.
-fn is_spilled(mark: Mark, differences: Plane, rims: [Rect]) -> Bool {
+fn is_spilled(mark: Mark, differences: Sheet, rims: [Rect]) -> Bool {
   if mark.removed > 0 { return false }
   for y in mark.area.top..mark.area.bottom {
     for x in mark.area.left..mark.area.right {
@@ -172,7 +200,7 @@ fn is_spilled(mark: Mark, differences: Plane, rims: [Rect]) -> Bool {
 // Returns the scan with its boxes as they were approved. The rest of the page is judged from this,
 // because a signature's thickened ink would reach over its box's edge, and could stand in for a
 // stroke that was erased there.
-fn unsigned(page: Plane, scan: Plane, boxes: [Rect]) -> Plane {
+fn unsigned(page: Plane, take scan: Plane, boxes: [Rect]) -> Plane {
   require page.area == scan.area
 
   // Nothing that's in a box on the scan gets through, and nothing outside the boxes is hidden.
@@ -181,21 +209,18 @@ fn unsigned(page: Plane, scan: Plane, boxes: [Rect]) -> Plane {
     result.at(x, y) == if boxes.any(box => box.has(x, y)) { page.at(x, y) } else { scan.at(x, y) }
   }
 
-  var restored = copy scan
-  for box in boxes { restored.paste(page.crop(box)) }
+  var restored = scan
+  for box in boxes {
+    if box.overlap(page.area) is some(both) { restored.paste(page.crop(both)) }
+  }
 
   restored
 }
 
-fn differences_in(box: Rect, page: Plane, scan: Plane, tolerance: Tolerance) -> Plane {
-  around = box.grown(difference.reach(tolerance))
-  difference.find(page.crop(around), scan.crop(around), tolerance).crop(box)
-}
-
-fn copy_removals(from: Plane, edit to: Plane) {
-  for y in from.area.top..from.area.bottom {
-    for i, pixel in from.row(y) {
-      if pixel == difference.removed { to.set(from.area.left + i, y, pixel) }
+fn copy_removals(from: Sheet, edit to: Sheet) {
+  for row, run in from.runs {
+    for i, pixel in run.pixels {
+      if pixel == difference.removed { to.write(run.left + i, from.area.top + row, [pixel]) }
     }
   }
 }

@@ -1,5 +1,6 @@
 import random
 import /test/paper { Printer, Scanner }
+import ./warp
 
 // A slip of paper is too small to have the defaults of a whole page at 300 dpi.
 const at_300_dpi = Settings { tolerance: 2, speck_size: 4 }
@@ -18,6 +19,20 @@ fn slip(amount: Str) -> Plane {
 fn compare_planes(page: Plane, scan: Plane, boxes: [Rect], settings: Settings) -> Comparison? {
   approved = Page.of(Sheet.of(page))
   compare(approved, try Scan.of(scan, approved), boxes, settings)
+}
+
+// Compares two pictures just as they lie.
+fn compare_aligned(
+  page: Plane,
+  scan: Plane,
+  boxes: [Rect],
+  limits: Limits,
+  spill: Size,
+) -> Comparison {
+  approved = Page.of(Sheet.of(page))
+  ready = Scan.of(scan, approved) else panic("they're the same size")
+  view = View { area: page.area, map: warp.identity }
+  Overlay { page: approved.sheet, scan: ready, view }.compare(boxes, limits, spill)
 }
 
 fn compared(page: Plane, sheet: Plane, scanner: Scanner, boxes: [Rect] = []) -> Comparison {

@@ -23,6 +23,11 @@ const palette: List<u8> = List.filled_by(
 
 fn gray(darkness: u8) -> u8 { darkness / (256 / gray_count) }
 
+// Returns what a crop shows. Text runs across, so the margin is wider than it's tall.
+pub fn surroundings(place: Rect, margin: Size) -> Rect {
+  Rect { ..place.grown(margin), left: place.left - 3 * margin, right: place.right + 3 * margin }
+}
+
 // Returns a PNG file of `place`, with a margin around it so that it can be read in its context.
 pub fn draw(page: Plane, scan: Plane, differences: Plane, place: Rect, margin: Size) -> List<u8> {
   png.encode_indexed(panels(page, scan, differences, place, margin), palette)
@@ -31,13 +36,7 @@ pub fn draw(page: Plane, scan: Plane, differences: Plane, place: Rect, margin: S
 fn panels(page: Plane, scan: Plane, differences: Plane, place: Rect, margin: Size) -> Plane {
   require margin >= 2
 
-  // Text runs across, so the margin is wider than it's tall.
-  view = Rect {
-    ..place.grown(margin),
-    left: place.left - 3 * margin,
-    right: place.right + 3 * margin,
-  }
-
+  view = surroundings(place, margin)
   factor = view.long_side().ceil_div(max_panel_side)
   (approved, scanned) = (page.crop(view).shrunk(factor), scan.crop(view).shrunk(factor))
   (width, height) = (approved.area.width(), approved.area.height())

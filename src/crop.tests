@@ -6,7 +6,7 @@ fn moved_dot(x: Int) -> (Plane, Plane, Plane) {
   var page = Plane.blank(area), scan = Plane.blank(area)
   paper.paint(edit page, Rect.sized(10, 10, 3, 3), 255)
   paper.paint(edit scan, Rect.sized(x, 10, 3, 3), 255)
-  (page, scan, difference.find(page, scan, 1))
+  (page, scan, difference.find(page, scan, Rect.sized(1, 1, x + 18, 28), 1).crop(area))
 }
 
 test "the approved page is on the left, then the scan, and then the differences" {

@@ -3,7 +3,10 @@
 // Each picture is thickened, so that a pixel holds the darkest ink within a few pixels of it. A
 // stroke that only wobbled is then still covered by the other picture's thickened stroke. Its paper
 // is thickened in the same way, or a change to white letters on black would be lost in the ink.
+import masks
+import cpu/simd512
 import ./plane { Plane, Rect }
+import ./sheet { Sheet }
 
 pub const max_tolerance = 16
 
@@ -14,14 +17,12 @@ pub type Tolerance = Int where 0 <= it <= max_tolerance
 pub const added: u8 = 1
 pub const removed: u8 = 2
 
-// The least contrast that's ink, and not the grain of the paper.
-const least_ink = 56
+// The least contrast that's ink, and not the grain of the paper. Two pictures never differ where
+// both are paler than this.
+pub const least_ink = 56
 
 // The least contrast that's a hole in ink. It's higher because blur grays the gaps inside letters.
 const least_hole = 112
-
-// The rows that a thread takes at a time.
-const band_height = 32
 
 // Whether a pixel of one picture can't be the other's, whose pixels near it go from `lightest` to
 // `darkest`. Scanners turn a thin stroke gray, which is allowed for in two ways. The pixel has to
@@ -47,27 +48,134 @@ inline fn unfaded(darkness: u8) -> u16 { u16(darkness) + u16(darkness / 4) }
 // How far from a pixel `find` looks to judge it.
 pub fn reach(tolerance: Tolerance) -> Size { max(tolerance, 1) }
 
-pub fn find(approved: Plane, scan: Plane, tolerance: Tolerance) -> Plane {
-  require approved.area == scan.area
+// A quick look clears most of a page, in blocks of this size.
+const block_width = 64
+const block_height = 8
 
-  var differences = Plane.blank(approved.area)
-  width = approved.area.width()
-  if width == 0 { return differences }
-  differences.pixels.parallel_chunks(band_height * width, (start, edit band) => {
-    area =
-      Rect.sized(approved.area.left, approved.area.top + start / width, width, band.size / width)
-    padded = area.grown(reach(tolerance))
-    (approved_band, scan_band) = (approved.crop(padded), scan.crop(padded))
-    var columns = Ranges.new(padded.width())
-    var approved_row = Row.new(width), scan_row = Row.new(width)
-    for y in area.top..area.bottom {
-      approved_row.load(approved_band, y, tolerance, edit columns)
-      scan_row.load(scan_band, y, tolerance, edit columns)
-      compare_rows(approved_row, scan_row, edit band.chunk(y - area.top, width))
+// Returns the differences in a `part` of two pictures.
+pub fn find(approved: Plane, scan: Plane, part: Rect, tolerance: Tolerance) -> Sheet {
+  require approved.area == scan.area, approved.area.covers(part.grown(reach(tolerance)))
+
+  var differences = Sheet.blank(part)
+  for top in part.top..part.bottom by block_height {
+    strip = Rect { ..part, top, bottom: min(top + block_height, part.bottom) }
+    for suspect in suspects_in(approved, scan, strip, min(tolerance, 1)) {
+      examine(approved, scan, suspect, tolerance, edit differences)
     }
-  })
+  }
 
   differences
+}
+
+// Returns the parts of a strip that may have differences, going only by the pixels that are
+// `distance` away on each side.
+simd fn suspects_in(approved: Plane, scan: Plane, strip: Rect, distance: Int) -> List<Rect> {
+  require 0 <= distance <= 1
+
+  simd512.enable()
+  if strip.width() < block_width { return [strip] }
+  (ours, theirs) = (approved.from(strip.grown(distance)), scan.from(strip.grown(distance)))
+  stride = approved.area.width()
+  var suspects = List<Rect>()
+  for next in 0..strip.width() by block_width {
+    x = min(next, strip.width() - block_width)
+    if is_block_clear(ours[x..], theirs[x..], stride, strip.height(), distance) { continue }
+    (left, right) = (strip.left + next, strip.left + x + block_width)
+    if edit suspects.last() is some(last) and last.right == left {
+      last = Rect { ..last, right }
+    } else {
+      suspects.push(Rect { ..strip, left, right })
+    }
+  }
+
+  suspects
+}
+
+// The pictures begin `distance` above the block, and as far to its left.
+inline fn is_block_clear(
+  ours: [u8],
+  theirs: [u8],
+  stride: Size,
+  height: Size,
+  distance: Size,
+) -> Bool {
+  require distance <= 1, height <= block_height, stride <= 1 << 40
+  require (height + 2 * distance - 1) * stride + 2 * distance + block_width <= ours.size
+  require ours.size == theirs.size
+
+  var most_ink = [u8(0); block_width], most_hole = [u8(0); block_width]
+  for y in 0..height {
+    at = (y + distance) * stride + distance
+    (above, below) = (at - distance * stride, at + distance * stride)
+    for k in 0..block_width {
+      (our_pixel, their_pixel) = (ours[at + k], theirs[at + k])
+      (our_lightest, our_darkest) = range_of(
+        our_pixel,
+        ours[above + k],
+        ours[below + k],
+        ours[at - distance + k],
+        ours[at + distance + k],
+      )
+      (their_lightest, their_darkest) = range_of(
+        their_pixel,
+        theirs[above + k],
+        theirs[below + k],
+        theirs[at - distance + k],
+        theirs[at + distance + k],
+      )
+
+      ink = max(
+        excess_ink(our_pixel, their_lightest, their_darkest),
+        excess_ink(their_pixel, our_lightest, our_darkest),
+      )
+      hole = max(their_lightest.saturating_sub(our_pixel), our_lightest.saturating_sub(their_pixel))
+      (most_ink[k], most_hole[k]) = (max(most_ink[k], ink), max(most_hole[k], hole))
+    }
+  }
+
+  masks.bitmask_x64(k => (most_ink[k] >= least_ink - 1) | (most_hole[k] >= least_hole)) == 0
+}
+
+inline fn range_of(a: u8, b: u8, c: u8, d: u8, e: u8) -> (u8, u8) {
+  (min(min(min(a, b), min(c, d)), e), max(max(max(a, b), max(c, d)), e))
+}
+
+// How far a pixel is beyond what a range explains, or a little more than that.
+inline fn excess_ink(pixel: u8, lightest: u8, darkest: u8) -> u8 {
+  pixel
+    .saturating_sub(darkest)
+    .saturating_sub(darkest.saturating_sub(lightest))
+    .saturating_sub(lightest / 4)
+}
+
+// Whatever the quick look clears is explained, however much wider the whole disk makes the range.
+claim every pixel: u8, blurred: u8, low: u8, high: u8, lightest: u8, darkest: u8 {
+  if lightest <= low <= high <= darkest
+      and excess_ink(pixel, low, high) < least_ink - 1
+      and low.saturating_sub(pixel) < least_hole {
+    not is_unexplained(pixel, blurred, lightest, darkest)
+  }
+}
+
+// Judges each pixel of an area.
+fn examine(
+  approved: Plane,
+  scan: Plane,
+  area: Rect,
+  tolerance: Tolerance,
+  edit differences: Sheet,
+) {
+  (padded, width) = (area.grown(reach(tolerance)), area.width())
+  (approved_band, scan_band) = (approved.crop(padded), scan.crop(padded))
+  var columns = Ranges.new(padded.width()), kinds = List.filled(width, u8(0))
+  var approved_row = Row.new(width), scan_row = Row.new(width)
+  for y in area.top..area.bottom {
+    approved_row.load(approved_band, y, tolerance, edit columns)
+    scan_row.load(scan_band, y, tolerance, edit columns)
+    compare_rows(approved_row, scan_row, edit kinds)
+    (start, end) = sheet.extent(kinds, 1)
+    if start < end { differences.write(area.left + start, y, kinds[start..end]) }
+  }
 }
 
 // The lightest and the darkest shade near each pixel of a row.

@@ -1,4 +1,10 @@
 import random
+import /test/paper
+
+fn found(approved: Plane, scan: Plane, tolerance: Tolerance) -> Plane {
+  (area, padded) = (approved.area, approved.area.grown(reach(tolerance)))
+  find(approved.crop(padded), scan.crop(padded), area, tolerance).crop(area)
+}
 
 // Works on one pixel at a time, and shares no code with `find`.
 fn plain_difference(approved: Plane, scan: Plane, tolerance: Int, x: Int, y: Int) -> u8 {
@@ -53,7 +59,28 @@ test "matches a plain version" (seed: u32) {
   area = Rect.sized(-3, 5, rng.below(70), rng.below(40))
   tolerance = if area.width() < 12 { rng.below(17) } else { rng.below(3) }
   (approved, scan) = (speckled(edit rng, area), speckled(edit rng, area))
-  differences = find(approved, scan, tolerance)
+  differences = found(approved, scan, tolerance)
+  for y in area.top..area.bottom {
+    for x in area.left..area.right {
+      expect differences.at(x, y) == plain_difference(approved, scan, tolerance, x, y)
+    }
+  }
+}
+
+// Most blocks here are cleared by the quick look, and the rest are close to its limits.
+test "a few altered pixels in a wide picture are judged as a plain version does" (seed: u32) {
+  set_time_limit(120s)
+  var rng = random.new(seed)
+  area = Rect.sized(-3, 5, rng.between(64, 200), rng.between(1, 18))
+  approved = speckled(edit rng, area)
+  var scan = copy approved
+  for _ in 0..rng.below(5) {
+    blot = Rect.sized(rng.between(-5, area.right), rng.between(3, area.bottom), 3, 3)
+    paper.paint(edit scan, blot, u8(rng.below(256)))
+  }
+
+  tolerance = rng.below(3)
+  differences = found(approved, scan, tolerance)
   for y in area.top..area.bottom {
     for x in area.left..area.right {
       expect differences.at(x, y) == plain_difference(approved, scan, tolerance, x, y)
@@ -64,7 +91,7 @@ test "matches a plain version" (seed: u32) {
 test "a picture explains all of its own ink" (seed: u32, tolerance: Tolerance) {
   var rng = random.new(seed)
   picture = speckled(edit rng, Rect.sized(0, 0, 40, 40))
-  expect find(picture, picture, tolerance).pixels.all(pixel => pixel == 0)
+  expect found(picture, picture, tolerance).pixels.all(pixel => pixel == 0)
 }
 
 fn strip(pixels: [u8]) -> Plane {
@@ -73,12 +100,12 @@ fn strip(pixels: [u8]) -> Plane {
 
 test "a dot may move as far as the tolerance, and no farther" {
   approved = strip([255, 0, 0, 0])
-  expect find(approved, strip([0, 0, 255, 0]), 2).pixels == [0, 0, 0, 0]
-  expect find(approved, strip([0, 0, 0, 255]), 2).pixels == [removed, 0, 0, added]
+  expect found(approved, strip([0, 0, 255, 0]), 2).pixels == [0, 0, 0, 0]
+  expect found(approved, strip([0, 0, 0, 255]), 2).pixels == [removed, 0, 0, added]
 }
 
 test "a blurred line is explained" {
-  expect find(strip([0, 255, 0]), strip([70, 115, 70]), 1).pixels == [0, 0, 0]
+  expect found(strip([0, 255, 0]), strip([70, 115, 70]), 1).pixels == [0, 0, 0]
 }
 
 // A square of one shade, with a dot of another in the middle.
@@ -93,10 +120,10 @@ test "a dot that comes or goes is found on shading, and on black" {
     each((50, 200, added, removed), (128, 255, added, removed), (255, 0, removed, added))
 
   (plain, marked) = (dotted(background, background), dotted(background, dot))
-  expect find(plain, marked, 1).at(3, 3) == kind
-  expect find(marked, plain, 1).at(3, 3) == opposite
+  expect found(plain, marked, 1).at(3, 3) == kind
+  expect found(marked, plain, 1).at(3, 3) == opposite
 }
 
 test "faded ink isn't a difference" {
-  expect find(dotted(255, 255), dotted(180, 170), 1).pixels.all(pixel => pixel == 0)
+  expect found(dotted(255, 255), dotted(180, 170), 1).pixels.all(pixel => pixel == 0)
 }

@@ -1,6 +1,7 @@
 // Groups differing pixels into marks, such as an added word or an altered digit.
 import ./difference
-import ./plane { Plane, Rect }
+import ./plane { Rect }
+import ./sheet { Sheet }
 
 // The bounds of a group of differing pixels, and how many of them there are of each kind.
 pub data Mark { area: Rect, added: Size, removed: Size }
@@ -24,10 +25,10 @@ fn Mark.joined(self, other: Mark) -> Mark {
 // A cell's column and row.
 type Cell = (Int, Int)
 
-// Divides the plane into square cells, and makes a mark of each group of touching cells that have
+// Divides the sheet into square cells, and makes a mark of each group of touching cells that have
 // differences. So pixels within `cell_side` of each other always share a mark. The marks are in
 // the order of their top rows.
-pub fn group(differences: Plane, cell_side: Int) -> List<Mark> {
+pub fn group(differences: Sheet, cell_side: Int) -> List<Mark> {
   require cell_side >= 1
 
   var cells = marks_by_cell(differences, cell_side), marks = List<Mark>()
@@ -50,16 +51,18 @@ pub fn group(differences: Plane, cell_side: Int) -> List<Mark> {
   marks
 }
 
-fn marks_by_cell(differences: Plane, cell_side: Int) -> Map<Cell, Mark> {
+fn marks_by_cell(differences: Sheet, cell_side: Int) -> Map<Cell, Mark> {
   var cells = Map<Cell, Mark>()
   area = differences.area
-  for y in area.top..area.bottom {
-    row = differences.row(y)
-    if is_clear(row) { continue }
-    for column in 0..row.size.ceil_div(cell_side) {
-      piece =
-        mark_in(row.chunk_up_to(column, cell_side), area.left + column * cell_side, y) else continue
-      cell = (column, (y - area.top) / cell_side)
+  for row, run in differences.runs {
+    if run.pixels.is_empty() { continue }
+    for column in (run.left - area.left) / cell_side
+        ..(run.right() - area.left).ceil_div(cell_side) {
+      edge = area.left + column * cell_side
+      (left, right) = (max(edge, run.left), min(edge + cell_side, run.right()))
+      pixels = run.pixels[left - run.left..right - run.left]
+      piece = mark_in(pixels, left, area.top + row) else continue
+      cell = (column, row / cell_side)
       cells[cell] = if cells.get(cell) is some(above) { above.joined(piece) } else { piece }
     }
   }
@@ -76,10 +79,4 @@ fn mark_in(run: [u8], left: Int, y: Int) -> Mark? {
     added: run.count(pixel => pixel == difference.added),
     removed: run.count(pixel => pixel == difference.removed),
   }
-}
-
-simd fn is_clear(row: [u8]) -> Bool {
-  var seen = u8(0)
-  for pixel in row { seen |= pixel }
-  seen == 0
 }

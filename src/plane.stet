@@ -41,6 +41,8 @@ pub fn Rect.union(self, other: Rect) -> Rect {
   }
 }
 
+pub fn Rect.joined(self, other: Rect?) -> Rect { @union(other else self) }
+
 // Returns the pixels that are in both, or none if there aren't any.
 pub fn Rect.overlap(self, other: Rect) -> Rect? {
   (left, right) = (max(@left, other.left), min(@right, other.right))

@@ -14,13 +14,23 @@ pub fn Run.of(left: Int, row: [u8]) -> Run {
   Run { left: left + start, pixels: copy row[start..end] }
 }
 
-// Returns a stretch of the row outside which every pixel is paler than `least`.
+// Returns the stretch of the row from its first pixel that's as dark as `least` to its last.
 pub simd fn extent(row: [u8], least: u8) -> (Int, Int) {
   simd512.enable()
   var start = 0, end = row.size
-  while start + 64 <= end and masks.bitmask_x64(k => row[start + k] >= least) == 0 { start += 64 }
+  while start + 64 <= end {
+    found = masks.bitmask_x64(k => row[start + k] >= least)
+    start += found.trailing_zeros()
+    if found != 0 { break }
+  }
+
+  while start + 64 <= end {
+    found = masks.bitmask_x64(k => row[end - 64 + k] >= least)
+    end -= found.leading_zeros()
+    if found != 0 { break }
+  }
+
   while start < end and row[start] < least { start += 1 }
-  while start + 64 <= end and masks.bitmask_x64(k => row[end - 64 + k] >= least) == 0 { end -= 64 }
   while start < end and row[end - 1] < least { end -= 1 }
   (start, end)
 }
@@ -48,6 +58,32 @@ pub fn Sheet.at(self, x: Int, y: Int) -> u8 {
   if not @area.has(x, y) { return 0 }
   run = @runs[y - @area.top]
   if run.left <= x < run.right() { run.pixels[x - run.left] } else { 0 }
+}
+
+// Writes pixels along a row, from (`left`, `y`) on.
+pub fn Sheet.write(edit self, left: Int, y: Int, pixels: [u8]) {
+  require @area.covers(Rect.sized(left, y, pixels.size, 1))
+
+  edit run = @runs[y - @area.top]
+  if run.pixels.is_empty() { run.left = left }
+  if left < run.left {
+    run = Run { left, pixels: concat([List.filled(run.left - left, u8(0)), run.pixels]) }
+  }
+
+  run.pixels.grow_to(left + pixels.size - run.left, 0)
+  run.pixels[left - run.left..][..pixels.size].copy_from(pixels)
+}
+
+// Returns the smallest rectangle that covers the runs in these rows, if they have any pixels.
+pub fn Sheet.bounds_in(self, top: Int, bottom: Int) -> Rect? {
+  var bounds: Rect? = none
+  for y in max(top, @area.top)..min(bottom, @area.bottom) {
+    run = @runs[y - @area.top]
+    if run.pixels.is_empty() { continue }
+    bounds = Rect.sized(run.left, y, run.pixels.size, 1).joined(bounds)
+  }
+
+  bounds
 }
 
 // The new area may reach beyond the old one.

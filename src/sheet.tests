@@ -33,3 +33,16 @@ test "any one pixel makes a picture differ from a sheet" (seed: u32) {
   picture.pixels[at] ^= 1
   expect not sheet.has_same_pixels(picture)
 }
+
+test "writing on a sheet is like pasting on a plane" (seed: u32) {
+  var rng = random.new(seed)
+  var picture = Plane.blank(Rect.sized(-3, 2, 30, 3)), sheet = Sheet.blank(picture.area)
+  for _ in 0..rng.below(8) {
+    area = Rect.sized(rng.between(-3, 20), rng.between(2, 4), rng.between(1, 7), 1)
+    pixels = rng.bytes(area.width())
+    picture.paste(Plane { area, pixels })
+    sheet.write(area.left, area.top, pixels)
+    expect sheet.has_same_pixels(picture)
+    expect sheet.bounds_in(area.top, area.bottom) is some(bounds) and bounds.covers(area)
+  }
+}
