@@ -126,12 +126,21 @@ const band_height = 96
 
 // Returns the differences that the scan would have if its boxes were as they were approved.
 fn Overlay.unsigned_differences(self, boxes: [Rect], tolerance: Tolerance) -> Sheet {
-  area = @view.area
+  (area, scanned_ink) = (@view.area, @view.places_of(@scan.inked))
   bands = parallel.filled_by(area.height().ceil_div(band_height), i => {
     top = area.top + i * band_height
     band = Rect { ..area, top, bottom: min(top + band_height, area.bottom) }
-    (printed, seen) = @around(band, tolerance)
-    difference.find(printed, unsigned(printed, seen, boxes), band, tolerance).runs
+
+    // Nothing can differ where neither picture has ink.
+    var inked = @page.bounds_in(band.top, band.bottom)
+    for place in scanned_ink {
+      if place.overlap(band) is some(both) { inked = both.joined(inked) }
+    }
+
+    columns = inked else return Sheet.blank(band).runs
+    part = Rect { ..band, left: columns.left, right: columns.right }
+    (printed, seen) = @around(part, tolerance)
+    difference.find(printed, unsigned(printed, seen, boxes), part, tolerance).runs
   })
 
   Sheet { area, runs: bands.flatten() }

@@ -1,10 +1,11 @@
 // Gets an approved page and its scan ready to be compared. A page is far larger than a core's
 // cache, so each band of rows is whitened and shrunk at one visit.
 import parallel
+import ./difference
 import ./picture { Paper }
 import ./plane { Factor, Plane, Rect }
 import ./sheet { Sheet }
-import ./warp
+import ./warp { Affine }
 
 // The long side of the page, roughly, in the copies that are searched.
 const coarse_page_size = 420
@@ -47,14 +48,14 @@ fn Copies.blurred(take self) -> Copies {
 
 pub data Page { sheet: Sheet, copies: Copies }
 
-pub fn Page.of(take sheet: Sheet, paper: Paper = 0) -> Page {
-  area = sheet.area
+pub fn Page.of(take approved: Sheet, paper: Paper = 0) -> Page {
+  area = approved.area
   (coarse_factor, fine_factor) =
     (factor_for(area, coarse_page_size), factor_for(area, fine_page_size))
   var copies = Copies.blank(area, coarse_factor, fine_factor)
   (width, height) = (area.width(), copies.band_height())
   (coarse_share, fine_share) = (copies.coarse.share(height), copies.fine.share(height))
-  edit runs = sheet.runs[..]
+  edit runs = approved.runs[..]
   edit coarse = copies.coarse.picture.pixels[..]
   edit fine = copies.fine.picture.pixels[..]
   parallel.each_index(area.height().ceil_div(height), k => {
@@ -71,7 +72,7 @@ pub fn Page.of(take sheet: Sheet, paper: Paper = 0) -> Page {
     plane.shrink_rows(rows, width, fine_factor, edit fine.chunk_up_to(k, fine_share))
   })
 
-  Page { sheet, copies: copies.blurred() }
+  Page { sheet: approved, copies: copies.blurred() }
 }
 
 fn factor_for(page: Rect, size: Int) -> Factor { max(1, (page.long_side() + size / 2) / size) }
@@ -83,7 +84,13 @@ pub fn nominal_scale(page: Rect, scan: Rect) -> F64 {
 
 // A sample reads two pixels each way, so a much finer scan is averaged by `factor`, or thin strokes
 // could fall between samples. `area` is the scan's before that.
-pub data Scan { area: Rect, source: Plane, factor: Factor, copies: Copies }
+pub data Scan {
+  area: Rect,
+  source: Plane,
+  factor: Factor,
+  inked: List<Rect>,  // These cover all of the source's pixels that are dark enough to be ink.
+  copies: Copies,
+}
 
 // Returns none if the scan's resolution is too far from the page's.
 pub fn Scan.of(take scan: Plane, page: Page, paper: Paper = 0) -> Scan? {
@@ -99,16 +106,39 @@ pub fn Scan.of(take scan: Plane, page: Page, paper: Paper = 0) -> Scan? {
   edit pixels = scan.pixels[..]
   edit coarse = copies.coarse.picture.pixels[..]
   edit fine = copies.fine.picture.pixels[..]
-  parallel.each_index(area.height().ceil_div(height), k => {
+  var inked = List<Rect?>.filled(area.height().ceil_div(height), none)
+  parallel.each_index(inked.size, k => {
     edit rows = pixels.chunk_up_to(k, height * width)
     picture.whiten(edit rows, paper)
+    inked[k] =
+      ink_bounds(rows, Rect.sized(area.left, area.top + k * height, width, rows.size / width))
     plane.shrink_rows(rows, width, coarse_factor, edit coarse.chunk_up_to(k, coarse_share))
     plane.shrink_rows(rows, width, fine_factor, edit fine.chunk_up_to(k, fine_share))
   })
 
   factor = scaled(1, scale)
   if factor > 1 { scan = scan.shrunk(factor) }
-  Scan { area, source: scan, factor, copies: copies.blurred() }
+  shrink = Affine.scaling(1.0 / F64(factor))
+  Scan {
+    area,
+    source: scan,
+    factor,
+    inked: inked.filter_map(band => shrink.bounds(try band)),
+    copies: copies.blurred(),
+  }
+}
+
+// Returns the smallest rectangle that covers the ink in the rows of an area.
+fn ink_bounds(rows: [u8], area: Rect) -> Rect? {
+  var bounds: Rect? = none
+  for y in 0..area.height() {
+    (start, end) = sheet.extent(rows.chunk(y, area.width()), difference.least_ink)
+    if start < end {
+      bounds = Rect.sized(area.left + start, area.top + y, end - start, 1).joined(bounds)
+    }
+  }
+
+  bounds
 }
 
 fn scaled(factor: Factor, scale: F64) -> Factor { max(1, warp.whole(F64(factor) * scale)) }

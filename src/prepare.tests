@@ -24,6 +24,10 @@ test "working in bands gives what whole pictures do" (seed: u32) {
   picture.whiten(edit page.pixels, tint)
   picture.whiten(edit scan.pixels, tint)
   expect ready.sheet.crop(page.area) == page and scanned.source == scan.shrunk(scale)
+  for i, pixel in scanned.source.pixels {
+    if pixel >= difference.least_ink { expect scanned.inked.any(ink => ink.has(i % 5, i / 5)) }
+  }
+
   expect_copy(ready.copies.coarse, page, coarse)
   expect_copy(ready.copies.fine, page, fine)
   expect_copy(scanned.copies.coarse, scan, coarse * scale)

@@ -21,6 +21,13 @@ const band_height = 128
 // How far ahead the source is fetched into the cache.
 const prefetch_rows = 6
 
+// Returns a rectangle for each part of the source, outside which no pixel is drawn from that part.
+pub fn View.places_of(self, parts: [Rect]) -> List<Rect> {
+  // A sample reads the pixels on both sides of it, and its position is rounded.
+  (inverse, wobble) = (@map.inverse(), @wobble.reach())
+  parts.map(part => inverse.bounds(part.grown(1)).grown(wobble))
+}
+
 pub fn View.whole(self, source: Plane) -> Plane { @crop(source, @area) }
 
 pub fn View.crop(self, source: Plane, part: Rect) -> Plane { @cover(source, part).crop(part) }

@@ -106,3 +106,18 @@ test "any part of a view has exactly the plain version's pixels" (seed: u32) {
     for x in part.left..part.right { expect picture.at(x, y) == plain_pixel(view, source, x, y) }
   }
 }
+
+test "a part of the source shows only in its place" (seed: u32) {
+  var rng = random.new(seed)
+  var source = Plane.blank(Rect.sized(-2, 1, 100, 24))
+  part = Rect.sized(rng.between(20, 60), rng.between(1, 20), rng.between(1, 9), rng.between(1, 4))
+  source.paste(Plane { area: part, pixels: List.filled(part.width() * part.height(), u8(255)) })
+  view = View {
+    area: Rect.sized(0, -9, 80, 30),
+    map: any_map(edit rng),
+    wobble: any_wobble(edit rng),
+  }
+
+  picture = view.whole(source)
+  expect picture.crop(view.places_of([part])[0]).crop(view.area) == picture
+}

@@ -109,6 +109,13 @@ fn median(take values: List<F64>) -> F64? {
   (values[(values.size - 1) / 2] + values[values.size / 2]) / 2.0
 }
 
+// Returns how far it moves any point across or down, rounded up.
+pub fn Wobble.reach(self) -> Size {
+  var most = 0.0
+  for shift in @shifts { most = max(most, max(shift.x.abs(), shift.y.abs())) }
+  warp.whole(most.ceil())
+}
+
 // Blends the four nearest tiles. Beyond the outermost centers, the shift stays as it is there.
 pub fn Wobble.at(self, point: Point) -> Point {
   (row, share) = @row_above(point.y)
