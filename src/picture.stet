@@ -52,7 +52,15 @@ pub fn Tints.paper(self) -> Paper {
 pub simd fn whiten(edit pixels: [u8], paper: Paper) {
   simd512.enable()
   gain = u16((255 * 256).ceil_div(255 - Int(paper)))
-  for edit pixel in pixels {
-    pixel = u8.wrap((u16(pixel.saturating_sub(paper)) *% gain) >> 8)
+  whole = pixels.size.round_down(64)
+  for at in 0..whole by 64 {
+    pixels.prefetch(at + 4096)
+    for k in 0..64 { pixels[at + k] = stretched(pixels[at + k], paper, gain) }
   }
+
+  for edit pixel in pixels[whole..] { pixel = stretched(pixel, paper, gain) }
+}
+
+inline fn stretched(pixel: u8, paper: u8, gain: u16) -> u8 {
+  u8.wrap((u16(pixel.saturating_sub(paper)) *% gain) >> 8)
 }

@@ -112,8 +112,9 @@ fn read_chunks<E>(
   (painter else fail Problem.damaged, contents)
 }
 
-// How much is read or unpacked at a time. A few such pieces fit in a core's own cache.
-const piece_size = 1 << 17
+// How much is read, and how much is unpacked, at a time. These were the fastest sizes.
+const piece_size = 1 << 16
+const unpacked_piece_size = 1 << 15
 
 // A file's bytes from `start` on are in the `window`, and `at` is the next to be read.
 type Input { size: Size, at: Int, start: Int, window: List<u8> = [] }
@@ -219,7 +220,7 @@ fn Painter.add(edit self, compressed: [u8], use: fn(Rect, Int, [u8])) {
 fn Painter.unpack(edit self, use: fn(Rect, Int, [u8])) {
   @waiting = 0
   while not @is_damaged {
-    rows = @unpacker.read(2 * piece_size) catch _ { break }
+    rows = @unpacker.read(unpacked_piece_size) catch _ { break }
     if rows.is_empty() { return }
     @paint(rows, use) catch _ { break }
   }

@@ -20,14 +20,22 @@ pub simd fn extent(row: [u8], least: u8) -> (Int, Int) {
   var start = 0, end = row.size
   while start + 64 <= end {
     found = masks.bitmask_x64(k => row[start + k] >= least)
-    start += found.trailing_zeros()
-    if found != 0 { break }
+    if found != 0 {
+      start += found.trailing_zeros()
+      break
+    }
+
+    start += 64
   }
 
   while start + 64 <= end {
     found = masks.bitmask_x64(k => row[end - 64 + k] >= least)
-    end -= found.leading_zeros()
-    if found != 0 { break }
+    if found != 0 {
+      end -= found.leading_zeros()
+      break
+    }
+
+    end -= 64
   }
 
   while start < end and row[start] < least { start += 1 }

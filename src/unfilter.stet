@@ -139,9 +139,8 @@ simd fn restore_lanes<step>(edit bytes: [u8], stride: Size, width: Size, filters
       for k in 0..lanes { ups[k] = lefts[0][(k + lanes - 1) % lanes] }
       for k in 0..lanes {
         (left, up) = (lefts[0][k] & uses_left[k], ups[k] & uses_up[k])
-        mean = (left & up) +% ((left ^ up) >> 1)
-        nearest = paeth(left, up, corners[0][k] & uses_corner[k])
-        tile[j][k] = tile[j][k] +% if filters[k] == average_filter { mean } else { nearest }
+        is_average = filters[k] == average_filter
+        tile[j][k] = tile[j][k] +% guess(left, up, corners[0][k] & uses_corner[k], is_average)
       }
 
       for i in 1..step { (lefts[i - 1], corners[i - 1]) = (lefts[i], corners[i]) }
@@ -158,12 +157,16 @@ simd fn restore_lanes<step>(edit bytes: [u8], stride: Size, width: Size, filters
   }
 }
 
-// Returns the neighbor that's nearest to left + up - corner.
-inline fn paeth(left: u8, up: u8, corner: u8) -> u8 {
+// Returns the average of `left` and `up`, or else Paeth's guess, which is the neighbor that's
+// nearest to left + up - corner. The next pixel waits for this, so the tests are made side by side.
+inline fn guess(left: u8, up: u8, corner: u8, is_average: Bool) -> u8 {
   (low, high) = (min(left, up), max(left, up))
   (to_low, to_high) = (corner.saturating_sub(low), high.saturating_sub(corner))
-  other = if to_high <= to_low.saturating_sub(to_high) { low } else { corner }
-  if to_low <= to_high.saturating_sub(to_low) { high } else { other }
+  is_low = to_high <= to_low.saturating_sub(to_high)
+  is_high = to_low <= to_high.saturating_sub(to_low)
+  middle = if is_average { low + (high - low) / 2 } else { corner }
+  other = if is_low & (not is_average) { low } else { middle }
+  if is_high & (not is_average) { high } else { other }
 }
 
 // Swaps rows with columns in each of a tile's four squares, by four perfect shuffles.

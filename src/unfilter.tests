@@ -1,12 +1,12 @@
 import random
 
 fn plain_paeth(left: u8, up: u8, corner: u8) -> u8 {
-  guess = Int(left) + Int(up) - Int(corner)
-  [left, up, corner].min_by(near => (guess - Int(near)).abs()) else panic("there are three")
+  ideal = Int(left) + Int(up) - Int(corner)
+  [left, up, corner].min_by(near => (ideal - Int(near)).abs()) else panic("there are three")
 }
 
 test "the Paeth guess follows the standard" (left: u8, up: u8, corner: u8) {
-  expect paeth(left, up, corner) == plain_paeth(left, up, corner)
+  expect guess(left, up, corner, is_average: false) == plain_paeth(left, up, corner)
 }
 
 // Restores one byte at a time, as the standard says.

@@ -2,6 +2,7 @@
 // same whichever part it's drawn in.
 import cpu/simd512
 import ./plane { Plane, Rect }
+import ./raster
 import ./warp { Affine, Point }
 import ./wobble { Wobble }
 
@@ -87,12 +88,23 @@ type Courses {
   y_steps: Batch<u32> = [0; batch],
 }
 
+// Where each span begins along one axis, measured from the center of the source's first pixel. In
+// `narrow`, which is quicker to work with, any position that doesn't fit is `far_outside`.
+type Positions { exact: List<Int>, narrow: List<i32> } where exact.size == narrow.size
+
+const far_outside = i32.max_value()
+
+inline fn Positions.set(edit self, i: Int, position: Int) {
+  @exact[i] = position
+  @narrow[i] = i32.wrap(min(u64.wrap(position), u64(far_outside)))
+}
+
 // The spans of one row. Its lists are reused from row to row.
 type Spans {
   tile_row: Int? = none,
   edges: List<Edges>,
-  columns: List<Int>,  // Where each span begins, measured from the source's first pixel's center.
-  rows: List<Int>,
+  columns: Positions,
+  rows: Positions,
   courses: List<Courses>,
   row_count: Int = 0,  // The most rows of the source that a level span reads.
 }
@@ -101,7 +113,8 @@ fn Spans.new(left: Int, count: Size) -> Spans {
   batches = (count + 1).ceil_div(batch)
   var edges = List.filled(batches, Edges { xs: [0.0; batch] })
   for i in 0..batches * batch { edges[i / batch].xs[i % batch] = F64(left + i * span) + 0.5 }
-  zeros = List.filled(batches * batch + 1, 0)
+  size = batches * batch + 1
+  zeros = Positions { exact: List.filled(size, 0), narrow: List.filled(size, i32(0)) }
   Spans { edges, columns: zeros, rows: zeros, courses: List.filled(batches, Courses {}) }
 }
 
@@ -121,7 +134,8 @@ fn Spans.locate(edit self, view: View, source: Rect, y: F64) {
 
   corner = Point { x: F64(source.left), y: F64(source.top) }
   project(@edges, view.map, corner, y, share, edit @columns, edit @rows)
-  @row_count = plot_courses(@columns, @rows, source.width(), source.height(), edit @courses)
+  @row_count =
+    plot_courses(@columns.narrow, @rows.narrow, source.width(), source.height(), edit @courses)
 }
 
 simd fn project(
@@ -130,10 +144,10 @@ simd fn project(
   corner: Point,
   y: F64,
   share: F64,
-  edit columns: [Int],
-  edit rows: [Int],
+  edit columns: Positions,
+  edit rows: Positions,
 ) {
-  require columns.size > batch * all_edges.size, rows.size == columns.size
+  require columns.exact.size > batch * all_edges.size, rows.exact.size == columns.exact.size
 
   simd512.enable()
   one = F64(1 << fraction_bits)
@@ -144,8 +158,8 @@ simd fn project(
         y: y + (edges.y_shifts[k] + edges.y_changes[k] * share),
       })
 
-      columns[batch * i + k] = warp.whole((point.x - 0.5 - corner.x) * one)
-      rows[batch * i + k] = warp.whole((point.y - 0.5 - corner.y) * one)
+      columns.set(batch * i + k, warp.whole((point.x - 0.5 - corner.x) * one))
+      rows.set(batch * i + k, warp.whole((point.y - 0.5 - corner.y) * one))
     }
   }
 }
@@ -156,20 +170,20 @@ const most_rows = 10
 
 // Returns the most rows that a level span reads. What wraps here is for a span that gets no corner.
 simd fn plot_courses(
-  columns: [Int],
-  rows: [Int],
+  columns: [i32],
+  rows: [i32],
   width: Size,
   height: Size,
   edit all_courses: [Courses],
 ) -> Int {
   require columns.size > batch * all_courses.size, rows.size == columns.size
-  require width < 1 << 15, height < 1 << 15
+  require width <= raster.max_side, height <= raster.max_side
 
   simd512.enable()
 
   // A vector that's read from a span's last row may run on into the rows below.
-  lowest_top = height - most_rows - vector_size.ceil_div(max(width, 1))
-  var rises = [0; batch]
+  lowest_top = i32(height - most_rows - vector_size.ceil_div(max(width, 1)))
+  var rises = [i32(0); batch]
   for i, edit courses in all_courses {
     for k in 0..batch {
       at = batch * i + k
@@ -179,21 +193,19 @@ simd fn plot_courses(
       (run, rise) = (max(x, next_x) -% least_x, max(y, next_y) -% least_y)
       is_level =
         (run < (vector_size - 2) << fraction_bits) & (rise < (most_rows - 2) << fraction_bits)
-      right = (max(x, next_x) >> fraction_bits) + 1
-      is_inside = (0 <= left) & (right < width) & (0 <= top) & (top <= lowest_top)
-      corner = i32.wrap(top) *% i32(width) +% i32.wrap(left)
-      courses.corners[k] = if is_level & is_inside { corner } else { -1 }
+      is_inside = (max(x, next_x) >> fraction_bits < i32(width - 1)) & (top <= lowest_top)
+      courses.corners[k] = if is_level & is_inside { top *% i32(width) +% left } else { -1 }
       (courses.x_starts[k], courses.y_starts[k]) =
         (u32.wrap(x -% (least_x & ~0xffff)), u32.wrap(y -% (least_y & ~0xffff)))
-      courses.x_steps[k] = u32.wrap(i32.wrap(next_x -% x) / span)
-      courses.y_steps[k] = u32.wrap(i32.wrap(next_y -% y) / span)
+      courses.x_steps[k] = u32.wrap((next_x -% x) / span)
+      courses.y_steps[k] = u32.wrap((next_y -% y) / span)
       rises[k] = max(rises[k], if is_level & is_inside { rise } else { 0 })
     }
   }
 
-  var highest = 0
+  var highest = i32(0)
   for k in 0..batch { highest = max(highest, rises[k]) }
-  (highest >> fraction_bits) + 3
+  Int(highest >> fraction_bits) + 3
 }
 
 fn Spans.sample(self, source: Plane, lookahead: Int, edit out: [u8]) {
@@ -207,8 +219,8 @@ fn Spans.sample(self, source: Plane, lookahead: Int, edit out: [u8]) {
   if is_complete { return }
   for i in 0..out.size / span {
     if @courses[i / batch].corners[i % batch] >= 0 { continue }
-    (x, y) = (@columns[i], @rows[i])
-    (x_step, y_step) = ((@columns[i + 1] - x) / span, (@rows[i + 1] - y) / span)
+    (x, y) = (@columns.exact[i], @rows.exact[i])
+    (x_step, y_step) = ((@columns.exact[i + 1] - x) / span, (@rows.exact[i + 1] - y) / span)
     sample_any_span(source, x, y, x_step, y_step, edit out.chunk(i, span))
   }
 }
@@ -224,7 +236,7 @@ simd fn sample_level_spans<row_count>(
   lookahead: Int,
   edit out: [u8],
 ) -> Bool {
-  require width < 1 << 15, out.size <= span * batch * all_courses.size
+  require width <= raster.max_side, out.size <= span * batch * all_courses.size
 
   simd512.enable()
   var is_complete = true
