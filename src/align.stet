@@ -9,6 +9,7 @@ import ./fit
 import ./patch { Finding, Match, Tally }
 import ./plane { Plane, Rect }
 import ./prepare { Page, Scan, Small, nominal_scale }
+import ./sheet { Sheet }
 import ./view { View }
 import ./warp { Affine, Point }
 import ./wobble { Wobble }
@@ -37,10 +38,21 @@ pub type BoxPrint = ignored | followed
 
 // Both pictures, shrunk to about the same size, with the signature boxes in the small page's
 // pixels.
-type Level { page: read Small, scan: read Small, boxes: List<Rect>, box_print: BoxPrint }
+type Level {
+  page: read Small<Sheet>,
+  scan: read Small<Plane>,
+  boxes: List<Rect>,
+  box_print: BoxPrint,
+}
 
 // The boxes get a margin in this level's pixels.
-fn Level.of(page: Small, scan: Small, boxes: [Rect], margin: Size, box_print: BoxPrint) -> Level {
+fn Level.of(
+  page: Small<Sheet>,
+  scan: Small<Plane>,
+  boxes: [Rect],
+  margin: Size,
+  box_print: BoxPrint,
+) -> Level {
   shrink = Affine.scaling(1.0 / F64(page.factor))
   Level { page, scan, boxes: boxes.map(box => shrink.bounds(box).grown(margin)), box_print }
 }
@@ -283,8 +295,8 @@ pub fn align(page: Page, scan: Scan, boxes: [Rect] = [], box_print: BoxPrint = :
   if starts.is_empty() { return none }
 
   // No shift of a fine tile reaches into a box. A margin that wide would hide too many landmarks.
-  coarse = Level.of(page.copies.coarse, scan.copies.coarse, boxes, ink_spread, box_print)
-  fine = Level.of(page.copies.fine, scan.copies.fine, boxes, ink_spread + tile_reach, box_print)
+  coarse = Level.of(page.coarse, scan.copies.coarse, boxes, ink_spread, box_print)
+  fine = Level.of(page.fine, scan.copies.fine, boxes, ink_spread + tile_reach, box_print)
   landmarks = coarse.landmarks()
 
   // These take in what's too plain to be a landmark, such as a page number far below the text.

@@ -1,6 +1,5 @@
 import /test/paper { Printer, Scanner }
 import ./difference
-import ./sheet { Sheet }
 
 // A slip of paper at 150 dpi.
 fn slip(seed: Int) -> Plane {

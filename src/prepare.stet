@@ -19,9 +19,9 @@ const least_band_height = 32
 
 // A copy that's shrunk. It's blurred too, so that a sharp page looks like its soft scan, and a thin
 // line looks the same wherever it falls between pixels.
-pub data Small { picture: Plane, factor: Factor }
+pub data Small<T> { picture: T, factor: Factor }
 
-pub data Copies { coarse: Small, fine: Small }
+pub data Copies { coarse: Small<Plane>, fine: Small<Plane> }
 
 fn Copies.blank(area: Rect, coarse_factor: Factor, fine_factor: Factor) -> Copies {
   Copies {
@@ -36,8 +36,10 @@ fn Copies.band_height(self) -> Int {
   least_band_height.round_up(coarse * fine / coarse.gcd(fine))
 }
 
-// How many of its pixels a band makes.
-fn Small.share(self, band_height: Int) -> Int { band_height / @factor * @picture.area.width() }
+// How many of a copy's pixels a band makes.
+fn share_of(small: Small<Plane>, band_height: Int) -> Int {
+  band_height / small.factor * small.picture.area.width()
+}
 
 fn Copies.blurred(take self) -> Copies {
   Copies {
@@ -46,7 +48,7 @@ fn Copies.blurred(take self) -> Copies {
   }
 }
 
-pub data Page { sheet: Sheet, copies: Copies }
+pub data Page { sheet: Sheet, coarse: Small<Sheet>, fine: Small<Sheet> }
 
 pub fn Page.of(take approved: Sheet, paper: Paper = 0) -> Page {
   area = approved.area
@@ -54,7 +56,7 @@ pub fn Page.of(take approved: Sheet, paper: Paper = 0) -> Page {
     (factor_for(area, coarse_page_size), factor_for(area, fine_page_size))
   var copies = Copies.blank(area, coarse_factor, fine_factor)
   (width, height) = (area.width(), copies.band_height())
-  (coarse_share, fine_share) = (copies.coarse.share(height), copies.fine.share(height))
+  (coarse_share, fine_share) = (share_of(copies.coarse, height), share_of(copies.fine, height))
   edit runs = approved.runs[..]
   edit coarse = copies.coarse.picture.pixels[..]
   edit fine = copies.fine.picture.pixels[..]
@@ -72,7 +74,12 @@ pub fn Page.of(take approved: Sheet, paper: Paper = 0) -> Page {
     plane.shrink_rows(rows, width, fine_factor, edit fine.chunk_up_to(k, fine_share))
   })
 
-  Page { sheet: approved, copies: copies.blurred() }
+  soft = copies.blurred()
+  Page {
+    sheet: approved,
+    coarse: Small { picture: Sheet.of(soft.coarse.picture), factor: coarse_factor },
+    fine: Small { picture: Sheet.of(soft.fine.picture), factor: fine_factor },
+  }
 }
 
 fn factor_for(page: Rect, size: Int) -> Factor { max(1, (page.long_side() + size / 2) / size) }
@@ -98,11 +105,11 @@ pub fn Scan.of(take scan: Plane, page: Page, paper: Paper = 0) -> Scan? {
   scale = nominal_scale(page.sheet.area, area)
   if max(scale, 1.0 / scale) > most_resolution_ratio { return none }
 
-  coarse_factor = scaled(page.copies.coarse.factor, scale)
-  fine_factor = scaled(page.copies.fine.factor, scale)
+  coarse_factor = scaled(page.coarse.factor, scale)
+  fine_factor = scaled(page.fine.factor, scale)
   var copies = Copies.blank(area, coarse_factor, fine_factor)
   (width, height) = (area.width(), copies.band_height())
-  (coarse_share, fine_share) = (copies.coarse.share(height), copies.fine.share(height))
+  (coarse_share, fine_share) = (share_of(copies.coarse, height), share_of(copies.fine, height))
   edit pixels = scan.pixels[..]
   edit coarse = copies.coarse.picture.pixels[..]
   edit fine = copies.fine.picture.pixels[..]

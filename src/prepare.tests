@@ -1,7 +1,11 @@
 import random
 
-fn expect_copy(small: Small, whitened: Plane, factor: Int) {
+fn expect_copy(small: Small<Plane>, whitened: Plane, factor: Int) {
   expect small == Small { picture: whitened.shrunk(factor).blurred(), factor }
+}
+
+fn flat(small: Small<Sheet>) -> Small<Plane> {
+  Small { picture: small.picture.crop(small.picture.area), factor: small.factor }
 }
 
 // Noise with blank margins. It's long enough to be shrunk, and narrow enough to be quick.
@@ -28,8 +32,8 @@ test "working in bands gives what whole pictures do" (seed: u32) {
     if pixel >= difference.least_ink { expect scanned.inked.any(ink => ink.has(i % 5, i / 5)) }
   }
 
-  expect_copy(ready.copies.coarse, page, coarse)
-  expect_copy(ready.copies.fine, page, fine)
+  expect_copy(flat(ready.coarse), page, coarse)
+  expect_copy(flat(ready.fine), page, fine)
   expect_copy(scanned.copies.coarse, scan, coarse * scale)
   expect_copy(scanned.copies.fine, scan, fine * scale)
 }

@@ -8,26 +8,10 @@ import ./summary
 
 const style: Html = embed "report_style.html"
 
+// The crops are most of the report, so it's built in place, and none is copied twice.
 pub fn html(title: Str, pages: [Outcome], all_boxes: [SignatureBox]) -> Html {
-  var page_items = List<Html>(), change_items = List<Html>(), box_items = List<Html>()
-  for outcome in pages {
-    page_items.push("<li>{summary.describe_page(outcome)}</li>\n")
-  }
-
-  for change in contract.ranked_changes(pages) {
-    picture = crop_of(pages[change.page - 1], change.mark.area)
-    change_items.push("<li>{summary.describe_change(change)}{picture}</li>\n")
-  }
-
-  for index, state in contract.box_states(pages, all_boxes) {
-    box = all_boxes[index]
-    box_items.push(
-      "<li>{summary.describe_box(box, state)}{crop_of(pages[box.page - 1], box.area)}</li>\n"
-    )
-  }
-
   verdict = contract.verdict(pages)
-  """
+  var report: Html = """
     <!doctype html>
     <html lang="en">
     <meta charset="utf-8">
@@ -35,18 +19,40 @@ pub fn html(title: Str, pages: [Outcome], all_boxes: [SignatureBox]) -> Html {
     {style}
     <h1 class="{verdict.name}">{verdict.sentence}</h1>
     <p>{title}</p>
-    {section("Pages", page_items)}
+
+    """
+
+  add_section(edit report, "Pages", pages.size, i => "{summary.describe_page(pages[i])}")
+  report.add("""
     <p>Each crop shows the approved page, then the scan, and then what was
     <b class="added">added</b> and <b class="removed">removed</b>.</p>
-    {section("Changes, largest first", change_items)}
-    {section("Signature boxes", box_items)}
-    </html>
-    """
+
+    """)
+
+  changes = contract.ranked_changes(pages)
+  add_section(edit report, "Changes, largest first", changes.size, i => {
+    change = changes[i]
+    "{summary.describe_change(change)}{crop_of(pages[change.page - 1], change.mark.area)}"
+  })
+
+  states = contract.box_states(pages, all_boxes)
+  add_section(edit report, "Signature boxes", states.size, i => {
+    box = all_boxes[i]
+    "{summary.describe_box(box, states[i])}{crop_of(pages[box.page - 1], box.area)}"
+  })
+
+  report.add("</html>")
+  report
 }
 
-fn section(heading: Str, items: [Html]) -> Html {
-  if items.is_empty() { return "" }
-  "<h2>{heading}</h2>\n<ol>\n{items}</ol>"
+fn add_section(edit report: Html, heading: Str, count: Size, item: fn(Int) -> Html) {
+  if count > 0 {
+    report.add("<h2>{heading}</h2>\n<ol>\n")
+    for i in 0..count { report.add("<li>{item(i)}</li>\n") }
+    report.add("</ol>")
+  }
+
+  report.add("\n")
 }
 
 // A page that wasn't compared, or is identical to its scan, has no crops.
