@@ -63,7 +63,7 @@ fn open_picture(path: Path) -> PictureFile {
 fn read_rows(path: Path, take source: PictureFile, use: fn(Rect, Int, [u8])) -> Paper {
   var tints = Tints.new()
   decode(path, source, (area, y, row) => {
-    tints.add_row(y, row)
+    tints.add_row(area, y, row)
     use(area, y, row)
   }) catch raster.Problem(problem) {
     fail BadInput { message: "{path}: {problem.message}" }

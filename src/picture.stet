@@ -26,8 +26,13 @@ pub type Tints { counts: [[Int; 256]; 4] }
 
 pub fn Tints.new() -> Tints { Tints { counts: [[0; 256]; 4] } }
 
-pub fn Tints.add_row(edit self, y: Int, row: [u8]) {
+pub fn Tints.add_row(edit self, area: Rect, y: Int, row: [u8]) {
   if y == 0 { self = Tints.new() }
+
+  // Once a quarter of all the samples are known to be white, the rest can't change the tint.
+  sample_count = (area.width() * area.height()).ceil_div(sample_step)
+  if 4 * @counts.sum(counts => counts[0]) >= sample_count { return }
+
   var at = (-y * row.size).floor_mod(sample_step)
   while at + 3 * sample_step < row.size {
     for k in 0..4 { @counts[k][row[at + k * sample_step]] += 1 }

@@ -5,7 +5,7 @@ import ./raster
 
 fn whiten_paper(edit picture: Plane) {
   var tints = Tints.new()
-  for y in 0..picture.area.bottom { tints.add_row(y, picture.row(y)) }
+  for y in 0..picture.area.bottom { tints.add_row(picture.area, y, picture.row(y)) }
   whiten(edit picture.pixels, tints.paper())
 }
 
@@ -20,9 +20,11 @@ fn read(file: [u8]) -> Plane {
 test "whitening matches a plain version" (seed: u32) {
   var rng = random.new(seed)
   area = Rect.sized(0, 0, rng.between(1, 150), rng.between(1, 15))
-  shift = rng.below(3)
-  pixels =
-    rng.bytes(area.width() * area.height()).map(pixel => (pixel >> shift) | u8(seed % 2 * 64))
+  (shift, least, white_share) = (rng.below(3), [u8(0), 1, 64][rng.below(3)], 0.4 * rng.float())
+  pixels = rng.bytes(area.width() * area.height()).map(pixel => {
+    if rng.chance(white_share) { 0 } else { (pixel >> shift) | least }
+  })
+
   var picture = Plane { area, pixels }, expected = Plane { area, pixels }
   whiten_paper(edit picture)
   paper.whiten(edit expected)
