@@ -38,10 +38,16 @@ pub data Comparison {
   crops: Map<Rect, List<u8>> = Map(),  // a PNG file for the area of each change and box
 }
 
+spec fn are_identical(page: Page, scan: Scan) -> Bool {
+  scan.factor == 1
+    and page.sheet.area == scan.source.area
+    and every x: Int, y: Int { page.sheet.at(x, y) == scan.source.at(x, y) }
+}
+
 // Returns none if the scan can't be aligned with the page.
 pub fn compare(page: Page, scan: Scan, boxes: [Rect], settings: Settings) -> Comparison? {
   // Identical pages give exactly zero differences.
-  claim if scan.factor == 1 and page.sheet.crop(page.sheet.area) == scan.source {
+  claim if are_identical(page, scan) {
     result is some(found)
       and found.changes.is_empty()
       and found.speck_count == 0
@@ -49,7 +55,7 @@ pub fn compare(page: Page, scan: Scan, boxes: [Rect], settings: Settings) -> Com
   }
 
   // Any others are compared only if they can be aligned.
-  claim if not (scan.factor == 1 and page.sheet.crop(page.sheet.area) == scan.source) {
+  claim if not are_identical(page, scan) {
     (result is none)
       == (lay_over(page, scan, boxes, limits_for(page.sheet.area, settings).tolerance) is none)
   }
@@ -87,8 +93,8 @@ fn is_in_place(page: Sheet, scan: Scan, boxes: [Rect]) -> Bool {
 // Aligns the scan without looking in its boxes. That leaves their print out of place only if it was
 // altered, or if too little is printed around them, and only then does it have to be followed.
 fn lay_over(page: Page, scan: Scan, boxes: [Rect], tolerance: Tolerance) -> View? {
-  claim result == align.align(page, scan, boxes, :ignored)
-    or result == align.align(page, scan, boxes, :followed)
+  claim identical(result, align.align(page, scan, boxes, :ignored))
+    or identical(result, align.align(page, scan, boxes, :followed))
 
   by_the_rest = align.align(page, scan, boxes, :ignored)
   if boxes.all(

@@ -1,12 +1,27 @@
 // A picture that's mostly blank. It keeps only the stretch of each row that has something in it.
-import masks
 import cpu/simd512
+import masks
 import ./plane { Plane, Rect }
 
 // Some pixels of a row, from the column `left` on.
 pub data Run { left: Int = 0, pixels: List<u8> = [] }
 
 pub fn Run.right(self) -> Int { @left + @pixels.size }
+
+fn Run.at(self, x: Int) -> u8 { if @left <= x < @right() { @pixels[x - @left] } else { 0 } }
+
+// Whether it has the pixels of a row that begins at the column `left`.
+fn Run.matches(self, left: Int, row: [u8]) -> Bool {
+  claim result == every x in left..left + row.size { @at(x) == row[x - left] }
+
+  (start, end) = (max(@left, left), min(@right(), left + row.size))
+  if start >= end { return is_blank(row) }
+  is_blank(row[..start - left])
+    and is_blank(row[end - left..])
+    and row[start - left..end - left] == @pixels[start - @left..end - @left]
+}
+
+simd fn is_blank(pixels: [u8]) -> Bool { pixels.all(pixel => pixel == 0) }
 
 // Trims a row that begins at the column `left`.
 pub fn Run.of(left: Int, row: [u8]) -> Run {
@@ -63,9 +78,7 @@ pub fn Sheet.add_row(edit self, area: Rect, y: Int, row: [u8]) {
 }
 
 pub fn Sheet.at(self, x: Int, y: Int) -> u8 {
-  if not @area.has(x, y) { return 0 }
-  run = @runs[y - @area.top]
-  if run.left <= x < run.right() { run.pixels[x - run.left] } else { 0 }
+  if @area.has(x, y) { @runs[y - @area.top].at(x) } else { 0 }
 }
 
 // Writes pixels along a row, from (`left`, `y`) on.
@@ -110,10 +123,13 @@ pub fn Sheet.crop(self, area: Rect) -> Plane {
 }
 
 pub fn Sheet.has_same_pixels(self, picture: Plane) -> Bool {
+  claim result == (@area == picture.area and every x: Int, y: Int { @at(x, y) == picture.at(x, y) })
+
   if @area != picture.area { return false }
-  for y in @area.top..@area.bottom {
-    row = Rect { ..@area, top: y, bottom: y + 1 }
-    if @crop(row) != picture.crop(row) { return false }
+  for row in @area.top..@area.bottom {
+    invariant every x: Int, y: Int { if y < row { @at(x, y) == picture.at(x, y) } }
+
+    if not @runs[row - @area.top].matches(@area.left, picture.row(row)) { return false }
   }
 
   true
