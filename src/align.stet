@@ -92,16 +92,16 @@ fn Level.find(self, printed: Plane, seen: Plane, square: Rect, reach: Int) -> Fi
 fn Level.search(self, map: Affine, squares: [Rect], reach: Int) -> List<Finding> {
   part = @area().grown(landmark_side)
   (printed, seen) = (@printed(part.grown(reach)), @seen(map, part, reach))
-  parallel
-    .map(squares.chunks(2).list(), two => {
-      if two is [first, second]
-          and two.all(square => patch.is_ordinary(printed, seen, square, reach, @boxes)) {
-        patch.find_two(printed, seen, [first, second], reach).list()
-      } else {
-        two.map(square => @find(printed, seen, square, reach))
-      }
-    })
-    .flatten()
+  findings = parallel.map(squares.chunks(2).list(), two => {
+    if two is [first, second]
+        and two.all(square => patch.is_ordinary(printed, seen, square, reach, @boxes)) {
+      patch.find_two(printed, seen, [first, second], reach).list()
+    } else {
+      two.map(square => @find(printed, seen, square, reach))
+    }
+  })
+
+  findings.flatten()
 }
 
 // A square of the fine page, and what's in each of its quarters.
@@ -131,16 +131,15 @@ fn Level.search_tiles(
   tiles: [List<Tile>],
   wants_quarters: Bool,
 ) -> List<TileFinding> {
-  parallel
-    .map(tiles, row => {
-      inked =
-        row.filter_map(tile => if patch.total(tile.tallies).has_ink() { tile.square } else { none })
-      [first, ..] = inked else return row.map(_ => TileFinding {})
-      part = first.union(inked[inked.size - 1])
-      (printed, seen) = (@printed(part.grown(tile_reach)), @seen(map, part, tile_reach))
-      row.map(tile => @find_tile(printed, seen, tile, wants_quarters))
-    })
-    .flatten()
+  findings = parallel.map(tiles, row => {
+    inked = row.filter(tile => patch.total(tile.tallies).has_ink())
+    if inked.is_empty() { return row.map(_ => TileFinding {}) }
+    part = inked[0].square.union(inked[inked.size - 1].square)
+    (printed, seen) = (@printed(part.grown(tile_reach)), @seen(map, part, tile_reach))
+    row.map(tile => @find_tile(printed, seen, tile, wants_quarters))
+  })
+
+  findings.flatten()
 }
 
 fn Level.find_tile(
@@ -221,7 +220,8 @@ fn Level.landmarks(self) -> List<Rect> {
   })
 }
 
-// Adds up the corners in a landmark's square. Text has many, and a straight line has none.
+// Adds up the corners in a landmark's square. Text has many, and a straight line has none. It reads
+// one column beyond the square, to fill a vector, and leaves that out of the total.
 simd fn detail(picture: Plane, square: Rect) -> Int {
   (pixels, stride) = (picture.from(square), picture.area.width())
   var totals = [u16(0); landmark_side]

@@ -1,3 +1,4 @@
+import random
 import /test/paper { Printer, Scanner }
 import ./difference
 
@@ -17,7 +18,8 @@ fn scanned(page: Plane, scanner: Scanner) -> Plane {
 fn redrawn(page: Plane, scan: Plane) -> Plane? {
   approved = Page.of(Sheet.of(page))
   ready = try Scan.of(scan, approved)
-  (try align(approved, ready)).whole(ready.source)
+  view = try align(approved, ready)
+  view.cover(ready.source, view.area).crop(view.area)
 }
 
 fn strays_in(area: Rect, page: Plane, aligned: Plane) -> Int {
@@ -111,4 +113,41 @@ test "a dark border around the scan doesn't upset the alignment" {
 test "a thumbnail isn't aligned with a full page, in which it would lose every mark" {
   thumbnail = Plane.blank(Rect.sized(0, 0, 12, 17))
   expect redrawn(thumbnail, slip(1)) is none
+}
+
+test "a search by rows of tiles finds what each square does in the whole pictures" {
+  page = slip(1).crop(Rect.sized(0, 0, 230, 200))
+  approved = Page.of(Sheet.of(page))
+  scan = Scan.of(scanned(page, Scanner.any(3)), approved) else panic("they're the same size")
+  box_print = each(BoxPrint.ignored, :followed)
+  level = Level.of(approved.fine, scan.copies.fine, [Rect.sized(150, 140, 40, 30)], 7, box_print)
+  everything = level.area().grown(2 * tile_side)
+  (printed, seen) = (level.printed(everything), level.seen(warp.identity, everything, tile_reach))
+
+  tiles = level.search_tiles(warp.identity, level.tiles(), wants_quarters: true)
+  for i, square in squares_over(level.area(), tile_side, tile_side) {
+    quarters = patch.quarters_of(square)
+    expect tiles[i].whole == level.find(printed, seen, square, tile_reach)
+    expect tiles[i].quarters
+      == arrays.map(quarters, quarter => level.find(printed, seen, quarter, tile_reach))
+  }
+
+  squares = squares_over(level.area(), landmark_side, landmark_side)
+  expect level.search(warp.identity, squares, tile_reach)
+    == squares.map(square => level.find(printed, seen, square, tile_reach))
+}
+
+test "a square's detail matches a plain version" (seed: u32) {
+  var rng = random.new(seed)
+  noise = Plane { area: Rect.sized(0, 0, 40, 40), pixels: rng.bytes(40 * 40) }
+  square = Rect.sized(rng.below(8), rng.below(8), landmark_side, landmark_side)
+  var total = 0
+  for y in square.top + 1..square.bottom {
+    for x in square.left + 1..square.right {
+      across = Int(noise.at(x, y)) - noise.at(x - 1, y)
+      total += (across - noise.at(x, y - 1) + noise.at(x - 1, y - 1)).abs()
+    }
+  }
+
+  expect detail(noise, square) == total
 }

@@ -223,3 +223,31 @@ test "no ink that's written in a box takes away a change outside it" (seed: u32)
     )
   }
 }
+
+// The page is several bands tall, and its blots lie about the palest shade that can differ.
+test "judging only the inked parts of bands misses nothing in the whole pictures" (seed: u32) {
+  set_time_limit(120s)
+  var rng = random.new(seed)
+  area = Rect.sized(0, 0, 150, 200)
+  var page = Plane.blank(area), sheet = Plane.blank(area)
+  for _ in 0..rng.below(8) {
+    blot = Rect.sized(rng.between(-3, 149), rng.between(-3, 199), 4, 4)
+    darkness = [u8(55), 56, 255][rng.below(3)]
+    if rng.chance(0.6) { paper.paint(edit page, blot, darkness) }
+    if rng.chance(0.6) { paper.paint(edit sheet, blot, darkness) }
+  }
+
+  approved = Page.of(Sheet.of(page))
+  scan = Scan.of(sheet, approved) else panic("they're the same size")
+  angle = [0.0, 0.03, 1.57][rng.below(3)] * rng.float()
+  center = warp.center_of(area)
+  map = warp.Affine.similarity(warp.Point { x: angle.cos(), y: angle.sin() }, center, center)
+  view = View { area: area.grown(5), map }
+  (boxes, tolerance) = ([Rect.sized(rng.below(100), rng.below(150), 50, 50)], rng.below(4))
+
+  seen = view.cover(sheet, view.area.grown(4))
+  printed = page.crop(seen.area)
+  whole = difference.find(printed, unsigned(printed, seen, boxes), view.area, tolerance)
+  overlay = Overlay { page: approved.sheet, scan, view }
+  expect overlay.unsigned_differences(boxes, tolerance).crop(view.area) == whole.crop(view.area)
+}

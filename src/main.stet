@@ -5,7 +5,6 @@ import cli
 import cores
 import io
 import system
-import tasks
 import ./boxes { SignatureBox }
 import ./compare
 import ./contract { Outcome }
@@ -140,8 +139,7 @@ fn check_pages(
     if index >= scans.size { return Outcome.missing }
     if index >= approved.size { return Outcome.extra }
 
-    // If a later page's failure could cancel this one's, the error would vary from run to run.
-    (page, scanned) = tasks.uncanceled(forever, () => read_pictures(approved[index], scans[index]))
+    (page, scanned) = read_pictures(approved[index], scans[index])
     page_boxes = boxes_on(index + 1, page.sheet.area, all_boxes)
     scan = scanned else return Outcome.unaligned
     Outcome.compared(

@@ -1,6 +1,6 @@
 // A picture that's mostly blank. It keeps only the stretch of each row that has something in it.
-import cpu/simd512
 import masks
+import cpu/simd512
 import ./plane { Plane, Rect }
 
 // Some pixels of a row, from the column `left` on.
@@ -8,7 +8,9 @@ pub data Run { left: Int = 0, pixels: List<u8> = [] }
 
 pub fn Run.right(self) -> Int { @left + @pixels.size }
 
-fn Run.at(self, x: Int) -> u8 { if @left <= x < @right() { @pixels[x - @left] } else { 0 } }
+fn Run.at(self, x: Int) -> u8 {
+  if @left <= x < @right() { @pixels[x - @left] } else { 0 }
+}
 
 // Whether it has the pixels of a row that begins at the column `left`.
 fn Run.matches(self, left: Int, row: [u8]) -> Bool {
@@ -127,7 +129,9 @@ pub fn Sheet.has_same_pixels(self, picture: Plane) -> Bool {
 
   if @area != picture.area { return false }
   for row in @area.top..@area.bottom {
-    invariant every x: Int, y: Int { if y < row { @at(x, y) == picture.at(x, y) } }
+    invariant every x: Int, y: Int {
+      if y < row { @at(x, y) == picture.at(x, y) }
+    }
 
     if not @runs[row - @area.top].matches(@area.left, picture.row(row)) { return false }
   }

@@ -29,11 +29,7 @@ pub fn View.places_of(self, parts: [Rect]) -> List<Rect> {
   parts.map(part => inverse.bounds(part.grown(1)).grown(wobble))
 }
 
-pub fn View.whole(self, source: Plane) -> Plane { @crop(source, @area) }
-
-pub fn View.crop(self, source: Plane, part: Rect) -> Plane { @cover(source, part).crop(part) }
-
-// Like `crop`, but saves a copy by returning whole spans, which may reach beyond `part`.
+// Draws a part of the view. To save a copy it returns whole spans, which may reach beyond `part`.
 pub fn View.cover(self, source: Plane, part: Rect) -> Plane {
   area = Rect {
     ..part,

@@ -1,6 +1,10 @@
 import random
 import ./patch { Finding, Match }
 
+fn View.crop(self, source: Plane, part: Rect) -> Plane { @cover(source, part).crop(part) }
+
+fn View.whole(self, source: Plane) -> Plane { @crop(source, @area) }
+
 fn noise(edit rng: random.Rng, area: Rect) -> Plane {
   Plane { area, pixels: rng.bytes(area.width() * area.height()) }
 }
@@ -57,7 +61,9 @@ fn plain_pixel(view: View, source: Plane, x: Int, y: Int) -> u8 {
   k = (x - view.area.left) % 32
   [from, to] = [x - k, x - k + 32].map(edge => {
     center = Point { x: F64(edge) + 0.5, y: F64(y) + 0.5 }
-    point = view.map.apply(center.plus(view.wobble.at(center)))
+    (row, share) = view.wobble.row_above(center.y)
+    (above, below) = (view.wobble.in_row(row, center.x), view.wobble.in_row(row + 1, center.x))
+    point = view.map.apply(center.plus(above.plus(below.minus(above).times(share))))
     (
       warp.whole((point.x - 0.5 - F64(source.area.left)) * 65_536.0),
       warp.whole((point.y - 0.5 - F64(source.area.top)) * 65_536.0),

@@ -116,13 +116,9 @@ pub fn Wobble.reach(self) -> Size {
   warp.whole(most.ceil())
 }
 
-// Blends the four nearest tiles. Beyond the outermost centers, the shift stays as it is there.
-pub fn Wobble.at(self, point: Point) -> Point {
-  (row, share) = @row_above(point.y)
-  mix(@in_row(row, point.x), @in_row(row + 1, point.x), share)
-}
-
-// Returns the row of tiles whose centers are next above `y`, and how far it is toward the next.
+// A point's shift is a blend of the four nearest tiles', first across and then down. Beyond the
+// outermost centers, it stays as it is there. This returns the row of tiles whose centers are next
+// above `y`, and how far `y` is toward the row below.
 pub fn Wobble.row_above(self, y: F64) -> (Int, F64) { @tile_before(y, @rows) }
 
 // Returns the shift at `x` on the line through the centers of a row of tiles.

@@ -2,6 +2,11 @@ fn moved(x: F64, y: F64, x_certainty: patch.Certainty = :firm) -> Finding {
   :found(Match { center: warp.origin, shift: Point { x, y }, x_certainty, y_certainty: :firm })
 }
 
+fn Wobble.at(self, point: Point) -> Point {
+  (row, share) = @row_above(point.y)
+  mix(@in_row(row, point.x), @in_row(row + 1, point.x), share)
+}
+
 test "shifts are blended between tiles, in the page's own pixels" {
   wobble = Wobble.of([moved(0.0, 1.0), moved(1.0, 0.0)], 2, 10, 2)
   expect wobble.at(Point { x: 10.0, y: 10.0 }) == Point { x: 0.0, y: 2.0 }

@@ -35,5 +35,10 @@ expect_exit 3 "$PROGRAM" example/approved/page-1.png example/signed/page-2.png
 expect_exit 2 "$PROGRAM" example/approved missing
 expect_text err 'no such file or folder'
 
+# A pipe can't be read in pieces as a file is.
+mkfifo pipe
+cat example/signed/page-2.png > pipe &
+expect_exit 0 "$PROGRAM" example/signed/page-2.png pipe
+
 expect_exit 0 "$PROGRAM" --help
 expect_text out usage
