@@ -23,34 +23,22 @@ pub fn each_row(file: [u8], use: fn(Rect, Int, [u8])) {
   if not body[row_bytes * area.height()..].trim().is_empty() { fail Problem.trailing_data }
 
   shades = List.filled_by(white + 1, sample => 255 - raster.to_byte(sample, white))
-  var row = List.filled(width.round_up(8), u8(0))
+  var row = List.filled(width, u8(0))
   for y in 0..area.height() {
     samples = body.chunk(y, row_bytes)
     if is_bitmap {
-      read_bit_row(samples, edit row)
+      raster.spread_samples(samples, 1, edit row)
+      raster.look_up_shades([0, 255], edit row)
     } else if white != 255 {
-      read_scaled_row(samples, channels, depth, shades, edit row[..width])
+      read_scaled_row(samples, channels, depth, shades, edit row)
     } else if channels == 3 {
-      raster.read_color_row(samples, edit row[..width])
+      raster.read_color_row(samples, edit row)
     } else {
-      raster.read_gray_row(samples, edit row[..width])
+      raster.read_gray_row(samples, edit row)
     }
 
-    use(area, y, row[..width])
+    use(area, y, row)
   }
-}
-
-// The eight pixels for each byte, with the leftmost in the highest byte.
-const bit_pixels: List<u64> = List.filled_by(256, byte => {
-  var pixels = u64(0)
-  for bit in 0..8 { pixels |= u64(255 * ((byte >> bit) & 1)) << (8 * bit) }
-  pixels
-})
-
-fn read_bit_row(samples: [u8], edit row: [u8]) {
-  require row.size == 8 * samples.size
-
-  for i, byte in samples { row.store_be64(8 * i, bit_pixels[byte]) }
 }
 
 // `shades` has the darkness of each sample that's allowed.

@@ -2,6 +2,7 @@
 // It also writes the one kind that crops need.
 import crc
 import gzip
+import cpu/simd512
 import ./plane { Plane, Rect }
 import ./raster { Problem }
 import ./unfilter { Band }
@@ -292,7 +293,7 @@ fn shades_of(contents: Contents) -> List<u8> {
 }
 
 inline fn on_paper(darkness: u8, opacity: u8) -> u8 {
-  u8((Int(darkness) * Int(opacity) + 127) / 255)
+  u8((u16(darkness) * u16(opacity) + 127) / 255)
 }
 
 fn read_row(contents: Contents, shades: [u8], samples: [u8], edit row: [u8]) {
@@ -304,6 +305,12 @@ fn read_row(contents: Contents, shades: [u8], samples: [u8], edit row: [u8]) {
   match color_type {
     :gray if is_plain => raster.read_gray_row(samples, edit row)
     :color if is_plain => raster.read_color_row(samples, edit row)
+    :gray | :indexed if depth <= 8 => {
+      raster.spread_samples(samples, depth, edit row)
+      raster.look_up_shades(shades.first_items(256), edit row)
+    }
+    :gray_alpha if depth == 8 => read_gray_alpha_row(samples, edit row)
+    :color_alpha if depth == 8 => read_color_alpha_row(samples, edit row)
     :gray | :indexed => for x in 0..row.size {
       row[x] = shades.get(raster.sample_at(samples, x, depth)) else fail Problem.damaged
     }
@@ -323,6 +330,23 @@ fn read_row(contents: Contents, shades: [u8], samples: [u8], edit row: [u8]) {
       row[x] =
         on_paper(raster.color_darkness(color[0], color[channel], color[2 * channel]), opacity)
     }
+  }
+}
+
+simd fn read_gray_alpha_row(samples: [u8], edit row: [u8]) {
+  require samples.size == 2 * row.size
+
+  simd512.enable()
+  for x in 0..row.size { row[x] = on_paper(255 - samples[2 * x], samples[2 * x + 1]) }
+}
+
+simd fn read_color_alpha_row(samples: [u8], edit row: [u8]) {
+  require samples.size == 4 * row.size
+
+  simd512.enable()
+  for x in 0..row.size {
+    darkness = raster.color_darkness(samples[4 * x], samples[4 * x + 1], samples[4 * x + 2])
+    row[x] = on_paper(darkness, samples[4 * x + 3])
   }
 }
 

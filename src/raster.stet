@@ -57,6 +57,53 @@ pub simd fn read_color_row(samples: [u8], edit row: [u8]) {
   }
 }
 
+// For each depth below 8 and each byte, the samples in it, with the first in the lowest byte.
+const spread_bytes: List<[u64; 256]> = [1, 2, 4].map(depth => {
+  var spread = [u64(0); 256]
+  for byte in 0..256 {
+    for i in 0..8 / depth {
+      spread[byte] |= u64(sample_at([u8(byte)], i, depth)) << (8 * i)
+    }
+  }
+
+  spread
+})
+
+// Gives each sample a byte of its own.
+pub fn spread_samples(samples: [u8], depth: Int, edit row: [u8]) {
+  require depth is 1 | 2 | 4 | 8
+
+  if depth == 8 { return row.copy_from(samples) }
+  (spread, per_byte) = (spread_bytes[depth / 2], 8 / depth)
+  var x = 0
+  for byte in samples {
+    if x + 8 > row.size { break }
+    row.store_le64(x, spread[byte])
+    x += per_byte
+  }
+
+  for last in x..row.size { row[last] = u8(sample_at(samples, last, depth)) }
+}
+
+// Replaces each sample with its shade.
+pub simd fn look_up_shades(shades: [u8], edit row: [u8]) {
+  require shades.size <= 256
+
+  simd512.enable()
+  var highest = u8(0), table = [u8(0); 256], small_table = [u8(0); 16]
+  for sample in row { highest = max(highest, sample) }
+  if highest >= shades.size { fail Problem.damaged }
+  table[..shades.size].copy_from(shades)
+  if highest >= 16 {
+    for edit sample in row { sample = table[sample] }
+    return
+  }
+
+  // A table this small is read in vectors.
+  small_table.copy_from(table[..16])
+  for edit sample in row { sample = small_table[sample & 15] }
+}
+
 // Returns a sample from a row in which each has `depth` bits, highest bit first.
 pub inline fn sample_at(samples: [u8], index: Int, depth: Int) -> Int {
   if depth == 16 { return samples.load_be16(2 * index) }
