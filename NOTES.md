@@ -38,5 +38,6 @@
   other file counts as a page. A page that's missing from the middle puts the later ones out of step.
 - A missing or extra page is a change. If there are both changes and unaligned pages, it exits with 1.
 - A file that can't be read, a folder with no pages, or a box that isn't on its page ends the run with
-  no verdict, and leaves any earlier report as it was.
+  no verdict, and leaves any earlier report as it was. If several pages are at fault, any one of them
+  may be named.
 - The report can't replace an input, or go in an input folder.

@@ -38,13 +38,17 @@ found but a page couldn't be aligned.
   print smaller than about 9 points. `--tolerance 1` finds those, but needs a sharp gray scan.
 - `--speck N` ignores marks of up to N pixels as dust, which is 4 at 300 dpi. They're still counted.
 
-Twenty letter pages of PNG at 300 dpi take about 1.2 s on four cores, and each page in progress needs
-about 80 MB. The largest page takes about 4 s and 2.3 GB.
+Three hundred letter pages at 300 dpi, with PNG scans of 5 to 10 MB, take about 3.3 s and 95 MB on
+four cores with AVX-512, and about 5.5 s on the same cores without it. Each page in progress needs
+about 20 MB. The largest page takes about 0.6 s and 700 MB.
 
 ## How it works
-src/align.stet finds the page in the scan overall, and then tile by tile. src/difference.stet
-thickens each version's ink in vector loops, and finds the pixels of each that the other can't
-explain. src/marks.stet groups them, and src/compare.stet deals with the signature boxes.
+src/png.stet decodes a file as it's read, and src/prepare.stet whitens the paper and makes small copies
+of both pictures. src/align.stet finds the page in the scan overall, and then tile by tile. The scan is
+then redrawn over its page by src/view.stet, a band at a time and only where either has ink.
+src/difference.stet clears most of each band with a quick look. In the rest it thickens each version's
+ink in vector loops, and finds the pixels of each that the other can't explain. src/marks.stet groups
+them, and src/compare.stet deals with the signature boxes.
 
 A page is aligned by what's outside its boxes, so that handwriting can't drag it. Only if that leaves
 a box's own print missing or out of place is the page aligned again, with that print's help.
@@ -53,16 +57,20 @@ a box's own print missing or out of place is the page aligned again, with that p
 - A run that finishes exits with 0 only if every page has a comparison, and none has a change. A scan
   that differs from its page gets no comparison unless it can be aligned. Deciding whether it can be,
   and pairing each page with its own scan and comparison, are only tested.
-- Two pictures with the same pixels give no changes, no specks and no new ink.
-- The picture from which the rest of a page is judged has none of the scan's ink from inside a
-  signature box, and all of it from outside. That this keeps every outside change in the report is
-  only tested, and so is that handwriting doesn't mislead the alignment.
+- Two pictures that have the same pixels once their paper is whitened give no changes, no specks and
+  no new ink. That a page and its scan are whitened alike is only tested.
+- Each band from which the rest of a page is judged has none of the scan's ink from inside a signature
+  box, and all of it from outside. That the bands take in all the ink, and that this keeps every
+  outside change in the report, are only tested. So is that handwriting doesn't mislead the alignment.
 - A pixel is never a difference if its shade is within the other version's nearby shades. Solid ink
   where the other has only paper nearby always is. Finding those nearby shades is only tested.
+- The quick look's rule never clears a pixel that the full rule would call a difference. That it's
+  applied to every pixel, with the right neighbors, is only tested.
 - The ranking has as many changes as the pages have, with the largest first.
 
 ## What's only tested
-- Thickening, resampling and matching agree with plain versions on generated pictures.
+- Undoing PNG filters, whitening, shrinking, blurring, matching, resampling and thickening agree with
+  plain versions on generated pictures.
 - Wobble isn't reported, and altered digits, erased strokes and signatures are. Waves up to the limit
   and handwriting in the boxes neither make a change nor hide one. These tests use a simulated
   scanner, with up to full pages. **No real scans have been tried.**
