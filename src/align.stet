@@ -3,7 +3,6 @@
 // Squares of the page are looked for in the scan, first in very small copies of both, where a wide
 // search is cheap, and then in larger ones. The matches give one map for the whole page. What
 // that leaves, such as the waves of a sheet feeder, is then measured tile by tile.
-import arrays
 import parallel
 import ./fit
 import ./patch { Finding, Match, Tally }
@@ -113,10 +112,7 @@ fn Level.tiles(self) -> List<List<Tile>> {
   parallel.map(squares.chunks(@area().width().ceil_div(tile_side)).list(), row => {
     printed = @printed(row[0].union(row[row.size - 1]))
     row.map(square => {
-      Tile {
-        square,
-        tallies: arrays.map(patch.quarters_of(square), part => Tally.of(printed, part)),
-      }
+      Tile { square, tallies: patch.map_quarters(square, part => Tally.of(printed, part)) }
     })
   })
 }
@@ -159,8 +155,7 @@ fn Level.find_tile(
 
   var found = TileFinding { whole: @find(printed, seen, square, tile_reach) }
   if wants_quarters {
-    found.quarters =
-      arrays.map(patch.quarters_of(square), part => @find(printed, seen, part, tile_reach))
+    found.quarters = patch.map_quarters(square, part => @find(printed, seen, part, tile_reach))
   }
 
   found

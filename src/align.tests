@@ -126,10 +126,9 @@ test "a search by rows of tiles finds what each square does in the whole picture
 
   tiles = level.search_tiles(warp.identity, level.tiles(), wants_quarters: true)
   for i, square in squares_over(level.area(), tile_side, tile_side) {
-    quarters = patch.quarters_of(square)
     expect tiles[i].whole == level.find(printed, seen, square, tile_reach)
     expect tiles[i].quarters
-      == arrays.map(quarters, quarter => level.find(printed, seen, quarter, tile_reach))
+      == patch.map_quarters(square, quarter => level.find(printed, seen, quarter, tile_reach))
   }
 
   squares = squares_over(level.area(), landmark_side, landmark_side)

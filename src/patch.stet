@@ -1,5 +1,4 @@
 // Finds how far a small square of the approved page has moved in the scan.
-import arrays
 import cpu/simd512
 import ./costs { Block, Costs, block }
 import ./plane { Plane, Rect }
@@ -70,7 +69,7 @@ pub fn Tally.of(picture: Plane, square: Rect) -> Tally {
   if not picture.area.covers(square) { return Tally.of(picture.crop(square), square) }
   stride = picture.area.width()
   if square.width() == block { return tally_block(picture.from(square), stride) }
-  total(arrays.map(quarters_of(square), quarter => tally_block(picture.from(quarter), stride)))
+  total(map_quarters(square, quarter => tally_block(picture.from(quarter), stride)))
 }
 
 pub fn total(tallies: [Tally; 4]) -> Tally {
@@ -107,7 +106,7 @@ simd fn tally_block(pixels: [u8], stride: Size) -> Tally {
 }
 
 // Returns the four blocks of a square, row by row.
-pub fn quarters_of(square: Rect) -> [Rect; 4] {
+fn quarters_of(square: Rect) -> [Rect; 4] {
   require square.width() == 2 * block, square.height() == 2 * block
 
   (left, top) = (square.left, square.top)
@@ -117,6 +116,11 @@ pub fn quarters_of(square: Rect) -> [Rect; 4] {
     Rect.sized(left, top + block, block, block),
     Rect.sized(left + block, top + block, block, block),
   ]
+}
+
+pub fn map_quarters<T: Plain>(square: Rect, f: fn(Rect) -> T) -> [T; 4] {
+  [first, second, third, fourth] = quarters_of(square)
+  [f(first), f(second), f(third), f(fourth)]
 }
 
 simd fn has_ink(picture: Plane) -> Bool {

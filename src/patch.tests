@@ -180,21 +180,21 @@ test "two squares at once are found as a plain version finds each" (seed: u32) {
   var rng = random.new(seed)
   (page, scan) = any_pictures(edit rng)
   reach = rng.between(5, 6)
-  two = arrays.map([0, 1], _ => Rect.sized(rng.between(6, 90), rng.between(6, 90), 32, 32))
+  first = Rect.sized(rng.between(6, 90), rng.between(6, 90), 32, 32)
+  two = [first, Rect.sized(rng.between(6, 90), rng.between(6, 90), 32, 32)]
   expect two.all(area => is_ordinary(page, scan, area, reach, []))
   expect find_two(page, scan, two, reach)
-    == arrays.map(two, area => plain_find(page, scan, area, reach))
+    == [plain_find(page, scan, two[0], reach), plain_find(page, scan, two[1], reach)]
 }
 
 test "a square and its quarters are found as a plain version finds each" (seed: u32) {
   set_time_limit(120s)
   var rng = random.new(seed)
   (page, scan) = any_pictures(edit rng)
-  quarters = quarters_of(square)
-  tallies = arrays.map(quarters, area => Tally.of(page, area))
+  tallies = map_quarters(square, area => Tally.of(page, area))
   expect find_with_quarters(page, scan, square, tallies, 5, wants_quarters: true)
     == (
       plain_find(page, scan, square, 5),
-      arrays.map(quarters, area => plain_find(page, scan, area, 5)),
+      map_quarters(square, area => plain_find(page, scan, area, 5)),
     )
 }
