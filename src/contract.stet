@@ -40,6 +40,14 @@ pub fn verdict(pages: [Outcome]) -> Verdict {
 // Pages are numbered from 1.
 pub data Change { page: Int, mark: Mark }
 
+spec fn times_found(change: Change, pages: [Outcome]) -> Int {
+  if 1 <= change.page <= pages.size and pages[change.page - 1] is :compared(found) {
+    found.changes.count_of(change.mark)
+  } else {
+    0
+  }
+}
+
 // Returns the changes on all pages, largest first. Equal ones stay in the order of the pages.
 pub fn ranked_changes(pages: [Outcome]) -> List<Change> {
   claim every i in 1..result.size {
@@ -50,10 +58,26 @@ pub fn ranked_changes(pages: [Outcome]) -> List<Change> {
   claim result.size
     == pages.sum(page => if page is :compared(found) { found.changes.size } else { 0 })
 
+  // Each is listed under its own page, as often as it was found there.
+  claim every change: Change { result.count_of(change) == times_found(change, pages) }
+
   var changes = List<Change>()
   for index, outcome in pages {
+    invariant every change: Change {
+      changes.count_of(change) == if change.page <= index { times_found(change, pages) } else { 0 }
+    }
+
     :compared(found) = outcome else continue
-    for mark in found.changes { changes.push(Change { page: index + 1, mark }) }
+    spec earlier = changes
+    for at, mark in found.changes {
+      invariant every change: Change {
+        changes.count_of(change)
+          == earlier.count_of(change)
+            + if change.page == index + 1 { found.changes[..at].count_of(change.mark) } else { 0 }
+      }
+
+      changes.push(Change { page: index + 1, mark })
+    }
   }
 
   changes.sort_by(change => -change.mark.pixel_count())
@@ -62,12 +86,29 @@ pub fn ranked_changes(pages: [Outcome]) -> List<Change> {
 
 pub type BoxState = new_ink(Int) | empty | not_checked
 
+// Whether the state is that of the page's box with this index.
+spec fn describes(state: BoxState, page: Outcome, index: Int) -> Bool {
+  :compared(found) = page else return state is :not_checked
+  0 <= index < found.box_ink.size
+    and state == if found.box_ink[index] > 0 { :new_ink(found.box_ink[index]) } else { :empty }
+}
+
 // Returns the state of each box. A page's boxes were given to `compare` in this same order.
 pub fn box_states(pages: [Outcome], all_boxes: [SignatureBox]) -> List<BoxState> {
   require every box in all_boxes { 1 <= box.page <= pages.size }
 
+  // Each box gets the ink that was found in it, and never another box's.
+  claim result.size == all_boxes.size
+  claim every i, box in all_boxes {
+    describes(result[i], pages[box.page - 1], all_boxes[..i].count(other => other.page == box.page))
+  }
+
   var seen_on_page = List.filled(pages.size, 0), states = List<BoxState>()
-  for box in all_boxes {
+  for at, box in all_boxes {
+    invariant every index, count in seen_on_page {
+      count == all_boxes[..at].count(other => other.page == index + 1)
+    }
+
     edit seen = seen_on_page[box.page - 1]
     states.push(match pages[box.page - 1] {
       :compared(found) => if found.box_ink[seen] > 0 {

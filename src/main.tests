@@ -182,6 +182,37 @@ test "folders are paired in order, and a page that has no partner is a change" w
   })
 }
 
+// The pages go past 9, and no two have the same print, the same change or the same signature.
+test "each page of a long contract gets its own change, box and crops" with scenarios {
+  set_time_limit(120s)
+  with_pages([], () => {
+    var box_list = "", page_lines = "", changes = List<Text>(), signatures = List<Text>()
+    for number in 1..=12 {
+      page = slip("Pay {number}")
+      var scan = copy page
+      paper.paint(edit scan, Rect.sized(90, 70, number + 1, 4), 255)
+      paper.paint(edit scan, Rect.sized(4 * number, 70, 4, number + 1), 255)
+      write_file("approved/{number}", paper.to_pgm(page))
+      write_file("scans/{number}", paper.to_pgm(scan))
+      box_list.add("{number} {4 * number} 65 4 25 By\n")
+      page_lines.add("page {number}: 1 change\n")
+      changes.insert(0, "page {number}, added, {4 * number + 4} pixels in {number + 1}x4 at 90,70")
+      signatures.push("on page {number}: new ink ({4 * number + 4} pixels)")
+    }
+
+    var expected = page_lines
+    for index, change in changes { expected.add("change {index + 1}: {change}\n") }
+    for signature in signatures { expected.add("box \"By\" {signature}\n") }
+    write_file("boxes", box_list)
+    expect run_command("approved scans --boxes boxes --report out.html")
+      == CommandResult { exit_code: 1, stdout: expected + changed }
+
+    html = read_file("out.html") else panic("no report")
+    crops = (changes + signatures).filter_map(line => html.cut_text("{line}<img").1?.cut('>').0)
+    expect Set.of(crops.map(crop => copy crop)).size == 24
+  })
+}
+
 test "folders with no pages aren't called unchanged" with scenarios {
   with_pages([("empty/.hidden", slip(""))], () => {
     expect run_command("empty empty")
