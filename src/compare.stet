@@ -5,7 +5,7 @@ import ./crop
 import ./difference { Tolerance }
 import ./marks { Mark }
 import ./plane { Plane, Rect }
-import ./prepare { Page, Scan }
+import ./prepare { Page, RawScan, Scan }
 import ./sheet { Sheet }
 import ./view { View }
 
@@ -45,7 +45,11 @@ spec fn are_identical(page: Page, scan: Scan) -> Bool {
 }
 
 // Returns none if the scan can't be aligned with the page.
-pub fn compare(page: Page, scan: Scan, boxes: [Rect], settings: Settings) -> Comparison? {
+pub fn compare(page: Page, take raw: RawScan, boxes: [Rect], settings: Settings) -> Comparison? {
+  compare_whitened(page, try Scan.of(take raw.picture, page, raw.paper), boxes, settings)
+}
+
+fn compare_whitened(page: Page, scan: Scan, boxes: [Rect], settings: Settings) -> Comparison? {
   // Identical pages give exactly zero differences.
   claim if are_identical(page, scan) {
     result is some(found)

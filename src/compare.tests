@@ -17,8 +17,7 @@ fn slip(amount: Str) -> Plane {
 }
 
 fn compare_planes(page: Plane, scan: Plane, boxes: [Rect], settings: Settings) -> Comparison? {
-  approved = Page.of(Sheet.of(page))
-  compare(approved, try Scan.of(scan, approved), boxes, settings)
+  compare(Page.of(Sheet.of(page)), RawScan { picture: scan }, boxes, settings)
 }
 
 // Compares two pictures just as they lie.

@@ -10,13 +10,13 @@ import ./compare
 import ./contract { Outcome }
 import ./difference { Tolerance }
 import ./page_order
-import ./picture { Paper, Tints }
+import ./picture
 import ./plane { Rect }
 import ./png
-import ./prepare { Page, Scan }
+import ./prepare { Page, RawScan }
 import ./raster
+import ./readers { PageReader, ScanReader }
 import ./report
-import ./sheet { Sheet }
 import ./summary
 
 // Compares a scanned, signed contract with the approved page images. Exits with 0 if it's
@@ -58,17 +58,11 @@ fn open_picture(path: Path) -> PictureFile {
   if is_png { :open_png(file) } else { :whole(file.read_all()) }
 }
 
-// Passes each row of darkness to `use`, and returns the shade of the paper.
-fn read_rows(path: Path, take source: PictureFile, use: fn(Rect, Int, [u8])) -> Paper {
-  var tints = Tints.new()
-  decode(path, source, (area, y, row) => {
-    tints.add_row(area, y, row)
-    use(area, y, row)
-  }) catch raster.Problem(problem) {
+// Passes each row of darkness to `use`.
+fn read_rows(path: Path, take source: PictureFile, use: fn(Rect, Int, [u8])) {
+  decode(path, source, use) catch raster.Problem(problem) {
     fail BadInput { message: "{path}: {problem.message}" }
   }
-
-  tints.paper()
 }
 
 fn decode(path: Path, take source: PictureFile, use: fn(Rect, Int, [u8])) {
@@ -89,15 +83,13 @@ fn stream_rows(file: io.File, use: fn(Rect, Int, [u8])) {
   )
 }
 
-// There's no scan if its resolution is too far from the page's.
-fn read_pictures(page_path: Path, scan_path: Path) -> (Page, Scan?) {
+fn read_pictures(page_path: Path, scan_path: Path) -> (Page, RawScan) {
   (page_file, scan_file) = (open_picture(page_path), open_picture(scan_path))
-  var sheet = Sheet.blank(Rect.sized(0, 0, 0, 0)), canvas = raster.Canvas.new()
-  page_paper = read_rows(page_path, page_file, (area, y, row) => sheet.add_row(area, y, row))
-  page = Page.of(sheet, page_paper)
-  scan_paper = read_rows(scan_path, scan_file, (area, y, row) => canvas.add_row(area, y, row))
-  scan = Scan.of(canvas.finish(), page, scan_paper)
-  (page, scan)
+  var page_reader = PageReader.new(), scan_reader = ScanReader.new()
+  read_rows(page_path, page_file, (area, y, row) => page_reader.add_row(area, y, row))
+  page = page_reader.finish()
+  read_rows(scan_path, scan_file, (area, y, row) => scan_reader.add_row(area, y, row))
+  (page, scan_reader.finish())
 }
 
 fn read_boxes(path: Path, page_count: Int) -> List<SignatureBox> {
@@ -139,9 +131,8 @@ fn check_pages(
     if index >= scans.size { return Outcome.missing }
     if index >= approved.size { return Outcome.extra }
 
-    (page, scanned) = read_pictures(approved[index], scans[index])
+    (page, scan) = read_pictures(approved[index], scans[index])
     page_boxes = boxes_on(index + 1, page.sheet.area, all_boxes)
-    scan = scanned else return Outcome.unaligned
     Outcome.compared(
       compare.compare(page, scan, page_boxes, settings) else return Outcome.unaligned
     )

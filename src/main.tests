@@ -42,6 +42,33 @@ test "each verdict has its words and its exit code" with scenarios {
   })
 }
 
+// The patch is too faint to align by, so the page passes only if it's whitened just as its scan is.
+test "a faint page of any tint is identical to itself" with scenarios {
+  with_pages([], () => {
+    write_file("boxes", "1 0 0 30 30 By\n")
+    for tint in [0, 1, 20, 40, 60, 79, 80, 81, 120, 245] {
+      var page = Plane.blank(Rect.sized(0, 0, 70, 50))
+      paper.paint(edit page, page.area, u8(tint))
+      paper.paint(edit page, Rect.sized(20, 20, 20, 20), u8(tint + 10))
+      write_file("page", paper.to_pgm(page))
+      expect run_command("page page") == CommandResult { stdout: "page 1: unchanged\n{unchanged}" }
+      expect run_command("page page --boxes boxes --tolerance 0 --speck 0").stdout
+        == "page 1: unchanged\nbox \"By\" on page 1: no new ink\n{unchanged}"
+    }
+  })
+}
+
+// The dot makes the program align and compare the pictures, where it could otherwise skip that.
+test "where one dot is all that differs, nothing else is even a speck" with scenarios {
+  tint = each(u8(0), 45, 80)
+  var page = slip("Pay 3")
+  for edit pixel in page.pixels { pixel = max(pixel, tint) }
+  with_pages([("page", page), ("dotted", with_dot(page, 4))], () => {
+    expect run_command("page dotted --tolerance 0 --speck 0").stdout
+      == "page 1: 1 change\nchange 1: page 1, added, 16 pixels in 4x4 at 90,70\n{changed}"
+  })
+}
+
 test "the options set what's ignored" with scenarios {
   page = slip("Pay 3")
   with_pages([("page", page), ("small", with_dot(page, 4)), ("large", with_dot(page, 7))], () => {

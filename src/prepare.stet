@@ -89,6 +89,9 @@ pub fn nominal_scale(page: Rect, scan: Rect) -> F64 {
   F64(scan.short_side()) / F64(page.short_side())
 }
 
+// A scan as it was read, before it's whitened.
+pub data RawScan { picture: Plane, paper: Paper = 0 }
+
 // A sample reads two pixels each way, so a much finer scan is averaged by `factor`, or thin strokes
 // could fall between samples. `area` is the scan's before that.
 pub data Scan {

@@ -1,0 +1,33 @@
+// Collects the rows of an approved page and of its scan, and judges their paper on the way. The two
+// are kept in different forms, and have to come out alike if their rows are.
+import ./picture { Tints }
+import ./plane { Rect }
+import ./prepare { Page, RawScan }
+import ./raster { Canvas }
+import ./sheet { Sheet }
+
+pub type PageReader { sheet: Sheet, tints: Tints }
+
+pub fn PageReader.new() -> PageReader {
+  PageReader { sheet: Sheet.blank(Rect.sized(0, 0, 0, 0)), tints: Tints.new() }
+}
+
+pub fn PageReader.add_row(edit self, area: Rect, y: Int, row: [u8]) {
+  @tints.add_row(area, y, row)
+  @sheet.add_row(area, y, row)
+}
+
+pub fn PageReader.finish(take self) -> Page { Page.of(take @sheet, @tints.paper()) }
+
+pub type ScanReader { canvas: Canvas, tints: Tints }
+
+pub fn ScanReader.new() -> ScanReader { ScanReader { canvas: Canvas.new(), tints: Tints.new() } }
+
+pub fn ScanReader.add_row(edit self, area: Rect, y: Int, row: [u8]) {
+  @tints.add_row(area, y, row)
+  @canvas.add_row(area, y, row)
+}
+
+pub fn ScanReader.finish(take self) -> RawScan {
+  RawScan { picture: (take @canvas).finish(), paper: @tints.paper() }
+}
