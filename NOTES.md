@@ -27,6 +27,9 @@
   staples, punched holes and a scanner's dark border are reported as added.
 - A color counts by its darkest channel, so a highlighter is ink. A change of color alone isn't seen.
   Nor is a mark that's paler than about a fifth of black, or that has little contrast with its shading.
+- A picture's paper is the shade that a quarter of it doesn't exceed, up to about a third of black.
+  Its boxes count as the palest paper, but an eighth of the rest has to be that pale too. What's in
+  them has a say only if they cover the page.
 - The default tolerance is a pixel for each 1,200 of the approved page's shorter side, and at least 1.
   The default speck size is the square of that.
 - A scan has to show about the page's whole width. It can't be aligned if it's turned by more than about

@@ -4,10 +4,12 @@ import ./align
 import ./crop
 import ./difference { Tolerance }
 import ./marks { Mark }
+import ./picture
 import ./plane { Plane, Rect }
 import ./prepare { Page, RawScan, Scan }
 import ./sheet { Sheet }
 import ./view { View }
+import ./warp { Affine }
 
 // A setting that's left out is chosen by the page's size.
 pub data Settings {
@@ -46,10 +48,19 @@ spec fn are_identical(page: Page, scan: Scan) -> Bool {
 
 // Returns none if the scan can't be aligned with the page.
 pub fn compare(page: Page, take raw: RawScan, boxes: [Rect], settings: Settings) -> Comparison? {
-  compare_whitened(page, try Scan.of(take raw.picture, page, raw.paper), boxes, settings)
+  // Only a scan that has boxes may have to be whitened again.
+  original = if boxes.is_empty() { none } else { some(raw) }
+  scan = try Scan.of(take raw.picture, page, raw.paper)
+  compare_whitened(page, scan, original, boxes, settings)
 }
 
-fn compare_whitened(page: Page, scan: Scan, boxes: [Rect], settings: Settings) -> Comparison? {
+fn compare_whitened(
+  page: Page,
+  take scan: Scan,
+  take original: RawScan?,
+  boxes: [Rect],
+  settings: Settings,
+) -> Comparison? {
   // Identical pages give exactly zero differences.
   claim if are_identical(page, scan) {
     result is some(found)
@@ -61,7 +72,8 @@ fn compare_whitened(page: Page, scan: Scan, boxes: [Rect], settings: Settings) -
   // Any others are compared only if they can be aligned.
   claim if not are_identical(page, scan) {
     (result is none)
-      == (lay_over(page, scan, boxes, limits_for(page.sheet.area, settings).tolerance) is none)
+      == (settle(page, scan, original, boxes, limits_for(page.sheet.area, settings).tolerance)
+        is none)
   }
 
   // These need no search, which may find nothing to hold on to in a pattern or a faint page.
@@ -70,14 +82,55 @@ fn compare_whitened(page: Page, scan: Scan, boxes: [Rect], settings: Settings) -
   }
 
   limits = limits_for(page.sheet.area, settings)
-  view = try lay_over(page, scan, boxes, limits.tolerance)
   spill = if boxes.is_empty() or is_in_place(page.sheet, scan, boxes) {
     0
   } else {
     limits.tolerance
   }
 
-  Overlay { page: page.sheet, scan, view }.compare(boxes, limits, spill, settings.draws_crops)
+  (settled, view) = try settle(page, scan, original, boxes, limits.tolerance)
+  Overlay { page: page.sheet, scan: settled, view }.compare(
+    boxes, limits, spill, settings.draws_crops,
+  )
+}
+
+// Lays the scan over its page, which shows where its boxes really are. If the paper outside them
+// isn't what it was taken to be, the `original` is whitened and aligned again.
+fn settle(
+  page: Page,
+  take scan: Scan,
+  take original: RawScan?,
+  boxes: [Rect],
+  tolerance: Tolerance,
+) -> (Scan, View)? {
+  // It gives up exactly when the scan can't be aligned, the first time or the second.
+  claim if lay_over(page, scan, boxes, tolerance) is some(view) {
+    last = rewhitened(original, page, places_in(scan, view, boxes, tolerance)) else scan
+    identical(result?.1, lay_over(page, last, boxes, tolerance))
+      and (result is none or identical(result?.0, some(last)))
+  } else {
+    result is none
+  }
+
+  view = try lay_over(page, scan, boxes, tolerance)
+  again =
+    rewhitened(original, page, places_in(scan, view, boxes, tolerance)) else return (scan, view)
+  better = try lay_over(page, again, boxes, tolerance)
+  (again, better)
+}
+
+// Returns where handwriting may be in the scan as it was read, before it was shrunk.
+fn places_in(scan: Scan, view: View, boxes: [Rect], tolerance: Tolerance) -> List<Rect> {
+  enlarge = Affine.scaling(F64(scan.factor))
+  boxes.map(box => enlarge.bounds(view.source_of(box.grown(tolerance))))
+}
+
+// Returns none if the paper outside the `places` was judged rightly.
+fn rewhitened(take original: RawScan?, page: Page, places: [Rect]) -> Scan? {
+  raw = try take original
+  paper = picture.paper_outside(raw.picture, places)
+  if paper == raw.paper { return none }
+  Scan.of(take raw.picture, page, paper) else panic("its resolution hasn't changed")
 }
 
 // Whether all the print outside the boxes is exactly where it was, so that nothing has wobbled.

@@ -83,9 +83,9 @@ fn stream_rows(file: io.File, use: fn(Rect, Int, [u8])) {
   )
 }
 
-fn read_pictures(page_path: Path, scan_path: Path) -> (Page, RawScan) {
+fn read_pictures(page_path: Path, scan_path: Path, areas: [Rect]) -> (Page, RawScan) {
   (page_file, scan_file) = (open_picture(page_path), open_picture(scan_path))
-  var page_reader = PageReader.new(), scan_reader = ScanReader.new()
+  var page_reader = PageReader.new(areas), scan_reader = ScanReader.new(areas)
   read_rows(page_path, page_file, (area, y, row) => page_reader.add_row(area, y, row))
   page = page_reader.finish()
   read_rows(scan_path, scan_file, (area, y, row) => scan_reader.add_row(area, y, row))
@@ -105,15 +105,10 @@ fn read_boxes(path: Path, page_count: Int) -> List<SignatureBox> {
   listed
 }
 
-// Returns the areas of one page's boxes.
-fn boxes_on(number: Int, page: Rect, all_boxes: [SignatureBox]) -> List<Rect> {
-  all_boxes.filter(box => box.page == number).map(box => {
-    if page.union(box.area) != page {
-      fail BadInput { message: "the box \"{box.name}\" goes beyond the edge of page {number}" }
-    }
-
-    box.area
-  })
+fn refuse_boxes_beyond(page: Rect, page_boxes: [SignatureBox]) {
+  if page_boxes.first_where(box => not page.covers(box.area)) is some(box) {
+    fail BadInput { message: "the box \"{box.name}\" goes beyond the edge of page {box.page}" }
+  }
 }
 
 // Pairs the approved pages with the scans, in order.
@@ -131,11 +126,11 @@ fn check_pages(
     if index >= scans.size { return Outcome.missing }
     if index >= approved.size { return Outcome.extra }
 
-    (page, scan) = read_pictures(approved[index], scans[index])
-    page_boxes = boxes_on(index + 1, page.sheet.area, all_boxes)
-    Outcome.compared(
-      compare.compare(page, scan, page_boxes, settings) else return Outcome.unaligned
-    )
+    page_boxes = all_boxes.filter(box => box.page == index + 1)
+    areas = page_boxes.map(box => box.area)
+    (page, scan) = read_pictures(approved[index], scans[index], areas)
+    refuse_boxes_beyond(page.sheet.area, page_boxes)
+    Outcome.compared(compare.compare(page, scan, areas, settings) else return Outcome.unaligned)
   })
 }
 

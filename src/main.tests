@@ -111,6 +111,39 @@ test "each signature box is reported" with scenarios {
   })
 }
 
+// The box is most of the page, so ink that fills it would pass for the paper's tint.
+test "ink that fills a box doesn't whiten away a pale mark outside it" with scenarios {
+  var page = Plane.blank(Rect.sized(0, 0, 128, 400))
+  page.paste(slip("Pay 3"))
+  var sheet = copy page
+  paper.paint(edit sheet, Rect.sized(60, 70, 30, 6), 115)
+  paper.paint(edit sheet, Rect.sized(0, 90, 128, 310), each(u8(0), 200, 255))
+  scanner = paper.Scanner { degrees: each(0.0, 180.0), resolution: each(1.0, 2.0), ink: 255.0 }
+  with_pages([("page", page), ("scan", scanner.scan(sheet))], () => {
+    write_file("boxes", "1 0 90 128 310 By\n")
+    result = run_command("page scan --boxes boxes")
+    expect result.exit_code == 1
+    expect result.stdout.starts_with("page 1: 1 change\nchange 1: page 1, added, ")
+    expect result.stdout.contains(" in 30x6 at 60,70\n")
+  })
+}
+
+// Just over a quarter of the page is white, and the signature would make that just under.
+test "a signature on a shaded form doesn't hide a pale mark" with scenarios {
+  var page = Plane.blank(Rect.sized(0, 0, 128, 200))
+  paper.paint(edit page, Rect.sized(0, 0, 128, 147), 50)
+  Printer.new().write(edit page, 10, 4, "Pay 3")
+  var scan = copy page
+  paper.paint(edit scan, Rect.sized(90, 170, 30, 6), 95)
+  paper.sign(edit scan, Rect.sized(10, 155, 60, 40))
+  if each(false, true) { scan.pixels.reverse() }
+  with_pages([("page", page), ("scan", scan)], () => {
+    write_file("boxes", "1 10 155 60 40 By\n")
+    expect run_command("page scan --boxes boxes").stdout
+      .starts_with("page 1: 1 change\nchange 1: page 1, added, 176 pixels in 30x6 at 90,170\n")
+  })
+}
+
 // A form with two lines to sign on, and scans of it. A form is named for the width of its boxes.
 const signing = embed "../test/signing/"
 

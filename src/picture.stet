@@ -1,7 +1,7 @@
 // Turns a picture file into rows of ink, in which the paper is 0 whatever its tint.
 import cpu/simd512
 import ./netpbm
-import ./plane { Rect }
+import ./plane { Plane, Rect }
 import ./png
 
 // A sheet that's darker than this counts as inked, so that a black scan isn't taken for a blank.
@@ -22,18 +22,25 @@ const sample_step = 13
 
 // Counts the shades of a picture's rows as they're read. Most are the same, so neighboring samples
 // have counts of their own, and don't have to wait for each other.
-pub type Tints { counts: [[Int; 256]; 4] }
+pub type Tints {
+  boxes: List<Rect>,
+  counts: [[Int; 256]; 4] = [[0; 256]; 4],
+  boxed_counts: [Int; 256] = [0; 256],
+}
 
-pub fn Tints.new() -> Tints { Tints { counts: [[0; 256]; 4] } }
+// What's in the signature boxes is counted apart. Handwriting would make the paper seem darker, and
+// a pale mark elsewhere would then be whitened away.
+pub fn Tints.new(boxes: [Rect] = []) -> Tints { Tints { boxes } }
 
 pub fn Tints.add_row(edit self, area: Rect, y: Int, row: [u8]) {
-  if y == 0 { self = Tints.new() }
+  if y == 0 { self = Tints.new(@boxes) }
 
   // Once a quarter of all the samples are known to be white, the rest can't change the tint.
   sample_count = (area.width() * area.height()).ceil_div(sample_step)
   if 4 * @counts.sum(counts => counts[0]) >= sample_count { return }
 
   var at = (-y * row.size).floor_mod(sample_step)
+  if @boxes.any(box => box.top <= y < box.bottom) { return @add_boxed_row(y, row, at) }
   while at + 3 * sample_step < row.size {
     for k in 0..4 { @counts[k][row[at + k * sample_step]] += 1 }
     at += 4 * sample_step
@@ -42,15 +49,42 @@ pub fn Tints.add_row(edit self, area: Rect, y: Int, row: [u8]) {
   for x in at..row.size by sample_step { @counts[0][row[x]] += 1 }
 }
 
-// The usual tint is the darkness that a quarter of the pixels don't exceed.
+fn Tints.add_boxed_row(edit self, y: Int, row: [u8], first: Int) {
+  for x in first..row.size by sample_step {
+    if @boxes.any(box => box.has(x, y)) {
+      @boxed_counts[row[x]] += 1
+    } else {
+      @counts[0][row[x]] += 1
+    }
+  }
+}
+
+// The usual tint is the darkness that a quarter of the samples don't exceed. The boxes count as the
+// palest paper, whatever is in them, but an eighth of the rest has to be that pale too. Only if
+// they cover every sample are their shades looked at.
 pub fn Tints.paper(self) -> Paper {
-  var left = @counts.sum(counts => counts.sum()).ceil_div(4)
+  counts = List.filled_by(256, darkness => @counts.sum(counts => counts[darkness]))
+  (outside, boxed) = (counts.sum(), @boxed_counts.sum())
+  quarter = (outside + boxed).ceil_div(4)
+  if outside == 0 { return paper_at(quarter, @boxed_counts) }
+  paper_at(max(quarter - boxed, outside.ceil_div(8)), counts)
+}
+
+// Goes by the sample of this rank, where the palest is the first.
+fn paper_at(rank: Int, counts: [Int]) -> Paper {
+  var left = rank
   for darkness in 0..darkest_paper {
-    left -= @counts.sum(counts => counts[darkness])
+    left -= counts[darkness]
     if left <= 0 { return u8(darkness + grain) }
   }
 
   darkest_paper + grain
+}
+
+pub fn paper_outside(picture: Plane, boxes: [Rect]) -> Paper {
+  var tints = Tints.new(boxes)
+  for y in picture.area.top..picture.area.bottom { tints.add_row(picture.area, y, picture.row(y)) }
+  tints.paper()
 }
 
 // Maps `paper` and anything paler to 0, and keeps black at 255.

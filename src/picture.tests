@@ -46,4 +46,13 @@ test "a dark sheet isn't taken for paper" {
   expect read(concat(["P5 2 1 255\n", [u8(100), 100]])).pixels == [102, 102]
 }
 
+test "the boxes have a say in the paper only if they cover the page" {
+  var picture = Plane.blank(Rect.sized(0, 0, 30, 30))
+  paper.paint(edit picture, picture.area, 20)
+  box = Rect.sized(0, 2, 29, 28)
+  paper.paint(edit picture, box, 60)
+  expect paper_outside(picture, [box]) == 28
+  expect paper_outside(picture, [picture.area]) == 68
+}
+
 test "other formats are refused" { expect read("%PDF-1.7") fails :unknown_format }

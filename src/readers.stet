@@ -8,8 +8,8 @@ import ./sheet { Sheet }
 
 pub type PageReader { sheet: Sheet, tints: Tints }
 
-pub fn PageReader.new() -> PageReader {
-  PageReader { sheet: Sheet.blank(Rect.sized(0, 0, 0, 0)), tints: Tints.new() }
+pub fn PageReader.new(boxes: [Rect]) -> PageReader {
+  PageReader { sheet: Sheet.blank(Rect.sized(0, 0, 0, 0)), tints: Tints.new(boxes) }
 }
 
 pub fn PageReader.add_row(edit self, area: Rect, y: Int, row: [u8]) {
@@ -21,7 +21,10 @@ pub fn PageReader.finish(take self) -> Page { Page.of(take @sheet, @tints.paper(
 
 pub type ScanReader { canvas: Canvas, tints: Tints }
 
-pub fn ScanReader.new() -> ScanReader { ScanReader { canvas: Canvas.new(), tints: Tints.new() } }
+// Until the scan is aligned, its boxes are taken to be where the page's are.
+pub fn ScanReader.new(boxes: [Rect]) -> ScanReader {
+  ScanReader { canvas: Canvas.new(), tints: Tints.new(boxes) }
+}
 
 pub fn ScanReader.add_row(edit self, area: Rect, y: Int, row: [u8]) {
   @tints.add_row(area, y, row)

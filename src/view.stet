@@ -29,6 +29,9 @@ pub fn View.places_of(self, parts: [Rect]) -> List<Rect> {
   parts.map(part => inverse.bounds(part.grown(1)).grown(wobble))
 }
 
+// Returns a rectangle of the source that covers where a part of the view lies.
+pub fn View.source_of(self, part: Rect) -> Rect { @map.bounds(part.grown(@wobble.reach())) }
+
 // Draws a part of the view. To save a copy it returns whole spans, which may reach beyond `part`.
 pub fn View.cover(self, source: Plane, part: Rect) -> Plane {
   area = Rect {
