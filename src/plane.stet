@@ -74,6 +74,8 @@ pub fn Plane.set(edit self, x: Int, y: Int, value: u8) {
 
 pub fn Plane.row(self, y: Int) -> [u8] {
   require @area.top <= y < @area.bottom
+  claim result.size == @area.width()
+  claim every i in 0..result.size { result[i] == @at(@area.left + i, y) }
 
   @pixels.chunk(y - @area.top, @area.width())
 }
@@ -103,25 +105,30 @@ pub fn Plane.paste(edit self, source: Plane) {
       @at(x, y) == if both.has(x, y) and y < row { source.at(x, y) } else { (old self).at(x, y) }
     }
 
-    @paste_run(source, both.left, both.right, row)
+    @write(both.left, row, source.row(row)[both.left - source.area.left..][..both.width()])
   }
 }
 
-fn Plane.paste_run(edit self, source: Plane, left: Int, right: Int, row: Int) {
-  require @area.has(left, row), source.area.has(left, row)
-  require left <= right, right <= @area.right, right <= source.area.right
+// Writes pixels along a row, from (`left`, `row`) on.
+pub fn Plane.write(edit self, left: Int, row: Int, pixels: [u8]) {
+  require @area.has(left, row), pixels.size <= @area.right - left
   claim @area == old @area
   claim every x: Int, y: Int {
-    @at(x, y) == if y == row and left <= x < right { source.at(x, y) } else { (old self).at(x, y) }
+    @at(x, y)
+      == if y == row and left <= x < left + pixels.size {
+        pixels[x - left]
+      } else {
+        (old self).at(x, y)
+      }
   }
 
-  (to, from) = (@index(left, row), source.index(left, row))
-  @pixels[to..to + right - left].copy_from(source.pixels[from..from + right - left])
+  to = @index(left, row)
+  @pixels[to..to + pixels.size].copy_from(pixels)
 
   // The run is one stretch of the list, which no other row shares.
   prove every x: Int, y: Int {
     if @area.has(x, y) {
-      (to <= @index(x, y) < to + right - left) == (y == row and left <= x < right)
+      (to <= @index(x, y) < to + pixels.size) == (y == row and left <= x < left + pixels.size)
     }
   }
 }

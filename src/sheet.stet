@@ -8,8 +8,8 @@ pub data Run { left: Int = 0, pixels: List<u8> = [] }
 
 pub fn Run.right(self) -> Int { @left + @pixels.size }
 
-fn Run.at(self, x: Int) -> u8 {
-  if @left <= x < @right() { @pixels[x - @left] } else { 0 }
+pub fn Run.at(self, x: Int) -> u8 {
+  if x.checked_sub(@left) is some(i) and 0 <= i < @pixels.size { @pixels[i] } else { 0 }
 }
 
 // Whether it has the pixels of a row that begins at the column `left`.
@@ -27,15 +27,26 @@ simd fn is_blank(pixels: [u8]) -> Bool { pixels.all(pixel => pixel == 0) }
 
 // Trims a row that begins at the column `left`.
 pub fn Run.of(left: Int, row: [u8]) -> Run {
+  claim every x: Int {
+    result.at(x) == if left <= x < left + row.size { row[x - left] } else { 0 }
+  }
+
   (start, end) = extent(row, 1)
   Run { left: left + start, pixels: copy row[start..end] }
 }
 
 // Returns the stretch of the row from its first pixel that's as dark as `least` to its last.
 pub simd fn extent(row: [u8], least: u8) -> (Int, Int) {
+  claim 0 <= result.0 <= result.1 <= row.size
+  claim every i, pixel in row {
+    if pixel >= least { result.0 <= i < result.1 }
+  }
+
   simd512.enable()
   var start = 0, end = row.size
   while start + 64 <= end {
+    invariant every i in 0..start { row[i] < least }
+
     found = masks.bitmask_x64(k => row[start + k] >= least)
     if found != 0 {
       start += found.trailing_zeros()
@@ -46,6 +57,8 @@ pub simd fn extent(row: [u8], least: u8) -> (Int, Int) {
   }
 
   while start + 64 <= end {
+    invariant every i in end..row.size { row[i] < least }
+
     found = masks.bitmask_x64(k => row[end - 64 + k] >= least)
     if found != 0 {
       end -= found.leading_zeros()
@@ -86,6 +99,15 @@ pub fn Sheet.at(self, x: Int, y: Int) -> u8 {
 // Writes pixels along a row, from (`left`, `y`) on.
 pub fn Sheet.write(edit self, left: Int, y: Int, pixels: [u8]) {
   require @area.covers(Rect.sized(left, y, pixels.size, 1))
+  claim @area == old @area
+  claim every x: Int, row: Int {
+    @at(x, row)
+      == if row == y and left <= x < left + pixels.size {
+        pixels[x - left]
+      } else {
+        (old self).at(x, row)
+      }
+  }
 
   edit run = @runs[y - @area.top]
   if run.pixels.is_empty() { run.left = left }
@@ -99,8 +121,16 @@ pub fn Sheet.write(edit self, left: Int, y: Int, pixels: [u8]) {
 
 // Returns the smallest rectangle that covers the runs in these rows, if they have any pixels.
 pub fn Sheet.bounds_in(self, top: Int, bottom: Int) -> Rect? {
+  claim every x: Int, y: Int {
+    if top <= y < bottom and @at(x, y) != 0 { result is some(bounds) and bounds.has(x, y) }
+  }
+
   var bounds: Rect? = none
   for y in max(top, @area.top)..min(bottom, @area.bottom) {
+    invariant every x: Int, row: Int {
+      if top <= row < y and @at(x, row) != 0 { bounds is some(so_far) and so_far.has(x, row) }
+    }
+
     run = @runs[y - @area.top]
     if run.pixels.is_empty() { continue }
     bounds = Rect.sized(run.left, y, run.pixels.size, 1).joined(bounds)
@@ -111,14 +141,23 @@ pub fn Sheet.bounds_in(self, top: Int, bottom: Int) -> Rect? {
 
 // The new area may reach beyond the old one.
 pub fn Sheet.crop(self, area: Rect) -> Plane {
+  claim result.area == area
+  claim every x: Int, y: Int {
+    result.at(x, y) == if area.has(x, y) { @at(x, y) } else { 0 }
+  }
+
   var cropped = Plane.blank(area)
   both = area.overlap(@area) else return cropped
   for y in both.top..both.bottom {
+    invariant cropped.area == area
+    invariant every x: Int, row: Int {
+      cropped.at(x, row) == if area.has(x, row) and row < y { @at(x, row) } else { 0 }
+    }
+
     run = @runs[y - @area.top]
     (left, right) = (max(run.left, both.left), min(run.right(), both.right))
     if left >= right { continue }
-    to = cropped.index(left, y)
-    cropped.pixels[to..to + right - left].copy_from(run.pixels[left - run.left..right - run.left])
+    cropped.write(left, y, run.pixels[left - run.left..right - run.left])
   }
 
   cropped
