@@ -3,6 +3,8 @@
 // Each picture is thickened, so that a pixel holds the darkest ink within a few pixels of it. A
 // stroke that only wobbled is then still covered by the other picture's thickened stroke. Its paper
 // is thickened in the same way, or a change to white letters on black would be lost in the ink.
+part difference_rule, proofs/difference
+
 import masks
 import cpu/simd512
 import ./plane { Plane, Rect }
@@ -29,6 +31,8 @@ const least_hole = 112
 // stand out even when it's `blurred`, and the range is widened by a part of its own contrast. Even
 // shading has no contrast, so it doesn't explain what's written on it.
 inline fn is_unexplained(pixel: u8, blurred: u8, lightest: u8, darkest: u8) -> Bool {
+  claim result == is_beyond(pixel, blurred, Shades { lightest, darkest })
+
   // A shade that the other picture has nearby is always explained.
   claim if lightest <= pixel <= darkest { not result }
 
@@ -56,10 +60,33 @@ const block_height = 8
 pub fn find(approved: Plane, scan: Plane, part: Rect, tolerance: Tolerance) -> Sheet {
   require approved.area == scan.area, approved.area.covers(part.grown(reach(tolerance)))
 
+  // Every pixel of the part gets the rule's answer, however many blocks are skipped.
+  claim result.area == part
+  claim every x: Int, y: Int {
+    if part.has(x, y) { result.at(x, y) == kind_at(approved, scan, x, y, tolerance) }
+  }
+
   var differences = Sheet.blank(part)
   for top in part.top..part.bottom by block_height {
+    invariant differences.area == part
+      and has_only_differences(differences, approved, scan, tolerance)
+    invariant every x: Int, y: Int {
+      if part.has(x, y) and y < top {
+        differences.at(x, y) == kind_at(approved, scan, x, y, tolerance)
+      }
+    }
+
     strip = Rect { ..part, top, bottom: min(top + block_height, part.bottom) }
-    for suspect in suspects_in(approved, scan, strip, min(tolerance, 1)) {
+    suspects = suspects_in(approved, scan, strip, tolerance)
+    for at, suspect in suspects {
+      invariant differences.area == part
+        and has_only_differences(differences, approved, scan, tolerance)
+      invariant every x: Int, y: Int {
+        if (part.has(x, y) and y < top) or suspects[..at].any(done => done.has(x, y)) {
+          differences.at(x, y) == kind_at(approved, scan, x, y, tolerance)
+        }
+      }
+
       examine(approved, scan, suspect, tolerance, edit differences)
     }
   }
@@ -67,19 +94,50 @@ pub fn find(approved: Plane, scan: Plane, part: Rect, tolerance: Tolerance) -> S
   differences
 }
 
-// Returns the parts of a strip that may have differences, going only by the pixels that are
-// `distance` away on each side.
-simd fn suspects_in(approved: Plane, scan: Plane, strip: Rect, distance: Int) -> List<Rect> {
-  require 0 <= distance <= 1
+// Returns the parts of a strip that may have differences, going only by each pixel and, if there's
+// any tolerance, the four that touch it.
+simd fn suspects_in(approved: Plane, scan: Plane, strip: Rect, tolerance: Tolerance) -> List<Rect> {
+  proved require approved.area == scan.area
+  claim every x: Int, y: Int {
+    if strip.has(x, y) and kind_at(approved, scan, x, y, tolerance) != 0 {
+      result.any(suspect => suspect.has(x, y))
+    }
+  }
 
   simd512.enable()
+  distance = min(tolerance, 1)
   if strip.width() < block_width { return [strip] }
   (ours, theirs) = (approved.from(strip.grown(distance)), scan.from(strip.grown(distance)))
   stride = approved.area.width()
   var suspects = List<Rect>()
   for next in 0..strip.width() by block_width {
+    invariant every suspect in suspects {
+      suspect.top == strip.top and suspect.bottom == strip.bottom
+    }
+
+    invariant every u: Int, v: Int {
+      if strip.has(u, v)
+          and u < strip.left + next
+          and kind_at(approved, scan, u, v, tolerance) != 0 {
+        suspects.any(suspect => suspect.has(u, v))
+      }
+    }
+
     x = min(next, strip.width() - block_width)
-    if is_block_clear(ours[x..], theirs[x..], stride, strip.height(), distance) { continue }
+    if is_block_clear(ours[x..], theirs[x..], stride, strip.height(), distance) {
+      proof clear_block_has_no_difference(
+        approved,
+        scan,
+        strip.left + x,
+        strip.top,
+        strip.height(),
+        tolerance,
+        ours[x..],
+        theirs[x..],
+      )
+      continue
+    }
+
     (left, right) = (strip.left + next, strip.left + x + block_width)
     if edit suspects.last() is some(last) and last.right == left {
       last = Rect { ..last, right }
@@ -102,12 +160,35 @@ inline fn is_block_clear(
   require distance <= 1, height <= block_height, stride <= 1 << 40
   require (height + 2 * distance - 1) * stride + 2 * distance + block_width <= ours.size
   require ours.size == theirs.size
+  claim if result {
+    every y in 0..height {
+      every k in 0..block_width { is_cleared(ours, theirs, stride, distance, k, y) }
+    }
+  }
 
   var most_ink = [u8(0); block_width], most_hole = [u8(0); block_width]
   for y in 0..height {
+    invariant every k in 0..block_width {
+      every row in 0..y {
+        if is_slight(most_ink[k], most_hole[k]) {
+          is_cleared(ours, theirs, stride, distance, k, row)
+        }
+      }
+    }
+
+    spec ink_before = most_ink
+    spec hole_before = most_hole
     at = (y + distance) * stride + distance
     (above, below) = (at - distance * stride, at + distance * stride)
     for k in 0..block_width {
+      invariant every j in 0..block_width {
+        most_ink[j] >= ink_before[j] and most_hole[j] >= hole_before[j]
+      }
+
+      invariant every j in 0..k {
+        if is_slight(most_ink[j], most_hole[j]) { is_cleared(ours, theirs, stride, distance, j, y) }
+      }
+
       (our_pixel, their_pixel) = (ours[at + k], theirs[at + k])
       (our_lightest, our_darkest) = range_of(
         our_pixel,
@@ -165,14 +246,44 @@ fn examine(
   tolerance: Tolerance,
   edit differences: Sheet,
 ) {
+  proved require has_only_differences(differences, approved, scan, tolerance)
+  claim differences.area == old differences.area
+  claim every x: Int, y: Int {
+    differences.at(x, y)
+      == if area.has(x, y) {
+        kind_at(approved, scan, x, y, tolerance)
+      } else {
+        (old differences).at(x, y)
+      }
+  }
+
   (padded, width) = (area.grown(reach(tolerance)), area.width())
   (approved_band, scan_band) = (approved.crop(padded), scan.crop(padded))
   var columns = Ranges.new(padded.width()), kinds = List.filled(width, u8(0))
   var approved_row = Row.new(width), scan_row = Row.new(width)
   for y in area.top..area.bottom {
+    invariant approved_row.has_size(width) and scan_row.has_size(width)
+    invariant columns.has_size(padded.width()) and kinds.size == width
+    invariant differences.area == old differences.area
+    invariant every x: Int, row: Int {
+      differences.at(x, row)
+        == if area.has(x, row) and row < y {
+          kind_at(approved, scan, x, row, tolerance)
+        } else {
+          (old differences).at(x, row)
+        }
+    }
+
     approved_row.load(approved_band, y, tolerance, edit columns)
     scan_row.load(scan_band, y, tolerance, edit columns)
     compare_rows(approved_row, scan_row, edit kinds)
+    prove every x in area.left..area.right {
+      kinds[x - area.left] == kind_at(approved, scan, x, y, tolerance)
+    } by {
+      prove kinds[x - area.left] == kind_at(approved_band, scan_band, x, y, tolerance)
+      only_nearby_pixels_count(approved, scan, approved_band, scan_band, x, y, tolerance)
+    }
+
     (start, end) = sheet.extent(kinds, 1)
     if start < end { differences.write(area.left + start, y, kinds[start..end]) }
   }
@@ -191,6 +302,11 @@ fn Ranges.clear(edit self) {
 }
 
 simd fn Ranges.widen(edit self, lightest: [u8], darkest: [u8]) {
+  claim @lightest.size == old @lightest.size and @darkest.size == old @darkest.size
+  claim @lightest.size <= lightest.size and @darkest.size <= darkest.size
+  claim every x in 0..@lightest.size { @lightest[x] == min((old @lightest)[x], lightest[x]) }
+  claim every x in 0..@darkest.size { @darkest[x] == max((old @darkest)[x], darkest[x]) }
+
   for x in 0..@lightest.size { @lightest[x] = min(@lightest[x], lightest[x]) }
   for x in 0..@darkest.size { @darkest[x] = max(@darkest[x], darkest[x]) }
 }
@@ -208,6 +324,14 @@ fn Row.new(width: Size) -> Row {
 
 // `band` reaches beyond the row on every side. `columns` is scratch space of the band's width.
 fn Row.load(edit self, band: Plane, y: Int, tolerance: Tolerance, edit columns: Ranges) {
+  spec left = band.area.left + reach(tolerance)
+  spec size = band.area.right - reach(tolerance) - left
+  proved require @has_size(size), columns.has_size(band.area.right - band.area.left)
+  claim @has_size(size) and columns.has_size(band.area.right - band.area.left)
+  claim every i in 0..size { @pixels[i] == band.shade(left + i, y) }
+  claim every i in 0..size { @blurred[i] == blurred_at(band, left + i, y) }
+  claim every i in 0..size { @near.holds(i, shades_near(band, left + i, y, tolerance)) }
+
   (margin, width) = (reach(tolerance), @pixels.size)
   @pixels.copy_from(band.row(y)[margin..margin + width])
   (from, to) = (margin - 1, margin + width + 1)
@@ -218,23 +342,60 @@ fn Row.load(edit self, band: Plane, y: Int, tolerance: Tolerance, edit columns: 
     edit @blurred,
   )
 
-  // Ink is thickened by a disk, since a square's corners would fill the gap that tells a 6 from an
-  // 8. The disk's columns get taller toward its middle, so each builds on the one before.
+  @near.thicken(band, y, tolerance, edit columns)
+}
+
+// Ink is thickened by a disk, since a square's corners would fill the gap that tells a 6 from an 8.
+// The disk's columns get taller toward its middle, so each builds on the one before.
+fn Ranges.thicken(edit self, band: Plane, y: Int, tolerance: Tolerance, edit columns: Ranges) {
+  spec left = band.area.left + reach(tolerance)
+  spec size = band.area.right - reach(tolerance) - left
+  spec width = band.area.right - band.area.left
+  proved require @has_size(size), columns.has_size(width)
+  claim @has_size(size) and columns.has_size(width)
+  claim every i in 0..size { @holds(i, wings(band, left + i, y, tolerance, 0)) }
+
+  margin = reach(tolerance)
   columns.clear()
-  @near.clear()
+  @clear()
   var down = 0
-  for across in reverse 0..=tolerance {
-    while across * across + down * down <= tolerance * tolerance + tolerance / 2 {
+  for across in reverse 0..tolerance + 1 {
+    invariant @has_size(size) and columns.has_size(width)
+    invariant down == column_height(across, tolerance)
+    invariant every i in 0..width { columns.holds(i, column(band, band.area.left + i, y, down)) }
+    invariant every i in 0..size { @holds(i, wings(band, left + i, y, tolerance, across)) }
+
+    prove down == 0 or is_near(across + 1, down - 1, tolerance)
+    prove down == 0 or is_near(across, down - 1, tolerance)
+    while is_in_disk(across, down, tolerance) {
+      invariant columns.has_size(width) and 0 <= down <= column_height(across, tolerance)
+      invariant every i in 0..width { columns.holds(i, column(band, band.area.left + i, y, down)) }
+
       columns.widen(band.row(y - down), band.row(y - down))
       if down > 0 { columns.widen(band.row(y + down), band.row(y + down)) }
       down += 1
     }
 
-    @near.widen(columns.lightest[margin - across..], columns.darkest[margin - across..])
+    prove down == column_height(across, tolerance)
+    prove every i in 0..size {
+      columns.holds(margin - across + i, column(band, left + i - across, y, down))
+    }
+
+    prove every i in 0..size {
+      columns.holds(margin + across + i, column(band, left + i + across, y, down))
+    }
+
+    @widen(columns.lightest[margin - across..], columns.darkest[margin - across..])
     if across > 0 {
-      @near.widen(columns.lightest[margin + across..], columns.darkest[margin + across..])
+      @widen(columns.lightest[margin + across..], columns.darkest[margin + across..])
     }
   }
+}
+
+inline fn is_in_disk(across: Int, down: Int, tolerance: Tolerance) -> Bool {
+  claim result == is_near(across, down, tolerance)
+
+  across * across + down * down <= tolerance * tolerance + tolerance / 2
 }
 
 inline fn Row.is_unexplained_by(self, other: Row, x: Int) -> Bool {
@@ -242,6 +403,9 @@ inline fn Row.is_unexplained_by(self, other: Row, x: Int) -> Bool {
 }
 
 simd fn compare_rows(approved: Row, scan: Row, edit out: [u8]) {
+  proved require approved.has_size(out.size), scan.has_size(out.size)
+  claim every x in 0..out.size { out[x] == kind_in_rows(approved, scan, x) }
+
   for x in 0..out.size {
     differs = scan.is_unexplained_by(approved, x) | approved.is_unexplained_by(scan, x)
     kind = if scan.pixels[x] > approved.pixels[x] { added } else { removed }

@@ -66,6 +66,11 @@ pub fn Plane.at(self, x: Int, y: Int) -> u8 {
   if @area.has(x, y) { @pixels[@index(x, y)] } else { 0 }
 }
 
+// The same for claims, whose coordinates have no limit.
+pub spec fn Plane.shade(self, x: Int, y: Int) -> u8 {
+  if @area.left <= x < @area.right and @area.top <= y < @area.bottom { @at(x, y) } else { 0 }
+}
+
 pub fn Plane.set(edit self, x: Int, y: Int, value: u8) {
   require @area.has(x, y)
 
@@ -75,7 +80,7 @@ pub fn Plane.set(edit self, x: Int, y: Int, value: u8) {
 pub fn Plane.row(self, y: Int) -> [u8] {
   require @area.top <= y < @area.bottom
   claim result.size == @area.width()
-  claim every i in 0..result.size { result[i] == @at(@area.left + i, y) }
+  claim every i in 0..result.size { result[i] == @shade(@area.left + i, y) }
 
   @pixels.chunk(y - @area.top, @area.width())
 }
