@@ -1,4 +1,6 @@
 // Groups differing pixels into marks, such as an added word or an altered digit.
+part proofs/marks
+
 import ./difference
 import ./plane { Rect }
 import ./sheet { Sheet }
@@ -20,6 +22,42 @@ fn Mark.joined(self, other: Mark) -> Mark {
     added: @added + other.added,
     removed: @removed + other.removed,
   }
+}
+
+// The values of a pixel that differs.
+pub type Differing = u8 where it == difference.added or it == difference.removed
+
+pub spec fn Mark.count(self, kind: Differing) -> Int {
+  if kind == difference.added { @added } else { @removed }
+}
+
+// Counts the pixels of one kind in an area.
+pub spec fn count_in(differences: Sheet, area: Rect, kind: Differing) -> Int {
+  count_down(differences, area.left, area.right, area.top, area.bottom, kind)
+}
+
+spec fn count_down(
+  differences: Sheet,
+  left: Int,
+  right: Int,
+  top: Int,
+  bottom: Int,
+  kind: Differing,
+) -> Int {
+  claim result >= 0
+  decreases max(bottom - top, 0)
+
+  if bottom <= top { return 0 }
+  count_down(differences, left, right, top, bottom - 1, kind)
+    + count_along(differences, left, right, bottom - 1, kind)
+}
+
+spec fn count_along(differences: Sheet, left: Int, right: Int, y: Int, kind: Differing) -> Int {
+  claim result >= 0
+  decreases max(right - left, 0)
+
+  if right <= left { return 0 }
+  count_along(differences, left, right - 1, y, kind) + Int(differences.shade(right - 1, y) == kind)
 }
 
 // A cell's column and row.
@@ -52,26 +90,113 @@ pub fn group(differences: Sheet, cell_side: Int) -> List<Mark> {
 }
 
 fn marks_by_cell(differences: Sheet, cell_side: Int) -> Map<Cell, Mark> {
+  require cell_side >= 1
+  spec area = differences.area
+  claim every kind: Differing {
+    total_in(result.values(), kind) == count_in(differences, area, kind)
+  }
+
+  claim counts_rows(result, differences, cell_side, area.bottom)
+  claim shows_rows(result, differences, cell_side, area.bottom)
+  claim if differences.is_blank() { result.is_empty() }
+
   var cells = Map<Cell, Mark>()
-  area = differences.area
-  for row, run in differences.runs {
-    if run.pixels.is_empty() { continue }
-    for column in (run.left - area.left) / cell_side
-        ..(run.right() - area.left).ceil_div(cell_side) {
-      edge = area.left + column * cell_side
-      (left, right) = (max(edge, run.left), min(edge + cell_side, run.right()))
-      pixels = run.pixels[left - run.left..right - run.left]
-      piece = mark_in(pixels, left, area.top + row) else continue
-      cell = (column, row / cell_side)
-      cells[cell] = if cells.get(cell) is some(above) { above.joined(piece) } else { piece }
+  proof no_rows_yet(cells, differences, cell_side)
+  for row in 0..differences.runs.size {
+    invariant every kind: Differing {
+      total_in(cells.values(), kind)
+        == count_down(differences, area.left, area.right, area.top, area.top + row, kind)
     }
+
+    invariant counts_rows(cells, differences, cell_side, area.top + row)
+    invariant shows_rows(cells, differences, cell_side, area.top + row)
+    invariant if differences.is_blank() { cells.is_empty() }
+
+    spec before = cells
+    add_row(edit cells, differences, row, cell_side)
+    proof one_more_row(before, cells, differences, row, cell_side)
   }
 
   cells
 }
 
+fn add_row(edit cells: Map<Cell, Mark>, differences: Sheet, row: Size, cell_side: Int) {
+  require cell_side >= 1, row < differences.runs.size
+  spec y = differences.area.top + row
+  claim adds_pixels(old cells, cells, differences, row, cell_side, differences.area.right)
+
+  (area, run) = (differences.area, differences.runs[row])
+  (start, end) = (max(run.left, area.left), min(run.right(), area.right))
+  proof row_begins(cells, differences, row, cell_side)
+  proof blank_stretch(
+    cells,
+    cells,
+    differences,
+    row,
+    cell_side,
+    area.left,
+    if start >= end { area.right } else { start },
+  )
+  if start >= end { return }
+  for column in (start - area.left) / cell_side..(end - area.left).ceil_div(cell_side) {
+    invariant adds_pixels(
+      old cells,
+      cells,
+      differences,
+      row,
+      cell_side,
+      min(max(area.left + column * cell_side, start), end),
+    )
+
+    edge = area.left + column * cell_side
+    (left, right) = (max(edge, start), min(edge + cell_side, end))
+    pixels = run.pixels[left - run.left..right - run.left]
+    proof count_of_slice(differences, pixels, left, y)
+    spec before = cells
+    piece = mark_in(pixels, left, area.top + row) else {
+      proof blank_stretch(old cells, cells, differences, row, cell_side, left, right)
+      continue
+    }
+
+    add_piece(edit cells, (column, row / cell_side), piece)
+    prove every x in left..right {
+      if differences.at(x, y) != 0 { piece.area.has(x, y) }
+    } by {
+      prove pixels[x - left] == differences.at(x, y)
+    }
+
+    proof marked_stretch(
+      old cells,
+      before,
+      cells,
+      differences,
+      row,
+      cell_side,
+      column,
+      left,
+      right,
+      piece,
+    )
+  }
+
+  proof blank_stretch(old cells, cells, differences, row, cell_side, end, area.right)
+}
+
+fn add_piece(edit cells: Map<Cell, Mark>, cell: Cell, piece: Mark) {
+  claim adds_piece(old cells, cells, cell, piece)
+
+  cells[cell] = if cells.get(cell) is some(above) { above.joined(piece) } else { piece }
+}
+
 // Returns the mark that a run of pixels makes, where the run starts at (`left`, `y`).
 fn mark_in(run: [u8], left: Int, y: Int) -> Mark? {
+  claim every kind: Differing { count_of(result, kind) == run.count_of(kind) }
+  claim every i, pixel in run {
+    if pixel != 0 { shows(result, left + i, y) }
+  }
+
+  claim (result is none) == run.all(pixel => pixel == 0)
+
   first = try run.find_where(pixel => pixel != 0)
   last = try run.find_last_where(pixel => pixel != 0)
   Mark {

@@ -96,6 +96,15 @@ pub fn Sheet.at(self, x: Int, y: Int) -> u8 {
   if @area.has(x, y) { @runs[y - @area.top].at(x) } else { 0 }
 }
 
+// The same for claims, whose coordinates have no limit.
+pub spec fn Sheet.shade(self, x: Int, y: Int) -> u8 {
+  if @area.left <= x < @area.right and @area.top <= y < @area.bottom { @at(x, y) } else { 0 }
+}
+
+pub spec fn Sheet.is_blank(self) -> Bool {
+  every x: Int, y: Int { @at(x, y) == 0 }
+}
+
 // Writes pixels along a row, from (`left`, `y`) on.
 pub fn Sheet.write(edit self, left: Int, y: Int, pixels: [u8]) {
   require @area.covers(Rect.sized(left, y, pixels.size, 1))
