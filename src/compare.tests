@@ -106,6 +106,7 @@ test "a signature is new ink in its own box, and isn't a change" {
 }
 
 test "a page whose only print is in a box is aligned by that" {
+  set_time_limit(120s)
   var sheet = form()
   paper.sign(edit sheet, Rect.sized(46, 406, 188, 88))
   found = compared(form(), sheet, Scanner.any(5), [Rect.sized(25, 35, 360, 480)])

@@ -1,5 +1,5 @@
 // Groups differing pixels into marks, such as an added word or an altered digit.
-part proofs/marks
+part proofs/cells, proofs/marks
 
 import ./difference
 import ./plane { Rect }
@@ -60,6 +60,29 @@ spec fn count_along(differences: Sheet, left: Int, right: Int, y: Int, kind: Dif
   count_along(differences, left, right - 1, y, kind) + Int(differences.shade(right - 1, y) == kind)
 }
 
+spec fn total_in(marks: [Mark], kind: Differing) -> Int {
+  if kind == difference.added {
+    marks.sum(mark => mark.added)
+  } else {
+    marks.sum(mark => mark.removed)
+  }
+}
+
+pub spec fn is_small(patch: Rect, side: Int) -> Bool {
+  patch.right - patch.left <= side and patch.bottom - patch.top <= side
+}
+
+pub spec fn differs_in(differences: Sheet, patch: Rect) -> Bool {
+  any x: Int, y: Int { patch.has(x, y) and differences.at(x, y) != 0 }
+}
+
+// Whether the mark surrounds all the differing pixels of a patch, and counts at least as many.
+pub spec fn Mark.takes_in(self, differences: Sheet, patch: Rect) -> Bool {
+  (every x: Int, y: Int {
+    if patch.has(x, y) and differences.at(x, y) != 0 { @area.has(x, y) }
+  }) and every kind: Differing { @count(kind) >= count_in(differences, patch, kind) }
+}
+
 // A cell's column and row.
 type Cell = (Int, Int)
 
@@ -67,26 +90,137 @@ type Cell = (Int, Int)
 // differences. So pixels within `cell_side` of each other always share a mark. The marks are in
 // the order of their top rows.
 pub fn group(differences: Sheet, cell_side: Int) -> List<Mark> {
-  require cell_side >= 1
+  require cell_side >= 1, differences.area.width() < Int.max_value()
 
-  var cells = marks_by_cell(differences, cell_side), marks = List<Mark>()
-  for first in cells.keys() {
-    var mark = cells.swap_remove(first) else continue
-    var to_visit: List<Cell> = [first]
-    while to_visit.pop() is some((column, row)) {
-      for near_row in row - 1..=row + 1 {
-        for near_column in column - 1..=column + 1 {
-          neighbor = cells.swap_remove((near_column, near_row)) else continue
-          mark = mark.joined(neighbor)
-          to_visit.push((near_column, near_row))
-        }
-      }
+  // Together the marks count each differing pixel once, and there's no mark without one.
+  claim every kind: Differing {
+    total_in(result, kind) == count_in(differences, differences.area, kind)
+  }
+
+  claim if differences.is_blank() { result.is_empty() }
+
+  // A blot is never split into specks, wherever it falls on the cells.
+  claim every patch: Rect {
+    if is_small(patch, cell_side) and differs_in(differences, patch) {
+      result.any(mark => mark.takes_in(differences, patch))
     }
+  }
 
-    marks.push(mark)
+  cells = marks_by_cell(differences, cell_side)
+  spec all = cells
+  marks = join_touching(cells)
+  prove every patch: Rect {
+    if is_small(patch, cell_side) and differs_in(differences, patch) {
+      marks.any(mark => mark.takes_in(differences, patch))
+    }
+  } by {
+    patch_is_in_one_mark(marks, all, differences, cell_side, patch)
   }
 
   marks
+}
+
+fn join_touching(take cells: Map<Cell, Mark>) -> List<Mark> {
+  spec all = old cells
+  claim every kind: Differing { total_in(result, kind) == total_in(all.values(), kind) }
+  claim result.size <= all.size
+  claim every block: Block {
+    block.is_empty_in(all) or result.any(mark => mark.holds(block, all))
+  }
+
+  var marks = List<Mark>()
+  keys = cells.keys()
+  for at, first in keys {
+    invariant marks.size <= at
+    invariant every kind: Differing {
+      total_in(marks, kind) + total_in(cells.values(), kind) == total_in(all.values(), kind)
+    }
+
+    invariant every cell: Cell {
+      if cells.has(cell) { keys[at..].has(cell) }
+    }
+
+    invariant every block: Block {
+      block.is_intact(all, cells) or marks.any(mark => mark.holds(block, all))
+    }
+
+    if cells.has(first) { marks.push(gather(edit cells, first)) }
+  }
+
+  prove cells.is_empty() or cells.has(cells.keys()[0])
+  marks
+}
+
+// Takes out a cell and all those that are linked to it, and joins their marks.
+fn gather(edit cells: Map<Cell, Mark>, first: Cell) -> Mark {
+  claim every cell: Cell {
+    if cells.has(cell) { (old cells).has(cell) and cell != first }
+  }
+
+  claim every kind: Differing {
+    result.count(kind) + total_in(cells.values(), kind) == total_in((old cells).values(), kind)
+  }
+
+  claim every block: Block {
+    block.is_intact(old cells, cells) or result.holds(block, old cells)
+  }
+
+  var mark = cells.swap_remove(first) else panic("the first cell has a mark")
+  var to_visit: List<Cell> = [first]
+  loop {
+    invariant is_gathered(mark, old cells, cells) and not cells.has(first)
+    invariant every cell: Cell {
+      if (old cells).has(cell) and not cells.has(cell) {
+        to_visit.has(cell) or is_cut_off(cell, cells)
+      }
+    }
+
+    next = to_visit.pop() else break
+    gather_neighbors(edit cells, next, edit mark, edit to_visit, proof_only(old cells))
+  }
+
+  prove every block: Block {
+    block.is_intact(old cells, cells) or mark.holds(block, old cells)
+  } by {
+    block_is_gathered_whole(block, mark, old cells, cells)
+  }
+
+  mark
+}
+
+fn gather_neighbors(
+  edit cells: Map<Cell, Mark>,
+  middle: Cell,
+  edit mark: Mark,
+  edit to_visit: List<Cell>,
+  all: ProofOnly<Map<Cell, Mark>>,
+) {
+  proved require is_gathered(mark, all, cells)
+  claim is_gathered(mark, all, cells) and is_cut_off(middle, cells)
+  claim are_queued(old cells, cells, old to_visit, to_visit)
+
+  (column, row) = middle
+  for near_row in row - 1..row + 2 {
+    invariant is_gathered(mark, all, cells) and are_queued(old cells, cells, old to_visit, to_visit)
+    invariant every cell: Cell {
+      if touches(cell, middle) and cell.1 < near_row { not cells.has(cell) }
+    }
+
+    for near_column in column - 1..column + 2 {
+      invariant is_gathered(mark, all, cells)
+        and are_queued(old cells, cells, old to_visit, to_visit)
+      invariant every cell: Cell {
+        if touches(cell, middle)
+            and (cell.1 < near_row or (cell.1 == near_row and cell.0 < near_column)) {
+          not cells.has(cell)
+        }
+      }
+
+      neighbor = cells.swap_remove((near_column, near_row)) else continue
+      mark = mark.joined(neighbor)
+      to_visit.push((near_column, near_row))
+    }
+  }
 }
 
 fn marks_by_cell(differences: Sheet, cell_side: Int) -> Map<Cell, Mark> {

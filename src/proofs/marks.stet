@@ -1,255 +1,160 @@
+// Shows that a small patch lies in a block of four cells, and that no block is split between marks.
 part of marks
 
-spec fn count_of(mark: Mark?, kind: Differing) -> Int {
-  if mark is some(found) { found.count(kind) } else { 0 }
+// The four cells from this one on, across and down.
+data Block { column: Int, row: Int } where column < Int.max_value(), row < Int.max_value()
+
+spec fn Block.has(self, cell: Cell) -> Bool {
+  0 <= cell.0 - @column <= 1 and 0 <= cell.1 - @row <= 1
 }
 
-spec fn shows(mark: Mark?, x: Int, y: Int) -> Bool {
-  mark is some(Mark { area, .. }) and area.left <= x < area.right and area.top <= y < area.bottom
+spec fn Block.count(self, cells: Map<Cell, Mark>, kind: Differing) -> Int {
+  count_of(cells.get((@column, @row)), kind)
+    + count_of(cells.get((@column + 1, @row)), kind)
+    + count_of(cells.get((@column, @row + 1)), kind)
+    + count_of(cells.get((@column + 1, @row + 1)), kind)
 }
 
-spec fn total_in(marks: [Mark], kind: Differing) -> Int {
-  if kind == difference.added {
-    marks.sum(mark => mark.added)
-  } else {
-    marks.sum(mark => mark.removed)
+spec fn Block.is_empty_in(self, cells: Map<Cell, Mark>) -> Bool {
+  every cell: Cell {
+    if @has(cell) { not cells.has(cell) }
   }
 }
 
-// Counts the pixels of a cell that are above `bottom`.
-spec fn count_in_cell(
+spec fn Block.is_intact(self, before: Map<Cell, Mark>, after: Map<Cell, Mark>) -> Bool {
+  every cell: Cell {
+    if @has(cell) { after.get(cell) == before.get(cell) }
+  }
+}
+
+spec fn Mark.holds(self, block: Block, cells: Map<Cell, Mark>) -> Bool {
+  (every cell: Cell {
+    if block.has(cell) { covers(self, cells.get(cell)) }
+  }) and every kind: Differing { @count(kind) >= block.count(cells, kind) }
+}
+
+spec fn touches(a: Cell, b: Cell) -> Bool { -1 <= a.0 - b.0 <= 1 and -1 <= a.1 - b.1 <= 1 }
+
+spec fn is_cut_off(middle: Cell, cells: Map<Cell, Mark>) -> Bool {
+  every cell: Cell {
+    if touches(cell, middle) { not cells.has(cell) }
+  }
+}
+
+// Whether the mark has all of each cell that's gone.
+spec fn is_gathered(mark: Mark, before: Map<Cell, Mark>, after: Map<Cell, Mark>) -> Bool {
+  (every cell: Cell {
+    if after.has(cell) {
+      after.get(cell) == before.get(cell)
+    } else {
+      covers(mark, before.get(cell))
+    }
+  })
+    and (every kind: Differing {
+      mark.count(kind) + total_in(after.values(), kind) == total_in(before.values(), kind)
+    })
+    and every block: Block, kind: Differing {
+      mark.count(kind) + block.count(after, kind) >= block.count(before, kind)
+    }
+}
+
+// Whether cells have only moved from the map to the queue.
+spec fn are_queued(
+  before: Map<Cell, Mark>,
+  after: Map<Cell, Mark>,
+  old_queue: [Cell],
+  queue: [Cell],
+) -> Bool {
+  (every cell: Cell {
+    if after.has(cell) { before.has(cell) }
+  })
+    and every cell: Cell {
+      if old_queue.has(cell) or (before.has(cell) and not after.has(cell)) { queue.has(cell) }
+    }
+}
+
+proof fn block_is_gathered_whole(
+  block: Block,
+  mark: Mark,
+  before: Map<Cell, Mark>,
+  after: Map<Cell, Mark>,
+) {
+  require is_gathered(mark, before, after)
+  require every cell: Cell {
+    if before.has(cell) and not after.has(cell) { is_cut_off(cell, after) }
+  }
+
+  claim block.is_intact(before, after) or mark.holds(block, before)
+
+  if not block.is_intact(before, after) { prove block.is_empty_in(after) }
+}
+
+proof fn row_within_two(
   differences: Sheet,
-  cell: Cell,
+  left: Int,
+  right: Int,
+  y: Int,
+  edge: Int,
   side: Int,
+  kind: Differing,
+) {
+  require side >= 1,
+    edge <= max(left, differences.area.left),
+    left <= right,
+    right <= edge + 2 * side
+  claim count_along(differences, left, right, y, kind)
+    <= count_along(differences, edge, edge + side, y, kind)
+      + count_along(differences, edge + side, edge + 2 * side, y, kind)
+
+  start = min(max(left, edge), right)
+  blank_end_adds_nothing(differences, left, left, start, y, kind)
+  row_splits(differences, left, start, right, y, kind)
+  if start < right {
+    row_splits(differences, edge, start, right, y, kind)
+    row_splits(differences, edge, right, edge + 2 * side, y, kind)
+    row_splits(differences, edge, edge + side, edge + 2 * side, y, kind)
+  }
+}
+
+proof fn patch_within_four(
+  differences: Sheet,
+  patch: Rect,
   bottom: Int,
-  kind: Differing,
-) -> Int {
-  (left, top) = (differences.area.left + cell.0 * side, differences.area.top + cell.1 * side)
-  count_down(differences, left, left + side, top, min(top + side, bottom), kind)
-}
-
-spec fn counts_rows(cells: Map<Cell, Mark>, differences: Sheet, side: Int, bottom: Int) -> Bool {
-  every cell: Cell, kind: Differing {
-    count_of(cells.get(cell), kind) == count_in_cell(differences, cell, side, bottom, kind)
-  }
-}
-
-spec fn is_in_cell(area: Rect, cell: Cell, side: Int, x: Int, y: Int) -> Bool {
-  0 <= x - area.left - cell.0 * side < side and 0 <= y - area.top - cell.1 * side < side
-}
-
-spec fn shows_rows(cells: Map<Cell, Mark>, differences: Sheet, side: Int, bottom: Int) -> Bool {
-  every cell: Cell, x: Int, y: Int {
-    if y < bottom and differences.at(x, y) != 0 and is_in_cell(differences.area, cell, side, x, y) {
-      shows(cells.get(cell), x, y)
-    }
-  }
-}
-
-spec fn covers(outer: Mark?, inner: Mark?) -> Bool {
-  if inner is some(small) { outer is some(large) and large.area.covers(small.area) } else { true }
-}
-
-// Counts the pixels that a cell has in one row, to the left of `right`.
-spec fn count_in_row(
-  differences: Sheet,
-  cell: Cell,
-  row: Size,
-  side: Int,
-  right: Int,
-  kind: Differing,
-) -> Int {
-  require side >= 1
-
-  left = differences.area.left + cell.0 * side
-  if cell.1 != row / side { return 0 }
-  count_along(differences, left, min(left + side, right), differences.area.top + row, kind)
-}
-
-// Whether the cells have gained just the pixels of a row that are to the left of `right`.
-spec fn adds_pixels(
-  before: Map<Cell, Mark>,
-  after: Map<Cell, Mark>,
-  differences: Sheet,
-  row: Size,
-  side: Int,
-  right: Int,
-) -> Bool {
-  opaque
-
-  require side >= 1
-
-  (area, y) = (differences.area, differences.area.top + row)
-  (every kind: Differing {
-    total_in(after.values(), kind)
-      == total_in(before.values(), kind) + count_along(differences, area.left, right, y, kind)
-  })
-    and (every cell: Cell, kind: Differing {
-      count_of(after.get(cell), kind)
-        == count_of(before.get(cell), kind)
-          + count_in_row(differences, cell, row, side, right, kind)
-    })
-    and (every cell: Cell, x: Int {
-      if x < right and differences.shade(x, y) != 0 and is_in_cell(area, cell, side, x, y) {
-        shows(after.get(cell), x, y)
-      }
-    })
-    and (every cell: Cell { covers(after.get(cell), before.get(cell)) })
-    and (after.size == before.size or not differences.is_blank())
-}
-
-spec fn adds_piece(
-  before: Map<Cell, Mark>,
-  after: Map<Cell, Mark>,
-  cell: Cell,
-  piece: Mark,
-) -> Bool {
-  (every kind: Differing {
-    total_in(after.values(), kind) == total_in(before.values(), kind) + piece.count(kind)
-      and count_of(after.get(cell), kind) == count_of(before.get(cell), kind) + piece.count(kind)
-  })
-    and (every other: Cell { other == cell or after.get(other) == before.get(other) })
-    and covers(after.get(cell), before.get(cell))
-    and covers(after.get(cell), piece)
-}
-
-proof fn row_splits(
-  differences: Sheet,
   left: Int,
-  middle: Int,
-  right: Int,
-  y: Int,
+  top: Int,
+  side: Int,
   kind: Differing,
 ) {
-  require left <= middle <= right
-  claim count_along(differences, left, right, y, kind)
-    == count_along(differences, left, middle, y, kind)
-      + count_along(differences, middle, right, y, kind)
-  decreases right - middle
+  spec (middle, right) = (left + side, left + 2 * side)
+  spec upper = min(bottom, top + side)
 
-  if middle < right { row_splits(differences, left, middle, right - 1, y, kind) }
-}
+  require side >= 1, left <= max(patch.left, differences.area.left), patch.right <= right
+  require top <= max(patch.top, differences.area.top)
 
-proof fn blank_end_adds_nothing(
-  differences: Sheet,
-  left: Int,
-  middle: Int,
-  right: Int,
-  y: Int,
-  kind: Differing,
-) {
-  require middle <= right, every x in middle..right { differences.shade(x, y) == 0 }
-  claim count_along(differences, left, right, y, kind)
-    == count_along(differences, left, middle, y, kind)
-  decreases right - middle
+  claim count_down(differences, patch.left, patch.right, patch.top, min(bottom, patch.bottom), kind)
+    <= count_down(differences, left, middle, top, upper, kind)
+      + count_down(differences, middle, right, top, upper, kind)
+      + count_down(differences, left, middle, top + side, bottom, kind)
+      + count_down(differences, middle, right, top + side, bottom, kind)
 
-  if middle < right {
-    blank_end_adds_nothing(differences, left, middle, right - 1, y, kind)
-  }
-}
+  decreases max(bottom - top, 0)
 
-proof fn count_of_slice(differences: Sheet, pixels: [u8], left: Int, y: Int) {
-  require every i, pixel in pixels { pixel == differences.shade(left + i, y) }
-  claim every kind: Differing {
-    pixels.count_of(kind) == count_along(differences, left, left + pixels.size, y, kind)
-  }
-
-  if pixels.size > 0 {
-    count_of_slice(differences, pixels[..pixels.size - 1], left, y)
-  }
-}
-
-proof fn row_begins(cells: Map<Cell, Mark>, differences: Sheet, row: Size, side: Int) {
-  require side >= 1
-  claim adds_pixels(cells, cells, differences, row, side, differences.area.left)
-
-  (left, y) = (differences.area.left, differences.area.top + row)
-  prove every cell: Cell, kind: Differing {
-    count_in_row(differences, cell, row, side, left, kind) == 0
-  } by {
-    edge = left + cell.0 * side
-    if edge <= left {
-      blank_end_adds_nothing(differences, edge, edge, min(edge + side, left), y, kind)
-    }
-  }
-}
-
-proof fn blank_stretch(
-  before: Map<Cell, Mark>,
-  after: Map<Cell, Mark>,
-  differences: Sheet,
-  row: Size,
-  side: Int,
-  left: Int,
-  right: Int,
-) {
-  spec y = differences.area.top + row
-
-  require side >= 1, adds_pixels(before, after, differences, row, side, left)
-  require left <= right, every x in left..right { differences.shade(x, y) == 0 }
-
-  claim adds_pixels(before, after, differences, row, side, right)
-
-  blank_end_adds_nothing(differences, differences.area.left, left, right, y, difference.added)
-  blank_end_adds_nothing(differences, differences.area.left, left, right, y, difference.removed)
-  prove every cell: Cell, kind: Differing {
-    count_in_row(differences, cell, row, side, right, kind)
-      == count_in_row(differences, cell, row, side, left, kind)
-  } by {
-    edge = differences.area.left + cell.0 * side
-    blank_end_adds_nothing(
+  if bottom > top {
+    patch_within_four(differences, patch, bottom - 1, left, top, side, kind)
+    row_within_two(differences, patch.left, patch.right, bottom - 1, left, side, kind)
+  } else if top <= differences.area.top {
+    nothing_is_above(
       differences,
-      edge,
-      min(edge + side, left),
-      min(edge + side, right),
-      y,
+      patch.left,
+      patch.right,
+      patch.top,
+      min(bottom, patch.bottom),
       kind,
     )
   }
 }
 
-proof fn marked_stretch(
-  first: Map<Cell, Mark>,
-  before: Map<Cell, Mark>,
-  after: Map<Cell, Mark>,
-  differences: Sheet,
-  row: Size,
-  side: Int,
-  column: Int,
-  left: Int,
-  right: Int,
-  piece: Mark,
-) {
-  spec y = differences.area.top + row
-  spec edge = differences.area.left + column * side
-
-  require side >= 1, 0 <= column <= Int.max_value(), edge <= left <= right <= edge + side
-  require adds_pixels(first, before, differences, row, side, left)
-  require adds_piece(before, after, (column, row / side), piece), not differences.is_blank()
-  require every kind: Differing {
-    piece.count(kind) == count_along(differences, left, right, y, kind)
-  }
-
-  require every x in left..right {
-    if differences.shade(x, y) != 0 { shows(piece, x, y) }
-  }
-
-  claim adds_pixels(first, after, differences, row, side, right)
-
-  row_splits(differences, differences.area.left, left, right, y, difference.added)
-  row_splits(differences, differences.area.left, left, right, y, difference.removed)
-  prove every cell: Cell, kind: Differing {
-    count_in_row(differences, cell, row, side, right, kind)
-      == count_in_row(differences, cell, row, side, left, kind)
-        + if cell == (column, row / side) { piece.count(kind) } else { 0 }
-  } by {
-    row_splits(differences, edge, left, right, y, kind)
-    prove if cell.0 < column { cell.0 * side + side <= column * side }
-    prove if cell.0 > column { cell.0 * side >= column * side + side }
-  }
-}
-
-proof fn nothing_is_above(
+proof fn nothing_is_below(
   differences: Sheet,
   left: Int,
   right: Int,
@@ -257,60 +162,97 @@ proof fn nothing_is_above(
   bottom: Int,
   kind: Differing,
 ) {
-  require bottom <= differences.area.top, left <= right
-  claim count_down(differences, left, right, top, bottom, kind) == 0
-  decreases max(bottom - top, 0)
+  require left <= right
+  claim count_down(differences, left, right, top, bottom, kind)
+    == count_down(differences, left, right, top, min(bottom, differences.area.bottom), kind)
+  decreases max(bottom - differences.area.bottom, 0)
 
-  if top < bottom {
+  if bottom > differences.area.bottom {
     blank_end_adds_nothing(differences, left, left, right, bottom - 1, kind)
-    nothing_is_above(differences, left, right, top, bottom - 1, kind)
+    nothing_is_below(differences, left, right, top, bottom - 1, kind)
   }
 }
 
-proof fn no_rows_yet(cells: Map<Cell, Mark>, differences: Sheet, side: Int) {
+proof fn block_takes_in(
+  mark: Mark,
+  block: Block,
+  cells: Map<Cell, Mark>,
+  differences: Sheet,
+  side: Int,
+  patch: Rect,
+) {
+  spec area = differences.area
+  spec (left, top) = (area.left + block.column * side, area.top + block.row * side)
+
+  require side >= 1, mark.holds(block, cells)
+  require counts_rows(cells, differences, side, area.bottom),
+    shows_rows(cells, differences, side, area.bottom)
+  require left <= max(patch.left, area.left), patch.right <= left + 2 * side
+  require top <= max(patch.top, area.top), patch.bottom <= top + 2 * side
+
+  claim mark.takes_in(differences, patch)
+
+  prove every x: Int, y: Int {
+    if patch.has(x, y) and differences.at(x, y) != 0 { mark.area.has(x, y) }
+  } by {
+    cell: Cell = (block.column + Int(x >= left + side), block.row + Int(y >= top + side))
+    prove is_in_cell(area, cell, side, x, y)
+    prove shows(cells.get(cell), x, y)
+    prove covers(mark, cells.get(cell))
+  }
+
+  prove every kind: Differing { mark.count(kind) >= count_in(differences, patch, kind) } by {
+    prove mark.count(kind) >= block.count(cells, kind)
+    prove block.count(cells, kind)
+      == count_in_cell(differences, (block.column, block.row), side, area.bottom, kind)
+        + count_in_cell(differences, (block.column + 1, block.row), side, area.bottom, kind)
+        + count_in_cell(differences, (block.column, block.row + 1), side, area.bottom, kind)
+        + count_in_cell(differences, (block.column + 1, block.row + 1), side, area.bottom, kind)
+    nothing_is_below(differences, patch.left, patch.right, patch.top, patch.bottom, kind)
+    patch_within_four(differences, patch, min(top + 2 * side, area.bottom), left, top, side, kind)
+  }
+}
+
+proof fn patch_is_in_one_mark(
+  marks: [Mark],
+  cells: Map<Cell, Mark>,
+  differences: Sheet,
+  side: Int,
+  patch: Rect,
+) {
   spec area = differences.area
 
-  require cells.is_empty(), side >= 1
-
-  claim counts_rows(cells, differences, side, area.top)
-
-  prove every cell: Cell, kind: Differing {
-    count_in_cell(differences, cell, side, area.top, kind) == 0
-  } by {
-    (left, top) = (area.left + cell.0 * side, area.top + cell.1 * side)
-    nothing_is_above(differences, left, left + side, top, min(top + side, area.top), kind)
+  require side >= 1, is_small(patch, side), differs_in(differences, patch)
+  require area.right - area.left <= Int.max_value()
+  require counts_rows(cells, differences, side, area.bottom),
+    shows_rows(cells, differences, side, area.bottom)
+  require every block: Block {
+    block.is_empty_in(cells) or marks.any(mark => mark.holds(block, cells))
   }
-}
 
-proof fn one_more_row(
-  before: Map<Cell, Mark>,
-  after: Map<Cell, Mark>,
-  differences: Sheet,
-  row: Size,
-  side: Int,
-) {
-  spec y = differences.area.top + row
+  claim marks.any(mark => mark.takes_in(differences, patch))
 
-  require side >= 1, adds_pixels(before, after, differences, row, side, differences.area.right)
-  require counts_rows(before, differences, side, y), shows_rows(before, differences, side, y)
+  prove patch.left < area.right and patch.top < area.bottom
+  block = Block {
+    column: max(patch.left - area.left, 0) / side,
+    row: max(patch.top - area.top, 0) / side,
+  }
 
-  claim counts_rows(after, differences, side, y + 1)
-  claim shows_rows(after, differences, side, y + 1)
-
-  prove every cell: Cell, kind: Differing {
-    count_in_cell(differences, cell, side, y + 1, kind)
-      == count_in_cell(differences, cell, side, y, kind)
-        + count_in_row(differences, cell, row, side, differences.area.right, kind)
+  (left, top) = (area.left + block.column * side, area.top + block.row * side)
+  prove left <= max(patch.left, area.left) < left + side
+    and top <= max(patch.top, area.top) < top + side
+  prove every x: Int, y: Int {
+    if patch.has(x, y) and differences.at(x, y) != 0 { not block.is_empty_in(cells) }
   } by {
-    prove (cell.1 == row / side) == (cell.1 * side <= row < cell.1 * side + side)
-    left = differences.area.left + cell.0 * side
-    blank_end_adds_nothing(
-      differences,
-      left,
-      min(left + side, differences.area.right),
-      left + side,
-      y,
-      kind,
-    )
+    cell: Cell = (block.column + Int(x >= left + side), block.row + Int(y >= top + side))
+    prove is_in_cell(area, cell, side, x, y)
+    prove cells.has(cell)
+  }
+
+  prove not block.is_empty_in(cells)
+  prove every mark in marks {
+    if mark.holds(block, cells) { mark.takes_in(differences, patch) }
+  } by {
+    block_takes_in(mark, block, cells, differences, side, patch)
   }
 }
