@@ -1,4 +1,6 @@
 // Compares one scan with its approved page.
+part compare_rules, proofs/compare
+
 import parallel
 import ./align
 import ./crop
@@ -7,7 +9,7 @@ import ./marks { Mark }
 import ./picture
 import ./plane { Plane, Rect }
 import ./prepare { Page, RawScan, Scan }
-import ./sheet { Sheet }
+import ./sheet { Run, Sheet }
 import ./view { View }
 import ./warp { Affine }
 
@@ -38,12 +40,6 @@ pub data Comparison {
   speck_count: Size,
   box_ink: List<Int>,                  // the pixels of new ink in each signature box
   crops: Map<Rect, List<u8>> = Map(),  // a PNG file for the area of each change and box
-}
-
-spec fn are_identical(page: Page, scan: Scan) -> Bool {
-  scan.factor == 1
-    and page.sheet.area == scan.source.area
-    and every x: Int, y: Int { page.sheet.at(x, y) == scan.source.at(x, y) }
 }
 
 // Returns none if the scan can't be aligned with the page.
@@ -169,13 +165,37 @@ data Overlay { page: read Sheet, scan: read Scan, view: read View }
 
 // Returns the same area of both pictures, which covers `part` and what's needed to judge it.
 fn Overlay.around(self, part: Rect, tolerance: Tolerance) -> (Plane, Plane) {
+  claim every whole: Whole {
+    if @shows(whole) {
+      result.0.is_crop_of(whole.page) and result.1.is_crop_of(whole.scan)
+    }
+  }
+
   seen = @view.cover(@scan.source, part.grown(difference.reach(tolerance)))
   (@page.crop(seen.area), seen)
 }
 
 fn Overlay.differences_in(self, box: Rect, tolerance: Tolerance) -> Sheet {
+  claim result.area == box
+  claim every whole: Whole {
+    if @shows(whole) { is_judged(result, whole.page, whole.scan, tolerance) }
+  }
+
   (printed, seen) = @around(box, tolerance)
-  difference.find(printed, seen, box, tolerance)
+  judge_crops(printed, seen, box, tolerance)
+}
+
+fn judge_crops(printed: Plane, seen: Plane, part: Rect, tolerance: Tolerance) -> Sheet {
+  claim result.area == part and result.is_tidy()
+  claim every page: Plane, scan: Plane {
+    if printed.is_crop_of(page) and seen.is_crop_of(scan) {
+      is_judged(result, page, scan, tolerance)
+    }
+  } by {
+    crops_are_judged_alike(page, scan, printed, seen, part, tolerance)
+  }
+
+  difference.find(printed, seen, part, tolerance)
 }
 
 // Whether the scan has all that was printed in the box, well within the tolerance. It looks only
@@ -189,24 +209,128 @@ const band_height = 96
 
 // Returns the differences that the scan would have if its boxes were as they were approved.
 fn Overlay.unsigned_differences(self, boxes: [Rect], tolerance: Tolerance) -> Sheet {
+  claim result.area == @view.area
+  claim every whole: Whole {
+    if @shows(whole) and whole.has_boxes(boxes) {
+      is_judged(result, whole.page, whole.unsigned, tolerance)
+    }
+  }
+
   (area, scanned_ink) = (@view.area, @view.places_of(@scan.inked))
   bands = parallel.filled_by(area.height().ceil_div(band_height), i => {
-    top = area.top + i * band_height
-    band = Rect { ..area, top, bottom: min(top + band_height, area.bottom) }
-
-    // Nothing can differ where neither picture has ink.
-    var inked = @page.bounds_in(band.top, band.bottom)
-    for place in scanned_ink {
-      if place.overlap(band) is some(both) { inked = both.joined(inked) }
-    }
-
-    columns = inked else return Sheet.blank(band).runs
-    part = Rect { ..band, left: columns.left, right: columns.right }
-    (printed, seen) = @around(part, tolerance)
-    difference.find(printed, unsigned(printed, seen, boxes), part, tolerance).runs
+    @judge_band(band_of(area, i), scanned_ink, boxes, tolerance)
   })
 
-  Sheet { area, runs: bands.flatten() }
+  proof bands_are_stacked(bands, area.height())
+  found = Sheet { area, runs: bands.flatten() }
+  prove every whole: Whole, x: Int, y: Int {
+    if @shows(whole) and whole.has_boxes(boxes) and area.has(x, y) {
+      found.at(x, y) == difference.kind_at(whole.page, whole.unsigned, x, y, tolerance)
+    }
+  } by {
+    i = (y - area.top) / band_height
+    prove whole.scan.is_inked_only_in(scanned_ink, difference.least_ink)
+    prove is_band_judged(bands[i], band_of(area, i), whole, tolerance)
+    prove found.runs[y - area.top] == bands[i][y - band_of(area, i).top]
+  }
+
+  found
+}
+
+fn band_of(area: Rect, index: Int) -> Rect {
+  top = area.top + index * band_height
+  Rect { ..area, top, bottom: min(top + band_height, area.bottom) }
+}
+
+fn Overlay.judge_band(
+  self,
+  band: Rect,
+  scanned_ink: [Rect],
+  boxes: [Rect],
+  tolerance: Tolerance,
+) -> List<Run> {
+  claim result.size == band.bottom - band.top
+  claim every whole: Whole {
+    if @shows(whole)
+        and whole.has_boxes(boxes)
+        and whole.scan.is_inked_only_in(scanned_ink, difference.least_ink) {
+      is_band_judged(result, band, whole, tolerance)
+    }
+  }
+
+  // Nothing can differ where neither picture has ink.
+  prove every whole: Whole, x: Int, y: Int {
+    if whole.page.at(x, y) == 0 and whole.unsigned.at(x, y) < difference.least_ink {
+      difference.kind_at(whole.page, whole.unsigned, x, y, tolerance) == 0
+    }
+  } by {
+    difference.same_or_pale_pixels_agree(whole.page, whole.unsigned, x, y, tolerance)
+  }
+
+  columns = inked_part(band, @page, scanned_ink) else return Sheet.blank(band).runs
+  part = Rect { ..band, left: columns.left, right: columns.right }
+  (printed, seen) = @around(part, tolerance)
+  restored = unsigned(printed, seen, boxes)
+  prove every whole: Whole {
+    if @shows(whole) and whole.has_boxes(boxes) { restored.is_crop_of(whole.unsigned) }
+  }
+
+  found = judge_crops(printed, restored, part, tolerance)
+  prove every x: Int, y: Int {
+    if band.has(x, y) { found.runs[y - band.top].at(x) == found.at(x, y) }
+  }
+
+  found.runs
+}
+
+fn inked_part(band: Rect, page: Sheet, scanned_ink: [Rect]) -> Rect? {
+  claim every x: Int, y: Int {
+    if band.has(x, y) and (page.at(x, y) != 0 or scanned_ink.any(place => place.has(x, y))) {
+      result is some(part) and part.has(x, y)
+    }
+  }
+
+  var inked = page.bounds_in(band.top, band.bottom)
+  for at, place in scanned_ink {
+    invariant every x: Int, y: Int {
+      if band.has(x, y) and (page.at(x, y) != 0 or scanned_ink[..at].any(done => done.has(x, y))) {
+        inked is some(part) and part.has(x, y)
+      }
+    }
+
+    if place.overlap(band) is some(both) { inked = both.joined(inked) }
+  }
+
+  inked
+}
+
+// The differences that count against the page, and all those inside each of its boxes.
+data Differences { counted: Sheet, insides: List<Sheet> }
+
+fn Overlay.differences(self, boxes: [Rect], tolerance: Tolerance) -> Differences {
+  // Each pixel is judged as it would be in the whole pictures, though most are skipped.
+  claim result.counted.area == @view.area
+  claim every whole: Whole, x: Int, y: Int {
+    if @shows(whole) and whole.has_boxes(boxes) and @view.area.has(x, y) {
+      result.counted.at(x, y) == whole.kind_at(x, y, boxes.any(box => box.has(x, y)), tolerance)
+    }
+  } by {
+    difference.same_or_pale_pixels_agree(whole.page, whole.unsigned, x, y, tolerance)
+  }
+
+  claim result.insides.size == boxes.size
+  claim every i, inside in result.insides {
+    inside.area == boxes[i] and every whole: Whole {
+      if @shows(whole) { is_judged(inside, whole.page, whole.scan, tolerance) }
+    }
+  }
+
+  var counted = @unsigned_differences(boxes, tolerance)
+  insides = boxes.map(box => @differences_in(box, tolerance))
+
+  // Ink may be added to a box, but what's removed from it is still a change.
+  copy_removals(insides, edit counted)
+  Differences { counted, insides }
 }
 
 // Handwriting may have wobbled out of its box by up to `spill` pixels.
@@ -217,11 +341,9 @@ fn Overlay.compare(
   spill: Size = 0,
   draws_crops: Bool = false,
 ) -> Comparison {
-  var differences = @unsigned_differences(boxes, limits.tolerance), box_ink = List<Int>()
-  insides = boxes.map(box => @differences_in(box, limits.tolerance))
+  Differences { counted: differences, insides } = @differences(boxes, limits.tolerance)
+  var box_ink = List<Int>()
   for inside in insides {
-    // Ink may be added to a box, but what's removed from it is still a change.
-    copy_removals(inside, edit differences)
     box_marks = marks.group(inside, limits.cell_side)
     box_ink.push(box_marks.sum(mark => if mark.added > limits.speck_size { mark.added } else { 0 }))
   }
@@ -289,10 +411,28 @@ fn unsigned(page: Plane, take scan: Plane, boxes: [Rect]) -> Plane {
   restored
 }
 
-fn copy_removals(from: Sheet, edit to: Sheet) {
-  for row, run in from.runs {
-    for i, pixel in run.pixels {
-      if pixel == difference.removed { to.write(run.left + i, from.area.top + row, [pixel]) }
+fn copy_removals(insides: [Sheet], edit to: Sheet) {
+  claim to.area == old to.area
+  claim every x: Int, y: Int {
+    to.at(x, y)
+      == if insides.any(inside => inside.at(x, y) == difference.removed) {
+        difference.removed
+      } else {
+        (old to).at(x, y)
+      }
+  }
+
+  for at, inside in insides {
+    invariant to.area == old to.area
+    invariant every x: Int, y: Int {
+      to.at(x, y)
+        == if insides[..at].any(done => done.at(x, y) == difference.removed) {
+          difference.removed
+        } else {
+          (old to).at(x, y)
+        }
     }
+
+    to.copy_shade(inside, difference.removed)
   }
 }

@@ -61,7 +61,7 @@ pub fn find(approved: Plane, scan: Plane, part: Rect, tolerance: Tolerance) -> S
   require approved.area == scan.area, approved.area.covers(part.grown(reach(tolerance)))
 
   // Every pixel of the part gets the rule's answer, however many blocks are skipped.
-  claim result.area == part
+  claim result.area == part and result.is_tidy()
   claim every x: Int, y: Int {
     if part.has(x, y) { result.at(x, y) == kind_at(approved, scan, x, y, tolerance) }
   }
@@ -247,7 +247,7 @@ fn examine(
   edit differences: Sheet,
 ) {
   proved require has_only_differences(differences, approved, scan, tolerance)
-  claim differences.area == old differences.area
+  claim differences.area == old differences.area and differences.is_tidy()
   claim every x: Int, y: Int {
     differences.at(x, y)
       == if area.has(x, y) {
@@ -264,7 +264,7 @@ fn examine(
   for y in area.top..area.bottom {
     invariant approved_row.has_size(width) and scan_row.has_size(width)
     invariant columns.has_size(padded.width()) and kinds.size == width
-    invariant differences.area == old differences.area
+    invariant differences.area == old differences.area and differences.is_tidy()
     invariant every x: Int, row: Int {
       differences.at(x, row)
         == if area.has(x, row) and row < y {

@@ -70,6 +70,38 @@ spec fn shades_near(picture: Plane, x: Int, y: Int, tolerance: Tolerance) -> Sha
   wings(picture, x, y, tolerance, 0)
 }
 
+// Dark ink where the other picture has only paper nearby is found, whichever picture it's in.
+pub proof fn ink_on_paper_differs(
+  inked: Plane,
+  other: Plane,
+  x: Int,
+  y: Int,
+  tolerance: Tolerance,
+) {
+  require inked.shade(x, y) >= 224
+  require every v in y - tolerance..y + tolerance + 1 {
+    every u in x - tolerance..x + tolerance + 1 { other.shade(u, v) == 0 }
+  }
+
+  claim kind_at(other, inked, x, y, tolerance) == added
+  claim kind_at(inked, other, x, y, tolerance) == removed
+}
+
+pub proof fn same_or_pale_pixels_agree(
+  approved: Plane,
+  scan: Plane,
+  x: Int,
+  y: Int,
+  tolerance: Tolerance,
+) {
+  spec (ours, theirs) = (approved.shade(x, y), scan.shade(x, y))
+  claim if ours == theirs or max(ours, theirs) < least_ink {
+    kind_at(approved, scan, x, y, tolerance) == 0
+  }
+
+  prove is_near(x - x, y - y, tolerance)
+}
+
 pub spec fn agree_around(a: Plane, b: Plane, x: Int, y: Int, tolerance: Tolerance) -> Bool {
   margin = max(tolerance, 1)
   every v in y - margin..y + margin + 1 {

@@ -71,6 +71,19 @@ pub spec fn Plane.shade(self, x: Int, y: Int) -> u8 {
   if @area.left <= x < @area.right and @area.top <= y < @area.bottom { @at(x, y) } else { 0 }
 }
 
+pub spec fn Plane.is_crop_of(self, whole: Plane) -> Bool {
+  every x: Int, y: Int {
+    if @area.has(x, y) { @at(x, y) == whole.at(x, y) }
+  }
+}
+
+// Whether the parts have every pixel that's as dark as `least`.
+pub spec fn Plane.is_inked_only_in(self, parts: [Rect], least: u8) -> Bool {
+  every x: Int, y: Int {
+    if @at(x, y) >= least { parts.any(part => part.has(x, y)) }
+  }
+}
+
 pub fn Plane.set(edit self, x: Int, y: Int, value: u8) {
   require @area.has(x, y)
 

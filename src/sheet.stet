@@ -105,10 +105,18 @@ pub spec fn Sheet.is_blank(self) -> Bool {
   every x: Int, y: Int { @at(x, y) == 0 }
 }
 
+// Whether no run has ink to the left or the right of the area.
+pub spec fn Sheet.is_tidy(self) -> Bool {
+  every run in @runs {
+    every x: Int { run.at(x) == 0 or @area.left <= x < @area.right }
+  }
+}
+
 // Writes pixels along a row, from (`left`, `y`) on.
 pub fn Sheet.write(edit self, left: Int, y: Int, pixels: [u8]) {
   require @area.covers(Rect.sized(left, y, pixels.size, 1))
   claim @area == old @area
+  claim if (old self).is_tidy() { @is_tidy() }
   claim every x: Int, row: Int {
     @at(x, row)
       == if row == y and left <= x < left + pixels.size {
@@ -126,6 +134,33 @@ pub fn Sheet.write(edit self, left: Int, y: Int, pixels: [u8]) {
 
   run.pixels.grow_to(left + pixels.size - run.left, 0)
   run.pixels[left - run.left..][..pixels.size].copy_from(pixels)
+}
+
+// Copies in the pixels of one shade.
+pub fn Sheet.copy_shade(edit self, from: Sheet, shade: u8) {
+  require shade != 0
+  claim @area == old @area
+  claim every x: Int, y: Int {
+    @at(x, y) == if from.at(x, y) == shade { shade } else { (old self).at(x, y) }
+  }
+
+  for row in from.area.top..from.area.bottom {
+    invariant @area == old @area
+    invariant every x: Int, y: Int {
+      @at(x, y) == if y < row and from.at(x, y) == shade { shade } else { (old self).at(x, y) }
+    }
+
+    run = from.runs[row - from.area.top]
+    for column in run.left..run.right() {
+      invariant @area == old @area
+      invariant every x: Int, y: Int {
+        is_done = y < row or (y == row and x < column)
+        @at(x, y) == if is_done and from.at(x, y) == shade { shade } else { (old self).at(x, y) }
+      }
+
+      if from.at(column, row) == shade { @write(column, row, [shade]) }
+    }
+  }
 }
 
 // Returns the smallest rectangle that covers the runs in these rows, if they have any pixels.

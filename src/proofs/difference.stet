@@ -165,7 +165,7 @@ spec fn has_only_differences(
   scan: Plane,
   tolerance: Tolerance,
 ) -> Bool {
-  every x: Int, y: Int {
+  found.is_tidy() and every x: Int, y: Int {
     found.at(x, y) == 0 or found.at(x, y) == kind_at(approved, scan, x, y, tolerance)
   }
 }
