@@ -27,6 +27,17 @@ data Limits { tolerance: Tolerance, speck_size: Size, cell_side: Int }
 const small_page_width = 1200
 
 fn limits_for(page: Rect, settings: Settings) -> Limits {
+  // The user's settings are kept, and a page at 300 dpi gets those in README.md.
+  claim if settings.tolerance is some(pixels) { result.tolerance == pixels }
+  claim if settings.speck_size is some(pixels) { result.speck_size == pixels }
+  claim if 2400 <= page.short_side() < 3600 {
+    result.tolerance == (settings.tolerance else 2)
+      and result.speck_size == (settings.speck_size else 4)
+      and result.cell_side >= 16
+  }
+
+  claim result.cell_side >= 8
+
   scale = max(1, page.short_side() / small_page_width)
   tolerance = settings.tolerance else min(scale, difference.max_tolerance)
 
@@ -58,18 +69,27 @@ fn compare_whitened(
   settings: Settings,
 ) -> Comparison? {
   // Identical pages give exactly zero differences.
-  claim if are_identical(page, scan) {
-    result is some(found)
-      and found.changes.is_empty()
-      and found.speck_count == 0
-      and found.box_ink.all(pixels => pixels == 0)
-  }
+  claim if are_identical(page, scan) { result is some(found) and found.is_clean() }
 
   // Any others are compared only if they can be aligned.
   claim if not are_identical(page, scan) {
     (result is none)
       == (settle(page, scan, original, boxes, limits_for(page.sheet.area, settings).tolerance)
         is none)
+  }
+
+  // Their changes are reported, and a box excuses nothing that's beyond the tolerance from it. If
+  // the print is in place, it excuses nothing outside it at all.
+  claim if not are_identical(page, scan) {
+    allowed = limits_for(page.sheet.area, settings)
+    if settle(page, scan, original, boxes, allowed.tolerance) is some((settled, view)) {
+      differences =
+        Overlay { page: page.sheet, scan: settled, view }.differences(boxes, allowed.tolerance)
+      rim = if has_all_print(page.sheet, scan, boxes) { 0 } else { allowed.tolerance }
+      result is some(found)
+        and reports_changes(found.changes, differences.counted, boxes, allowed, rim)
+        and reports_box_ink(found.box_ink, differences.insides, allowed)
+    }
   }
 
   // These need no search, which may find nothing to hold on to in a pattern or a faint page.
@@ -131,12 +151,25 @@ fn rewhitened(take original: RawScan?, page: Page, places: [Rect]) -> Scan? {
 
 // Whether all the print outside the boxes is exactly where it was, so that nothing has wobbled.
 fn is_in_place(page: Sheet, scan: Scan, boxes: [Rect]) -> Bool {
-  if page.area != scan.area { return false }
+  claim result == has_all_print(page, scan, boxes)
+
+  if page.area != scan.area or page.area != scan.source.area { return false }
   for row, run in page.runs {
+    invariant every x: Int, v: Int {
+      if v < page.area.top + row { has_print_at(page, scan, boxes, x, v) }
+    }
+
     y = page.area.top + row
     scanned = scan.source.row(y)[run.left - page.area.left..]
     for i, ink in run.pixels {
-      if scanned[i] < ink and not boxes.any(box => box.has(run.left + i, y)) { return false }
+      invariant every x: Int {
+        if x < run.left + i { has_print_at(page, scan, boxes, x, y) }
+      }
+
+      if scanned[i] < ink and not boxes.any(box => box.has(run.left + i, y)) {
+        prove not has_print_at(page, scan, boxes, run.left + i, y)
+        return false
+      }
     }
   }
 
@@ -341,19 +374,38 @@ fn Overlay.compare(
   spill: Size = 0,
   draws_crops: Bool = false,
 ) -> Comparison {
-  Differences { counted: differences, insides } = @differences(boxes, limits.tolerance)
-  var box_ink = List<Int>()
-  for inside in insides {
-    box_marks = marks.group(inside, limits.cell_side)
-    box_ink.push(box_marks.sum(mark => if mark.added > limits.speck_size { mark.added } else { 0 }))
+  claim reports_changes(
+    result.changes,
+    @differences(boxes, limits.tolerance).counted,
+    boxes,
+    limits,
+    spill,
+  )
+  claim reports_box_ink(result.box_ink, @differences(boxes, limits.tolerance).insides, limits)
+
+  // Even without the shortcut, a scan that's redrawn just as its page is gives no differences.
+  claim every whole: Whole {
+    if @shows(whole) and whole.scan == whole.page and whole.unsigned == whole.page {
+      result.is_clean()
+    }
   }
 
-  all = marks.group(differences, limits.cell_side)
-  rims = boxes.map(box => box.grown(spill))
-  changes = all.filter(
-    mark => mark.pixel_count() > limits.speck_size and not is_spilled(mark, differences, rims)
-  )
-  var found = Comparison { changes, speck_count: all.size - changes.size, box_ink }
+  Differences { counted: differences, insides } = @differences(boxes, limits.tolerance)
+  prove every whole: Whole {
+    if @shows(whole) and whole.scan == whole.page and whole.unsigned == whole.page {
+      differences.is_blank() and every inside in insides { inside.is_blank() }
+    }
+  } by {
+    prove every x: Int, y: Int {
+      difference.kind_at(whole.page, whole.page, x, y, limits.tolerance) == 0
+    } by {
+      difference.same_or_pale_pixels_agree(whole.page, whole.page, x, y, limits.tolerance)
+    }
+  }
+
+  (changes, speck_count) = changes_in(differences, boxes, limits, spill)
+  box_ink = insides.map(inside => new_ink_in(inside, limits))
+  var found = Comparison { changes, speck_count, box_ink }
   if draws_crops {
     places = changes.map(mark => mark.area) + boxes.list()
     found.crops = Map.of_pairs(
@@ -365,6 +417,33 @@ fn Overlay.compare(
   }
 
   found
+}
+
+// Returns the marks that are changes, and how many others there are.
+fn changes_in(
+  differences: Sheet,
+  boxes: [Rect],
+  limits: Limits,
+  spill: Size,
+) -> (List<Mark>, Size) {
+  claim reports_changes(result.0, differences, boxes, limits, spill)
+  claim every change in result.0 { change.added + change.removed > limits.speck_size }
+  claim result.0.size + result.1 == marks.group(differences, limits.cell_side).size
+
+  all = marks.group(differences, limits.cell_side)
+  changes = all.filter(
+    mark => mark.pixel_count() > limits.speck_size
+      and not is_spilled(mark, differences, boxes, spill)
+  )
+
+  (changes, all.size - changes.size)
+}
+
+fn new_ink_in(inside: Sheet, limits: Limits) -> Int {
+  claim is_new_ink(result, inside, limits)
+
+  box_marks = marks.group(inside, limits.cell_side)
+  box_marks.sum(mark => if mark.added > limits.speck_size { mark.added } else { 0 })
 }
 
 // In a crop, each box shows the differences that are `inside` it.
@@ -380,11 +459,24 @@ fn Overlay.draw(self, place: Rect, differences: Sheet, insides: [Sheet], margin:
 
 // Whether the mark is only new ink on the rims of boxes. What's written in the boxes has no say in
 // this, or it could excuse a mark beside it.
-fn is_spilled(mark: Mark, differences: Sheet, rims: [Rect]) -> Bool {
+fn is_spilled(mark: Mark, differences: Sheet, boxes: [Rect], spill: Size) -> Bool {
+  claim result == (mark.removed == 0 and not is_beyond_rims(differences, mark.area, boxes, spill))
+
   if mark.removed > 0 { return false }
   for y in mark.area.top..mark.area.bottom {
+    invariant not is_beyond_rims(differences, Rect { ..mark.area, bottom: y }, boxes, spill)
+
     for x in mark.area.left..mark.area.right {
-      if differences.at(x, y) != 0 and not rims.any(rim => rim.has(x, y)) { return false }
+      invariant not is_beyond_rims(
+        differences,
+        Rect { ..mark.area, right: x, bottom: y + 1 },
+        boxes,
+        spill,
+      )
+
+      if differences.at(x, y) != 0 and not boxes.any(box => box.grown(spill).has(x, y)) {
+        return false
+      }
     }
   }
 

@@ -139,6 +139,29 @@ test "where nothing has wobbled, a stroke may not leave its box at all" {
   expect compare_planes(form(), sheet, [first_box], at_300_dpi)?.changes == [sliver]
 }
 
+test "on each side of its box, a stroke may stray by the tolerance and no farther" {
+  set_time_limit(120s)
+  var page = Plane.blank(Rect.sized(0, 0, 160, 128))
+  Printer.new().write(edit page, 8, 4, "Pay 35")
+  (box, stray) = (Rect.sized(60, 70, 40, 40), each(2, 3))
+  outside = [
+    Rect.sized(box.left - stray, 80, stray, 9),
+    Rect.sized(70, box.top - stray, 9, stray),
+    Rect.sized(box.right, 80, stray, 9),
+    Rect.sized(70, box.bottom, 9, stray),
+  ][each(0..4)]
+
+  var sheet = copy page
+  paper.paint(edit sheet, outside, 255)
+  shifted = Plane { area: page.area, pixels: sheet.crop(page.area.moved(3, 2)).pixels }
+  found = compare_planes(page, shifted, [box], at_300_dpi) else panic("not aligned")
+  if stray == 2 {
+    expect found.changes == [] and found.speck_count == 1
+  } else {
+    expect found.changes == [Mark { area: outside, added: 27, removed: 0 }]
+  }
+}
+
 test "ink that's removed from a box is a change" {
   var sheet = form()
   paper.paint(edit sheet, Rect.sized(100, 470, 40, 20), 0)

@@ -7,6 +7,66 @@ spec fn are_identical(page: Page, scan: Scan) -> Bool {
     and every x: Int, y: Int { page.sheet.at(x, y) == scan.source.at(x, y) }
 }
 
+pub spec fn Comparison.is_clean(self) -> Bool {
+  @changes.is_empty() and @speck_count == 0 and @box_ink.all(pixels => pixels == 0)
+}
+
+// Whether the scan is at least as dark as the page, everywhere outside the boxes.
+spec fn has_all_print(page: Sheet, scan: Scan, boxes: [Rect]) -> Bool {
+  page.area == scan.area
+    and page.area == scan.source.area
+    and every x: Int, y: Int { has_print_at(page, scan, boxes, x, y) }
+}
+
+spec fn has_print_at(page: Sheet, scan: Scan, boxes: [Rect], x: Int, y: Int) -> Bool {
+  scan.source.at(x, y) >= page.at(x, y) or boxes.any(box => box.has(x, y))
+}
+
+// Wherever a small patch has more differing pixels than a speck, one change takes them all in. The
+// only exception is new ink that's wholly within `rim` pixels of the boxes.
+spec fn reports_changes(
+  changes: [Mark],
+  differences: Sheet,
+  boxes: [Rect],
+  limits: Limits,
+  rim: Int,
+) -> Bool {
+  every patch: Rect {
+    added = marks.count_in(differences, patch, difference.added)
+    removed = marks.count_in(differences, patch, difference.removed)
+    if marks.is_small(patch, limits.cell_side)
+        and added + removed > limits.speck_size
+        and (removed > 0 or is_beyond_rims(differences, patch, boxes, rim)) {
+      changes.any(change => change.takes_in(differences, patch))
+    }
+  }
+}
+
+spec fn is_beyond_rims(differences: Sheet, area: Rect, boxes: [Rect], rim: Int) -> Bool {
+  any x: Int, y: Int {
+    area.has(x, y) and differences.at(x, y) != 0 and every box in boxes {
+      not (box.left - rim <= x < box.right + rim and box.top - rim <= y < box.bottom + rim)
+    }
+  }
+}
+
+spec fn reports_box_ink(box_ink: [Int], insides: [Sheet], limits: Limits) -> Bool {
+  box_ink.size == insides.size
+    and every i, inside in insides { is_new_ink(box_ink[i], inside, limits) }
+}
+
+// A box has new ink if a small patch has more than a speck of it, and never more than was added.
+spec fn is_new_ink(pixels: Int, inside: Sheet, limits: Limits) -> Bool {
+  0 <= pixels <= marks.count_in(inside, inside.area, difference.added)
+    and (pixels == 0 or not inside.is_blank())
+    and every patch: Rect {
+      if marks.is_small(patch, limits.cell_side)
+          and marks.count_in(inside, patch, difference.added) > limits.speck_size {
+        pixels > 0
+      }
+    }
+}
+
 // The whole pictures, which the program never draws: the page, the scan as it's laid over it, and
 // that scan with its boxes as they were approved.
 data Whole { page: Plane, scan: Plane, unsigned: Plane }

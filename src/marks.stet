@@ -33,6 +33,8 @@ pub spec fn Mark.count(self, kind: Differing) -> Int {
 
 // Counts the pixels of one kind in an area.
 pub spec fn count_in(differences: Sheet, area: Rect, kind: Differing) -> Int {
+  claim if result > 0 { differs_in(differences, area) }
+
   count_down(differences, area.left, area.right, area.top, area.bottom, kind)
 }
 
@@ -45,6 +47,10 @@ spec fn count_down(
   kind: Differing,
 ) -> Int {
   claim result >= 0
+  claim if result > 0 {
+    any y in top..bottom { count_along(differences, left, right, y, kind) > 0 }
+  }
+
   decreases max(bottom - top, 0)
 
   if bottom <= top { return 0 }
@@ -54,6 +60,10 @@ spec fn count_down(
 
 spec fn count_along(differences: Sheet, left: Int, right: Int, y: Int, kind: Differing) -> Int {
   claim result >= 0
+  claim if result > 0 {
+    any x in left..right { differences.shade(x, y) == kind }
+  }
+
   decreases max(right - left, 0)
 
   if right <= left { return 0 }
