@@ -55,6 +55,25 @@ pub data Comparison {
 
 // Returns none if the scan can't be aligned with the page.
 pub fn compare(page: Page, take raw: RawScan, boxes: [Rect], settings: Settings) -> Comparison? {
+  // Identical pages give exactly zero differences.
+  claim if is_same_once_whitened(page, raw) { result is some(found) and found.is_clean() }
+
+  // No scan is judged in any other way.
+  claim if Scan.of(raw.picture, page, raw.paper) is some(ready) {
+    identical(
+      result,
+      compare_whitened(
+        page,
+        ready,
+        if boxes.is_empty() { none } else { some(raw) },
+        boxes,
+        settings,
+      ),
+    )
+  } else {
+    result is none
+  }
+
   // Only a scan that has boxes may have to be whitened again.
   original = if boxes.is_empty() { none } else { some(raw) }
   scan = try Scan.of(take raw.picture, page, raw.paper)

@@ -7,6 +7,14 @@ spec fn are_identical(page: Page, scan: Scan) -> Bool {
     and every x: Int, y: Int { page.sheet.at(x, y) == scan.source.at(x, y) }
 }
 
+spec fn is_same_once_whitened(page: Page, raw: RawScan) -> Bool {
+  page.sheet.area == raw.picture.area
+    and not raw.picture.pixels.is_empty()
+    and every x: Int, y: Int {
+      page.sheet.at(x, y) == picture.whitened(raw.picture.at(x, y), raw.paper)
+    }
+}
+
 pub spec fn Comparison.is_clean(self) -> Bool {
   @changes.is_empty() and @speck_count == 0 and @box_ink.all(pixels => pixels == 0)
 }

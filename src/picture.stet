@@ -87,19 +87,49 @@ pub fn paper_outside(picture: Plane, boxes: [Rect]) -> Paper {
   tints.paper()
 }
 
-// Maps `paper` and anything paler to 0, and keeps black at 255.
+// Maps `paper` and anything paler to 0, and keeps black at 255. Ink loses none of its contrast.
+pub spec fn whitened(pixel: u8, paper: Paper) -> u8 {
+  opaque
+
+  claim (result == 0) == (pixel <= paper) and result >= pixel - paper
+  claim if pixel == 255 { result == 255 }
+
+  u8(max(pixel - paper, 0) * (255 * 256).ceil_div(255 - paper) / 256)
+}
+
 pub simd fn whiten(edit pixels: [u8], paper: Paper) {
+  claim every i, pixel in pixels { pixel == whitened((old pixels)[i], paper) }
+
   simd512.enable()
   gain = u16((255 * 256).ceil_div(255 - Int(paper)))
   whole = pixels.size.round_down(64)
-  for at in 0..whole by 64 {
+  for vector in 0..whole / 64 {
+    invariant is_whitened_up_to(64 * vector, pixels, old pixels, paper)
+
+    at = 64 * vector
     pixels.prefetch(at + 4096)
-    for k in 0..64 { pixels[at + k] = stretched(pixels[at + k], paper, gain) }
+    for k in 0..64 {
+      invariant is_whitened_up_to(at + k, pixels, old pixels, paper)
+
+      pixels[at + k] = stretched(pixels[at + k], paper, gain)
+    }
   }
 
-  for edit pixel in pixels[whole..] { pixel = stretched(pixel, paper, gain) }
+  for at in whole..pixels.size {
+    invariant is_whitened_up_to(at, pixels, old pixels, paper)
+
+    pixels[at] = stretched(pixels[at], paper, gain)
+  }
 }
 
-inline fn stretched(pixel: u8, paper: u8, gain: u16) -> u8 {
+pub spec fn is_whitened_up_to(end: Int, pixels: [u8], original: [u8], paper: Paper) -> Bool {
+  pixels.size == original.size and every i, pixel in pixels {
+    pixel == if i < end { whitened(original[i], paper) } else { original[i] }
+  }
+}
+
+inline fn stretched(pixel: u8, paper: Paper, gain: u16) -> u8 {
+  claim if gain == (255 * 256).ceil_div(255 - paper) { result == whitened(pixel, paper) }
+
   u8.wrap((u16(pixel.saturating_sub(paper)) *% gain) >> 8)
 }

@@ -2,9 +2,9 @@
 // cache, so each band of rows is whitened and shrunk at one visit.
 import parallel
 import ./difference
-import ./picture { Paper }
+import ./picture { Paper, whitened }
 import ./plane { Factor, Plane, Rect }
-import ./sheet { Sheet }
+import ./sheet { Run, Sheet }
 import ./warp { Affine }
 
 // The long side of the page, roughly, in the copies that are searched.
@@ -32,6 +32,8 @@ fn Copies.blank(area: Rect, coarse_factor: Factor, fine_factor: Factor) -> Copie
 
 // A band has whole rows of both copies.
 fn Copies.band_height(self) -> Int {
+  claim result >= 1
+
   (coarse, fine) = (@coarse.factor, @fine.factor)
   least_band_height.round_up(coarse * fine / coarse.gcd(fine))
 }
@@ -51,6 +53,11 @@ fn Copies.blurred(take self) -> Copies {
 pub data Page { sheet: Sheet, coarse: Small<Sheet>, fine: Small<Sheet> }
 
 pub fn Page.of(take approved: Sheet, paper: Paper = 0) -> Page {
+  claim result.sheet.area == old approved.area
+  claim every x: Int, y: Int {
+    result.sheet.at(x, y) == whitened((old approved).at(x, y), paper)
+  }
+
   area = approved.area
   (coarse_factor, fine_factor) =
     (factor_for(area, coarse_page_size), factor_for(area, fine_page_size))
@@ -61,15 +68,15 @@ pub fn Page.of(take approved: Sheet, paper: Paper = 0) -> Page {
   edit coarse = copies.coarse.picture.pixels[..]
   edit fine = copies.fine.picture.pixels[..]
   parallel.each_index(area.height().ceil_div(height), k => {
-    edit band = runs.chunk_up_to(k, height)
-    if band.all(run => run.pixels.is_empty()) { return }
-    var rows = List.filled(band.size * width, u8(0))
-    for y, edit run in band {
-      if run.pixels.is_empty() { continue }
-      picture.whiten(edit run.pixels, paper)
-      rows[y * width + run.left - area.left..][..run.pixels.size].copy_from(run.pixels)
+    invariant every i, run in runs {
+      if i < k * height {
+        is_whitened(run, (old approved).runs[i], paper)
+      } else {
+        run == (old approved).runs[i]
+      }
     }
 
+    rows = whiten_band(edit runs.chunk_up_to(k, height), area, paper) else return
     plane.shrink_rows(rows, width, coarse_factor, edit coarse.chunk_up_to(k, coarse_share))
     plane.shrink_rows(rows, width, fine_factor, edit fine.chunk_up_to(k, fine_share))
   })
@@ -82,10 +89,33 @@ pub fn Page.of(take approved: Sheet, paper: Paper = 0) -> Page {
   }
 }
 
+spec fn is_whitened(run: Run, original: Run, paper: Paper) -> Bool {
+  run.left == original.left
+    and run.pixels.size == original.pixels.size
+    and every i, pixel in run.pixels { pixel == whitened(original.pixels[i], paper) }
+}
+
+// Returns the band's whole rows, unless it's blank.
+fn whiten_band(edit band: [Run], area: Rect, paper: Paper) -> List<u8>? {
+  claim every i, run in band { is_whitened(run, (old band)[i], paper) }
+
+  if band.all(run => run.pixels.is_empty()) { return none }
+  var rows = List.filled(band.size * area.width(), u8(0))
+  for y, edit run in band {
+    if run.pixels.is_empty() { continue }
+    picture.whiten(edit run.pixels, paper)
+    rows[y * area.width() + run.left - area.left..][..run.pixels.size].copy_from(run.pixels)
+  }
+
+  rows
+}
+
 fn factor_for(page: Rect, size: Int) -> Factor { max(1, (page.long_side() + size / 2) / size) }
 
 // A scan is taken to show the page's whole width.
 pub fn nominal_scale(page: Rect, scan: Rect) -> F64 {
+  claim if page == scan and page.short_side() > 0 { 0.99 <= result <= 1.01 }
+
   F64(scan.short_side()) / F64(page.short_side())
 }
 
@@ -104,6 +134,17 @@ pub data Scan {
 
 // Returns none if the scan's resolution is too far from the page's.
 pub fn Scan.of(take scan: Plane, page: Page, paper: Paper = 0) -> Scan? {
+  // A scan of its page's size is whitened just as the page is, and isn't shrunk.
+  claim if old scan.area == page.sheet.area and page.sheet.area.short_side() > 0 {
+    result is some(ready) and ready.factor == 1
+  }
+
+  claim if result is some(ready) and ready.factor == 1 {
+    ready.source.area == old scan.area and every x: Int, y: Int {
+      ready.source.at(x, y) == whitened((old scan).at(x, y), paper)
+    }
+  }
+
   area = scan.area
   scale = nominal_scale(page.sheet.area, area)
   if max(scale, 1.0 / scale) > most_resolution_ratio { return none }
@@ -117,7 +158,10 @@ pub fn Scan.of(take scan: Plane, page: Page, paper: Paper = 0) -> Scan? {
   edit coarse = copies.coarse.picture.pixels[..]
   edit fine = copies.fine.picture.pixels[..]
   var inked = List<Rect?>.filled(area.height().ceil_div(height), none)
+  proof bands_cover(inked.size, height, area.height(), width)
   parallel.each_index(inked.size, k => {
+    invariant picture.is_whitened_up_to(k * (height * width), pixels, (old scan).pixels, paper)
+
     edit rows = pixels.chunk_up_to(k, height * width)
     picture.whiten(edit rows, paper)
     inked[k] =
@@ -125,6 +169,8 @@ pub fn Scan.of(take scan: Plane, page: Page, paper: Paper = 0) -> Scan? {
     plane.shrink_rows(rows, width, coarse_factor, edit coarse.chunk_up_to(k, coarse_share))
     plane.shrink_rows(rows, width, fine_factor, edit fine.chunk_up_to(k, fine_share))
   })
+
+  prove every i, pixel in scan.pixels { pixel == whitened((old scan).pixels[i], paper) }
 
   factor = scaled(1, scale)
   if factor > 1 { scan = scan.shrunk(factor) }
@@ -136,6 +182,11 @@ pub fn Scan.of(take scan: Plane, page: Page, paper: Paper = 0) -> Scan? {
     inked: inked.filter_map(band => shrink.bounds(try band)),
     copies: copies.blurred(),
   }
+}
+
+proof fn bands_cover(count: Int, band_height: Int, height: Int, width: Int) {
+  require count * band_height >= height, width >= 0
+  claim count * (band_height * width) >= width * height
 }
 
 // Returns the smallest rectangle that covers the ink in the rows of an area.
@@ -151,4 +202,8 @@ fn ink_bounds(rows: [u8], area: Rect) -> Rect? {
   bounds
 }
 
-fn scaled(factor: Factor, scale: F64) -> Factor { max(1, warp.whole(F64(factor) * scale)) }
+fn scaled(factor: Factor, scale: F64) -> Factor {
+  claim if factor == 1 and 0.99 <= scale <= 1.01 { result == 1 }
+
+  max(1, warp.whole(F64(factor) * scale))
+}

@@ -20,7 +20,7 @@ pub fn area_of(width: Int, height: Int) -> Rect {
 
 // A reader passes on the rows of darkness from the top down, each with the whole picture's area and
 // its own number. It may start again from the top. This collects them.
-pub type Canvas { area: Rect, pixels: List<u8> }
+pub type Canvas { pub readonly area: Rect, pub readonly pixels: List<u8> }
 
 pub fn Canvas.new() -> Canvas { Canvas { area: Rect.sized(0, 0, 0, 0), pixels: [] } }
 

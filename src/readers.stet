@@ -1,7 +1,8 @@
 // Collects the rows of an approved page and of its scan, and judges their paper on the way. The two
 // are kept in different forms, and have to come out alike if their rows are.
+import ./compare { Comparison, Settings }
 import ./picture { Tints }
-import ./plane { Rect }
+import ./plane { Plane, Rect }
 import ./prepare { Page, RawScan }
 import ./raster { Canvas }
 import ./sheet { Sheet }
@@ -33,4 +34,32 @@ pub fn ScanReader.add_row(edit self, area: Rect, y: Int, row: [u8]) {
 
 pub fn ScanReader.finish(take self) -> RawScan {
   RawScan { picture: (take @canvas).finish(), paper: @tints.paper() }
+}
+
+// Gives a picture to both readers, as main does with two identical files. It's here for its claim.
+pub fn compare_with_itself(picture: Plane, boxes: [Rect], settings: Settings) -> Comparison? {
+  require picture.area.left == 0, picture.area.top == 0, not picture.pixels.is_empty()
+
+  // Identical pages give exactly zero differences.
+  claim result is some(found) and found.is_clean()
+
+  area = picture.area
+  var page = PageReader.new(boxes), scan = ScanReader.new(boxes)
+  for row in 0..area.bottom {
+    invariant identical(page.tints, scan.tints)
+    invariant if row > 0 {
+      scan.canvas.area == area and scan.canvas.pixels == picture.pixels[..row * area.right]
+    }
+
+    invariant if row > 0 {
+      page.sheet.area == area and every x: Int, y: Int {
+        if y < row { page.sheet.at(x, y) == picture.at(x, y) }
+      }
+    }
+
+    page.add_row(area, row, picture.row(row))
+    scan.add_row(area, row, picture.row(row))
+  }
+
+  compare.compare(page.finish(), scan.finish(), boxes, settings)
 }
