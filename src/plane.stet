@@ -173,6 +173,16 @@ pub fn Rect.shrunk(self, factor: Factor) -> Rect {
   Rect.sized(0, 0, @width().ceil_div(factor), @height().ceil_div(factor))
 }
 
+// Returns the pixels that this part of a picture falls in, once the picture is shrunk.
+pub fn Rect.divided(self, factor: Factor) -> Rect {
+  Rect {
+    left: @left.floor_div(factor),
+    top: @top.floor_div(factor),
+    right: @right.ceil_div(factor),
+    bottom: @bottom.ceil_div(factor),
+  }
+}
+
 // Averages each square of `factor` pixels a side, counted from the plane's top left corner. The
 // result's corner is at (0, 0).
 pub fn Plane.shrunk(self, factor: Factor) -> Plane {

@@ -1,11 +1,13 @@
 // Gets an approved page and its scan ready to be compared. A page is far larger than a core's
 // cache, so each band of rows is whitened and shrunk at one visit.
+part proofs/prepare
+
 import parallel
 import ./difference
 import ./picture { Paper, whitened }
 import ./plane { Factor, Plane, Rect }
 import ./sheet { Run, Sheet }
-import ./warp { Affine }
+import ./warp
 
 // The long side of the page, roughly, in the copies that are searched.
 const coarse_page_size = 420
@@ -89,12 +91,6 @@ pub fn Page.of(take approved: Sheet, paper: Paper = 0) -> Page {
   }
 }
 
-spec fn is_whitened(run: Run, original: Run, paper: Paper) -> Bool {
-  run.left == original.left
-    and run.pixels.size == original.pixels.size
-    and every i, pixel in run.pixels { pixel == whitened(original.pixels[i], paper) }
-}
-
 // Returns the band's whole rows, unless it's blank.
 fn whiten_band(edit band: [Run], area: Rect, paper: Paper) -> List<u8>? {
   claim every i, run in band { is_whitened(run, (old band)[i], paper) }
@@ -145,6 +141,11 @@ pub fn Scan.of(take scan: Plane, page: Page, paper: Paper = 0) -> Scan? {
     }
   }
 
+  // All its ink is listed, so no band skips any.
+  claim if result is some(ready) and ready.factor == 1 {
+    ready.source.is_inked_only_in(ready.inked, difference.least_ink)
+  }
+
   area = scan.area
   scale = nominal_scale(page.sheet.area, area)
   if max(scale, 1.0 / scale) > most_resolution_ratio { return none }
@@ -161,38 +162,41 @@ pub fn Scan.of(take scan: Plane, page: Page, paper: Paper = 0) -> Scan? {
   proof bands_cover(inked.size, height, area.height(), width)
   parallel.each_index(inked.size, k => {
     invariant picture.is_whitened_up_to(k * (height * width), pixels, (old scan).pixels, paper)
+    invariant every j in 0..k {
+      has_ink_of_rows(inked[j], old scan, paper, area.top + j * height, height)
+    }
 
     edit rows = pixels.chunk_up_to(k, height * width)
     picture.whiten(edit rows, paper)
     inked[k] =
       ink_bounds(rows, Rect.sized(area.left, area.top + k * height, width, rows.size / width))
+    proof band_is_listed(inked[k], rows, old scan, paper, k, height)
     plane.shrink_rows(rows, width, coarse_factor, edit coarse.chunk_up_to(k, coarse_share))
     plane.shrink_rows(rows, width, fine_factor, edit fine.chunk_up_to(k, fine_share))
   })
 
+  proof all_ink_is_listed(inked, old scan, paper, height)
   prove every i, pixel in scan.pixels { pixel == whitened((old scan).pixels[i], paper) }
 
   factor = scaled(1, scale)
   if factor > 1 { scan = scan.shrunk(factor) }
-  shrink = Affine.scaling(1.0 / F64(factor))
   Scan {
     area,
     source: scan,
     factor,
-    inked: inked.filter_map(band => shrink.bounds(try band)),
+    inked: inked.filter_map(band => (try band).divided(factor)),
     copies: copies.blurred(),
   }
 }
 
-proof fn bands_cover(count: Int, band_height: Int, height: Int, width: Int) {
-  require count * band_height >= height, width >= 0
-  claim count * (band_height * width) >= width * height
-}
-
 // Returns the smallest rectangle that covers the ink in the rows of an area.
 fn ink_bounds(rows: [u8], area: Rect) -> Rect? {
+  claim has_ink_in(result, rows, area, area.bottom - area.top)
+
   var bounds: Rect? = none
   for y in 0..area.height() {
+    invariant has_ink_in(bounds, rows, area, y)
+
     (start, end) = sheet.extent(rows.chunk(y, area.width()), difference.least_ink)
     if start < end {
       bounds = Rect.sized(area.left + start, area.top + y, end - start, 1).joined(bounds)

@@ -113,6 +113,20 @@ test "any part of a view has exactly the plain version's pixels" (seed: u32) {
   }
 }
 
+test "a view that's wider than a batch, or taller than a band, has the plain version's pixels" {
+  var rng = random.new(1)
+  area =
+    each(Rect.sized(-5, -1, 2 * batch * span + 9, 14), Rect.sized(-5, -1, 70, 2 * band_height + 9))
+  source = noise(edit rng, area.grown(12))
+  center = warp.center_of(area)
+  map = Affine.similarity(Point { x: each(1.0, -1.0), y: 0.01 }, center, center)
+  view = View { area, map, wobble: any_wobble(edit rng) }
+  picture = view.whole(source)
+  for y in area.top..area.bottom {
+    for x in area.left..area.right { expect picture.at(x, y) == plain_pixel(view, source, x, y) }
+  }
+}
+
 test "a part of the source shows only in its place" (seed: u32) {
   var rng = random.new(seed)
   var source = Plane.blank(Rect.sized(-2, 1, 100, 24))
