@@ -162,6 +162,11 @@ fn places_in(scan: Scan, view: View, boxes: [Rect], tolerance: Tolerance) -> Lis
 
 // Returns none if the paper outside the `places` was judged rightly.
 fn rewhitened(take original: RawScan?, page: Page, places: [Rect]) -> Scan? {
+  claim if original is some(first) {
+    tint = picture.paper_outside(first.picture, places)
+    identical(result, if tint == first.paper { none } else { Scan.of(first.picture, page, tint) })
+  }
+
   raw = try take original
   paper = picture.paper_outside(raw.picture, places)
   if paper == raw.paper { return none }

@@ -55,4 +55,27 @@ test "the boxes have a say in the paper only if they cover the page" {
   expect paper_outside(picture, [picture.area]) == 68
 }
 
+test "the paper around boxes matches a plain version, whatever is written in them" (seed: u32) {
+  var rng = random.new(seed)
+  area = Rect.sized(0, 0, rng.between(1, 150), rng.between(1, 15))
+  pixels = rng.bytes(area.width() * area.height()).map(pixel => pixel / 3)
+  boxes = List.filled_by(
+    2,
+    _ => Rect.sized(1 + rng.below(40), rng.below(5), rng.below(150), rng.below(15)),
+  )
+  var signed = Plane { area, pixels }, outside = List<u8>(), boxed = 0
+  for box in boxes { paper.paint(edit signed, box, u8(rng.below(256))) }
+  for i in 0..pixels.size by 13 {
+    if boxes.any(box => box.has(i % area.right, i / area.right)) {
+      boxed += 1
+    } else {
+      outside.push(pixels[i])
+    }
+  }
+
+  all = List.filled(boxed, u8(0)) + outside.sorted()
+  tint = max(all[(all.size - 1) / 4], all[boxed + (outside.size - 1) / 8])
+  expect paper_outside(signed, boxes) == min(tint, 80) + 8
+}
+
 test "other formats are refused" { expect read("%PDF-1.7") fails :unknown_format }
