@@ -60,6 +60,12 @@ fn Level.area(self) -> Rect { @page.picture.area }
 
 // Returns a part of the small page, as the search is to see it.
 fn Level.printed(self, part: Rect) -> Plane {
+  // While the boxes are ignored, it has none of their print and all of the rest.
+  claim every x: Int, y: Int {
+    is_hidden = @box_print == :ignored and @boxes.any(box => box.has(x, y))
+    result.at(x, y) == if part.has(x, y) and not is_hidden { @page.picture.at(x, y) } else { 0 }
+  }
+
   var printed = @page.picture.crop(part)
 
   // The scan's ink counts in a box only where the page has ink, so this blinds the search there.
@@ -275,10 +281,19 @@ data Attempt { map: Affine, tiles: List<TileFinding> }
 
 fn Attempt.found_count(self) -> Int { @tiles.count(tile => tile.whole is :found(_)) }
 
+// Either the page is blank, or some tile was found and no more were unlike than found.
+spec fn is_recognized(tiles: [TileFinding]) -> Bool {
+  found = tiles.count(tile => tile.whole is :found(_))
+  (every tile in tiles { tile.whole is :blank })
+    or (found > 0 and 2 * found >= found + tiles.count(tile => tile.whole is :unlike))
+}
+
 // Whether at least half of the tiles that could be compared were found. A tile that was erased has
 // no say, so that a page that lost most of its text is still aligned, and the loss is shown. Nor
 // has one that's covered by a signature.
 fn Attempt.is_convincing(self) -> Bool {
+  claim result == is_recognized(@tiles)
+
   @tiles.all(tile => tile.whole is :blank)
     or @found_count() >= max(1, @tiles.count(tile => tile.whole is :unlike))
 }
@@ -286,12 +301,28 @@ fn Attempt.is_convincing(self) -> Bool {
 // Returns how to redraw the scan's source in the page's coordinates, or none if the page can't be
 // found in it. The view covers the whole page and the whole scan, so that no ink is cut off.
 pub fn align(page: Page, scan: Scan, boxes: [Rect] = [], box_print: BoxPrint = :ignored) -> View? {
+  // No part of the page is left out of the comparison.
+  claim if result is some(view) { view.area.covers(page.sheet.area) }
+
   starts = placements(page.sheet.area, scan.area)
   if starts.is_empty() { return none }
 
   // No shift of a fine tile reaches into a box. A margin that wide would hide too many landmarks.
   coarse = Level.of(page.coarse, scan.copies.coarse, boxes, ink_spread, box_print)
   fine = Level.of(page.fine, scan.copies.fine, boxes, ink_spread + tile_reach, box_print)
+  chosen = try best_attempt(coarse, fine, starts)
+  most_wobble = tile_reach * fine.page.factor
+  View {
+    area: page.sheet.area.union(chosen.map.inverse().bounds(scan.area)).grown(most_wobble),
+    map: Affine.scaling(1.0 / F64(scan.factor)).after(chosen.map),
+    wobble: fine.wobble(chosen.tiles),
+  }
+}
+
+fn best_attempt(coarse: Level, fine: Level, starts: [Affine]) -> Attempt? {
+  // A map is accepted only if the page's tiles were recognized where that same map puts them.
+  claim if result is some(chosen) { fine.confirms(chosen) }
+
   landmarks = coarse.landmarks()
 
   // These take in what's too plain to be a landmark, such as a page number far below the text.
@@ -301,6 +332,8 @@ pub fn align(page: Page, scan: Scan, boxes: [Rect] = [], box_print: BoxPrint = :
   // A table can look convincing upside down too, so the placement that finds the most tiles wins.
   var best: Attempt? = none
   for start in starts {
+    invariant if best is some(chosen) { fine.confirms(chosen) }
+
     reach = coarse.area().long_side().ceil_div(landmark_reach_divisor)
     matches = matches_in(coarse.search(start, landmarks, reach))
     var map = coarse.correct(start, fit.improve(fit.consensus(matches, 1.5), matches, 1.5))
@@ -320,11 +353,12 @@ pub fn align(page: Page, scan: Scan, boxes: [Rect] = [], box_print: BoxPrint = :
     if attempt.tiles.all(tile => tile.whole is :blank | :found(_)) { break }
   }
 
-  chosen = try best
-  most_wobble = tile_reach * fine.page.factor
-  View {
-    area: page.sheet.area.union(chosen.map.inverse().bounds(scan.area)).grown(most_wobble),
-    map: Affine.scaling(1.0 / F64(scan.factor)).after(chosen.map),
-    wobble: fine.wobble(chosen.tiles),
-  }
+  best
+}
+
+spec fn Level.confirms(self, attempt: Attempt) -> Bool {
+  is_recognized(attempt.tiles)
+    and if @search_tiles(attempt.map, @tiles(), true) returns found {
+      identical(attempt.tiles, found)
+    }
 }

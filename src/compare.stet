@@ -206,6 +206,15 @@ fn lay_over(page: Page, scan: Scan, boxes: [Rect], tolerance: Tolerance) -> View
   claim identical(result, align.align(page, scan, boxes, :ignored))
     or identical(result, align.align(page, scan, boxes, :followed))
 
+  // The boxes are followed only if the page isn't found without them, or one lacks its print.
+  claim if align.align(page, scan, boxes, :ignored) is some(first) {
+    if boxes.all(
+      box => Overlay { page: page.sheet, scan, view: first }.holds_print(box, tolerance)
+    ) {
+      identical(result, some(first))
+    }
+  }
+
   by_the_rest = align.align(page, scan, boxes, :ignored)
   if boxes.all(
     box => by_the_rest is some(view)

@@ -122,16 +122,43 @@ fn check_pages(
   claim if succeeds { result.size >= approved.size and result.size >= scans.size }
 
   indexes = List.filled_by(max(approved.size, scans.size), index => index)
-  cores.map(indexes, index => {
-    if index >= scans.size { return Outcome.missing }
-    if index >= approved.size { return Outcome.extra }
+  cores.map(indexes, index => check_page(index, approved, scans, all_boxes, settings))
+}
 
-    page_boxes = all_boxes.filter(box => box.page == index + 1)
-    areas = page_boxes.map(box => box.area)
-    (page, scan) = read_pictures(approved[index], scans[index], areas)
-    refuse_boxes_beyond(page.sheet.area, page_boxes)
-    Outcome.compared(compare.compare(page, scan, areas, settings) else return Outcome.unaligned)
-  })
+fn check_page(
+  index: Int,
+  approved: [Path],
+  scans: [Path],
+  all_boxes: [SignatureBox],
+  settings: compare.Settings,
+) -> Outcome {
+  require index >= 0
+
+  // A page is read with its own scan, and is compared with its own boxes and the user's settings.
+  spec own_boxes = all_boxes.filter(box => box.page == index + 1).map(box => box.area)
+  claim before read_pictures(page_path, scan_path, given) {
+    index < approved.size
+      and index < scans.size
+      and page_path == approved[index]
+      and scan_path == scans[index]
+      and given == own_boxes
+  }
+
+  claim before compare.compare(_, _, given, used) { given == own_boxes and used == settings }
+
+  // It counts as compared only with the comparison that was made of it.
+  claim if succeeds and result is :compared(found) {
+    last compare.compare returned made and identical(made, some(found))
+  }
+
+  if index >= scans.size { return :missing }
+  if index >= approved.size { return :extra }
+
+  page_boxes = all_boxes.filter(box => box.page == index + 1)
+  areas = page_boxes.map(box => box.area)
+  (page, scan) = read_pictures(approved[index], scans[index], areas)
+  refuse_boxes_beyond(page.sheet.area, page_boxes)
+  :compared(compare.compare(page, scan, areas, settings) else return :unaligned)
 }
 
 fn refuse_to_overwrite(report_path: Path, input: cli.File) {
