@@ -56,6 +56,11 @@ fn Level.of(
   Level { page, scan, boxes: boxes.map(box => shrink.bounds(box).grown(margin)), box_print }
 }
 
+// No shift of a fine tile reaches into a box. A margin that wide would hide too many landmarks.
+fn Level.fine(page: Page, scan: Scan, boxes: [Rect], box_print: BoxPrint) -> Level {
+  Level.of(page.fine, scan.copies.fine, boxes, ink_spread + tile_reach, box_print)
+}
+
 fn Level.area(self) -> Rect { @page.picture.area }
 
 // Returns a part of the small page, as the search is to see it.
@@ -307,9 +312,8 @@ pub fn align(page: Page, scan: Scan, boxes: [Rect] = [], box_print: BoxPrint = :
   starts = placements(page.sheet.area, scan.area)
   if starts.is_empty() { return none }
 
-  // No shift of a fine tile reaches into a box. A margin that wide would hide too many landmarks.
   coarse = Level.of(page.coarse, scan.copies.coarse, boxes, ink_spread, box_print)
-  fine = Level.of(page.fine, scan.copies.fine, boxes, ink_spread + tile_reach, box_print)
+  fine = Level.fine(page, scan, boxes, box_print)
   chosen = try best_attempt(coarse, fine, starts)
   most_wobble = tile_reach * fine.page.factor
   View {

@@ -115,6 +115,32 @@ test "a thumbnail isn't aligned with a full page, in which it would lose every m
   expect redrawn(thumbnail, slip(1)) is none
 }
 
+test "a shifted copy of a box's print, or solid ink, doesn't drag the page" {
+  set_time_limit(120s)
+  page = slip(1).crop(Rect.sized(0, 0, 230, 200))
+  (approved, box) = (Page.of(Sheet.of(page)), Rect.sized(90, 100, 110, 70))
+  var signed = copy page
+  if each(false, true) {
+    signed.paste(Plane { area: box, pixels: page.crop(box.moved(3, -2)).pixels })
+  } else {
+    paper.paint(edit signed, box, 255)
+  }
+
+  [before, after] =
+    [page, signed].filter_map(sheet => Scan.of(sheet, approved)) else panic("they're the same size")
+  (clean, inked) =
+    (Level.fine(approved, before, [box], :ignored), Level.fine(approved, after, [box], :ignored))
+  expect inked.search_tiles(warp.identity, inked.tiles(), wants_quarters: true)
+    == clean.search_tiles(warp.identity, clean.tiles(), wants_quarters: true)
+
+  // The coarse search does see into the box, so the fine one starts from a slightly different map.
+  [first, second] =
+    [before, after].filter_map(scan => align(approved, scan, [box])) else panic("not aligned")
+  for corner in [warp.origin, Point { x: 230.0, y: 0.0 }, Point { x: 0.0, y: 200.0 }] {
+    expect first.map.apply(corner).minus(second.map.apply(corner)).length() < 0.01
+  }
+}
+
 test "a search by rows of tiles finds what each square does in the whole pictures" {
   page = slip(1).crop(Rect.sized(0, 0, 230, 200))
   approved = Page.of(Sheet.of(page))

@@ -180,6 +180,19 @@ test "ink at the edge of a box doesn't stand in for a line that was erased besid
   expect found.changes == [Mark { area: Rect.sized(10, 18, 20, 2), added: 0, removed: 40 }]
 }
 
+// The stroke may wobble out of its box by the tolerance, and then explains print as far again.
+test "a scanned stroke in a box doesn't stand in for a hairline twice the tolerance away" {
+  set_time_limit(120s)
+  var page = Plane.blank(Rect.sized(0, 0, 160, 128))
+  Printer.new().write(edit page, 8, 4, "Pay 35")
+  var sheet = copy page
+  (box, hairline) = (Rect.sized(40, 70, 80, 40), Rect.sized(70, 65, 20, 1))
+  paper.paint(edit page, hairline, 255)
+  paper.paint(edit sheet, Rect.sized(60, box.top, 40, 6), 255)
+  expect compared(page, sheet, Scanner.wavy(each(0..6)), [box]).changes
+    .any(change => change.area.covers(hairline) and change.removed == 20)
+}
+
 test "whatever is written in the boxes, the same changes are reported" (seed: u32) {
   set_time_limit(120s)
   var rng = random.new(seed)
