@@ -115,6 +115,28 @@ test "a thumbnail isn't aligned with a full page, in which it would lose every m
   expect redrawn(thumbnail, slip(1)) is none
 }
 
+test "a scan's resolution and proportions may differ as far as NOTES.md says, and no farther" {
+  (width, height, is_aligned) = each(
+    (180, 180, true),
+    (181, 181, false),
+    (9, 9, true),
+    (8, 8, false),
+    (40, 53, true),
+    (40, 55, false),
+    (53, 40, true),
+    (55, 40, false),
+  )
+
+  (page, scan) = (Rect.sized(0, 0, 40, 40), Rect.sized(0, 0, width, height))
+  expect (redrawn(Plane.blank(page), Plane.blank(scan)) is not none) == is_aligned
+}
+
+test "a scan may be turned by 7 degrees, and not by 9" {
+  set_time_limit(120s)
+  (page, degrees) = (slip(1), each(7.0, 9.0))
+  expect (redrawn(page, scanned(page, Scanner { degrees })) is none) == (degrees > 8.0)
+}
+
 test "a shifted copy of a box's print, or solid ink, doesn't drag the page" {
   set_time_limit(120s)
   page = slip(1).crop(Rect.sized(0, 0, 230, 200))

@@ -227,6 +227,18 @@ test "whatever is written in the boxes, the same changes are reported" (seed: u3
   expect compare_planes(page, sheet, boxes, at_300_dpi)?.changes == expected
 }
 
+test "a box's place in a finer scan is in that scan's own pixels" {
+  (area, page) = (Rect.sized(0, 0, 120, 90), Page.of(Sheet.blank(Rect.sized(0, 0, 40, 30))))
+  scan = Scan.of(Plane.blank(area), page) else panic("the resolutions are close")
+  center = warp.center_of(page.sheet.area)
+  upside_down = View {
+    area: page.sheet.area,
+    map: Affine.similarity(Point { x: -1.0, y: 0.0 }, center, center),
+  }
+
+  expect places_in(scan, upside_down, [Rect.sized(2, 4, 10, 6)], 1) == [Rect.sized(81, 57, 36, 24)]
+}
+
 fn blotted(edit rng: random.Rng) -> Plane {
   var picture = Plane.blank(Rect.sized(0, 0, 32, 32))
   for _ in 0..8 {

@@ -15,7 +15,7 @@ import ./plane { Rect }
 import ./png
 import ./prepare { Page, RawScan }
 import ./raster
-import ./readers { PageReader, ScanReader }
+import ./readers
 import ./report
 import ./summary
 
@@ -84,8 +84,10 @@ fn stream_rows(file: io.File, use: fn(Rect, Int, [u8])) {
 }
 
 fn read_pictures(page_path: Path, scan_path: Path, areas: [Rect]) -> (Page, RawScan) {
+  claim before readers.pair(given) { given == areas }
+
   (page_file, scan_file) = (open_picture(page_path), open_picture(scan_path))
-  var page_reader = PageReader.new(areas), scan_reader = ScanReader.new(areas)
+  var (page_reader, scan_reader) = readers.pair(areas)
   read_rows(page_path, page_file, (area, y, row) => page_reader.add_row(area, y, row))
   page = page_reader.finish()
   read_rows(scan_path, scan_file, (area, y, row) => scan_reader.add_row(area, y, row))

@@ -8,9 +8,12 @@ import ./raster { Canvas }
 import ./sheet { Sheet }
 
 pub type PageReader { sheet: Sheet, tints: Tints }
+pub type ScanReader { canvas: Canvas, tints: Tints }
 
-pub fn PageReader.new(boxes: [Rect]) -> PageReader {
-  PageReader { sheet: Sheet.blank(Rect.sized(0, 0, 0, 0)), tints: Tints.new(boxes) }
+// Until the scan is aligned, its boxes are taken to be where the page's are.
+pub fn pair(boxes: [Rect]) -> (PageReader, ScanReader) {
+  (sheet, tints) = (Sheet.blank(Rect.sized(0, 0, 0, 0)), Tints.new(boxes))
+  (PageReader { sheet, tints }, ScanReader { canvas: Canvas.new(), tints })
 }
 
 pub fn PageReader.add_row(edit self, area: Rect, y: Int, row: [u8]) {
@@ -19,13 +22,6 @@ pub fn PageReader.add_row(edit self, area: Rect, y: Int, row: [u8]) {
 }
 
 pub fn PageReader.finish(take self) -> Page { Page.of(take @sheet, @tints.paper()) }
-
-pub type ScanReader { canvas: Canvas, tints: Tints }
-
-// Until the scan is aligned, its boxes are taken to be where the page's are.
-pub fn ScanReader.new(boxes: [Rect]) -> ScanReader {
-  ScanReader { canvas: Canvas.new(), tints: Tints.new(boxes) }
-}
 
 pub fn ScanReader.add_row(edit self, area: Rect, y: Int, row: [u8]) {
   @tints.add_row(area, y, row)
@@ -44,7 +40,7 @@ pub fn compare_with_itself(picture: Plane, boxes: [Rect], settings: Settings) ->
   claim result is some(found) and found.is_clean()
 
   area = picture.area
-  var page = PageReader.new(boxes), scan = ScanReader.new(boxes)
+  var (page, scan) = pair(boxes)
   for row in 0..area.bottom {
     invariant identical(page.tints, scan.tints)
     invariant if row > 0 {

@@ -141,3 +141,11 @@ test "a part of the source shows only in its place" (seed: u32) {
   picture = view.whole(source)
   expect picture.crop(view.places_of([part])[0]).crop(view.area) == picture
 }
+
+test "a dot's place takes in the pixels that are blended with it" {
+  dot = Plane { area: Rect.sized(4, 4, 1, 1), pixels: [255] }
+  view = View { area: Rect.sized(0, 0, 40, 40), map: Affine.scaling(0.25) }
+  picture = view.whole(dot)
+  expect picture.at(15, 17) > 0
+  expect picture.crop(view.places_of([dot.area])[0]).crop(view.area) == picture
+}
