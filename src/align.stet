@@ -336,8 +336,6 @@ fn best_attempt(coarse: Level, fine: Level, starts: [Affine]) -> Attempt? {
   // A table can look convincing upside down too, so the placement that finds the most tiles wins.
   var best: Attempt? = none
   for start in starts {
-    invariant if best is some(chosen) { fine.confirms(chosen) }
-
     reach = coarse.area().long_side().ceil_div(landmark_reach_divisor)
     matches = matches_in(coarse.search(start, landmarks, reach))
     var map = coarse.correct(start, fit.improve(fit.consensus(matches, 1.5), matches, 1.5))

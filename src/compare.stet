@@ -500,13 +500,6 @@ fn is_spilled(mark: Mark, differences: Sheet, boxes: [Rect], spill: Size) -> Boo
     invariant not is_beyond_rims(differences, Rect { ..mark.area, bottom: y }, boxes, spill)
 
     for x in mark.area.left..mark.area.right {
-      invariant not is_beyond_rims(
-        differences,
-        Rect { ..mark.area, right: x, bottom: y + 1 },
-        boxes,
-        spill,
-      )
-
       if differences.at(x, y) != 0 and not boxes.any(box => box.grown(spill).has(x, y)) {
         return false
       }
@@ -547,17 +540,5 @@ fn copy_removals(insides: [Sheet], edit to: Sheet) {
       }
   }
 
-  for at, inside in insides {
-    invariant to.area == old to.area
-    invariant every x: Int, y: Int {
-      to.at(x, y)
-        == if insides[..at].any(done => done.at(x, y) == difference.removed) {
-          difference.removed
-        } else {
-          (old to).at(x, y)
-        }
-    }
-
-    to.copy_shade(inside, difference.removed)
-  }
+  for inside in insides { to.copy_shade(inside, difference.removed) }
 }

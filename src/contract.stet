@@ -63,10 +63,6 @@ pub fn ranked_changes(pages: [Outcome]) -> List<Change> {
 
   var changes = List<Change>()
   for index, outcome in pages {
-    invariant every change: Change {
-      changes.count_of(change) == if change.page <= index { times_found(change, pages) } else { 0 }
-    }
-
     :compared(found) = outcome else continue
     spec earlier = changes
     for at, mark in found.changes {

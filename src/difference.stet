@@ -68,8 +68,6 @@ pub fn find(approved: Plane, scan: Plane, part: Rect, tolerance: Tolerance) -> S
 
   var differences = Sheet.blank(part)
   for top in part.top..part.bottom by block_height {
-    invariant differences.area == part
-      and has_only_differences(differences, approved, scan, tolerance)
     invariant every x: Int, y: Int {
       if part.has(x, y) and y < top {
         differences.at(x, y) == kind_at(approved, scan, x, y, tolerance)
@@ -262,9 +260,6 @@ fn examine(
   var columns = Ranges.new(padded.width()), kinds = List.filled(width, u8(0))
   var approved_row = Row.new(width), scan_row = Row.new(width)
   for y in area.top..area.bottom {
-    invariant approved_row.has_size(width) and scan_row.has_size(width)
-    invariant columns.has_size(padded.width()) and kinds.size == width
-    invariant differences.area == old differences.area and differences.is_tidy()
     invariant every x: Int, row: Int {
       differences.at(x, row)
         == if area.has(x, row) and row < y {
@@ -360,13 +355,9 @@ fn Ranges.thicken(edit self, band: Plane, y: Int, tolerance: Tolerance, edit col
   @clear()
   var down = 0
   for across in reverse 0..tolerance + 1 {
-    invariant @has_size(size) and columns.has_size(width)
     invariant down == column_height(across, tolerance)
-    invariant every i in 0..width { columns.holds(i, column(band, band.area.left + i, y, down)) }
     invariant every i in 0..size { @holds(i, wings(band, left + i, y, tolerance, across)) }
 
-    prove down == 0 or is_near(across + 1, down - 1, tolerance)
-    prove down == 0 or is_near(across, down - 1, tolerance)
     while is_in_disk(across, down, tolerance) {
       invariant columns.has_size(width) and 0 <= down <= column_height(across, tolerance)
       invariant every i in 0..width { columns.holds(i, column(band, band.area.left + i, y, down)) }
@@ -376,7 +367,6 @@ fn Ranges.thicken(edit self, band: Plane, y: Int, tolerance: Tolerance, edit col
       down += 1
     }
 
-    prove down == column_height(across, tolerance)
     prove every i in 0..size {
       columns.holds(margin - across + i, column(band, left + i - across, y, down))
     }

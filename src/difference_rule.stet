@@ -98,8 +98,6 @@ pub proof fn same_or_pale_pixels_agree(
   claim if ours == theirs or max(ours, theirs) < least_ink {
     kind_at(approved, scan, x, y, tolerance) == 0
   }
-
-  prove is_near(x - x, y - y, tolerance)
 }
 
 pub spec fn agree_around(a: Plane, b: Plane, x: Int, y: Int, tolerance: Tolerance) -> Bool {

@@ -245,16 +245,11 @@ fn marks_by_cell(differences: Sheet, cell_side: Int) -> Map<Cell, Mark> {
   claim if differences.is_blank() { result.is_empty() }
 
   var cells = Map<Cell, Mark>()
-  proof no_rows_yet(cells, differences, cell_side)
   for row in 0..differences.runs.size {
     invariant every kind: Differing {
       total_in(cells.values(), kind)
         == count_down(differences, area.left, area.right, area.top, area.top + row, kind)
     }
-
-    invariant counts_rows(cells, differences, cell_side, area.top + row)
-    invariant shows_rows(cells, differences, cell_side, area.top + row)
-    invariant if differences.is_blank() { cells.is_empty() }
 
     spec before = cells
     add_row(edit cells, differences, row, cell_side)
@@ -271,16 +266,6 @@ fn add_row(edit cells: Map<Cell, Mark>, differences: Sheet, row: Size, cell_side
 
   (area, run) = (differences.area, differences.runs[row])
   (start, end) = (max(run.left, area.left), min(run.right(), area.right))
-  proof row_begins(cells, differences, row, cell_side)
-  proof blank_stretch(
-    cells,
-    cells,
-    differences,
-    row,
-    cell_side,
-    area.left,
-    if start >= end { area.right } else { start },
-  )
   if start >= end { return }
   for column in (start - area.left) / cell_side..(end - area.left).ceil_div(cell_side) {
     invariant adds_pixels(
@@ -303,11 +288,6 @@ fn add_row(edit cells: Map<Cell, Mark>, differences: Sheet, row: Size, cell_side
     }
 
     add_piece(edit cells, (column, row / cell_side), piece)
-    prove every x in left..right {
-      if differences.at(x, y) != 0 { piece.area.has(x, y) }
-    } by {
-      prove pixels[x - left] == differences.at(x, y)
-    }
 
     proof marked_stretch(
       old cells,

@@ -155,18 +155,10 @@ pub simd fn whiten(edit pixels: [u8], paper: Paper) {
 
     at = 64 * vector
     pixels.prefetch(at + 4096)
-    for k in 0..64 {
-      invariant is_whitened_up_to(at + k, pixels, old pixels, paper)
-
-      pixels[at + k] = stretched(pixels[at + k], paper, gain)
-    }
+    for k in 0..64 { pixels[at + k] = stretched(pixels[at + k], paper, gain) }
   }
 
-  for at in whole..pixels.size {
-    invariant is_whitened_up_to(at, pixels, old pixels, paper)
-
-    pixels[at] = stretched(pixels[at], paper, gain)
-  }
+  for at in whole..pixels.size { pixels[at] = stretched(pixels[at], paper, gain) }
 }
 
 pub spec fn is_whitened_up_to(end: Int, pixels: [u8], original: [u8], paper: Paper) -> Bool {

@@ -162,9 +162,6 @@ pub fn Scan.of(take scan: Plane, page: Page, paper: Paper = 0) -> Scan? {
   proof bands_cover(inked.size, height, area.height(), width)
   parallel.each_index(inked.size, k => {
     invariant picture.is_whitened_up_to(k * (height * width), pixels, (old scan).pixels, paper)
-    invariant every j in 0..k {
-      has_ink_of_rows(inked[j], old scan, paper, area.top + j * height, height)
-    }
 
     edit rows = pixels.chunk_up_to(k, height * width)
     picture.whiten(edit rows, paper)
@@ -195,8 +192,6 @@ fn ink_bounds(rows: [u8], area: Rect) -> Rect? {
 
   var bounds: Rect? = none
   for y in 0..area.height() {
-    invariant has_ink_in(bounds, rows, area, y)
-
     (start, end) = sheet.extent(rows.chunk(y, area.width()), difference.least_ink)
     if start < end {
       bounds = Rect.sized(area.left + start, area.top + y, end - start, 1).joined(bounds)

@@ -57,5 +57,11 @@ pub fn compare_with_itself(picture: Plane, boxes: [Rect], settings: Settings) ->
     scan.add_row(area, row, picture.row(row))
   }
 
-  compare.compare(page.finish(), scan.finish(), boxes, settings)
+  raw = scan.finish()
+
+  // Both readers now hold the picture itself.
+  prove raw.picture == picture and raw.paper == page.tints.paper()
+  prove page.sheet.area == area and every x: Int, y: Int { page.sheet.at(x, y) == picture.at(x, y) }
+
+  compare.compare(page.finish(), raw, boxes, settings)
 }

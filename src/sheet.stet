@@ -45,8 +45,6 @@ pub simd fn extent(row: [u8], least: u8) -> (Int, Int) {
   simd512.enable()
   var start = 0, end = row.size
   while start + 64 <= end {
-    invariant every i in 0..start { row[i] < least }
-
     found = masks.bitmask_x64(k => row[start + k] >= least)
     if found != 0 {
       start += found.trailing_zeros()
@@ -57,8 +55,6 @@ pub simd fn extent(row: [u8], least: u8) -> (Int, Int) {
   }
 
   while start + 64 <= end {
-    invariant every i in end..row.size { row[i] < least }
-
     found = masks.bitmask_x64(k => row[end - 64 + k] >= least)
     if found != 0 {
       end -= found.leading_zeros()
@@ -145,14 +141,8 @@ pub fn Sheet.copy_shade(edit self, from: Sheet, shade: u8) {
   }
 
   for row in from.area.top..from.area.bottom {
-    invariant @area == old @area
-    invariant every x: Int, y: Int {
-      @at(x, y) == if y < row and from.at(x, y) == shade { shade } else { (old self).at(x, y) }
-    }
-
     run = from.runs[row - from.area.top]
     for column in run.left..run.right() {
-      invariant @area == old @area
       invariant every x: Int, y: Int {
         is_done = y < row or (y == row and x < column)
         @at(x, y) == if is_done and from.at(x, y) == shade { shade } else { (old self).at(x, y) }
@@ -171,10 +161,6 @@ pub fn Sheet.bounds_in(self, top: Int, bottom: Int) -> Rect? {
 
   var bounds: Rect? = none
   for y in max(top, @area.top)..min(bottom, @area.bottom) {
-    invariant every x: Int, row: Int {
-      if top <= row < y and @at(x, row) != 0 { bounds is some(so_far) and so_far.has(x, row) }
-    }
-
     run = @runs[y - @area.top]
     if run.pixels.is_empty() { continue }
     bounds = Rect.sized(run.left, y, run.pixels.size, 1).joined(bounds)
@@ -193,7 +179,6 @@ pub fn Sheet.crop(self, area: Rect) -> Plane {
   var cropped = Plane.blank(area)
   both = area.overlap(@area) else return cropped
   for y in both.top..both.bottom {
-    invariant cropped.area == area
     invariant every x: Int, row: Int {
       cropped.at(x, row) == if area.has(x, row) and row < y { @at(x, row) } else { 0 }
     }
@@ -212,10 +197,6 @@ pub fn Sheet.has_same_pixels(self, picture: Plane) -> Bool {
 
   if @area != picture.area { return false }
   for row in @area.top..@area.bottom {
-    invariant every x: Int, y: Int {
-      if y < row { @at(x, y) == picture.at(x, y) }
-    }
-
     if not @runs[row - @area.top].matches(@area.left, picture.row(row)) { return false }
   }
 

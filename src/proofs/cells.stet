@@ -152,21 +152,6 @@ proof fn count_of_slice(differences: Sheet, pixels: [u8], left: Int, y: Int) {
   }
 }
 
-proof fn row_begins(cells: Map<Cell, Mark>, differences: Sheet, row: Size, side: Int) {
-  require side >= 1
-  claim adds_pixels(cells, cells, differences, row, side, differences.area.left)
-
-  (left, y) = (differences.area.left, differences.area.top + row)
-  prove every cell: Cell, kind: Differing {
-    count_in_row(differences, cell, row, side, left, kind) == 0
-  } by {
-    edge = left + cell.0 * side
-    if edge <= left {
-      blank_end_adds_nothing(differences, edge, edge, min(edge + side, left), y, kind)
-    }
-  }
-}
-
 proof fn blank_stretch(
   before: Map<Cell, Mark>,
   after: Map<Cell, Mark>,
@@ -182,23 +167,6 @@ proof fn blank_stretch(
   require left <= right, every x in left..right { differences.shade(x, y) == 0 }
 
   claim adds_pixels(before, after, differences, row, side, right)
-
-  blank_end_adds_nothing(differences, differences.area.left, left, right, y, difference.added)
-  blank_end_adds_nothing(differences, differences.area.left, left, right, y, difference.removed)
-  prove every cell: Cell, kind: Differing {
-    count_in_row(differences, cell, row, side, right, kind)
-      == count_in_row(differences, cell, row, side, left, kind)
-  } by {
-    edge = differences.area.left + cell.0 * side
-    blank_end_adds_nothing(
-      differences,
-      edge,
-      min(edge + side, left),
-      min(edge + side, right),
-      y,
-      kind,
-    )
-  }
 }
 
 proof fn marked_stretch(
@@ -237,41 +205,6 @@ proof fn marked_stretch(
         + if cell == (column, row / side) { piece.count(kind) } else { 0 }
   } by {
     row_splits(differences, edge, left, right, y, kind)
-    prove if cell.0 < column { cell.0 * side + side <= column * side }
-    prove if cell.0 > column { cell.0 * side >= column * side + side }
-  }
-}
-
-proof fn nothing_is_above(
-  differences: Sheet,
-  left: Int,
-  right: Int,
-  top: Int,
-  bottom: Int,
-  kind: Differing,
-) {
-  require bottom <= differences.area.top, left <= right
-  claim count_down(differences, left, right, top, bottom, kind) == 0
-  decreases max(bottom - top, 0)
-
-  if top < bottom {
-    blank_end_adds_nothing(differences, left, left, right, bottom - 1, kind)
-    nothing_is_above(differences, left, right, top, bottom - 1, kind)
-  }
-}
-
-proof fn no_rows_yet(cells: Map<Cell, Mark>, differences: Sheet, side: Int) {
-  spec area = differences.area
-
-  require cells.is_empty(), side >= 1
-
-  claim counts_rows(cells, differences, side, area.top)
-
-  prove every cell: Cell, kind: Differing {
-    count_in_cell(differences, cell, side, area.top, kind) == 0
-  } by {
-    (left, top) = (area.left + cell.0 * side, area.top + cell.1 * side)
-    nothing_is_above(differences, left, left + side, top, min(top + side, area.top), kind)
   }
 }
 
@@ -295,7 +228,6 @@ proof fn one_more_row(
       == count_in_cell(differences, cell, side, y, kind)
         + count_in_row(differences, cell, row, side, differences.area.right, kind)
   } by {
-    prove (cell.1 == row / side) == (cell.1 * side <= row < cell.1 * side + side)
     left = differences.area.left + cell.0 * side
     blank_end_adds_nothing(
       differences,

@@ -49,9 +49,6 @@ proof fn disk_is_its_columns(across: Int, down: Int, tolerance: Tolerance) {
   require -tolerance <= across <= tolerance, -tolerance <= down <= tolerance
   claim is_near(across, down, tolerance)
     == (max(down, -down) < column_height(max(across, -across), tolerance))
-
-  prove is_near(across, down, tolerance)
-    == is_near(max(across, -across), max(down, -down), tolerance)
 }
 
 proof fn wings_span(
@@ -75,8 +72,6 @@ proof fn wings_span(
     wings_span(picture, x, y, tolerance, across + 1, u, v)
   } else {
     disk_is_its_columns(u - x, v - y, tolerance)
-    own = column(picture, u, y, column_height(across, tolerance))
-    prove own.lightest <= picture.shade(u, v) <= own.darkest
   }
 }
 
@@ -237,19 +232,11 @@ proof fn cross_is_near(
   claim item(pixels, at) == picture.shade(x, y)
   claim near.lightest <= few.lightest <= few.darkest <= near.darkest
 
-  item_is_shade(pixels, picture, left - distance, top - distance, x, y)
   if distance == 1 {
     item_is_shade(pixels, picture, left - 1, top - 1, x, y - 1)
     item_is_shade(pixels, picture, left - 1, top - 1, x, y + 1)
     item_is_shade(pixels, picture, left - 1, top - 1, x - 1, y)
-    item_is_shade(pixels, picture, left - 1, top - 1, x + 1, y)
   }
-}
-
-proof fn quick_look_is_cautious(pixel: u8, blurred: Int, few: Shades, near: Shades) {
-  require near.lightest <= few.lightest <= few.darkest <= near.darkest,
-    is_quickly_explained(pixel, few)
-  claim not is_beyond(pixel, blurred, near)
 }
 
 proof fn clear_block_has_no_difference(
@@ -280,21 +267,8 @@ proof fn clear_block_has_no_difference(
     every x in left..left + block_width { kind_at(approved, scan, x, y, tolerance) == 0 }
   } by {
     stride = area.right - area.left
-    at = (y - top + distance) * stride + distance + x - left
     prove is_cleared(ours, theirs, stride, distance, x - left, y - top)
     cross_is_near(ours, approved, left, top, x, y, tolerance)
     cross_is_near(theirs, scan, left, top, x, y, tolerance)
-    quick_look_is_cautious(
-      approved.shade(x, y),
-      blurred_at(approved, x, y),
-      cross(theirs, at, distance * stride, distance),
-      shades_near(scan, x, y, tolerance),
-    )
-    quick_look_is_cautious(
-      scan.shade(x, y),
-      blurred_at(scan, x, y),
-      cross(ours, at, distance * stride, distance),
-      shades_near(approved, x, y, tolerance),
-    )
   }
 }

@@ -85,8 +85,6 @@ proof fn block_is_gathered_whole(
   }
 
   claim block.is_intact(before, after) or mark.holds(block, before)
-
-  if not block.is_intact(before, after) { prove block.is_empty_in(after) }
 }
 
 proof fn row_within_two(
@@ -107,7 +105,6 @@ proof fn row_within_two(
       + count_along(differences, edge + side, edge + 2 * side, y, kind)
 
   start = min(max(left, edge), right)
-  blank_end_adds_nothing(differences, left, left, start, y, kind)
   row_splits(differences, left, start, right, y, kind)
   if start < right {
     row_splits(differences, edge, start, right, y, kind)
@@ -142,16 +139,7 @@ proof fn patch_within_four(
   if bottom > top {
     patch_within_four(differences, patch, bottom - 1, left, top, side, kind)
     row_within_two(differences, patch.left, patch.right, bottom - 1, left, side, kind)
-  } else if top <= differences.area.top {
-    nothing_is_above(
-      differences,
-      patch.left,
-      patch.right,
-      patch.top,
-      min(bottom, patch.bottom),
-      kind,
-    )
-  }
+  } else if top <= differences.area.top {}
 }
 
 proof fn nothing_is_below(
@@ -168,7 +156,6 @@ proof fn nothing_is_below(
   decreases max(bottom - differences.area.bottom, 0)
 
   if bottom > differences.area.bottom {
-    blank_end_adds_nothing(differences, left, left, right, bottom - 1, kind)
     nothing_is_below(differences, left, right, top, bottom - 1, kind)
   }
 }
@@ -192,17 +179,7 @@ proof fn block_takes_in(
 
   claim mark.takes_in(differences, patch)
 
-  prove every x: Int, y: Int {
-    if patch.has(x, y) and differences.at(x, y) != 0 { mark.area.has(x, y) }
-  } by {
-    cell: Cell = (block.column + Int(x >= left + side), block.row + Int(y >= top + side))
-    prove is_in_cell(area, cell, side, x, y)
-    prove shows(cells.get(cell), x, y)
-    prove covers(mark, cells.get(cell))
-  }
-
   prove every kind: Differing { mark.count(kind) >= count_in(differences, patch, kind) } by {
-    prove mark.count(kind) >= block.count(cells, kind)
     prove block.count(cells, kind)
       == count_in_cell(differences, (block.column, block.row), side, area.bottom, kind)
         + count_in_cell(differences, (block.column + 1, block.row), side, area.bottom, kind)
@@ -232,24 +209,19 @@ proof fn patch_is_in_one_mark(
 
   claim marks.any(mark => mark.takes_in(differences, patch))
 
-  prove patch.left < area.right and patch.top < area.bottom
   block = Block {
     column: max(patch.left - area.left, 0) / side,
     row: max(patch.top - area.top, 0) / side,
   }
 
   (left, top) = (area.left + block.column * side, area.top + block.row * side)
-  prove left <= max(patch.left, area.left) < left + side
-    and top <= max(patch.top, area.top) < top + side
   prove every x: Int, y: Int {
     if patch.has(x, y) and differences.at(x, y) != 0 { not block.is_empty_in(cells) }
   } by {
     cell: Cell = (block.column + Int(x >= left + side), block.row + Int(y >= top + side))
     prove is_in_cell(area, cell, side, x, y)
-    prove cells.has(cell)
   }
 
-  prove not block.is_empty_in(cells)
   prove every mark in marks {
     if mark.holds(block, cells) { mark.takes_in(differences, patch) }
   } by {

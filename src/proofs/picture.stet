@@ -19,7 +19,6 @@ fn add_to_both(
 
   claim agree_outside_boxes(before, after) and before.boxes == old before.boxes
 
-  prove before.boxes.any(box => box.top <= y < box.bottom) or unsigned == signed
   prove every first: Int {
     if split_samples(unsigned, y, first, before.boxes) returns a
         and split_samples(signed, y, first, before.boxes) returns b {

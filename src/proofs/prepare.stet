@@ -55,19 +55,6 @@ proof fn band_is_listed(bounds: Rect?, rows: [u8], scan: Plane, paper: Paper, k:
   }
 
   claim has_ink_of_rows(bounds, scan, paper, top, height)
-
-  prove every x: Int, y: Int {
-    if top <= y < top + height and whitened(scan.at(x, y), paper) >= difference.least_ink {
-      encloses(bounds, x, y)
-    }
-  } by {
-    prove area.has(x, y)
-    prove (y - top + 1) * width <= height * width
-    prove (y - area.top + 1) * width <= scan.pixels.size
-    prove (y - top + 1) * width <= rows.size
-    prove y - top < rows.size / width
-    prove is_ink(rows, width, x - area.left, y - top)
-  }
 }
 
 proof fn all_ink_is_listed(inked: [Rect?], scan: Plane, paper: Paper, height: Int) {
@@ -83,10 +70,7 @@ proof fn all_ink_is_listed(inked: [Rect?], scan: Plane, paper: Paper, height: In
       inked.any(bounds => encloses(bounds, x, y))
     }
   } by {
-    prove area.has(x, y)
     k = (y - area.top) / height
-    prove k < inked.size
     prove has_ink_of_rows(inked[k], scan, paper, area.top + k * height, height)
-    prove encloses(inked[k], x, y)
   }
 }
