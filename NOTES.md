@@ -1,13 +1,22 @@
 # Notes
 
 ## Open questions
+- **Should print that runs close beside a signed box count as changed?** Rule 2 can fail there. A scan
+  smears a stroke along the inside of the edge a pixel or two outward, where it looks like print that
+  wobbled. So it can hide an erased line that's within twice the tolerance of the box. At 300 dpi, a
+  one-pixel line within 2 pixels of the box was missed in 15 of 20 simulated scans. Reporting such print
+  would break rule 6 for honest signatures, so here it isn't.
+- **Should an upside-down scan be accepted if the page's print would fit in its boxes?** Rule 2 can fail
+  there too. Someone can copy all the print into a large box, upside down, and replace the original. The
+  sheet then looks just like an honest one that was scanned upside down, and here it passes.
 - **How far may a signature stick out of its box unseen?** The part outside is a change, but
   handwriting that only touches the edge isn't, and a scan can move it over by a pixel or two. Here
   it may stray as far as other ink, by the tolerance. See the rule on that below.
 
 ## Rules that must always hold
 1. Ink that was added and ink that was removed are both reported.
-2. Ink that's added inside a signature box never hides a change outside it.
+2. Ink that's added inside a signature box never hides a change outside it. The first two open
+   questions are where the program still falls short of this.
 3. A page that can't be aligned is never called unchanged.
 4. Identical pages give exactly zero differences.
 5. A contract is called unchanged only if every one of its pages was compared and found unchanged.
@@ -29,7 +38,8 @@
   Nor is a mark that's paler than about a fifth of black, or that has little contrast with its shading.
 - A picture's paper is the shade that a quarter of it doesn't exceed, up to about a third of black.
   Its boxes count as the palest paper, but an eighth of the rest has to be that pale too. What's in
-  them has a say only if they cover the page.
+  them has a say only if they cover the page. So on a mostly shaded page, a mark on a white part has
+  to stand out from the shading too.
 - The default tolerance is a pixel for each 1,200 of the approved page's shorter side, and at least 1.
   The default speck size is the square of that.
 - A scan has to show about the page's whole width. It can't be aligned if it's turned by more than about

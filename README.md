@@ -33,14 +33,17 @@ found but a page couldn't be aligned.
   about 1 simulated scan in 100 got a false change.
 - `--boxes FILE` has a line `PAGE LEFT TOP WIDTH HEIGHT NAME` for each signature box. These and all
   reported places are in the approved page's pixels.
+  Keep each box at least twice the tolerance from any print that runs beside it, or else take that
+  print into the box. NOTES.md says why.
 - `--tolerance N` is how many pixels ink may stray, which is 2 at 300 dpi. A change that stays so
   close to the old ink can't be seen, such as an i that becomes an l, or a 6 that becomes an 8 in
   print smaller than about 9 points. `--tolerance 1` finds those, but needs a sharp gray scan.
 - `--speck N` ignores marks of up to N pixels as dust, which is 4 at 300 dpi. They're still counted.
 
-Three hundred letter pages at 300 dpi, with PNG scans of 5 to 10 MB, take about 3.3 s and 95 MB on
+Three hundred letter pages at 300 dpi, with PNG scans of 5 to 10 MB, take about 3.3 s and 105 MB on
 four cores with AVX-512, and about 5.5 s on the same cores without it. Each page in progress needs
-about 20 MB. The largest page takes about 0.6 s and 700 MB.
+about 20 MB. The largest page takes about 0.6 s and 700 MB. A page with signature boxes needs a byte
+more for each pixel of its scan.
 
 ## How it works
 src/png.stet decodes a file as it's read, and src/prepare.stet whitens the paper and makes small copies
@@ -51,30 +54,64 @@ ink in vector loops, and finds the pixels of each that the other can't explain. 
 them, and src/compare.stet deals with the signature boxes.
 
 A page is aligned by what's outside its boxes, so that handwriting can't drag it. Only if that leaves
-a box's own print missing or out of place is the page aligned again, with that print's help.
+a box's own print missing or out of place is the page aligned again, with that print's help. The
+paper's tint is judged outside the boxes too. So once the alignment shows where they are in the scan,
+it's judged again, and if it differs the scan is whitened and aligned a second time.
 
 ## What's proved
-- A run that finishes exits with 0 only if every page has a comparison, and none has a change. A scan
-  that differs from its page gets no comparison unless it can be aligned. Deciding whether it can be,
-  and pairing each page with its own scan and comparison, are only tested.
-- Two pictures that have the same pixels once their paper is whitened give no changes, no specks and
-  no new ink. That a page and its scan are whitened alike is only tested.
-- Each band from which the rest of a page is judged has none of the scan's ink from inside a signature
-  box, and all of it from outside. That the bands take in all the ink, and that this keeps every
-  outside change in the report, are only tested. So is that handwriting doesn't mislead the alignment.
-- A pixel is never a difference if its shade is within the other version's nearby shades. Solid ink
-  where the other has only paper nearby always is. Finding those nearby shades is only tested.
-- The quick look's rule never clears a pixel that the full rule would call a difference. That it's
-  applied to every pixel, with the right neighbors, is only tested.
-- The ranking has as many changes as the pages have, with the largest first.
+These hold for runs that finish. The terms that the claims use are in src/difference_rule.stet and
+src/compare_rules.stet, and their lemmas are in src/proofs/.
+
+The claims about a page's differences start from the scan as it's redrawn over the page. They suppose
+that a pixel is the same whichever part it's drawn in, and that the scan's inked bounds are mapped to
+where its ink is drawn. Both are only tested, and so is that the alignment is right.
+
+**Additions and removals are reported.**
+- The comparison covers the whole page, and each pixel gets the answer of one plain rule, whatever the
+  bands, the quick look and the vector loops skip.
+- By that rule, nearly black ink where the other version has only paper nearby is always a difference,
+  whether it was added or removed. A shade within the other version's nearby shades never is.
+- The inked bounds take in all of a scan's ink. For a scan with 1.5 times the page's resolution or
+  more, that's only tested.
+- The marks count each differing pixel once. If a small square has more of them than a speck does, one
+  change takes them all in, unless they're new ink in a box or on its rim. The square's side is at
+  least 8 pixels, and at least 16 at 300 dpi. Joining sparser pixels into one change is only tested.
+- The ranking has exactly the pages' changes, each under its own page, with the largest first.
+- A box has new ink if such a square in it has more added pixels than a speck does, and it's never
+  given more than were added, or another box's.
+
+**Ink in a box doesn't excuse a change outside it.** NOTES.md has two cases in which it still can.
+- Pixels outside the boxes are judged as if the redrawn scan's boxes were as they were approved. Inside
+  them, removals still count.
+- A box's rim is no wider than the tolerance, and excuses only added ink. There's no rim if the scan has
+  the page's size and all its print outside the boxes is in place.
+- What's in the boxes doesn't change the paper's tint, unless they cover every pixel that's sampled.
+  Finding where they are in the scan is only tested.
+- The boxes' print is used to align a page only if the page isn't found without it, or if some of it is
+  then missing. That handwriting doesn't mislead the alignment is only tested.
+
+**A page that can't be aligned is never called unchanged.**
+- The program exits with 0 only if every page has a comparison, and none has a change.
+- The check of a page reads that page and its own scan, and uses its own boxes. That the checks' results
+  are collected in the pages' order is only tested.
+- A scan that differs from its page gets no comparison unless it's aligned. That takes a blank page, or
+  at least one tile found and no more unlike than found. Judging each tile is only tested.
+
+**Identical pages give exactly zero differences.**
+- The same rows of pixels, read once as the page and once as the scan, are whitened alike and give no
+  changes, no specks and no new ink. Decoding a file into rows is only tested.
+- That doesn't rest on the shortcut for identical pictures alone. The full comparison also finds nothing
+  in a scan that's redrawn just as its page is.
 
 ## What's only tested
-- Undoing PNG filters, whitening, shrinking, blurring, matching, resampling and thickening agree with
-  plain versions on generated pictures.
+- Undoing PNG filters, choosing the tint, shrinking, blurring the small copies, matching and resampling
+  agree with plain versions on generated pictures.
 - Wobble isn't reported, and altered digits, erased strokes and signatures are. Waves up to the limit
   and handwriting in the boxes neither make a change nor hide one. These tests use a simulated
   scanner, with up to full pages. **No real scans have been tried.**
-- The picture readers, grouping, the order of pages, the boxes file, the crops and the printed words.
+- The limits on a scan's turn, proportions and resolution, and that ink beyond the page's edge is seen.
+- The picture readers, a mark's exact bounds, the order of pages, the boxes file, the crops and the
+  printed words.
 
 Indexes and arithmetic that aren't proved safe are checked at run time, so a bug there stops the
 program instead of giving a verdict. The letters in test/font.png and example/ are DejaVu Serif.
