@@ -33,8 +33,7 @@ found but a page couldn't be aligned.
   about 1 simulated scan in 100 got a false change.
 - `--boxes FILE` has a line `PAGE LEFT TOP WIDTH HEIGHT NAME` for each signature box. These and all
   reported places are in the approved page's pixels.
-  Keep each box at least twice the tolerance from any print that runs beside it, or else take that
-  print into the box. NOTES.md says why.
+  Keep each box at least twice the tolerance from any print that runs beside it. NOTES.md says why.
 - `--tolerance N` is how many pixels ink may stray, which is 2 at 300 dpi. A change that stays so
   close to the old ink can't be seen, such as an i that becomes an l, or a 6 that becomes an 8 in
   print smaller than about 9 points. `--tolerance 1` finds those, but needs a sharp gray scan.
@@ -75,7 +74,8 @@ where its ink is drawn. Both are only tested, and so is that the alignment is ri
   more, that's only tested.
 - The marks count each differing pixel once. If a small square has more of them than a speck does, one
   change takes them all in, unless they're new ink in a box or on its rim. The square's side is at
-  least 8 pixels, and at least 16 at 300 dpi. Joining sparser pixels into one change is only tested.
+  least 8 pixels, and at least 16 on a letter page at 300 dpi. Joining sparser pixels into one change
+  is only tested.
 - The ranking has exactly the pages' changes, each under its own page, with the largest first.
 - A box has new ink if such a square in it has more added pixels than a speck does, and it's never
   given more than were added, or another box's.
@@ -87,15 +87,15 @@ where its ink is drawn. Both are only tested, and so is that the alignment is ri
   the page's size and all its print outside the boxes is in place.
 - What's in the boxes doesn't change the paper's tint, unless they cover every pixel that's sampled.
   Finding where they are in the scan is only tested.
-- The boxes' print is used to align a page only if the page isn't found without it, or if some of it is
-  then missing. That handwriting doesn't mislead the alignment is only tested.
+- The boxes' print is used to align a page only if the page isn't found without it, or if some of it
+  then seems missing. That handwriting doesn't mislead the alignment is only tested.
 
 **A page that can't be aligned is never called unchanged.**
 - The program exits with 0 only if every page has a comparison, and none has a change.
 - The check of a page reads that page and its own scan, and uses its own boxes. That the checks' results
   are collected in the pages' order is only tested.
-- A scan that differs from its page gets no comparison unless it's aligned. That takes a blank page, or
-  at least one tile found and no more unlike than found. Judging each tile is only tested.
+- A scan that differs from its page gets no comparison unless it's aligned. Unless all its tiles are
+  blank, that takes one found, and no more unlike than found. Judging each tile is only tested.
 
 **Identical pages give exactly zero differences.**
 - The same rows of pixels, read once as the page and once as the scan, are whitened alike and give no
