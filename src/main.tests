@@ -200,6 +200,15 @@ test "signatures on a blank sheet can't be aligned" with scenarios {
   })
 }
 
+test "a blot in the box that holds all of a page's print isn't taken for that page" with scenarios {
+  var blot = slip("")
+  paper.paint(edit blot, Rect.sized(0, 0, 128, 60), 255)
+  with_pages([("page", slip("Pay 3")), ("blot", blot)], () => {
+    write_file("boxes", "1 0 0 128 60 By\n")
+    expect run_command("page blot --boxes boxes").exit_code == 3
+  })
+}
+
 test "a box that isn't on an approved page is refused" with scenarios {
   (line, message) = each(
     ("1 70 60 50 Buyer", "boxes:1: expected PAGE LEFT TOP WIDTH HEIGHT NAME"),
