@@ -286,18 +286,23 @@ data Attempt { map: Affine, tiles: List<TileFinding> }
 
 fn Attempt.found_count(self) -> Int { @tiles.count(tile => tile.whole is :found(_)) }
 
+// Whether there's nothing to look for, even in the boxes.
+fn is_blank(page: Sheet) -> Bool {
+  squares_over(page.area, tile_side, tile_side)
+    .all(square => not Tally.of(page.crop(square), square).has_ink())
+}
+
 // Either the page is blank, or some tile was found and no more were unlike than found.
-spec fn is_recognized(tiles: [TileFinding]) -> Bool {
+spec fn is_recognized(page: Sheet, tiles: [TileFinding]) -> Bool {
   found = tiles.count(tile => tile.whole is :found(_))
-  (every tile in tiles { tile.whole is :blank })
-    or (found > 0 and 2 * found >= found + tiles.count(tile => tile.whole is :unlike))
+  is_blank(page) or (found > 0 and 2 * found >= found + tiles.count(tile => tile.whole is :unlike))
 }
 
 // Whether at least half of the tiles that could be compared were found. A tile that was erased has
 // no say, so that a page that lost most of its text is still aligned, and the loss is shown. Nor
 // has one that's covered by a signature.
-fn Attempt.is_convincing(self) -> Bool {
-  claim result == is_recognized(@tiles)
+fn Attempt.is_convincing(self, page: Sheet) -> Bool {
+  claim result == is_recognized(page, @tiles)
 
   @tiles.all(tile => tile.whole is :blank)
     or @found_count() >= max(1, @tiles.count(tile => tile.whole is :unlike))
@@ -347,7 +352,7 @@ fn best_attempt(coarse: Level, fine: Level, starts: [Affine]) -> Attempt? {
     if start.inverse().after(map).distance_from(warp.identity) > fit.most_distortion { continue }
 
     attempt = Attempt { map, tiles: fine.search_tiles(map, tiles, wants_quarters: true) }
-    if not attempt.is_convincing() { continue }
+    if not attempt.is_convincing(fine.page.picture) { continue }
     if best is none or best is some(other) and attempt.found_count() > other.found_count() {
       best = attempt
     }
@@ -359,7 +364,7 @@ fn best_attempt(coarse: Level, fine: Level, starts: [Affine]) -> Attempt? {
 }
 
 spec fn Level.confirms(self, attempt: Attempt) -> Bool {
-  is_recognized(attempt.tiles)
+  is_recognized(@page.picture, attempt.tiles)
     and if @search_tiles(attempt.map, @tiles(), true) returns found {
       identical(attempt.tiles, found)
     }

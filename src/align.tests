@@ -61,6 +61,19 @@ test "another page, a blank, a black sheet and a strip can't be aligned" {
   expect redrawn(page, scan) is none
 }
 
+test "wherever the boxes are, a sheet with none of the print can't be aligned" (seed: u32) {
+  set_time_limit(120s)
+  var rng = random.new(seed)
+  var page = Plane.blank(Rect.sized(0, 0, 128, 64)), sheet = copy page
+  Printer.new().write(edit page, 40, 8, "35")
+  box = Rect { ..page.area, left: rng.below(60), right: rng.between(70, 128) }
+  paper.paint(edit sheet, box, [u8(0), 255][rng.below(2)])
+
+  approved = Page.of(Sheet.of(page))
+  scan = Scan.of(sheet, approved) else panic("they're the same size")
+  for box_print in BoxPrint.all { expect align(approved, scan, [box], box_print) is none }
+}
+
 test "ink beyond the edge of the page is kept" {
   page = slip(1)
   var scan = scanned(page, Scanner { shift: (15.0, 0.0) })
