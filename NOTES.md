@@ -47,6 +47,7 @@
   than 4.5 times, or if fewer than half of the tiles that have ink in both versions match. A tile that's
   covered by handwriting in a box doesn't count.
 - A blank approved page is aligned with any scan of a fitting size, whose marks are then all additions.
+  Any other page needs a tile that matches, even if all its print is in its boxes.
 - Names sort without regard to case, and numbers in them by value. Hidden files are skipped, and any
   other file counts as a page. A page that's missing from the middle puts the later ones out of step.
 - A missing or extra page is a change. If there are both changes and unaligned pages, it exits with 1.

@@ -94,8 +94,9 @@ where its ink is drawn. Both are only tested, and so is that the alignment is ri
 - The program exits with 0 only if every page has a comparison, and none has a change.
 - The check of a page reads that page and its own scan, and uses its own boxes. That the checks' results
   are collected in the pages' order is only tested.
-- A scan that differs from its page gets no comparison unless it's aligned. Unless all its tiles are
-  blank, that takes one found, and no more unlike than found. Judging each tile is only tested.
+- A scan that differs from its page gets no comparison unless it's aligned. Unless the page is blank,
+  boxes and all, that takes one tile found, and no more unlike than found. Judging each tile is only
+  tested.
 
 **Identical pages give exactly zero differences.**
 - The same rows of pixels, read once as the page and once as the scan, are whitened alike and give no

@@ -304,8 +304,7 @@ spec fn is_recognized(page: Sheet, tiles: [TileFinding]) -> Bool {
 fn Attempt.is_convincing(self, page: Sheet) -> Bool {
   claim result == is_recognized(page, @tiles)
 
-  @tiles.all(tile => tile.whole is :blank)
-    or @found_count() >= max(1, @tiles.count(tile => tile.whole is :unlike))
+  @found_count() >= max(1, @tiles.count(tile => tile.whole is :unlike)) or is_blank(page)
 }
 
 // Returns how to redraw the scan's source in the page's coordinates, or none if the page can't be
