@@ -1,5 +1,5 @@
-// Runs the built program on last pages at 300 dpi. They have so little ink that much of the paper's
-// movement can't be measured, and has to be inferred.
+// Runs the built program on last pages and a table of contents at 300 dpi. They have so little text
+// that much of the paper's movement can't be measured, and has to be inferred.
 import exec
 import io
 import random
@@ -79,6 +79,17 @@ fn waves_are_not_a_change(printer: Printer) {
   }
 }
 
+fn rows_of_dots_are_not_a_change(printer: Printer) {
+  var contents = Plane.blank(Rect.sized(0, 0, 2550, 3300))
+  for i in 0..25 {
+    printer.write(edit contents, 300, 300 + 90 * i, "Part {i} {".".repeat(150)} {i}")
+  }
+
+  for seed in 0..2 * draws {
+    expect_changes(contents, Scanner.wavy(seed).scan(contents), [])
+  }
+}
+
 // The end of a line is easily mistaken for a wave.
 fn waves_hide_no_change(printer: Printer) {
   for seed in draws..2 * draws {
@@ -146,6 +157,7 @@ fn handwriting_may_fill_its_box(printer: Printer) {
 fn main() {
   printer = Printer.new()
   waves_are_not_a_change(printer)
+  rows_of_dots_are_not_a_change(printer)
   waves_hide_no_change(printer)
   signing_changes_nothing(printer)
   handwriting_may_fill_its_box(printer)
