@@ -44,6 +44,23 @@ test "the end of a line shows a move along it, but only weakly" {
   expect found.x_certainty == :weak and warp.whole(found.shift.x) == 3
 }
 
+// The dots are drawn at twice the size, so that they and their shift fall between pixels.
+test "a row of dots is never surely found at the wrong dot" {
+  set_time_limit(120s)
+  (pitch, size) = (each(8..=15), each(4, 6))
+  var dots = Plane.blank(Rect.sized(-20, 0, 136, 96))
+  for left in -20..116 by pitch {
+    paper.paint(edit dots, Rect.sized(left, 46, size, size), 255)
+  }
+
+  scans = List.filled_by(8, shift => dots.crop(Rect.sized(-shift, 0, 96, 96)).shrunk(2).blurred())
+  for shift, scan in scans {
+    :found(found) = find(scans[0], scan, Rect.sized(8, 8, 32, 32), 5) else panic("not found")
+    expect found.x_certainty == :guess or (found.shift.x - F64(shift) / 2.0).abs() < 0.5
+    expect found.y_certainty != :guess and found.shift.y.abs() < 0.5
+  }
+}
+
 test "blank, erased and different squares are told apart" {
   (page, blank) = (page_with("Buyer", "pays 30"), Plane.blank(page_area))
   expect find(blank, page, square, 5) == :blank
