@@ -19,7 +19,7 @@ const landmark_side = 32
 const landmark_reach_divisor = 10
 
 const tile_side = 64
-const tile_reach = 5
+const tile_reach = patch.near_reach
 
 // The waves are measured in quarters of tiles, of which at least nine go from one crest to the
 // next.

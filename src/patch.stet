@@ -17,6 +17,9 @@ const least_clean_correlation = 0.95
 // and the stem of a letter several times as much.
 const least_firmness = 60_000
 
+// How far a square is looked for once the page is roughly in place.
+pub const near_reach = 5
+
 // How well one part of a shift is known. A ruled line only shows a move across it, and a row of
 // dots fits in many places, so a part may be a mere guess. A weak one rests on so little ink, such
 // as the end of a line, that a small change could fake it.
@@ -251,25 +254,33 @@ fn match_at(
   // A shift is sure if it's inside the search, and every clearly different one fits clearly worse.
   // The margin is small enough that the end of a long line makes that much difference.
   worse = cost + cost / 8 + warp.whole((ours + theirs) / 400.0)
-  (x_spread, y_spread) = shifts.spread_below(worse, x, y)
-  is_x_sure = x.abs() < shifts.reach and x_spread < 2
-  is_y_sure = y.abs() < shifts.reach and y_spread < 2
-
   var shift = Point { x: F64(x), y: F64(y) }
   var x_certainty = Certainty.guess, y_certainty = Certainty.guess
-  if is_x_sure {
+  if x.abs() < shifts.reach {
     (before, after) = (shifts.at(x - 1, y), shifts.at(x + 1, y))
-    shift.x += lowest_point(before, cost, after)
-    x_certainty = certainty(before, cost, after)
+    if shifts.spread_below(worse + handicap(shifts.reach, before, cost, after), x, y).0 < 2 {
+      shift.x += lowest_point(before, cost, after)
+      x_certainty = certainty(before, cost, after)
+    }
   }
 
-  if is_y_sure {
+  if y.abs() < shifts.reach {
     (before, after) = (shifts.at(x, y - 1), shifts.at(x, y + 1))
-    shift.y += lowest_point(before, cost, after)
-    y_certainty = certainty(before, cost, after)
+    if shifts.spread_below(worse + handicap(shifts.reach, before, cost, after), x, y).1 < 2 {
+      shift.y += lowest_point(before, cost, after)
+      y_certainty = certainty(before, cost, after)
+    }
   }
 
   Match { center: warp.center_of(square), shift, x_certainty, y_certainty }
+}
+
+// Being half a pixel off costs up to a third of what a whole pixel does. The right shift may be
+// that far off, while one that's a dot farther along a row of dots falls on a pixel. A wide search
+// isn't so strict, because it needs all the matches that it can get, and its wrong ones are
+// outvoted.
+fn handicap(reach: Int, before: Int, middle: Int, after: Int) -> Int {
+  if reach > near_reach { 0 } else { (before + after - 2 * middle) / 6 }
 }
 
 fn certainty(before: Int, middle: Int, after: Int) -> Certainty {

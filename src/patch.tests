@@ -94,13 +94,16 @@ test "a line is found under handwriting, but only weakly" {
   expect under.y_certainty == :weak and (under.shift.y - 2.0).abs() < 0.3
 }
 
+// A shift's cost, its squared length, and how far it goes down and across.
+type Trial = (Int, Int, Int, Int)
+
 // Works on one pixel at a time, and shares no sums with the others.
 fn plain_find(approved: Plane, scan: Plane, area: Rect, reach: Int, boxes: [Rect] = []) -> Finding {
   ours = approved.crop(area).pixels
   if not plain_has_ink(ours) { return :blank }
   if not plain_has_ink(scan.crop(area.grown(reach)).pixels) { return :erased }
 
-  var tried = List<(Int, Int, Int, Int)>()
+  var tried = List<Trial>()
   for y in -reach..=reach {
     for x in -reach..=reach {
       var cost = 0
@@ -121,7 +124,6 @@ fn plain_find(approved: Plane, scan: Plane, area: Rect, reach: Int, boxes: [Rect
   }
 
   worse = cost + cost / 8 + warp.whole((our_part + their_part) / 400.0)
-  rivals = tried.filter(other => other.0 < worse)
   (count, at) = (2 * reach + 1, (y + reach) * (2 * reach + 1) + x + reach)
   var found = Match {
     center: warp.center_of(area),
@@ -130,17 +132,25 @@ fn plain_find(approved: Plane, scan: Plane, area: Rect, reach: Int, boxes: [Rect
     y_certainty: :guess,
   }
 
-  if x.abs() < reach and rivals.all(other => (other.3 - x).abs() < 2) {
+  if x.abs() < reach
+      and plain_rivals(tried, at, 1, worse, reach).all(other => (other.3 - x).abs() < 2) {
     found.shift.x += lowest_point(tried[at - 1].0, cost, tried[at + 1].0)
     found.x_certainty = certainty(tried[at - 1].0, cost, tried[at + 1].0)
   }
 
-  if y.abs() < reach and rivals.all(other => (other.2 - y).abs() < 2) {
+  if y.abs() < reach
+      and plain_rivals(tried, at, count, worse, reach).all(other => (other.2 - y).abs() < 2) {
     found.shift.y += lowest_point(tried[at - count].0, cost, tried[at + count].0)
     found.y_certainty = certainty(tried[at - count].0, cost, tried[at + count].0)
   }
 
   :found(found)
+}
+
+// Half a pixel along the axis costs up to a third of what a whole one does.
+fn plain_rivals(tried: [Trial], best: Int, step: Int, worse: Int, reach: Int) -> List<Trial> {
+  whole_pixel = (tried[best - step].0 + tried[best + step].0) / 2 - tried[best].0
+  tried.filter(other => other.0 < worse + if reach <= 5 { whole_pixel / 3 } else { 0 })
 }
 
 fn plain_has_ink(pixels: [u8]) -> Bool { (pixels.max() else 0) - (pixels.min() else 0) >= 16 }
