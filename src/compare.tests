@@ -130,6 +130,15 @@ test "a stroke along the inside of a box's edge isn't a change, though it wobble
   expect found.changes == [] and found.box_ink[0] > 0
 }
 
+test "a signature that touches the next box doesn't make that one signed" {
+  (upper, lower) = (Rect.sized(40, 400, 200, 50), Rect.sized(40, 450, 200, 50))
+  var sheet = form()
+  paper.paint(edit sheet, Rect.sized(100, upper.bottom - 4, 80, 4), 255)
+  found = compared(form(), sheet, Scanner.wavy(0), [upper, lower])
+  expect found.changes == [] and found.box_ink[0] > 0
+  expect found.box_ink[1] == 0
+}
+
 test "where nothing has wobbled, a stroke may not leave its box at all" {
   var sheet = form()
   paper.paint(edit sheet, Rect.sized(100, first_box.top - 1, 80, 4), 255)
