@@ -107,7 +107,7 @@ fn compare_whitened(
       rim = if has_all_print(page.sheet, scan, boxes) { 0 } else { allowed.tolerance }
       result is some(found)
         and reports_changes(found.changes, differences.counted, boxes, allowed, rim)
-        and reports_box_ink(found.box_ink, differences.insides, allowed)
+        and reports_box_ink(found.box_ink, differences.insides, boxes, allowed, rim)
     }
   }
 
@@ -414,7 +414,13 @@ fn Overlay.compare(
     limits,
     spill,
   )
-  claim reports_box_ink(result.box_ink, @differences(boxes, limits.tolerance).insides, limits)
+  claim reports_box_ink(
+    result.box_ink,
+    @differences(boxes, limits.tolerance).insides,
+    boxes,
+    limits,
+    spill,
+  )
 
   // Even without the shortcut, a scan that's redrawn just as its page is gives no differences.
   claim every whole: Whole {
@@ -437,7 +443,7 @@ fn Overlay.compare(
   }
 
   (changes, speck_count) = changes_in(differences, boxes, limits, spill)
-  box_ink = insides.map(inside => new_ink_in(inside, limits))
+  box_ink = insides.map(inside => new_ink_in(inside, apart_from(inside.area, boxes), limits, spill))
   var found = Comparison { changes, speck_count, box_ink }
   if draws_crops {
     places = changes.map(mark => mark.area) + boxes.list()
@@ -472,8 +478,12 @@ fn changes_in(
   (changes, all.size - changes.size)
 }
 
-fn new_ink_in(inside: Sheet, limits: Limits) -> Int {
-  claim is_new_ink(result, inside, limits)
+fn apart_from(box: Rect, boxes: [Rect]) -> List<Rect> {
+  boxes.filter(other => other.overlap(box) is none)
+}
+
+fn new_ink_in(inside: Sheet, others: [Rect], limits: Limits, spill: Size) -> Int {
+  claim is_new_ink(result, inside, others, limits, spill)
 
   box_marks = marks.group(inside, limits.cell_side)
   box_marks.sum(mark => if mark.added > limits.speck_size { mark.added } else { 0 })

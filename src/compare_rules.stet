@@ -58,18 +58,29 @@ spec fn is_beyond_rims(differences: Sheet, area: Rect, boxes: [Rect], rim: Int) 
   }
 }
 
-spec fn reports_box_ink(box_ink: [Int], insides: [Sheet], limits: Limits) -> Bool {
-  box_ink.size == insides.size
-    and every i, inside in insides { is_new_ink(box_ink[i], inside, limits) }
+spec fn reports_box_ink(
+  box_ink: [Int],
+  insides: [Sheet],
+  boxes: [Rect],
+  limits: Limits,
+  rim: Int,
+) -> Bool {
+  box_ink.size == insides.size and every i, inside in insides {
+    is_new_ink(box_ink[i], inside, apart_from(inside.area, boxes), limits, rim)
+  }
 }
 
 // A box has new ink if a small patch has more than a speck of it, and never more than was added.
-spec fn is_new_ink(pixels: Int, inside: Sheet, limits: Limits) -> Bool {
+// What's wholly on the rims of the `others` is theirs, so a box that has nothing else is empty.
+spec fn is_new_ink(pixels: Int, inside: Sheet, others: [Rect], limits: Limits, rim: Int) -> Bool {
   0 <= pixels <= marks.count_in(inside, inside.area, difference.added)
-    and (pixels == 0 or not inside.is_blank())
+    and (pixels == 0
+      or is_beyond_rims(inside, inside.area, others, rim)
+      or marks.count_in(inside, inside.area, difference.removed) > 0)
     and every patch: Rect {
       if marks.is_small(patch, limits.cell_side)
-          and marks.count_in(inside, patch, difference.added) > limits.speck_size {
+          and marks.count_in(inside, patch, difference.added) > limits.speck_size
+          and is_beyond_rims(inside, patch, others, rim) {
         pixels > 0
       }
     }
