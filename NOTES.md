@@ -26,7 +26,8 @@
 
 ## Other rules
 - Ink that's removed from inside a signature box is a change. Any mark that's added there and is
-  larger than a speck is new ink, whether or not it's a signature.
+  larger than a speck is new ink, whether or not it's a signature. The exception is one that may have
+  wobbled out of a box next to it, by the rule below. Ink where two boxes overlap counts for both.
 - An empty box is reported, and doesn't affect the verdict.
 - The part of a signature that's outside its box is a change.
 - Handwriting may wobble out of its box by the tolerance. So new ink that lies wholly that close to a

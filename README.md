@@ -77,8 +77,9 @@ where its ink is drawn. Both are only tested, and so is that the alignment is ri
   least 8 pixels, and at least 16 on a letter page at 300 dpi. Joining sparser pixels into one change
   is only tested.
 - The ranking has exactly the pages' changes, each under its own page, with the largest first.
-- A box has new ink if such a square in it has more added pixels than a speck does, and it's never
-  given more than were added, or another box's.
+- A box has new ink if such a square in it has more added pixels than a speck does, and they aren't all
+  on the rim of a box beside it. A box that differs only by ink on such a rim has none. It's never
+  given more than were added, or another box's count.
 
 **Ink in a box doesn't excuse a change outside it.** NOTES.md has two cases in which it still can.
 - Pixels outside the boxes are judged as if the redrawn scan's boxes were as they were approved. Inside

@@ -482,11 +482,15 @@ fn apart_from(box: Rect, boxes: [Rect]) -> List<Rect> {
   boxes.filter(other => other.overlap(box) is none)
 }
 
+// Leaves out handwriting that may have wobbled in from the `others`.
 fn new_ink_in(inside: Sheet, others: [Rect], limits: Limits, spill: Size) -> Int {
   claim is_new_ink(result, inside, others, limits, spill)
 
   box_marks = marks.group(inside, limits.cell_side)
-  box_marks.sum(mark => if mark.added > limits.speck_size { mark.added } else { 0 })
+  box_marks.sum(mark => {
+    is_own = mark.added > limits.speck_size and not is_spilled(mark, inside, others, spill)
+    if is_own { mark.added } else { 0 }
+  })
 }
 
 // In a crop, each box shows the differences that are `inside` it.
