@@ -85,6 +85,13 @@ test "a palette counts even after the pixels, and the last one wins" {
   expect decode(concat([signature, header, palette, pixels, short, end])) fails :damaged
 }
 
+test "transparency that comes after the pixels doesn't wipe out their ink" {
+  pixels = chunk("IDAT", gzip.compress([0, 1], format: :zlib))
+  late = chunk("tRNS", [0, 1])
+  file = concat([signature, header_chunk(1, 1, :gray), pixels, late, chunk("IEND", [])])
+  expect decode(file) fails :damaged
+}
+
 test "the compressed rows have to be whole, with nothing after them" {
   (header, end) = (header_chunk(1, 1, :gray), chunk("IEND", []))
   packed = gzip.compress([0, 7], format: :zlib)
