@@ -92,6 +92,53 @@ test "transparency that comes after the pixels doesn't wipe out their ink" {
   expect decode(file) fails :damaged
 }
 
+// Each letter stands for a chunk: a palette, transparency, the pixels, another frame or a comment.
+fn file_with(letters: Str, color_type: ColorType) -> List<u8> {
+  channels = color_type.channels
+  chunks = letters.bytes.flat_map(letter => match letter {
+    'P' => chunk("PLTE", [0, 0, 0])
+    'T' => chunk("tRNS", List.filled(if color_type == :indexed { 1 } else { 2 * channels }, u8(0)))
+    'I' => chunk("IDAT", gzip.compress(List.filled(1 + channels, u8(0)), format: :zlib))
+    'F' => chunk("fdAT", [])
+    else => chunk("tEXt", [])
+  })
+
+  concat([signature, header_chunk(1, 1, color_type), chunks, chunk("IEND", [])])
+}
+
+fn is_read(file: [u8]) -> Bool {
+  _ = decode(file) catch _ { return false }
+  true
+}
+
+test "a file is read exactly when its chunks are in the standard's order" {
+  set_time_limit(120s)
+  (color_type, allowed) = each((ColorType.color, "I PI TI PTI"), (:indexed, "PI PTI"))
+  for number in 0..5 * 5 * 5 * 5 {
+    letters = [1, 5, 25, 125].map(place => ["P", "T", "I", "F", "c"][number / place % 5]).join("")
+    is_allowed = allowed.words().has(letters.replace("c", ""))
+    expect (letters, is_read(file_with(letters, color_type))) == (letters, is_allowed)
+  }
+}
+
+test "transparency is read exactly when it fits the picture's samples" {
+  for size in 1..=7 {
+    (alpha, palette) = (chunk("tRNS", List.filled(size, u8(0))), chunk("PLTE", [0; 9]))
+    expect is_read(file_of(1, 1, [8, 0, 0, 0, 0], [0, 0], alpha)) == (size == 2)
+    expect is_read(file_of(1, 1, [8, 2, 0, 0, 0], [0; 4], alpha)) == (size == 6)
+    expect is_read(file_of(1, 1, [8, 3, 0, 0, 0], [0, 0], palette + alpha)) == (size <= 3)
+    expect is_read(file_of(1, 1, [1, 3, 0, 0, 0], [0, 0], palette + alpha)) == (size <= 2)
+  }
+
+  for depth in [1, 2, 4, 8] {
+    for sample in [(1 << depth) - 1, 1 << depth] {
+      alpha = chunk("tRNS", u16(sample).be_bytes())
+      expect is_read(file_of(1, 1, [u8(depth), 0, 0, 0, 0], [0, 0], alpha))
+        == (sample < (1 << depth))
+    }
+  }
+}
+
 test "the compressed rows have to be whole, with nothing after them" {
   (header, end) = (header_chunk(1, 1, :gray), chunk("IEND", []))
   packed = gzip.compress([0, 7], format: :zlib)
