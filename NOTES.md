@@ -55,4 +55,7 @@
 - A file that can't be read, a folder with no pages, or a box that isn't on its page ends the run with
   no verdict, and leaves any earlier report as it was. If several pages are at fault, any one of them
   may be named.
+- A PNG file is refused if it's animated, or if its palette or transparency is repeated, out of place or
+  doesn't fit, since a viewer may show something else. Its gamma and color profile are ignored, and
+  what's transparent is white paper.
 - The report can't replace an input, or go in an input folder.

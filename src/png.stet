@@ -22,6 +22,10 @@ data Header { area: Rect, color_type: ColorType, depth: Int, is_interlaced: Bool
 // The chunks that say what the samples mean.
 data Contents { header: Header, palette: List<u8> = [], transparency: List<u8> = [] }
 
+// Those chunks have to come in this order. Viewers disagree about one that's out of place or
+// doesn't fit, so a reader of the contract could see ink that this program doesn't.
+type Stage = header | palette | transparency | pixels
+
 // The pixels that one pass of an interlaced file holds.
 data Pass { left: Int, top: Int, x_step: Int, y_step: Int }
 
@@ -66,30 +70,17 @@ pub fn stream_rows<E>(
   read_at: fn(Int, edit [u8]) fails E | Problem,
   use: fn(Rect, Int, [u8]),
 ) {
-  var (painter, contents) = read_chunks(size, none, read_at, use)
-
-  // The standard puts the colors before the pixels, but they count wherever they are.
-  if painter.contents != contents { painter = read_chunks(size, contents, read_at, use).0 }
-  painter.finish(use)
-}
-
-// Paints the pixels as they come, with the colors that came before them unless they're `known`.
-fn read_chunks<E>(
-  size: Size,
-  known: Contents?,
-  read_at: fn(Int, edit [u8]) fails E | Problem,
-  use: fn(Rect, Int, [u8]),
-) -> (Painter, Contents) {
   var input = Input.new(size, signature.size), body = List<u8>()
   first_name = input.read_chunk(read_at, (_, piece) => body.extend(piece))
   if first_name != "IHDR".bytes { fail Problem.damaged }
 
   var contents = Contents { header: read_header(body) }, painter: Painter? = none
+  var stage = Stage.header
   loop {
     body.clear()
     name = input.read_chunk(read_at, (kind, piece) => match kind {
       ['I', 'D', 'A', 'T'] => {
-        if painter is none { painter = Painter.new(known else contents, size) }
+        if painter is none { painter = Painter.new(contents, size) }
         if edit painter is some(started) { started.add(piece, use) }
       }
       ['P', 'L', 'T', 'E'] | ['t', 'R', 'N', 'S'] => body.extend(piece)
@@ -98,9 +89,19 @@ fn read_chunks<E>(
 
     match name {
       ['I', 'E', 'N', 'D'] => break
-      ['P', 'L', 'T', 'E'] => contents.palette = body
-      ['t', 'R', 'N', 'S'] => contents.transparency = body
-      ['I', 'D', 'A', 'T'] => {}
+      ['P', 'L', 'T', 'E'] => {
+        if stage != :header { fail Problem.damaged }
+        (stage, contents.palette) = (:palette, body)
+      }
+      ['t', 'R', 'N', 'S'] => {
+        if stage is :transparency | :pixels or not contents.allows_transparency(body) {
+          fail Problem.damaged
+        }
+
+        (stage, contents.transparency) = (:transparency, body)
+      }
+      ['I', 'D', 'A', 'T'] => stage = :pixels
+      ['f', 'd', 'A', 'T'] => fail Problem.trailing_data  // It's another frame of an animation.
       ['a'..='z', ..] => {}  // A small first letter marks a chunk that may be skipped.
       else => fail Problem.damaged
     }
@@ -110,7 +111,18 @@ fn read_chunks<E>(
     if not input.next_piece(size, read_at).trim().is_empty() { fail Problem.trailing_data }
   }
 
-  (painter else fail Problem.damaged, contents)
+  var finished = painter else fail Problem.damaged
+  finished.finish(use)
+}
+
+fn Contents.allows_transparency(self, body: [u8]) -> Bool {
+  Header { color_type, depth, .. } = @header
+  match color_type {
+    :gray | :color => body.size == 2 * color_type.channels
+      and body.chunks(2).all(sample => Int(sample.load_be16(0)) < (1 << depth))
+    :indexed => not @palette.is_empty() and body.size <= min(@palette.size / 3, 1 << depth)
+    :gray_alpha | :color_alpha => true  // It has no effect on these.
+  }
 }
 
 // How much is read, and how much is unpacked, at a time. These were the fastest sizes.

@@ -64,9 +64,9 @@ test "no contents cause a panic" (
   for depth in [1, 2, 4, 8, 16] {
     var rows = List.filled(1 + (3 * color_type.channels * depth).ceil_div(8), fill)
     rows[0] = fill % 5
-    extra = chunk("PLTE", palette) + chunk("tRNS", alpha)
-    _ = decode(file_of(3, 1, [u8(depth), color_type.code, 0, 0, 0], rows, extra)) catch _ {
-      continue
+    for size in [alpha.size, 1, 2, 6] {
+      extra = chunk("PLTE", palette) + chunk("tRNS", alpha.first_items(size))
+      _ = is_read(file_of(3, 1, [u8(depth), color_type.code, 0, 0, 0], rows, extra))
     }
   }
 }
@@ -76,13 +76,15 @@ fn header_chunk(width: u32, height: u32, color_type: ColorType) -> List<u8> {
   chunk("IHDR", concat([width.be_bytes(), height.be_bytes(), layout]))
 }
 
-test "a palette counts even after the pixels, and the last one wins" {
+test "a palette after the pixels is refused" {
   (header, end) = (header_chunk(2, 1, :indexed), chunk("IEND", []))
   pixels = chunk("IDAT", gzip.compress([0, 0, 1], format: :zlib))
   (short, palette) = (chunk("PLTE", [9, 9, 9]), chunk("PLTE", [0, 0, 0, 55, 55, 55]))
-  expect decode(concat([signature, header, pixels, palette, end])).pixels == [255, 200]
-  expect decode(concat([signature, header, short, pixels, palette, end])).pixels == [255, 200]
+  expect decode(concat([signature, header, pixels, palette, end])) fails :damaged
+  expect decode(concat([signature, header, short, pixels, palette, end])) fails :damaged
   expect decode(concat([signature, header, palette, pixels, short, end])) fails :damaged
+  expect decode(concat([signature, header, chunk("IDAT", []), palette, pixels, end])) fails :damaged
+  expect decode(concat([signature, header, palette, pixels, end])).pixels == [255, 200]
 }
 
 test "transparency that comes after the pixels doesn't wipe out their ink" {
