@@ -28,6 +28,10 @@ test "a second page in the file isn't passed over" {
   expect decode(file("P5 1 1 255\n", [7, '\n'])).pixels == [248]
 }
 
+test "a picture can't hide in what looks like a comment" {
+  expect decode(file("P5 #\r1 1 255 ", [0]) + file("\n1 1 255\n", [255])) fails :trailing_data
+}
+
 test "impossible headers and samples are refused" {
   expect decode("P2 1 1 255\n0") fails :unknown_format
   expect decode("P5 0 1 255\n") fails :bad_size
