@@ -32,6 +32,12 @@ test "a picture can't hide in what looks like a comment" {
   expect decode(file("P5 #\r1 1 255 ", [0]) + file("\n1 1 255\n", [255])) fails :trailing_data
 }
 
+test "a comment before any number ends with its line, however that ends" {
+  gaps = [" ", " # 9\n", " # 9\r", " # 9\r\n", "\r#\r# 9\n"]
+  header = "P5{each(gaps)}2{each(gaps)}1{each(gaps)}255\n"
+  expect decode(file(header, "\r\n")) == Plane { area: Rect.sized(0, 0, 2, 1), pixels: [242, 245] }
+}
+
 test "impossible headers and samples are refused" {
   expect decode("P2 1 1 255\n0") fails :unknown_format
   expect decode("P5 0 1 255\n") fails :bad_size
