@@ -56,11 +56,16 @@ fn read_scaled_row(samples: [u8], channels: Int, depth: Int, shades: [u8], edit 
 
 const blanks = ascii_set(" \t\r\n")
 const digits = ascii_set("0123456789")
+const line_ends = ascii_set("\r\n")
 
 // Reads a number of the header, after any blanks and comments. At least one byte follows it.
 fn read_number(file: [u8], edit at: Int) -> Int {
   at = file.skip(at, blanks)
-  while file.get(at) == '#' { at = file.skip(at + file[at..].find_or_end('\n'), blanks) }
+  while file.get(at) == '#' {
+    length = file[at..].find_in(line_ends) else fail Problem.truncated
+    at = file.skip(at + length, blanks)
+  }
+
   start = at
   at = file.skip(start, digits)
   if at == file.size { fail Problem.truncated }
