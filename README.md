@@ -79,7 +79,7 @@ where its ink is drawn. Both are only tested, and so is that the alignment is ri
 - The ranking has exactly the pages' changes, each under its own page, with the largest first.
 - A box has new ink if such a square in it has more added pixels than a speck does, and they aren't all
   on the rim of a box beside it. A box that differs only by ink on such a rim has none. It's never
-  given more than were added, or another box's count.
+  given more than were added, or another box's count. Finding all the boxes beside it is only tested.
 
 **Ink in a box doesn't excuse a change outside it.** NOTES.md has two cases in which it still can.
 - Pixels outside the boxes are judged as if the redrawn scan's boxes were as they were approved. Inside
@@ -93,11 +93,11 @@ where its ink is drawn. Both are only tested, and so is that the alignment is ri
 
 **A page that can't be aligned is never called unchanged.**
 - The program exits with 0 only if every page has a comparison, and none has a change.
-- The check of a page reads that page and its own scan, and uses its own boxes. That the checks' results
-  are collected in the pages' order is only tested.
+- The check of a page opens that page and its own scan, and uses its own boxes. Listing the folders,
+  giving each file's rows to the right reader, and keeping the results in order are only tested.
 - A scan that differs from its page gets no comparison unless it's aligned. Unless the page is blank,
-  boxes and all, that takes one tile found, and no more unlike than found. Judging each tile is only
-  tested.
+  boxes and all, that takes one tile found, and no more unlike than found. Judging each tile, and whether
+  the page is blank, is only tested.
 
 **Identical pages give exactly zero differences.**
 - The same rows of pixels, read once as the page and once as the scan, are whitened alike and give no

@@ -479,6 +479,11 @@ fn changes_in(
 }
 
 fn apart_from(box: Rect, boxes: [Rect]) -> List<Rect> {
+  // A box isn't apart from itself, or its own rim would excuse its signature.
+  claim every other in result {
+    every x: Int, y: Int { not (box.has(x, y) and other.has(x, y)) }
+  }
+
   boxes.filter(other => other.overlap(box) is none)
 }
 

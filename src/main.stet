@@ -85,6 +85,9 @@ fn stream_rows(file: io.File, use: fn(Rect, Int, [u8])) {
 
 fn read_pictures(page_path: Path, scan_path: Path, areas: [Rect]) -> (Page, RawScan) {
   claim before readers.pair(given) { given == areas }
+  claim if succeeds {
+    open_picture(page_path) returned _ and open_picture(scan_path) returned _
+  }
 
   (page_file, scan_file) = (open_picture(page_path), open_picture(scan_path))
   var (page_reader, scan_reader) = readers.pair(areas)
