@@ -7,7 +7,8 @@ points out marks that were added or removed, and says which signature boxes have
     tmp/pagecheck example/approved example/signed --boxes example/boxes.txt --report tmp/report.html
 
 It prints this, and writes one HTML file with a crop of each change and each box. A crop shows the
-approved page, the scan and their differences side by side.
+approved page, the scan and their differences side by side. A page that's identical to its scan, or
+that wasn't compared, has no crops.
 
     page 1: 2 changes
     page 2: unchanged
@@ -30,10 +31,12 @@ found but a page couldn't be aligned.
   down, if they're smooth and at least 600 pixels (2 inches) from crest to crest. Higher or shorter
   waves may be reported as changes, first at the ends of ruled lines. Waves are measured from the
   print, so a ruled line needs some text in its rows, such as "Date:". On pages whose lines had none,
-  about 1 simulated scan in 100 got a false change.
+  about 1 simulated scan in 100 got a false change. On a page with nothing but a line that's signed over,
+  4 of 20 did. A page of nearly identical rows was aligned a row off, and so called changed, in 3 of 150.
 - `--boxes FILE` has a line `PAGE LEFT TOP WIDTH HEIGHT NAME` for each signature box. These and all
   reported places are in the approved page's pixels.
-  Keep each box at least twice the tolerance from any print that runs beside it. NOTES.md says why.
+  Keep each box at least twice the tolerance from any print that runs beside it, and let it take in its
+  printed frame. NOTES.md says why.
 - `--tolerance N` is how many pixels ink may stray, which is 2 at 300 dpi. A change that stays so
   close to the old ink can't be seen, such as an i that becomes an l, or a 6 that becomes an 8 in
   print smaller than about 9 points. `--tolerance 1` finds those, but needs a sharp gray scan.
