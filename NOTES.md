@@ -1,41 +1,23 @@
 # Notes
 
 ## Open questions
-- **Should print that runs close beside a signed box count as changed?** Rule 2 can fail there. A scan
-  smears a stroke along the inside of the edge a pixel or two outward, where it looks like print that
-  wobbled. So it can hide an erased line that's within twice the tolerance of the box. At 300 dpi, a
-  one-pixel line within 2 pixels of the box was missed in 15 of 20 simulated scans, and a three-pixel one in
-  3 of 18. Reporting such print would break rule 6 for honest signatures, so here it isn't.
 - **Should a frame that's printed just outside a box help to align the page?** Print within about 14
   pixels of a box doesn't, so that handwriting can't stand in for it, and rule 6 can fail there. An
   untouched one-pixel frame got a false change in 9 of 20 simulated scans when it touched the box, and
   in 3 of 40 when it was 4 or 8 pixels away. Using it would let a box's ink drag the page.
-- **Should an upside-down scan be accepted if the page's print would fit in its boxes?** Rule 2 can fail
-  there too. Someone can copy all the print into a large box, upside down, and replace the original. The
-  sheet then looks just like an honest one that was scanned upside down, and here it passes. So does a sheet
-  whose print was all moved into a box nearby, which looks like a shifted scan.
-- **How far may a signature stick out of its box unseen?** The part outside is a change, but
-  handwriting that only touches the edge isn't, and a scan can move it over by a pixel or two. Here
-  it may stray as far as other ink, by the tolerance. See the rule on that below. So a hairline that's
-  drawn along the outside of an empty box passed in 6 of 10 simulated scans.
-- **Should a scan that's cut short be called unchanged?** Here it is, if the part that's missing was
-  blank when it was approved. That can be a quarter of the page, and a clause that was added there isn't
-  seen. It could be called not verified, beyond some margin that every shifted scan would need.
-- **Should dark shading, or very fine pale lines, be judged more strictly?** Black text that's added on
-  shading of two thirds of black is never seen, and on 55% it's sometimes missed. A one-pixel line can be
-  missed at up to half of black. Seeing those would leave less room for a scanner's fading and grain.
 
 ## Rules that must always hold
 1. Ink that was added and ink that was removed are both reported.
-2. Ink that's added inside a signature box never hides a change outside it. The open questions say
-   where the program still falls short of this.
+2. Ink that's added inside a signature box never hides a change outside it, even a change to its
+   frame, apart from README.md's limits.
 3. A page that can't be aligned is never called unchanged.
 4. Identical pages give exactly zero differences.
 5. A contract is called unchanged only if every one of its pages was compared and found unchanged.
 6. A page that differs only by handwriting inside its boxes, and by wobble within README.md's limit,
-   is unchanged. The program still falls short of this for a frame around a box, and for the pages
-   that README.md names.
+   is unchanged, and a box that nobody wrote in has no new ink. The program still falls short of this
+   for a frame around a box, and for the pages that README.md names.
 7. Small real changes are found, such as an added comma, an altered digit, or ink erased in a box.
+8. A page that's cut short is never called unchanged.
 
 ## Other rules
 - Ink that's removed from inside a signature box is a change. Any mark that's added there and is
@@ -60,6 +42,12 @@
   8 degrees from square, if its proportions differ by more than 1.35 times or its resolution by more
   than 4.5 times, or if fewer than half of the tiles that have ink in both versions match. A tile that's
   covered by handwriting in a box doesn't count.
+- An aligned page is cut short if the middle of any of its edges lies beyond the scan by more than a
+  twentieth of the page's height (top and bottom) or width (sides), whichever way up it was scanned.
+  That's measured to the nearest of the page's pixels. It's still compared, and print in the missing part
+  is reported as removed. A box on it that has no new ink, and isn't wholly in the scan, is not checked.
+- If a page is cut short, any change still exits with 1. Otherwise the exit is 3, and a page that
+  couldn't be aligned decides the last line.
 - A blank approved page is aligned with any scan of a fitting size, whose marks are then all additions.
   Any other page needs a tile that matches, even if all its print is in its boxes.
 - Names sort without regard to case, and numbers in them by value. Hidden files are skipped, and any

@@ -36,7 +36,7 @@ found but a page couldn't be aligned.
 - `--boxes FILE` has a line `PAGE LEFT TOP WIDTH HEIGHT NAME` for each signature box. These and all
   reported places are in the approved page's pixels.
   Keep each box at least twice the tolerance from any print that runs beside it, and let it take in its
-  printed frame. NOTES.md says why.
+  printed frame.
 - `--tolerance N` is how many pixels ink may stray, which is 2 at 300 dpi. A change that stays so
   close to the old ink can't be seen, such as an i that becomes an l, or a 6 that becomes an 8 in
   print smaller than about 9 points. `--tolerance 1` finds those, but needs a sharp gray scan.
@@ -46,6 +46,15 @@ Three hundred letter pages at 300 dpi, with PNG scans of 5 to 10 MB, take about 
 four cores with AVX-512, and about 5.5 s on the same cores without it. Each page in progress needs
 about 20 MB. The largest page takes about 0.6 s and 700 MB. A page with signature boxes needs a byte
 more for each pixel of its scan.
+
+## Limits
+A scan can't tell these from honest sheets.
+- Handwriting may stray out of its box by the tolerance, and so a hairline that close to a box may pass.
+- Within twice the tolerance of a box, a stroke in it may be taken for print that wobbled, and so hide
+  that the print was erased.
+- A sheet whose whole print was moved or turned looks like a shifted or turned scan, even if the print
+  is now in a box.
+- Marks on shading of about half of black or more, and very fine pale lines, can be missed.
 
 ## How it works
 src/png.stet decodes a file as it's read, and src/prepare.stet whitens the paper and makes small copies
@@ -84,7 +93,7 @@ where its ink is drawn. Both are only tested, and so is that the alignment is ri
   on the rim of a box beside it. A box that differs only by ink on such a rim has none. It's never
   given more than were added, or another box's count. Finding all the boxes beside it is only tested.
 
-**Ink in a box doesn't excuse a change outside it.** NOTES.md has two cases in which it still can.
+**Ink in a box doesn't excuse a change outside it.** The limits above say where it still can.
 - Pixels outside the boxes are judged as if the redrawn scan's boxes were as they were approved. Inside
   them, removals still count.
 - A box's rim is no wider than the tolerance, and excuses only added ink. There's no rim if the scan has
