@@ -1,4 +1,5 @@
 // These tests run the real main on a simulated machine.
+import file_details
 import server/scenarios { CommandResult, read_file, read_file_bytes, run_command, write_file }
 import /test/paper { Printer }
 import ./plane { Plane }
@@ -14,7 +15,7 @@ fn with_dot(take page: Plane, side: Size) -> Plane {
   page
 }
 
-fn with_pages(pages: [(Str, Plane)], scene: fn()) {
+fn with_pages<E>(pages: [(Str, Plane)], scene: fn() fails E) {
   scenarios.run(main, autostart: false, () => {
     for (name, page) in pages { write_file(name, paper.to_pgm(page)) }
     scene()
@@ -313,6 +314,22 @@ test "the report never replaces an input, or becomes a page" with scenarios {
     result = run_command("page scans --boxes boxes --report {target}")
     expect result.exit_code == 2 and result.stderr.contains("the report can't replace")
     expect read_file_bytes(target) == before
+  })
+}
+
+test "the report doesn't become a page through a link" with scenarios {
+  page = slip("Pay 3")
+  with_pages([("pages/1", page), ("scans/1", page), ("filed/1", page)], () => {
+    folder = each("pages", "scans", "filed")
+    file_details.make_symlink(system.any_path("{folder}/out.html"), "link")
+    file_details.make_symlink("../link", "filed/chain")
+    result = run_command("pages scans --report {each("link", "filed/chain")}")
+    if folder == "filed" {
+      expect result.exit_code == 0 and read_file("filed/out.html") is not none
+    } else {
+      expect result == run_command("pages scans --report {folder}/out.html")
+      expect result.exit_code == 2 and read_file("{folder}/out.html") is none
+    }
   })
 }
 

@@ -35,6 +35,15 @@ expect_exit 3 "$PROGRAM" example/approved/page-1.png example/signed/page-2.png
 expect_exit 2 "$PROGRAM" example/approved missing
 expect_text err 'no such file or folder'
 
+# The program's limits, which only the built one has, bear on where a link may lead.
+ln -s example/signed/new.html inward
+expect_exit 2 "$PROGRAM" example/approved example/signed --report inward
+expect_text err "the report can't replace example/signed, or go inside it"
+[ ! -e example/signed/new.html ]
+ln -s "$PWD/example/new.html" outward
+expect_exit 1 "$PROGRAM" example/approved example/signed --report outward
+expect_text example/new.html CHANGED
+
 # A pipe can't be read in pieces as a file is.
 mkfifo pipe
 cat example/signed/page-2.png > pipe &
