@@ -60,4 +60,4 @@
 - A PNG file is refused if it's animated, or if its palette or transparency is repeated, out of place or
   doesn't fit, since a viewer may show something else. Its gamma and color profile are ignored, and
   what's transparent is white paper.
-- The report can't replace an input, or go in an input folder.
+- The report can't replace an input, or go in an input folder, even through a link.

@@ -3,6 +3,7 @@
 // This is the only module that reads or writes files.
 import cli
 import cores
+import file_details
 import io
 import system
 import ./boxes { SignatureBox }
@@ -167,8 +168,11 @@ fn check_page(
 }
 
 fn refuse_to_overwrite(report_path: Path, input: cli.File) {
-  if io.is_within(report_path, input.path()) or io.is_same_file(report_path, input.path()) {
-    fail BadInput { message: "the report can't replace {input.text()}, or go inside it" }
+  // A save follows a link even to a file that doesn't exist yet, which `is_within` doesn't.
+  for path in [report_path, file_details.resolve_link(report_path)] {
+    if io.is_within(path, input.path()) or io.is_same_file(path, input.path()) {
+      fail BadInput { message: "the report can't replace {input.text()}, or go inside it" }
+    }
   }
 }
 
