@@ -49,6 +49,7 @@
 - If a page is cut short, any change still exits with 1. Otherwise the exit is 3, and a page that
   couldn't be aligned decides the last line.
 - A blank approved page is aligned with any scan of a fitting size, whose marks are then all additions.
+  Nothing shows where it lies, so it's cut short if its scan's length falls short by over a twentieth.
   Any other page needs a tile that matches, even if all its print is in its boxes.
 - Names sort without regard to case, and numbers in them by value. Hidden files are skipped, and any
   other file counts as a page. A page that's missing from the middle puts the later ones out of step.

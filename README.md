@@ -19,7 +19,7 @@ that wasn't compared, has no crops.
     CHANGED: the scan differs from what was approved
 
 It exits with 0 if the contract is unchanged, 1 if it changed, 2 for an error, and 3 if nothing was
-found but a page couldn't be aligned.
+found but a page couldn't be aligned or its scan was cut short.
 
 ## Using it
 - Give it two pictures, or two folders, whose files are paired in the order of their names. It reads
@@ -27,6 +27,10 @@ found but a page couldn't be aligned.
   `pdftoppm -r 300 contract.pdf folder/page`.
 - Use 300 dpi for both, and scan in gray or color. A coarser or black-and-white scan loses thin
   strokes, which are then reported as removed. A scan may be skewed, upside down or sideways.
+- Scan the whole sheet. A page is `cut short` if the middle of any of its edges lies beyond the scan by
+  more than a twentieth of its height or width. The rest is still compared, but it's never called
+  unchanged, and a box that's cut is `not checked` unless it has new ink. **A narrower strip can go
+  unseen,** along with anything that was added there.
 - A feeder's waves may move the rows of a page by up to 2 pixels each way at 300 dpi, both across and
   down, if they're smooth and at least 600 pixels (2 inches) from crest to crest. Higher or shorter
   waves may be reported as changes, first at the ends of ruled lines. Waves are measured from the
@@ -103,8 +107,10 @@ where its ink is drawn. Both are only tested, and so is that the alignment is ri
 - The boxes' print is used to align a page only if the page isn't found without it, or if some of it
   then seems missing. That handwriting doesn't mislead the alignment is only tested.
 
-**A page that can't be aligned is never called unchanged.**
-- The program exits with 0 only if every page has a comparison, and none has a change.
+**A page that can't be aligned, or is cut short, is never called unchanged.**
+- The program exits with 0 only if every page has a comparison, and none has a change or is cut short.
+- A page with print is cut short exactly when an edge was measured to be more than a twentieth beyond the
+  scan. A box on it that was found to be cut is never called empty. The measuring is only tested.
 - The check of a page opens that page and its own scan, and uses its own boxes. Listing the folders,
   giving each file's rows to the right reader, and keeping the results in order are only tested.
 - A scan that differs from its page gets no comparison unless it's aligned. Unless the page is blank,

@@ -287,7 +287,7 @@ data Attempt { map: Affine, tiles: List<TileFinding> }
 fn Attempt.found_count(self) -> Int { @tiles.count(tile => tile.whole is :found(_)) }
 
 // Whether there's nothing to look for, even in the boxes.
-fn is_blank(page: Sheet) -> Bool {
+pub fn is_blank(page: Sheet) -> Bool {
   squares_over(page.area, tile_side, tile_side)
     .all(square => not Tally.of(page.crop(square), square).has_ink())
 }

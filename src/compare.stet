@@ -3,6 +3,7 @@ part compare_rules, proofs/compare
 
 import parallel
 import ./align
+import ./coverage { Coverage }
 import ./crop
 import ./difference { Tolerance }
 import ./marks { Mark }
@@ -51,6 +52,8 @@ pub data Comparison {
   speck_count: Size,
   box_ink: List<Int>,                  // the pixels of new ink in each signature box
   crops: Map<Rect, List<u8>> = Map(),  // a PNG file for the area of each change and box
+  is_cut_short: Bool = false,
+  cut_boxes: List<Rect> = [],  // if so, the boxes that aren't wholly in the scan
 }
 
 // Returns none if the scan can't be aligned with the page.
@@ -111,6 +114,14 @@ fn compare_whitened(
     }
   }
 
+  // What the scan lacks is judged by the same alignment.
+  claim if not are_identical(page, scan) {
+    tolerance = limits_for(page.sheet.area, settings).tolerance
+    if settle(page, scan, original, boxes, tolerance) is some((settled, view)) {
+      result is some(found) and reports_cut(found, coverage_of(settled, view), page, boxes)
+    }
+  }
+
   // These need no search, which may find nothing to hold on to in a pattern or a faint page.
   if scan.factor == 1 and page.sheet.has_same_pixels(scan.source) {
     return Comparison { changes: [], speck_count: 0, box_ink: List.filled(boxes.size, 0) }
@@ -124,9 +135,25 @@ fn compare_whitened(
   }
 
   (settled, view) = try settle(page, scan, original, boxes, limits.tolerance)
-  Overlay { page: page.sheet, scan: settled, view }.compare(
+  found = Overlay { page: page.sheet, scan: settled, view }.compare(
     boxes, limits, spill, settings.draws_crops,
   )
+
+  found.with_cut(coverage_of(settled, view), page, boxes)
+}
+
+fn Comparison.with_cut(take self, covered: Coverage, page: Page, boxes: [Rect]) -> Comparison {
+  claim reports_cut(result, covered, page, boxes)
+  claim result.changes == old @changes and result.box_ink == old @box_ink
+
+  area = page.sheet.area
+  is_cut_short = covered.cuts_short(area, align.is_blank(page.fine.picture))
+  cut_boxes = boxes.filter(box => is_cut_short and not covered.shows(box))
+  Comparison { ..self, is_cut_short, cut_boxes }
+}
+
+fn coverage_of(scan: Scan, view: View) -> Coverage {
+  Coverage { map: Affine.scaling(F64(scan.factor)).after(view.map), scan: scan.area }
 }
 
 // Lays the scan over its page, which shows where its boxes really are. If the paper outside them

@@ -248,6 +248,63 @@ test "a box's place in a finer scan is in that scan's own pixels" {
   expect places_in(scan, upside_down, [Rect.sized(2, 4, 10, 6)], 1) == [Rect.sized(81, 57, 36, 24)]
 }
 
+// Leaves out `depth` pixels along one side.
+fn without_side(picture: Plane, side: Int, depth: Size) -> Plane {
+  area = picture.area
+  kept = [
+    Rect { ..area, top: depth },
+    Rect { ..area, bottom: area.bottom - depth },
+    Rect { ..area, left: depth },
+    Rect { ..area, right: area.right - depth },
+  ][side]
+
+  Plane { area: Rect.sized(0, 0, kept.width(), kept.height()), pixels: picture.crop(kept).pixels }
+}
+
+fn note() -> Plane {
+  var page = Plane.blank(Rect.sized(0, 0, 320, 400))
+  Printer.new().write_prose(edit page, Rect.sized(40, 50, 250, 300), 1)
+  page.shrunk(2)
+}
+
+test "a twentieth of a page may be missing on any side, whichever way up, and no more" {
+  set_time_limit(120s)
+  (side, extra) = (each(0..4), each(0, 1))
+  var scan = without_side(note(), side, extra + if side < 2 { 10 } else { 8 })
+  if each(false, true) { scan.pixels.reverse() }
+  found = compare_planes(note(), scan, [], Settings {}) else panic("not aligned")
+  expect found.changes == [] and found.is_cut_short == (extra == 1)
+}
+
+test "all that a blank page's scan lacks may be at one end" {
+  (blank, depth) = (Plane.blank(Rect.sized(0, 0, 80, 100)), each(5, 6))
+  found = compare_planes(blank, without_side(blank, 1, depth), [], Settings {})
+  expect found?.is_cut_short == (depth == 6)
+}
+
+test "what a finer, sideways scan lacks is measured in the page's pixels" {
+  set_time_limit(120s)
+  scanner = Scanner { degrees: 90.0, is_sideways: true, resolution: 2.0 }
+  depth = each(9, 11)
+  expect compared(note(), without_side(note(), 1, depth), scanner).is_cut_short == (depth == 11)
+}
+
+test "a box is cut if any of it is missing, but only on a page that's cut short" {
+  set_time_limit(120s)
+  depth = each(6, 20)
+  (inside, across) = (Rect.sized(10, 190 - depth, 40, 10), Rect.sized(90, 191 - depth, 40, 10))
+  found = compare_planes(note(), without_side(note(), 1, depth), [inside, across], Settings {})
+  expect found?.cut_boxes == [across].filter(_ => depth == 20)
+}
+
+test "print in the part that a scan lacks is removed" {
+  var page = note()
+  foot = Rect.sized(60, 190, 30, 4)
+  paper.paint(edit page, foot, 255)
+  found = compare_planes(page, without_side(page, 1, 20), [], Settings {}) else panic("not aligned")
+  expect found.is_cut_short and found.changes == [Mark { area: foot, added: 0, removed: 120 }]
+}
+
 fn blotted(edit rng: random.Rng) -> Plane {
   var picture = Plane.blank(Rect.sized(0, 0, 32, 32))
   for _ in 0..8 {

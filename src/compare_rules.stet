@@ -16,7 +16,19 @@ spec fn is_same_once_whitened(page: Page, raw: RawScan) -> Bool {
 }
 
 pub spec fn Comparison.is_clean(self) -> Bool {
-  @changes.is_empty() and @speck_count == 0 and @box_ink.all(pixels => pixels == 0)
+  @changes.is_empty()
+    and @speck_count == 0
+    and @box_ink.all(pixels => pixels == 0)
+    and not @is_cut_short
+    and @cut_boxes.is_empty()
+}
+
+spec fn reports_cut(found: Comparison, covered: Coverage, page: Page, boxes: [Rect]) -> Bool {
+  area = page.sheet.area
+  found.is_cut_short == covered.cuts_short(area, align.is_blank(page.fine.picture))
+    and every box in boxes {
+      found.cut_boxes.has(box) == (found.is_cut_short and not covered.shows(box))
+    }
 }
 
 // Whether the scan is at least as dark as the page, everywhere outside the boxes.

@@ -2,6 +2,7 @@
 import ./boxes { SignatureBox }
 import ./compare { Comparison }
 import ./marks { Mark }
+import ./plane { Rect }
 
 pub type Outcome =
   | compared(Comparison)
@@ -13,28 +14,32 @@ pub table Verdict | exit_code: u8 | sentence: Str {
   unchanged       | 0             | "UNCHANGED: no changes were found"
   changed         | 1             | "CHANGED: the scan differs from what was approved"
   not_verified    | 3             | "NOT VERIFIED: a page couldn't be aligned"
+  cut_short       | 3             | "NOT VERIFIED: a scan was cut short"
 }
 
 pub fn Outcome.verdict(self) -> Verdict {
   match self {
-    :compared(found) => if found.changes.is_empty() { :unchanged } else { :changed }
+    :compared(found) if not found.changes.is_empty() => :changed
+    :compared(found) => if found.is_cut_short { :cut_short } else { :unchanged }
     :unaligned => :not_verified
     :missing | :extra => :changed
   }
 }
 
 pub fn verdict(pages: [Outcome]) -> Verdict {
-  // A contract passes exactly when every page was compared, and none has a change.
-  claim (result.exit_code == 0)
-    == every page in pages { page is :compared(found) and found.changes.size == 0 }
+  // A contract passes exactly when every page was compared, and none has a change or is cut short.
+  claim (result.exit_code == 0) == every page in pages {
+    page is :compared(found) and found.changes.size == 0 and not found.is_cut_short
+  }
 
-  // One page that can't be aligned never hides a change on another.
+  // A page that can't be aligned, or is cut short, never hides a change.
   claim every page in pages {
     if page is :compared(found) and found.changes.size > 0 { result == :changed }
   }
 
   if pages.any(page => page.verdict() == :changed) { return :changed }
-  if pages.any(page => page.verdict() == :not_verified) { :not_verified } else { :unchanged }
+  if pages.any(page => page.verdict() == :not_verified) { return :not_verified }
+  if pages.any(page => page.verdict() == :cut_short) { :cut_short } else { :unchanged }
 }
 
 // Pages are numbered from 1.
@@ -82,11 +87,18 @@ pub fn ranked_changes(pages: [Outcome]) -> List<Change> {
 
 pub type BoxState = new_ink(Int) | empty | not_checked
 
-// Whether the state is that of the page's box with this index.
-spec fn describes(state: BoxState, page: Outcome, index: Int) -> Bool {
+// Whether the state is that of the page's box with this index and area.
+spec fn describes(state: BoxState, page: Outcome, index: Int, area: Rect) -> Bool {
   :compared(found) = page else return state is :not_checked
   0 <= index < found.box_ink.size
-    and state == if found.box_ink[index] > 0 { :new_ink(found.box_ink[index]) } else { :empty }
+    and state
+      == if found.box_ink[index] > 0 {
+        :new_ink(found.box_ink[index])
+      } else if found.cut_boxes.has(area) {
+        :not_checked
+      } else {
+        :empty
+      }
 }
 
 // Returns the state of each box. A page's boxes were given to `compare` in this same order.
@@ -96,7 +108,12 @@ pub fn box_states(pages: [Outcome], all_boxes: [SignatureBox]) -> List<BoxState>
   // Each box gets the ink that was found in it, and never another box's.
   claim result.size == all_boxes.size
   claim every i, box in all_boxes {
-    describes(result[i], pages[box.page - 1], all_boxes[..i].count(other => other.page == box.page))
+    describes(
+      result[i],
+      pages[box.page - 1],
+      all_boxes[..i].count(other => other.page == box.page),
+      box.area,
+    )
   }
 
   var seen_on_page = List.filled(pages.size, 0), states = List<BoxState>()
@@ -109,6 +126,8 @@ pub fn box_states(pages: [Outcome], all_boxes: [SignatureBox]) -> List<BoxState>
     states.push(match pages[box.page - 1] {
       :compared(found) => if found.box_ink[seen] > 0 {
         :new_ink(found.box_ink[seen])
+      } else if found.cut_boxes.has(box.area) {
+        :not_checked
       } else {
         :empty
       }

@@ -21,7 +21,7 @@ import ./report
 import ./summary
 
 // Compares a scanned, signed contract with the approved page images. Exits with 0 if it's
-// unchanged, 1 if it changed, 2 for an error, and 3 if a page can't be aligned.
+// unchanged, 1 if it changed, 2 for an error, and 3 if a page can't be aligned or is cut short.
 data Options {
   approved: cli.File,     // an approved page, or a folder of them
   scan: cli.File,         // its scan, or a folder of scans in the same order
@@ -182,10 +182,11 @@ fn save_report(path: Path, options: Options, pages: [Outcome], all_boxes: [Signa
 }
 
 fn run(options: Options) -> u8 {
-  // It exits with 0 only if every page was compared, and none has a change.
+  // It exits with 0 only if every page was compared, and none has a change or is cut short.
   claim if succeeds and result == 0 {
-    last check_pages returned outcomes
-      and every page in outcomes { page is :compared(found) and found.changes.size == 0 }
+    last check_pages returned outcomes and every page in outcomes {
+      page is :compared(found) and found.changes.size == 0 and not found.is_cut_short
+    }
   }
 
   if options.report is some(file) {

@@ -210,6 +210,89 @@ test "a blot in the box that holds all of a page's print isn't taken for that pa
   })
 }
 
+// Pages and scans that came with bug reports. A scan of "clause" is named for its height.
+const cases = embed "../test/cases/"
+
+fn with_cases(scene: fn()) {
+  scenarios.run(main, autostart: false, () => {
+    for (name, file) in cases { write_file(name, file) }
+    scene()
+  })
+}
+
+const cut_page = "page 1: cut short, no changes in the rest"
+const cut_short = "NOT VERIFIED: a scan was cut short\n"
+
+test "a scan that's cut short isn't verified, unless little is missing" with scenarios {
+  set_time_limit(120s)
+  with_cases(() => {
+    for scan in ["clause-296", "clause-280-turned"] {
+      expect run_command("clause.png {scan}.png")
+        == CommandResult { exit_code: 3, stdout: "{cut_page}\n{cut_short}" }
+    }
+
+    expect run_command("clause.png clause-310.png")
+      == CommandResult { stdout: "page 1: unchanged\n{unchanged}" }
+  })
+}
+
+test "a scan that's cut short is still compared, and a box that it cuts isn't checked"
+    with scenarios {
+  set_time_limit(120s)
+  with_cases(() => {
+    write_file("boxes", "1 20 220 90 30 Buyer\n1 130 255 90 40 Seller\n")
+    expect run_command("clause.png clause-270-marked.png --boxes boxes") == CommandResult {
+      exit_code: 1,
+      stdout: """
+        page 1: cut short, 1 change
+        change 1: page 1, added, 40 pixels in 10x4 at 150,200
+        box "Buyer" on page 1: no new ink
+        box "Seller" on page 1: not checked
+        {changed}
+        """,
+    }
+  })
+}
+
+test "a box that's cut can have new ink, and the report says that the scan is short"
+    with scenarios {
+  set_time_limit(120s)
+  with_cases(() => {
+    write_file("boxes", "1 130 190 90 100 Buyer\n")
+    command = "clause.png clause-270-marked.png --report out.html"
+    expect run_command("{command} --boxes boxes").stdout
+      == "{cut_page}\nbox \"Buyer\" on page 1: new ink (40 pixels)\n{cut_short}"
+    expect run_command("{command} --speck 40").stdout == "{cut_page} (1 speck ignored)\n{cut_short}"
+    html = read_file("out.html") else panic("no report")
+    expect html.contains(">NOT VERIFIED: a scan was cut short</h1>")
+    expect html.contains("<li>cut short, no changes in the rest (1 speck ignored)</li>")
+  })
+}
+
+test "a page that can't be aligned outranks one that's cut short" with scenarios {
+  set_time_limit(120s)
+  with_cases(() => {
+    for (path, name) in [
+      ("a/1", "clause"),
+      ("a/2", "other"),
+      ("b/1", "clause-280"),
+      ("b/2", "blank"),
+    ] {
+      write_file(path, read_file_bytes("{name}.png") else panic("no such case"))
+    }
+
+    expect run_command("a b") == CommandResult {
+      exit_code: 3,
+      stdout: """
+        {cut_page}
+        page 2: can't be aligned, so it wasn't compared
+        NOT VERIFIED: a page couldn't be aligned
+
+        """,
+    }
+  })
+}
+
 test "a box that isn't on an approved page is refused" with scenarios {
   (line, message) = each(
     ("1 70 60 50 Buyer", "boxes:1: expected PAGE LEFT TOP WIDTH HEIGHT NAME"),

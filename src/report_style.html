@@ -3,7 +3,7 @@
   h1 { font-size: 1.4rem; color: white; padding: 0.6rem 1rem; border-radius: 0.3rem; }
   h1.unchanged { background: #1a7f37; }
   h1.changed { background: #b3261e; }
-  h1.not_verified { background: #9a6700; }
+  h1.not_verified, h1.cut_short { background: #9a6700; }
   li { break-inside: avoid; }
   img { display: block; max-width: 100%; margin: 0.3rem 0 1.5rem; border: 1px solid #788291; }
   .added { color: #0050ff; }

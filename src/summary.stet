@@ -21,8 +21,13 @@ pub fn text(pages: [Outcome], all_boxes: [SignatureBox]) -> Text {
 pub fn describe_page(outcome: Outcome) -> Text {
   match outcome {
     :compared(found) => {
-      count = found.changes.size
-      changes: Text = if count == 0 { "unchanged" } else { count.with_noun("change", "changes") }
+      changes: Text = match (found.changes.size, found.is_cut_short) {
+        (0, false) => "unchanged"
+        (0, true) => "cut short, no changes in the rest"
+        (count, false) => count.with_noun("change", "changes")
+        (count, true) => "cut short, {count.with_noun("change", "changes")}"
+      }
+
       if found.speck_count == 0 { return changes }
       "{changes} ({found.speck_count.with_noun("speck", "specks")} ignored)"
     }
