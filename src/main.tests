@@ -220,6 +220,14 @@ fn with_cases(scene: fn()) {
   })
 }
 
+test "an untouched schedule of like rows is unchanged" with scenarios {
+  set_time_limit(120s)
+  with_cases(() => {
+    expect run_command("schedule.png schedule-scan.png")
+      == CommandResult { stdout: "page 1: unchanged\n{unchanged}" }
+  })
+}
+
 const cut_page = "page 1: cut short, no changes in the rest"
 const cut_short = "NOT VERIFIED: a scan was cut short\n"
 
