@@ -36,7 +36,9 @@ found but a page couldn't be aligned or its scan was cut short.
   waves may be reported as changes, first at the ends of ruled lines. Waves are measured from the
   print, so a ruled line needs some text in its rows, such as "Date:". On pages whose lines had none,
   about 1 simulated scan in 100 got a false change. On a page with nothing but a line that's signed over,
-  4 of 20 did. A page of nearly identical rows was aligned a row off, and so called changed, in 3 of 150.
+  4 of 20 did.
+- If a page of like rows gains or loses a whole row, or its scan cuts some off, the changes may be listed
+  in the wrong rows.
 - `--boxes FILE` has a line `PAGE LEFT TOP WIDTH HEIGHT NAME` for each signature box. These and all
   reported places are in the approved page's pixels.
   Keep each box at least twice the tolerance from any print that runs beside it, and let it take in its
@@ -67,6 +69,9 @@ then redrawn over its page by src/view.stet, a band at a time and only where eit
 src/difference.stet clears most of each band with a quick look. In the rest it thickens each version's
 ink in vector loops, and finds the pixels of each that the other can't explain. src/marks.stet groups
 them, and src/compare.stet deals with the signature boxes.
+
+Like rows fit in many places. So if some of a page's print isn't where the alignment puts it,
+src/align_rivals.stet tries the other likely places, and the one that places the most print wins.
 
 A page is aligned by what's outside its boxes, so that handwriting can't drag it. Only if that leaves
 a box's own print missing or out of place is the page aligned again, with that print's help. The
@@ -129,6 +134,7 @@ where its ink is drawn. Both are only tested, and so is that the alignment is ri
 - Wobble isn't reported, and altered digits, erased strokes and signatures are. Waves up to the limit
   and handwriting in the boxes neither make a change nor hide one. These tests use a simulated
   scanner, with up to full pages. **No real scans have been tried.**
+- A page of like rows is aligned at the right row, and an altered amount is reported there alone.
 - The limits on a scan's turn, proportions and resolution, and that ink beyond the page's edge is seen.
 - The picture readers, a mark's exact bounds, the order of pages, the boxes file, the crops and the
   printed words.

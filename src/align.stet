@@ -3,11 +3,14 @@
 // Squares of the page are looked for in the scan, first in very small copies of both, where a wide
 // search is cheap, and then in larger ones. The matches give one map for the whole page. What
 // that leaves, such as the waves of a sheet feeder, is then measured tile by tile.
+part align_rivals
+
 import parallel
 import ./fit
 import ./patch { Finding, Match, Tally }
 import ./plane { Plane, Rect }
 import ./prepare { Page, Scan, Small, nominal_scale }
+import ./repeats
 import ./sheet { Sheet }
 import ./view { View }
 import ./warp { Affine, Point }
@@ -20,6 +23,9 @@ const landmark_reach_divisor = 10
 
 const tile_side = 64
 const tile_reach = patch.near_reach
+
+// No wave takes a tile farther than this from where a good map puts it.
+const tile_slack = F64(tile_reach) / 2.0
 
 // The waves are measured in quarters of tiles, of which at least nine go from one crest to the
 // next.
@@ -62,6 +68,8 @@ fn Level.fine(page: Page, scan: Scan, boxes: [Rect], box_print: BoxPrint) -> Lev
 }
 
 fn Level.area(self) -> Rect { @page.picture.area }
+
+fn Level.wide_reach(self) -> Int { @area().long_side().ceil_div(landmark_reach_divisor) }
 
 // Returns a part of the small page, as the search is to see it.
 fn Level.printed(self, part: Rect) -> Plane {
@@ -182,7 +190,7 @@ fn Level.correct(self, map: Affine, correction: Affine) -> Affine {
 fn Level.refine(self, map: Affine, findings: [Finding]) -> Affine {
   matches = matches_in(findings)
   rough = fit.improve(warp.identity, matches, F64(tile_reach))
-  @correct(map, fit.improve(rough, matches, F64(tile_reach) / 2.0))
+  @correct(map, fit.improve(rough, matches, tile_slack))
 }
 
 // Returns what a map leaves, going by the quarters of the tiles that were looked for near it.
@@ -329,29 +337,20 @@ pub fn align(page: Page, scan: Scan, boxes: [Rect] = [], box_print: BoxPrint = :
 
 fn best_attempt(coarse: Level, fine: Level, starts: [Affine]) -> Attempt? {
   // A map is accepted only if the page's tiles were recognized where that same map puts them.
-  claim if result is some(chosen) { fine.confirms(chosen) }
+  claim if result is some(chosen) { fine.confirms(chosen, fine.tiles()) }
 
-  landmarks = coarse.landmarks()
-
-  // These take in what's too plain to be a landmark, such as a page number far below the text.
-  coarse_tiles = squares_over(coarse.area(), landmark_side, landmark_side)
-  tiles = fine.tiles()
+  (landmarks, tiles) = (coarse.landmarks(), fine.tiles())
 
   // A table can look convincing upside down too, so the placement that finds the most tiles wins.
-  var best: Attempt? = none
+  var best: Attempt? = none, seeds = List<Seed>()
   for start in starts {
-    reach = coarse.area().long_side().ceil_div(landmark_reach_divisor)
-    matches = matches_in(coarse.search(start, landmarks, reach))
-    var map = coarse.correct(start, fit.improve(fit.consensus(matches, 1.5), matches, 1.5))
-    map = coarse.refine(map, coarse.search(map, coarse_tiles, tile_reach))
-    map = fine.refine(
-      map,
-      fine.search_tiles(map, tiles, wants_quarters: false).map(tile => tile.whole),
-    )
-    if start.inverse().after(map).distance_from(warp.identity) > fit.most_distortion { continue }
+    matches = matches_in(coarse.search(start, landmarks, coarse.wide_reach()))
+    if matches.min_by(found => found.shift.length()) is some(nearest) {
+      seeds.push(Seed { start, landmark: nearest })
+    }
 
-    attempt = Attempt { map, tiles: fine.search_tiles(map, tiles, wants_quarters: true) }
-    if not attempt.is_convincing(fine.page.picture) { continue }
+    map = coarse.correct(start, fit.improve(fit.consensus(matches, 1.5), matches, 1.5))
+    attempt = attempt_near(map, start, coarse, fine, tiles) else continue
     if best is none or best is some(other) and attempt.found_count() > other.found_count() {
       best = attempt
     }
@@ -359,12 +358,46 @@ fn best_attempt(coarse: Level, fine: Level, starts: [Affine]) -> Attempt? {
     if attempt.tiles.all(tile => tile.whole is :blank | :found(_)) { break }
   }
 
+  // Where rows are alike, the landmarks may have agreed on the wrong ones.
+  if best is some(chosen) and chosen.fits_everywhere() { return best }
+  for rival in coarse.rivals(seeds, best?.map) {
+    attempt = attempt_near(rival.map, rival.start, coarse, fine, tiles) else continue
+    if best is none or best is some(other) and attempt.placed_count() > other.placed_count() {
+      best = attempt
+    }
+
+    if attempt.fits_everywhere() { break }
+  }
+
   best
 }
 
-spec fn Level.confirms(self, attempt: Attempt) -> Bool {
+// Refines a rough map. Returns none if the page isn't there, or is too distorted from its `start`.
+fn attempt_near(
+  rough: Affine,
+  start: Affine,
+  coarse: Level,
+  fine: Level,
+  tiles: [List<Tile>],
+) -> Attempt? {
+  claim if result is some(attempt) { fine.confirms(attempt, tiles) }
+
+  // These take in what's too plain to be a landmark, such as a page number far below the text.
+  coarse_tiles = squares_over(coarse.area(), landmark_side, landmark_side)
+  var map = coarse.refine(rough, coarse.search(rough, coarse_tiles, tile_reach))
+  map = fine.refine(
+    map,
+    fine.search_tiles(map, tiles, wants_quarters: false).map(tile => tile.whole),
+  )
+  if start.inverse().after(map).distance_from(warp.identity) > fit.most_distortion { return none }
+
+  attempt = Attempt { map, tiles: fine.search_tiles(map, tiles, wants_quarters: true) }
+  if attempt.is_convincing(fine.page.picture) { attempt } else { none }
+}
+
+spec fn Level.confirms(self, attempt: Attempt, tiles: [List<Tile>]) -> Bool {
   is_recognized(@page.picture, attempt.tiles)
-    and if @search_tiles(attempt.map, @tiles(), true) returns found {
+    and if @search_tiles(attempt.map, tiles, true) returns found {
       identical(attempt.tiles, found)
     }
 }

@@ -333,6 +333,6 @@ simd fn capped(take picture: Plane, ceiling: Plane) -> Plane {
 
 // Returns where the parabola through three costs is lowest, measured from the middle one, which is
 // the least of them.
-fn lowest_point(before: Int, middle: Int, after: Int) -> F64 {
+pub fn lowest_point(before: Int, middle: Int, after: Int) -> F64 {
   if before == after { 0.0 } else { F64(before - after) / F64(2 * (before + after - 2 * middle)) }
 }
