@@ -228,6 +228,33 @@ test "an untouched schedule of like rows is unchanged" with scenarios {
   })
 }
 
+test "an untouched frame is no change, and isn't new ink in its box" with scenarios {
+  set_time_limit(120s)
+  (name, ink) = each(("frame-empty", "no new ink"), ("frame-signed", "new ink"))
+  with_cases(() => {
+    write_file("boxes", "1 60 370 240 60 Buyer\n")
+    result = run_command("{name}.png {name}-scan.png --boxes boxes")
+    expect result.exit_code == 0 and result.stdout.contains("on page 1: {ink}")
+  })
+}
+
+test "where the text is exactly in place, a frame that was moved into its box is a change"
+    with scenarios {
+  set_time_limit(120s)
+  var page = Plane.blank(Rect.sized(0, 0, 200, 300))
+  Printer.new().write(edit page, 8, 10, "Pay 3,500")
+  var sheet = copy page
+  (box, gap) = (Rect.sized(20, 210, 160, 50), each(0, 3))
+  paper.paint(edit page, box.grown(gap + 2), 255)
+  paper.paint(edit page, box.grown(gap), 0)
+  paper.paint(edit sheet, box.grown(gap + 2).moved(0, 4), 255)
+  paper.paint(edit sheet, box.grown(gap).moved(0, 4), 0)
+  with_pages([("page", page), ("scan", sheet)], () => {
+    write_file("boxes", "1 20 210 160 50 Buyer\n")
+    expect run_command("page scan --boxes boxes").exit_code == 1
+  })
+}
+
 const cut_page = "page 1: cut short, no changes in the rest"
 const cut_short = "NOT VERIFIED: a scan was cut short\n"
 
