@@ -202,6 +202,19 @@ test "a scanned stroke in a box doesn't stand in for a hairline twice the tolera
     .any(change => change.area.covers(hairline) and change.removed == 20)
 }
 
+test "a stroke in a box doesn't drag the page away from a lone line that was erased" {
+  set_time_limit(120s)
+  var page = Plane.blank(Rect.sized(0, 0, 200, 300))
+  Printer.new().write(edit page, 8, 10, "Pay 3,500")
+  var sheet = copy page
+  box = Rect.sized(20, 210, 160, 50)
+  line = Rect.sized(box.left, box.bottom + each(2, 3), 160, 2)
+  paper.paint(edit page, line, 255)
+  paper.paint(edit sheet, Rect { ..box, top: box.bottom - 2 }, 255)
+  expect compare_planes(page, sheet, [box], Settings {})?.changes
+    == [Mark { area: line, added: 0, removed: 320 }]
+}
+
 test "whatever is written in the boxes, the same changes are reported" (seed: u32) {
   set_time_limit(120s)
   var rng = random.new(seed)
