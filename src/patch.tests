@@ -68,6 +68,13 @@ test "blank, erased and different squares are told apart" {
   expect find(page, page_with("Seller", "owes it"), square, 5) == :unlike
 }
 
+test "a line that's barely ink once it's shrunk is still found in a paler scan" {
+  var page = Plane.blank(page_area), scan = Plane.blank(page_area)
+  paper.paint(edit page, Rect.sized(0, 60, 128, 1), 16)
+  paper.paint(edit scan, Rect.sized(0, 62, 128, 1), 13)
+  expect find(page, scan, square, 5).best_match()?.shift.y == 2.0
+}
+
 test "handwriting in a box doesn't turn an erased square into a different one" {
   page = page_with("Buyer", "")
   var signed = Plane.blank(page_area)
