@@ -32,7 +32,7 @@ pub fn Match.destination(self) -> Point { @center.plus(@shift) }
 
 pub type Finding =
   | blank           // The approved square has no ink.
-  | erased          // The scan has no ink near it.
+  | erased          // Nothing fits, and the scan has no ink near it.
   | unlike          // Both have ink, but nothing fits.
   | covered(Match)  // Its ink is there, but under so much more that it could be another page's.
   | found(Match)
@@ -151,8 +151,6 @@ pub fn find(
   patch = approved.crop(square)
   if not has_ink(patch) { return :blank }
   window = scan.crop(square.grown(reach))
-  if not has_ink(window) { return :erased }
-
   ceiling = ceiling_over(square, approved, boxes)
   shifts = Costs.capped(patch, ceiling, window, reach)
   (x, y) = shifts.best()
@@ -162,7 +160,7 @@ pub fn find(
     return :found(best)
   }
 
-  if has_ink(capped(window, ceiling_over(window.area, approved, boxes))) {
+  if has_ink(window) and has_ink(capped(window, ceiling_over(window.area, approved, boxes))) {
     :unlike
   } else {
     :erased
@@ -231,8 +229,11 @@ fn judge(scan: Plane, square: Rect, ours: Tally, shifts: Costs) -> Finding {
   if not ours.has_ink() { return :blank }
   (x, y) = shifts.best()
   theirs = Tally.of(scan, square.moved(x, y))
-  if not theirs.has_ink() and not has_ink(scan.crop(square.grown(shifts.reach))) { return :erased }
-  :found(match_at(square, shifts, x, y, ours, theirs, usual_correlation) else return :unlike)
+  if match_at(square, shifts, x, y, ours, theirs, usual_correlation) is some(best) {
+    return :found(best)
+  }
+
+  if theirs.has_ink() or has_ink(scan.crop(square.grown(shifts.reach))) { :unlike } else { :erased }
 }
 
 // Returns none unless the square is like the scan at its best shift, which is (`x`, `y`).

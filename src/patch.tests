@@ -108,7 +108,6 @@ type Trial = (Int, Int, Int, Int)
 fn plain_find(approved: Plane, scan: Plane, area: Rect, reach: Int, boxes: [Rect] = []) -> Finding {
   ours = approved.crop(area).pixels
   if not plain_has_ink(ours) { return :blank }
-  if not plain_has_ink(scan.crop(area.grown(reach)).pixels) { return :erased }
 
   var tried = List<Trial>()
   for y in -reach..=reach {
@@ -126,6 +125,7 @@ fn plain_find(approved: Plane, scan: Plane, area: Rect, reach: Int, boxes: [Rect
   theirs = plain_seen(approved, scan, area, x, y, boxes)
   (our_part, their_part) = (plain_covariance(ours, ours), plain_covariance(theirs, theirs))
   if plain_covariance(ours, theirs) <= 0.8 * (our_part * their_part).sqrt() {
+    if not plain_has_ink(scan.crop(area.grown(reach)).pixels) { return :erased }
     is_inked = plain_has_ink(plain_seen(approved, scan, area.grown(reach), 0, 0, boxes))
     return if is_inked { :unlike } else { :erased }
   }
