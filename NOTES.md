@@ -1,21 +1,29 @@
 # Notes
 
 ## Open questions
-- **Should a frame that's printed just outside a box help to align the page?** Print within about 14
-  pixels of a box doesn't, so that handwriting can't stand in for it, and rule 6 can fail there. An
-  untouched one-pixel frame got a false change in 9 of 20 simulated scans when it touched the box, and
-  in 3 of 40 when it was 4 or 8 pixels away. Using it would let a box's ink drag the page.
+- **Where a redrawn frame looks just like a wave, should rule 2 or rule 6 give way?** A wave within
+  README.md's limit can bring a frame's top and bottom closer by twice the tolerance, and a hairline is
+  measured to about a pixel. So no bound keeps both rules, and the one below fails each a little. On
+  simulated scans at 300 dpi with the highest waves:
+  - A side of 1 to 3 pixels that was 4 to 6 from its box, and was erased and redrawn just inside it,
+    passed in 3 of 200. All three were 4 from it.
+  - An untouched frame that was 2 to 12 pixels from its box was changed in 4 of 400. All four were hairlines.
+- **Should a page need print below its boxes?** If it has only a paragraph far above them, a feeder's
+  stretch leaves their place unsure by 10 pixels or more, and rule 2 can fail. A whole frame that was
+  redrawn that far off, partly in its box, passed in 6 of about 100 scans of assorted pages, and a lone
+  line that was redrawn in its box in 2 of 200. On a page of 360 by 480 pixels, such a frame passed 1
+  time in 5. Refusing these would refuse honest scans of the same pages.
 
 ## Rules that must always hold
 1. Ink that was added and ink that was removed are both reported.
 2. Ink that's added inside a signature box never hides a change outside it, even a change to its
-   frame, apart from README.md's limits.
+   frame, apart from README.md's limits. The open questions say where the program falls short of this.
 3. A page that can't be aligned is never called unchanged.
 4. Identical pages give exactly zero differences.
 5. A contract is called unchanged only if every one of its pages was compared and found unchanged.
 6. A page that differs only by handwriting inside its boxes, and by wobble within README.md's limit,
    is unchanged, and a box that nobody wrote in has no new ink. The program still falls short of this
-   for a frame around a box, and for the pages that README.md names.
+   in the first open question, and for the pages that README.md names.
 7. Small real changes are found, such as an added comma, an altered digit, or ink erased in a box.
 8. A page that's cut short is never called unchanged.
 
@@ -28,6 +36,10 @@
 - Handwriting may wobble out of its box by the tolerance. So new ink that lies wholly that close to a
   box counts as a speck, whether or not the box is signed. A mark that reaches farther is reported in
   full. There's no such allowance if all the print outside the boxes is exactly in place.
+- Print beside a box, such as its frame, is taken to have wobbled if no side has moved by more than 3
+  tolerances from the rest. For print beyond twice the tolerance that's 2.6 up or down, less on a
+  low box, and 2 sideways. If a side has moved more, or all but the frames is exactly in place, none of
+  the page's frames is followed, so an untouched one may be reported too.
 - Everything in the scan is compared, even beyond the page's edge, where a place can be negative. So
   staples, punched holes and a scanner's dark border are reported as added.
 - A color counts by its darkest channel, so a highlighter is ink. A change of color alone isn't seen.

@@ -41,8 +41,8 @@ found but a page couldn't be aligned or its scan was cut short.
   in the wrong rows.
 - `--boxes FILE` has a line `PAGE LEFT TOP WIDTH HEIGHT NAME` for each signature box. These and all
   reported places are in the approved page's pixels.
-  Keep each box at least twice the tolerance from any print that runs beside it, and let it take in its
-  printed frame.
+  A box may be inside a printed frame, or take it in. Some print beside or below it, such as a label,
+  makes the check of its frame surer.
 - `--tolerance N` is how many pixels ink may stray, which is 2 at 300 dpi. A change that stays so
   close to the old ink can't be seen, such as an i that becomes an l, or a 6 that becomes an 8 in
   print smaller than about 9 points. `--tolerance 1` finds those, but needs a sharp gray scan.
@@ -57,7 +57,7 @@ more for each pixel of its scan.
 A scan can't tell these from honest sheets.
 - Handwriting may stray out of its box by the tolerance, and so a hairline that close to a box may pass.
 - Within twice the tolerance of a box, a stroke in it may be taken for print that wobbled, and so hide
-  that the print was erased.
+  that the print was erased. Farther out it never should, and NOTES.md has two rare cases where it can.
 - A sheet whose whole print was moved or turned looks like a shifted or turned scan, even if the print
   is now in a box.
 - Marks on shading of about half of black or more, and very fine pale lines, can be missed.
@@ -74,7 +74,8 @@ Like rows fit in many places. So if some of a page's print isn't where the align
 src/align_rivals.stet tries the other likely places, and the one that places the most print wins.
 
 A page is aligned by what's outside its boxes, so that handwriting can't drag it. Only if that leaves
-a box's own print missing or out of place is the page aligned again, with that print's help. The
+a box's own print or its frame out of place is the page aligned again, with that print's help.
+src/frames.stet refuses the second alignment if it takes a frame farther than a wave could. The
 paper's tint is judged outside the boxes too. So once the alignment shows where they are in the scan,
 it's judged again, and if it differs the scan is whitened and aligned a second time.
 
@@ -102,15 +103,16 @@ where its ink is drawn. Both are only tested, and so is that the alignment is ri
   on the rim of a box beside it. A box that differs only by ink on such a rim has none. It's never
   given more than were added, or another box's count. Finding all the boxes beside it is only tested.
 
-**Ink in a box doesn't excuse a change outside it.** The limits above say where it still can.
+**Ink in a box doesn't excuse a change outside it.** The limits above and NOTES.md say where it still can.
 - Pixels outside the boxes are judged as if the redrawn scan's boxes were as they were approved. Inside
   them, removals still count.
 - A box's rim is no wider than the tolerance, and excuses only added ink. There's no rim if the scan has
   the page's size and all its print outside the boxes is in place.
 - What's in the boxes doesn't change the paper's tint, unless they cover every pixel that's sampled.
   Finding where they are in the scan is only tested.
-- The boxes' print is used to align a page only if the page isn't found without it, or if some of it
-  then seems missing. That handwriting doesn't mislead the alignment is only tested.
+- The boxes' print and frames are used to align a page only if the page isn't found without them, or if
+  they then seem out of place. Each frame is then checked for having moved farther than a wave could.
+  That this check is right, and that handwriting doesn't mislead the alignment, is only tested.
 
 **A page that can't be aligned, or is cut short, is never called unchanged.**
 - The program exits with 0 only if every page has a comparison, and none has a change or is cut short.
@@ -134,10 +136,11 @@ where its ink is drawn. Both are only tested, and so is that the alignment is ri
 - Wobble isn't reported, and altered digits, erased strokes and signatures are. Waves up to the limit
   and handwriting in the boxes neither make a change nor hide one. These tests use a simulated
   scanner, with up to full pages. **No real scans have been tried.**
+- An untouched frame is neither a change nor new ink, and one that was broken or redrawn is a change.
 - A page of like rows is aligned at the right row, and an altered amount is reported there alone.
 - The limits on a scan's turn, proportions and resolution, and that ink beyond the page's edge is seen.
-- The picture readers, a mark's exact bounds, the order of pages, the boxes file, the crops and the
-  printed words.
+- The picture readers, a mark's exact bounds, the order of pages, the boxes file, the crops, the
+  printed words, and where the report may go.
 
 Indexes and arithmetic that aren't proved safe are checked at run time, so a bug there stops the
 program instead of giving a verdict. The letters in test/font.png and example/ are DejaVu Serif.

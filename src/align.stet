@@ -3,10 +3,11 @@
 // Squares of the page are looked for in the scan, first in very small copies of both, where a wide
 // search is cheap, and then in larger ones. The matches give one map for the whole page. What
 // that leaves, such as the waves of a sheet feeder, is then measured tile by tile.
-part align_rivals
+part align_frames, align_rivals
 
 import parallel
 import ./fit
+import ./frames { Frame }
 import ./patch { Finding, Match, Tally }
 import ./plane { Plane, Rect }
 import ./prepare { Page, Scan, Small, nominal_scale }
@@ -48,6 +49,7 @@ type Level {
   scan: read Small<Plane>,
   boxes: List<Rect>,
   box_print: BoxPrint,
+  framed: List<Rect> = [],  // the boxes whose frames are followed
 }
 
 // The boxes get a margin in this level's pixels.
@@ -62,9 +64,24 @@ fn Level.of(
   Level { page, scan, boxes: boxes.map(box => shrink.bounds(box).grown(margin)), box_print }
 }
 
-// No shift of a fine tile reaches into a box. A margin that wide would hide too many landmarks.
+// While the boxes are ignored, no shift of a fine tile reaches into one.
 fn Level.fine(page: Page, scan: Scan, boxes: [Rect], box_print: BoxPrint) -> Level {
-  Level.of(page.fine, scan.copies.fine, boxes, ink_spread + tile_reach, box_print)
+  if box_print == :ignored {
+    return Level.of(page.fine, scan.copies.fine, boxes, ink_spread + tile_reach, :ignored)
+  }
+
+  var level = Level.of(page.fine, scan.copies.fine, boxes, ink_spread, :followed)
+  level.framed =
+    frames_of(page, boxes).map(frame => frame.box.divided(page.fine.factor).grown(ink_spread))
+  level
+}
+
+// A margin as wide as the search would hide too many landmarks. But it's no narrower on the page
+// than the fine one, or a stroke could drag the map where the fine search can't correct it.
+fn Level.coarse(page: Page, scan: Scan, boxes: [Rect], box_print: BoxPrint) -> Level {
+  unseen = (ink_spread + tile_reach) * page.fine.factor / page.coarse.factor
+  margin = if box_print == :ignored { max(ink_spread, unseen) } else { ink_spread }
+  Level.of(page.coarse, scan.copies.coarse, boxes, margin, box_print)
 }
 
 fn Level.area(self) -> Rect { @page.picture.area }
@@ -149,7 +166,11 @@ fn Level.search_tiles(
   findings = parallel.map(tiles, row => {
     inked = row.filter(tile => patch.total(tile.tallies).has_ink())
     if inked.is_empty() { return row.map(_ => TileFinding {}) }
-    part = inked[0].square.union(inked[inked.size - 1].square)
+    var part = inked[0].square.union(inked[inked.size - 1].square)
+    if @framed.any(box => box.overlap(part.grown(wave_tile_side)) is not none) {
+      part = part.grown(wave_tile_side)  // A quarter may be moved onto the frame.
+    }
+
     (printed, seen) = (@printed(part.grown(tile_reach)), @seen(map, part, tile_reach))
     row.map(tile => @find_tile(printed, seen, tile, wants_quarters))
   })
@@ -174,7 +195,9 @@ fn Level.find_tile(
 
   var found = TileFinding { whole: @find(printed, seen, square, tile_reach) }
   if wants_quarters {
-    found.quarters = patch.map_quarters(square, part => @find(printed, seen, part, tile_reach))
+    found.quarters = patch.map_quarters(square, part => {
+      @find_on_frame(printed, seen, part) else @find(printed, seen, part, tile_reach)
+    })
   }
 
   found
@@ -202,7 +225,7 @@ fn Level.wobble(self, tiles: [TileFinding]) -> Wobble {
     tiles[y / 2 * columns.ceil_div(2) + x / 2].quarters[y % 2 * 2 + x % 2]
   })
 
-  Wobble.of(quarters, columns, wave_tile_side, @page.factor)
+  Wobble.of(quarters, columns, wave_tile_side, @page.factor, @on_frame_ends(quarters))
 }
 
 fn matches_in(findings: [Finding]) -> List<Match> {
@@ -324,7 +347,7 @@ pub fn align(page: Page, scan: Scan, boxes: [Rect] = [], box_print: BoxPrint = :
   starts = placements(page.sheet.area, scan.area)
   if starts.is_empty() { return none }
 
-  coarse = Level.of(page.coarse, scan.copies.coarse, boxes, ink_spread, box_print)
+  coarse = Level.coarse(page, scan, boxes, box_print)
   fine = Level.fine(page, scan, boxes, box_print)
   chosen = try best_attempt(coarse, fine, starts)
   most_wobble = tile_reach * fine.page.factor
@@ -361,7 +384,7 @@ fn best_attempt(coarse: Level, fine: Level, starts: [Affine]) -> Attempt? {
   // Where rows are alike, the landmarks may have agreed on the wrong ones.
   if best is some(chosen) and chosen.fits_everywhere() { return best }
   for rival in coarse.rivals(seeds, best?.map) {
-    attempt = attempt_near(rival.map, rival.start, coarse, fine, tiles) else continue
+    attempt = attempt_near(rival.map, rival.start, coarse, fine, tiles) else break
     if best is none or best is some(other) and attempt.placed_count() > other.placed_count() {
       best = attempt
     }
@@ -397,7 +420,5 @@ fn attempt_near(
 
 spec fn Level.confirms(self, attempt: Attempt, tiles: [List<Tile>]) -> Bool {
   is_recognized(@page.picture, attempt.tiles)
-    and if @search_tiles(attempt.map, tiles, true) returns found {
-      identical(attempt.tiles, found)
-    }
+    and if @search_tiles(attempt.map, tiles, true) returns found { identical(attempt.tiles, found) }
 }

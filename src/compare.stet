@@ -6,6 +6,7 @@ import ./align
 import ./coverage { Coverage }
 import ./crop
 import ./difference { Tolerance }
+import ./frames { Frame }
 import ./marks { Mark }
 import ./picture
 import ./plane { Plane, Rect }
@@ -227,30 +228,46 @@ fn is_in_place(page: Sheet, scan: Scan, boxes: [Rect]) -> Bool {
   true
 }
 
-// Aligns the scan without looking in its boxes. That leaves their print out of place only if it was
-// altered, or if too little is printed around them, and only then does it have to be followed.
+// Aligns the scan without looking in or beside its boxes. That leaves the print there out of place
+// only if it was altered, or if too little is printed around it, and only then is it followed.
 fn lay_over(page: Page, scan: Scan, boxes: [Rect], tolerance: Tolerance) -> View? {
   claim identical(result, align.align(page, scan, boxes, :ignored))
     or identical(result, align.align(page, scan, boxes, :followed))
 
-  // The boxes are followed only if the page isn't found without them, or one lacks its print.
+  // The boxes are followed only if the page isn't found without them, or doesn't fit them.
   claim if align.align(page, scan, boxes, :ignored) is some(first) {
-    if boxes.all(
-      box => Overlay { page: page.sheet, scan, view: first }.holds_print(box, tolerance)
-    ) {
-      identical(result, some(first))
-    }
+    if fits_boxes(page, scan, first, boxes, tolerance) { identical(result, some(first)) }
   }
 
+  // Nor are they followed if that takes a frame farther than a wave could.
+  claim identical(result, align.align(page, scan, boxes, :ignored))
+    or (result is some(view) and every frame in align.frames_of(page, boxes) {
+      frame.could_have_wobbled(view, align.align(page, scan, boxes, :ignored), tolerance)
+    })
+
   by_the_rest = align.align(page, scan, boxes, :ignored)
-  if boxes.all(
-    box => by_the_rest is some(view)
-      and Overlay { page: page.sheet, scan, view }.holds_print(box, tolerance)
-  ) {
+  if by_the_rest is some(view) and fits_boxes(page, scan, view, boxes, tolerance) {
     return by_the_rest
   }
 
-  align.align(page, scan, boxes, :followed) else by_the_rest
+  // If all the print but the frames is exactly in place, they didn't wobble, and were changed.
+  all_frames = align.frames_of(page, boxes)
+  if by_the_rest is not none
+      and not is_in_place(page.sheet, scan, boxes)
+      and is_in_place(page.sheet, scan, boxes.list() + all_frames.map(frame => frame.area())) {
+    return by_the_rest
+  }
+
+  followed = align.align(page, scan, boxes, :followed) else return by_the_rest
+  is_wobble = all_frames.all(frame => frame.could_have_wobbled(followed, by_the_rest, tolerance))
+  if is_wobble { followed } else { by_the_rest }
+}
+
+// Whether a view has the print in the boxes, and beside them, in place.
+fn fits_boxes(page: Page, scan: Scan, view: View, boxes: [Rect], tolerance: Tolerance) -> Bool {
+  overlay = Overlay { page: page.sheet, scan, view }
+  boxes.all(box => overlay.holds_print(box, tolerance))
+    and align.frames_of(page, boxes).all(frame => overlay.holds_frame(frame, boxes, tolerance))
 }
 
 // A scan that's laid over its page. It's never redrawn whole, but only where it's looked at.
@@ -295,6 +312,13 @@ fn judge_crops(printed: Plane, seen: Plane, part: Rect, tolerance: Tolerance) ->
 // for missing ink, so that handwriting doesn't count against it.
 fn Overlay.holds_print(self, box: Rect, tolerance: Tolerance) -> Bool {
   @differences_in(box, tolerance / 2).runs.all(run => not run.pixels.has(difference.removed))
+}
+
+// Whether nothing differs around a box, well within the tolerance.
+fn Overlay.holds_frame(self, frame: Frame, boxes: [Rect], tolerance: Tolerance) -> Bool {
+  (printed, seen) = @around(frame.area(), tolerance)
+  found = difference.find(printed, unsigned(printed, seen, boxes), frame.area(), tolerance / 2)
+  found.runs.all(run => run.pixels.is_empty())
 }
 
 // The rows that are judged at a time, which stay in a core's cache from drawing to judging.

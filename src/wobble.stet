@@ -24,18 +24,30 @@ pub fn Wobble.still() -> Wobble {
 }
 
 // `tiles` go row by row from the page's corner. They were measured on a copy that was shrunk by
-// `factor`, in which each had `side` pixels a side.
-pub fn Wobble.of(tiles: [Finding], columns: Int, side: Int, factor: Int) -> Wobble {
+// `factor`, in which each had `side` pixels a side. `on_frames` has the indexes of those that were
+// measured on the top or bottom of a box's frame.
+pub fn Wobble.of(
+  tiles: [Finding],
+  columns: Int,
+  side: Int,
+  factor: Int,
+  on_frames: [Int] = [],
+) -> Wobble {
   require columns >= 1, tiles.size >= columns, tiles.size % columns == 0
 
-  across = settle(tiles, columns, found => (found.shift.x, found.x_certainty))
-  down = settle(tiles, columns, found => (found.shift.y, found.y_certainty))
+  across = settle(tiles, columns, [], found => (found.shift.x, found.x_certainty))
+  down = settle(tiles, columns, on_frames, found => (found.shift.y, found.y_certainty))
   shifts = List.filled_by(tiles.size, i => Point { x: across[i], y: down[i] }.times(F64(factor)))
   Wobble { columns, rows: tiles.size / columns, tile_side: F64(side * factor), shifts }
 }
 
 // Drops the measurements that stand out, and fills each gap from the nearest that are left.
-fn settle(tiles: [Finding], columns: Int, part_of: fn(Match) -> (F64, Certainty)) -> List<F64> {
+fn settle(
+  tiles: [Finding],
+  columns: Int,
+  on_frames: [Int],
+  part_of: fn(Match) -> (F64, Certainty),
+) -> List<F64> {
   parts =
     tiles.map(tile => if tile.best_match() is some(found) { part_of(found) } else { (0.0, :guess) })
   measured = parts.map(((shift, certainty)) => if certainty == :guess { none } else { some(shift) })
@@ -52,6 +64,14 @@ fn settle(tiles: [Finding], columns: Int, part_of: fn(Match) -> (F64, Certainty)
   known = List<F64?>.filled_by(parts.size, i => {
     if anchors[i] is not none { return anchors[i] }
     shift = try measured[i]
+
+    // The top and bottom of a frame can be in rows that touch, and yet be two tiles apart.
+    if on_frames.has(i)
+        and majority(measured.chunk(i / columns, columns)) is some(usual)
+        and (shift - usual).abs() <= most_disagreement {
+      return shift
+    }
+
     (expected, limit) = match estimate(anchors, columns, i) {
       none => (majority(measured.chunk(i / columns, columns)) else 0.0, most_swing)
       some(nearby) if parts[i].1 == :firm and around(measured, columns, i).is_empty() =>
@@ -126,6 +146,21 @@ pub fn Wobble.in_row(self, row: Int, x: F64) -> Point {
   shifts = @shifts.chunk(min(row, @rows - 1), @columns)
   (left, share) = @tile_before(x, @columns)
   mix(shifts[left], shifts[min(left + 1, @columns - 1)], share)
+}
+
+pub fn Wobble.at(self, point: Point) -> Point {
+  (row, share) = @row_above(point.y)
+  mix(@in_row(row, point.x), @in_row(row + 1, point.x), share)
+}
+
+pub fn Wobble.along_row(self, y: F64) -> List<Point> {
+  List.filled_by(@columns, i => @at(Point { x: (F64(i) + 0.5) * @tile_side, y }))
+}
+
+// Returns the shifts from a few tiles above `top` to a few below `bottom`.
+pub fn Wobble.down_column(self, x: F64, top: Int, bottom: Int) -> List<Point> {
+  (first, last) = (max(@row_above(F64(top)).0 - 2, 0), @row_above(F64(bottom)).0 + 3)
+  List.filled_by(last - first + 1, i => @in_row(first + i, x))
 }
 
 fn Wobble.tile_before(self, coordinate: F64, count: Int) -> (Int, F64) {

@@ -2,11 +2,6 @@ fn moved(x: F64, y: F64, x_certainty: patch.Certainty = :firm) -> Finding {
   :found(Match { center: warp.origin, shift: Point { x, y }, x_certainty, y_certainty: :firm })
 }
 
-fn Wobble.at(self, point: Point) -> Point {
-  (row, share) = @row_above(point.y)
-  mix(@in_row(row, point.x), @in_row(row + 1, point.x), share)
-}
-
 test "shifts are blended between tiles, in the page's own pixels" {
   wobble = Wobble.of([moved(0.0, 1.0), moved(1.0, 0.0)], 2, 10, 2)
   expect wobble.at(Point { x: 10.0, y: 10.0 }) == Point { x: 0.0, y: 2.0 }
@@ -57,4 +52,10 @@ test "a lone firm shift is followed farther from its row than a weak one" {
 
   tiles = [moved(0.0, 0.0), moved(0.0, 0.0), :blank, moved(shift, 0.0, certainty)]
   expect shifts_across(tiles, 4)[3] == followed
+}
+
+test "the ends of a frame are followed where they disagree, and other rows aren't" {
+  tiles = List.filled(8, moved(0.0, 0.0)) + List.filled(4, moved(0.0, 1.5))
+  expect Wobble.of(tiles, 4, 10, 1).shifts[9].y == 0.0
+  expect Wobble.of(tiles, 4, 10, 1, on_frames: [8, 9, 10, 11]).shifts[9].y == 1.5
 }
