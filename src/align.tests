@@ -176,6 +176,19 @@ test "a shifted copy of a box's print, or solid ink, doesn't drag the page" {
   }
 }
 
+test "the right map is a rival of one that's two pixels off, and not of itself" {
+  set_time_limit(120s)
+  page = slip(1).crop(Rect.sized(0, 0, 230, 200))
+  approved = Page.of(Sheet.of(page))
+  scan = Scan.of(page, approved) else panic("they're the same size")
+  (coarse, error) = (Level.coarse(approved, scan, [], :ignored), each(0.0, 2.0))
+  [:found(landmark)] =
+    coarse.search(warp.identity, coarse.landmarks()[..1], tile_reach) else panic("not found")
+  known = coarse.moved(warp.identity, Point { x: 0.0, y: error })
+  rivals = coarse.rivals([Seed { start: warp.identity, landmark }], known)
+  expect rivals.any(rival => rival.map.offset.length() < 0.5) == (error > 0.0)
+}
+
 test "a search by rows of tiles finds what each square does in the whole pictures" {
   page = slip(1).crop(Rect.sized(0, 0, 230, 200))
   approved = Page.of(Sheet.of(page))
