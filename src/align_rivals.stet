@@ -89,6 +89,6 @@ fn Level.are_close(self, first: Affine, second: Affine) -> Bool {
   between = first.inverse().after(second)
   [area.top, area.bottom].all(y => [area.left, area.right].all(x => {
     corner = Point { x: F64(x), y: F64(y) }.times(factor)
-    between.apply(corner).minus(corner).length() <= tile_slack * factor
+    between.apply(corner).minus(corner).length() <= factor
   }))
 }
