@@ -1,31 +1,21 @@
 # Notes
 
-## Open questions
-- **Where a redrawn frame looks just like a wave, should rule 2 or rule 6 give way?** A wave within
-  README.md's limit can bring a frame's top and bottom closer by twice the tolerance, and a hairline is
-  measured to about a pixel. So no bound keeps both rules, and the one below fails each a little. On
-  simulated scans at 300 dpi with the highest waves:
-  - A side of 1 to 3 pixels that was 4 to 6 from its box, and was erased and redrawn just inside it,
-    passed in 3 of 200. All three were 4 from it.
-  - An untouched frame that was 2 to 12 pixels from its box was changed in 4 of 400. All four were hairlines.
-- **Should a page need print below its boxes?** If it has only a paragraph far above them, a feeder's
-  stretch leaves their place unsure by 10 pixels or more, and rule 2 can fail. A whole frame that was
-  redrawn that far off, partly in its box, passed in 6 of about 100 scans of assorted pages, and a lone
-  line that was redrawn in its box in 2 of 200. On a page of 360 by 480 pixels, such a frame passed 1
-  time in 5. Refusing these would refuse honest scans of the same pages.
-
 ## Rules that must always hold
 1. Ink that was added and ink that was removed are both reported.
 2. Ink that's added inside a signature box never hides a change outside it, even a change to its
-   frame, apart from README.md's limits. The open questions say where the program falls short of this.
+   frame, apart from README.md's limits.
 3. A page that can't be aligned is never called unchanged.
 4. Identical pages give exactly zero differences.
 5. A contract is called unchanged only if every one of its pages was compared and found unchanged.
 6. A page that differs only by handwriting inside its boxes, and by wobble within README.md's limit,
-   is unchanged, and a box that nobody wrote in has no new ink. The program still falls short of this
-   in the first open question, and for the pages that README.md names.
+   is unchanged, and a box that nobody wrote in has no new ink, apart from README.md's limits and
+   the pages that it names.
 7. Small real changes are found, such as an added comma, an altered digit, or ink erased in a box.
 8. A page that's cut short is never called unchanged.
+9. With `--any-order`, every sheet is listed exactly once, and none stands for two pages.
+10. With it, a contract is unchanged only if every page has a sheet, and every sheet is either blank or
+    was compared and found unchanged. A clean copy of a page never excuses an altered one.
+11. A sheet gets the same changes and new ink as when it's compared with its page alone.
 
 ## Other rules
 - Ink that's removed from inside a signature box is a change. Any mark that's added there and is
@@ -64,8 +54,8 @@
   Nothing shows where it lies, so it's cut short if its scan's length falls short by over a twentieth.
   Any other page needs a tile that matches, even if all its print is in its boxes.
 - Names sort without regard to case, and numbers in them by value. Hidden files are skipped, and any
-  other file counts as a page. A page that's missing from the middle puts the later ones out of step.
-  A link that leads out of its folder can't be read.
+  other file counts as a page. Without `--any-order`, a page that's missing from the middle puts the
+  later ones out of step. A link that leads out of its folder can't be read.
 - A missing or extra page is a change. If there are both changes and unaligned pages, it exits with 1.
 - A file that can't be read, a folder with no pages, or a box that isn't on its page ends the run with
   no verdict, and leaves any earlier report as it was. If several pages are at fault, any one of them
@@ -74,3 +64,16 @@
   doesn't fit, since a viewer may show something else. Its gamma and color profile are ignored, and
   what's transparent is white paper.
 - The report can't replace an input, or go in an input folder, even through a link.
+
+With `--any-order`:
+- A sheet or an approved page is blank if it has no mark larger than a speck. A sheet's marks are measured
+  in the pixels of the approved page that's nearest to it in width. A page that's too faint to align by is
+  blank too.
+- Sheets that tie are placed after the others, in name order, each on the tied page with the fewest sheets
+  so far, and then the earliest.
+- A blank page takes only a sheet that shows no change against it. Each that's left without one takes, in
+  order, the first blank sheet that's left and shows none. If there's no such sheet, the page isn't found.
+- The sheets are out of order if page numbers ever go down along the matched sheets that aren't blank.
+- Equal changes rank by page, and then by sheet.
+- A box names the sheet with the most new ink in it, and the earliest on a tie. With none, it's not checked
+  if its page wasn't found or any of its sheets leaves it unchecked.

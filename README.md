@@ -57,7 +57,12 @@ more for each pixel of its scan.
 A scan can't tell these from honest sheets.
 - Handwriting may stray out of its box by the tolerance, and so a hairline that close to a box may pass.
 - Within twice the tolerance of a box, a stroke in it may be taken for print that wobbled, and so hide
-  that the print was erased. Farther out it never should, and NOTES.md has two rare cases where it can.
+  that the print was erased.
+- A line or frame that's redrawn slightly off, in its box, may pass, especially with no label nearby. In
+  simulated scans, a side 4 to 6 pixels from its box that was redrawn inside it passed in 3 of 200. With
+  only a paragraph far above, a whole frame that was redrawn about 10 pixels off passed in 6 of about 100,
+  and 1 time in 5 on a page of 360 by 480 pixels.
+- An untouched hairline frame may be reported, as it was in about 1 of 100 scans with the highest waves.
 - A sheet whose whole print was moved or turned looks like a shifted or turned scan, even if the print
   is now in a box.
 - Marks on shading of about half of black or more, and very fine pale lines, can be missed.
@@ -103,7 +108,7 @@ where its ink is drawn. Both are only tested, and so is that the alignment is ri
   on the rim of a box beside it. A box that differs only by ink on such a rim has none. It's never
   given more than were added, or another box's count. Finding all the boxes beside it is only tested.
 
-**Ink in a box doesn't excuse a change outside it.** The limits above and NOTES.md say where it still can.
+**Ink in a box doesn't excuse a change outside it.** The limits above say where it still can.
 - Pixels outside the boxes are judged as if the redrawn scan's boxes were as they were approved. Inside
   them, removals still count.
 - A box's rim is no wider than the tolerance, and excuses only added ink. There's no rim if the scan has
