@@ -29,7 +29,8 @@
 - Print beside a box, such as its frame, is taken to have wobbled if no side has moved by more than 3
   tolerances from the rest. For print beyond twice the tolerance that's 2.6 up or down, less on a
   low box, and 2 sideways. If a side has moved more, or all but the frames is exactly in place, none of
-  the page's frames is followed, so an untouched one may be reported too.
+  the page's frames is followed, so an untouched one may be reported too. A stretch of a top or
+  bottom side that's over 2.5 pixels from the rest of its row, at 300 dpi, isn't followed.
 - Everything in the scan is compared, even beyond the page's edge, where a place can be negative. So
   staples, punched holes and a scanner's dark border are reported as added.
 - A color counts by its darkest channel, so a highlighter is ink. A change of color alone isn't seen.

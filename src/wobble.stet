@@ -50,11 +50,22 @@ fn settle(
 ) -> List<F64> {
   parts =
     tiles.map(tile => if tile.best_match() is some(found) { part_of(found) } else { (0.0, :guess) })
-  measured = parts.map(((shift, certainty)) => if certainty == :guess { none } else { some(shift) })
+  sure = parts.map(((shift, certainty)) => if certainty == :guess { none } else { some(shift) })
+
+  // A stroke in a box can pass for a stretch of its frame, and firmly too. But a wave would have
+  // moved the rest of the row as well.
+  var measured = copy sure
+  for i in on_frames {
+    if sure[i] is some(shift)
+        and majority(sure.chunk(i / columns, columns)) is some(usual)
+        and (shift - usual).abs() > most_disagreement {
+      measured[i] = none
+    }
+  }
 
   // An anchor is a firm shift that agrees with those around it.
   anchors = List<F64?>.filled_by(parts.size, i => {
-    (shift, :firm) = parts[i] else return none
+    (some(shift), :firm) = (measured[i], parts[i].1) else return none
     usual = try median(around(measured, columns, i))
     if (shift - usual).abs() <= most_disagreement { shift } else { none }
   })
@@ -66,11 +77,7 @@ fn settle(
     shift = try measured[i]
 
     // The top and bottom of a frame can be in rows that touch, and yet be two tiles apart.
-    if on_frames.has(i)
-        and majority(measured.chunk(i / columns, columns)) is some(usual)
-        and (shift - usual).abs() <= most_disagreement {
-      return shift
-    }
+    if on_frames.has(i) and majority(sure.chunk(i / columns, columns)) is not none { return shift }
 
     (expected, limit) = match estimate(anchors, columns, i) {
       none => (majority(measured.chunk(i / columns, columns)) else 0.0, most_swing)

@@ -59,3 +59,9 @@ test "the ends of a frame are followed where they disagree, and other rows aren'
   expect Wobble.of(tiles, 4, 10, 1).shifts[9].y == 0.0
   expect Wobble.of(tiles, 4, 10, 1, on_frames: [8, 9, 10, 11]).shifts[9].y == 1.5
 }
+
+test "a stretch of a frame isn't followed away from the rest of its row, however firm it is" {
+  row = List.filled_by(8, i => moved(0.0, if i is 3 | 4 { 1.5 } else { 0.0 }))
+  wobble = Wobble.of(row + row, 8, 10, 1, on_frames: List.filled_by(16, i => i))
+  expect wobble.shifts.all(shift => shift.y == 0.0)
+}

@@ -110,9 +110,27 @@ fn a_stroke_is_not_taken_for_the_frame(printer: Printer, seed: Int) {
   }
 }
 
+// The hairline is four clear pixels above the box, and a thick stroke lies just under its gap.
+fn a_stroke_does_not_bend_a_broken_hairline(printer: Printer, seed: Int) {
+  var page = Plane.blank(Rect.sized(0, 0, 2550, 3300))
+  printer.write_prose(edit page, Rect.sized(300, 300, 1950, 2400), seed)
+  (box, erased) = (Rect.sized(300, 2820, 800, 200), Rect.sized(600, 2815, 100, 1))
+  paper.paint(edit page, Rect.sized(box.left, erased.top, box.width(), 1), 255)
+  var sheet = copy page
+  paper.paint(edit sheet, erased, 0)
+  paper.paint(edit sheet, Rect.sized(580, box.top + 1, 140, 6), 255)
+  scanner = Scanner { ..Scanner.any(seed), wobble: 0.0, blur: 0.7, ink: 235.0 }
+  (_, output) = checks.run(page, scanner.scan(sheet), [box])
+  if not output.starts_with("page 1: 1 change\nchange 1: page 1, removed, ") {
+    Console.print("with the seed {seed}:\n{output}")
+    panic("an erased hairline wasn't reported as removed")
+  }
+}
+
 fn main() {
   printer = Printer.new()
   for seed in 0..24 { frames_are_not_a_change(printer, seed) }
   for seed in 1..6 { a_gap_in_a_frame_is_reported(printer, seed) }
   for seed in 80..94 { a_stroke_is_not_taken_for_the_frame(printer, seed) }
+  for seed in 27..30 { a_stroke_does_not_bend_a_broken_hairline(printer, seed) }
 }
