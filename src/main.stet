@@ -1,17 +1,23 @@
-// pagecheck APPROVED SCAN [--boxes FILE] [--report FILE]
+// pagecheck APPROVED SCAN [--any-order] [--boxes FILE] [--report FILE]
 //
 // This is the only module that reads or writes files.
+part any_order
+
 import cli
 import cores
 import file_details
 import io
 import system
+import ./align
+import ./blank
 import ./boxes { SignatureBox }
-import ./compare
+import ./compare { Comparison, Settings }
 import ./contract { Outcome }
 import ./difference { Tolerance }
+import ./matching { Fit }
 import ./page_order
 import ./picture
+import ./pile { Pairing, Pile, Scanned }
 import ./plane { Rect }
 import ./png
 import ./prepare { Page, RawScan }
@@ -25,6 +31,7 @@ import ./summary
 data Options {
   approved: cli.File,     // an approved page, or a folder of them
   scan: cli.File,         // its scan, or a folder of scans in the same order
+  any_order: Bool,        // match each scanned sheet to its page by what's on it
   boxes: cli.File?,       // the signature boxes, as lines of PAGE LEFT TOP WIDTH HEIGHT NAME
   report: cli.File?,      // write an HTML report with side-by-side crops
   tolerance: Tolerance?,  // how many pixels ink may stray (2 at 300 dpi)
@@ -38,15 +45,23 @@ data BadInput { message: Text }
 
 const error_code: u8 = 2
 
-// Returns the file itself, or the files of a folder.
-fn list_pages(path: Path) -> List<Path> {
-  if io.stat(path)?.kind != :folder { return [path] }
+// Returns the name and the path of the file itself, or of each file in a folder.
+fn list_files(given: cli.File) -> List<(Text, Path)> {
+  path = given.path()
+  if io.stat(path)?.kind != :folder {
+    return [(given.text().cut_last('/').1 else given.text(), path)]
+  }
+
   names = page_order.sorted(io.list_names(path))
   if names.is_empty() { fail BadInput { message: "{path}: the folder has no pages" } }
-  var pages = List<Path>()
-  for name in names { pages.push("{path}/{name}") }
-  pages
+  var files = List<(Text, Path)>()
+  for name in names { files.push((name, "{path}/{name}")) }
+  files
 }
+
+fn list_pages(given: cli.File) -> List<Path> { list_files(given).map(((_, path)) => path) }
+
+fn indexes_below(count: Size) -> List<Int> { List.filled_by(count, index => index) }
 
 // A PNG file is decoded as it's read. Any other file, or a pipe, is read whole.
 type PictureFile = open_png(io.File) | whole(List<u8>)
@@ -122,12 +137,12 @@ fn check_pages(
   approved: [Path],
   scans: [Path],
   all_boxes: [SignatureBox],
-  settings: compare.Settings,
+  settings: Settings,
 ) -> List<Outcome> {
   // No approved page, and no scan, is passed over.
   claim if succeeds { result.size >= approved.size and result.size >= scans.size }
 
-  indexes = List.filled_by(max(approved.size, scans.size), index => index)
+  indexes = indexes_below(max(approved.size, scans.size))
   cores.map(indexes, index => check_page(index, approved, scans, all_boxes, settings))
 }
 
@@ -136,7 +151,7 @@ fn check_page(
   approved: [Path],
   scans: [Path],
   all_boxes: [SignatureBox],
-  settings: compare.Settings,
+  settings: Settings,
 ) -> Outcome {
   require index >= 0
 
@@ -176,17 +191,47 @@ fn refuse_to_overwrite(report_path: Path, input: cli.File) {
   }
 }
 
-fn save_report(path: Path, options: Options, pages: [Outcome], all_boxes: [SignatureBox]) {
-  title = "{options.scan.text()}, compared with {options.approved.text()}"
-  io.save(path, report.html(title, pages, all_boxes).text())
+fn Options.title(self) -> Text { "{@scan.text()}, compared with {@approved.text()}" }
+
+fn Options.settings(self) -> Settings {
+  Settings { tolerance: @tolerance, speck_size: @speck, draws_crops: @report is not none }
+}
+
+fn Options.read_boxes(self, page_count: Int) -> List<SignatureBox> {
+  if @boxes is some(file) { read_boxes(file.path(), page_count) } else { [] }
+}
+
+fn run_in_order(options: Options) -> u8 {
+  (approved, scans) = (list_pages(options.approved), list_pages(options.scan))
+  all_boxes = options.read_boxes(approved.size)
+  pages = check_pages(approved, scans, all_boxes, options.settings())
+  if options.report is some(file) {
+    io.save(file.path(), report.html(options.title(), pages, all_boxes).text())
+  }
+
+  io.write_stdout(summary.text(pages, all_boxes))
+  contract.verdict(pages).exit_code
+}
+
+fn run_in_any_order(options: Options) -> u8 {
+  (approved, sheets) = (list_inputs(options.approved), list_inputs(options.scan))
+  all_boxes = options.read_boxes(approved.size)
+  checked = check_pile(approved, sheets, all_boxes, options.settings())
+  io.write_stdout(summary.pile_text(checked, all_boxes))
+  checked.verdict().exit_code
 }
 
 fn run(options: Options) -> u8 {
   // It exits with 0 only if every page was compared, and none has a change or is cut short.
-  claim if succeeds and result == 0 {
+  claim if succeeds and result == 0 and not options.any_order {
     last check_pages returned outcomes and every page in outcomes {
       page is :compared(found) and found.changes.size == 0 and not found.is_cut_short
     }
+  }
+
+  // In any order, that goes for each of a page's sheets, and any that's left over has to be blank.
+  claim if succeeds and result == 0 and options.any_order {
+    last check_pile returned checked and checked.is_whole_and_clean()
   }
 
   if options.report is some(file) {
@@ -195,23 +240,7 @@ fn run(options: Options) -> u8 {
     if options.boxes is some(input) { refuse_to_overwrite(file.path(), input) }
   }
 
-  (approved, scans) = (list_pages(options.approved.path()), list_pages(options.scan.path()))
-  all_boxes: List<SignatureBox> = if options.boxes is some(file) {
-    read_boxes(file.path(), approved.size)
-  } else {
-    []
-  }
-
-  settings = compare.Settings {
-    tolerance: options.tolerance,
-    speck_size: options.speck,
-    draws_crops: options.report is not none,
-  }
-
-  pages = check_pages(approved, scans, all_boxes, settings)
-  if options.report is some(file) { save_report(file.path(), options, pages, all_boxes) }
-  io.write_stdout(summary.text(pages, all_boxes))
-  contract.verdict(pages).exit_code
+  if options.any_order { run_in_any_order(options) } else { run_in_order(options) }
 }
 
 fn main() -> u8 {

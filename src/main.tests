@@ -457,3 +457,218 @@ test "a report that can't be saved is an error" with scenarios {
     expect result.exit_code == 2 and result.stdout == ""
   })
 }
+
+// Pages and sheets for --any-order.
+const sheet_files = embed "../test/sheets/"
+
+fn sheet_file(name: Str) -> [u8] {
+  (sheet_files.first_where(file => file.0 == "{name}.png") else panic("no such picture")).1
+}
+
+// The pages are numbered, and the sheets are lettered.
+fn with_pile(pages: Str, sheets: Str, scene: fn()) {
+  scenarios.run(main, autostart: false, () => {
+    for i, name in pages.words().list() { write_file("approved/{i + 1}.png", sheet_file(name)) }
+    for i, name in sheets.words().list() {
+      write_file("signed/{Char(u8('a' + i))}.png", sheet_file(name))
+    }
+
+    write_file("buyer", "2 20 250 90 50 Buyer\n")
+    write_file("both", "2 20 250 90 50 Buyer\n2 130 250 90 50 Seller\n")
+    scene()
+  })
+}
+
+const any_order = "approved signed --any-order"
+
+test "shuffled sheets with blank backs are unchanged" with scenarios {
+  set_time_limit(120s)
+  with_pile("first second third", "third blank first-turned blank-dusty second", () => {
+    expect run_command(any_order) == CommandResult {
+      stdout: """
+        page 1, sheet "c.png": unchanged
+        page 2, sheet "e.png": unchanged
+        page 3, sheet "a.png": unchanged
+        sheet "b.png": blank
+        sheet "d.png": blank
+        the sheets are out of order
+        UNCHANGED: no changes were found
+
+        """,
+    }
+  })
+}
+
+test "pages after a missing one are still compared" with scenarios {
+  set_time_limit(120s)
+  with_pile("first second third-barred", "first third-altered", () => {
+    expect run_command("{any_order} --boxes buyer") == CommandResult {
+      exit_code: 1,
+      stdout: """
+        page 1, sheet "a.png": unchanged
+        page 2: not found in the scan
+        page 3, sheet "b.png": 2 changes
+        change 1: page 3, sheet "b.png", removed, 72 pixels in 12x6 at 30,210
+        change 2: page 3, sheet "b.png", added, 40 pixels in 10x4 at 150,220
+        box "Buyer" on page 2: not checked
+        CHANGED: the scan differs from what was approved
+
+        """,
+    }
+  })
+}
+
+test "each party may sign its own copy of a page" with scenarios {
+  set_time_limit(120s)
+  with_pile("first second", "first second-buyer-dotted second-seller", () => {
+    expect run_command("{any_order} --boxes both") == CommandResult {
+      stdout: """
+        page 1, sheet "a.png": unchanged
+        page 2, sheet "b.png": unchanged
+        page 2, sheet "c.png": unchanged
+        box "Buyer" on page 2: new ink (120 pixels) on sheet "b.png"
+        box "Seller" on page 2: new ink (160 pixels) on sheet "c.png"
+        UNCHANGED: no changes were found
+
+        """,
+    }
+  })
+}
+
+test "a clean copy of a page doesn't excuse an altered one" with scenarios {
+  set_time_limit(120s)
+  with_pile("first second", "first second-buyer second-buyer-altered", () => {
+    expect run_command("{any_order} --boxes both") == CommandResult {
+      exit_code: 1,
+      stdout: """
+        page 1, sheet "a.png": unchanged
+        page 2, sheet "b.png": unchanged
+        page 2, sheet "c.png": 1 change
+        change 1: page 2, sheet "c.png", added, 40 pixels in 10x4 at 150,220
+        box "Buyer" on page 2: new ink (120 pixels) on sheet "b.png"
+        box "Seller" on page 2: no new ink
+        CHANGED: the scan differs from what was approved
+
+        """,
+    }
+  })
+}
+
+test "a mark on a blank back is a change" with scenarios {
+  set_time_limit(120s)
+  with_pile("first second", "first marked second blank", () => {
+    expect run_command(any_order) == CommandResult {
+      exit_code: 1,
+      stdout: """
+        page 1, sheet "a.png": unchanged
+        page 2, sheet "c.png": unchanged
+        sheet "b.png": matches no approved page
+        sheet "d.png": blank
+        CHANGED: the scan differs from what was approved
+
+        """,
+    }
+  })
+}
+
+test "a sheet that matches nothing may be a poor scan of the page that wasn't found"
+    with scenarios {
+  set_time_limit(120s)
+  with_pile("first second blank", "blank first foreign blank", () => {
+    expect run_command(any_order) == CommandResult {
+      exit_code: 3,
+      stdout: """
+        page 1, sheet "b.png": unchanged
+        page 2: not found in the scan
+        page 3, sheet "a.png": unchanged
+        sheet "c.png": matches no approved page
+        sheet "d.png": blank
+        NOT VERIFIED: a page couldn't be aligned
+
+        """,
+    }
+  })
+}
+
+test "a sheet goes to the likest page, and like sheets fill like pages" with scenarios {
+  set_time_limit(120s)
+  with_pile("left right left", "right-altered left left", () => {
+    expect run_command(any_order) == CommandResult {
+      exit_code: 1,
+      stdout: """
+        page 1, sheet "b.png": unchanged
+        page 2, sheet "a.png": 1 change
+        page 3, sheet "c.png": unchanged
+        the sheets are out of order
+        change 1: page 2, sheet "a.png", added, 40 pixels in 10x4 at 100,240
+        CHANGED: the scan differs from what was approved
+
+        """,
+    }
+  })
+}
+
+test "a copy that's cut short leaves its page unverified" with scenarios {
+  set_time_limit(120s)
+  with_pile("first second", "first second-buyer second-short", () => {
+    expect run_command("{any_order} --boxes both") == CommandResult {
+      exit_code: 3,
+      stdout: """
+        page 1, sheet "a.png": unchanged
+        page 2, sheet "b.png": unchanged
+        page 2, sheet "c.png": cut short, no changes in the rest
+        box "Buyer" on page 2: new ink (120 pixels) on sheet "b.png"
+        box "Seller" on page 2: not checked
+        NOT VERIFIED: a scan was cut short
+
+        """,
+    }
+  })
+}
+
+test "a blank page takes a sheet that's only signed, and no other that's marked" with scenarios {
+  set_time_limit(120s)
+  with_pile("blank blank", "blank marked", () => {
+    expect run_command(any_order).stdout == """
+      page 1, sheet "a.png": unchanged
+      page 2: not found in the scan
+      sheet "b.png": matches no approved page
+      NOT VERIFIED: a page couldn't be aligned
+
+      """
+
+    write_file("boxes", "1 140 210 40 30 By\n")
+    expect run_command("{any_order} --boxes boxes").stdout == """
+      page 1, sheet "b.png": unchanged
+      page 2, sheet "a.png": unchanged
+      box "By" on page 1: new ink (40 pixels) on sheet "b.png"
+      {unchanged}
+      """
+  })
+}
+
+test "a page with only a speck is blank, as its copy is" with scenarios {
+  set_time_limit(120s)
+  with_pile("blank-dusty", "blank-dusty", () => {
+    expect run_command("approved/1.png signed/a.png --any-order")
+      == CommandResult { stdout: "page 1, sheet \"a.png\": unchanged\n{unchanged}" }
+  })
+}
+
+test "any file that can't be read is an error, even if no page needs it" with scenarios {
+  set_time_limit(120s)
+  with_pile("first", "first", () => {
+    path = each("approved/2.png", "signed/b.png")
+    write_file(path, sheet_file("blank")[..100])
+    expect run_command(any_order)
+      == CommandResult { exit_code: 2, stderr: "pagecheck: {path}: it's cut short\n" }
+  })
+}
+
+test "a box that's beyond its page is refused, even if the page isn't found" with scenarios {
+  set_time_limit(120s)
+  with_pile("first second", "first", () => {
+    write_file("boxes", "2 200 250 90 50 By\n")
+    expect run_command("{any_order} --boxes boxes").exit_code == 2
+  })
+}

@@ -48,6 +48,9 @@ expect_text example/new.html CHANGED
 mkfifo pipe
 cat example/signed/page-2.png > pipe &
 expect_exit 0 "$PROGRAM" example/signed/page-2.png pipe
+cat example/signed/page-2.png > pipe &
+expect_exit 0 "$PROGRAM" example/signed/page-2.png pipe --any-order
+expect_text out 'page 1, sheet "pipe": unchanged'
 
 expect_exit 0 "$PROGRAM" --help
 expect_text out usage

@@ -1,0 +1,96 @@
+// Reads and compares the files for --any-order. A long contract doesn't fit in memory, so a file is
+// read again each time that it's needed.
+part of main
+
+// A pipe can be read only once, so its bytes are `held`.
+data Input { path: Path, name: Text, held: List<u8>? }
+
+fn list_inputs(given: cli.File) -> List<Input> {
+  list_files(given).map(((name, path)) => {
+    is_file = io.stat(path)?.kind == :file
+    Input { path, name, held: if is_file { none } else { some(io.open(path).read_all()) } }
+  })
+}
+
+fn Input.each_row(self, use: fn(Rect, Int, [u8])) {
+  read_rows(@path, if @held is some(bytes) { :whole(bytes) } else { open_picture(@path) }, use)
+}
+
+fn Input.read_page(self, areas: [Rect]) -> Page {
+  var (reader, _) = readers.pair(areas)
+  @each_row((area, y, row) => reader.add_row(area, y, row))
+  reader.finish()
+}
+
+fn Input.read_scan(self, areas: [Rect]) -> RawScan {
+  var (_, reader) = readers.pair(areas)
+  @each_row((area, y, row) => reader.add_row(area, y, row))
+  reader.finish()
+}
+
+// What's kept of an approved page while the sheets are matched.
+data Approved { input: Input, areas: List<Rect>, width: Int, is_blank: Bool }
+
+fn Approved.of(input: Input, page_boxes: [SignatureBox], settings: Settings) -> Approved {
+  areas = page_boxes.map(box => box.area)
+  page = input.read_page(areas)
+  refuse_boxes_beyond(page.sheet.area, page_boxes)
+  is_blank = align.is_blank(page.fine.picture) or blank.is_blank(input.read_scan([]), [], settings)
+  Approved { input, areas, width: page.sheet.area.short_side(), is_blank }
+}
+
+fn Approved.compare(self, sheet: Input, settings: Settings) -> Comparison? {
+  compare.compare(@input.read_page(@areas), sheet.read_scan(@areas), @areas, settings)
+}
+
+// The same for a sheet that has been read. Its paper is judged again, outside this page's boxes.
+fn Approved.changed_pixels(self, scan: RawScan, settings: Settings) -> Int? {
+  raw = RawScan { ..scan, paper: picture.paper_outside(scan.picture, @areas) }
+  found = try compare.compare(@input.read_page(@areas), raw, @areas, settings)
+  found.changes.sum(mark => mark.pixel_count())
+}
+
+fn find_fit(sheet: Input, pages: [Approved], settings: Settings) -> Fit {
+  scan = sheet.read_scan([])
+  if blank.is_blank(scan, pages.map(page => page.width), settings) { return :blank }
+  is_page_blank = pages.map(page => page.is_blank)
+  :best(matching.best_pages(is_page_blank, page => pages[page].changed_pixels(scan, settings)))
+}
+
+fn check_pile(
+  approved: [Input],
+  sheets: [Input],
+  all_boxes: [SignatureBox],
+  settings: Settings,
+) -> Pile {
+  // No approved page, and no sheet, is passed over.
+  claim if succeeds {
+    result.page_count == approved.size and result.sheets.size == sheets.size
+  }
+
+  trial = Settings { ..settings, draws_crops: false }
+  pages = cores.map(indexes_below(approved.size), index => {
+    Approved.of(approved[index], all_boxes.filter(box => box.page == index + 1), trial)
+  })
+
+  fits = cores.map(sheets, sheet => find_fit(sheet, pages, trial))
+  places = matching.place(fits, pages.map(page => page.is_blank), (page, sheet) => {
+    pages[page].compare(sheets[sheet], trial)?.changes.size == 0
+  })
+
+  scanned = cores.map(indexes_below(sheets.size), index => {
+    pairing = places[index].map(page => pair_up(sheets[index], pages, page, settings))
+    Scanned { name: sheets[index].name, is_blank: fits[index] is :blank, pairing }
+  })
+
+  Pile { page_count: approved.size, sheets: scanned }
+}
+
+// What's reported of a sheet comes from this comparison alone, whatever else it was tried with.
+fn pair_up(sheet: Input, pages: [Approved], index: Int, settings: Settings) -> Pairing {
+  found = pages[index].compare(sheet, settings) else fail BadInput {
+    message: "{sheet.path}: it or its page changed while they were being read",
+  }
+
+  Pairing { page: index + 1, found }
+}
