@@ -94,3 +94,20 @@ fn pair_up(sheet: Input, pages: [Approved], index: Int, settings: Settings) -> P
 
   Pairing { page: index + 1, found }
 }
+
+// Draws each unmatched sheet, and each page that wasn't found.
+fn draw_miniatures(checked: Pile, approved: [Input], sheets: [Input]) -> Map<Entry, List<u8>> {
+  shown = checked.entries().filter(entry => match entry {
+    :sheet(index) => checked.sheets[index].is_unmatched()
+    :not_found(_) => true
+  })
+
+  Map.of_pairs(cores.map(shown, entry => {
+    input = match entry {
+      :sheet(index) => sheets[index]
+      :not_found(page) => approved[page - 1]
+    }
+
+    (entry, crop.miniature(input.read_scan([]).picture))
+  }))
+}

@@ -69,3 +69,12 @@ fn panels(page: Plane, scan: Plane, differences: Plane, place: Rect, margin: Siz
 
   sheet
 }
+
+const max_miniature_side = 480
+
+// Returns a small PNG file of a whole picture.
+pub fn miniature(picture: Plane) -> List<u8> {
+  var small = picture.shrunk(picture.area.long_side().ceil_div(max_miniature_side))
+  for edit pixel in small.pixels { pixel = gray(pixel) }
+  png.encode_indexed(small, palette)
+}

@@ -30,3 +30,11 @@ test "a crop is a PNG file" {
   picture = png.decode(draw(page, scan, differences, Rect.sized(10, 10, 13, 3), 4))
   expect picture.at(13, 5) == 255 and picture.at(23, 5) == 0
 }
+
+test "a miniature shows the whole picture" {
+  var page = Plane.blank(Rect.sized(0, 0, 30, 1000))
+  page.pixels[27_000..].fill(255)
+  small = png.decode(miniature(page))
+  expect small.area == Rect.sized(0, 0, 10, 334)
+    and (small.at(5, 299), small.at(5, 300)) == (0, 255)
+}

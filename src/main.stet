@@ -13,11 +13,12 @@ import ./blank
 import ./boxes { SignatureBox }
 import ./compare { Comparison, Settings }
 import ./contract { Outcome }
+import ./crop
 import ./difference { Tolerance }
 import ./matching { Fit }
 import ./page_order
 import ./picture
-import ./pile { Pairing, Pile, Scanned }
+import ./pile { Entry, Pairing, Pile, Scanned }
 import ./plane { Rect }
 import ./png
 import ./prepare { Page, RawScan }
@@ -217,6 +218,11 @@ fn run_in_any_order(options: Options) -> u8 {
   (approved, sheets) = (list_inputs(options.approved), list_inputs(options.scan))
   all_boxes = options.read_boxes(approved.size)
   checked = check_pile(approved, sheets, all_boxes, options.settings())
+  if options.report is some(file) {
+    miniatures = draw_miniatures(checked, approved, sheets)
+    io.save(file.path(), report.pile_html(options.title(), checked, all_boxes, miniatures).text())
+  }
+
   io.write_stdout(summary.pile_text(checked, all_boxes))
   checked.verdict().exit_code
 }

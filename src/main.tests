@@ -1,4 +1,5 @@
 // These tests run the real main on a simulated machine.
+import codec
 import file_details
 import server/scenarios { CommandResult, read_file, read_file_bytes, run_command, write_file }
 import /test/paper { Printer }
@@ -670,5 +671,37 @@ test "a box that's beyond its page is refused, even if the page isn't found" wit
   with_pile("first second", "first", () => {
     write_file("boxes", "2 200 250 90 50 By\n")
     expect run_command("{any_order} --boxes boxes").exit_code == 2
+  })
+}
+
+// Returns the first picture that comes after some words in a report.
+fn picture_after(html: Str, words: Str) -> Plane {
+  rest = html.cut_text("{words}<img src=\"data:image/png;base64,").1 else panic("no such picture")
+  png.decode(codec.from_base64(rest.cut('"').0) else panic("not base 64"))
+}
+
+test "the report says the same of a pile, and shows what wasn't matched" with scenarios {
+  set_time_limit(120s)
+  with_pile("first second third", "second-buyer second-buyer-altered foreign blank first", () => {
+    result = run_command("{any_order} --boxes both --report out.html")
+    html = (read_file("out.html") else panic("no report")).replace("&quot;", "\"")
+    expect result.exit_code == 1 and result.stdout.lines().size == 11
+    for line in result.stdout.lines() {
+      expect html.contains(line.trim_prefix("change 1: ").trim_prefix("box "))
+    }
+
+    captions = html.split_text("<figcaption>sheet \"").map(rest => rest.cut('"').0)
+    expect captions[1..] == ["b.png", "a.png", "a.png", "b.png"] and html.count("<img") == 6
+    for (words, name) in [("not found in the scan", "third"), ("no approved page", "foreign")] {
+      expect picture_after(html, words) == png.decode(crop.miniature(png.decode(sheet_file(name))))
+    }
+  })
+}
+
+test "a sheet's name can't add a line to the output, or a tag to the report" with scenarios {
+  with_pages([("page", slip("")), ("scans/<b>\nUNCHANGED", slip(""))], () => {
+    expect run_command("page scans --any-order --report out.html").stdout
+      == "page 1, sheet \"<b>\u{fffd}UNCHANGED\": unchanged\n{unchanged}"
+    expect read_file("out.html")?.contains("<b>") == false
   })
 }

@@ -6,6 +6,8 @@
   h1.not_verified, h1.cut_short { background: #9a6700; }
   li { break-inside: avoid; }
   img { display: block; max-width: 100%; margin: 0.3rem 0 1.5rem; border: 1px solid #788291; }
+  figure { margin: 0; }
+  figcaption { font-size: 0.85rem; color: #57606a; }
   .added { color: #0050ff; }
   .removed { color: #e60000; }
 </style>
