@@ -233,7 +233,7 @@ fn matches_in(findings: [Finding]) -> List<Match> {
 }
 
 // Covers the area with squares, row by row.
-fn squares_over(area: Rect, side: Int, step: Int) -> List<Rect> {
+pub fn squares_over(area: Rect, side: Int, step: Int) -> List<Rect> {
   var squares = List<Rect>()
   for top in area.top..area.bottom by step {
     for left in area.left..area.right by step { squares.push(Rect.sized(left, top, side, side)) }
@@ -283,7 +283,7 @@ simd fn detail(picture: Plane, square: Rect) -> Int {
 
 // Returns the ways that the page could lie squarely in the scan: upright, upside down or sideways.
 // If one is much longer than the other, the page may be at either end as well as in the middle.
-fn placements(page: Rect, scan: Rect) -> List<Affine> {
+pub fn placements(page: Rect, scan: Rect) -> List<Affine> {
   var maps = List<Affine>()
   scale = nominal_scale(page, scan)
   for (x, y) in [(1.0, 0.0), (-1.0, 0.0), (0.0, 1.0), (0.0, -1.0)] {

@@ -29,14 +29,15 @@ fn Input.read_scan(self, areas: [Rect]) -> RawScan {
 }
 
 // What's kept of an approved page while the sheets are matched.
-data Approved { input: Input, areas: List<Rect>, width: Int, is_blank: Bool }
+data Approved { input: Input, areas: List<Rect>, width: Int, is_blank: Bool, outline: Outline? }
 
 fn Approved.of(input: Input, page_boxes: [SignatureBox], settings: Settings) -> Approved {
   areas = page_boxes.map(box => box.area)
   page = input.read_page(areas)
   refuse_boxes_beyond(page.sheet.area, page_boxes)
   is_blank = align.is_blank(page.fine.picture) or blank.is_blank(input.read_scan([]), [], settings)
-  Approved { input, areas, width: page.sheet.area.short_side(), is_blank }
+  outline = Outline.of(page, areas, settings)
+  Approved { input, areas, width: page.sheet.area.short_side(), is_blank, outline }
 }
 
 fn Approved.compare(self, sheet: Input, settings: Settings) -> Comparison? {
@@ -54,7 +55,14 @@ fn find_fit(sheet: Input, pages: [Approved], settings: Settings) -> Fit {
   scan = sheet.read_scan([])
   if blank.is_blank(scan, pages.map(page => page.width), settings) { return :blank }
   is_page_blank = pages.map(page => page.is_blank)
-  :best(matching.best_pages(is_page_blank, page => pages[page].changed_pixels(scan, settings)))
+  small = Thumbnail.of_scan(scan)
+  hints = pages.map(page => {
+    if page.outline is some(outline) and small is some(seen) { outline.hint(seen) } else { Hint {} }
+  })
+
+  :best(
+    matching.best_pages(is_page_blank, hints, page => pages[page].changed_pixels(scan, settings))
+  )
 }
 
 fn check_pile(

@@ -23,12 +23,12 @@ pub data Settings {
 }
 
 // The distances for one page, in its own pixels. A mark of at most `speck_size` pixels is dust.
-data Limits { tolerance: Tolerance, speck_size: Size, cell_side: Int }
+pub data Limits { tolerance: Tolerance, speck_size: Size, cell_side: Int }
 
 // Letter and A4 pages are a little wider than this at 150 dpi.
 const small_page_width = 1200
 
-fn limits_for(page: Rect, settings: Settings) -> Limits {
+pub fn limits_for(page: Rect, settings: Settings) -> Limits {
   // The user's settings are kept, and a page at 300 dpi gets those in README.md.
   claim if settings.tolerance is some(pixels) { result.tolerance == pixels }
   claim if settings.speck_size is some(pixels) { result.speck_size == pixels }

@@ -15,7 +15,8 @@ import ./compare { Comparison, Settings }
 import ./contract { Outcome }
 import ./crop
 import ./difference { Tolerance }
-import ./matching { Fit }
+import ./glance { Outline }
+import ./matching { Fit, Hint }
 import ./page_order
 import ./picture
 import ./pile { Entry, Pairing, Pile, Scanned }
@@ -26,6 +27,7 @@ import ./raster
 import ./readers
 import ./report
 import ./summary
+import ./thumbnail { Thumbnail }
 
 // Compares a scanned, signed contract with the approved page images. Exits with 0 if it's
 // unchanged, 1 if it changed, 2 for an error, and 3 if a page can't be aligned or is cut short.

@@ -4,21 +4,53 @@
 // A sheet that isn't blank has the pages that it fits best, which are several if they tie.
 pub type Fit = blank | best(List<Int>)
 
-// Returns the pages against which a sheet's changes total the fewest pixels. `changed_pixels` gives
-// none for a page that the sheet can't be aligned with.
-pub fn best_pages<E>(is_page_blank: [Bool], changed_pixels: fn(Int) -> Int? fails E) -> List<Int> {
-  var best = List<Int>(), fewest = Int.max_value()
-  for page, is_blank in is_page_blank {
-    pixels = changed_pixels(page) else continue
+// What a quick look says of a sheet and a page. By default it rules nothing out.
+pub data Hint {
+  likeness: Int = 100,
+  seems_unlike: Bool = false,
+  added: Size = 0,    // a low estimate of the pixels that would be added
+  removed: Size = 0,  // and of those that would be removed
+  doubt: Size = 0,    // the same for all the print that wasn't clearly seen
+}
 
+// How many pages that seem unlike a sheet may fail to align before the rest are passed over.
+const most_failures = 8
+
+// Returns the pages against which a sheet's changes total the fewest pixels. `changed_pixels` gives
+// none for a page that the sheet can't be aligned with. It's slow, so the likeliest pages go first,
+// and once the sheet has one, those that the hints rule out aren't tried.
+pub fn best_pages<E>(
+  is_page_blank: [Bool],
+  hints: [Hint],
+  changed_pixels: fn(Int) -> Int? fails E,
+) -> List<Int> {
+  require hints.size == is_page_blank.size
+
+  var order = List.filled_by(hints.size, page => page)
+  order.sort_by(page => (hints[page].added > 0, -hints[page].likeness))
+  var best = List<Int>(), fewest = Int.max_value(), failures = 0
+  for page in order {
     // Anything can be aligned with a blank page.
-    if pixels > if is_blank { 0 } else { fewest } { continue }
+    (hint, most) = (hints[page], if is_page_blank[page] { 0 } else { fewest })
+    if hint.added > most { continue }
+    if best.first() is some(leader) {
+      // If the quick look did badly on the sheet's own page, it may have on this one.
+      if hint.removed - 2 * hints[leader].doubt > most { continue }
+      if hint.seems_unlike and failures >= most_failures { continue }
+    }
+
+    pixels = changed_pixels(page) else {
+      if hint.seems_unlike { failures += 1 }
+      continue
+    }
+
+    if pixels > most { continue }
     if pixels < fewest { best.clear() }
     fewest = pixels
     best.push(page)
   }
 
-  best
+  best.sorted()
 }
 
 // Returns each sheet's page, if it gets one. `is_unchanged` takes a blank page and a blank sheet.

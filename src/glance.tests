@@ -1,0 +1,45 @@
+import /test/paper { Printer }
+import ./prepare { RawScan }
+import ./sheet { Sheet }
+
+const area = Rect.sized(0, 0, 600, 780)
+
+fn prose(seed: Int) -> Plane {
+  var page = Plane.blank(Rect.sized(0, 0, 1200, 800))
+  Printer.new().write_prose(edit page, Rect.sized(120, 120, 960, 600), seed)
+  page.shrunk(2).crop(area)
+}
+
+fn hint_for(
+  page: Plane,
+  scan: Plane,
+  boxes: [Rect] = [],
+  settings: Settings = Settings {},
+) -> Hint {
+  outline = Outline.of(Page.of(Sheet.of(page)), boxes, settings) else panic("it's large enough")
+  outline.hint(Thumbnail.of_scan(RawScan { picture: scan }) else panic("it's large enough"))
+}
+
+test "nothing is held against a page's own scan, even if it's moved, signed and upside down" {
+  set_time_limit(120s)
+  (page, box) = (prose(1), Rect.sized(60, 200, 300, 300))
+  var scan = copy page
+  paper.paint(edit scan, box, 255)
+  scan = Plane { area, pixels: scan.crop(area.moved(40, -55)).pixels.reversed() }
+  hint = hint_for(page, scan, [box])
+  expect (hint.added, hint.removed, hint.doubt, hint.seems_unlike) == (0, 0, 0, false)
+}
+
+test "other text lacks the page's print, unless the tolerance could explain it" {
+  set_time_limit(120s)
+  tolerance = each(1, 2)
+  hint = hint_for(prose(1), prose(2), [], Settings { tolerance })
+  expect hint.seems_unlike and hint.added == 0 and (hint.removed > 0) == (tolerance == 1)
+}
+
+test "a blank page can explain only what's in its boxes" {
+  set_time_limit(120s)
+  boxes = [Rect.sized(50, 50, 500, 320)].first_items(each(0, 1))
+  expect (hint_for(Plane.blank(area), prose(1), boxes, Settings { speck_size: 0 }).added > 0)
+    == boxes.is_empty()
+}

@@ -1,0 +1,160 @@
+// Runs the built program with --any-order on contracts whose pages are hard to tell apart, and
+// checks it against a plain version that compares every sheet with every page.
+import exec
+import io
+import random
+import /src/plane { Plane, Rect }
+import ./paper { Printer, Scanner }
+
+type Kind =
+  | prose
+  | short
+  | near_copy
+  | half_copy
+  | moved_copy
+  | title
+  | schedule
+  | signatures
+  | blank
+
+data Printed { page: Plane, boxes: List<Rect> = [] }
+
+// The pages are letter paper at 150 dpi. All the copies are of the first page's text.
+fn print_page(printer: Printer, kind: Kind, edit rng: random.Rng) -> Printed {
+  var page = Plane.blank(Rect.sized(0, 0, 2550, 3300)), boxes = List<Rect>()
+  (text, seed) = (Rect.sized(300, 300, 1950, 2600), 1 + rng.below(1_000_000))
+  match kind {
+    :prose => printer.write_prose(edit page, text, seed)
+    :short => printer.write_prose(edit page, Rect { ..text, bottom: rng.between(360, 1500) }, seed)
+    :near_copy => {
+      printer.write_prose(edit page, text, 0)
+      printer.write(edit page, 300, 2950, "USD {rng.between(1, 4)},500")
+    }
+    :half_copy => {
+      printer.write_prose(edit page, Rect { ..text, bottom: 1600 }, 0)
+      printer.write_prose(edit page, Rect { ..text, top: 1600 }, seed)
+    }
+    :moved_copy => printer.write_prose(edit page, text.moved(rng.below(150), rng.below(150)), 0)
+    :title => _ = printer.write(edit page, 1100, 1500, "Exhibit {rng.between(1, 4)}")
+    :schedule => for row in 0..rng.between(30, 32) {
+      printer.write(edit page, 300, 300 + 80 * row, "{row + 1} Monthly installment      $1,500.00")
+      paper.paint(edit page, Rect.sized(300, 360 + 80 * row, 1950, 4), 255)
+    }
+    :signatures => {
+      printer.write_prose(edit page, Rect { ..text, bottom: 700 }, 1)
+      boxes.push(Rect.sized(150 + 500 * rng.below(2), 500, 400, 300))
+    }
+    :blank => {
+      if rng.chance(0.5) { boxes.push(Rect.sized(150, 500, 900, 600)) }
+      return Printed { page: page.shrunk(2), boxes }
+    }
+  }
+
+  if kind is :prose | :short | :half_copy {
+    printer.write(edit page, 1000, 160, "SUPPLY AGREEMENT")
+  }
+
+  Printed { page: page.shrunk(2), boxes }
+}
+
+// The sheet is never blank. It may be signed, marked, mostly erased, skewed or shrunk.
+fn scan_sheet(printed: Printed, edit rng: random.Rng) -> Plane {
+  var sheet = copy printed.page
+  for box in printed.boxes { paper.scribble(edit sheet, box, edit rng) }
+  match rng.below(8) {
+    0 => paper.scribble(edit sheet, Rect.sized(100, 100, 1000, rng.between(100, 1400)), edit rng)
+    1 => paper.paint(edit sheet, Rect { ..sheet.area, top: rng.between(200, 900) }, 0)
+    2 => paper.paint(edit sheet, Rect { ..sheet.area, right: 30 }, 255)
+    else => {}
+  }
+
+  if sheet.pixels.all(ink => ink == 0) { paper.sign(edit sheet, Rect.sized(200, 200, 300, 90)) }
+  var scanner = Scanner { ..Scanner.any(rng.below(1_000_000)), wobble: 0.0, blur: 0.3 }
+  match rng.below(8) {
+    0 => scanner.degrees *= 2.0
+    1 => scanner.zoom = 0.94
+    2 => scanner.degrees += 180.0
+    3 => scanner = Scanner { ..scanner, degrees: scanner.degrees + 90.0, is_sideways: true }
+    4 => scanner.resolution = 2.0
+    else => {}
+  }
+
+  scanner.scan(sheet)
+}
+
+fn box_lines(boxes: [Rect], page: Int) -> Text {
+  boxes.map(box => "{page} {box.left} {box.top} {box.width()} {box.height()} By\n").join("")
+}
+
+// Compares one sheet with one page alone. Returns none if that page can't take it.
+fn changed_pixels(printed: Printed, page: Int, sheet: Int) -> Int? {
+  io.save("own-boxes", box_lines(printed.boxes, 1), durable: false)
+  program = Env.get("PROGRAM") else panic("PROGRAM isn't set")
+  output = exec.run(
+    "{program} approved/{page} scans/{sheet} --boxes own-boxes",
+    timeout: 2m,
+  ).unchecked_output.utf8_lossy()
+  if not output.starts_with("page 1: ") { panic("the comparison failed") }
+  if output.contains("can't be aligned") { return none }
+  pixels = output.lines().filter(line => line.starts_with("change ")).sum(line => {
+    line.words().list()[5].replace(",", "").to_int() else panic("a change has no size")
+  })
+
+  if pixels > 0 and printed.page.pixels.all(ink => ink == 0) { none } else { pixels }
+}
+
+// Returns the number of each sheet's page, or 0 if it has none.
+fn plain_places(pages: [Printed], sheet_count: Size) -> List<Int> {
+  tied = List.filled_by(sheet_count, sheet => {
+    totals = List.filled_by(pages.size, i => changed_pixels(pages[i], i + 1, sheet))
+    fewest = totals.filter_map(total => total).min() else -1
+    List.filled_by(pages.size, i => i + 1).filter(page => totals[page - 1] == fewest)
+  })
+
+  var places = tied.map(best => if best.size == 1 { best[0] } else { 0 })
+  for sheet, best in tied {
+    if best.size < 2 { continue }
+    loads = best.map(page => places.count(place => place == page))
+    places[sheet] = best[loads.find(loads.min() else 0) else 0]
+  }
+
+  places
+}
+
+fn check_contract(printer: Printer, seed: Int) {
+  var rng = random.new(seed)
+  kinds =
+    Kind.all.list() + List.filled(9, Kind.prose) + List.filled_by(8, _ => Kind.all[rng.below(9)])
+  var printed = kinds.map(kind => print_page(printer, kind, edit rng))
+  rng.shuffle(edit printed)
+
+  // The last few pages weren't approved.
+  scans = printed[6..].map(page => scan_sheet(page, edit rng))
+  pages = printed[..printed.size - 3]
+  for folder in ["approved", "scans"] { io.make_folders("./{folder}", durable: false) }
+  var all_boxes = ""
+  for i, Printed { page, boxes } in pages {
+    io.save("approved/{i + 1}", paper.to_pgm(page), durable: false)
+    all_boxes.add(box_lines(boxes, i + 1))
+  }
+
+  for i, scan in scans { io.save("scans/{i}", paper.to_pgm(scan), durable: false) }
+  io.save("boxes", all_boxes, durable: false)
+  program = Env.get("PROGRAM") else panic("PROGRAM isn't set")
+  output = exec.run(
+    "{program} approved scans --any-order --boxes boxes",
+    timeout: 5m,
+  ).unchecked_output.utf8_lossy()
+  for i, page in plain_places(pages, scans.size) {
+    line: Text = if page == 0 { "sheet \"{i}\": matches no" } else { "page {page}, sheet \"{i}\":" }
+    if not output.lines().any(printed_line => printed_line.starts_with(line)) {
+      Console.print("with the seed {seed}, expected {line}, but got:\n{output}")
+      panic("a sheet went to the wrong page")
+    }
+  }
+}
+
+fn main() {
+  printer = Printer.new()
+  for seed in 0..2 { check_contract(printer, seed) }
+}
