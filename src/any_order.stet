@@ -41,6 +41,20 @@ fn Approved.of(input: Input, page_boxes: [SignatureBox], settings: Settings) -> 
 }
 
 fn Approved.compare(self, sheet: Input, settings: Settings) -> Comparison? {
+  // The page is compared with this sheet, by its own boxes and the given settings.
+  claim before compare.compare(page, scan, given, used) {
+    given == @areas
+      and used == settings
+      and last Input.read_page(page_input, page_areas) returned read_page
+      and page_input.path == @input.path
+      and page_areas == @areas
+      and identical(page, read_page)
+      and last Input.read_scan(scan_input, scan_areas) returned read_scan
+      and scan_input.path == sheet.path
+      and scan_areas == @areas
+      and identical(scan, read_scan)
+  }
+
   compare.compare(@input.read_page(@areas), sheet.read_scan(@areas), @areas, settings)
 }
 
@@ -96,6 +110,16 @@ fn check_pile(
 
 // What's reported of a sheet comes from this comparison alone, whatever else it was tried with.
 fn pair_up(sheet: Input, pages: [Approved], index: Int, settings: Settings) -> Pairing {
+  claim before Approved.compare(page, scanned, used) {
+    identical(page, pages[index]) and identical(scanned, sheet) and used == settings
+  }
+
+  claim if succeeds {
+    result.page == index + 1
+      and last compare.compare returned made
+      and identical(made, some(result.found))
+  }
+
   found = pages[index].compare(sheet, settings) else fail BadInput {
     message: "{sheet.path}: it or its page changed while they were being read",
   }

@@ -705,3 +705,15 @@ test "a sheet's name can't add a line to the output, or a tag to the report" wit
     expect read_file("out.html")?.contains("<b>") == false
   })
 }
+
+test "a sheet gets the same changes and new ink as when it's compared with its page alone"
+    with scenarios {
+  set_time_limit(120s)
+  (width, scan) = each((140, "lengthened-signed"), (153, "erased-signed"), (150, "signed-skewed"))
+  check_form(width, scan, alone => {
+    found = run_command("form-{width}.png {scan}.png --boxes boxes --any-order")
+    name = "sheet \"{scan}.png\""
+    expect found.stdout.replace(", {name}", "").replace(" on {name}", "") == alone.stdout
+    expect found.exit_code == alone.exit_code
+  })
+}

@@ -26,10 +26,36 @@ pub fn best_pages<E>(
 ) -> List<Int> {
   require hints.size == is_page_blank.size
 
+  // Whatever the hints say, a sheet is unmatched only if no page with print can be aligned with it.
+  claim if succeeds and result.is_empty() {
+    every page, is_blank in is_page_blank { is_blank or changed_pixels(page) is none }
+  }
+
+  // A blank page never takes a sheet that has a change.
+  claim if succeeds {
+    every page in result {
+      changed_pixels(page) is some(pixels) and (pixels <= 0 or not is_page_blank[page])
+    }
+  }
+
   var order = List.filled_by(hints.size, page => page)
   order.sort_by(page => (hints[page].added > 0, -hints[page].likeness))
+  prove every page in 0..hints.size { order.has(page) }
+  prove every page in order { 0 <= page < hints.size }
+
   var best = List<Int>(), fewest = Int.max_value(), failures = 0
-  for page in order {
+  for at, page in order {
+    invariant if best.is_empty() {
+      fewest == Int.max_value()
+        and every done in order[..at] { is_page_blank[done] or changed_pixels(done) is none }
+    }
+
+    invariant every kept in best {
+      0 <= kept < hints.size
+        and changed_pixels(kept) is some(pixels)
+        and (pixels <= 0 or not is_page_blank[kept])
+    }
+
     // Anything can be aligned with a blank page.
     (hint, most) = (hints[page], if is_page_blank[page] { 0 } else { fewest })
     if hint.added > most { continue }

@@ -107,6 +107,10 @@ pub fn Pile.ranked_changes(self) -> List<Change> {
     0
   })
 
+  claim every i in 1..result.size {
+    result[i - 1].mark.pixel_count() >= result[i].mark.pixel_count()
+  }
+
   var changes = List<Change>()
   for sheet, scanned in @sheets {
     pairing = scanned.pairing else continue

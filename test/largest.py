@@ -34,3 +34,8 @@ result = subprocess.run(command, capture_output=True, text=True, timeout=120)
 assert result.returncode == 1, result
 assert result.stdout.startswith("page 1: 1 change\nchange 1: page 1, added, "), result
 assert " at 824,537\n" in result.stdout, result
+
+result = subprocess.run(command + ["--any-order"], capture_output=True, text=True, timeout=240)
+assert result.returncode == 1, result
+assert result.stdout.startswith('page 1, sheet "scan.pbm": 1 change\n'), result
+assert " at 824,537\n" in result.stdout, result
