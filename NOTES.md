@@ -74,7 +74,10 @@ With `--any-order`:
   so far, and then the earliest.
 - A blank page takes only a sheet that shows no change against it. Each that's left without one takes, in
   order, the first blank sheet that's left and shows none. If there's no such sheet, the page isn't found.
+  So one with a speck or a pale watermark needs a sheet that shows it, since no other can be aligned.
+- A sheet goes by its file's name, without the folder, and control characters in that are replaced.
 - The sheets are out of order if page numbers ever go down along the matched sheets that aren't blank.
 - Equal changes rank by page, and then by sheet.
 - A box names the sheet with the most new ink in it, and the earliest on a tie. With none, it's not checked
-  if its page wasn't found or any of its sheets leaves it unchecked.
+  if its page wasn't found or any of its sheets leaves it unchecked. The report then shows it on each of
+  the page's sheets.

@@ -53,6 +53,36 @@ four cores with AVX-512, and about 5.5 s on the same cores without it. Each page
 about 20 MB. The largest page takes about 0.6 s and 700 MB. A page with signature boxes needs a byte
 more for each pixel of its scan.
 
+## Sheets in any order
+With `--any-order`, each scanned file, or sheet, is paired with a page by what's on it. So the sheets may
+be shuffled, may have blank backs, and may include a signature page from each party.
+
+    page 1, sheet "c.png": unchanged
+    page 2, sheet "a.png": 1 change
+    page 2, sheet "d.png": unchanged
+    page 3: not found in the scan
+    sheet "b.png": blank
+    sheet "e.png": matches no approved page
+    the sheets are out of order
+    change 1: page 2, sheet "a.png", added, 40 pixels in 10x4 at 150,220
+    box "Buyer" on page 2: new ink (120 pixels) on sheet "d.png"
+    CHANGED: the scan differs from what was approved
+
+- A sheet is blank if it has no mark larger than a speck. Any other goes to the page, among those that it
+  can be aligned with, where its changes total the fewest pixels. A page may get several sheets, and each
+  is compared in full. NOTES.md has the rules for ties and blank pages.
+- It's CHANGED if any sheet has a change, or if the unmatched sheets and the pages that weren't found differ
+  in number. If there are as many of each, they may be poor scans, and it's NOT VERIFIED. The order, and
+  blank sheets that no page takes, don't matter. A back with a punched hole or a blot isn't blank.
+- The report also has a small picture of each unmatched sheet, and of each page that wasn't found.
+- Once a sheet has a page, a quick look at thumbnails rules out most others. That's an estimate, so a
+  sheet could miss a better page, but it's called unchanged only by a full comparison.
+
+Three hundred shuffled letter pages of text at 300 dpi take about 14 s and 180 MB on four cores, or 17 s
+without AVX-512. **Each sheet that matches nothing adds about 1.6 s to that,** since it's tried against
+every page, so a scan of the wrong contract takes about 8 minutes. Pages that are nearly alike are also
+compared with each other's sheets in full. The largest page takes about 1.4 s and 1.6 GB.
+
 ## Limits
 A scan can't tell these from honest sheets.
 - Handwriting may stray out of its box by the tolerance, and so a hairline that close to a box may pass.
@@ -62,7 +92,7 @@ A scan can't tell these from honest sheets.
   simulated scans, a side 4 to 6 pixels from its box that was redrawn inside it passed in 3 of 200. With
   only a paragraph far above, a whole frame that was redrawn about 10 pixels off passed in 6 of about 100,
   and 1 time in 5 on a page of 360 by 480 pixels.
-- An untouched hairline frame may be reported, as it was in about 1 of 100 scans with the highest waves.
+- An untouched hairline frame may be reported, as 4 were among 400 frames with the highest waves.
 - A sheet whose whole print was moved or turned looks like a shifted or turned scan, even if the print
   is now in a box.
 - Marks on shading of about half of black or more, and very fine pale lines, can be missed.
@@ -83,6 +113,10 @@ a box's own print or its frame out of place is the page aligned again, with that
 src/frames.stet refuses the second alignment if it takes a frame farther than a wave could. The
 paper's tint is judged outside the boxes too. So once the alignment shows where they are in the scan,
 it's judged again, and if it differs the scan is whitened and aligned a second time.
+
+For `--any-order`, src/glance.stet looks for the squares of each page's thumbnail in each sheet's, and
+src/matching.stet tries the likeliest pages first and places the sheets. Each pair is then read and compared
+afresh, and src/pile.stet judges the results.
 
 ## What's proved
 These hold for runs that finish. The terms that the claims use are in src/difference_rule.stet and
@@ -121,6 +155,7 @@ where its ink is drawn. Both are only tested, and so is that the alignment is ri
 
 **A page that can't be aligned, or is cut short, is never called unchanged.**
 - The program exits with 0 only if every page has a comparison, and none has a change or is cut short.
+  That holds in any order too.
 - A page with print is cut short exactly when an edge was measured to be more than a twentieth beyond the
   scan. A box on it that was found to be cut is never called empty. The measuring is only tested.
 - The check of a page opens that page and its own scan, and uses its own boxes. Listing the folders,
@@ -135,7 +170,23 @@ where its ink is drawn. Both are only tested, and so is that the alignment is ri
 - That doesn't rest on the shortcut for identical pictures alone. The full comparison also finds nothing
   in a scan that's redrawn just as its page is.
 
+**In any order, no sheet is passed over.**
+- The program exits with 0 only if every page has a sheet, and every sheet either is blank and left over, or
+  has a comparison with no change that isn't cut short. A change on any sheet makes it CHANGED, whatever
+  other copies there are. Whether a sheet is blank is only tested.
+- The listing has each sheet exactly once, and a sheet has at most one page. The ranking has as many changes
+  as the sheets do, with the largest first.
+- A sheet's result is that of reading it and one page, and comparing the two by that page's boxes. Giving
+  each page its own boxes, and each sheet the page that it was placed on, is only tested.
+- A sheet is placed on one of the best pages that the search found, if there are any, and a blank sheet only
+  on a blank page. The search leaves a sheet unmatched only if no page with print can be aligned with it, and
+  gives a blank page no sheet with a change. Those two are proved for a fixed table of comparisons, and not
+  for the reading of files.
+
 ## What's only tested
+- In any order, sheets go to the same pages as when every pair is compared, on simulated contracts with
+  near copies, schedules, signature pages and damaged sheets. Ties, the order of the lines and the boxes' sheets have
+  tests of their own.
 - Undoing PNG filters, choosing the tint, shrinking, blurring the small copies, matching and resampling
   agree with plain versions on generated pictures.
 - Wobble isn't reported, and altered digits, erased strokes and signatures are. Waves up to the limit

@@ -33,8 +33,8 @@ import ./thumbnail { Thumbnail }
 // unchanged, 1 if it changed, 2 for an error, and 3 if a page can't be aligned or is cut short.
 data Options {
   approved: cli.File,     // an approved page, or a folder of them
-  scan: cli.File,         // its scan, or a folder of scans in the same order
-  any_order: Bool,        // match each scanned sheet to its page by what's on it
+  scan: cli.File,         // its scan, or a folder of scans
+  any_order: Bool,        // pair scans with pages by what's on them, and not by name
   boxes: cli.File?,       // the signature boxes, as lines of PAGE LEFT TOP WIDTH HEIGHT NAME
   report: cli.File?,      // write an HTML report with side-by-side crops
   tolerance: Tolerance?,  // how many pixels ink may stray (2 at 300 dpi)
