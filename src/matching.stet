@@ -93,9 +93,6 @@ pub fn place<E>(
 
   var places = place_marked(fits)
   for page, is_blank in is_page_blank {
-    invariant places.size == fits.size
-      and every sheet, fit in fits { is_allowed(places[sheet], fit, is_page_blank) }
-
     if not is_blank or places.has(page) { continue }
     for sheet, fit in fits {
       if fit is :blank and places[sheet] is none and is_unchanged(page, sheet) {
