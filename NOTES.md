@@ -1,7 +1,12 @@
 # Notes
 
+## Open question
+Should a small mark that's close beside a hole be passed over with it? The two are listed as one change,
+which can still have a hole's measures, so by the ticket's rule an added comma or an altered digit there
+would go unreported. That breaks rule 7, so for now such a change is reported, hole and all.
+
 ## Rules that must always hold
-1. Ink that was added and ink that was removed are both reported.
+1. Ink that was added and ink that was removed are both reported, apart from holes with `--holes`.
 2. Ink that's added inside a signature box never hides a change outside it, even a change to its
    frame, apart from README.md's limits.
 3. A page that can't be aligned is never called unchanged.
@@ -16,6 +21,8 @@
 10. With it, a contract is unchanged only if every page has a sheet, and every sheet is either blank or
     was compared and found unchanged. A clean copy of a page never excuses an altered one.
 11. A sheet gets the same changes and new ink as when it's compared with its page alone.
+12. Without `--holes`, nothing is passed over as a hole.
+13. Every hole that's passed over on a page is counted on its line.
 
 ## Other rules
 - Ink that's removed from inside a signature box is a change. Any mark that's added there and is
@@ -32,7 +39,7 @@
   the page's frames is followed, so an untouched one may be reported too. A stretch of a top or
   bottom side that's over 2.5 pixels from the rest of its row, at 300 dpi, isn't followed.
 - Everything in the scan is compared, even beyond the page's edge, where a place can be negative. So
-  staples, punched holes and a scanner's dark border are reported as added.
+  staples, a scanner's dark border and, without `--holes`, punched holes are reported as added.
 - A color counts by its darkest channel, so a highlighter is ink. A change of color alone isn't seen.
   Nor is a mark that's paler than about a fifth of black, or that has little contrast with its shading.
 - A picture's paper is the shade that a quarter of it doesn't exceed, up to about a third of black.
@@ -81,3 +88,12 @@ With `--any-order`:
 - A box names the sheet with the most new ink in it, and the earliest on a tie. With none, it's not checked
   if its page wasn't found or any of its sheets leaves it unchecked. The report then shows it on each of
   the page's sheets.
+
+With `--holes`:
+- A change stays one if it's made of a hole and a separate mark that's larger than a speck. They're separate
+  if no ink joins them within the change's rectangle. Print can join them, and new ink in a box can't.
+- Only a change can be a hole, so a spot that's within `--speck` counts as a speck.
+- The part of a hole that's in a signature box is new ink. The rest is judged by its own measures.
+- To tell whether a sheet is blank, its holes are measured from its own edges.
+- An approved page's print is never a hole. If all of it looks like holes, the page isn't blank, and nor is a
+  sheet that shows no change against it.
