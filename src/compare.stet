@@ -7,6 +7,7 @@ import ./coverage { Coverage }
 import ./crop
 import ./difference { Tolerance }
 import ./frames { Frame }
+import ./holes
 import ./marks { Mark }
 import ./picture
 import ./plane { Plane, Rect }
@@ -19,11 +20,17 @@ import ./warp { Affine }
 pub data Settings {
   tolerance: Tolerance? = none,
   speck_size: Size? = none,
+  ignores_holes: Bool = false,
   draws_crops: Bool = false,
 }
 
 // The distances for one page, in its own pixels. A mark of at most `speck_size` pixels is dust.
-pub data Limits { tolerance: Tolerance, speck_size: Size, cell_side: Int }
+pub data Limits {
+  tolerance: Tolerance,
+  speck_size: Size,
+  cell_side: Int,
+  ignores_holes: Bool = false,
+}
 
 // Letter and A4 pages are a little wider than this at 150 dpi.
 const small_page_width = 1200
@@ -32,6 +39,7 @@ pub fn limits_for(page: Rect, settings: Settings) -> Limits {
   // The user's settings are kept, and a page at 300 dpi gets those in README.md.
   claim if settings.tolerance is some(pixels) { result.tolerance == pixels }
   claim if settings.speck_size is some(pixels) { result.speck_size == pixels }
+  claim result.ignores_holes == settings.ignores_holes
   claim if 2400 <= page.short_side() < 3600 {
     result.tolerance == (settings.tolerance else 2)
       and result.speck_size == (settings.speck_size else 4)
@@ -45,11 +53,13 @@ pub fn limits_for(page: Rect, settings: Settings) -> Limits {
 
   // More tolerance leaves wider gaps between the pieces of one altered letter.
   cell_side = 8 * max(scale, tolerance)
-  Limits { tolerance, speck_size: settings.speck_size else scale * scale, cell_side }
+  speck_size = settings.speck_size else scale * scale
+  Limits { tolerance, speck_size, cell_side, ignores_holes: settings.ignores_holes }
 }
 
 pub data Comparison {
   changes: List<Mark>,
+  holes: List<Mark> = [],
   speck_count: Size,
   box_ink: List<Int>,                  // the pixels of new ink in each signature box
   crops: Map<Rect, List<u8>> = Map(),  // a PNG file for the area of each change and box
@@ -110,7 +120,8 @@ fn compare_whitened(
         Overlay { page: page.sheet, scan: settled, view }.differences(boxes, allowed.tolerance)
       rim = if has_all_print(page.sheet, scan, boxes) { 0 } else { allowed.tolerance }
       result is some(found)
-        and reports_changes(found.changes, differences.counted, boxes, allowed, rim)
+        and reports_changes(found, differences.counted, boxes, allowed, rim)
+        and may_pass_over(found.holes, page.sheet.area, settings.ignores_holes)
         and reports_box_ink(found.box_ink, differences.insides, boxes, allowed, rim)
     }
   }
@@ -458,13 +469,8 @@ fn Overlay.compare(
   spill: Size = 0,
   draws_crops: Bool = false,
 ) -> Comparison {
-  claim reports_changes(
-    result.changes,
-    @differences(boxes, limits.tolerance).counted,
-    boxes,
-    limits,
-    spill,
-  )
+  claim may_pass_over(result.holes, @page.area, limits.ignores_holes)
+  claim reports_changes(result, @differences(boxes, limits.tolerance).counted, boxes, limits, spill)
   claim reports_box_ink(
     result.box_ink,
     @differences(boxes, limits.tolerance).insides,
@@ -472,6 +478,10 @@ fn Overlay.compare(
     limits,
     spill,
   )
+
+  // Each mark is listed or counted.
+  claim result.changes.size + result.holes.size + result.speck_count
+    == marks.group(@differences(boxes, limits.tolerance).counted, limits.cell_side).size
 
   // Even without the shortcut, a scan that's redrawn just as its page is gives no differences.
   claim every whole: Whole {
@@ -493,9 +503,10 @@ fn Overlay.compare(
     }
   }
 
-  (changes, speck_count) = changes_in(differences, boxes, limits, spill)
+  (candidates, speck_count) = changes_in(differences, boxes, limits, spill)
+  (changes, punched) = @set_holes_aside(candidates, limits)
   box_ink = insides.map(inside => new_ink_in(inside, apart_from(inside.area, boxes), limits, spill))
-  var found = Comparison { changes, speck_count, box_ink }
+  var found = Comparison { changes, holes: punched, speck_count, box_ink }
   if draws_crops {
     places = changes.map(mark => mark.area) + boxes.list()
     found.crops = Map.of_pairs(
@@ -509,14 +520,14 @@ fn Overlay.compare(
   found
 }
 
-// Returns the marks that are changes, and how many others there are.
+// Returns the marks that are changes or holes, and how many others there are.
 fn changes_in(
   differences: Sheet,
   boxes: [Rect],
   limits: Limits,
   spill: Size,
 ) -> (List<Mark>, Size) {
-  claim reports_changes(result.0, differences, boxes, limits, spill)
+  claim takes_in_changes(result.0, differences, boxes, limits, spill)
   claim every change in result.0 { change.added + change.removed > limits.speck_size }
   claim result.0.size + result.1 == marks.group(differences, limits.cell_side).size
 
@@ -527,6 +538,25 @@ fn changes_in(
   )
 
   (changes, all.size - changes.size)
+}
+
+// Returns the changes that are left, and the holes.
+fn Overlay.set_holes_aside(self, candidates: [Mark], limits: Limits) -> (List<Mark>, List<Mark>) {
+  claim may_pass_over(result.1, @page.area, limits.ignores_holes)
+  claim result.0.size + result.1.size == candidates.size
+  claim every mark in candidates { result.0.has(mark) or result.1.has(mark) }
+  claim if not limits.ignores_holes { result.0 == candidates }
+
+  var changes = List<Mark>(), punched = List<Mark>()
+  for mark in candidates {
+    if limits.ignores_holes and holes.is_hole(mark, @page.area) {
+      punched.push(mark)
+    } else {
+      changes.push(mark)
+    }
+  }
+
+  (changes, punched)
 }
 
 fn apart_from(box: Rect, boxes: [Rect]) -> List<Rect> {

@@ -17,6 +17,7 @@ spec fn is_same_once_whitened(page: Page, raw: RawScan) -> Bool {
 
 pub spec fn Comparison.is_clean(self) -> Bool {
   @changes.is_empty()
+    and @holes.is_empty()
     and @speck_count == 0
     and @box_ink.all(pixels => pixels == 0)
     and not @is_cut_short
@@ -42,9 +43,26 @@ spec fn has_print_at(page: Sheet, scan: Scan, boxes: [Rect], x: Int, y: Int) -> 
   scan.source.at(x, y) >= page.at(x, y) or boxes.any(box => box.has(x, y))
 }
 
+// Marks are passed over only if the user asked for that, and each has a hole's measures.
+spec fn may_pass_over(punched: [Mark], page: Rect, ignores_holes: Bool) -> Bool {
+  (ignores_holes or punched.is_empty())
+    and every mark in punched { holes.has_hole_measures(mark, page) }
+}
+
+// Each change is either listed, or counted as a hole.
+spec fn reports_changes(
+  found: Comparison,
+  differences: Sheet,
+  boxes: [Rect],
+  limits: Limits,
+  rim: Int,
+) -> Bool {
+  takes_in_changes(found.changes + found.holes, differences, boxes, limits, rim)
+}
+
 // Wherever a small patch has more differing pixels than a speck, one change takes them all in. The
 // only exception is new ink that's wholly within `rim` pixels of the boxes.
-spec fn reports_changes(
+spec fn takes_in_changes(
   changes: [Mark],
   differences: Sheet,
   boxes: [Rect],

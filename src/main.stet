@@ -1,4 +1,4 @@
-// pagecheck APPROVED SCAN [--any-order] [--boxes FILE] [--report FILE]
+// pagecheck APPROVED SCAN [--any-order] [--holes] [--boxes FILE] [--report FILE]
 //
 // This is the only module that reads or writes files.
 part any_order
@@ -35,6 +35,7 @@ data Options {
   approved: cli.File,     // an approved page, or a folder of them
   scan: cli.File,         // its scan, or a folder of scans
   any_order: Bool,        // pair scans with pages by what's on them, and not by name
+  holes: Bool,            // pass over punched holes in the margins, and count them
   boxes: cli.File?,       // the signature boxes, as lines of PAGE LEFT TOP WIDTH HEIGHT NAME
   report: cli.File?,      // write an HTML report with side-by-side crops
   tolerance: Tolerance?,  // how many pixels ink may stray (2 at 300 dpi)
@@ -197,7 +198,12 @@ fn refuse_to_overwrite(report_path: Path, input: cli.File) {
 fn Options.title(self) -> Text { "{@scan.text()}, compared with {@approved.text()}" }
 
 fn Options.settings(self) -> Settings {
-  Settings { tolerance: @tolerance, speck_size: @speck, draws_crops: @report is not none }
+  Settings {
+    tolerance: @tolerance,
+    speck_size: @speck,
+    ignores_holes: @holes,
+    draws_crops: @report is not none,
+  }
 }
 
 fn Options.read_boxes(self, page_count: Int) -> List<SignatureBox> {

@@ -717,3 +717,86 @@ test "a sheet gets the same changes and new ink as when it's compared with its p
     expect found.exit_code == alone.exit_code
   })
 }
+
+const with_holes = "approved signed --holes"
+
+test "punched holes are changes, unless they're to be passed over" with scenarios {
+  set_time_limit(120s)
+  with_pile("terms", "terms-punched", () => {
+    expect run_command(with_holes)
+      == CommandResult { stdout: "page 1: unchanged (3 holes ignored)\n{unchanged}" }
+    expect run_command("approved signed") == CommandResult {
+      exit_code: 1,
+      stdout: """
+        page 1: 3 changes
+        change 1: page 1, added, 80 pixels in 10x10 at 10,60
+        change 2: page 1, added, 69 pixels in 9x9 at 10,195
+        change 3: page 1, added, 52 pixels in 8x8 at 10,330
+        {changed}
+        """,
+    }
+  })
+}
+
+test "a spot is a hole only by its size, its place and its fill" with scenarios {
+  set_time_limit(120s)
+  sizes = """
+    page 1: 2 changes (2 holes ignored)
+    change 1: page 1, added, 156 pixels in 12x13 at 10,280
+    change 2: page 1, added, 30 pixels in 5x6 at 10,200
+    """
+  places = """
+    page 1: 3 changes (3 holes ignored)
+    change 1: page 1, added, 80 pixels in 10x10 at 21,200
+    change 2: page 1, added, 69 pixels in 9x9 at 269,200
+    change 3: page 1, added, 52 pixels in 8x8 at 200,369
+    """
+  fills = """
+    page 1: 1 change (1 hole ignored)
+    change 1: page 1, added, 59 pixels in 10x10 at 10,200
+    """
+  (name, lines) = each(("sizes", sizes), ("places", places), ("fills", fills))
+  with_pile("terms", "terms-spot-{name}", () => {
+    expect run_command(with_holes) == CommandResult { exit_code: 1, stdout: "{lines}\n{changed}" }
+  })
+}
+
+test "a staple is a change, and the report counts a hole and doesn't crop it" with scenarios {
+  set_time_limit(120s)
+  with_pile("terms", "terms-stapled", () => {
+    expect run_command("{with_holes} --report out.html") == CommandResult {
+      exit_code: 1,
+      stdout: """
+        page 1: 1 change (1 hole and 1 speck ignored)
+        change 1: page 1, added, 32 pixels in 16x2 at 8,200
+        {changed}
+        """,
+    }
+
+    html = read_file("out.html") else panic("no report")
+    expect html.contains("<li>1 change (1 hole and 1 speck ignored)</li>")
+    expect html.count("<img") == 1
+  })
+}
+
+test "a hole in a box is new ink, and one that's within the speck size is a speck" with scenarios {
+  set_time_limit(120s)
+  with_pile("terms", "terms-punched", () => {
+    write_file("boxes", "1 5 50 20 30 Initials\n")
+    expect run_command("{with_holes} --boxes boxes --speck 52").stdout == """
+      page 1: unchanged (1 hole and 1 speck ignored)
+      box "Initials" on page 1: new ink (80 pixels)
+      {unchanged}
+      """
+  })
+}
+
+test "a punched scan that's cut short isn't verified, and its holes are counted" with scenarios {
+  set_time_limit(120s)
+  short = png.decode(sheet_file("terms-punched")).crop(Rect.sized(0, 0, 300, 370))
+  with_pile("terms", "", () => {
+    write_file("signed/a.pgm", paper.to_pgm(short))
+    expect run_command(with_holes)
+      == CommandResult { exit_code: 3, stdout: "{cut_page} (3 holes ignored)\n{cut_short}" }
+  })
+}

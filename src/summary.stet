@@ -38,8 +38,10 @@ fn describe_comparison(found: Comparison) -> Text {
     (count, true) => "cut short, {count.with_noun("change", "changes")}"
   }
 
-  if found.speck_count == 0 { return changes }
-  "{changes} ({found.speck_count.with_noun("speck", "specks")} ignored)"
+  var ignored = List<Text>()
+  if found.holes.size > 0 { ignored.push(found.holes.size.with_noun("hole", "holes")) }
+  if found.speck_count > 0 { ignored.push(found.speck_count.with_noun("speck", "specks")) }
+  if ignored.is_empty() { changes } else { "{changes} ({ignored.join(" and ")} ignored)" }
 }
 
 pub fn describe_change(change: Change) -> Text {

@@ -1,0 +1,43 @@
+// Tells a punched hole, which scans as a dark spot in the margin, from other changes.
+import ./marks { Mark }
+import ./plane { Rect }
+
+// A hole's sides, and the margin that it lies in, are these parts of the page's shorter side.
+const least_side_divisor = 50
+const most_side_divisor = 25
+const margin_divisor = 10
+
+// The rule in README.md, stated for claims.
+pub spec fn has_hole_measures(change: Mark, page: Rect) -> Bool {
+  side = min(page.right - page.left, page.bottom - page.top)
+  Rect { left, top, right, bottom } = change.area
+  change.removed == 0
+    and side <= 50 * (right - left) <= 2 * side
+    and side <= 50 * (bottom - top) <= 2 * side
+    and 5 * change.added >= 3 * ((right - left) * (bottom - top))
+    and (10 * (right - page.left) <= side
+      or 10 * (page.right - left) <= side
+      or 10 * (bottom - page.top) <= side
+      or 10 * (page.bottom - top) <= side)
+}
+
+pub fn is_hole(change: Mark, page: Rect) -> Bool {
+  claim result == has_hole_measures(change, page)
+
+  // On a letter page at 300 dpi, nothing passes that touches the text within one-inch margins, or
+  // is as small as a comma or as long as a word.
+  claim if result and page == Rect.sized(0, 0, 2550, 3300) {
+    change.area.overlap(Rect.sized(300, 300, 1950, 2700)) is none
+      and change.added > 1000
+      and change.area.long_side() < 120
+  }
+
+  (area, side) = (change.area, page.short_side())
+  reach_across = min(area.right - page.left, page.right - area.left)
+  reach_down = min(area.bottom - page.top, page.bottom - area.top)
+  change.kind() == :added
+    and least_side_divisor * area.short_side() >= side
+    and most_side_divisor * area.long_side() <= side
+    and 5 * change.pixel_count() >= 3 * (area.width() * area.height())
+    and margin_divisor * min(reach_across, reach_down) <= side
+}
