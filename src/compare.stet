@@ -504,7 +504,7 @@ fn Overlay.compare(
   }
 
   (candidates, speck_count) = changes_in(differences, boxes, limits, spill)
-  (changes, punched) = @set_holes_aside(candidates, limits)
+  (changes, punched) = @set_holes_aside(candidates, differences, boxes, limits, spill)
   box_ink = insides.map(inside => new_ink_in(inside, apart_from(inside.area, boxes), limits, spill))
   var found = Comparison { changes, holes: punched, speck_count, box_ink }
   if draws_crops {
@@ -541,7 +541,14 @@ fn changes_in(
 }
 
 // Returns the changes that are left, and the holes.
-fn Overlay.set_holes_aside(self, candidates: [Mark], limits: Limits) -> (List<Mark>, List<Mark>) {
+fn Overlay.set_holes_aside(
+  self,
+  candidates: [Mark],
+  differences: Sheet,
+  boxes: [Rect],
+  limits: Limits,
+  spill: Size,
+) -> (List<Mark>, List<Mark>) {
   claim may_pass_over(result.1, @page.area, limits.ignores_holes)
   claim result.0.size + result.1.size == candidates.size
   claim every mark in candidates { result.0.has(mark) or result.1.has(mark) }
@@ -549,7 +556,9 @@ fn Overlay.set_holes_aside(self, candidates: [Mark], limits: Limits) -> (List<Ma
 
   var changes = List<Mark>(), punched = List<Mark>()
   for mark in candidates {
-    if limits.ignores_holes and holes.is_hole(mark, @page.area) {
+    if limits.ignores_holes
+        and holes.is_hole(mark, @page.area)
+        and not @has_mark_beside_hole(mark, differences, boxes, limits, spill) {
       punched.push(mark)
     } else {
       changes.push(mark)
@@ -557,6 +566,23 @@ fn Overlay.set_holes_aside(self, candidates: [Mark], limits: Limits) -> (List<Ma
   }
 
   (changes, punched)
+}
+
+// A comma that's close to a hole makes one change with it, which may still have a hole's measures.
+fn Overlay.has_mark_beside_hole(
+  self,
+  change: Mark,
+  differences: Sheet,
+  boxes: [Rect],
+  limits: Limits,
+  spill: Size,
+) -> Bool {
+  (printed, seen) = @around(change.area, limits.tolerance)
+  pieces = holes.pieces_in(unsigned(printed, seen, boxes).crop(change.area), differences).filter(
+    piece => piece.added > limits.speck_size and not is_spilled(piece, differences, boxes, spill)
+  )
+
+  pieces.size > 1 and pieces.any(piece => holes.is_hole(piece, @page.area))
 }
 
 fn apart_from(box: Rect, boxes: [Rect]) -> List<Rect> {

@@ -413,3 +413,46 @@ test "a redrawn scan is one whole picture, whose ink is all where it's looked fo
     }
   }
 }
+
+// A hole on this page is 12 to 24 pixels a side, and within 60 of an edge.
+fn with_spots(spots: [Rect]) -> Plane {
+  var page = Plane.blank(Rect.sized(0, 0, 600, 600))
+  for spot in spots { paper.paint(edit page, spot, 255) }
+  page
+}
+
+const hole = Rect.sized(20, 100, 16, 16)
+const comma = Rect.sized(39, 106, 3, 5)
+
+// Returns how many changes and holes there are.
+fn count_with_holes(
+  printed: [Rect],
+  added: [Rect],
+  boxes: [Rect] = [],
+  spill: Size = 0,
+) -> (Int, Int) {
+  limits = Limits { tolerance: 1, speck_size: 4, cell_side: 8, ignores_holes: true }
+  scan = with_spots(printed.list() + added.list())
+  found = compare_aligned(with_spots(printed), scan, boxes, limits, spill)
+  (found.changes.size, found.holes.size)
+}
+
+test "a hole doesn't hide a comma beside it, but takes in a speck" {
+  expect count_with_holes([], [hole, comma]) == (1, 0)
+  expect count_with_holes([], [hole, Rect.sized(39, 106, 2, 2)]) == (0, 1)
+}
+
+test "a mark that's joined to a hole is part of it, unless ink in a box joins them" {
+  link = Rect.sized(36, 107, 3, 2)
+  expect count_with_holes([], [hole, link, comma]) == (0, 1)
+  expect count_with_holes([], [hole, link, comma], [link]) == (1, 0)
+}
+
+test "a hole that's punched through a ruled line is one hole" {
+  expect count_with_holes([Rect.sized(36, 0, 1, 600)], [Rect.sized(20, 100, 24, 24)]) == (0, 1)
+}
+
+test "handwriting on the rim of a box doesn't make a change of the hole beside it" {
+  (box, stroke) = (Rect.sized(40, 90, 50, 40), Rect.sized(39, 102, 20, 10))
+  expect count_with_holes([], [hole, stroke], [box], spill: 1) == (0, 1)
+}

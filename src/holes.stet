@@ -1,6 +1,8 @@
 // Tells a punched hole, which scans as a dark spot in the margin, from other changes.
+import ./difference
 import ./marks { Mark }
-import ./plane { Rect }
+import ./plane { Plane, Rect }
+import ./sheet { Sheet }
 
 // A hole's sides, and the margin that it lies in, are these parts of the page's shorter side.
 const least_side_divisor = 50
@@ -40,4 +42,41 @@ pub fn is_hole(change: Mark, page: Rect) -> Bool {
     and most_side_divisor * area.long_side() <= side
     and 5 * change.pixel_count() >= 3 * (area.width() * area.height())
     and margin_divisor * min(reach_across, reach_down) <= side
+}
+
+// Splits what was added in a part of the scan into the pieces that no ink joins.
+pub fn pieces_in(take scan: Plane, differences: Sheet) -> List<Mark> {
+  area = scan.area
+  var pieces = List<Mark>()
+  for y in area.top..area.bottom {
+    for x in area.left..area.right {
+      if scan.at(x, y) != 0 and differences.at(x, y) == difference.added {
+        pieces.push(lift_piece(edit scan, differences, x, y))
+      }
+    }
+  }
+
+  pieces
+}
+
+// Erases an added pixel and all the ink that's joined to it, and returns the part that was added.
+fn lift_piece(edit scan: Plane, differences: Sheet, left: Int, top: Int) -> Mark {
+  var piece = Mark { area: Rect.sized(left, top, 1, 1), added: 0, removed: 0 }
+  var to_visit: List<(Int, Int)> = [(left, top)]
+  scan.set(left, top, 0)
+  loop {
+    (x, y) = to_visit.pop() else return piece
+    if differences.at(x, y) == difference.added {
+      piece.area = piece.area.union(Rect.sized(x, y, 1, 1))
+      piece.added += 1
+    }
+
+    for v in y - 1..=y + 1 {
+      for u in x - 1..=x + 1 {
+        if scan.at(u, v) < difference.least_ink { continue }
+        scan.set(u, v, 0)
+        to_visit.push((u, v))
+      }
+    }
+  }
 }
