@@ -29,16 +29,29 @@ fn Input.read_scan(self, areas: [Rect]) -> RawScan {
 }
 
 // What's kept of an approved page while the sheets are matched.
-data Approved { input: Input, areas: List<Rect>, width: Int, is_blank: Bool, outline: Outline? }
+data Approved {
+  input: Input,
+  areas: List<Rect>,
+  width: Int,
+  content: blank.Content,
+  outline: Outline?,
+}
 
 fn Approved.of(input: Input, page_boxes: [SignatureBox], settings: Settings) -> Approved {
   areas = page_boxes.map(box => box.area)
   page = input.read_page(areas)
   refuse_boxes_beyond(page.sheet.area, page_boxes)
-  is_blank = align.is_blank(page.fine.picture) or blank.is_blank(input.read_scan([]), [], settings)
+  content = if align.is_blank(page.fine.picture) {
+    blank.Content.nothing
+  } else {
+    blank.content_of(input.read_scan([]), [], settings)
+  }
+
   outline = Outline.of(page, areas, settings)
-  Approved { input, areas, width: page.sheet.area.short_side(), is_blank, outline }
+  Approved { input, areas, width: page.sheet.area.short_side(), content, outline }
 }
+
+fn Approved.is_blank(self) -> Bool { @content == :nothing }
 
 fn Approved.compare(self, sheet: Input, settings: Settings) -> Comparison? {
   // The page is compared with this sheet, by its own boxes and the given settings.
@@ -67,8 +80,16 @@ fn Approved.changed_pixels(self, scan: RawScan, settings: Settings) -> Int? {
 
 fn find_fit(sheet: Input, pages: [Approved], settings: Settings) -> Fit {
   scan = sheet.read_scan([])
-  if blank.is_blank(scan, pages.map(page => page.width), settings) { return :blank }
-  is_page_blank = pages.map(page => page.is_blank)
+  if blank.is_blank(scan, pages.map(page => page.width), settings) {
+    // What look like holes may be all of a page's print.
+    own_pages = indexes_below(pages.size).filter(index => {
+      pages[index].content == :only_holes and pages[index].changed_pixels(scan, settings) == 0
+    })
+
+    return if own_pages.is_empty() { :blank } else { :best(own_pages) }
+  }
+
+  is_page_blank = pages.map(page => page.is_blank())
   small = Thumbnail.of_scan(scan)
   hints = pages.map(page => {
     if page.outline is some(outline) and small is some(seen) { outline.hint(seen) } else { Hint {} }
@@ -96,7 +117,7 @@ fn check_pile(
   })
 
   fits = cores.map(sheets, sheet => find_fit(sheet, pages, trial))
-  places = matching.place(fits, pages.map(page => page.is_blank), (page, sheet) => {
+  places = matching.place(fits, pages.map(page => page.is_blank()), (page, sheet) => {
     pages[page].compare(sheets[sheet], trial)?.changes.size == 0
   })
 

@@ -800,3 +800,65 @@ test "a punched scan that's cut short isn't verified, and its holes are counted"
       == CommandResult { exit_code: 3, stdout: "{cut_page} (3 holes ignored)\n{cut_short}" }
   })
 }
+
+test "punched backs are blank" with scenarios {
+  set_time_limit(120s)
+  with_pile("terms annex", "annex-punched back-punched terms-punched back-punched", () => {
+    expect run_command("{any_order} --holes") == CommandResult {
+      stdout: """
+        page 1, sheet "c.png": unchanged (3 holes ignored)
+        page 2, sheet "a.png": unchanged (3 holes ignored)
+        sheet "b.png": blank
+        sheet "d.png": blank
+        the sheets are out of order
+        {unchanged}
+        """,
+    }
+
+    expect run_command(any_order).stdout.count("matches no approved page") == 2
+  })
+}
+
+test "a blank page counts the holes of the back that it takes, and takes no marked one"
+    with scenarios {
+  set_time_limit(120s)
+  with_pile("terms back", "terms-punched back-punched-marked back-punched-left", () => {
+    expect run_command("{any_order} --holes --report out.html") == CommandResult {
+      exit_code: 1,
+      stdout: """
+        page 1, sheet "a.png": unchanged (3 holes ignored)
+        page 2, sheet "c.png": unchanged (3 holes ignored)
+        sheet "b.png": matches no approved page
+        {changed}
+        """,
+    }
+
+    expect read_file("out.html")?.count(": unchanged (3 holes ignored)</li>") == 2
+  })
+}
+
+// The first page has print where the holes are, and lacks only the sheet's small dot.
+test "holes don't draw a sheet to a page that would explain them" with scenarios {
+  set_time_limit(120s)
+  var page = png.decode(sheet_file("terms")), sheet = png.decode(sheet_file("terms-punched"))
+  paper.paint(edit page, Rect.sized(150, 380, 4, 4), 255)
+  paper.paint(edit sheet, Rect.sized(150, 380, 4, 4), 255)
+  with_pile("terms-punched", "", () => {
+    write_file("approved/2", paper.to_pgm(page))
+    write_file("signed/a", paper.to_pgm(sheet))
+    expect run_command(any_order).stdout.contains(`page 1, sheet "a": 1 change`)
+    expect run_command("{any_order} --holes").stdout
+      .contains(`page 2, sheet "a": unchanged (3 holes ignored)`)
+  })
+}
+
+test "a page whose only print looks like holes gets its own sheet" with scenarios {
+  set_time_limit(120s)
+  with_pile("back back-punched", "back-punched back", () => {
+    expect run_command("{any_order} --holes").stdout == """
+      page 1, sheet "b.png": unchanged
+      page 2, sheet "a.png": unchanged
+      {unchanged}
+      """
+  })
+}
