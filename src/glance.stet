@@ -6,6 +6,7 @@
 import cpu/simd512
 import ./align
 import ./compare { Limits, Settings }
+import ./holes
 import ./matching { Hint }
 import ./plane { Plane, Rect }
 import ./prepare { Page }
@@ -160,7 +161,7 @@ pub fn Outline.hint(self, sheet: Thumbnail) -> Hint {
 
   likeness = mean_likeness(sightings)
   cell_ink = @enlarged(cell_side * cell_side) / thumbnail.dark_divisor
-  extra_cells = max(sheet.dark_count() - @most_cells, 0)
+  extra_cells = max(@cells_to_explain(sheet) - @most_cells, 0)
   doubtful = sightings.filter(seen => seen.likeness < least_sure_likeness)
   Hint {
     likeness,
@@ -169,6 +170,14 @@ pub fn Outline.hint(self, sheet: Thumbnail) -> Hint {
     removed: @estimate_removed(sightings),
     doubt: doubtful.sum(seen => @weight_of(seen.peak_count)),
   }
+}
+
+// Counts the sheet's dark cells, apart from any that could be holes. Those are in the page's
+// margin, which lies farther in if the page is shifted or the sheet is longer.
+fn Outline.cells_to_explain(self, sheet: Thumbnail) -> Int {
+  if not @limits.ignores_holes { return sheet.dark_count() }
+  spare = max(sheet.relief.area.long_side() - @area.long_side(), 0)
+  sheet.inner_dark_count(thumbnail.width.ceil_div(holes.margin_divisor) + reach + spare)
 }
 
 fn Outline.estimate_removed(self, sightings: [Sighting]) -> Int {

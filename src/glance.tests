@@ -43,3 +43,19 @@ test "a blank page can explain only what's in its boxes" {
   expect (hint_for(Plane.blank(area), prose(1), boxes, Settings { speck_size: 0 }).added > 0)
     == boxes.is_empty()
 }
+
+test "holes that are ignored don't count against a page, wherever it lies in the sheet" {
+  set_time_limit(120s)
+  var punched = Plane.blank(area)
+  paper.punch(edit punched, 3)
+  scan = Plane { area, pixels: punched.crop(area.moved(each(0, -70), 0)).pixels }
+  ignores_holes = each(false, true)
+  hint = hint_for(Plane.blank(area), scan, [], Settings { speck_size: 0, ignores_holes })
+  expect (hint.added == 0) == ignores_holes
+}
+
+test "text still counts against a blank page while holes are ignored" {
+  set_time_limit(120s)
+  settings = Settings { speck_size: 0, ignores_holes: true }
+  expect hint_for(Plane.blank(area), prose(1), [], settings).added > 0
+}

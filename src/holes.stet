@@ -7,7 +7,7 @@ import ./sheet { Sheet }
 // A hole's sides, and the margin that it lies in, are these parts of the page's shorter side.
 const least_side_divisor = 50
 const most_side_divisor = 25
-const margin_divisor = 10
+pub const margin_divisor = 10
 
 // The rule in README.md, stated for claims.
 pub spec fn has_hole_measures(change: Mark, page: Rect) -> Bool {

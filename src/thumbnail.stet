@@ -95,3 +95,12 @@ pub fn Thumbnail.is_dark_at(self, x: Int, y: Int) -> Bool {
 }
 
 pub fn Thumbnail.dark_count(self) -> Int { @dark.pixels.count(cell => cell > 0) }
+
+// The same without the cells that come within `margin` of an edge.
+pub fn Thumbnail.inner_dark_count(self, margin: Size) -> Int {
+  start = margin.ceil_div(cell_side)
+  (right, bottom) =
+    ((@shades.area.right - margin) / cell_side, (@shades.area.bottom - margin) / cell_side)
+  if min(right, bottom) <= start { return 0 }
+  @dark.crop(Rect { left: start, top: start, right, bottom }).pixels.count(cell => cell > 0)
+}

@@ -70,6 +70,18 @@ pub fn paint(edit page: Plane, area: Rect, darkness: u8) {
   page.paste(Plane { area, pixels: List.filled(area.width() * area.height(), darkness) })
 }
 
+// Punches holes down the left margin. On a letter page each is about a quarter of an inch across.
+pub fn punch(edit page: Plane, count: Size) {
+  radius = page.area.short_side() / 64
+  for i in 0..count {
+    (x, y) = (4 * radius, page.area.height() * (2 * i + 1) / (2 * count))
+    for v in -radius..=radius {
+      half = (radius * radius - v * v).isqrt()
+      paint(edit page, Rect.sized(x - half, y + v, 2 * half + 1, 1), 255)
+    }
+  }
+}
+
 // Draws a looping stroke of a pen, which stays inside the area.
 pub fn sign(edit page: Plane, area: Rect) {
   (width, height) = (F64(area.width() - 3), F64(area.height() - 3))

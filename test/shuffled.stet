@@ -58,7 +58,7 @@ fn print_page(printer: Printer, kind: Kind, edit rng: random.Rng) -> Printed {
 }
 
 // The sheet is never blank. It may be signed, marked, mostly erased, skewed or shrunk.
-fn scan_sheet(printed: Printed, edit rng: random.Rng) -> Plane {
+fn scan_sheet(printed: Printed, is_punched: Bool, edit rng: random.Rng) -> Plane {
   var sheet = copy printed.page
   for box in printed.boxes { paper.scribble(edit sheet, box, edit rng) }
   match rng.below(8) {
@@ -69,6 +69,7 @@ fn scan_sheet(printed: Printed, edit rng: random.Rng) -> Plane {
   }
 
   if sheet.pixels.all(ink => ink == 0) { paper.sign(edit sheet, Rect.sized(200, 200, 300, 90)) }
+  if is_punched { paper.punch(edit sheet, rng.between(2, 19)) }
   var scanner = Scanner { ..Scanner.any(rng.below(1_000_000)), wobble: 0.0, blur: 0.3 }
   match rng.below(8) {
     0 => scanner.degrees *= 2.0
@@ -86,8 +87,23 @@ fn box_lines(boxes: [Rect], page: Int) -> Text {
   boxes.map(box => "{page} {box.left} {box.top} {box.width()} {box.height()} By\n").join("")
 }
 
+// Applies README.md's rule to a line such as "change 1: page 1, added, 9 pixels in 3x3 at 4,5".
+fn is_hole(line: Str, page: Rect) -> Bool {
+  [_, _, _, _, kind, count, _, _, size, _, place] = line.words().list() else panic("not a change")
+  words = [count.replace(",", "")]
+    + (size.split('x').list() + place.split(',').list()).map(word => copy word)
+  [pixels, width, height, left, top] =
+    words.filter_map(word => word.to_float()) else panic("a change has no size")
+  side = F64(page.short_side())
+  reaches = [left + width, top + height, F64(page.right) - left, F64(page.bottom) - top]
+  kind == "added,"
+    and [width, height].all(length => side / 50.0 <= length <= side / 25.0)
+    and pixels >= width * height * 3.0 / 5.0
+    and reaches.any(reach => reach <= side / 10.0)
+}
+
 // Compares one sheet with one page alone. Returns none if that page can't take it.
-fn changed_pixels(printed: Printed, page: Int, sheet: Int) -> Int? {
+fn changed_pixels(printed: Printed, page: Int, sheet: Int, is_punched: Bool) -> Int? {
   io.save("own-boxes", box_lines(printed.boxes, 1), durable: false)
   program = Env.get("PROGRAM") else panic("PROGRAM isn't set")
   output = exec.run(
@@ -97,6 +113,7 @@ fn changed_pixels(printed: Printed, page: Int, sheet: Int) -> Int? {
   if not output.starts_with("page 1: ") { panic("the comparison failed") }
   if output.contains("can't be aligned") { return none }
   pixels = output.lines().filter(line => line.starts_with("change ")).sum(line => {
+    if is_punched and is_hole(line, printed.page.area) { return 0 }
     line.words().list()[5].replace(",", "").to_int() else panic("a change has no size")
   })
 
@@ -104,9 +121,9 @@ fn changed_pixels(printed: Printed, page: Int, sheet: Int) -> Int? {
 }
 
 // Returns the number of each sheet's page, or 0 if it has none.
-fn plain_places(pages: [Printed], sheet_count: Size) -> List<Int> {
+fn plain_places(pages: [Printed], sheet_count: Size, is_punched: Bool) -> List<Int> {
   tied = List.filled_by(sheet_count, sheet => {
-    totals = List.filled_by(pages.size, i => changed_pixels(pages[i], i + 1, sheet))
+    totals = List.filled_by(pages.size, i => changed_pixels(pages[i], i + 1, sheet, is_punched))
     fewest = totals.filter_map(total => total).min() else -1
     List.filled_by(pages.size, i => i + 1).filter(page => totals[page - 1] == fewest)
   })
@@ -121,7 +138,7 @@ fn plain_places(pages: [Printed], sheet_count: Size) -> List<Int> {
   places
 }
 
-fn check_contract(printer: Printer, seed: Int) {
+fn check_contract(printer: Printer, seed: Int, is_punched: Bool) {
   var rng = random.new(seed)
   kinds =
     Kind.all.list() + List.filled(9, Kind.prose) + List.filled_by(8, _ => Kind.all[rng.below(9)])
@@ -129,7 +146,7 @@ fn check_contract(printer: Printer, seed: Int) {
   rng.shuffle(edit printed)
 
   // The last few pages weren't approved.
-  scans = printed[6..].map(page => scan_sheet(page, edit rng))
+  scans = printed[6..].map(page => scan_sheet(page, is_punched, edit rng))
   pages = printed[..printed.size - 3]
   for folder in ["approved", "scans"] { io.make_folders("./{folder}", durable: false) }
   var all_boxes = ""
@@ -141,11 +158,14 @@ fn check_contract(printer: Printer, seed: Int) {
   for i, scan in scans { io.save("scans/{i}", paper.to_pgm(scan), durable: false) }
   io.save("boxes", all_boxes, durable: false)
   program = Env.get("PROGRAM") else panic("PROGRAM isn't set")
-  output = exec.run(
-    "{program} approved scans --any-order --boxes boxes",
-    timeout: 5m,
-  ).unchecked_output.utf8_lossy()
-  for i, page in plain_places(pages, scans.size) {
+  result = if is_punched {
+    exec.run("{program} approved scans --any-order --boxes boxes --holes", timeout: 5m)
+  } else {
+    exec.run("{program} approved scans --any-order --boxes boxes", timeout: 5m)
+  }
+
+  output = result.unchecked_output.utf8_lossy()
+  for i, page in plain_places(pages, scans.size, is_punched) {
     line: Text = if page == 0 { "sheet \"{i}\": matches no" } else { "page {page}, sheet \"{i}\":" }
     if not output.lines().any(printed_line => printed_line.starts_with(line)) {
       Console.print("with the seed {seed}, expected {line}, but got:\n{output}")
@@ -156,5 +176,5 @@ fn check_contract(printer: Printer, seed: Int) {
 
 fn main() {
   printer = Printer.new()
-  for seed in 0..2 { check_contract(printer, seed) }
+  for seed in 0..3 { check_contract(printer, seed, is_punched: seed == 2) }
 }
