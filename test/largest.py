@@ -39,3 +39,11 @@ result = subprocess.run(command + ["--any-order"], capture_output=True, text=Tru
 assert result.returncode == 1, result
 assert result.stdout.startswith('page 1, sheet "scan.pbm": 1 change\n'), result
 assert " at 824,537\n" in result.stdout, result
+
+# This hole is nearly the largest that the page can have.
+scan[9000:9792] = [row[:50] + b"\xff" * 99 + row[149:] for row in scan[9000:9792]]
+save("scan.pbm", scan)
+result = subprocess.run(command + ["--any-order", "--holes"], capture_output=True, text=True, timeout=240)
+assert result.returncode == 1, result
+assert result.stdout.startswith('page 1, sheet "scan.pbm": 1 change (1 hole ignored)\n'), result
+assert " at 824,537\n" in result.stdout, result
