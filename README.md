@@ -73,7 +73,8 @@ be shuffled, may have blank backs, and may include a signature page from each pa
   is compared in full. NOTES.md has the rules for ties and blank pages.
 - It's CHANGED if any sheet has a change, or if the unmatched sheets and the pages that weren't found differ
   in number. If there are as many of each, they may be poor scans, and it's NOT VERIFIED. The order, and
-  blank sheets that no page takes, don't matter. A back with a punched hole or a blot isn't blank.
+  blank sheets that no page takes, don't matter. A back with a blot isn't blank, and without `--holes`
+  nor is one with a punched hole.
 - The report also has a small picture of each unmatched sheet, and of each page that wasn't found.
 - Once a sheet has a page, a quick look at thumbnails rules out most others. That's an estimate, so a
   sheet could miss a better page, but it's called unchanged only by a full comparison.
@@ -82,6 +83,30 @@ Three hundred shuffled letter pages of text at 300 dpi take about 14 s and 180 M
 without AVX-512. **Each sheet that matches nothing adds about 1.6 s to that,** since it's tried against
 every page, so a scan of the wrong contract takes about 8 minutes. Pages that are nearly alike are also
 compared with each other's sheets in full. The largest page takes about 1.4 s and 1.6 GB.
+
+## Punched holes
+With `--holes`, the dark spots that a binder's holes leave are counted on their page's line, and the report
+says the same. They aren't listed or cropped, and don't affect the verdict.
+
+    page 1: unchanged (3 holes ignored)
+    page 2: 1 change (1 hole and 2 specks ignored)
+
+A change is a hole if all of these are true, in the approved page's pixels and with no rounding.
+- It's `added`.
+- Its width and its height are each from a fiftieth to a twenty-fifth of the page's shorter side.
+- Its pixels fill at least three fifths of its rectangle.
+- For some edge of the page, its rectangle reaches no farther in than a tenth of the shorter side. It may lie
+  beyond the edge.
+
+There's one exception. A hole and a separate mark that's close beside it make one change, which is reported if
+that mark is larger than a speck.
+
+Signature boxes are judged as usual, so a hole in one is new ink. With `--any-order`, holes don't count toward
+the pixels that choose a sheet's page, and a sheet with nothing but holes and specks is blank. Three hundred
+shuffled, punched pages and their backs take about 22 s and 180 MB.
+
+- **A blot of a hole's size in the margin passes for one,** along with any small mark that ink joins to it.
+- Staples, and holes that scan as rings or crescents, are still changes.
 
 ## Limits
 A scan can't tell these from honest sheets.
@@ -136,7 +161,7 @@ where its ink is drawn. Both are only tested, and so is that the alignment is ri
 - The marks count each differing pixel once. If a small square has more of them than a speck does, one
   change takes them all in, unless they're new ink in a box or on its rim. The square's side is at
   least 8 pixels, and at least 16 on a letter page at 300 dpi. Joining sparser pixels into one change
-  is only tested.
+  is only tested. With `--holes`, that change may be counted as a hole instead.
 - The ranking has exactly the pages' changes, each under its own page, with the largest first.
 - A box has new ink if such a square in it has more added pixels than a speck does, and they aren't all
   on the rim of a box beside it. A box that differs only by ink on such a rim has none. It's never
@@ -166,7 +191,7 @@ where its ink is drawn. Both are only tested, and so is that the alignment is ri
 
 **Identical pages give exactly zero differences.**
 - The same rows of pixels, read once as the page and once as the scan, are whitened alike and give no
-  changes, no specks and no new ink. Decoding a file into rows is only tested.
+  changes, no holes, no specks and no new ink. Decoding a file into rows is only tested.
 - That doesn't rest on the shortcut for identical pictures alone. The full comparison also finds nothing
   in a scan that's redrawn just as its page is.
 
@@ -183,7 +208,15 @@ where its ink is drawn. Both are only tested, and so is that the alignment is ri
   gives a blank page no sheet with a change. Those two are proved for a fixed table of comparisons, and not
   for the reading of files.
 
+**Only holes are passed over as holes.**
+- A change is set aside as a hole only with `--holes`, and only if it passes the four tests above. So on a
+  letter page at 300 dpi it has over 1,000 pixels, is under 120 a side, and reaches no more than an
+  inch in from the edges.
+- The changes, the holes and the specks add up to all the marks that were found. Printing those counts is only
+  tested.
+
 ## What's only tested
+- With `--holes`, holes are passed over, a separate mark beside one is still reported, and a punched back is blank.
 - In any order, sheets go to the same pages as when every pair is compared, on simulated contracts with
   near copies, schedules, signature pages and damaged sheets. Ties, the order of the lines and the boxes' sheets have
   tests of their own.
