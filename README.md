@@ -212,8 +212,8 @@ where its ink is drawn. Both are only tested, and so is that the alignment is ri
 - A change is set aside as a hole only with `--holes`, and only if it passes the four tests above. So on a
   letter page at 300 dpi it has over 1,000 pixels, is under 120 a side, and reaches no more than an
   inch in from the edges.
-- The changes, the holes and the specks add up to all the marks that were found. Printing those counts is only
-  tested.
+- The changes, the holes and the specks add up to all the marks that were found. Reading the option, and
+  getting those counts to the page's line, are only tested.
 
 ## What's only tested
 - With `--holes`, holes are passed over, a separate mark beside one is still reported, and a punched back is blank.
