@@ -147,21 +147,25 @@ afresh, and src/pile.stet judges the results.
 These hold for runs that finish. The terms that the claims use are in src/difference_rule.stet and
 src/compare_rules.stet, and their lemmas are in src/proofs/.
 
-The claims about a page's differences start from the scan as it's redrawn over the page. They suppose
-that a pixel is the same whichever part it's drawn in, and that the scan's inked bounds are mapped to
-where its ink is drawn. Both are only tested, and so is that the alignment is right.
+All of them rest on these steps, which are only tested:
+- Reading the options, the folders and the picture files, and printing the results.
+- Aligning the scan rightly, and redrawing all of its ink over the page. The claims about differences start
+  from that redrawn scan.
+- The default tolerance and speck size, for a page that isn't about letter size at 300 to 400 dpi.
 
 **Additions and removals are reported.**
-- The comparison covers the whole page, and each pixel gets the answer of one plain rule, whatever the
-  bands, the quick look and the vector loops skip.
+- The comparison covers the whole page, and each pixel is judged by one plain rule. No shortcut for speed
+  changes its answer.
 - By that rule, nearly black ink where the other version has only paper nearby is always a difference,
-  whether it was added or removed. A shade within the other version's nearby shades never is.
-- The inked bounds take in all of a scan's ink. For a scan with 1.5 times the page's resolution or
-  more, that's only tested.
+  whether it was added or removed. A pixel never is if each version's shade there is within the range of
+  the other's nearby shades.
+- The parts of a scan that are skipped as empty have no ink. For a scan with 1.5 times the page's
+  resolution or more, that's only tested.
 - The marks count each differing pixel once. If a small square has more of them than a speck does, one
-  change takes them all in, unless they're new ink in a box or on its rim. The square's side is at
-  least 8 pixels, and at least 16 on a letter page at 300 dpi. Joining sparser pixels into one change
-  is only tested. With `--holes`, that change may be counted as a hole instead.
+  change takes them all in, unless they're new ink in a box or on its rim, which is the thin strip
+  around it where handwriting may stray. With `--holes`, that change may be counted as a hole instead.
+  The square's side is at least 8 pixels, and at least 16 on a letter page at 300 dpi. Joining sparser
+  pixels into one change is only tested.
 - The ranking has exactly the pages' changes, each under its own page, with the largest first.
 - A box has new ink if such a square in it has more added pixels than a speck does, and they aren't all
   on the rim of a box beside it. A box that differs only by ink on such a rim has none. It's never
@@ -183,15 +187,16 @@ where its ink is drawn. Both are only tested, and so is that the alignment is ri
   That holds in any order too.
 - A page with print is cut short exactly when an edge was measured to be more than a twentieth beyond the
   scan. A box on it that was found to be cut is never called empty. The measuring is only tested.
-- The check of a page opens that page and its own scan, and uses its own boxes. Listing the folders,
-  giving each file's rows to the right reader, and keeping the results in order are only tested.
+- The check of a page opens that page and its own scan, and uses its own boxes. That the two aren't
+  swapped, and that the results stay in order, is only tested.
 - A scan that differs from its page gets no comparison unless it's aligned. Unless the page is blank,
-  boxes and all, that takes one tile found, and no more unlike than found. Judging each tile, and whether
-  the page is blank, is only tested.
+  boxes and all, the search accepts an alignment only if some tile matches, and at least as many match as
+  show other ink. Judging each tile, telling whether the page is blank, and using the search's answer
+  are only tested.
 
 **Identical pages give exactly zero differences.**
-- The same rows of pixels, read once as the page and once as the scan, are whitened alike and give no
-  changes, no holes, no specks and no new ink. Decoding a file into rows is only tested.
+- The same picture, taken once as the page and once as the scan, gives no changes, no holes, no specks
+  and no new ink.
 - That doesn't rest on the shortcut for identical pictures alone. The full comparison also finds nothing
   in a scan that's redrawn just as its page is.
 
@@ -201,19 +206,22 @@ where its ink is drawn. Both are only tested, and so is that the alignment is ri
   other copies there are. Whether a sheet is blank is only tested.
 - The listing has each sheet exactly once, and a sheet has at most one page. The ranking has as many changes
   as the sheets do, with the largest first.
+- Three of the rules above are proved for name order, and only tested in any order: that each change is listed
+  under its own page, that a box's line gives its own ink, and that a cut box is never called empty.
 - A sheet's result is that of reading it and one page, and comparing the two by that page's boxes. Giving
   each page its own boxes, and each sheet the page that it was placed on, is only tested.
 - A sheet is placed on one of the best pages that the search found, if there are any, and a blank sheet only
   on a blank page. The search leaves a sheet unmatched only if no page with print can be aligned with it, and
-  gives a blank page no sheet with a change. Those two are proved for a fixed table of comparisons, and not
-  for the reading of files.
+  gives a blank page no sheet with a change. Those two suppose that comparing the same files always gives the
+  same answer.
 
-**Only holes are passed over as holes.**
+**Only marks with a hole's measures are passed over as holes.** A blot, or a large bold letter or digit near an
+edge, can have them too.
 - A change is set aside as a hole only with `--holes`, and only if it passes the four tests above. So on a
   letter page at 300 dpi it has over 1,000 pixels, is under 120 a side, and reaches no more than an
   inch in from the edges.
-- The changes, the holes and the specks add up to all the marks that were found. Reading the option, and
-  getting those counts to the page's line, are only tested.
+- The changes, the holes and the specks add up to all the marks that were found. Getting those counts to
+  the page's line is only tested.
 
 ## What's only tested
 - With `--holes`, holes are passed over, a separate mark beside one is still reported, and a punched back is blank.
