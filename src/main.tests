@@ -256,6 +256,39 @@ test "where the text is exactly in place, a frame that was moved into its box is
   })
 }
 
+test "print on a highlight can't be altered unseen" with scenarios {
+  set_time_limit(120s)
+  with_cases(() => {
+    expect run_command("highlight.png highlight-altered.png") == CommandResult {
+      exit_code: 1,
+      stdout: """
+        page 1: 2 changes
+        change 1: page 1, removed, 72 pixels in 12x6 at 60,300
+        change 2: page 1, added, 40 pixels in 10x4 at 160,303
+        {changed}
+        """,
+    }
+  })
+}
+
+test "a signature in a yellow box is new ink" with scenarios {
+  set_time_limit(120s)
+  with_cases(() => {
+    write_file("boxes", "1 50 300 120 50 Buyer\n")
+    expect run_command("yellow-box.png yellow-box-signed.png --boxes boxes") == CommandResult {
+      stdout: "page 1: unchanged\nbox \"Buyer\" on page 1: new ink (120 pixels)\n{unchanged}",
+    }
+  })
+}
+
+test "a gray scan of a page with colors is unchanged" with scenarios {
+  set_time_limit(120s)
+  with_cases(() => {
+    expect run_command("colors.png colors-gray.png")
+      == CommandResult { stdout: "page 1: unchanged\n{unchanged}" }
+  })
+}
+
 const cut_page = "page 1: cut short, no changes in the rest"
 const cut_short = "NOT VERIFIED: a scan was cut short\n"
 
