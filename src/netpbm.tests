@@ -1,3 +1,5 @@
+import random
+import /test/paper
 import ./plane { Plane }
 
 fn decode(file: [u8]) -> Plane {
@@ -15,6 +17,16 @@ test "each kind of file gives darkness" {
   expect decode(file("P6 2 1 255\n", [255, 255, 255, 255, 250, 5])).pixels == [0, 250]
   expect decode(file("P5 3 1 15\n", [0, 5, 15])).pixels == [255, 170, 0]
   expect decode(file("P6 1 1 65535\n", [255, 255, 128, 128, 200, 0])).pixels == [127]
+}
+
+test "a color picture of any depth is read just as its gray copy is" (seed: u32) {
+  var rng = random.new(seed)
+  (width, white) =
+    (rng.between(1, 150), [255, rng.between(1, 254), rng.between(256, 65_535)][rng.below(3)])
+  colors = List.filled_by(3 * width, _ => rng.between(0, white))
+  grays = colors.chunks(3).map(color => paper.gray_of(color))
+  expect decode(file("P6 {width} 1 {white}\n", paper.sample_bytes(colors, white)))
+    == decode(file("P5 {width} 1 {white}\n", paper.sample_bytes(grays, white)))
 }
 
 test "a file that's cut short anywhere is refused" {

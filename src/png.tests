@@ -1,4 +1,5 @@
 import random
+import /test/paper
 
 // Another encoder wrote one picture in each of these layouts, with every filter in each.
 const samples = embed "../test/png/"
@@ -30,6 +31,28 @@ fn file_of(width: u32, height: u32, layout: [u8], rows: [u8], extra: [u8] = []) 
 test "one-bit pixels, and interlacing with empty passes" {
   expect decode(file_of(3, 1, [1, 0, 0, 0, 0], [0, 0b1010_0000])).pixels == [0, 255, 0]
   expect decode(file_of(1, 2, [8, 0, 0, 0, 1], [0, 5, 0, 6])).pixels == [250, 249]
+}
+
+fn read_samples(color_type: ColorType, depth: u8, values: [Int], extra: [u8] = []) -> Plane {
+  row = concat([[u8(0)], paper.sample_bytes(values, (1 << Int(depth)) - 1)])
+  width = u32(values.size / color_type.channels)
+  decode(file_of(width, 1, [depth, color_type.code, 0, 0, 0], row, extra))
+}
+
+test "a color picture in any layout is read just as its gray copy is" (seed: u32) {
+  var rng = random.new(seed)
+  (width, depth) = (rng.between(1, 150), [u8(8), 16][rng.below(2)])
+  white = (1 << Int(depth)) - 1
+  pixels = List.filled_by(width, _ => List.filled_by(4, _ => rng.between(0, white)))
+  colors = pixels.flat_map(pixel => pixel[..3].list())
+  gray = read_samples(:gray, depth, pixels.map(pixel => paper.gray_of(pixel)))
+  expect read_samples(:color, depth, colors) == gray
+  expect read_samples(:color_alpha, depth, pixels.flatten())
+    == read_samples(:gray_alpha, depth, pixels.flat_map(pixel => [paper.gray_of(pixel), pixel[3]]))
+  if depth == 8 {
+    palette = chunk("PLTE", paper.sample_bytes(colors, white))
+    expect read_samples(:indexed, 8, List.filled_by(width, index => index), palette) == gray
+  }
 }
 
 test "a file that's cut short, changed or added to is refused" {

@@ -224,6 +224,17 @@ pub fn whiten(edit picture: Plane) {
   for edit pixel in picture.pixels { pixel = u8(max(Int(pixel) - white, 0) * gain / 256) }
 }
 
+// What a gray scanner makes of a color, whose red, green and blue are samples of any depth.
+pub fn gray_of(color: [Int]) -> Int {
+  thousandths = 299 * color[0] + 587 * color[1] + 114 * color[2]
+  thousandths / 1000 + Int(thousandths % 1000 >= 500)
+}
+
+// Stores each sample in one byte, or in two.
+pub fn sample_bytes(samples: [Int], white: Int) -> List<u8> {
+  samples.flat_map(sample => u16(sample).be_bytes().last_items(1 + Int(white > 255)).list())
+}
+
 pub fn to_pgm(page: Plane) -> List<u8> {
   concat(["P5 {page.area.width()} {page.area.height()} 255\n", page.pixels.map(ink => 255 - ink)])
 }
