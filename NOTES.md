@@ -23,6 +23,7 @@ would go unreported. That breaks rule 7, so for now such a change is reported, h
 11. A sheet gets the same changes and new ink as when it's compared with its page alone.
 12. Without `--holes`, nothing is passed over as a hole.
 13. Every hole that's passed over on a page is counted on its line.
+14. A color picture gets the answer that its gray copy gets.
 
 ## Other rules
 - Ink that's removed from inside a signature box is a change. Any mark that's added there and is
@@ -40,8 +41,9 @@ would go unreported. That breaks rule 7, so for now such a change is reported, h
   bottom side that's over 2.5 pixels from the rest of its row, at 300 dpi, isn't followed.
 - Everything in the scan is compared, even beyond the page's edge, where a place can be negative. So
   staples, a scanner's dark border and, without `--holes`, punched holes are reported as added.
-- A color counts by its darkest channel, so a highlighter is ink. A change of color alone isn't seen.
-  Nor is a mark that's paler than about a fifth of black, or that has little contrast with its shading.
+- A color's gray is rounded at its file's own depth, with halves going up. A change to another color of about
+  the same gray isn't seen. Nor is a mark that's paler than about a fifth of black, or that has little contrast
+  with its shading.
 - A picture's paper is the shade that a quarter of it doesn't exceed, up to about a third of black.
   Its boxes count as the palest paper, but an eighth of the rest has to be that pale too. What's in
   them has a say only if they cover the page. So on a mostly shaded page, a mark on a white part has

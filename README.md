@@ -27,6 +27,8 @@ found but a page couldn't be aligned or its scan was cut short.
   `pdftoppm -r 300 contract.pdf folder/page`.
 - Use 300 dpi for both, and scan in gray or color. A coarser or black-and-white scan loses thin
   strokes, which are then reported as removed. A scan may be skewed, upside down or sideways.
+- A color counts as its gray, which is 0.299 R + 0.587 G + 0.114 B, rounded. So a gray scan of a colored page
+  will do. **A yellow highlighter or pen may pass,** like any mark that pale, and isn't new ink in a box.
 - Scan the whole sheet. A page is `cut short` if the middle of any of its edges lies beyond the scan by
   more than a twentieth of its height or width. The rest is still compared, but it's never called
   unchanged, and a box that's cut is `not checked` unless it has new ink. **A narrower strip can go
@@ -236,6 +238,7 @@ edge, can have them too.
 - An untouched frame is neither a change nor new ink, and one that was broken or redrawn is a change.
 - A page of like rows is aligned at the right row, and an altered amount is reported there alone.
 - The limits on a scan's turn, proportions and resolution, and that ink beyond the page's edge is seen.
+- A color picture is read just as its gray copy is, in every format and depth.
 - The picture readers, a mark's exact bounds, the order of pages, the boxes file, the crops, the
   printed words, and where the report may go.
 

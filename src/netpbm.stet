@@ -44,13 +44,15 @@ pub fn each_row(file: [u8], use: fn(Rect, Int, [u8])) {
 // `shades` has the darkness of each sample that's allowed.
 fn read_scaled_row(samples: [u8], channels: Int, depth: Int, shades: [u8], edit row: [u8]) {
   for x in 0..row.size {
-    var darkness = u8(0)
-    for index in x * channels..(x + 1) * channels {
-      sample = if depth == 8 { u16(samples[index]) } else { samples.load_be16(2 * index) }
-      darkness = max(darkness, shades.get(sample) else fail Problem.damaged)
+    var color = [u16(0); 3]
+    for i in 0..channels {
+      index = x * channels + i
+      color[i] = if depth == 8 { u16(samples[index]) } else { samples.load_be16(2 * index) }
+      if color[i] >= shades.size { fail Problem.damaged }
     }
 
-    row[x] = darkness
+    row[x] =
+      shades[if channels == 1 { color[0] } else { raster.gray_of(color[0], color[1], color[2]) }]
   }
 }
 

@@ -14,9 +14,9 @@ test "each kind of file gives darkness" {
   expect decode(file("P5\n# a comment\n2 2\n255\n", [255, 0, 10, 32]))
     == Plane { area: Rect.sized(0, 0, 2, 2), pixels: [0, 255, 245, 223] }
   expect decode(file("P4 3 2\n", [0b1010_0000, 0b0101_1111])).pixels == [255, 0, 255, 0, 255, 0]
-  expect decode(file("P6 2 1 255\n", [255, 255, 255, 255, 250, 5])).pixels == [0, 250]
+  expect decode(file("P6 2 1 255\n", [255, 255, 255, 255, 250, 5])).pixels == [0, 31]
   expect decode(file("P5 3 1 15\n", [0, 5, 15])).pixels == [255, 170, 0]
-  expect decode(file("P6 1 1 65535\n", [255, 255, 128, 128, 200, 0])).pixels == [127]
+  expect decode(file("P6 1 1 65535\n", [255, 255, 128, 128, 200, 0])).pixels == [81]
 }
 
 test "a color picture of any depth is read just as its gray copy is" (seed: u32) {

@@ -312,7 +312,7 @@ fn read_row(contents: Contents, shades: [u8], samples: [u8], edit row: [u8]) {
   Header { color_type, depth, .. } = contents.header
   is_plain = depth == 8 and contents.transparency.is_empty()
 
-  // A 16-bit sample's high byte is enough.
+  // A 16-bit opacity's high byte is enough.
   (channel, pixel) = (depth / 8, contents.header.row_bytes(1))
   match color_type {
     :gray if is_plain => raster.read_gray_row(samples, edit row)
@@ -327,7 +327,8 @@ fn read_row(contents: Contents, shades: [u8], samples: [u8], edit row: [u8]) {
       row[x] = shades.get(raster.sample_at(samples, x, depth)) else fail Problem.damaged
     }
     :gray_alpha => for x in 0..row.size {
-      row[x] = on_paper(255 - samples[x * pixel], samples[x * pixel + channel])
+      row[x] =
+        on_paper(darkness_of(samples.load_be16(x * pixel), depth), samples[x * pixel + channel])
     }
     :color | :color_alpha => for x in 0..row.size {
       color = samples.chunk(x, pixel)
@@ -339,10 +340,19 @@ fn read_row(contents: Contents, shades: [u8], samples: [u8], edit row: [u8]) {
         255
       }
 
-      row[x] =
-        on_paper(raster.color_darkness(color[0], color[channel], color[2 * channel]), opacity)
+      gray = raster.gray_of(
+        u16(raster.sample_at(color, 0, depth)),
+        u16(raster.sample_at(color, 1, depth)),
+        u16(raster.sample_at(color, 2, depth)),
+      )
+
+      row[x] = on_paper(darkness_of(gray, depth), opacity)
     }
   }
+}
+
+inline fn darkness_of(gray: u16, depth: Int) -> u8 {
+  255 - if depth == 16 { raster.to_byte(gray, 65_535) } else { u8(gray) }
 }
 
 simd fn read_gray_alpha_row(samples: [u8], edit row: [u8]) {

@@ -5,13 +5,15 @@ import /test/paper
 const samples = embed "../test/png/"
 
 test "every layout gives the same picture" {
-  expected = List.filled_by(11 * 9, i => {
-    (x, y) = (i % 11, i / 11)
-    u8((x * x + 3 * y + x * y) % 4 * 85)
-  })
-
   expect samples.size == 15
-  for (_, file) in samples {
+  for (name, file) in samples {
+    // In color, its shades are white, #aaffff, #ff55aa and #55aa00.
+    shades: [u8; 4] = if name.starts_with("gray") { [0, 85, 170, 255] } else { [0, 25, 109, 130] }
+    expected = List.filled_by(11 * 9, i => {
+      (x, y) = (i % 11, i / 11)
+      shades[(x * x + 3 * y + x * y) % 4]
+    })
+
     expect decode(file) == Plane { area: Rect.sized(0, 0, 11, 9), pixels: expected }
   }
 }

@@ -36,9 +36,23 @@ pub fn Canvas.add_row(edit self, area: Rect, y: Int, row: [u8]) {
 
 pub fn Canvas.finish(take self) -> Plane { Plane { area: @area, pixels: take @pixels } }
 
-// The darkest channel counts, so that a yellow pen shows as well as a blue one.
+// A color counts as its gray, as in a gray scan. The result has the same depth as the samples.
+pub inline fn gray_of(red: u16, green: u16, blue: u16) -> u16 {
+  claim -500 < 1000 * result - (299 * red + 587 * green + 114 * blue) <= 500
+
+  // No color is darker than its darkest channel or paler than its palest, so a gray stays as it is.
+  claim min(red, min(green, blue)) <= result <= max(red, max(green, blue))
+
+  u16((299 * u32(red) + 587 * u32(green) + 114 * u32(blue) + 500) / 1000)
+}
+
 pub inline fn color_darkness(red: u8, green: u8, blue: u8) -> u8 {
-  255 - min(red, min(green, blue))
+  claim result == 255 - gray_of(red, green, blue)
+
+  // The weighted sum is counted in eights, so that it fits in a vector's 16-bit lanes.
+  eights = 37 * u16(red) + 73 * u16(green) + 14 * u16(blue)
+  rest = 3 * u16(red) + 3 * u16(green) + 2 * u16(blue) + 500
+  255 - u8((eights + rest / 8) / 125)
 }
 
 pub simd fn read_gray_row(samples: [u8], edit row: [u8]) {
