@@ -794,6 +794,35 @@ test "a spot is a hole only by its size, its place and its fill" with scenarios 
   })
 }
 
+test "a blot that covers print is a change, and isn't a hole" with scenarios {
+  set_time_limit(120s)
+  with_cases(() => {
+    expect run_command("figure.png figure-blotted.png --holes") == CommandResult {
+      exit_code: 1,
+      stdout: """
+        page 1: 1 change (1 hole ignored)
+        change 1: page 1, added, 140 pixels in 12x12 at 10,200
+        {changed}
+        """,
+    }
+  })
+}
+
+test "a bold zero isn't a hole, and nor is a spot that's close to print" with scenarios {
+  set_time_limit(120s)
+  with_cases(() => {
+    expect run_command("margin-print.png margin-print-spots.png --holes") == CommandResult {
+      exit_code: 1,
+      stdout: """
+        page 1: 2 changes (1 hole ignored)
+        change 1: page 1, added, 90 pixels in 9x12 at 140,12
+        change 2: page 1, added, 80 pixels in 10x10 at 10,80
+        {changed}
+        """,
+    }
+  })
+}
+
 test "a staple is a change, and the report counts a hole and doesn't crop it" with scenarios {
   set_time_limit(120s)
   with_pile("terms", "terms-stapled", () => {
