@@ -121,7 +121,7 @@ fn compare_whitened(
       rim = if has_all_print(page.sheet, scan, boxes) { 0 } else { allowed.tolerance }
       result is some(found)
         and reports_changes(found, differences.counted, boxes, allowed, rim)
-        and may_pass_over(found.holes, page.sheet.area, settings.ignores_holes)
+        and may_pass_over(found.holes, page.sheet, differences.counted, allowed)
         and reports_box_ink(found.box_ink, differences.insides, boxes, allowed, rim)
     }
   }
@@ -469,7 +469,7 @@ fn Overlay.compare(
   spill: Size = 0,
   draws_crops: Bool = false,
 ) -> Comparison {
-  claim may_pass_over(result.holes, @page.area, limits.ignores_holes)
+  claim may_pass_over(result.holes, @page, @differences(boxes, limits.tolerance).counted, limits)
   claim reports_changes(result, @differences(boxes, limits.tolerance).counted, boxes, limits, spill)
   claim reports_box_ink(
     result.box_ink,
@@ -549,7 +549,7 @@ fn Overlay.set_holes_aside(
   limits: Limits,
   spill: Size,
 ) -> (List<Mark>, List<Mark>) {
-  claim may_pass_over(result.1, @page.area, limits.ignores_holes)
+  claim may_pass_over(result.1, @page, differences, limits)
   claim result.0.size + result.1.size == candidates.size
   claim every mark in candidates { result.0.has(mark) or result.1.has(mark) }
   claim if not limits.ignores_holes { result.0 == candidates }

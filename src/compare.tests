@@ -456,3 +456,20 @@ test "handwriting on the rim of a box doesn't make a change of the hole beside i
   (box, stroke) = (Rect.sized(40, 90, 50, 40), Rect.sized(39, 102, 20, 10))
   expect count_with_holes([], [hole, stroke], [box], spill: 1) == (0, 1)
 }
+
+// The claims go by the rectangle of what was added, and this goes by the spot itself.
+test "a spot that covers any print is listed, as it is without the option" (seed: u32) {
+  set_time_limit(120s)
+  var rng = random.new(seed)
+  spot = Rect.sized(10, 50, rng.between(4, 11), rng.between(4, 11))
+  (x, y) = (rng.between(spot.left, spot.right - 1), rng.between(spot.top, spot.bottom - 1))
+  print =
+    Rect.sized(x, y, 1, 1).union(Rect.sized(x + rng.between(-6, 6), y + rng.between(-6, 6), 1, 1))
+  var page = Plane.blank(Rect.sized(0, 0, 200, 200))
+  paper.paint(edit page, print, u8(rng.between(16, 255)))
+  var scan = copy page
+  paper.paint(edit scan, spot, 255)
+  limits = Limits { tolerance: rng.below(3), speck_size: 1, cell_side: 16 }
+  expect compare_aligned(page, scan, [], Limits { ..limits, ignores_holes: true }, 0)
+    == compare_aligned(page, scan, [], limits, 0)
+}

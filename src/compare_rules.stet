@@ -43,10 +43,14 @@ spec fn has_print_at(page: Sheet, scan: Scan, boxes: [Rect], x: Int, y: Int) -> 
   scan.source.at(x, y) >= page.at(x, y) or boxes.any(box => box.has(x, y))
 }
 
-// Marks are passed over only if the user asked for that, and each has a hole's measures.
-spec fn may_pass_over(punched: [Mark], page: Rect, ignores_holes: Bool) -> Bool {
-  (ignores_holes or punched.is_empty())
-    and every mark in punched { holes.has_hole_measures(mark, page) }
+// Marks are passed over only if the user asked for that. Each has a hole's measures, hides none of
+// the page's print, and is solid in the middle, as few letters are.
+spec fn may_pass_over(punched: [Mark], page: Sheet, differences: Sheet, limits: Limits) -> Bool {
+  (limits.ignores_holes or punched.is_empty()) and every mark in punched {
+    holes.has_hole_measures(mark, page.area)
+      and holes.has_no_print_near(mark.area, page, 2 * limits.tolerance)
+      and holes.has_added_middle(mark.area, differences)
+  }
 }
 
 // Each change is either listed, or counted as a hole.

@@ -23,6 +23,26 @@ pub spec fn has_hole_measures(change: Mark, page: Rect) -> Bool {
       or 10 * (page.bottom - top) <= side)
 }
 
+// Whether the page has nothing but paper and its grain within `margin` of the area.
+pub spec fn has_no_print_near(area: Rect, page: Sheet, margin: Int) -> Bool {
+  every x: Int, y: Int {
+    if area.left - margin <= x < area.right + margin and area.top - margin <= y < area.bottom + margin {
+      page.at(x, y) < 16
+    }
+  }
+}
+
+// Whether each pixel was added that has any part in the area's middle, half as wide and half as high.
+pub spec fn has_added_middle(area: Rect, differences: Sheet) -> Bool {
+  Rect { left, top, right, bottom } = area
+  every x: Int, y: Int {
+    if 3 * left + right < 4 * (x + 1) and 4 * x < left + 3 * right
+        and 3 * top + bottom < 4 * (y + 1) and 4 * y < top + 3 * bottom {
+      differences.at(x, y) == difference.added
+    }
+  }
+}
+
 pub fn is_hole(change: Mark, page: Rect) -> Bool {
   claim result == has_hole_measures(change, page)
 
