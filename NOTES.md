@@ -1,10 +1,5 @@
 # Notes
 
-## Open question
-Should a small mark that's close beside a hole be passed over with it? The two are listed as one change,
-which can still have a hole's measures, so by the ticket's rule an added comma or an altered digit there
-would go unreported. That breaks rule 7, so for now such a change is reported, hole and all.
-
 ## Rules that must always hold
 1. Ink that was added and ink that was removed are both reported, apart from holes with `--holes`.
 2. Ink that's added inside a signature box never hides a change outside it, even a change to its
@@ -24,6 +19,7 @@ would go unreported. That breaks rule 7, so for now such a change is reported, h
 12. Without `--holes`, nothing is passed over as a hole.
 13. Every hole that's passed over on a page is counted on its line.
 14. A color picture gets the answer that its gray copy gets.
+15. A spot that covers approved print is never passed over as a hole.
 
 ## Other rules
 - Ink that's removed from inside a signature box is a change. Any mark that's added there and is
@@ -93,7 +89,10 @@ With `--any-order`:
 
 With `--holes`:
 - A change stays one if it's made of a hole and a separate mark that's larger than a speck. They're separate
-  if no ink joins them within the change's rectangle. Print can join them, and new ink in a box can't.
+  if no ink joins them within the change's rectangle. New ink in a box can't join them.
+- Approved print is anything that's darker than its paper by about a tenth of black, so pale shading counts.
+  With `--tolerance 0`, a spot that touches print is a change too, since it may cover some.
+- A spot's middle takes in every pixel that has any part in it. Ink in a signature box doesn't fill it.
 - Only a change can be a hole, so a spot that's within `--speck` counts as a speck.
 - The part of a hole that's in a signature box is new ink. The rest is judged by its own measures.
 - To tell whether a sheet is blank, its holes are measured from its own edges.

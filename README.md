@@ -99,6 +99,8 @@ A change is a hole if all of these are true, in the approved page's pixels and w
 - Its pixels fill at least three fifths of its rectangle.
 - For some edge of the page, its rectangle reaches no farther in than a tenth of the shorter side. It may lie
   beyond the edge.
+- Its rectangle, grown on each side by twice the tolerance, holds no approved print.
+- The middle of its rectangle, half as wide and half as high, is all added ink.
 
 There's one exception. A hole and a separate mark that's close beside it make one change, which is reported if
 that mark is larger than a speck.
@@ -107,8 +109,10 @@ Signature boxes are judged as usual, so a hole in one is new ink. With `--any-or
 the pixels that choose a sheet's page, and a sheet with nothing but holes and specks is blank. Three hundred
 shuffled, punched pages and their backs take about 22 s and 180 MB.
 
-- **A blot of a hole's size in the margin passes for one,** along with any small mark that ink joins to it.
-- Staples, and holes that scan as rings or crescents, are still changes.
+- **A solid blot of a hole's size in a bare margin passes for one,** along with any small mark that ink joins
+  to it. So can a large bold letter whose middle is solid.
+- Staples, holes that are punched through print or shading, and holes that scan as rings or crescents, are
+  still changes.
 
 ## Limits
 A scan can't tell these from honest sheets.
@@ -217,16 +221,16 @@ All of them rest on these steps, which are only tested:
   gives a blank page no sheet with a change. Those two suppose that comparing the same files always gives the
   same answer.
 
-**Only marks with a hole's measures are passed over as holes.** A blot, or a large bold letter or digit near an
-edge, can have them too.
-- A change is set aside as a hole only with `--holes`, and only if it passes the four tests above. So on a
-  letter page at 300 dpi it has over 1,000 pixels, is under 120 a side, and reaches no more than an
-  inch in from the edges.
+**Only marks with a hole's measures are passed over as holes.** A solid blot near an edge can have them too.
+- A change is set aside as a hole only with `--holes`, and only if it passes the six tests above. So there's no
+  approved print in or around its rectangle. On a letter page at 300 dpi it has over 1,000 pixels, is under
+  120 a side, and reaches no more than an inch in from the edges.
 - The changes, the holes and the specks add up to all the marks that were found. Getting those counts to
   the page's line is only tested.
 
 ## What's only tested
 - With `--holes`, holes are passed over, a separate mark beside one is still reported, and a punched back is blank.
+  A spot that covers print has that print in or around its rectangle.
 - In any order, sheets go to the same pages as when every pair is compared, on simulated contracts with
   near copies, schedules, signature pages and damaged sheets. Ties, the order of the lines and the boxes' sheets have
   tests of their own.

@@ -557,7 +557,7 @@ fn Overlay.set_holes_aside(
   var changes = List<Mark>(), punched = List<Mark>()
   for mark in candidates {
     if limits.ignores_holes
-        and holes.is_hole(mark, @page.area)
+        and holes.is_hole(mark, @page, differences, limits.tolerance)
         and not @has_mark_beside_hole(mark, differences, boxes, limits, spill) {
       punched.push(mark)
     } else {
@@ -582,7 +582,7 @@ fn Overlay.has_mark_beside_hole(
     piece => piece.added > limits.speck_size and not is_spilled(piece, differences, boxes, spill)
   )
 
-  pieces.size > 1 and pieces.any(piece => holes.is_hole(piece, @page.area))
+  pieces.size > 1 and pieces.any(piece => holes.measures_like_hole(piece, @page.area))
 }
 
 fn apart_from(box: Rect, boxes: [Rect]) -> List<Rect> {

@@ -422,7 +422,9 @@ fn with_spots(spots: [Rect]) -> Plane {
 }
 
 const hole = Rect.sized(20, 100, 16, 16)
-const comma = Rect.sized(39, 106, 3, 5)
+
+// It's narrow enough that the middle of the two together is still within the hole.
+const comma = Rect.sized(39, 106, 2, 5)
 
 // Returns how many changes and holes there are.
 fn count_with_holes(
@@ -446,10 +448,11 @@ test "a mark that's joined to a hole is part of it, unless ink in a box joins th
   link = Rect.sized(36, 107, 3, 2)
   expect count_with_holes([], [hole, link, comma]) == (0, 1)
   expect count_with_holes([], [hole, link, comma], [link]) == (1, 0)
+  expect count_with_holes([], [hole, link, Rect { ..comma, right: comma.right + 1 }]) == (1, 0)
 }
 
-test "a hole that's punched through a ruled line is one hole" {
-  expect count_with_holes([Rect.sized(36, 0, 1, 600)], [Rect.sized(20, 100, 24, 24)]) == (0, 1)
+test "a hole that's punched through a ruled line is a change" {
+  expect count_with_holes([Rect.sized(36, 0, 1, 600)], [Rect.sized(20, 100, 24, 24)]) == (1, 0)
 }
 
 test "handwriting on the rim of a box doesn't make a change of the hole beside it" {

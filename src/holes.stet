@@ -1,5 +1,5 @@
 // Tells a punched hole, which scans as a dark spot in the margin, from other changes.
-import ./difference
+import ./difference { Tolerance }
 import ./marks { Mark }
 import ./plane { Plane, Rect }
 import ./sheet { Sheet }
@@ -9,7 +9,11 @@ const least_side_divisor = 50
 const most_side_divisor = 25
 pub const margin_divisor = 10
 
-// The rule in README.md, stated for claims.
+// Anything this dark on an approved page is print. It's lower than the least ink that can differ,
+// since a blot hides pale print too.
+const least_print = 16
+
+// The rule in README.md, stated for claims in three parts.
 pub spec fn has_hole_measures(change: Mark, page: Rect) -> Bool {
   side = min(page.right - page.left, page.bottom - page.top)
   Rect { left, top, right, bottom } = change.area
@@ -26,24 +30,66 @@ pub spec fn has_hole_measures(change: Mark, page: Rect) -> Bool {
 // Whether the page has nothing but paper and its grain within `margin` of the area.
 pub spec fn has_no_print_near(area: Rect, page: Sheet, margin: Int) -> Bool {
   every x: Int, y: Int {
-    if area.left - margin <= x < area.right + margin and area.top - margin <= y < area.bottom + margin {
+    if area.left - margin <= x < area.right + margin
+        and area.top - margin <= y < area.bottom + margin {
       page.at(x, y) < 16
     }
   }
 }
 
-// Whether each pixel was added that has any part in the area's middle, half as wide and half as high.
+// Whether each pixel was added that has any part in the area's middle, half as wide and half as
+// high.
 pub spec fn has_added_middle(area: Rect, differences: Sheet) -> Bool {
   Rect { left, top, right, bottom } = area
   every x: Int, y: Int {
-    if 3 * left + right < 4 * (x + 1) and 4 * x < left + 3 * right
-        and 3 * top + bottom < 4 * (y + 1) and 4 * y < top + 3 * bottom {
+    if 3 * left + right < 4 * (x + 1)
+        and 4 * x < left + 3 * right
+        and 3 * top + bottom < 4 * (y + 1)
+        and 4 * y < top + 3 * bottom {
       differences.at(x, y) == difference.added
     }
   }
 }
 
-pub fn is_hole(change: Mark, page: Rect) -> Bool {
+pub fn is_hole(change: Mark, page: Sheet, differences: Sheet, tolerance: Tolerance) -> Bool {
+  spec margin = max(2 * tolerance, 1)
+  claim result
+    == (has_hole_measures(change, page.area)
+      and has_no_print_near(change.area, page, margin)
+      and has_added_middle(change.area, differences))
+
+  // Even with no tolerance, a spot that touches print may go on over it.
+  area = change.area
+  measures_like_hole(change, page.area)
+    and is_all(page, area.grown(max(2 * tolerance, 1)), shade => shade < least_print)
+    and is_all(differences, middle_of(area), kind => kind == difference.added)
+}
+
+fn middle_of(area: Rect) -> Rect {
+  (across, down) = (area.width() / 4, area.height() / 4)
+  Rect {
+    left: area.left + across,
+    top: area.top + down,
+    right: area.right - across,
+    bottom: area.bottom - down,
+  }
+}
+
+fn is_all(picture: Sheet, area: Rect, is_wanted: fn(u8) -> Bool) -> Bool {
+  claim result == every x: Int, y: Int {
+    if area.has(x, y) { is_wanted(picture.at(x, y)) }
+  }
+
+  for y in area.top..area.bottom {
+    for x in area.left..area.right {
+      if not is_wanted(picture.at(x, y)) { return false }
+    }
+  }
+
+  true
+}
+
+pub fn measures_like_hole(change: Mark, page: Rect) -> Bool {
   claim result == has_hole_measures(change, page)
 
   // On a letter page at 300 dpi, nothing passes that touches the text within one-inch margins, or

@@ -785,8 +785,9 @@ test "a spot is a hole only by its size, its place and its fill" with scenarios 
     change 3: page 1, added, 52 pixels in 8x8 at 200,369
     """
   fills = """
-    page 1: 1 change (1 hole ignored)
-    change 1: page 1, added, 59 pixels in 10x10 at 10,200
+    page 1: 2 changes
+    change 1: page 1, added, 60 pixels in 10x10 at 10,100
+    change 2: page 1, added, 59 pixels in 10x10 at 10,200
     """
   (name, lines) = each(("sizes", sizes), ("places", places), ("fills", fills))
   with_pile("terms", "terms-spot-{name}", () => {

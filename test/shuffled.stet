@@ -87,19 +87,25 @@ fn box_lines(boxes: [Rect], page: Int) -> Text {
   boxes.map(box => "{page} {box.left} {box.top} {box.width()} {box.height()} By\n").join("")
 }
 
-// Applies README.md's rule to a line such as "change 1: page 1, added, 9 pixels in 3x3 at 4,5".
-fn is_hole(line: Str, page: Rect) -> Bool {
+// Applies README.md's rule to a line such as "change 1: page 1, added, 9 pixels in 3x3 at 4,5". The
+// line doesn't show a spot's middle, but each that's punched here is solid.
+fn is_hole(line: Str, printed: Plane) -> Bool {
   [_, _, _, _, kind, count, _, _, size, _, place] = line.words().list() else panic("not a change")
   words = [count.replace(",", "")]
     + (size.split('x').list() + place.split(',').list()).map(word => copy word)
+  numbers = words.filter_map(word => word.to_int())
   [pixels, width, height, left, top] =
-    words.filter_map(word => word.to_float()) else panic("a change has no size")
+    numbers.map(number => F64(number)) else panic("a change has no size")
+
+  // The tolerance is 1 on these pages.
+  (page, near) = (printed.area, Rect.sized(numbers[3], numbers[4], numbers[1], numbers[2]).grown(2))
   side = F64(page.short_side())
   reaches = [left + width, top + height, F64(page.right) - left, F64(page.bottom) - top]
   kind == "added,"
     and [width, height].all(length => side / 50.0 <= length <= side / 25.0)
     and pixels >= width * height * 3.0 / 5.0
     and reaches.any(reach => reach <= side / 10.0)
+    and printed.crop(near).pixels.all(ink => ink < 24)
 }
 
 // Compares one sheet with one page alone. Returns none if that page can't take it.
@@ -113,7 +119,7 @@ fn changed_pixels(printed: Printed, page: Int, sheet: Int, is_punched: Bool) -> 
   if not output.starts_with("page 1: ") { panic("the comparison failed") }
   if output.contains("can't be aligned") { return none }
   pixels = output.lines().filter(line => line.starts_with("change ")).sum(line => {
-    if is_punched and is_hole(line, printed.page.area) { return 0 }
+    if is_punched and is_hole(line, printed.page) { return 0 }
     line.words().list()[5].replace(",", "").to_int() else panic("a change has no size")
   })
 
