@@ -289,6 +289,13 @@ test "a gray scan of a page with colors is unchanged" with scenarios {
   })
 }
 
+test "a white digit that's erased from a gray band is a change" with scenarios {
+  set_time_limit(120s)
+  with_cases(() => {
+    expect run_command("band.png band-erased.png --tolerance 2 --speck 4").exit_code == 1
+  })
+}
+
 const cut_page = "page 1: cut short, no changes in the rest"
 const cut_short = "NOT VERIFIED: a scan was cut short\n"
 
