@@ -63,6 +63,32 @@ test "small additions and removals are both found" {
   expect amount_area.overlap(changes[0].area) == changes[0].area
 }
 
+const band = Rect.sized(20, 190, 360, 68)
+
+// The amount is white, on a band of this darkness.
+fn banded(amount: Str, darkness: Int) -> Plane {
+  var page = slip(amount)
+  page.paste(Plane {
+    area: band,
+    pixels: page.crop(band).pixels.map(ink => u8(darkness * (255 - Int(ink)) / 255)),
+  })
+
+  page
+}
+
+test "on any band from 40% gray to black, edits of white print are found, and wobble isn't" (
+  seed: u16,
+) {
+  set_time_limit(120s)
+  var rng = random.new(seed)
+  darkness = rng.between(102, [102, 140, 255][rng.below(3)])
+  amount = ["$10,000", "$70,000", ""][rng.below(3)]
+  changes =
+    compared(banded("$10,000", darkness), banded(amount, darkness), Scanner.any(seed)).changes
+  expect changes.is_empty() == (amount == "$10,000")
+  expect changes.all(change => amount_area.covers(change.area))
+}
+
 test "a tolerance of 1 tells an i from an l in a gray scan" {
   var scan = Scanner.any(7).scan(slip("the ball"))
   paper.whiten(edit scan)

@@ -87,6 +87,29 @@ pub proof fn ink_on_paper_differs(
   claim kind_at(inked, other, x, y, tolerance) == removed
 }
 
+// So is white print where the other picture has only an even band nearby. Once they're whitened,
+// 40% gray is 97, and a scan may fade it to 70.
+pub proof fn white_on_band_differs(
+  printed: Plane,
+  other: Plane,
+  x: Int,
+  y: Int,
+  tolerance: Tolerance,
+  band: u8,
+) {
+  require band >= 70
+  require every v in y - 1..y + 2 {
+    every u in x - 1..x + 2 { printed.shade(u, v) <= band / 4 }
+  }
+
+  require every v in y - tolerance..y + tolerance + 1 {
+    every u in x - tolerance..x + tolerance + 1 { other.shade(u, v) == band }
+  }
+
+  claim kind_at(other, printed, x, y, tolerance) == removed
+  claim kind_at(printed, other, x, y, tolerance) == added
+}
+
 pub proof fn same_or_pale_pixels_agree(
   approved: Plane,
   scan: Plane,
