@@ -126,7 +126,11 @@ A scan can't tell these from honest sheets.
 - An untouched hairline frame may be reported, as 4 were among 400 frames with the highest waves.
 - A sheet whose whole print was moved or turned looks like a shifted or turned scan, even if the print
   is now in a box.
-- Marks on shading of about half of black or more, and very fine pale lines, can be missed.
+- Dark marks on shading of about half of black or more, and very fine pale lines, can be missed.
+- White print is checked on any band from 40% gray to black, or of a color that dark. **On a paler band, edits
+  to it can be missed.** In simulated scans of 10-point print, an erased price passed in 1 of 5 at 30% gray, and
+  nearly always at 25%. They can also be missed if shading covers over three quarters of the page, since much
+  of its darkness is then taken for the paper's tint.
 
 ## How it works
 src/png.stet decodes a file as it's read, and src/prepare.stet whitens the paper and makes small copies
@@ -165,6 +169,8 @@ All of them rest on these steps, which are only tested:
 - By that rule, nearly black ink where the other version has only paper nearby is always a difference,
   whether it was added or removed. A pixel never is if each version's shade there is within the range of
   the other's nearby shades.
+- The inside of a white stroke, at least 3 pixels wide, is always a difference where the other version has only
+  an even band nearby. That's for any band of about 30% gray or darker, with nothing darker beside the stroke.
 - The parts of a scan that are skipped as empty have no ink. For a scan with 1.5 times the page's
   resolution or more, that's only tested.
 - The marks count each differing pixel once. If a small square has more of them than a speck does, one
@@ -239,6 +245,8 @@ All of them rest on these steps, which are only tested:
 - Wobble isn't reported, and altered digits, erased strokes and signatures are. Waves up to the limit
   and handwriting in the boxes neither make a change nor hide one. These tests use a simulated
   scanner, with up to full pages. **No real scans have been tried.**
+- White print that's altered or erased is found in noisy scans of bands from 40% gray to black, and honest
+  scans of them are unchanged.
 - An untouched frame is neither a change nor new ink, and one that was broken or redrawn is a change.
 - A page of like rows is aligned at the right row, and an altered amount is reported there alone.
 - The limits on a scan's turn, proportions and resolution, and that ink beyond the page's edge is seen.

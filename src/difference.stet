@@ -23,15 +23,17 @@ pub const removed: u8 = 2
 // both are paler than this.
 pub const least_ink = 56
 
-// The least contrast that's a hole in ink. It's higher because blur grays the gaps inside letters.
-const least_hole = 112
+// A gap in ink, such as white print on a band, has to be under half as dark as the other picture,
+// with this much to spare.
+const gap_margin = 27
 
 // Whether a pixel of one picture can't be the other's, whose pixels near it go from `lightest` to
 // `darkest`. Scanners turn a thin stroke gray, which is allowed for in two ways. The pixel has to
 // stand out even when it's `blurred`, and the range is widened by a part of its own contrast. Even
-// shading has no contrast, so it doesn't explain what's written on it.
-inline fn is_unexplained(pixel: u8, blurred: u8, lightest: u8, darkest: u8) -> Bool {
-  claim result == is_beyond(pixel, blurred, Shades { lightest, darkest })
+// shading has no contrast, so it doesn't explain what's written on it. Blur also grays the gaps
+// inside letters, by a part of the darkest ink `around` the pixel in its own picture.
+inline fn is_unexplained(pixel: u8, blurred: u8, around: u8, lightest: u8, darkest: u8) -> Bool {
+  claim result == is_beyond(pixel, blurred, around, Shades { lightest, darkest })
 
   // A shade that the other picture has nearby is always explained.
   claim if lightest <= pixel <= darkest { not result }
@@ -42,8 +44,10 @@ inline fn is_unexplained(pixel: u8, blurred: u8, lightest: u8, darkest: u8) -> B
 
   leeway = u16(max(darkest, lightest) - lightest) * 3 / 4
   is_ink = u16(min(pixel, blurred)) >= unfaded(darkest) + leeway + least_ink
-  is_hole = u16(lightest) >= unfaded(max(pixel, blurred)) + leeway + least_hole
-  is_ink | is_hole
+  gap = max(pixel, blurred)
+  grayed = unfaded(gap) + u16((around / 2).saturating_sub(15))
+  is_gap = u16(lightest) >= max(max(grayed, 2 * u16(gap) + gap_margin) + leeway, least_ink)
+  is_ink | is_gap
 }
 
 // Scanners also fade ink, so it may have been a quarter darker.
@@ -164,27 +168,27 @@ inline fn is_block_clear(
     }
   }
 
-  var most_ink = [u8(0); block_width], most_hole = [u8(0); block_width]
+  var most_ink = [u8(0); block_width], most_gap = [u8(0); block_width]
   for y in 0..height {
     invariant every k in 0..block_width {
       every row in 0..y {
-        if is_slight(most_ink[k], most_hole[k]) {
+        if is_slight(most_ink[k], most_gap[k]) {
           is_cleared(ours, theirs, stride, distance, k, row)
         }
       }
     }
 
     spec ink_before = most_ink
-    spec hole_before = most_hole
+    spec gap_before = most_gap
     at = (y + distance) * stride + distance
     (above, below) = (at - distance * stride, at + distance * stride)
     for k in 0..block_width {
       invariant every j in 0..block_width {
-        most_ink[j] >= ink_before[j] and most_hole[j] >= hole_before[j]
+        most_ink[j] >= ink_before[j] and most_gap[j] >= gap_before[j]
       }
 
       invariant every j in 0..k {
-        if is_slight(most_ink[j], most_hole[j]) { is_cleared(ours, theirs, stride, distance, j, y) }
+        if is_slight(most_ink[j], most_gap[j]) { is_cleared(ours, theirs, stride, distance, j, y) }
       }
 
       (our_pixel, their_pixel) = (ours[at + k], theirs[at + k])
@@ -207,12 +211,15 @@ inline fn is_block_clear(
         excess_ink(our_pixel, their_lightest, their_darkest),
         excess_ink(their_pixel, our_lightest, our_darkest),
       )
-      hole = max(their_lightest.saturating_sub(our_pixel), our_lightest.saturating_sub(their_pixel))
-      (most_ink[k], most_hole[k]) = (max(most_ink[k], ink), max(most_hole[k], hole))
+      gap = max(
+        excess_gap(our_pixel, their_lightest, their_darkest),
+        excess_gap(their_pixel, our_lightest, our_darkest),
+      )
+      (most_ink[k], most_gap[k]) = (max(most_ink[k], ink), max(most_gap[k], gap))
     }
   }
 
-  masks.bitmask_x64(k => (most_ink[k] >= least_ink - 1) | (most_hole[k] >= least_hole)) == 0
+  masks.bitmask_x64(k => (most_ink[k] >= least_ink - 1) | (most_gap[k] >= gap_margin)) == 0
 }
 
 inline fn range_of(a: u8, b: u8, c: u8, d: u8, e: u8) -> (u8, u8) {
@@ -227,12 +234,20 @@ inline fn excess_ink(pixel: u8, lightest: u8, darkest: u8) -> u8 {
     .saturating_sub(lightest / 4)
 }
 
+// The same for a pixel that's paler than the range.
+inline fn excess_gap(pixel: u8, lightest: u8, darkest: u8) -> u8 {
+  lightest
+    .saturating_sub(pixel)
+    .saturating_sub(pixel)
+    .saturating_sub(darkest.saturating_sub(lightest) / 2)
+}
+
 // Whatever the quick look clears is explained, however much wider the whole disk makes the range.
-claim every pixel: u8, blurred: u8, low: u8, high: u8, lightest: u8, darkest: u8 {
+claim every pixel: u8, blurred: u8, around: u8, low: u8, high: u8, lightest: u8, darkest: u8 {
   if lightest <= low <= high <= darkest
       and excess_ink(pixel, low, high) < least_ink - 1
-      and low.saturating_sub(pixel) < least_hole {
-    not is_unexplained(pixel, blurred, lightest, darkest)
+      and excess_gap(pixel, low, high) < gap_margin {
+    not is_unexplained(pixel, blurred, around, lightest, darkest)
   }
 }
 
@@ -389,7 +404,13 @@ inline fn is_in_disk(across: Int, down: Int, tolerance: Tolerance) -> Bool {
 }
 
 inline fn Row.is_unexplained_by(self, other: Row, x: Int) -> Bool {
-  is_unexplained(@pixels[x], @blurred[x], other.near.lightest[x], other.near.darkest[x])
+  is_unexplained(
+    @pixels[x],
+    @blurred[x],
+    @near.darkest[x],
+    other.near.lightest[x],
+    other.near.darkest[x],
+  )
 }
 
 simd fn compare_rows(approved: Row, scan: Row, edit out: [u8]) {

@@ -21,12 +21,13 @@ fn plain_difference(approved: Plane, scan: Plane, tolerance: Int, x: Int, y: Int
 
 // Returns whether the picture is too dark at (x, y) to be the other, and whether it's too light.
 fn stands_out(picture: Plane, other: Plane, tolerance: Int, x: Int, y: Int) -> (Bool, Bool) {
-  var lightest = 255, darkest = 0, weighted = 0
+  var lightest = 255, darkest = 0, around = 0, weighted = 0
   for down in -tolerance..=tolerance {
     for across in -tolerance..=tolerance {
       if F64(across).hypot(F64(down)) > F64(tolerance) + 0.25 { continue }
       lightest = min(lightest, Int(other.at(x + across, y + down)))
       darkest = max(darkest, Int(other.at(x + across, y + down)))
+      around = max(around, Int(picture.at(x + across, y + down)))
     }
   }
 
@@ -39,7 +40,9 @@ fn stands_out(picture: Plane, other: Plane, tolerance: Int, x: Int, y: Int) -> (
   shades = [Int(picture.at(x, y)), (weighted + 8) / 16]
   leeway = (darkest - lightest) * 3 / 4
   is_dark = shades.all(shade => shade - darkest * 5 / 4 - leeway >= 56)
-  (is_dark, shades.all(shade => lightest - shade * 5 / 4 - leeway >= 112))
+  is_light =
+    shades.all(shade => lightest - leeway >= max(2 * shade + 27, shade * 5 / 4 + around / 2 - 15))
+  (is_dark, is_light and lightest >= 56)
 }
 
 fn speckled(edit rng: random.Rng, area: Rect) -> Plane {
@@ -116,8 +119,12 @@ fn dotted(background: Int, dot: Int) -> Plane {
 }
 
 test "a dot that comes or goes is found on shading, and on black" {
-  (background, dot, kind, opposite) =
-    each((50, 200, added, removed), (128, 255, added, removed), (255, 0, removed, added))
+  (background, dot, kind, opposite) = each(
+    (50, 200, added, removed),
+    (128, 255, added, removed),
+    (255, 0, removed, added),
+    (70, 0, removed, added),
+  )
 
   (plain, marked) = (dotted(background, background), dotted(background, dot))
   expect found(plain, marked, 1).at(3, 3) == kind
@@ -126,4 +133,9 @@ test "a dot that comes or goes is found on shading, and on black" {
 
 test "faded ink isn't a difference" {
   expect found(dotted(255, 255), dotted(180, 170), 1).pixels.all(pixel => pixel == 0)
+}
+
+test "a gap in black may be grayed as dark as a band that would erase white print" {
+  expect found(dotted(255, 0), dotted(255, 97), 2).at(3, 3) == 0
+  expect found(dotted(97, 0), dotted(97, 97), 2).at(3, 3) == added
 }

@@ -16,15 +16,23 @@ pub spec fn kind_at(approved: Plane, scan: Plane, x: Int, y: Int, tolerance: Tol
 }
 
 spec fn stands_out(picture: Plane, other: Plane, x: Int, y: Int, tolerance: Tolerance) -> Bool {
-  is_beyond(picture.shade(x, y), blurred_at(picture, x, y), shades_near(other, x, y, tolerance))
+  around = shades_near(picture, x, y, tolerance).darkest
+  is_beyond(
+    picture.shade(x, y),
+    blurred_at(picture, x, y),
+    around,
+    shades_near(other, x, y, tolerance),
+  )
 }
 
 spec data Shades { lightest: u8, darkest: u8 }
 
-spec fn is_beyond(pixel: Int, blurred: Int, near: Shades) -> Bool {
+spec fn is_beyond(pixel: Int, blurred: Int, around: Int, near: Shades) -> Bool {
   leeway = max(near.darkest - near.lightest, 0) * 3 / 4
   min(pixel, blurred) - near.darkest * 5 / 4 - leeway >= 56
-    or near.lightest - max(pixel, blurred) * 5 / 4 - leeway >= 112
+    or (near.lightest >= 56
+      and near.lightest - max(pixel, blurred) * 2 - leeway >= 27
+      and near.lightest - max(pixel, blurred) * 5 / 4 - leeway >= around / 2 - 15)
 }
 
 spec fn blurred_at(picture: Plane, x: Int, y: Int) -> Int {
@@ -103,7 +111,9 @@ pub proof fn white_on_band_differs(
   }
 
   require every v in y - tolerance..y + tolerance + 1 {
-    every u in x - tolerance..x + tolerance + 1 { other.shade(u, v) == band }
+    every u in x - tolerance..x + tolerance + 1 {
+      other.shade(u, v) == band and printed.shade(u, v) <= band
+    }
   }
 
   claim kind_at(other, printed, x, y, tolerance) == removed

@@ -139,8 +139,8 @@ spec fn kind_in_rows(approved: Row, scan: Row, i: Int) -> u8 {
 
   near_approved = Shades { lightest: approved.near.lightest[i], darkest: approved.near.darkest[i] }
   near_scan = Shades { lightest: scan.near.lightest[i], darkest: scan.near.darkest[i] }
-  if not is_beyond(scan.pixels[i], scan.blurred[i], near_approved)
-      and not is_beyond(approved.pixels[i], approved.blurred[i], near_scan) {
+  if not is_beyond(scan.pixels[i], scan.blurred[i], near_scan.darkest, near_approved)
+      and not is_beyond(approved.pixels[i], approved.blurred[i], near_approved.darkest, near_scan) {
     return 0
   }
 
@@ -165,7 +165,7 @@ spec fn has_only_differences(
   }
 }
 
-spec fn is_slight(ink: u8, hole: u8) -> Bool { ink < least_ink - 1 and hole < least_hole }
+spec fn is_slight(ink: u8, gap: u8) -> Bool { ink < least_ink - 1 and gap < gap_margin }
 
 spec fn item(pixels: [u8], at: Int) -> u8 {
   if 0 <= at < pixels.size { pixels[at] } else { 0 }
@@ -184,7 +184,10 @@ spec fn cross(pixels: [u8], at: Int, up: Int, across: Int) -> Shades {
 }
 
 spec fn is_quickly_explained(pixel: u8, near: Shades) -> Bool {
-  is_slight(excess_ink(pixel, near.lightest, near.darkest), near.lightest.saturating_sub(pixel))
+  is_slight(
+    excess_ink(pixel, near.lightest, near.darkest),
+    excess_gap(pixel, near.lightest, near.darkest),
+  )
 }
 
 // Whether the quick look clears the pixel in column `k` and row `y` of a block.
