@@ -296,6 +296,14 @@ test "a white digit that's erased from a gray band is a change" with scenarios {
   })
 }
 
+test "on a page that's just over 1,700 pixels wide, 4 pixels are a speck" with scenarios {
+  set_time_limit(120s)
+  with_cases(() => {
+    expect run_command("wide.png wide-dusty.png")
+      == CommandResult { stdout: "page 1: unchanged (1 speck ignored)\n{unchanged}" }
+  })
+}
+
 const cut_page = "page 1: cut short, no changes in the rest"
 const cut_short = "NOT VERIFIED: a scan was cut short\n"
 
