@@ -36,14 +36,17 @@ pub data Limits {
 const small_page_width = 1200
 
 pub fn limits_for(page: Rect, settings: Settings) -> Limits {
-  // The user's settings are kept, and a page at 300 dpi gets those in README.md.
+  // The user's settings are kept, and a page of any size gets the defaults in README.md.
   claim if settings.tolerance is some(pixels) { result.tolerance == pixels }
   claim if settings.speck_size is some(pixels) { result.speck_size == pixels }
   claim result.ignores_holes == settings.ignores_holes
-  claim if 2400 <= page.short_side() < 3600 {
+  claim if page.short_side() > 1700 {
     result.tolerance == (settings.tolerance else 2)
       and result.speck_size == (settings.speck_size else 4)
       and result.cell_side >= 16
+  } else {
+    result.tolerance == (settings.tolerance else 1)
+      and result.speck_size == (settings.speck_size else 1)
   }
 
   claim result.cell_side >= 8

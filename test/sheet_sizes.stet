@@ -1,7 +1,7 @@
 // Runs the built program on sheets at 300 dpi that are larger or smaller than letter paper.
 import /src/plane { Plane, Rect }
 import ./checks { expect_changes }
-import ./paper { Printer, Scanner }
+import ./paper { Printer, Scanner, Wave }
 
 // The second digit of the price.
 const digit = Rect.sized(388, 1640, 28, 48)
@@ -27,4 +27,19 @@ fn only_the_digit_is_found(printer: Printer, width: Size, height: Size, scanner:
 fn main() {
   printer = Printer.new()
   only_the_digit_is_found(printer, 5400, 7200, Scanner {})
+
+  // From A5 to 24 by 36 inches, with waves as high and as short as README.md allows.
+  for (width, height, draws) in [
+    (1748, 2480, 6),
+    (2175, 3150, 6),
+    (3300, 5100, 2),
+    (5400, 7200, 2),
+    (7200, 10_800, 2),
+  ] {
+    for seed in 0..draws {
+      usual = Scanner.wavy(seed)
+      (sway, surge) = (Wave { ..usual.sway, length: 600.0 }, Wave { ..usual.surge, length: 600.0 })
+      only_the_digit_is_found(printer, width, height, Scanner { ..usual, sway, surge })
+    }
+  }
 }
