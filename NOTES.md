@@ -44,8 +44,6 @@
   Its boxes count as the palest paper, but an eighth of the rest has to be that pale too. What's in
   them has a say only if they cover the page. So on a mostly shaded page, a mark on a white part has
   to stand out from the shading too.
-- The default tolerance is a pixel for each 1,200 of the approved page's shorter side, and at least 1.
-  The default speck size is the square of that.
 - A scan has to show about the page's whole width. It can't be aligned if it's turned by more than about
   8 degrees from square, if its proportions differ by more than 1.35 times or its resolution by more
   than 4.5 times, or if fewer than half of the tiles that have ink in both versions match. A tile that's

@@ -45,10 +45,14 @@ found but a page couldn't be aligned or its scan was cut short.
   reported places are in the approved page's pixels.
   A box may be inside a printed frame, or take it in. Some print beside or below it, such as a label,
   makes the check of its frame surer.
-- `--tolerance N` is how many pixels ink may stray, which is 2 at 300 dpi. A change that stays so
-  close to the old ink can't be seen, such as an i that becomes an l, or a 6 that becomes an 8 in
-  print smaller than about 9 points. `--tolerance 1` finds those, but needs a sharp gray scan.
-- `--speck N` ignores marks of up to N pixels as dust, which is 4 at 300 dpi. They're still counted.
+- `--tolerance N` is how many pixels ink may stray. A change that stays so close to the old ink can't be
+  seen, such as an i that becomes an l, or a 6 that becomes an 8 in print smaller than about 9 points at
+  300 dpi. `--tolerance 1` finds those, but needs a sharp gray scan.
+- `--speck N` ignores marks of up to N pixels as dust. They're still counted.
+- If the approved page's shorter side is over 1,700 pixels, the default tolerance is 2 and the default speck
+  is 4, however large it is. For smaller pages both are 1. A picture's size can't tell its resolution, so
+  **for approved pages at 600 dpi, pass `--tolerance 4 --speck 16`.** For a slip at 300 dpi that's narrower
+  than A5, pass `--tolerance 2 --speck 4`.
 
 Three hundred letter pages at 300 dpi, with PNG scans of 5 to 10 MB, take about 3.3 s and 105 MB on
 four cores with AVX-512, and about 5.5 s on the same cores without it. Each page in progress needs
@@ -161,9 +165,9 @@ All of them rest on these steps, which are only tested:
 - Reading the options, the folders and the picture files, and printing the results.
 - Aligning the scan rightly, and redrawing all of its ink over the page. The claims about differences start
   from that redrawn scan.
-- The default tolerance and speck size, for a page that isn't about letter size at 300 to 400 dpi.
 
 **Additions and removals are reported.**
+- A page of any size gets the default tolerance and speck above, unless the options give others.
 - The comparison covers the whole page, and each pixel is judged by one plain rule. No shortcut for speed
   changes its answer.
 - By that rule, nearly black ink where the other version has only paper nearby is always a difference,
@@ -176,8 +180,8 @@ All of them rest on these steps, which are only tested:
 - The marks count each differing pixel once. If a small square has more of them than a speck does, one
   change takes them all in, unless they're new ink in a box or on its rim, which is the thin strip
   around it where handwriting may stray. With `--holes`, that change may be counted as a hole instead.
-  The square's side is at least 8 pixels, and at least 16 on a letter page at 300 dpi. Joining sparser
-  pixels into one change is only tested.
+  The square's side is at least 8 pixels, and at least 16 if the page's shorter side is over 1,700. Joining
+  sparser pixels into one change is only tested.
 - The ranking has exactly the pages' changes, each under its own page, with the largest first.
 - A box has new ink if such a square in it has more added pixels than a speck does, and they aren't all
   on the rim of a box beside it. A box that differs only by ink on such a rim has none. It's never

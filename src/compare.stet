@@ -32,8 +32,9 @@ pub data Limits {
   ignores_holes: Bool = false,
 }
 
-// Letter and A4 pages are a little wider than this at 150 dpi.
-const small_page_width = 1200
+// A picture's size can't tell its resolution, so any page that's wider than this is taken to be at
+// 300 dpi. It's the width of letter paper at 200 dpi.
+const small_page_width = 1700
 
 pub fn limits_for(page: Rect, settings: Settings) -> Limits {
   // The user's settings are kept, and a page of any size gets the defaults in README.md.
@@ -51,8 +52,8 @@ pub fn limits_for(page: Rect, settings: Settings) -> Limits {
 
   claim result.cell_side >= 8
 
-  scale = max(1, page.short_side() / small_page_width)
-  tolerance = settings.tolerance else min(scale, difference.max_tolerance)
+  scale = if page.short_side() > small_page_width { 2 } else { 1 }
+  tolerance = settings.tolerance else scale
 
   // More tolerance leaves wider gaps between the pieces of one altered letter.
   cell_side = 8 * max(scale, tolerance)

@@ -32,14 +32,18 @@ import ./thumbnail { Thumbnail }
 // Compares a scanned, signed contract with the approved page images. Exits with 0 if it's
 // unchanged, 1 if it changed, 2 for an error, and 3 if a page can't be aligned or is cut short.
 data Options {
-  approved: cli.File,     // an approved page, or a folder of them
-  scan: cli.File,         // its scan, or a folder of scans
-  any_order: Bool,        // pair scans with pages by what's on them, and not by name
-  holes: Bool,            // pass over punched holes in the margins, and count them
-  boxes: cli.File?,       // the signature boxes, as lines of PAGE LEFT TOP WIDTH HEIGHT NAME
-  report: cli.File?,      // write an HTML report with side-by-side crops
-  tolerance: Tolerance?,  // how many pixels ink may stray (2 at 300 dpi)
-  speck: Size?,           // ignore marks of up to N pixels (4 at 300 dpi)
+  approved: cli.File,  // an approved page, or a folder of them
+  scan: cli.File,      // its scan, or a folder of scans
+  any_order: Bool,     // pair scans with pages by what's on them, and not by name
+  holes: Bool,         // pass over punched holes in the margins, and count them
+  boxes: cli.File?,    // the signature boxes, as lines of PAGE LEFT TOP WIDTH HEIGHT NAME
+  report: cli.File?,   // write an HTML report with side-by-side crops
+
+  // how many pixels ink may stray (2 if the page's shorter side is over 1,700 pixels, or else 1)
+  tolerance: Tolerance?,
+
+  // ignore marks of up to N pixels (4 if the page's shorter side is over 1,700 pixels, or else 1)
+  speck: Size?,
 }
 
 Options is cli.Cli { approved as "APPROVED", scan as "SCAN" }

@@ -54,3 +54,4 @@ expect_text out 'page 1, sheet "pipe": unchanged'
 
 expect_exit 0 "$PROGRAM" --help
 expect_text out usage
+expect_text out 1,700
