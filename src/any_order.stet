@@ -16,10 +16,10 @@ fn Input.each_row(self, use: fn(Rect, Int, [u8])) {
   read_rows(@path, if @held is some(bytes) { :whole(bytes) } else { open_picture(@path) }, use)
 }
 
-fn Input.read_page(self, areas: [Rect]) -> Page {
+fn Input.read_page(self, areas: [Rect], settings: Settings) -> Page {
   var (reader, _) = readers.pair(areas)
   @each_row((area, y, row) => reader.add_row(area, y, row))
-  reader.finish()
+  reader.finish(settings)
 }
 
 fn Input.read_scan(self, areas: [Rect]) -> RawScan {
@@ -39,7 +39,7 @@ data Approved {
 
 fn Approved.of(input: Input, page_boxes: [SignatureBox], settings: Settings) -> Approved {
   areas = page_boxes.map(box => box.area)
-  page = input.read_page(areas)
+  page = input.read_page(areas, settings)
   refuse_boxes_beyond(page.sheet.area, page_boxes)
   content = if align.is_blank(page.fine.picture) {
     blank.Content.nothing
@@ -58,9 +58,10 @@ fn Approved.compare(self, sheet: Input, settings: Settings) -> Comparison? {
   claim before compare.compare(page, scan, given, used) {
     given == @areas
       and used == settings
-      and last Input.read_page(page_input, page_areas) returned read_page
+      and last Input.read_page(page_input, page_areas, page_settings) returned read_page
       and page_input.path == @input.path
       and page_areas == @areas
+      and page_settings == settings
       and identical(page, read_page)
       and last Input.read_scan(scan_input, scan_areas) returned read_scan
       and scan_input.path == sheet.path
@@ -68,13 +69,13 @@ fn Approved.compare(self, sheet: Input, settings: Settings) -> Comparison? {
       and identical(scan, read_scan)
   }
 
-  compare.compare(@input.read_page(@areas), sheet.read_scan(@areas), @areas, settings)
+  compare.compare(@input.read_page(@areas, settings), sheet.read_scan(@areas), @areas, settings)
 }
 
 // The same for a sheet that has been read. Its paper is judged again, outside this page's boxes.
 fn Approved.changed_pixels(self, scan: RawScan, settings: Settings) -> Int? {
   raw = RawScan { ..scan, paper: picture.paper_outside(scan.picture, @areas) }
-  found = try compare.compare(@input.read_page(@areas), raw, @areas, settings)
+  found = try compare.compare(@input.read_page(@areas, settings), raw, @areas, settings)
   found.changes.sum(mark => mark.pixel_count())
 }
 

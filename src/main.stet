@@ -107,7 +107,12 @@ fn stream_rows(file: io.File, use: fn(Rect, Int, [u8])) {
   )
 }
 
-fn read_pictures(page_path: Path, scan_path: Path, areas: [Rect]) -> (Page, RawScan) {
+fn read_pictures(
+  page_path: Path,
+  scan_path: Path,
+  areas: [Rect],
+  settings: Settings,
+) -> (Page, RawScan) {
   claim before readers.pair(given) { given == areas }
   claim if succeeds {
     open_picture(page_path) returned _ and open_picture(scan_path) returned _
@@ -116,7 +121,7 @@ fn read_pictures(page_path: Path, scan_path: Path, areas: [Rect]) -> (Page, RawS
   (page_file, scan_file) = (open_picture(page_path), open_picture(scan_path))
   var (page_reader, scan_reader) = readers.pair(areas)
   read_rows(page_path, page_file, (area, y, row) => page_reader.add_row(area, y, row))
-  page = page_reader.finish()
+  page = page_reader.finish(settings)
   read_rows(scan_path, scan_file, (area, y, row) => scan_reader.add_row(area, y, row))
   (page, scan_reader.finish())
 }
@@ -165,7 +170,7 @@ fn check_page(
 
   // A page is read with its own scan, and is compared with its own boxes and the user's settings.
   spec own_boxes = all_boxes.filter(box => box.page == index + 1).map(box => box.area)
-  claim before read_pictures(page_path, scan_path, given) {
+  claim before read_pictures(page_path, scan_path, given, _) {
     index < approved.size
       and index < scans.size
       and page_path == approved[index]
@@ -185,7 +190,7 @@ fn check_page(
 
   page_boxes = all_boxes.filter(box => box.page == index + 1)
   areas = page_boxes.map(box => box.area)
-  (page, scan) = read_pictures(approved[index], scans[index], areas)
+  (page, scan) = read_pictures(approved[index], scans[index], areas, settings)
   refuse_boxes_beyond(page.sheet.area, page_boxes)
   :compared(compare.compare(page, scan, areas, settings) else return :unaligned)
 }

@@ -3,7 +3,7 @@
 part proofs/prepare
 
 import parallel
-import ./difference
+import ./difference { Tolerance }
 import ./picture { Paper, whitened }
 import ./plane { Factor, Plane, Rect }
 import ./sheet { Run, Sheet }
@@ -11,7 +11,7 @@ import ./warp
 
 // The long side of the page, roughly, in the copies that are searched.
 const coarse_page_size = 420
-const fine_page_size = 1700
+pub const fine_page_size = 1700
 
 // How different the resolutions of a scan and its page may be. Beyond this, a pen's stroke in one
 // is lost in the other.
@@ -54,15 +54,21 @@ fn Copies.blurred(take self) -> Copies {
 
 pub data Page { sheet: Sheet, coarse: Small<Sheet>, fine: Small<Sheet> }
 
-pub fn Page.of(take approved: Sheet, paper: Paper = 0) -> Page {
+pub fn Page.of(
+  take approved: Sheet,
+  paper: Paper = 0,
+  tolerance: Tolerance = difference.max_tolerance,
+) -> Page {
   claim result.sheet.area == old approved.area
   claim every x: Int, y: Int {
     result.sheet.at(x, y) == whitened((old approved).at(x, y), paper)
   }
 
   area = approved.area
-  (coarse_factor, fine_factor) =
-    (factor_for(area, coarse_page_size), factor_for(area, fine_page_size))
+  coarse_factor = factor_for(area, coarse_page_size)
+
+  // Waves are no longer on a large sheet, and have to be measured to well within the tolerance.
+  fine_factor = min(factor_for(area, fine_page_size), max(tolerance, 2))
   var copies = Copies.blank(area, coarse_factor, fine_factor)
   (width, height) = (area.width(), copies.band_height())
   (coarse_share, fine_share) = (share_of(copies.coarse, height), share_of(copies.fine, height))
@@ -106,7 +112,7 @@ fn whiten_band(edit band: [Run], area: Rect, paper: Paper) -> List<u8>? {
   rows
 }
 
-fn factor_for(page: Rect, size: Int) -> Factor { max(1, (page.long_side() + size / 2) / size) }
+pub fn factor_for(page: Rect, size: Int) -> Factor { max(1, (page.long_side() + size / 2) / size) }
 
 // A scan is taken to show the page's whole width.
 pub fn nominal_scale(page: Rect, scan: Rect) -> F64 {

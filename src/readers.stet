@@ -21,7 +21,10 @@ pub fn PageReader.add_row(edit self, area: Rect, y: Int, row: [u8]) {
   @sheet.add_row(area, y, row)
 }
 
-pub fn PageReader.finish(take self) -> Page { Page.of(take @sheet, @tints.paper()) }
+pub fn PageReader.finish(take self, settings: Settings) -> Page {
+  tolerance = compare.limits_for(@sheet.area, settings).tolerance
+  Page.of(take @sheet, @tints.paper(), tolerance)
+}
 
 pub fn ScanReader.add_row(edit self, area: Rect, y: Int, row: [u8]) {
   @tints.add_row(area, y, row)
@@ -63,5 +66,5 @@ pub fn compare_with_itself(picture: Plane, boxes: [Rect], settings: Settings) ->
   prove raw.picture == picture and raw.paper == page.tints.paper()
   prove page.sheet.area == area and every x: Int, y: Int { page.sheet.at(x, y) == picture.at(x, y) }
 
-  compare.compare(page.finish(), raw, boxes, settings)
+  compare.compare(page.finish(settings), raw, boxes, settings)
 }

@@ -29,7 +29,9 @@ const sure_ink = 96
 pub data Thumbnail { shades: Plane, heights: List<Int>, relief: Plane, dark: Plane }
 
 pub fn Thumbnail.of_page(page: Page) -> Thumbnail? {
-  Thumbnail.of(page.fine.picture.crop(page.fine.picture.area))
+  // A large sheet's fine copy may be finer than a scan's is here.
+  fine = page.fine.picture
+  Thumbnail.of(fine.crop(fine.area).shrunk(prepare.factor_for(fine.area, prepare.fine_page_size)))
 }
 
 pub fn Thumbnail.of_scan(raw: RawScan) -> Thumbnail? {
