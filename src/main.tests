@@ -304,6 +304,14 @@ test "on a page that's just over 1,700 pixels wide, 4 pixels are a speck" with s
   })
 }
 
+test "a page with white space around it is unchanged" with scenarios {
+  set_time_limit(120s)
+  with_cases(() => {
+    expect run_command("prose.png prose-on-glass.png")
+      == CommandResult { stdout: "page 1: unchanged\n{unchanged}" }
+  })
+}
+
 const cut_page = "page 1: cut short, no changes in the rest"
 const cut_short = "NOT VERIFIED: a scan was cut short\n"
 
