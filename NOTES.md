@@ -45,9 +45,11 @@
   them has a say only if they cover the page. So on a mostly shaded page, a mark on a white part has
   to stand out from the shading too.
 - A scan has to show about the page's whole width. It can't be aligned if it's turned by more than about
-  8 degrees from square, if its proportions differ by more than 1.35 times or its resolution by more
+  8 degrees from square, if its proportions differ by more than 1.35 times or its shorter side by more
   than 4.5 times, or if fewer than half of the tiles that have ink in both versions match. A tile that's
   covered by handwriting in a box doesn't count.
+- A page that fills under about four fifths of its scan's width is aligned only if all its print is in place.
+  A blank one is taken to fill the width, wherever its boxes really are.
 - An aligned page is cut short if the middle of any of its edges lies beyond the scan by more than a
   twentieth of the page's height (top and bottom) or width (sides), whichever way up it was scanned.
   That's measured to the nearest of the page's pixels. It's still compared, and print in the missing part

@@ -33,12 +33,16 @@ found but a page couldn't be aligned or its scan was cut short.
   more than a twentieth of its height or width. The rest is still compared, but it's never called
   unchanged, and a box that's cut is `not checked` unless it has new ink. **A narrower strip can go
   unseen,** along with anything that was added there.
+- White space around a page is fine if the page fills at least five sixths of the scan's width and height, as a
+  letter page does in 3060x3960 pixels. **With more white than that, crop the scan** to about the sheet's edges.
+  Otherwise it usually can't be aligned, and a page with only a few words may get false changes. Also crop a
+  blank page that has boxes, or a punched back, since nothing shows where those lie.
 - A feeder's waves may move the rows of a page by up to 2 pixels each way at 300 dpi, both across and
   down, if they're smooth and at least 600 pixels (2 inches) from crest to crest. Higher or shorter
   waves may be reported as changes, first at the ends of ruled lines. Waves are measured from the
   print, so a ruled line needs some text in its rows, such as "Date:". On pages whose lines had none,
   about 1 simulated scan in 100 got a false change. On a page with nothing but a line that's signed over,
-  4 of 20 did.
+  4 of 20 did. A sheet that's fed sideways has the waves in its columns, and then long ruled lines often do.
 - If a page of like rows gains or loses a whole row, or its scan cuts some off, the changes may be listed
   in the wrong rows.
 - `--boxes FILE` has a line `PAGE LEFT TOP WIDTH HEIGHT NAME` for each signature box. These and all
@@ -128,8 +132,8 @@ A scan can't tell these from honest sheets.
   only a paragraph far above, a whole frame that was redrawn about 10 pixels off passed in 6 of about 100,
   and 1 time in 5 on a page of 360 by 480 pixels.
 - An untouched hairline frame may be reported, as 4 were among 400 frames with the highest waves.
-- A sheet whose whole print was moved or turned looks like a shifted or turned scan, even if the print
-  is now in a box.
+- A sheet whose whole print was moved, turned or shrunk looks like a shifted, turned or wider scan, even if
+  the print is now in a box.
 - Dark marks on shading of about half of black or more, and very fine pale lines, can be missed.
 - White print is checked on any band from 40% gray to black, or of a color that dark. **On a paler band, edits
   to it can be missed.** In simulated scans of 10-point print, an erased price passed in 1 of 5 at 30% gray, and
@@ -146,6 +150,9 @@ them, and src/compare.stet deals with the signature boxes.
 
 Like rows fit in many places. So if some of a page's print isn't where the alignment puts it,
 src/align_rivals.stet tries the other likely places, and the one that places the most print wins.
+
+The search first takes the page to be as wide as its scan. If it isn't found at that scale,
+src/align_scales.stet tries the page's own resolution, and then the likeliest of three smaller scales.
 
 A page is aligned by what's outside its boxes, so that handwriting can't drag it. Only if that leaves
 a box's own print or its frame out of place is the page aligned again, with that print's help.
@@ -253,6 +260,7 @@ All of them rest on these steps, which are only tested:
   scans of them are unchanged.
 - An untouched frame is neither a change nor new ink, and one that was broken or redrawn is a change.
 - A page of like rows is aligned at the right row, and an altered amount is reported there alone.
+- A page is found anywhere on a white glass that it fills five sixths of.
 - The limits on a scan's turn, proportions and resolution, and that ink beyond the page's edge is seen.
 - A color picture is read just as its gray copy is, in every format and depth.
 - The picture readers, a mark's exact bounds, the order of pages, the boxes file, the crops, the

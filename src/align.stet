@@ -3,7 +3,7 @@
 // Squares of the page are looked for in the scan, first in very small copies of both, where a wide
 // search is cheap, and then in larger ones. The matches give one map for the whole page. What
 // that leaves, such as the waves of a sheet feeder, is then measured tile by tile.
-part align_frames, align_rivals
+part align_frames, align_rivals, align_scales
 
 import parallel
 import ./fit
@@ -50,6 +50,7 @@ type Level {
   boxes: List<Rect>,
   box_print: BoxPrint,
   framed: List<Rect> = [],  // the boxes whose frames are followed
+  reach_divisor: Int = landmark_reach_divisor,
 }
 
 // The boxes get a margin in this level's pixels.
@@ -86,7 +87,7 @@ fn Level.coarse(page: Page, scan: Scan, boxes: [Rect], box_print: BoxPrint) -> L
 
 fn Level.area(self) -> Rect { @page.picture.area }
 
-fn Level.wide_reach(self) -> Int { @area().long_side().ceil_div(landmark_reach_divisor) }
+fn Level.wide_reach(self) -> Int { @area().long_side().ceil_div(@reach_divisor) }
 
 // Returns a part of the small page, as the search is to see it.
 fn Level.printed(self, part: Rect) -> Plane {
@@ -283,7 +284,8 @@ simd fn detail(picture: Plane, square: Rect) -> Int {
 
 // Returns the ways that the page could lie squarely in the scan: upright, upside down or sideways.
 // If one is much longer than the other, the page may be at either end as well as in the middle.
-pub fn placements(page: Rect, scan: Rect) -> List<Affine> {
+// The page takes up this `share` of the scan's width.
+pub fn placements(page: Rect, scan: Rect, share: F64 = 1.0) -> List<Affine> {
   var maps = List<Affine>()
   scale = nominal_scale(page, scan)
   for (x, y) in [(1.0, 0.0), (-1.0, 0.0), (0.0, 1.0), (0.0, -1.0)] {
@@ -305,7 +307,9 @@ pub fn placements(page: Rect, scan: Rect) -> List<Affine> {
     for end in [0.0, 0.5, -0.5] {
       if end != 0.0 and not is_loose { break }
       anchor = warp.center_of(page).plus(spare.times(end))
-      maps.push(Affine.similarity(Point { x, y }.times(scale), anchor, warp.center_of(scan)))
+      maps.push(
+        Affine.similarity(Point { x, y }.times(scale * share), anchor, warp.center_of(scan))
+      )
     }
   }
 
@@ -344,12 +348,11 @@ pub fn align(page: Page, scan: Scan, boxes: [Rect] = [], box_print: BoxPrint = :
   // No part of the page is left out of the comparison.
   claim if result is some(view) { view.area.covers(page.sheet.area) }
 
-  starts = placements(page.sheet.area, scan.area)
-  if starts.is_empty() { return none }
+  if placements(page.sheet.area, scan.area).is_empty() { return none }
 
   coarse = Level.coarse(page, scan, boxes, box_print)
   fine = Level.fine(page, scan, boxes, box_print)
-  chosen = try best_attempt(coarse, fine, starts)
+  chosen = try best_at_any_scale(coarse, fine, page.sheet.area, scan.area)
   most_wobble = tile_reach * fine.page.factor
   View {
     area: page.sheet.area.union(chosen.map.inverse().bounds(scan.area)).grown(most_wobble),

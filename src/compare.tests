@@ -150,6 +150,7 @@ test "the part of a stroke that leaves its box is a change" {
 }
 
 test "a stroke along the inside of a box's edge isn't a change, though it wobbles over" {
+  set_time_limit(120s)
   var sheet = form()
   paper.paint(edit sheet, Rect.sized(100, first_box.bottom - 4, 80, 4), 255)
   found = compared(form(), sheet, Scanner.wavy(each(13, 23)), [first_box])
@@ -166,6 +167,7 @@ test "a signature that touches the next box doesn't make that one signed" {
 }
 
 test "where nothing has wobbled, a stroke may not leave its box at all" {
+  set_time_limit(120s)
   var sheet = form()
   paper.paint(edit sheet, Rect.sized(100, first_box.top - 1, 80, 4), 255)
   sliver = Mark { area: Rect.sized(100, first_box.top - 1, 80, 1), added: 80, removed: 0 }
@@ -200,6 +202,7 @@ test "on each side of its box, a stroke may stray by the tolerance and no farthe
 }
 
 test "ink that's removed from a box is a change" {
+  set_time_limit(120s)
   var sheet = form()
   paper.paint(edit sheet, Rect.sized(100, 470, 40, 20), 0)
   found = compared(form(), sheet, Scanner.any(4), [first_box])

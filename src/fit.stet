@@ -10,7 +10,7 @@ pub const most_distortion = 0.15
 fn miss(found: Match, map: Affine) -> Point { found.destination().minus(map.apply(found.center)) }
 
 // Counts the sure parts of matches that the map gets right to within `slack`.
-fn support(matches: [Match], map: Affine, slack: F64) -> Int {
+pub fn support(matches: [Match], map: Affine, slack: F64) -> Int {
   matches.sum(found => {
     off = miss(found, map)
     Int(found.x_certainty != :guess and off.x.abs() <= slack)

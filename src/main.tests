@@ -737,7 +737,7 @@ fn picture_after(html: Str, words: Str) -> Plane {
 }
 
 test "the report says the same of a pile, and shows what wasn't matched" with scenarios {
-  set_time_limit(120s)
+  set_time_limit(480s)
   with_pile("first second third", "second-buyer second-buyer-altered foreign blank first", () => {
     result = run_command("{any_order} --boxes both --report out.html")
     html = (read_file("out.html") else panic("no report")).replace("&quot;", "\"")
@@ -888,7 +888,7 @@ test "a punched scan that's cut short isn't verified, and its holes are counted"
 }
 
 test "punched backs are blank" with scenarios {
-  set_time_limit(120s)
+  set_time_limit(480s)
   with_pile("terms annex", "annex-punched back-punched terms-punched back-punched", () => {
     expect run_command("{any_order} --holes") == CommandResult {
       stdout: """

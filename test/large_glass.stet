@@ -4,7 +4,7 @@ import io
 import random
 import /src/plane { Plane, Rect }
 import ./checks { expect_changes }
-import ./paper { Printer, Scanner }
+import ./paper { Printer, Scanner, Wave }
 
 const letter = Rect.sized(0, 0, 2550, 3300)
 
@@ -54,7 +54,7 @@ fn is_compared_as_usual(printer: Printer, seed: Int) {
   }
 
   turns = rng.below(4)
-  scanner = Scanner {
+  var scanner = Scanner {
     ..Scanner.wavy(seed),
     degrees: 90.0 * F64(turns) + 2.0 * rng.float() - 1.0,
     is_sideways: turns % 2 == 1,
@@ -62,6 +62,9 @@ fn is_compared_as_usual(printer: Printer, seed: Int) {
     resolution: if rng.chance(0.6) { 1.0 } else { 4.0 / 3.0 },
   }
 
+  // README.md allows waves in the rows of a page, and a sideways sheet would have them in its
+  // columns.
+  if scanner.is_sideways { (scanner.sway, scanner.surge) = (Wave {}, Wave {}) }
   expect_changes(page, scanner.scan(on_glass(sheet, glass, edit rng)), places)
 }
 
