@@ -260,7 +260,7 @@ All of them rest on these steps, which are only tested:
   scans of them are unchanged.
 - An untouched frame is neither a change nor new ink, and one that was broken or redrawn is a change.
 - A page of like rows is aligned at the right row, and an altered amount is reported there alone.
-- A page is found anywhere on a white glass that it fills five sixths of.
+- A page is found anywhere on a white glass that it fills five sixths of, in any order too.
 - The limits on a scan's turn, proportions and resolution, and that ink beyond the page's edge is seen.
 - A color picture is read just as its gray copy is, in every format and depth.
 - The picture readers, a mark's exact bounds, the order of pages, the boxes file, the crops, the

@@ -34,7 +34,7 @@ data Approved {
   areas: List<Rect>,
   width: Int,
   content: blank.Content,
-  outline: Outline?,
+  outline: Frozen<Outline>?,
 }
 
 fn Approved.of(input: Input, page_boxes: [SignatureBox], settings: Settings) -> Approved {
@@ -47,7 +47,7 @@ fn Approved.of(input: Input, page_boxes: [SignatureBox], settings: Settings) -> 
     blank.content_of(input.read_scan([]), [], settings)
   }
 
-  outline = Outline.of(page, areas, settings)
+  outline = Outline.of(page, areas, settings).map(made => Frozen.of(made))
   Approved { input, areas, width: page.sheet.area.short_side(), content, outline }
 }
 
@@ -91,10 +91,11 @@ fn find_fit(sheet: Input, pages: [Approved], settings: Settings) -> Fit {
   }
 
   is_page_blank = pages.map(page => page.is_blank())
-  small = Thumbnail.of_scan(scan)
-  hints = pages.map(page => {
-    if page.outline is some(outline) and small is some(seen) { outline.hint(seen) } else { Hint {} }
-  })
+  hints = if Thumbnail.of_scan(scan) is some(small) {
+    glance.hints(pages.map(page => page.outline), small)
+  } else {
+    List.filled(pages.size, Hint {})
+  }
 
   :best(
     matching.best_pages(is_page_blank, hints, page => pages[page].changed_pixels(scan, settings))

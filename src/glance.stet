@@ -30,6 +30,9 @@ const least_height = 2 * thumbnail.steps_per_shade
 const least_present_likeness = 60
 const least_sure_likeness = 75
 
+// A page with fewer squares than this may be as like a sheet by chance.
+const least_sure_squares = 4
+
 // Estimates of changed pixels are kept far too low. A peak that's missing counts for this small a
 // part of a thumbnail's pixel, and a dark cell for this small a part of the least ink that it has.
 const peak_divisor = 16
@@ -153,8 +156,22 @@ fn Outline.enlarged(self, area: Int) -> Int { area * @page_width.pow(2) / thumbn
 
 fn Outline.weight_of(self, peak_count: Int) -> Int { @enlarged(peak_count) / peak_divisor }
 
-pub fn Outline.hint(self, sheet: Thumbnail) -> Hint {
-  sightings = align.placements(@area, sheet.relief.area)
+// Returns a hint for each page. If none is surely seen, the sheet may have white around its page.
+pub fn hints(outlines: [Frozen<Outline>?], sheet: Thumbnail) -> List<Hint> {
+  usual = outlines.map(outline => outline?.hint(sheet, [1.0]) else Hint {})
+  for i, hint in usual {
+    square_count = outlines[i]?.squares.size else 0
+    if square_count >= least_sure_squares and hint.likeness >= least_sure_likeness { return usual }
+  }
+
+  shares = [1.0] + align.narrower_shares.list()
+  outlines.map(outline => outline?.hint(sheet, shares) else Hint {})
+}
+
+// The page may take up any of these `shares` of the sheet's width.
+fn Outline.hint(self, sheet: Thumbnail, shares: [F64]) -> Hint {
+  sightings = shares
+      .flat_map(share => align.placements(@area, sheet.relief.area, share))
       .map(placement => @look_for_squares(sheet, placement))
       .max_by(all => mean_likeness(all))
     else return Hint {}

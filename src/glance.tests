@@ -17,7 +17,10 @@ fn hint_for(
   settings: Settings = Settings {},
 ) -> Hint {
   outline = Outline.of(Page.of(Sheet.of(page)), boxes, settings) else panic("it's large enough")
-  outline.hint(Thumbnail.of_scan(RawScan { picture: scan }) else panic("it's large enough"))
+  hints(
+    [Frozen.of(outline)],
+    Thumbnail.of_scan(RawScan { picture: scan }) else panic("it's large enough"),
+  )[0]
 }
 
 test "nothing is held against a page's own scan, even if it's moved, signed and upside down" {
@@ -28,6 +31,13 @@ test "nothing is held against a page's own scan, even if it's moved, signed and 
   scan = Plane { area, pixels: scan.crop(area.moved(40, -55)).pixels.reversed() }
   hint = hint_for(page, scan, [box])
   expect (hint.added, hint.removed, hint.doubt, hint.seems_unlike) == (0, 0, 0, false)
+}
+
+test "nothing is held against a page that has white around it" {
+  set_time_limit(120s)
+  (page, glass) = (prose(1), Rect.sized(0, 0, 720, 936))
+  hint = hint_for(page, Plane { area: glass, pixels: page.crop(glass.moved(-120, -156)).pixels })
+  expect (hint.added, hint.removed, hint.seems_unlike) == (0, 0, false)
 }
 
 test "other text lacks the page's print, unless the tolerance could explain it" {

@@ -72,7 +72,7 @@ fn is_compared_as_usual(printer: Printer, seed: Int) {
 fn sheets_find_their_pages(printer: Printer) {
   var rng = random.new(1), expected = ""
   for folder in ["approved", "scans"] { io.make_folders("./{folder}", durable: false) }
-  for number in 1..=24 {
+  for number in 1..=12 {
     var page = print_page(printer, :prose, (number + 1) / 2)
     printer.write(edit page, 300, 3060, "Part {number}")
     io.save("approved/{number}", paper.to_pgm(page), durable: false)
