@@ -127,6 +127,24 @@ fn handwriting_may_fill_its_box(printer: Printer) {
   }
 }
 
+// So little print fits its scan at a smaller scale too, where the whole page would seem to be
+// there.
+fn expect_cut_short(printer: Printer, number: Int, kept: Rect, scanner: Scanner) {
+  var page = Plane.blank(Rect.sized(0, 0, 2550, 3300))
+  printer.write(edit page, 1260, 3000, "{number}")
+  sheet = Plane {
+    area: Rect.sized(0, 0, kept.width(), kept.height()),
+    pixels: page.crop(kept).pixels,
+  }
+
+  (code, output) = checks.run(page, scanner.scan(sheet), [])
+  if code != 3 { panic("page {number} was cut to {kept}, but got: {output}") }
+}
+
+fn a_lone_number_hides_no_cut(printer: Printer) {
+  expect_cut_short(printer, 7, Rect.sized(0, 0, 2400, 3300), Scanner {})
+}
+
 fn main() {
   printer = Printer.new()
   waves_are_not_a_change(printer)
@@ -134,4 +152,5 @@ fn main() {
   waves_hide_no_change(printer)
   signing_changes_nothing(printer)
   handwriting_may_fill_its_box(printer)
+  a_lone_number_hides_no_cut(printer)
 }
