@@ -143,6 +143,12 @@ fn expect_cut_short(printer: Printer, number: Int, kept: Rect, scanner: Scanner)
 
 fn a_lone_number_hides_no_cut(printer: Printer) {
   expect_cut_short(printer, 7, Rect.sized(0, 0, 2400, 3300), Scanner {})
+  for seed in 0..draws {
+    var rng = random.new(seed)
+    lost = rng.between(140, 260)
+    kept = Rect.sized(lost * rng.below(2), 0, 2550 - lost, 3300)
+    expect_cut_short(printer, 1 + seed, kept, Scanner { degrees: rng.float() - 0.5, seed })
+  }
 }
 
 fn main() {
