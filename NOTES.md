@@ -54,6 +54,8 @@
   twentieth of the page's height (top and bottom) or width (sides), whichever way up it was scanned.
   That's measured to the nearest of the page's pixels. It's still compared, and print in the missing part
   is reported as removed. A box on it that has no new ink, and isn't wholly in the scan, is not checked.
+- A scan that's narrower than its page, and not shorter in proportion, is taken to lack a side if the print fits
+  at the page's own resolution.
 - If a page is cut short, any change still exits with 1. Otherwise the exit is 3, and a page that
   couldn't be aligned decides the last line.
 - A blank approved page is aligned with any scan of a fitting size, whose marks are then all additions.

@@ -32,7 +32,8 @@ found but a page couldn't be aligned or its scan was cut short.
 - Scan the whole sheet. A page is `cut short` if the middle of any of its edges lies beyond the scan by
   more than a twentieth of its height or width. The rest is still compared, but it's never called
   unchanged, and a box that's cut is `not checked` unless it has new ink. **A narrower strip can go
-  unseen,** along with anything that was added there.
+  unseen,** along with anything that was added there. On a page with only its number, the edges are found less
+  exactly, so that strip can be wider by a hundredth or two of the page.
 - White space around a page is fine if the page fills at least five sixths of the scan's width and height, as a
   letter page does in 3060x3960 pixels. **With more white than that, crop the scan** to about the sheet's edges.
   Otherwise it usually can't be aligned, and a page with only a few words may get false changes. Also crop a

@@ -1,4 +1,4 @@
-// Finds a page that isn't as wide as its scan, such as one with a large glass's white around it.
+// Finds a page that's narrower than its scan, as on a large glass, or wider, as when a side is cut.
 // A search corrects the scale that it starts from by only a few percent, so others are tried too.
 part of align
 
@@ -28,8 +28,13 @@ fn best_at_any_scale(coarse: Level, fine: Level, page: Rect, scan: Rect) -> Atte
 
   // Most scans have their page's own resolution. Within a hundredth, that was just tried.
   share = 1.0 / nominal
-  if smallest_share <= share <= 0.99 {
-    best = fine.better(best, best_attempt(far, fine, placements(page, scan, share)))
+  if smallest_share <= min(share, nominal) <= 0.99 {
+    own = best_attempt(far, fine, placements(page, scan, share))
+
+    // A word or two can't tell a coarser scan from one that lacks a side, but its length does.
+    lacks_side = nominal < min(1.0, F64(scan.long_side()) / F64(page.long_side())) - scale_slack
+    if lacks_side and own is some(found) and found.has_scale(1.0) { return own }
+    best = fine.better(best, own)
   }
 
   if best is some(found) and found.is_settled(nominal) { return best }
@@ -53,11 +58,7 @@ fn Attempt.has_scale(self, expected: F64) -> Bool {
 fn Attempt.is_telling(self) -> Bool { @placed_count() >= least_telling_count }
 
 fn Attempt.is_settled(self, nominal: F64) -> Bool {
-  if @is_telling() {
-    @fits_everywhere() or @has_scale(1.0)
-  } else {
-    @fits_everywhere() and (@has_scale(1.0) or @has_scale(nominal))
-  }
+  @has_scale(1.0) or @has_scale(nominal) or (@is_telling() and @fits_everywhere())
 }
 
 // Returns the starts from which a few landmarks are found best, if half of them are found at all.
