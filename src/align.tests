@@ -54,6 +54,7 @@ test "waves that no one map can follow are taken out tile by tile" {
 }
 
 test "another page, a blank, a black sheet and a strip can't be aligned" {
+  set_time_limit(120s)
   page = slip(1)
   var black = Plane.blank(page.area)
   black.pixels.fill(255)

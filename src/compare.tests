@@ -63,11 +63,14 @@ test "small additions and removals are both found" {
   expect amount_area.overlap(changes[0].area) == changes[0].area
 }
 
-const band = Rect.sized(20, 190, 360, 68)
+const band = Rect.sized(20, 80, 200, 64)
 
 // The amount is white, on a band of this darkness.
 fn banded(amount: Str, darkness: Int) -> Plane {
-  var page = slip(amount)
+  var page = Plane.blank(Rect.sized(0, 0, 240, 170))
+  printer = Printer.new()
+  printer.write(edit page, 20, 20, "Amount")
+  printer.write(edit page, 40, 88, amount)
   page.paste(Plane {
     area: band,
     pixels: page.crop(band).pixels.map(ink => u8(darkness * (255 - Int(ink)) / 255)),
@@ -86,7 +89,7 @@ test "on any band from 40% gray to black, edits of white print are found, and wo
   changes =
     compared(banded("$10,000", darkness), banded(amount, darkness), Scanner.any(seed)).changes
   expect changes.is_empty() == (amount == "$10,000")
-  expect changes.all(change => amount_area.covers(change.area))
+  expect changes.all(change => Rect.sized(40, 88, 170, 48).covers(change.area))
 }
 
 test "a tolerance of 1 tells an i from an l in a gray scan" {
