@@ -43,7 +43,8 @@ found but a page couldn't be aligned or its scan was cut short.
   waves may be reported as changes, first at the ends of ruled lines. Waves are measured from the
   print, so a ruled line needs some text in its rows, such as "Date:". On pages whose lines had none,
   about 1 simulated scan in 100 got a false change. On a page with nothing but a line that's signed over,
-  4 of 20 did. A sheet that's fed sideways has the waves in its columns, and then long ruled lines often do.
+  4 of 20 did. A sheet that's fed sideways has the waves in its columns, which often makes false changes at the
+  ends of long ruled lines.
 - If a page of like rows gains or loses a whole row, or its scan cuts some off, the changes may be listed
   in the wrong rows.
 - `--boxes FILE` has a line `PAGE LEFT TOP WIDTH HEIGHT NAME` for each signature box. These and all
@@ -61,7 +62,7 @@ found but a page couldn't be aligned or its scan was cut short.
 
 Three hundred letter pages at 300 dpi, with PNG scans of 5 to 10 MB, take about 3.3 s and 105 MB on
 four cores with AVX-512, and about 5.5 s on the same cores without it. Each page in progress needs
-about 20 MB. The largest page takes about 0.6 s and 700 MB. A page with signature boxes needs a byte
+about 20 MB. The largest page takes about 1.5 s and 860 MB. A page with signature boxes needs a byte
 more for each pixel of its scan.
 
 ## Sheets in any order
@@ -91,9 +92,10 @@ be shuffled, may have blank backs, and may include a signature page from each pa
   sheet could miss a better page, but it's called unchanged only by a full comparison.
 
 Three hundred shuffled letter pages of text at 300 dpi take about 14 s and 180 MB on four cores, or 17 s
-without AVX-512. **Each sheet that matches nothing adds about 1.6 s to that,** since it's tried against
-every page, so a scan of the wrong contract takes about 8 minutes. Pages that are nearly alike are also
-compared with each other's sheets in full. The largest page takes about 1.4 s and 1.6 GB.
+without AVX-512. **Each sheet that matches nothing adds about 1.9 s to that,** since it's tried against
+every page, so a scan of the wrong contract takes about 10 minutes. Pages that are nearly alike are also
+compared with each other's sheets in full. A sheet with much white around its page takes about 0.5 s, so crop
+the scans of a long contract. The largest page takes about 5.5 s and 1.7 GB.
 
 ## Punched holes
 With `--holes`, the dark spots that a binder's holes leave are counted on their page's line, and the report
@@ -259,6 +261,7 @@ All of them rest on these steps, which are only tested:
   scanner, with up to full pages. **No real scans have been tried.**
 - White print that's altered or erased is found in noisy scans of bands from 40% gray to black, and honest
   scans of them are unchanged.
+- Sheets from A5 to 24 by 36 inches at 300 dpi show an altered digit, and their waves aren't reported.
 - An untouched frame is neither a change nor new ink, and one that was broken or redrawn is a change.
 - A page of like rows is aligned at the right row, and an altered amount is reported there alone.
 - A page is found anywhere on a white glass that it fills five sixths of, in any order too.
