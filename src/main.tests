@@ -16,11 +16,30 @@ fn with_dot(take page: Plane, side: Size) -> Plane {
   page
 }
 
-fn with_pages<E>(pages: [(Str, Plane)], scene: fn() fails E) {
+// Most of these came with tickets and bug reports.
+const pictures = embed "../test/pictures/"
+
+fn picture_file(name: Str) -> [u8] {
+  (pictures.first_where(file => file.0 == "{name}.png") else panic("no such picture")).1
+}
+
+// The machine's disk starts with each of the pictures, under its own name.
+fn on_machine<E>(scene: fn() fails E) {
   scenarios.run(main, autostart: false, () => {
-    for (name, page) in pages { write_file(name, paper.to_pgm(page)) }
+    for (name, file) in pictures { write_file(name, file) }
     scene()
   })
+}
+
+fn write_page(path: Str, page: Plane) { write_file(path, paper.to_pgm(page)) }
+
+// Copies the named pictures to approved/, where they're numbered, and to signed/, where they're
+// lettered.
+fn write_contract(pages: Str, sheets: Str) {
+  for i, name in pages.words().list() { write_file("approved/{i + 1}.png", picture_file(name)) }
+  for i, name in sheets.words().list() {
+    write_file("signed/{Char(u8('a' + i))}.png", picture_file(name))
+  }
 }
 
 const unchanged = "UNCHANGED: no changes were found\n"
@@ -28,7 +47,10 @@ const changed = "CHANGED: the scan differs from what was approved\n"
 
 test "each verdict has its words and its exit code" with scenarios {
   page = slip("Pay 3")
-  with_pages([("page", page), ("dotted", with_dot(page, 4)), ("blank", slip(""))], () => {
+  on_machine(() => {
+    write_page("page", page)
+    write_page("dotted", with_dot(page, 4))
+    write_page("blank", slip(""))
     expect run_command("page page") == CommandResult { stdout: "page 1: unchanged\n{unchanged}" }
     expect run_command("page dotted") == CommandResult {
       exit_code: 1,
@@ -46,13 +68,13 @@ test "each verdict has its words and its exit code" with scenarios {
 
 // The patch is too faint to align by, so the page passes only if it's whitened just as its scan is.
 test "a faint page of any tint is identical to itself" with scenarios {
-  with_pages([], () => {
+  on_machine(() => {
     write_file("boxes", "1 0 0 30 30 By\n")
     for tint in [0, 1, 20, 40, 60, 79, 80, 81, 120, 245] {
       var page = Plane.blank(Rect.sized(0, 0, 70, 50))
       paper.paint(edit page, page.area, u8(tint))
       paper.paint(edit page, Rect.sized(20, 20, 20, 20), u8(tint + 10))
-      write_file("page", paper.to_pgm(page))
+      write_page("page", page)
       expect run_command("page page") == CommandResult { stdout: "page 1: unchanged\n{unchanged}" }
       expect run_command("page page --boxes boxes --tolerance 0 --speck 0").stdout
         == "page 1: unchanged\nbox \"By\" on page 1: no new ink\n{unchanged}"
@@ -65,7 +87,9 @@ test "where one dot is all that differs, nothing else is even a speck" with scen
   tint = each(u8(0), 45, 80)
   var page = slip("Pay 3")
   for edit pixel in page.pixels { pixel = max(pixel, tint) }
-  with_pages([("page", page), ("dotted", with_dot(page, 4))], () => {
+  on_machine(() => {
+    write_page("page", page)
+    write_page("dotted", with_dot(page, 4))
     expect run_command("page dotted --tolerance 0 --speck 0").stdout
       == "page 1: 1 change\nchange 1: page 1, added, 16 pixels in 4x4 at 90,70\n{changed}"
   })
@@ -73,7 +97,10 @@ test "where one dot is all that differs, nothing else is even a speck" with scen
 
 test "the options set what's ignored" with scenarios {
   page = slip("Pay 3")
-  with_pages([("page", page), ("small", with_dot(page, 4)), ("large", with_dot(page, 7))], () => {
+  on_machine(() => {
+    write_page("page", page)
+    write_page("small", with_dot(page, 4))
+    write_page("large", with_dot(page, 7))
     expect run_command("page small --speck 16")
       == CommandResult { stdout: "page 1: unchanged (1 speck ignored)\n{unchanged}" }
     expect run_command("small large").exit_code == 1
@@ -83,7 +110,8 @@ test "the options set what's ignored" with scenarios {
 }
 
 test "a file that can't be read gives no verdict" with scenarios {
-  with_pages([("page", slip("Pay 3"))], () => {
+  on_machine(() => {
+    write_page("page", slip("Pay 3"))
     write_file("scan.pdf", "%PDF-1.7")
     expect run_command("page scan.pdf") == CommandResult {
       exit_code: 2,
@@ -97,7 +125,10 @@ test "a file that can't be read gives no verdict" with scenarios {
 
 test "each signature box is reported" with scenarios {
   page = slip("Pay 3")
-  with_pages([("page", page), ("signed", with_dot(page, 4)), ("blank", slip(""))], () => {
+  on_machine(() => {
+    write_page("page", page)
+    write_page("signed", with_dot(page, 4))
+    write_page("blank", slip(""))
     write_file("boxes", "1 70 60 50 30 Buyer\n1 10 60 50 30 Seller\n")
     expect run_command("page signed --boxes boxes") == CommandResult {
       stdout: """
@@ -121,7 +152,9 @@ test "ink that fills a box doesn't whiten away a pale mark outside it" with scen
   paper.paint(edit sheet, Rect.sized(60, 70, 30, 6), 115)
   paper.paint(edit sheet, Rect.sized(0, 90, 128, 310), each(u8(0), 200, 255))
   scanner = paper.Scanner { degrees: each(0.0, 180.0), resolution: each(1.0, 2.0), ink: 255.0 }
-  with_pages([("page", page), ("scan", scanner.scan(sheet))], () => {
+  on_machine(() => {
+    write_page("page", page)
+    write_page("scan", scanner.scan(sheet))
     write_file("boxes", "1 0 90 128 310 By\n")
     result = run_command("page scan --boxes boxes")
     expect result.exit_code == 1
@@ -139,27 +172,25 @@ test "a signature on a shaded form doesn't hide a pale mark" with scenarios {
   paper.paint(edit scan, Rect.sized(90, 170, 30, 6), 95)
   paper.sign(edit scan, Rect.sized(10, 155, 60, 40))
   if each(false, true) { scan.pixels.reverse() }
-  with_pages([("page", page), ("scan", scan)], () => {
+  on_machine(() => {
+    write_page("page", page)
+    write_page("scan", scan)
     write_file("boxes", "1 10 155 60 40 By\n")
     expect run_command("page scan --boxes boxes").stdout
       .starts_with("page 1: 1 change\nchange 1: page 1, added, 176 pixels in 30x6 at 90,170\n")
   })
 }
 
-// A form with two lines to sign on, and scans of it. A form is named for the width of its boxes.
-const signing = embed "../test/signing/"
-
-fn check_form(box_width: Int, scan: Str, check: fn(CommandResult)) {
-  scenarios.run(main, autostart: false, () => {
-    for (name, file) in signing { write_file(name, file) }
-    write_file("boxes", "1 64 54 {box_width} 54 By\n1 64 114 {box_width} 54 Name\n")
-    check(run_command("form-{box_width}.png {scan}.png --boxes boxes"))
-  })
+// Checks a scan of a form with two lines to sign on. A form is named for the width of its boxes.
+fn check_form(box_width: Int, scan: Str) -> CommandResult {
+  write_file("boxes", "1 64 54 {box_width} 54 By\n1 64 114 {box_width} 54 Name\n")
+  run_command("form-{box_width}.png {scan}.png --boxes boxes")
 }
 
 test "an honestly signed form is unchanged" with scenarios {
   (box_width, scan) = each((153, "signed"), (150, "signed-skewed"))
-  check_form(box_width, scan, result => {
+  on_machine(() => {
+    result = check_form(box_width, scan)
     expect result.exit_code == 0 and result.stdout.count(": new ink") == 2
   })
 }
@@ -167,20 +198,23 @@ test "an honestly signed form is unchanged" with scenarios {
 const lengthened = "page 1: 1 change\nchange 1: page 1, added, 10 pixels in 5x2 at 205,156\n"
 
 test "a lengthened line is reported" with scenarios {
-  check_form(140, "lengthened", result => {
+  on_machine(() => {
+    result = check_form(140, "lengthened")
     boxes = "box \"By\" on page 1: no new ink\nbox \"Name\" on page 1: no new ink\n"
     expect result == CommandResult { exit_code: 1, stdout: "{lengthened}{boxes}{changed}" }
   })
 }
 
 test "signing doesn't hide a lengthened line" with scenarios {
-  check_form(140, "lengthened-signed", result => {
+  on_machine(() => {
+    result = check_form(140, "lengthened-signed")
     expect result.exit_code == 1 and result.stdout.starts_with(lengthened)
   })
 }
 
 test "the erased end of a signed line is the only change" with scenarios {
-  check_form(153, "erased-signed", result => {
+  on_machine(() => {
+    result = check_form(153, "erased-signed")
     expect result.exit_code == 1
     expect result.stdout.starts_with("page 1: 1 change\nchange 1: page 1, removed, ")
     expect result.stdout.contains("x2 at 204,96\n")
@@ -188,7 +222,8 @@ test "the erased end of a signed line is the only change" with scenarios {
 }
 
 test "signatures on a blank sheet can't be aligned" with scenarios {
-  check_form(153, "signatures-only", result => {
+  on_machine(() => {
+    result = check_form(153, "signatures-only")
     expect result == CommandResult {
       exit_code: 3,
       stdout: """
@@ -205,25 +240,17 @@ test "signatures on a blank sheet can't be aligned" with scenarios {
 test "a blot in the box that holds all of a page's print isn't taken for that page" with scenarios {
   var blot = slip("")
   paper.paint(edit blot, Rect.sized(0, 0, 128, 60), 255)
-  with_pages([("page", slip("Pay 3")), ("blot", blot)], () => {
+  on_machine(() => {
+    write_page("page", slip("Pay 3"))
+    write_page("blot", blot)
     write_file("boxes", "1 0 0 128 60 By\n")
     expect run_command("page blot --boxes boxes").exit_code == 3
   })
 }
 
-// Pages and scans that came with bug reports. A scan of "clause" is named for its height.
-const cases = embed "../test/cases/"
-
-fn with_cases(scene: fn()) {
-  scenarios.run(main, autostart: false, () => {
-    for (name, file) in cases { write_file(name, file) }
-    scene()
-  })
-}
-
 test "an untouched schedule of like rows is unchanged" with scenarios {
   set_time_limit(120s)
-  with_cases(() => {
+  on_machine(() => {
     expect run_command("schedule.png schedule-scan.png")
       == CommandResult { stdout: "page 1: unchanged\n{unchanged}" }
   })
@@ -232,7 +259,7 @@ test "an untouched schedule of like rows is unchanged" with scenarios {
 test "an untouched frame is no change, and isn't new ink in its box" with scenarios {
   set_time_limit(120s)
   (name, ink) = each(("frame-empty", "no new ink"), ("frame-signed", "new ink"))
-  with_cases(() => {
+  on_machine(() => {
     write_file("boxes", "1 60 370 240 60 Buyer\n")
     result = run_command("{name}.png {name}-scan.png --boxes boxes")
     expect result.exit_code == 0 and result.stdout.contains("on page 1: {ink}")
@@ -250,7 +277,9 @@ test "where the text is exactly in place, a frame that was moved into its box is
   paper.paint(edit page, box.grown(gap), 0)
   paper.paint(edit sheet, box.grown(gap + 2).moved(0, 4), 255)
   paper.paint(edit sheet, box.grown(gap).moved(0, 4), 0)
-  with_pages([("page", page), ("scan", sheet)], () => {
+  on_machine(() => {
+    write_page("page", page)
+    write_page("scan", sheet)
     write_file("boxes", "1 20 210 160 50 Buyer\n")
     expect run_command("page scan --boxes boxes").exit_code == 1
   })
@@ -258,7 +287,7 @@ test "where the text is exactly in place, a frame that was moved into its box is
 
 test "print on a highlight can't be altered unseen" with scenarios {
   set_time_limit(120s)
-  with_cases(() => {
+  on_machine(() => {
     expect run_command("highlight.png highlight-altered.png") == CommandResult {
       exit_code: 1,
       stdout: """
@@ -273,7 +302,7 @@ test "print on a highlight can't be altered unseen" with scenarios {
 
 test "a signature in a yellow box is new ink" with scenarios {
   set_time_limit(120s)
-  with_cases(() => {
+  on_machine(() => {
     write_file("boxes", "1 50 300 120 50 Buyer\n")
     expect run_command("yellow-box.png yellow-box-signed.png --boxes boxes") == CommandResult {
       stdout: "page 1: unchanged\nbox \"Buyer\" on page 1: new ink (120 pixels)\n{unchanged}",
@@ -283,7 +312,7 @@ test "a signature in a yellow box is new ink" with scenarios {
 
 test "a gray scan of a page with colors is unchanged" with scenarios {
   set_time_limit(120s)
-  with_cases(() => {
+  on_machine(() => {
     expect run_command("colors.png colors-gray.png")
       == CommandResult { stdout: "page 1: unchanged\n{unchanged}" }
   })
@@ -291,14 +320,14 @@ test "a gray scan of a page with colors is unchanged" with scenarios {
 
 test "a white digit that's erased from a gray band is a change" with scenarios {
   set_time_limit(120s)
-  with_cases(() => {
+  on_machine(() => {
     expect run_command("band.png band-erased.png --tolerance 2 --speck 4").exit_code == 1
   })
 }
 
 test "on a page that's just over 1,700 pixels wide, 4 pixels are a speck" with scenarios {
   set_time_limit(120s)
-  with_cases(() => {
+  on_machine(() => {
     expect run_command("wide.png wide-dusty.png")
       == CommandResult { stdout: "page 1: unchanged (1 speck ignored)\n{unchanged}" }
   })
@@ -306,7 +335,7 @@ test "on a page that's just over 1,700 pixels wide, 4 pixels are a speck" with s
 
 test "a page with white space around it is unchanged" with scenarios {
   set_time_limit(120s)
-  with_cases(() => {
+  on_machine(() => {
     expect run_command("prose.png prose-on-glass.png")
       == CommandResult { stdout: "page 1: unchanged\n{unchanged}" }
   })
@@ -315,9 +344,10 @@ test "a page with white space around it is unchanged" with scenarios {
 const cut_page = "page 1: cut short, no changes in the rest"
 const cut_short = "NOT VERIFIED: a scan was cut short\n"
 
+// A scan of "clause" is named for its height.
 test "a scan that's cut short isn't verified, unless little is missing" with scenarios {
   set_time_limit(120s)
-  with_cases(() => {
+  on_machine(() => {
     for scan in ["clause-296", "clause-280-turned"] {
       expect run_command("clause.png {scan}.png")
         == CommandResult { exit_code: 3, stdout: "{cut_page}\n{cut_short}" }
@@ -331,7 +361,7 @@ test "a scan that's cut short isn't verified, unless little is missing" with sce
 test "a scan that's cut short is still compared, and a box that it cuts isn't checked"
     with scenarios {
   set_time_limit(120s)
-  with_cases(() => {
+  on_machine(() => {
     write_file("boxes", "1 20 220 90 30 Buyer\n1 130 255 90 40 Seller\n")
     expect run_command("clause.png clause-270-marked.png --boxes boxes") == CommandResult {
       exit_code: 1,
@@ -349,7 +379,7 @@ test "a scan that's cut short is still compared, and a box that it cuts isn't ch
 test "a box that's cut can have new ink, and the report says that the scan is short"
     with scenarios {
   set_time_limit(120s)
-  with_cases(() => {
+  on_machine(() => {
     write_file("boxes", "1 130 190 90 100 Buyer\n")
     command = "clause.png clause-270-marked.png --report out.html"
     expect run_command("{command} --boxes boxes").stdout
@@ -363,17 +393,9 @@ test "a box that's cut can have new ink, and the report says that the scan is sh
 
 test "a page that can't be aligned outranks one that's cut short" with scenarios {
   set_time_limit(120s)
-  with_cases(() => {
-    for (path, name) in [
-      ("a/1", "clause"),
-      ("a/2", "other"),
-      ("b/1", "clause-280"),
-      ("b/2", "blank"),
-    ] {
-      write_file(path, read_file_bytes("{name}.png") else panic("no such case"))
-    }
-
-    expect run_command("a b") == CommandResult {
+  on_machine(() => {
+    write_contract("clause other", "clause-280 blank")
+    expect run_command("approved signed") == CommandResult {
       exit_code: 3,
       stdout: """
         {cut_page}
@@ -392,7 +414,8 @@ test "a box that isn't on an approved page is refused" with scenarios {
     ("1 70 60 59 30 Buyer", `the box "Buyer" goes beyond the edge of page 1`),
   )
 
-  with_pages([("page", slip("Pay 3"))], () => {
+  on_machine(() => {
+    write_page("page", slip("Pay 3"))
     write_file("boxes", line)
     expect run_command("page page --boxes boxes")
       == CommandResult { exit_code: 2, stderr: "pagecheck: {message}\n" }
@@ -401,17 +424,14 @@ test "a box that isn't on an approved page is refused" with scenarios {
 
 test "folders are paired in order, and a page that has no partner is a change" with scenarios {
   (first, second) = (slip("Pay 3"), slip("By Al"))
-  files: List<(Str, Plane)> = [
-    ("approved/a.pgm", first),
-    ("approved/b.pgm", second),
-    ("whole/9.pgm", first),
-    ("whole/10.pgm", second),
-    ("swapped/1.pgm", second),
-    ("swapped/2.pgm", first),
-    ("short/1.pgm", first),
-  ]
-
-  with_pages(files, () => {
+  on_machine(() => {
+    write_page("approved/a.pgm", first)
+    write_page("approved/b.pgm", second)
+    write_page("whole/9.pgm", first)
+    write_page("whole/10.pgm", second)
+    write_page("swapped/1.pgm", second)
+    write_page("swapped/2.pgm", first)
+    write_page("short/1.pgm", first)
     expect run_command("approved whole")
       == CommandResult { stdout: "page 1: unchanged\npage 2: unchanged\n{unchanged}" }
     expect run_command("approved swapped").exit_code == 3
@@ -430,15 +450,15 @@ test "folders are paired in order, and a page that has no partner is a change" w
 // The pages go past 9, and no two have the same print, the same change or the same signature.
 test "each page of a long contract gets its own change, box and crops" with scenarios {
   set_time_limit(120s)
-  with_pages([], () => {
+  on_machine(() => {
     var box_list = "", page_lines = "", changes = List<Text>(), signatures = List<Text>()
     for number in 1..=12 {
       page = slip("Pay {number}")
       var scan = copy page
       paper.paint(edit scan, Rect.sized(90, 70, number + 1, 4), 255)
       paper.paint(edit scan, Rect.sized(4 * number, 70, 4, number + 1), 255)
-      write_file("approved/{number}", paper.to_pgm(page))
-      write_file("scans/{number}", paper.to_pgm(scan))
+      write_page("approved/{number}", page)
+      write_page("scans/{number}", scan)
       box_list.add("{number} {4 * number} 65 4 25 By\n")
       page_lines.add("page {number}: 1 change\n")
       changes.insert(0, "page {number}, added, {4 * number + 4} pixels in {number + 1}x4 at 90,70")
@@ -459,7 +479,8 @@ test "each page of a long contract gets its own change, box and crops" with scen
 }
 
 test "folders with no pages aren't called unchanged" with scenarios {
-  with_pages([("empty/.hidden", slip(""))], () => {
+  on_machine(() => {
+    write_page("empty/.hidden", slip(""))
     expect run_command("empty empty")
       == CommandResult { exit_code: 2, stderr: "pagecheck: empty: the folder has no pages\n" }
   })
@@ -469,7 +490,9 @@ test "the report has a crop for each change, largest first, and for each box" wi
   page = slip("Pay 3")
   var scan = with_dot(page, 4)
   paper.paint(edit scan, Rect.sized(10, 70, 6, 6), 255)
-  with_pages([("page", page), ("scan", scan)], () => {
+  on_machine(() => {
+    write_page("page", page)
+    write_page("scan", scan)
     write_file("boxes", "1 40 60 30 30 <Buyer>\n")
     expect run_command("page scan --boxes boxes --report out.html").exit_code == 1
     html = read_file("out.html") else panic("no report")
@@ -482,7 +505,9 @@ test "the report has a crop for each change, largest first, and for each box" wi
 
 test "the report never replaces an input, or becomes a page" with scenarios {
   page = slip("Pay 3")
-  with_pages([("page", page), ("scans/1", page)], () => {
+  on_machine(() => {
+    write_page("page", page)
+    write_page("scans/1", page)
     write_file("boxes", "")
     target = each("page", "./boxes", "scans/1", "scans/out.html")
     before = read_file_bytes(target)
@@ -494,7 +519,10 @@ test "the report never replaces an input, or becomes a page" with scenarios {
 
 test "the report doesn't become a page through a link" with scenarios {
   page = slip("Pay 3")
-  with_pages([("pages/1", page), ("scans/1", page), ("filed/1", page)], () => {
+  on_machine(() => {
+    write_page("pages/1", page)
+    write_page("scans/1", page)
+    write_page("filed/1", page)
     folder = each("pages", "scans", "filed")
     file_details.make_symlink(system.any_path("{folder}/out.html"), "link")
     file_details.make_symlink("../link", "filed/chain")
@@ -509,38 +537,23 @@ test "the report doesn't become a page through a link" with scenarios {
 }
 
 test "a report that can't be saved is an error" with scenarios {
-  with_pages([("page", slip("Pay 3"))], () => {
+  on_machine(() => {
+    write_page("page", slip("Pay 3"))
     result = run_command("page page --report nowhere/out.html")
     expect result.exit_code == 2 and result.stdout == ""
   })
 }
 
-// Pages and sheets for --any-order.
-const sheet_files = embed "../test/sheets/"
-
-fn sheet_file(name: Str) -> [u8] {
-  (sheet_files.first_where(file => file.0 == "{name}.png") else panic("no such picture")).1
-}
-
-// The pages are numbered, and the sheets are lettered.
-fn with_pile(pages: Str, sheets: Str, scene: fn()) {
-  scenarios.run(main, autostart: false, () => {
-    for i, name in pages.words().list() { write_file("approved/{i + 1}.png", sheet_file(name)) }
-    for i, name in sheets.words().list() {
-      write_file("signed/{Char(u8('a' + i))}.png", sheet_file(name))
-    }
-
-    write_file("buyer", "2 20 250 90 50 Buyer\n")
-    write_file("both", "2 20 250 90 50 Buyer\n2 130 250 90 50 Seller\n")
-    scene()
-  })
-}
-
 const any_order = "approved signed --any-order"
+
+// These boxes are on the picture "second".
+const buyer_box = "2 20 250 90 50 Buyer\n"
+const both_boxes = "2 20 250 90 50 Buyer\n2 130 250 90 50 Seller\n"
 
 test "shuffled sheets with blank backs are unchanged" with scenarios {
   set_time_limit(120s)
-  with_pile("first second third", "third blank first-turned blank-dusty second", () => {
+  on_machine(() => {
+    write_contract("first second third", "third blank first-turned blank-dusty second")
     expect run_command(any_order) == CommandResult {
       stdout: """
         page 1, sheet "c.png": unchanged
@@ -558,8 +571,10 @@ test "shuffled sheets with blank backs are unchanged" with scenarios {
 
 test "pages after a missing one are still compared" with scenarios {
   set_time_limit(120s)
-  with_pile("first second third-barred", "first third-altered", () => {
-    expect run_command("{any_order} --boxes buyer") == CommandResult {
+  on_machine(() => {
+    write_contract("first second third-barred", "first third-altered")
+    write_file("boxes", buyer_box)
+    expect run_command("{any_order} --boxes boxes") == CommandResult {
       exit_code: 1,
       stdout: """
         page 1, sheet "a.png": unchanged
@@ -577,8 +592,10 @@ test "pages after a missing one are still compared" with scenarios {
 
 test "each party may sign its own copy of a page" with scenarios {
   set_time_limit(120s)
-  with_pile("first second", "first second-buyer-dotted second-seller", () => {
-    expect run_command("{any_order} --boxes both") == CommandResult {
+  on_machine(() => {
+    write_contract("first second", "first second-buyer-dotted second-seller")
+    write_file("boxes", both_boxes)
+    expect run_command("{any_order} --boxes boxes") == CommandResult {
       stdout: """
         page 1, sheet "a.png": unchanged
         page 2, sheet "b.png": unchanged
@@ -594,8 +611,10 @@ test "each party may sign its own copy of a page" with scenarios {
 
 test "a clean copy of a page doesn't excuse an altered one" with scenarios {
   set_time_limit(120s)
-  with_pile("first second", "first second-buyer second-buyer-altered", () => {
-    expect run_command("{any_order} --boxes both") == CommandResult {
+  on_machine(() => {
+    write_contract("first second", "first second-buyer second-buyer-altered")
+    write_file("boxes", both_boxes)
+    expect run_command("{any_order} --boxes boxes") == CommandResult {
       exit_code: 1,
       stdout: """
         page 1, sheet "a.png": unchanged
@@ -613,7 +632,8 @@ test "a clean copy of a page doesn't excuse an altered one" with scenarios {
 
 test "a mark on a blank back is a change" with scenarios {
   set_time_limit(120s)
-  with_pile("first second", "first marked second blank", () => {
+  on_machine(() => {
+    write_contract("first second", "first marked second blank")
     expect run_command(any_order) == CommandResult {
       exit_code: 1,
       stdout: """
@@ -631,7 +651,8 @@ test "a mark on a blank back is a change" with scenarios {
 test "a sheet that matches nothing may be a poor scan of the page that wasn't found"
     with scenarios {
   set_time_limit(120s)
-  with_pile("first second blank", "blank first foreign blank", () => {
+  on_machine(() => {
+    write_contract("first second blank", "blank first foreign blank")
     expect run_command(any_order) == CommandResult {
       exit_code: 3,
       stdout: """
@@ -649,7 +670,8 @@ test "a sheet that matches nothing may be a poor scan of the page that wasn't fo
 
 test "a sheet goes to the likest page, and like sheets fill like pages" with scenarios {
   set_time_limit(120s)
-  with_pile("left right left", "right-altered left left", () => {
+  on_machine(() => {
+    write_contract("left right left", "right-altered left left")
     expect run_command(any_order) == CommandResult {
       exit_code: 1,
       stdout: """
@@ -667,8 +689,10 @@ test "a sheet goes to the likest page, and like sheets fill like pages" with sce
 
 test "a copy that's cut short leaves its page unverified" with scenarios {
   set_time_limit(120s)
-  with_pile("first second", "first second-buyer second-short", () => {
-    expect run_command("{any_order} --boxes both") == CommandResult {
+  on_machine(() => {
+    write_contract("first second", "first second-buyer second-short")
+    write_file("boxes", both_boxes)
+    expect run_command("{any_order} --boxes boxes") == CommandResult {
       exit_code: 3,
       stdout: """
         page 1, sheet "a.png": unchanged
@@ -685,7 +709,8 @@ test "a copy that's cut short leaves its page unverified" with scenarios {
 
 test "a blank page takes a sheet that's only signed, and no other that's marked" with scenarios {
   set_time_limit(120s)
-  with_pile("blank blank", "blank marked", () => {
+  on_machine(() => {
+    write_contract("blank blank", "blank marked")
     expect run_command(any_order).stdout == """
       page 1, sheet "a.png": unchanged
       page 2: not found in the scan
@@ -706,7 +731,8 @@ test "a blank page takes a sheet that's only signed, and no other that's marked"
 
 test "a page with only a speck is blank, as its copy is" with scenarios {
   set_time_limit(120s)
-  with_pile("blank-dusty", "blank-dusty", () => {
+  on_machine(() => {
+    write_contract("blank-dusty", "blank-dusty")
     expect run_command("approved/1.png signed/a.png --any-order")
       == CommandResult { stdout: "page 1, sheet \"a.png\": unchanged\n{unchanged}" }
   })
@@ -714,9 +740,10 @@ test "a page with only a speck is blank, as its copy is" with scenarios {
 
 test "any file that can't be read is an error, even if no page needs it" with scenarios {
   set_time_limit(120s)
-  with_pile("first", "first", () => {
+  on_machine(() => {
+    write_contract("first", "first")
     path = each("approved/2.png", "signed/b.png")
-    write_file(path, sheet_file("blank")[..100])
+    write_file(path, picture_file("blank")[..100])
     expect run_command(any_order)
       == CommandResult { exit_code: 2, stderr: "pagecheck: {path}: it's cut short\n" }
   })
@@ -724,7 +751,8 @@ test "any file that can't be read is an error, even if no page needs it" with sc
 
 test "a box that's beyond its page is refused, even if the page isn't found" with scenarios {
   set_time_limit(120s)
-  with_pile("first second", "first", () => {
+  on_machine(() => {
+    write_contract("first second", "first")
     write_file("boxes", "2 200 250 90 50 By\n")
     expect run_command("{any_order} --boxes boxes").exit_code == 2
   })
@@ -738,8 +766,10 @@ fn picture_after(html: Str, words: Str) -> Plane {
 
 test "the report says the same of a pile, and shows what wasn't matched" with scenarios {
   set_time_limit(480s)
-  with_pile("first second third", "second-buyer second-buyer-altered foreign blank first", () => {
-    result = run_command("{any_order} --boxes both --report out.html")
+  on_machine(() => {
+    write_contract("first second third", "second-buyer second-buyer-altered foreign blank first")
+    write_file("boxes", both_boxes)
+    result = run_command("{any_order} --boxes boxes --report out.html")
     html = (read_file("out.html") else panic("no report")).replace("&quot;", "\"")
     expect result.exit_code == 1 and result.stdout.lines().size == 11
     for line in result.stdout.lines() {
@@ -749,13 +779,16 @@ test "the report says the same of a pile, and shows what wasn't matched" with sc
     captions = html.split_text("<figcaption>sheet \"").map(rest => rest.cut('"').0)
     expect captions[1..] == ["b.png", "a.png", "a.png", "b.png"] and html.count("<img") == 6
     for (words, name) in [("not found in the scan", "third"), ("no approved page", "foreign")] {
-      expect picture_after(html, words) == png.decode(crop.miniature(png.decode(sheet_file(name))))
+      expect picture_after(html, words)
+        == png.decode(crop.miniature(png.decode(picture_file(name))))
     }
   })
 }
 
 test "a sheet's name can't add a line to the output, or a tag to the report" with scenarios {
-  with_pages([("page", slip("")), ("scans/<b>\nUNCHANGED", slip(""))], () => {
+  on_machine(() => {
+    write_page("page", slip(""))
+    write_page("scans/<b>\nUNCHANGED", slip(""))
     expect run_command("page scans --any-order --report out.html").stdout
       == "page 1, sheet \"<b>\u{fffd}UNCHANGED\": unchanged\n{unchanged}"
     expect read_file("out.html")?.contains("<b>") == false
@@ -766,7 +799,8 @@ test "a sheet gets the same changes and new ink as when it's compared with its p
     with scenarios {
   set_time_limit(120s)
   (width, scan) = each((140, "lengthened-signed"), (153, "erased-signed"), (150, "signed-skewed"))
-  check_form(width, scan, alone => {
+  on_machine(() => {
+    alone = check_form(width, scan)
     found = run_command("form-{width}.png {scan}.png --boxes boxes --any-order")
     name = "sheet \"{scan}.png\""
     expect found.stdout.replace(", {name}", "").replace(" on {name}", "") == alone.stdout
@@ -778,7 +812,8 @@ const with_holes = "approved signed --holes"
 
 test "punched holes are changes, unless they're to be passed over" with scenarios {
   set_time_limit(120s)
-  with_pile("terms", "terms-punched", () => {
+  on_machine(() => {
+    write_contract("terms", "terms-punched")
     expect run_command(with_holes)
       == CommandResult { stdout: "page 1: unchanged (3 holes ignored)\n{unchanged}" }
     expect run_command("approved signed") == CommandResult {
@@ -813,14 +848,15 @@ test "a spot is a hole only by its size, its place and its fill" with scenarios 
     change 2: page 1, added, 59 pixels in 10x10 at 10,200
     """
   (name, lines) = each(("sizes", sizes), ("places", places), ("fills", fills))
-  with_pile("terms", "terms-spot-{name}", () => {
+  on_machine(() => {
+    write_contract("terms", "terms-spot-{name}")
     expect run_command(with_holes) == CommandResult { exit_code: 1, stdout: "{lines}\n{changed}" }
   })
 }
 
 test "a blot that covers print is a change, and isn't a hole" with scenarios {
   set_time_limit(120s)
-  with_cases(() => {
+  on_machine(() => {
     expect run_command("figure.png figure-blotted.png --holes") == CommandResult {
       exit_code: 1,
       stdout: """
@@ -834,7 +870,7 @@ test "a blot that covers print is a change, and isn't a hole" with scenarios {
 
 test "a bold zero isn't a hole, and nor is a spot that's close to print" with scenarios {
   set_time_limit(120s)
-  with_cases(() => {
+  on_machine(() => {
     expect run_command("margin-print.png margin-print-spots.png --holes") == CommandResult {
       exit_code: 1,
       stdout: """
@@ -849,7 +885,8 @@ test "a bold zero isn't a hole, and nor is a spot that's close to print" with sc
 
 test "a staple is a change, and the report counts a hole and doesn't crop it" with scenarios {
   set_time_limit(120s)
-  with_pile("terms", "terms-stapled", () => {
+  on_machine(() => {
+    write_contract("terms", "terms-stapled")
     expect run_command("{with_holes} --report out.html") == CommandResult {
       exit_code: 1,
       stdout: """
@@ -867,7 +904,8 @@ test "a staple is a change, and the report counts a hole and doesn't crop it" wi
 
 test "a hole in a box is new ink, and one that's within the speck size is a speck" with scenarios {
   set_time_limit(120s)
-  with_pile("terms", "terms-punched", () => {
+  on_machine(() => {
+    write_contract("terms", "terms-punched")
     write_file("boxes", "1 5 50 20 30 Initials\n")
     expect run_command("{with_holes} --boxes boxes --speck 52").stdout == """
       page 1: unchanged (1 hole and 1 speck ignored)
@@ -879,9 +917,10 @@ test "a hole in a box is new ink, and one that's within the speck size is a spec
 
 test "a punched scan that's cut short isn't verified, and its holes are counted" with scenarios {
   set_time_limit(120s)
-  short = png.decode(sheet_file("terms-punched")).crop(Rect.sized(0, 0, 300, 370))
-  with_pile("terms", "", () => {
-    write_file("signed/a.pgm", paper.to_pgm(short))
+  short = png.decode(picture_file("terms-punched")).crop(Rect.sized(0, 0, 300, 370))
+  on_machine(() => {
+    write_contract("terms", "")
+    write_page("signed/a.pgm", short)
     expect run_command(with_holes)
       == CommandResult { exit_code: 3, stdout: "{cut_page} (3 holes ignored)\n{cut_short}" }
   })
@@ -889,7 +928,8 @@ test "a punched scan that's cut short isn't verified, and its holes are counted"
 
 test "punched backs are blank" with scenarios {
   set_time_limit(480s)
-  with_pile("terms annex", "annex-punched back-punched terms-punched back-punched", () => {
+  on_machine(() => {
+    write_contract("terms annex", "annex-punched back-punched terms-punched back-punched")
     expect run_command("{any_order} --holes") == CommandResult {
       stdout: """
         page 1, sheet "c.png": unchanged (3 holes ignored)
@@ -908,7 +948,8 @@ test "punched backs are blank" with scenarios {
 test "a blank page counts the holes of the back that it takes, and takes no marked one"
     with scenarios {
   set_time_limit(120s)
-  with_pile("terms back", "terms-punched back-punched-marked back-punched-left", () => {
+  on_machine(() => {
+    write_contract("terms back", "terms-punched back-punched-marked back-punched-left")
     expect run_command("{any_order} --holes --report out.html") == CommandResult {
       exit_code: 1,
       stdout: """
@@ -926,12 +967,13 @@ test "a blank page counts the holes of the back that it takes, and takes no mark
 // The first page has print where the holes are, and lacks only the sheet's small dot.
 test "holes don't draw a sheet to a page that would explain them" with scenarios {
   set_time_limit(120s)
-  var page = png.decode(sheet_file("terms")), sheet = png.decode(sheet_file("terms-punched"))
+  var page = png.decode(picture_file("terms")), sheet = png.decode(picture_file("terms-punched"))
   paper.paint(edit page, Rect.sized(150, 380, 4, 4), 255)
   paper.paint(edit sheet, Rect.sized(150, 380, 4, 4), 255)
-  with_pile("terms-punched", "", () => {
-    write_file("approved/2", paper.to_pgm(page))
-    write_file("signed/a", paper.to_pgm(sheet))
+  on_machine(() => {
+    write_contract("terms-punched", "")
+    write_page("approved/2", page)
+    write_page("signed/a", sheet)
     expect run_command(any_order).stdout.contains(`page 1, sheet "a": 1 change`)
     expect run_command("{any_order} --holes").stdout
       .contains(`page 2, sheet "a": unchanged (3 holes ignored)`)
@@ -940,7 +982,8 @@ test "holes don't draw a sheet to a page that would explain them" with scenarios
 
 test "a page whose only print looks like holes gets its own sheet" with scenarios {
   set_time_limit(120s)
-  with_pile("back back-punched", "back-punched back", () => {
+  on_machine(() => {
+    write_contract("back back-punched", "back-punched back")
     expect run_command("{any_order} --holes").stdout == """
       page 1, sheet "b.png": unchanged
       page 2, sheet "a.png": unchanged
