@@ -31,6 +31,16 @@ pub fn on_machine<E>(scene: fn() fails E) {
   })
 }
 
+// Returns one of the pictures, with black rectangles added. Each is (left, top, width, height).
+pub fn marked(name: Str, marks: [(Int, Int, Size, Size)] = []) -> Plane {
+  var page = png.decode(picture_file(name))
+  for (left, top, width, height) in marks {
+    paper.paint(edit page, Rect.sized(left, top, width, height), 255)
+  }
+
+  page
+}
+
 pub fn write_page(path: Str, page: Plane) { write_file(path, paper.to_pgm(page)) }
 
 // Copies the named pictures to approved/, where they're numbered, and to signed/, where they're
@@ -113,6 +123,21 @@ test "the options set what's ignored" with scenarios {
   })
 }
 
+test "a mark of just the speck's size is ignored, and a larger one isn't" with scenarios {
+  set_time_limit(120s)
+  on_machine(() => {
+    write_page("scan", marked("blank", [(40, 60, 4, 4), (150, 230, 6, 3)]))
+    expect run_command("blank.png scan --speck 16") == CommandResult {
+      exit_code: 1,
+      stdout: """
+        page 1: 1 change (1 speck ignored)
+        change 1: page 1, added, 18 pixels in 6x3 at 150,230
+        {changed}
+        """,
+    }
+  })
+}
+
 test "a file that can't be read gives no verdict" with scenarios {
   on_machine(() => {
     write_page("page", slip("Pay 3"))
@@ -148,6 +173,23 @@ test "folders are paired in order, and a page that has no partner is a change" w
     expect run_command("short whole") == CommandResult {
       exit_code: 1,
       stdout: "page 1: unchanged\npage 2: in the scan, but not approved\n{changed}",
+    }
+  })
+}
+
+test "names sort by number and without regard to case, and hidden files are skipped"
+    with scenarios {
+  set_time_limit(120s)
+  on_machine(() => {
+    write_page("approved/a.pgm", marked("part-1"))
+    write_page("approved/B.pgm", marked("part-2"))
+    write_page("approved/c.pgm", marked("part-3"))
+    write_page("signed/scan-9.pgm", marked("part-1"))
+    write_page("signed/Scan-10.pgm", marked("part-2"))
+    write_file("signed/.hidden", "not a picture")
+    expect run_command("approved signed") == CommandResult {
+      exit_code: 1,
+      stdout: "page 1: unchanged\npage 2: unchanged\npage 3: missing from the scan\n{changed}",
     }
   })
 }
@@ -219,6 +261,18 @@ test "the report never replaces an input, or becomes a page" with scenarios {
     result = run_command("page scans --boxes boxes --report {target}")
     expect result.exit_code == 2 and result.stderr.contains("the report can't replace")
     expect read_file_bytes(target) == before
+  })
+}
+
+test "no report is written in the folder of scans" with scenarios {
+  on_machine(() => {
+    write_contract("part-1", "part-1")
+    expect run_command("approved signed --report signed/report.html") == CommandResult {
+      exit_code: 2,
+      stderr: "pagecheck: the report can't replace signed, or go inside it\n",
+    }
+
+    expect read_file("signed/report.html") is none
   })
 }
 

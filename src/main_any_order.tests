@@ -2,11 +2,13 @@
 import codec
 import server/scenarios { CommandResult, read_file, run_command, write_file }
 import ./crop
-import ./main { any_order, on_machine, picture_file, slip, unchanged, write_contract, write_page }
+import ./main {
+  any_order, marked, on_machine, picture_file, slip, unchanged, write_contract, write_page,
+}
 import ./plane { Plane }
 import ./png
 
-// These boxes are on the picture "second".
+// These boxes are below the text of a second page.
 const buyer_box = "2 20 250 90 50 Buyer\n"
 const both_boxes = "2 20 250 90 50 Buyer\n2 130 250 90 50 Seller\n"
 
@@ -83,6 +85,33 @@ test "a clean copy of a page doesn't excuse an altered one" with scenarios {
         change 1: page 2, sheet "c.png", added, 40 pixels in 10x4 at 150,220
         box "Buyer" on page 2: new ink (120 pixels) on sheet "b.png"
         box "Seller" on page 2: no new ink
+        CHANGED: the scan differs from what was approved
+
+        """,
+    }
+  })
+}
+
+test "equal changes rank by page and then by sheet, and a box names the sheet with most ink"
+    with scenarios {
+  set_time_limit(120s)
+  on_machine(() => {
+    write_contract("part-1 part-2", "")
+    write_page("signed/a.pgm", marked("part-2", [(40, 270, 20, 4), (150, 210, 10, 4)]))
+    write_page("signed/b.pgm", marked("part-1", [(30, 210, 8, 5)]))
+    write_page("signed/c.pgm", marked("part-2", [(40, 270, 30, 4), (90, 210, 5, 8)]))
+    write_file("boxes", buyer_box)
+    expect run_command("{any_order} --boxes boxes") == CommandResult {
+      exit_code: 1,
+      stdout: """
+        page 1, sheet "b.pgm": 1 change
+        page 2, sheet "a.pgm": 1 change
+        page 2, sheet "c.pgm": 1 change
+        the sheets are out of order
+        change 1: page 1, sheet "b.pgm", added, 40 pixels in 8x5 at 30,210
+        change 2: page 2, sheet "a.pgm", added, 40 pixels in 10x4 at 150,210
+        change 3: page 2, sheet "c.pgm", added, 40 pixels in 5x8 at 90,210
+        box "Buyer" on page 2: new ink (120 pixels) on sheet "c.pgm"
         CHANGED: the scan differs from what was approved
 
         """,
@@ -239,8 +268,7 @@ test "the report says the same of a pile, and shows what wasn't matched" with sc
     captions = html.split_text("<figcaption>sheet \"").map(rest => rest.cut('"').0)
     expect captions[1..] == ["b.png", "a.png", "a.png", "b.png"] and html.count("<img") == 6
     for (words, name) in [("not found in the scan", "third"), ("no approved page", "foreign")] {
-      expect picture_after(html, words)
-        == png.decode(crop.miniature(png.decode(picture_file(name))))
+      expect picture_after(html, words) == png.decode(crop.miniature(marked(name)))
     }
   })
 }

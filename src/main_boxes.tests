@@ -1,7 +1,7 @@
 // Runs the command on pages with signature boxes.
 import server/scenarios { CommandResult, run_command, write_file }
 import /test/paper { Printer }
-import ./main { changed, on_machine, slip, unchanged, with_dot, write_page }
+import ./main { changed, marked, on_machine, slip, unchanged, with_dot, write_contract, write_page }
 import ./plane { Plane, Rect }
 
 test "each signature box is reported" with scenarios {
@@ -193,5 +193,72 @@ test "a sheet gets the same changes and new ink as when it's compared with its p
     name = "sheet \"{scan}.png\""
     expect found.stdout.replace(", {name}", "").replace(" on {name}", "") == alone.stdout
     expect found.exit_code == alone.exit_code
+  })
+}
+
+test "a box that's one pixel too far to the right is refused" with scenarios {
+  on_machine(() => {
+    write_file("boxes", "1 151 250 90 50 Buyer\n")
+    expect run_command("part-1.png part-1.png --boxes boxes") == CommandResult {
+      exit_code: 2,
+      stderr: "pagecheck: the box \"Buyer\" goes beyond the edge of page 1\n",
+    }
+  })
+}
+
+test "boxes are listed in their file's order, after the changes of all pages" with scenarios {
+  set_time_limit(120s)
+  on_machine(() => {
+    write_contract("part-1 part-2", "")
+    write_page("signed/1", marked("part-1", [(150, 210, 10, 4)]))
+    write_page("signed/2", marked("part-2", [(30, 210, 8, 5), (40, 270, 30, 4), (150, 210, 12, 6)]))
+    write_page("signed/3", marked("part-3"))
+    write_file(
+      "boxes",
+      """
+        # last page first
+        2 20 250 90 50 Buyer
+
+        1 20 250 90 50 Initials
+        2 130 250 90 50 The Seller
+
+        """,
+    )
+
+    expect run_command("approved signed --boxes boxes") == CommandResult {
+      exit_code: 1,
+      stdout: """
+        page 1: 1 change
+        page 2: 2 changes
+        page 3: in the scan, but not approved
+        change 1: page 2, added, 72 pixels in 12x6 at 150,210
+        change 2: page 1, added, 40 pixels in 10x4 at 150,210
+        change 3: page 2, added, 40 pixels in 8x5 at 30,210
+        box "Buyer" on page 2: new ink (120 pixels)
+        box "Initials" on page 1: no new ink
+        box "The Seller" on page 2: no new ink
+        {changed}
+        """,
+    }
+  })
+}
+
+test "ink where two boxes overlap counts for both, and what's erased in one is a change"
+    with scenarios {
+  set_time_limit(120s)
+  on_machine(() => {
+    write_page("page", marked("part-1", [(40, 280, 12, 6)]))
+    write_page("scan", marked("part-1", [(105, 255, 20, 4), (170, 285, 10, 4)]))
+    write_file("boxes", "1 20 240 120 60 Buyer\n1 100 240 120 60 Witness\n")
+    expect run_command("page scan --boxes boxes") == CommandResult {
+      exit_code: 1,
+      stdout: """
+        page 1: 1 change
+        change 1: page 1, removed, 72 pixels in 12x6 at 40,280
+        box "Buyer" on page 1: new ink (80 pixels)
+        box "Witness" on page 1: new ink (120 pixels)
+        {changed}
+        """,
+    }
   })
 }

@@ -1,12 +1,10 @@
 // Runs the command on punched sheets.
 import server/scenarios { CommandResult, read_file, run_command, write_file }
-import /test/paper
 import ./main {
-  any_order, changed, cut_page, cut_short, on_machine, picture_file, unchanged, write_contract,
+  any_order, changed, cut_page, cut_short, marked, on_machine, unchanged, write_contract,
   write_page,
 }
 import ./plane { Rect }
-import ./png
 
 const with_holes = "approved signed --holes"
 
@@ -117,7 +115,7 @@ test "a hole in a box is new ink, and one that's within the speck size is a spec
 
 test "a punched scan that's cut short isn't verified, and its holes are counted" with scenarios {
   set_time_limit(120s)
-  short = png.decode(picture_file("terms-punched")).crop(Rect.sized(0, 0, 300, 370))
+  short = marked("terms-punched").crop(Rect.sized(0, 0, 300, 370))
   on_machine(() => {
     write_contract("terms", "")
     write_page("signed/a.pgm", short)
@@ -167,13 +165,11 @@ test "a blank page counts the holes of the back that it takes, and takes no mark
 // The first page has print where the holes are, and lacks only the sheet's small dot.
 test "holes don't draw a sheet to a page that would explain them" with scenarios {
   set_time_limit(120s)
-  var page = png.decode(picture_file("terms")), sheet = png.decode(picture_file("terms-punched"))
-  paper.paint(edit page, Rect.sized(150, 380, 4, 4), 255)
-  paper.paint(edit sheet, Rect.sized(150, 380, 4, 4), 255)
+  dot: (Int, Int, Size, Size) = (150, 380, 4, 4)
   on_machine(() => {
     write_contract("terms-punched", "")
-    write_page("approved/2", page)
-    write_page("signed/a", sheet)
+    write_page("approved/2", marked("terms", [dot]))
+    write_page("signed/a", marked("terms-punched", [dot]))
     expect run_command(any_order).stdout.contains(`page 1, sheet "a": 1 change`)
     expect run_command("{any_order} --holes").stdout
       .contains(`page 2, sheet "a": unchanged (3 holes ignored)`)

@@ -1,6 +1,9 @@
 // Runs the command on scans that are colored, cut short or hard to align.
 import server/scenarios { CommandResult, read_file, run_command, write_file }
-import ./main { changed, cut_page, cut_short, on_machine, unchanged, write_contract }
+import ./main {
+  changed, cut_page, cut_short, marked, on_machine, unchanged, write_contract, write_page,
+}
+import ./plane { Plane, Rect }
 
 test "an untouched schedule of like rows is unchanged" with scenarios {
   set_time_limit(120s)
@@ -53,6 +56,19 @@ test "a page with white space around it is unchanged" with scenarios {
   on_machine(() => {
     expect run_command("prose.png prose-on-glass.png")
       == CommandResult { stdout: "page 1: unchanged\n{unchanged}" }
+  })
+}
+
+test "a change on a sideways scan is placed in the page's own pixels" with scenarios {
+  set_time_limit(120s)
+  sheet = marked("part-1", [(150, 230, 10, 4)])
+  pixels = List.filled_by(320 * 240, i => sheet.at(i / 320, 319 - i % 320))
+  on_machine(() => {
+    write_page("scan", Plane { area: Rect.sized(0, 0, 320, 240), pixels })
+    expect run_command("part-1.png scan") == CommandResult {
+      exit_code: 1,
+      stdout: "page 1: 1 change\nchange 1: page 1, added, 40 pixels in 10x4 at 150,230\n{changed}",
+    }
   })
 }
 
