@@ -103,11 +103,8 @@ fn a_stroke_is_not_taken_for_the_frame(printer: Printer, seed: Int) {
   var sheet = copy form.page
   form.draw(edit sheet, outline, 0)
   form.draw(edit sheet, forged, 255)
-  (code, output) = checks.run(form.page, form.scan(sheet, seed), form.boxes)
-  if code != 1 {
-    Console.print("with the seed {seed}:\n{output}")
-    panic("a redrawn frame passed")
-  }
+  answer = checks.compare(form.page, form.scan(sheet, seed), form.boxes)
+  answer.check(answer.code == 1, "the redrawn frame of seed {seed} to be a change")
 }
 
 // The hairline is four clear pixels above the box, and a thick stroke lies just under its gap.
@@ -120,11 +117,9 @@ fn a_stroke_does_not_bend_a_broken_hairline(printer: Printer, seed: Int) {
   paper.paint(edit sheet, erased, 0)
   paper.paint(edit sheet, Rect.sized(580, box.top + 1, 140, 6), 255)
   scanner = Scanner { ..Scanner.any(seed), wobble: 0.0, blur: 0.7, ink: 235.0 }
-  (_, output) = checks.run(page, scanner.scan(sheet), [box])
-  if not output.starts_with("page 1: 1 change\nchange 1: page 1, removed, ") {
-    Console.print("with the seed {seed}:\n{output}")
-    panic("an erased hairline wasn't reported as removed")
-  }
+  answer = checks.compare(page, scanner.scan(sheet), [box])
+  is_removed = answer.output.starts_with("page 1: 1 change\nchange 1: page 1, removed, ")
+  answer.check(is_removed, "the erased hairline of seed {seed} to be removed")
 }
 
 fn main() {

@@ -1,7 +1,7 @@
 // Runs the built program on a whole contract of letter pages at 300 dpi, each from another scanner.
-import exec
 import io
 import /src/plane { Plane, Rect }
+import ./checks { Answer, Change }
 import ./paper { Printer, Scanner }
 
 // Each of these is one character on the altered page: as it was approved, and as it was signed.
@@ -74,7 +74,6 @@ fn print_page(printer: Printer, kind: Kind, is_altered: Bool) -> Plane {
 }
 
 fn scan_contract(printer: Printer, seed: Int, is_altered: Bool) {
-  io.make_folders("scan", durable: false)
   for index, kind in Kind.all {
     var sheet = print_page(printer, kind, is_altered)
     if kind == :signatures { paper.sign(edit sheet, Rect.sized(410, 610, 680, 180)) }
@@ -82,47 +81,41 @@ fn scan_contract(printer: Printer, seed: Int, is_altered: Bool) {
     scanner.shift = (5.0 * scanner.shift.0, 5.0 * scanner.shift.1)
     if (seed + index) % 3 == 0 { scanner.degrees += 180.0 }
     if (seed + index) % 4 == 0 { scanner.threshold = 115 }
-    io.save("scan/{index + 1}.pgm", paper.to_pgm(scanner.scan(sheet)), durable: false)
+    checks.save_page("scans/{index + 1}.pgm", scanner.scan(sheet))
   }
 }
 
-// Returns the lines that the program printed.
-fn check(expected_code: Int) -> List<Text> {
-  program = Env.get("PROGRAM") else panic("PROGRAM isn't set")
-  result = exec.run("{program} approved scan --boxes boxes --report report.html", timeout: 2m)
-  output = result.unchecked_output.utf8_lossy()
-  Console.print(output)
-  if result.status != :exited(expected_code) { panic("expected exit code {expected_code}") }
-  if not output.contains(`"Buyer" on page 6: new ink`) { panic("the signature wasn't seen") }
-  if not output.contains(`"Seller" on page 6: no new ink`) { panic("an empty box has ink") }
-  output.lines().map(line => copy line)
-}
+fn check_contract(expected_code: Int) -> Answer {
+  answer = checks.run("{checks.program()} approved scans --boxes boxes --report report.html")
+  answer.check(answer.code == expected_code, "the exit code {expected_code}")
+  for line in [`"Buyer" on page 6: new ink`, `"Seller" on page 6: no new ink`] {
+    answer.check(answer.output.contains(line), line)
+  }
 
-// Returns the index of the edit that a line such as "change 1: page 2, … at 460,1520" points to.
-fn edit_at(line: Str) -> Int? {
-  if not line.contains(": page 2, ") { return none }
-  (left, top) = (try line.cut_last(' ').1).cut(',')
-  (x, y) = (try left.to_int(), try (try top).to_int())
-  List.filled_by(edits.size, index => edit_area(index)).find_where(area => area.has(x, y))
+  answer
 }
 
 fn main() {
   printer = Printer.new()
   io.save("boxes", box_list)
-  io.make_folders("approved")
+  checks.make_folders()
   for index, kind in Kind.all {
-    io.save(
-      "approved/{index + 1}.pgm",
-      paper.to_pgm(print_page(printer, kind, false)),
-      durable: false,
-    )
+    checks.save_page("approved/{index + 1}.pgm", print_page(printer, kind, false))
   }
 
   scan_contract(printer, 1, is_altered: false)
-  _ = check(expected_code: 0)
+  _ = check_contract(expected_code: 0)
 
   scan_contract(printer, 2, is_altered: true)
-  changes = check(expected_code: 1).filter(line => line.starts_with("change "))
-  found = Set.of(changes.map(line => edit_at(line) else panic("a false alarm: {line}")))
-  if found.size != edits.size { panic("only {found.size} of {edits.size} edits were found") }
+  answer = check_contract(expected_code: 1)
+  (changes, places) = (answer.changes(), List.filled_by(edits.size, index => edit_area(index)))
+  for Change { page, area, .. } in changes {
+    is_edit = page == 2 and places.any(place => place.has(area.left, area.top))
+    answer.check(is_edit, "no change at {area} on page {page}")
+  }
+
+  for place in places {
+    is_found = changes.any(change => place.has(change.area.left, change.area.top))
+    answer.check(is_found, "a change at {place}")
+  }
 }

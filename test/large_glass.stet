@@ -1,6 +1,4 @@
 // Runs the built program on letter pages at 300 dpi that lie anywhere on a larger, white glass.
-import exec
-import io
 import random
 import /src/plane { Plane, Rect }
 import ./checks { expect_changes }
@@ -71,22 +69,18 @@ fn is_compared_as_usual(printer: Printer, seed: Int) {
 // The pages come in pairs that are nearly alike, so each can be aligned with the other's sheet.
 fn sheets_find_their_pages(printer: Printer) {
   var rng = random.new(1), expected = ""
-  for folder in ["approved", "scans"] { io.make_folders("./{folder}", durable: false) }
+  checks.make_folders()
   for number in 1..=12 {
     var page = print_page(printer, :prose, (number + 1) / 2)
     printer.write(edit page, 300, 3060, "Part {number}")
-    io.save("approved/{number}", paper.to_pgm(page), durable: false)
-    io.save("scans/{number}", paper.to_pgm(on_glass(page, largest_glass, edit rng)), durable: false)
+    checks.save_page("approved/{number}", page)
+    checks.save_page("scans/{number}", on_glass(page, largest_glass, edit rng))
     expected.add("page {number}, sheet \"{number}\": unchanged\n")
   }
 
-  program = Env.get("PROGRAM") else panic("PROGRAM isn't set")
-  result = exec.run("{program} approved scans --any-order", timeout: 5m)
-  output = result.unchecked_output.utf8_lossy()
-  if output != "{expected}UNCHANGED: no changes were found\n" {
-    Console.print(output)
-    panic("a wrong report")
-  }
+  expected.add("UNCHANGED: no changes were found\n")
+  answer = checks.run("{checks.program()} approved scans --any-order", 5m)
+  answer.check(answer.output == expected, expected)
 }
 
 fn main() {

@@ -137,8 +137,8 @@ fn expect_cut_short(printer: Printer, number: Int, kept: Rect, scanner: Scanner)
     pixels: page.crop(kept).pixels,
   }
 
-  (code, output) = checks.run(page, scanner.scan(sheet), [])
-  if code != 3 { panic("page {number} was cut to {kept}, but got: {output}") }
+  answer = checks.compare(page, scanner.scan(sheet))
+  answer.check(answer.code == 3, "page {number} to be cut short at {kept}")
 }
 
 fn a_lone_number_hides_no_cut(printer: Printer) {

@@ -1,9 +1,9 @@
 // Runs the built program on 300 shuffled letter pages at 300 dpi. One is missing, one is altered,
 // and there's a sheet that wasn't approved. Comparing every pair would overrun the time limit.
-import exec
 import io
 import parallel
 import /src/plane { Plane, Rect }
+import ./checks { Answer }
 import ./paper { Printer }
 
 const page_count = 300
@@ -26,7 +26,7 @@ fn sheet_name(page: Int) -> Int { page * 100 % (page_count + 1) }
 
 fn main() {
   printer = Printer.new()
-  for folder in ["approved", "scans"] { io.make_folders("./{folder}", durable: false) }
+  checks.make_folders()
   var expected = ""
   for number in 1..=page_count + 1 {
     var page = Plane.blank(Rect.sized(0, 0, 2550, 3300))
@@ -57,10 +57,6 @@ fn main() {
 
     """)
 
-  program = Env.get("PROGRAM") else panic("PROGRAM isn't set")
-  result = exec.run("{program} approved scans --any-order --report report.html", timeout: 5m)
-  if result.status != :exited(1) or result.unchecked_output.utf8_lossy() != expected {
-    Console.print(result.unchecked_output.utf8_lossy())
-    panic("a wrong report")
-  }
+  answer = checks.run("{checks.program()} approved scans --any-order --report report.html", 5m)
+  answer.check(answer == Answer { code: 1, output: expected }, expected)
 }

@@ -1,9 +1,9 @@
 // Runs the built program with --any-order on contracts whose pages are hard to tell apart, and
 // checks it against a plain version that compares every sheet with every page.
-import exec
 import io
 import random
 import /src/plane { Plane, Rect }
+import ./checks { Change }
 import ./paper { Printer, Scanner }
 
 type Kind =
@@ -83,46 +83,29 @@ fn scan_sheet(printed: Printed, is_punched: Bool, edit rng: random.Rng) -> Plane
   scanner.scan(sheet)
 }
 
-fn box_lines(boxes: [Rect], page: Int) -> Text {
-  boxes.map(box => "{page} {box.left} {box.top} {box.width()} {box.height()} By\n").join("")
-}
-
-// Applies README.md's rule to a line such as "change 1: page 1, added, 9 pixels in 3x3 at 4,5". The
-// line doesn't show a spot's middle, but each that's punched here is solid.
-fn is_hole(line: Str, printed: Plane) -> Bool {
-  [_, _, _, _, kind, count, _, _, size, _, place] = line.words().list() else panic("not a change")
-  words = [count.replace(",", "")]
-    + (size.split('x').list() + place.split(',').list()).map(word => copy word)
-  numbers = words.filter_map(word => word.to_int())
-  [pixels, width, height, left, top] =
-    numbers.map(number => F64(number)) else panic("a change has no size")
+// Applies README.md's rule. A change's line doesn't show a spot's middle, but each that's punched
+// here is solid.
+fn is_hole(change: Change, printed: Plane) -> Bool {
+  (page, area) = (printed.area, change.area)
+  (side, width, height) = (F64(page.short_side()), F64(area.width()), F64(area.height()))
+  reaches = [area.right, area.bottom, page.right - area.left, page.bottom - area.top]
 
   // The tolerance is 1 on these pages.
-  (page, near) = (printed.area, Rect.sized(numbers[3], numbers[4], numbers[1], numbers[2]).grown(2))
-  side = F64(page.short_side())
-  reaches = [left + width, top + height, F64(page.right) - left, F64(page.bottom) - top]
-  kind == "added,"
+  change.kind == "added"
     and [width, height].all(length => side / 50.0 <= length <= side / 25.0)
-    and pixels >= width * height * 3.0 / 5.0
-    and reaches.any(reach => reach <= side / 10.0)
-    and printed.crop(near).pixels.all(ink => ink < 24)
+    and F64(change.pixels) >= width * height * 3.0 / 5.0
+    and reaches.any(reach => F64(reach) <= side / 10.0)
+    and printed.crop(area.grown(2)).pixels.all(ink => ink < 24)
 }
 
 // Compares one sheet with one page alone. Returns none if that page can't take it.
 fn changed_pixels(printed: Printed, page: Int, sheet: Int, is_punched: Bool) -> Int? {
-  io.save("own-boxes", box_lines(printed.boxes, 1), durable: false)
-  program = Env.get("PROGRAM") else panic("PROGRAM isn't set")
-  output = exec.run(
-    "{program} approved/{page} scans/{sheet} --boxes own-boxes",
-    timeout: 2m,
-  ).unchecked_output.utf8_lossy()
-  if not output.starts_with("page 1: ") { panic("the comparison failed") }
-  if output.contains("can't be aligned") { return none }
-  pixels = output.lines().filter(line => line.starts_with("change ")).sum(line => {
-    if is_punched and is_hole(line, printed.page) { return 0 }
-    line.words().list()[5].replace(",", "").to_int() else panic("a change has no size")
-  })
-
+  io.save("own-boxes", checks.box_lines(1, printed.boxes, "By"), durable: false)
+  answer = checks.run("{checks.program()} approved/{page} scans/{sheet} --boxes own-boxes")
+  answer.check(answer.output.starts_with("page 1: "), "a comparison")
+  if answer.output.contains("can't be aligned") { return none }
+  counted = answer.changes().filter(change => not (is_punched and is_hole(change, printed.page)))
+  pixels = counted.sum(change => change.pixels)
   if pixels > 0 and printed.page.pixels.all(ink => ink == 0) { none } else { pixels }
 }
 
@@ -154,29 +137,25 @@ fn check_contract(printer: Printer, seed: Int, is_punched: Bool) {
   // The last few pages weren't approved.
   scans = printed[6..].map(page => scan_sheet(page, is_punched, edit rng))
   pages = printed[..printed.size - 3]
-  for folder in ["approved", "scans"] { io.make_folders("./{folder}", durable: false) }
+  checks.make_folders()
   var all_boxes = ""
   for i, Printed { page, boxes } in pages {
-    io.save("approved/{i + 1}", paper.to_pgm(page), durable: false)
-    all_boxes.add(box_lines(boxes, i + 1))
+    checks.save_page("approved/{i + 1}", page)
+    all_boxes.add(checks.box_lines(i + 1, boxes, "By"))
   }
 
-  for i, scan in scans { io.save("scans/{i}", paper.to_pgm(scan), durable: false) }
+  for i, scan in scans { checks.save_page("scans/{i}", scan) }
   io.save("boxes", all_boxes, durable: false)
-  program = Env.get("PROGRAM") else panic("PROGRAM isn't set")
-  result = if is_punched {
-    exec.run("{program} approved scans --any-order --boxes boxes --holes", timeout: 5m)
+  answer = if is_punched {
+    checks.run("{checks.program()} approved scans --any-order --boxes boxes --holes", 5m)
   } else {
-    exec.run("{program} approved scans --any-order --boxes boxes", timeout: 5m)
+    checks.run("{checks.program()} approved scans --any-order --boxes boxes", 5m)
   }
 
-  output = result.unchecked_output.utf8_lossy()
   for i, page in plain_places(pages, scans.size, is_punched) {
     line: Text = if page == 0 { "sheet \"{i}\": matches no" } else { "page {page}, sheet \"{i}\":" }
-    if not output.lines().any(printed_line => printed_line.starts_with(line)) {
-      Console.print("with the seed {seed}, expected {line}, but got:\n{output}")
-      panic("a sheet went to the wrong page")
-    }
+    is_listed = answer.output.lines().any(printed_line => printed_line.starts_with(line))
+    answer.check(is_listed, "{line} with the seed {seed}")
   }
 }
 
