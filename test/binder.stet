@@ -3,10 +3,10 @@
 import io
 import /src/plane { Plane, Rect }
 import ./checks
+import ./letters { body, letter, print_page }
 import ./paper { Printer, Scanner }
 
 const page_count = 20
-const letter = Rect.sized(0, 0, 2550, 3300)
 
 // Every third sheet is fed upside down, and every fourth is scanned in black and white.
 fn save_punched(name: Int, take sheet: Plane) {
@@ -24,8 +24,7 @@ fn main() {
   var fronts = List<Text>(), backs = List<Text>()
   for index in 1..=page_count + 1 {
     number = min(index, page_count)
-    var page = Plane.blank(letter)
-    printer.write_prose(edit page, Rect.sized(300, 300, 1950, 2300), number)
+    var page = print_page(printer, [:prose(body(2300), number)])
     checks.save_page("approved/{number}", page)
     if number == page_count {
       paper.sign(edit page, Rect.sized(410 + 1000 * (index - number), 2710, 680, 180))

@@ -1,7 +1,8 @@
 // Runs the built program on a whole contract of letter pages at 300 dpi, each from another scanner.
 import io
-import /src/plane { Plane, Rect }
+import /src/plane { Rect }
 import ./checks { Answer, Change }
+import ./letters { Part, body, print_page }
 import ./paper { Printer, Scanner }
 
 // Each of these is one character on the altered page: as it was approved, and as it was signed.
@@ -29,54 +30,33 @@ fn edit_area(index: Int) -> Rect {
 
 const box_list = "6 400 600 700 200 Buyer\n6 1400 600 700 200 Seller\n"
 
-type Kind = prose | figures | nearly_blank | page_number | grid | signatures
-
-fn print_page(printer: Printer, kind: Kind, is_altered: Bool) -> Plane {
-  var page = Plane.blank(Rect.sized(0, 0, 2550, 3300))
-  match kind {
-    :prose => printer.write_prose(edit page, Rect.sized(300, 300, 1950, 2700), 1)
-    :figures => {
-      printer.write_prose(edit page, Rect.sized(300, 300, 1950, 1200), 2)
-      for index, (approved, altered) in edits {
-        Rect { left, top, .. } = edit_area(index)
-        printer.write(edit page, left - 160, top, "USD 12")
-        printer.write(edit page, left, top, if is_altered { altered } else { approved })
-        printer.write(edit page, left + 30, top, "45 net")
-      }
-    }
-    :nearly_blank =>
-      _ = printer.write(edit page, 900, 1600, "This page is intentionally left blank.")
-    :page_number => _ = printer.write(edit page, 1250, 3100, "4")
-    :grid => {
-      paper.paint(edit page, Rect.sized(300, 300, 1950, 90), 45)
-      for i in 0..31 {
-        paper.paint(edit page, Rect.sized(300, 300 + 90 * i, 1950, 2), 255)
-      }
-
-      for i in 0..7 {
-        paper.paint(edit page, Rect.sized(300 + 325 * i, 300, 2, 2700), 255)
-      }
-
-      for i in 0..12 {
-        printer.write(edit page, 320 + i % 6 * 325, 320 + i / 6 * 90, "Item {i * 37}")
-      }
-    }
-    :signatures => {
-      printer.write_prose(edit page, Rect.sized(300, 300, 1950, 120), 3)
-      for left in [300, 1300] {
-        printer.write(edit page, left, 700, "By:")
-        paper.paint(edit page, Rect.sized(left + 100, 740, 700, 2), 255)
-      }
-    }
+fn figures(is_altered: Bool) -> List<Part> {
+  var parts: List<Part> = [:prose(body(1200), 2)]
+  for index, (approved, altered) in edits {
+    Rect { left, top, .. } = edit_area(index)
+    parts.push(:words(left - 160, top, "USD 12"))
+    parts.push(:words(left, top, if is_altered { altered } else { approved }))
+    parts.push(:words(left + 30, top, "45 net"))
   }
 
-  page
+  parts
+}
+
+fn contract(is_altered: Bool) -> List<List<Part>> {
+  [
+    [:prose(body(), 1)],
+    figures(is_altered),
+    [letters.left_blank],
+    [:words(1250, 3100, "4")],
+    [:grid],
+    [:prose(body(120), 3), :signature_lines],
+  ]
 }
 
 fn scan_contract(printer: Printer, seed: Int, is_altered: Bool) {
-  for index, kind in Kind.all {
-    var sheet = print_page(printer, kind, is_altered)
-    if kind == :signatures { paper.sign(edit sheet, Rect.sized(410, 610, 680, 180)) }
+  for index, parts in contract(is_altered) {
+    var sheet = print_page(printer, parts)
+    if parts.has(:signature_lines) { paper.sign(edit sheet, Rect.sized(410, 610, 680, 180)) }
     var scanner = Scanner.any(10 * seed + index)
     scanner.shift = (5.0 * scanner.shift.0, 5.0 * scanner.shift.1)
     if (seed + index) % 3 == 0 { scanner.degrees += 180.0 }
@@ -99,8 +79,8 @@ fn main() {
   printer = Printer.new()
   io.save("boxes", box_list)
   checks.make_folders()
-  for index, kind in Kind.all {
-    checks.save_page("approved/{index + 1}.pgm", print_page(printer, kind, false))
+  for index, parts in contract(is_altered: false) {
+    checks.save_page("approved/{index + 1}.pgm", print_page(printer, parts))
   }
 
   scan_contract(printer, 1, is_altered: false)

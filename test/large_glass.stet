@@ -2,31 +2,24 @@
 import random
 import /src/plane { Plane, Rect }
 import ./checks { expect_changes }
+import ./letters { Part, body, letter, print_page }
 import ./paper { Printer, Scanner, Wave }
-
-const letter = Rect.sized(0, 0, 2550, 3300)
 
 // The page fills five sixths of this.
 const largest_glass = Rect.sized(0, 0, 3060, 3960)
 
-type Kind = prose | short | schedule | title | one_line
-
-fn print_page(printer: Printer, kind: Kind, seed: Int) -> Plane {
-  var page = Plane.blank(letter)
-  match kind {
-    :prose => printer.write_prose(edit page, Rect.sized(300, 300, 1950, 2700), seed)
-    :short => printer.write_prose(edit page, Rect.sized(300, 300, 1950, 400), seed)
-    :schedule => for row in 0..30 {
-      printer.write(edit page, 300, 300 + 80 * row, "{row + 1} Monthly installment      $1,500.00")
-      paper.paint(edit page, Rect.sized(300, 360 + 80 * row, 1950, 4), 255)
-    }
-    :title => _ = printer.write(edit page, 1150, 350, "EXHIBIT A")
-    :one_line => _ = printer.write(edit page, 900, 1600, "This page is intentionally left blank.")
+// The seeds take turns at five kinds of page.
+fn any_page(seed: Int) -> List<Part> {
+  match seed % 5 {
+    0 => [:prose(body(), seed), page_number(seed)]
+    1 => [:prose(body(400), seed), page_number(seed)]
+    2 => [:schedule(30), page_number(seed)]
+    3 => [:words(1150, 350, "EXHIBIT A"), page_number(seed)]
+    else => [letters.left_blank]
   }
-
-  if kind != :one_line { printer.write(edit page, 1260, 3060, "{seed}") }
-  page
 }
+
+fn page_number(number: Int) -> Part { :words(1260, 3060, "{number}") }
 
 // The sheet lies in the middle of the glass, or against its edges.
 fn on_glass(sheet: Plane, glass: Rect, edit rng: random.Rng) -> Plane {
@@ -38,7 +31,7 @@ fn on_glass(sheet: Plane, glass: Rect, edit rng: random.Rng) -> Plane {
 // Half of the sheets have a comma that was added.
 fn is_compared_as_usual(printer: Printer, seed: Int) {
   var rng = random.new(seed)
-  page = print_page(printer, Kind.all[seed % Kind.all.size], seed)
+  page = print_page(printer, any_page(seed))
   var sheet = copy page, places = List<Rect>()
   if seed % 2 == 1 {
     printer.write(edit sheet, 1700, 3060, ",")
@@ -71,8 +64,9 @@ fn sheets_find_their_pages(printer: Printer) {
   var rng = random.new(1), expected = ""
   checks.make_folders()
   for number in 1..=12 {
-    var page = print_page(printer, :prose, (number + 1) / 2)
-    printer.write(edit page, 300, 3060, "Part {number}")
+    pair = (number + 1) / 2
+    footer = Part.words(300, 3060, "Part {number}")
+    page = print_page(printer, [:prose(body(), pair), page_number(pair), footer])
     checks.save_page("approved/{number}", page)
     checks.save_page("scans/{number}", on_glass(page, largest_glass, edit rng))
     expected.add("page {number}, sheet \"{number}\": unchanged\n")

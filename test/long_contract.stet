@@ -4,6 +4,7 @@ import io
 import parallel
 import /src/plane { Plane, Rect }
 import ./checks { Answer }
+import ./letters { body, heading, print_page }
 import ./paper { Printer }
 
 const page_count = 300
@@ -29,9 +30,7 @@ fn main() {
   checks.make_folders()
   var expected = ""
   for number in 1..=page_count + 1 {
-    var page = Plane.blank(Rect.sized(0, 0, 2550, 3300))
-    printer.write(edit page, 1000, 160, "SUPPLY AGREEMENT")
-    printer.write_prose(edit page, Rect.sized(300, 300, 1950, 2700), number)
+    var page = print_page(printer, [heading, :prose(body(), number)])
     if number <= page_count { io.save("approved/{number}", to_pbm(page), durable: false) }
     if number == missing {
       expected.add("page {number}: not found in the scan\n")

@@ -4,9 +4,11 @@ import io
 import random
 import /src/plane { Plane, Rect }
 import ./checks { Change }
+import ./letters { Part, body, heading, print_page }
 import ./paper { Printer, Scanner }
 
-type Kind =
+// How a page is drawn at random. All the copies are of one text.
+type Draw =
   | prose
   | short
   | near_copy
@@ -17,45 +19,28 @@ type Kind =
   | signatures
   | blank
 
-data Printed { page: Plane, boxes: List<Rect> = [] }
-
-// The pages are letter paper at 150 dpi. All the copies are of the first page's text.
-fn print_page(printer: Printer, kind: Kind, edit rng: random.Rng) -> Printed {
-  var page = Plane.blank(Rect.sized(0, 0, 2550, 3300)), boxes = List<Rect>()
-  (text, seed) = (Rect.sized(300, 300, 1950, 2600), 1 + rng.below(1_000_000))
-  match kind {
-    :prose => printer.write_prose(edit page, text, seed)
-    :short => printer.write_prose(edit page, Rect { ..text, bottom: rng.between(360, 1500) }, seed)
-    :near_copy => {
-      printer.write_prose(edit page, text, 0)
-      printer.write(edit page, 300, 2950, "USD {rng.between(1, 4)},500")
-    }
-    :half_copy => {
-      printer.write_prose(edit page, Rect { ..text, bottom: 1600 }, 0)
-      printer.write_prose(edit page, Rect { ..text, top: 1600 }, seed)
-    }
-    :moved_copy => printer.write_prose(edit page, text.moved(rng.below(150), rng.below(150)), 0)
-    :title => _ = printer.write(edit page, 1100, 1500, "Exhibit {rng.between(1, 4)}")
-    :schedule => for row in 0..rng.between(30, 32) {
-      printer.write(edit page, 300, 300 + 80 * row, "{row + 1} Monthly installment      $1,500.00")
-      paper.paint(edit page, Rect.sized(300, 360 + 80 * row, 1950, 4), 255)
-    }
-    :signatures => {
-      printer.write_prose(edit page, Rect { ..text, bottom: 700 }, 1)
-      boxes.push(Rect.sized(150 + 500 * rng.below(2), 500, 400, 300))
-    }
-    :blank => {
-      if rng.chance(0.5) { boxes.push(Rect.sized(150, 500, 900, 600)) }
-      return Printed { page: page.shrunk(2), boxes }
-    }
+fn Draw.parts(self, edit rng: random.Rng) -> List<Part> {
+  (text, seed) = (body(2600), 1 + rng.below(1_000_000))
+  match self {
+    :prose => [:prose(text, seed), heading]
+    :short => [:prose(Rect { ..text, bottom: rng.between(360, 1500) }, seed), heading]
+    :near_copy => [:prose(text, 0), :words(300, 2950, "USD {rng.between(1, 4)},500")]
+    :half_copy => [:prose(body(1300), 0), :prose(Rect { ..text, top: 1600 }, seed), heading]
+    :moved_copy => [:prose(text.moved(rng.below(150), rng.below(150)), 0)]
+    :title => [:words(1100, 1500, "Exhibit {rng.between(1, 4)}")]
+    :schedule => [:schedule(rng.between(30, 32))]
+    :signatures => [:prose(body(400), 1)]
+    :blank => []
   }
-
-  if kind is :prose | :short | :half_copy {
-    printer.write(edit page, 1000, 160, "SUPPLY AGREEMENT")
-  }
-
-  Printed { page: page.shrunk(2), boxes }
 }
+
+fn Draw.boxes(self, edit rng: random.Rng) -> List<Rect> {
+  if self == :signatures { return [Rect.sized(150 + 500 * rng.below(2), 500, 400, 300)] }
+  if self == :blank and rng.chance(0.5) { [Rect.sized(150, 500, 900, 600)] } else { [] }
+}
+
+// The page and its boxes are at 150 dpi.
+data Printed { page: Plane, boxes: List<Rect> }
 
 // The sheet is never blank. It may be signed, marked, mostly erased, skewed or shrunk.
 fn scan_sheet(printed: Printed, is_punched: Bool, edit rng: random.Rng) -> Plane {
@@ -129,9 +114,13 @@ fn plain_places(pages: [Printed], sheet_count: Size, is_punched: Bool) -> List<I
 
 fn check_contract(printer: Printer, seed: Int, is_punched: Bool) {
   var rng = random.new(seed)
-  kinds =
-    Kind.all.list() + List.filled(9, Kind.prose) + List.filled_by(8, _ => Kind.all[rng.below(9)])
-  var printed = kinds.map(kind => print_page(printer, kind, edit rng))
+  draws =
+    Draw.all.list() + List.filled(9, Draw.prose) + List.filled_by(8, _ => Draw.all[rng.below(9)])
+  var printed = draws.map(draw => {
+    page = print_page(printer, draw.parts(edit rng)).shrunk(2)
+    Printed { page, boxes: draw.boxes(edit rng) }
+  })
+
   rng.shuffle(edit printed)
 
   // The last few pages weren't approved.
