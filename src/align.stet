@@ -157,7 +157,7 @@ fn Level.tiles(self) -> List<List<Tile>> {
 // What was found of a tile, and of its quarters if they were looked for.
 data TileFinding { whole: Finding = :blank, quarters: [Finding; 4] = [Finding.blank; 4] }
 
-// The scan is drawn a row of tiles at a time, and only as far as the page has ink in that row.
+// The scan is drawn a row of tiles at a time, and only as far as the page has print in that row.
 fn Level.search_tiles(
   self,
   map: Affine,
@@ -165,9 +165,9 @@ fn Level.search_tiles(
   wants_quarters: Bool,
 ) -> List<TileFinding> {
   findings = parallel.map(tiles, row => {
-    inked = row.filter(tile => patch.total(tile.tallies).has_ink())
-    if inked.is_empty() { return row.map(_ => TileFinding {}) }
-    var part = inked[0].square.union(inked[inked.size - 1].square)
+    contrasting = row.filter(tile => patch.total(tile.tallies).has_contrast())
+    if contrasting.is_empty() { return row.map(_ => TileFinding {}) }
+    var part = contrasting[0].square.union(contrasting[contrasting.size - 1].square)
     if @framed.any(box => box.overlap(part.grown(wave_tile_side)) is not none) {
       part = part.grown(wave_tile_side)  // A quarter may be moved onto the frame.
     }
@@ -187,7 +187,7 @@ fn Level.find_tile(
   wants_quarters: Bool,
 ) -> TileFinding {
   Tile { square, tallies } = tile
-  if not patch.total(tallies).has_ink() { return TileFinding {} }
+  if not patch.total(tallies).has_contrast() { return TileFinding {} }
   if patch.is_ordinary(printed, seen, square, tile_reach, @boxes) {
     (whole, quarters) =
       patch.find_with_quarters(printed, seen, square, tallies, tile_reach, wants_quarters)
@@ -248,8 +248,8 @@ pub fn squares_over(area: Rect, side: Int, step: Int) -> List<Rect> {
 fn Level.landmarks(self) -> List<Rect> {
   squares = squares_over(@area(), landmark_side, landmark_side / 2)
   printed = @printed(@area().grown(landmark_side))
-  inked = squares.filter(square => Tally.of(printed, square).has_ink())
-  ranked = inked.map(square => (-detail(printed, square), square.top, square.left)).sorted()
+  contrasting = squares.filter(square => Tally.of(printed, square).has_contrast())
+  ranked = contrasting.map(square => (-detail(printed, square), square.top, square.left)).sorted()
   best = ranked.first_items(4 * landmark_count).map(((_, top, left)) => (top, left)).sorted()
   count = min(best.size, landmark_count)
   List.filled_by(count, i => {
@@ -321,16 +321,18 @@ data Attempt { map: Affine, tiles: List<TileFinding> }
 
 fn Attempt.found_count(self) -> Int { @tiles.count(tile => tile.whole is :found(_)) }
 
-// Whether there's nothing to look for, even in the boxes.
-pub fn is_blank(page: Sheet) -> Bool {
+// Whether no tile has the contrast to be looked for, even in the boxes. Such a page may still have
+// a faint tint or solid ink.
+pub fn is_featureless(page: Sheet) -> Bool {
   squares_over(page.area, tile_side, tile_side)
-    .all(square => not Tally.of(page.crop(square), square).has_ink())
+    .all(square => not Tally.of(page.crop(square), square).has_contrast())
 }
 
-// Either the page is blank, or some tile was found and no more were unlike than found.
+// Either the page is featureless, or some tile was found and no more were unlike than found.
 spec fn is_recognized(page: Sheet, tiles: [TileFinding]) -> Bool {
   found = tiles.count(tile => tile.whole is :found(_))
-  is_blank(page) or (found > 0 and 2 * found >= found + tiles.count(tile => tile.whole is :unlike))
+  is_featureless(page)
+    or (found > 0 and 2 * found >= found + tiles.count(tile => tile.whole is :unlike))
 }
 
 // Whether at least half of the tiles that could be compared were found. A tile that was erased has
@@ -339,7 +341,7 @@ spec fn is_recognized(page: Sheet, tiles: [TileFinding]) -> Bool {
 fn Attempt.is_convincing(self, page: Sheet) -> Bool {
   claim result == is_recognized(page, @tiles)
 
-  @found_count() >= max(1, @tiles.count(tile => tile.whole is :unlike)) or is_blank(page)
+  @found_count() >= max(1, @tiles.count(tile => tile.whole is :unlike)) or is_featureless(page)
 }
 
 // Returns how to redraw the scan's source in the page's coordinates, or none if the page can't be

@@ -41,7 +41,7 @@ fn Approved.of(input: Input, page_boxes: [SignatureBox], settings: Settings) -> 
   areas = page_boxes.map(box => box.area)
   page = input.read_page(areas, settings)
   refuse_boxes_beyond(page.sheet.area, page_boxes)
-  content = if align.is_blank(page.fine.picture) {
+  content = if align.is_featureless(page.fine.picture) {
     blank.Content.nothing
   } else {
     blank.content_of(input.read_scan([]), [], settings)

@@ -163,7 +163,7 @@ fn Comparison.with_cut(take self, covered: Coverage, page: Page, boxes: [Rect]) 
   claim result.changes == old @changes and result.box_ink == old @box_ink
 
   area = page.sheet.area
-  is_cut_short = covered.cuts_short(area, align.is_blank(page.fine.picture))
+  is_cut_short = covered.cuts_short(area, align.is_featureless(page.fine.picture))
   cut_boxes = boxes.filter(box => is_cut_short and not covered.shows(box))
   Comparison { ..self, is_cut_short, cut_boxes }
 }
@@ -497,7 +497,7 @@ fn Overlay.compare(
   Differences { counted: differences, insides } = @differences(boxes, limits.tolerance)
   prove every whole: Whole {
     if @shows(whole) and whole.scan == whole.page and whole.unsigned == whole.page {
-      differences.is_blank() and every inside in insides { inside.is_blank() }
+      differences.is_all_zero() and every inside in insides { inside.is_all_zero() }
     }
   } by {
     prove every x: Int, y: Int {

@@ -26,7 +26,7 @@ pub spec fn Comparison.is_clean(self) -> Bool {
 
 spec fn reports_cut(found: Comparison, covered: Coverage, page: Page, boxes: [Rect]) -> Bool {
   area = page.sheet.area
-  found.is_cut_short == covered.cuts_short(area, align.is_blank(page.fine.picture))
+  found.is_cut_short == covered.cuts_short(area, align.is_featureless(page.fine.picture))
     and every box in boxes {
       found.cut_boxes.has(box) == (found.is_cut_short and not covered.shows(box))
     }

@@ -26,20 +26,20 @@ pub fn Coverage.shows(self, part: Rect) -> Bool {
 }
 
 // Returns the most rows and columns that are missing at the middle of one of the page's edges.
-fn Coverage.shortfall(self, page: Rect, is_blank: Bool) -> (Int, Int) {
+fn Coverage.shortfall(self, page: Rect, is_featureless: Bool) -> (Int, Int) {
   middle = warp.center_of(page)
   (top, bottom) = (@beyond(middle.x, F64(page.top)), @beyond(middle.x, F64(page.bottom)))
   (left, right) = (@beyond(F64(page.left), middle.y), @beyond(F64(page.right), middle.y))
 
-  // Nothing shows where a blank page lies in its scan, so all that's missing may be at one end.
-  if is_blank { return (warp.whole(top + bottom), warp.whole(left + right)) }
+  // Nothing shows where such a page lies in its scan, so all that's missing may be at one end.
+  if is_featureless { return (warp.whole(top + bottom), warp.whole(left + right)) }
   (warp.whole(max(top, bottom)), warp.whole(max(left, right)))
 }
 
-pub fn Coverage.cuts_short(self, page: Rect, is_blank: Bool) -> Bool {
-  spec missing = @shortfall(page, is_blank)
+pub fn Coverage.cuts_short(self, page: Rect, is_featureless: Bool) -> Bool {
+  spec missing = @shortfall(page, is_featureless)
   claim result == (missing.0 > page.height() / 20 or missing.1 > page.width() / 20)
 
-  (rows, columns) = @shortfall(page, is_blank)
+  (rows, columns) = @shortfall(page, is_featureless)
   margin_divisor * rows > page.height() or margin_divisor * columns > page.width()
 }

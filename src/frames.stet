@@ -25,6 +25,7 @@ pub fn Frame.around(box: Rect, margin: Size, page: Sheet, boxes: [Rect]) -> Fram
 
 pub fn Frame.area(self) -> Rect { @print.area }
 
+// Whether any pixel is dark enough to count as a difference.
 simd fn has_ink(picture: Plane) -> Bool { picture.pixels.any(ink => ink >= difference.least_ink) }
 
 // A short stretch of a box's edge, which has no thickness, and the step that leads out of the box.

@@ -107,7 +107,7 @@ pub fn group(differences: Sheet, cell_side: Int) -> List<Mark> {
     total_in(result, kind) == count_in(differences, differences.area, kind)
   }
 
-  claim if differences.is_blank() { result.is_empty() }
+  claim if differences.is_all_zero() { result.is_empty() }
 
   // A blot is never split into specks, wherever it falls on the cells.
   claim every patch: Rect {
@@ -242,7 +242,7 @@ fn marks_by_cell(differences: Sheet, cell_side: Int) -> Map<Cell, Mark> {
 
   claim counts_rows(result, differences, cell_side, area.bottom)
   claim shows_rows(result, differences, cell_side, area.bottom)
-  claim if differences.is_blank() { result.is_empty() }
+  claim if differences.is_all_zero() { result.is_empty() }
 
   var cells = Map<Cell, Mark>()
   for row in 0..differences.runs.size {

@@ -4,7 +4,8 @@ import ./costs { Block, Costs, block }
 import ./plane { Plane, Rect }
 import ./warp { Point }
 
-// A square with less contrast than this is blank. It's low because shrinking makes text pale.
+// A square with less contrast than this has nothing to look for, even if it's solid ink. It's low
+// because shrinking makes text pale.
 const least_contrast = 16
 
 // The least correlation of a square with its own scan. Unrelated text seldom reaches it.
@@ -31,9 +32,9 @@ pub data Match { center: Point, shift: Point, x_certainty: Certainty, y_certaint
 pub fn Match.destination(self) -> Point { @center.plus(@shift) }
 
 pub type Finding =
-  | blank           // The approved square has no ink.
-  | erased          // Nothing fits, and the scan has no ink near it.
-  | unlike          // Both have ink, but nothing fits.
+  | blank           // The approved square has no contrast.
+  | erased          // Nothing fits, and the scan has no contrast near it.
+  | unlike          // Both have contrast, but nothing fits.
   | covered(Match)  // Its ink is there, but under so much more that it could be another page's.
   | found(Match)
 
@@ -50,7 +51,7 @@ pub data Tally {
   darkest: u8 = 0,
 }
 
-pub fn Tally.has_ink(self) -> Bool { Int(@darkest) - Int(@lightest) >= least_contrast }
+pub fn Tally.has_contrast(self) -> Bool { Int(@darkest) - Int(@lightest) >= least_contrast }
 
 fn Tally.plus(self, other: Tally) -> Tally {
   Tally {
@@ -126,13 +127,13 @@ pub fn map_quarters<T: Plain>(square: Rect, f: fn(Rect) -> T) -> [T; 4] {
   [f(first), f(second), f(third), f(fourth)]
 }
 
-simd fn has_ink(picture: Plane) -> Bool {
+simd fn has_contrast(picture: Plane) -> Bool {
   var lightest = u8(255), darkest = u8(0)
   for pixel in picture.pixels {
     (lightest, darkest) = (min(lightest, pixel), max(darkest, pixel))
   }
 
-  Tally { lightest, darkest }.has_ink()
+  Tally { lightest, darkest }.has_contrast()
 }
 
 // Tries every shift of up to `reach` pixels, and refines the best to a fraction of a pixel. The
@@ -149,7 +150,7 @@ pub fn find(
   require square.width() == square.height(), square.width() % block == 0, reach >= 1
 
   patch = approved.crop(square)
-  if not has_ink(patch) { return :blank }
+  if not has_contrast(patch) { return :blank }
   window = scan.crop(square.grown(reach))
   ceiling = ceiling_over(square, approved, boxes)
   shifts = Costs.capped(patch, ceiling, window, reach)
@@ -160,7 +161,8 @@ pub fn find(
     return :found(best)
   }
 
-  if has_ink(window) and has_ink(capped(window, ceiling_over(window.area, approved, boxes))) {
+  if has_contrast(window)
+      and has_contrast(capped(window, ceiling_over(window.area, approved, boxes))) {
     :unlike
   } else {
     :erased
@@ -226,14 +228,18 @@ fn costs_of_two(
 }
 
 fn judge(scan: Plane, square: Rect, ours: Tally, shifts: Costs) -> Finding {
-  if not ours.has_ink() { return :blank }
+  if not ours.has_contrast() { return :blank }
   (x, y) = shifts.best()
   theirs = Tally.of(scan, square.moved(x, y))
   if match_at(square, shifts, x, y, ours, theirs, usual_correlation) is some(best) {
     return :found(best)
   }
 
-  if theirs.has_ink() or has_ink(scan.crop(square.grown(shifts.reach))) { :unlike } else { :erased }
+  if theirs.has_contrast() or has_contrast(scan.crop(square.grown(shifts.reach))) {
+    :unlike
+  } else {
+    :erased
+  }
 }
 
 // Returns none unless the square is like the scan at its best shift, which is (`x`, `y`).

@@ -107,7 +107,7 @@ type Trial = (Int, Int, Int, Int)
 // Works on one pixel at a time, and shares no sums with the others.
 fn plain_find(approved: Plane, scan: Plane, area: Rect, reach: Int, boxes: [Rect] = []) -> Finding {
   ours = approved.crop(area).pixels
-  if not plain_has_ink(ours) { return :blank }
+  if not plain_has_contrast(ours) { return :blank }
 
   var tried = List<Trial>()
   for y in -reach..=reach {
@@ -125,8 +125,8 @@ fn plain_find(approved: Plane, scan: Plane, area: Rect, reach: Int, boxes: [Rect
   theirs = plain_seen(approved, scan, area, x, y, boxes)
   (our_part, their_part) = (plain_covariance(ours, ours), plain_covariance(theirs, theirs))
   if plain_covariance(ours, theirs) <= 0.8 * (our_part * their_part).sqrt() {
-    if not plain_has_ink(scan.crop(area.grown(reach)).pixels) { return :erased }
-    is_inked = plain_has_ink(plain_seen(approved, scan, area.grown(reach), 0, 0, boxes))
+    if not plain_has_contrast(scan.crop(area.grown(reach)).pixels) { return :erased }
+    is_inked = plain_has_contrast(plain_seen(approved, scan, area.grown(reach), 0, 0, boxes))
     return if is_inked { :unlike } else { :erased }
   }
 
@@ -160,7 +160,7 @@ fn plain_rivals(tried: [Trial], best: Int, step: Int, worse: Int, reach: Int) ->
   tried.filter(other => other.0 < worse + if reach <= 5 { whole_pixel / 3 } else { 0 })
 }
 
-fn plain_has_ink(pixels: [u8]) -> Bool { (pixels.max() else 0) - (pixels.min() else 0) >= 16 }
+fn plain_has_contrast(pixels: [u8]) -> Bool { (pixels.max() else 0) - (pixels.min() else 0) >= 16 }
 
 // Returns the scan's pixels at a shift, with no more ink in the boxes than the page has.
 fn plain_seen(approved: Plane, scan: Plane, area: Rect, x: Int, y: Int, boxes: [Rect]) -> List<u8> {

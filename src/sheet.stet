@@ -17,13 +17,13 @@ fn Run.matches(self, left: Int, row: [u8]) -> Bool {
   claim result == every x in left..left + row.size { @at(x) == row[x - left] }
 
   (start, end) = (max(@left, left), min(@right(), left + row.size))
-  if start >= end { return is_blank(row) }
-  is_blank(row[..start - left])
-    and is_blank(row[end - left..])
+  if start >= end { return are_all_zero(row) }
+  are_all_zero(row[..start - left])
+    and are_all_zero(row[end - left..])
     and row[start - left..end - left] == @pixels[start - @left..end - @left]
 }
 
-simd fn is_blank(pixels: [u8]) -> Bool { pixels.all(pixel => pixel == 0) }
+simd fn are_all_zero(pixels: [u8]) -> Bool { pixels.all(pixel => pixel == 0) }
 
 // Trims a row that begins at the column `left`.
 pub fn Run.of(left: Int, row: [u8]) -> Run {
@@ -97,7 +97,7 @@ pub spec fn Sheet.shade(self, x: Int, y: Int) -> u8 {
   if @area.left <= x < @area.right and @area.top <= y < @area.bottom { @at(x, y) } else { 0 }
 }
 
-pub spec fn Sheet.is_blank(self) -> Bool {
+pub spec fn Sheet.is_all_zero(self) -> Bool {
   every x: Int, y: Int { @at(x, y) == 0 }
 }
 

@@ -88,7 +88,7 @@ spec fn adds_pixels(
       }
     })
     and (every cell: Cell { covers(after.get(cell), before.get(cell)) })
-    and (after.size == before.size or not differences.is_blank())
+    and (after.size == before.size or not differences.is_all_zero())
 }
 
 spec fn adds_piece(
@@ -186,7 +186,7 @@ proof fn marked_stretch(
 
   require side >= 1, 0 <= column <= Int.max_value(), edge <= left <= right <= edge + side
   require adds_pixels(first, before, differences, row, side, left)
-  require adds_piece(before, after, (column, row / side), piece), not differences.is_blank()
+  require adds_piece(before, after, (column, row / side), piece), not differences.is_all_zero()
   require every kind: Differing {
     piece.count(kind) == count_along(differences, left, right, y, kind)
   }
