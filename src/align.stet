@@ -12,7 +12,7 @@ import ./patch { Finding, Match, Tally }
 import ./plane { Plane, Rect }
 import ./prepare { Page, Scan, Small, nominal_scale }
 import ./repeats
-import ./sheet { Sheet }
+import ./sparse { SparsePlane }
 import ./view { View }
 import ./warp { Affine, Point }
 import ./wobble { Wobble }
@@ -45,7 +45,7 @@ pub type BoxPrint = ignored | followed
 // Both pictures, shrunk to about the same size, with the signature boxes in the small page's
 // pixels.
 type Level {
-  page: read Small<Sheet>,
+  page: read Small<SparsePlane>,
   scan: read Small<Plane>,
   boxes: List<Rect>,
   box_print: BoxPrint,
@@ -55,7 +55,7 @@ type Level {
 
 // The boxes get a margin in this level's pixels.
 fn Level.of(
-  page: Small<Sheet>,
+  page: Small<SparsePlane>,
   scan: Small<Plane>,
   boxes: [Rect],
   margin: Size,
@@ -323,13 +323,13 @@ fn Attempt.found_count(self) -> Int { @tiles.count(tile => tile.whole is :found(
 
 // Whether no tile has the contrast to be looked for, even in the boxes. Such a page may still have
 // a faint tint or solid ink.
-pub fn is_featureless(page: Sheet) -> Bool {
+pub fn is_featureless(page: SparsePlane) -> Bool {
   squares_over(page.area, tile_side, tile_side)
     .all(square => not Tally.of(page.crop(square), square).has_contrast())
 }
 
 // Either the page is featureless, or some tile was found and no more were unlike than found.
-spec fn is_recognized(page: Sheet, tiles: [TileFinding]) -> Bool {
+spec fn is_recognized(page: SparsePlane, tiles: [TileFinding]) -> Bool {
   found = tiles.count(tile => tile.whole is :found(_))
   is_featureless(page)
     or (found > 0 and 2 * found >= found + tiles.count(tile => tile.whole is :unlike))
@@ -338,7 +338,7 @@ spec fn is_recognized(page: Sheet, tiles: [TileFinding]) -> Bool {
 // Whether at least half of the tiles that could be compared were found. A tile that was erased has
 // no say, so that a page that lost most of its text is still aligned, and the loss is shown. Nor
 // has one that's covered by a signature.
-fn Attempt.is_convincing(self, page: Sheet) -> Bool {
+fn Attempt.is_convincing(self, page: SparsePlane) -> Bool {
   claim result == is_recognized(page, @tiles)
 
   @found_count() >= max(1, @tiles.count(tile => tile.whole is :unlike)) or is_featureless(page)
@@ -348,16 +348,16 @@ fn Attempt.is_convincing(self, page: Sheet) -> Bool {
 // found in it. The view covers the whole page and the whole scan, so that no ink is cut off.
 pub fn align(page: Page, scan: Scan, boxes: [Rect] = [], box_print: BoxPrint = :ignored) -> View? {
   // No part of the page is left out of the comparison.
-  claim if result is some(view) { view.area.covers(page.sheet.area) }
+  claim if result is some(view) { view.area.covers(page.picture.area) }
 
-  if placements(page.sheet.area, scan.area).is_empty() { return none }
+  if placements(page.picture.area, scan.area).is_empty() { return none }
 
   coarse = Level.coarse(page, scan, boxes, box_print)
   fine = Level.fine(page, scan, boxes, box_print)
-  chosen = try best_at_any_scale(coarse, fine, page.sheet.area, scan.area)
+  chosen = try best_at_any_scale(coarse, fine, page.picture.area, scan.area)
   most_wobble = tile_reach * fine.page.factor
   View {
-    area: page.sheet.area.union(chosen.map.inverse().bounds(scan.area)).grown(most_wobble),
+    area: page.picture.area.union(chosen.map.inverse().bounds(scan.area)).grown(most_wobble),
     map: Affine.scaling(1.0 / F64(scan.factor)).after(chosen.map),
     wobble: fine.wobble(chosen.tiles),
   }

@@ -4,7 +4,7 @@ part of align
 // Returns the print that's so close to each box that it's ignored along with the box's own.
 pub fn frames_of(page: Page, boxes: [Rect]) -> List<Frame> {
   margin = (2 * ink_spread + tile_reach) * page.fine.factor
-  boxes.filter_map(box => Frame.around(box, margin, page.sheet, boxes))
+  boxes.filter_map(box => Frame.around(box, margin, page.picture, boxes))
 }
 
 // Returns how far across and down a square has to move to be centered on the edges of a framed

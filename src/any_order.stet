@@ -40,7 +40,7 @@ data Approved {
 fn Approved.of(input: Input, page_boxes: [SignatureBox], settings: Settings) -> Approved {
   areas = page_boxes.map(box => box.area)
   page = input.read_page(areas, settings)
-  refuse_boxes_beyond(page.sheet.area, page_boxes)
+  refuse_boxes_beyond(page.picture.area, page_boxes)
   content = if align.is_featureless(page.fine.picture) {
     blank.Content.nothing
   } else {
@@ -48,7 +48,7 @@ fn Approved.of(input: Input, page_boxes: [SignatureBox], settings: Settings) -> 
   }
 
   outline = Outline.of(page, areas, settings).map(made => Frozen.of(made))
-  Approved { input, areas, width: page.sheet.area.short_side(), content, outline }
+  Approved { input, areas, width: page.picture.area.short_side(), content, outline }
 }
 
 fn Approved.is_blank(self) -> Bool { @content == :nothing }

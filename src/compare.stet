@@ -12,7 +12,7 @@ import ./marks { Mark }
 import ./picture
 import ./plane { Plane, Rect }
 import ./prepare { Page, RawScan, Scan }
-import ./sheet { Run, Sheet }
+import ./sparse { Run, SparsePlane }
 import ./view { View }
 import ./warp { Affine }
 
@@ -111,47 +111,47 @@ fn compare_whitened(
   // Any others are compared only if they can be aligned.
   claim if not are_identical(page, scan) {
     (result is none)
-      == (settle(page, scan, original, boxes, limits_for(page.sheet.area, settings).tolerance)
+      == (settle(page, scan, original, boxes, limits_for(page.picture.area, settings).tolerance)
         is none)
   }
 
   // Their changes are reported, and a box excuses nothing that's beyond the tolerance from it. If
   // the print is in place, it excuses nothing outside it at all.
   claim if not are_identical(page, scan) {
-    allowed = limits_for(page.sheet.area, settings)
+    allowed = limits_for(page.picture.area, settings)
     if settle(page, scan, original, boxes, allowed.tolerance) is some((settled, view)) {
       differences =
-        Overlay { page: page.sheet, scan: settled, view }.differences(boxes, allowed.tolerance)
-      rim = if has_all_print(page.sheet, scan, boxes) { 0 } else { allowed.tolerance }
+        Overlay { page: page.picture, scan: settled, view }.differences(boxes, allowed.tolerance)
+      rim = if has_all_print(page.picture, scan, boxes) { 0 } else { allowed.tolerance }
       result is some(found)
         and reports_changes(found, differences.counted, boxes, allowed, rim)
-        and may_pass_over(found.holes, page.sheet, differences.counted, allowed)
+        and may_pass_over(found.holes, page.picture, differences.counted, allowed)
         and reports_box_ink(found.box_ink, differences.insides, boxes, allowed, rim)
     }
   }
 
   // What the scan lacks is judged by the same alignment.
   claim if not are_identical(page, scan) {
-    tolerance = limits_for(page.sheet.area, settings).tolerance
+    tolerance = limits_for(page.picture.area, settings).tolerance
     if settle(page, scan, original, boxes, tolerance) is some((settled, view)) {
       result is some(found) and reports_cut(found, coverage_of(settled, view), page, boxes)
     }
   }
 
   // These need no search, which may find nothing to hold on to in a pattern or a faint page.
-  if scan.factor == 1 and page.sheet.has_same_pixels(scan.source) {
+  if scan.factor == 1 and page.picture.has_same_pixels(scan.source) {
     return Comparison { changes: [], speck_count: 0, box_ink: List.filled(boxes.size, 0) }
   }
 
-  limits = limits_for(page.sheet.area, settings)
-  spill = if boxes.is_empty() or is_in_place(page.sheet, scan, boxes) {
+  limits = limits_for(page.picture.area, settings)
+  spill = if boxes.is_empty() or is_in_place(page.picture, scan, boxes) {
     0
   } else {
     limits.tolerance
   }
 
   (settled, view) = try settle(page, scan, original, boxes, limits.tolerance)
-  found = Overlay { page: page.sheet, scan: settled, view }.compare(
+  found = Overlay { page: page.picture, scan: settled, view }.compare(
     boxes, limits, spill, settings.draws_crops,
   )
 
@@ -162,7 +162,7 @@ fn Comparison.with_cut(take self, covered: Coverage, page: Page, boxes: [Rect]) 
   claim reports_cut(result, covered, page, boxes)
   claim result.changes == old @changes and result.box_ink == old @box_ink
 
-  area = page.sheet.area
+  area = page.picture.area
   is_cut_short = covered.cuts_short(area, align.is_featureless(page.fine.picture))
   cut_boxes = boxes.filter(box => is_cut_short and not covered.shows(box))
   Comparison { ..self, is_cut_short, cut_boxes }
@@ -217,7 +217,7 @@ fn rewhitened(take original: RawScan?, page: Page, places: [Rect]) -> Scan? {
 }
 
 // Whether all the print outside the boxes is exactly where it was, so that nothing has wobbled.
-fn is_in_place(page: Sheet, scan: Scan, boxes: [Rect]) -> Bool {
+fn is_in_place(page: SparsePlane, scan: Scan, boxes: [Rect]) -> Bool {
   claim result == has_all_print(page, scan, boxes)
 
   if page.area != scan.area or page.area != scan.source.area { return false }
@@ -268,8 +268,8 @@ fn lay_over(page: Page, scan: Scan, boxes: [Rect], tolerance: Tolerance) -> View
   // If all the print but the frames is exactly in place, they didn't wobble, and were changed.
   all_frames = align.frames_of(page, boxes)
   if by_the_rest is not none
-      and not is_in_place(page.sheet, scan, boxes)
-      and is_in_place(page.sheet, scan, boxes.list() + all_frames.map(frame => frame.area())) {
+      and not is_in_place(page.picture, scan, boxes)
+      and is_in_place(page.picture, scan, boxes.list() + all_frames.map(frame => frame.area())) {
     return by_the_rest
   }
 
@@ -280,13 +280,13 @@ fn lay_over(page: Page, scan: Scan, boxes: [Rect], tolerance: Tolerance) -> View
 
 // Whether a view has the print in the boxes, and beside them, in place.
 fn fits_boxes(page: Page, scan: Scan, view: View, boxes: [Rect], tolerance: Tolerance) -> Bool {
-  overlay = Overlay { page: page.sheet, scan, view }
+  overlay = Overlay { page: page.picture, scan, view }
   boxes.all(box => overlay.holds_print(box, tolerance))
     and align.frames_of(page, boxes).all(frame => overlay.holds_frame(frame, boxes, tolerance))
 }
 
 // A scan that's laid over its page. It's never redrawn whole, but only where it's looked at.
-data Overlay { page: read Sheet, scan: read Scan, view: read View }
+data Overlay { page: read SparsePlane, scan: read Scan, view: read View }
 
 // Returns the same area of both pictures, which covers `part` and what's needed to judge it.
 fn Overlay.around(self, part: Rect, tolerance: Tolerance) -> (Plane, Plane) {
@@ -300,7 +300,7 @@ fn Overlay.around(self, part: Rect, tolerance: Tolerance) -> (Plane, Plane) {
   (@page.crop(seen.area), seen)
 }
 
-fn Overlay.differences_in(self, box: Rect, tolerance: Tolerance) -> Sheet {
+fn Overlay.differences_in(self, box: Rect, tolerance: Tolerance) -> SparsePlane {
   claim result.area == box
   claim every whole: Whole {
     if @shows(whole) { is_judged(result, whole.page, whole.scan, tolerance) }
@@ -310,7 +310,7 @@ fn Overlay.differences_in(self, box: Rect, tolerance: Tolerance) -> Sheet {
   judge_crops(printed, seen, box, tolerance)
 }
 
-fn judge_crops(printed: Plane, seen: Plane, part: Rect, tolerance: Tolerance) -> Sheet {
+fn judge_crops(printed: Plane, seen: Plane, part: Rect, tolerance: Tolerance) -> SparsePlane {
   claim result.area == part and result.is_tidy()
   claim every page: Plane, scan: Plane {
     if printed.is_crop_of(page) and seen.is_crop_of(scan) {
@@ -340,7 +340,7 @@ fn Overlay.holds_frame(self, frame: Frame, boxes: [Rect], tolerance: Tolerance) 
 const band_height = 96
 
 // Returns the differences that the scan would have if its boxes were as they were approved.
-fn Overlay.unsigned_differences(self, boxes: [Rect], tolerance: Tolerance) -> Sheet {
+fn Overlay.unsigned_differences(self, boxes: [Rect], tolerance: Tolerance) -> SparsePlane {
   claim result.area == @view.area
   claim every whole: Whole {
     if @shows(whole) and whole.has_boxes(boxes) {
@@ -354,7 +354,7 @@ fn Overlay.unsigned_differences(self, boxes: [Rect], tolerance: Tolerance) -> Sh
   })
 
   proof bands_are_stacked(bands, area.height())
-  found = Sheet { area, runs: bands.flatten() }
+  found = SparsePlane { area, runs: bands.flatten() }
   prove every whole: Whole, x: Int, y: Int {
     if @shows(whole) and whole.has_boxes(boxes) and area.has(x, y) {
       found.at(x, y) == difference.kind_at(whole.page, whole.unsigned, x, y, tolerance)
@@ -399,7 +399,7 @@ fn Overlay.judge_band(
     difference.same_or_pale_pixels_agree(whole.page, whole.unsigned, x, y, tolerance)
   }
 
-  columns = inked_part(band, @page, scanned_ink) else return Sheet.blank(band).runs
+  columns = inked_part(band, @page, scanned_ink) else return SparsePlane.blank(band).runs
   part = Rect { ..band, left: columns.left, right: columns.right }
   (printed, seen) = @around(part, tolerance)
   restored = unsigned(printed, seen, boxes)
@@ -415,7 +415,7 @@ fn Overlay.judge_band(
   found.runs
 }
 
-fn inked_part(band: Rect, page: Sheet, scanned_ink: [Rect]) -> Rect? {
+fn inked_part(band: Rect, page: SparsePlane, scanned_ink: [Rect]) -> Rect? {
   claim every x: Int, y: Int {
     if band.has(x, y) and (page.at(x, y) != 0 or scanned_ink.any(place => place.has(x, y))) {
       result is some(part) and part.has(x, y)
@@ -437,7 +437,7 @@ fn inked_part(band: Rect, page: Sheet, scanned_ink: [Rect]) -> Rect? {
 }
 
 // The differences that count against the page, and all those inside each of its boxes.
-data Differences { counted: Sheet, insides: List<Sheet> }
+data Differences { counted: SparsePlane, insides: List<SparsePlane> }
 
 fn Overlay.differences(self, boxes: [Rect], tolerance: Tolerance) -> Differences {
   // Each pixel is judged as it would be in the whole pictures, though most are skipped.
@@ -526,7 +526,7 @@ fn Overlay.compare(
 
 // Returns the marks that are changes or holes, and how many others there are.
 fn changes_in(
-  differences: Sheet,
+  differences: SparsePlane,
   boxes: [Rect],
   limits: Limits,
   spill: Size,
@@ -548,7 +548,7 @@ fn changes_in(
 fn Overlay.set_holes_aside(
   self,
   candidates: [Mark],
-  differences: Sheet,
+  differences: SparsePlane,
   boxes: [Rect],
   limits: Limits,
   spill: Size,
@@ -576,7 +576,7 @@ fn Overlay.set_holes_aside(
 fn Overlay.has_mark_beside_hole(
   self,
   change: Mark,
-  differences: Sheet,
+  differences: SparsePlane,
   boxes: [Rect],
   limits: Limits,
   spill: Size,
@@ -599,7 +599,7 @@ fn apart_from(box: Rect, boxes: [Rect]) -> List<Rect> {
 }
 
 // Leaves out handwriting that may have wobbled in from the `others`.
-fn new_ink_in(inside: Sheet, others: [Rect], limits: Limits, spill: Size) -> Int {
+fn new_ink_in(inside: SparsePlane, others: [Rect], limits: Limits, spill: Size) -> Int {
   claim is_new_ink(result, inside, others, limits, spill)
 
   box_marks = marks.group(inside, limits.cell_side)
@@ -610,7 +610,13 @@ fn new_ink_in(inside: Sheet, others: [Rect], limits: Limits, spill: Size) -> Int
 }
 
 // In a crop, each box shows the differences that are `inside` it.
-fn Overlay.draw(self, place: Rect, differences: Sheet, insides: [Sheet], margin: Size) -> List<u8> {
+fn Overlay.draw(
+  self,
+  place: Rect,
+  differences: SparsePlane,
+  insides: [SparsePlane],
+  margin: Size,
+) -> List<u8> {
   shown = crop.surroundings(place, margin)
   var marked = differences.crop(shown)
   for inside in insides {
@@ -622,7 +628,7 @@ fn Overlay.draw(self, place: Rect, differences: Sheet, insides: [Sheet], margin:
 
 // Whether the mark is only new ink on the rims of boxes. What's written in the boxes has no say in
 // this, or it could excuse a mark beside it.
-fn is_spilled(mark: Mark, differences: Sheet, boxes: [Rect], spill: Size) -> Bool {
+fn is_spilled(mark: Mark, differences: SparsePlane, boxes: [Rect], spill: Size) -> Bool {
   claim result == (mark.removed == 0 and not is_beyond_rims(differences, mark.area, boxes, spill))
 
   if mark.removed > 0 { return false }
@@ -659,7 +665,7 @@ fn unsigned(page: Plane, take scan: Plane, boxes: [Rect]) -> Plane {
   restored
 }
 
-fn copy_removals(insides: [Sheet], edit to: Sheet) {
+fn copy_removals(insides: [SparsePlane], edit to: SparsePlane) {
   claim to.area == old to.area
   claim every x: Int, y: Int {
     to.at(x, y)

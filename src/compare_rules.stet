@@ -3,15 +3,15 @@ part of compare
 
 spec fn are_identical(page: Page, scan: Scan) -> Bool {
   scan.factor == 1
-    and page.sheet.area == scan.source.area
-    and every x: Int, y: Int { page.sheet.at(x, y) == scan.source.at(x, y) }
+    and page.picture.area == scan.source.area
+    and every x: Int, y: Int { page.picture.at(x, y) == scan.source.at(x, y) }
 }
 
 spec fn is_same_once_whitened(page: Page, raw: RawScan) -> Bool {
-  page.sheet.area == raw.picture.area
+  page.picture.area == raw.picture.area
     and not raw.picture.pixels.is_empty()
     and every x: Int, y: Int {
-      page.sheet.at(x, y) == picture.whitened(raw.picture.at(x, y), raw.paper)
+      page.picture.at(x, y) == picture.whitened(raw.picture.at(x, y), raw.paper)
     }
 }
 
@@ -25,7 +25,7 @@ pub spec fn Comparison.is_clean(self) -> Bool {
 }
 
 spec fn reports_cut(found: Comparison, covered: Coverage, page: Page, boxes: [Rect]) -> Bool {
-  area = page.sheet.area
+  area = page.picture.area
   found.is_cut_short == covered.cuts_short(area, align.is_featureless(page.fine.picture))
     and every box in boxes {
       found.cut_boxes.has(box) == (found.is_cut_short and not covered.shows(box))
@@ -33,19 +33,24 @@ spec fn reports_cut(found: Comparison, covered: Coverage, page: Page, boxes: [Re
 }
 
 // Whether the scan is at least as dark as the page, everywhere outside the boxes.
-spec fn has_all_print(page: Sheet, scan: Scan, boxes: [Rect]) -> Bool {
+spec fn has_all_print(page: SparsePlane, scan: Scan, boxes: [Rect]) -> Bool {
   page.area == scan.area
     and page.area == scan.source.area
     and every x: Int, y: Int { has_print_at(page, scan, boxes, x, y) }
 }
 
-spec fn has_print_at(page: Sheet, scan: Scan, boxes: [Rect], x: Int, y: Int) -> Bool {
+spec fn has_print_at(page: SparsePlane, scan: Scan, boxes: [Rect], x: Int, y: Int) -> Bool {
   scan.source.at(x, y) >= page.at(x, y) or boxes.any(box => box.has(x, y))
 }
 
 // Marks are passed over only if the user asked for that. Each has a hole's measures, hides none of
 // the page's print, and is solid in the middle, as few letters are.
-spec fn may_pass_over(punched: [Mark], page: Sheet, differences: Sheet, limits: Limits) -> Bool {
+spec fn may_pass_over(
+  punched: [Mark],
+  page: SparsePlane,
+  differences: SparsePlane,
+  limits: Limits,
+) -> Bool {
   (limits.ignores_holes or punched.is_empty()) and every mark in punched {
     holes.has_hole_measures(mark, page.area)
       and holes.has_no_print_near(mark.area, page, 2 * limits.tolerance)
@@ -56,7 +61,7 @@ spec fn may_pass_over(punched: [Mark], page: Sheet, differences: Sheet, limits: 
 // Each change is either listed, or counted as a hole.
 spec fn reports_changes(
   found: Comparison,
-  differences: Sheet,
+  differences: SparsePlane,
   boxes: [Rect],
   limits: Limits,
   rim: Int,
@@ -68,7 +73,7 @@ spec fn reports_changes(
 // only exception is new ink that's wholly within `rim` pixels of the boxes.
 spec fn takes_in_changes(
   changes: [Mark],
-  differences: Sheet,
+  differences: SparsePlane,
   boxes: [Rect],
   limits: Limits,
   rim: Int,
@@ -84,7 +89,7 @@ spec fn takes_in_changes(
   }
 }
 
-spec fn is_beyond_rims(differences: Sheet, area: Rect, boxes: [Rect], rim: Int) -> Bool {
+spec fn is_beyond_rims(differences: SparsePlane, area: Rect, boxes: [Rect], rim: Int) -> Bool {
   any x: Int, y: Int {
     area.has(x, y) and differences.at(x, y) != 0 and every box in boxes {
       not (box.left - rim <= x < box.right + rim and box.top - rim <= y < box.bottom + rim)
@@ -94,7 +99,7 @@ spec fn is_beyond_rims(differences: Sheet, area: Rect, boxes: [Rect], rim: Int) 
 
 spec fn reports_box_ink(
   box_ink: [Int],
-  insides: [Sheet],
+  insides: [SparsePlane],
   boxes: [Rect],
   limits: Limits,
   rim: Int,
@@ -106,7 +111,13 @@ spec fn reports_box_ink(
 
 // A box has new ink if a small patch has more than a speck of it, and never more than was added.
 // What's wholly on the rims of the `others` is theirs, so a box that has nothing else is empty.
-spec fn is_new_ink(pixels: Int, inside: Sheet, others: [Rect], limits: Limits, rim: Int) -> Bool {
+spec fn is_new_ink(
+  pixels: Int,
+  inside: SparsePlane,
+  others: [Rect],
+  limits: Limits,
+  rim: Int,
+) -> Bool {
   0 <= pixels <= marks.count_in(inside, inside.area, difference.added)
     and (pixels == 0
       or is_beyond_rims(inside, inside.area, others, rim)
@@ -150,7 +161,7 @@ spec fn Whole.kind_at(self, x: Int, y: Int, is_boxed: Bool, tolerance: Tolerance
   if kind == difference.removed { kind } else { 0 }
 }
 
-spec fn is_judged(found: Sheet, page: Plane, scan: Plane, tolerance: Tolerance) -> Bool {
+spec fn is_judged(found: SparsePlane, page: Plane, scan: Plane, tolerance: Tolerance) -> Bool {
   every x: Int, y: Int {
     if found.area.has(x, y) {
       found.at(x, y) == difference.kind_at(page, scan, x, y, tolerance)

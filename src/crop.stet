@@ -42,13 +42,13 @@ fn panels(page: Plane, scan: Plane, differences: Plane, place: Rect, margin: Siz
   (width, height) = (approved.area.width(), approved.area.height())
   step = width + gutter
 
-  var sheet = Plane.blank(Rect.sized(0, 0, 2 * step + width, height))
-  sheet.pixels.fill(gutter_color)
+  var drawn = Plane.blank(Rect.sized(0, 0, 2 * step + width, height))
+  drawn.pixels.fill(gutter_color)
   for y in 0..height {
     for x in 0..width {
-      sheet.set(x, y, gray(approved.at(x, y)))
-      sheet.set(step + x, y, gray(scanned.at(x, y)))
-      sheet.set(2 * step + x, y, gray(max(approved.at(x, y), scanned.at(x, y)) / 4))
+      drawn.set(x, y, gray(approved.at(x, y)))
+      drawn.set(step + x, y, gray(scanned.at(x, y)))
+      drawn.set(2 * step + x, y, gray(max(approved.at(x, y), scanned.at(x, y)) / 4))
     }
   }
 
@@ -63,11 +63,11 @@ fn panels(page: Plane, scan: Plane, differences: Plane, place: Rect, margin: Siz
         kind => if kind == difference.added { added_color } else { removed_color }
       }
 
-      sheet.set(2 * step + (x - view.left) / factor, (y - view.top) / factor, color)
+      drawn.set(2 * step + (x - view.left) / factor, (y - view.top) / factor, color)
     }
   }
 
-  sheet
+  drawn
 }
 
 const max_miniature_side = 480

@@ -11,18 +11,18 @@ fn moved_dot(x: Int) -> (Plane, Plane, Plane) {
 
 test "the approved page is on the left, then the scan, and then the differences" {
   (page, scan, differences) = moved_dot(20)
-  sheet = panels(page, scan, differences, Rect.sized(10, 10, 13, 3), 4)
-  expect sheet.area == Rect.sized(0, 0, 3 * 37 + 2 * gutter, 11)
-  expect [13, 23].map(x => sheet.at(x, 5)) == [gray(255), gray(0)]
-  expect [13, 23].map(x => sheet.at(45 + x, 5)) == [gray(0), gray(255)]
-  expect [10, 13, 23].map(x => sheet.at(90 + x, 5)) == [frame_color, removed_color, added_color]
+  drawn = panels(page, scan, differences, Rect.sized(10, 10, 13, 3), 4)
+  expect drawn.area == Rect.sized(0, 0, 3 * 37 + 2 * gutter, 11)
+  expect [13, 23].map(x => drawn.at(x, 5)) == [gray(255), gray(0)]
+  expect [13, 23].map(x => drawn.at(45 + x, 5)) == [gray(0), gray(255)]
+  expect [10, 13, 23].map(x => drawn.at(90 + x, 5)) == [frame_color, removed_color, added_color]
 }
 
 test "a wide place is shrunk, and keeps its small differences" {
   (page, scan, differences) = moved_dot(4000)
-  sheet = panels(page, scan, differences, Rect.sized(10, 10, 3993, 3), 40)
-  expect sheet.area.width() <= 3 * max_panel_side + 2 * gutter
-  expect sheet.pixels.has(added_color) and sheet.pixels.has(removed_color)
+  drawn = panels(page, scan, differences, Rect.sized(10, 10, 3993, 3), 40)
+  expect drawn.area.width() <= 3 * max_panel_side + 2 * gutter
+  expect drawn.pixels.has(added_color) and drawn.pixels.has(removed_color)
 }
 
 test "a crop is a PNG file" {

@@ -8,7 +8,7 @@ part difference_rule, proofs/difference
 import masks
 import cpu/simd512
 import ./plane { Plane, Rect }
-import ./sheet { Sheet }
+import ./sparse { SparsePlane }
 
 pub const max_tolerance = 16
 
@@ -61,7 +61,7 @@ const block_width = 64
 const block_height = 8
 
 // Returns the differences in a `part` of two pictures.
-pub fn find(approved: Plane, scan: Plane, part: Rect, tolerance: Tolerance) -> Sheet {
+pub fn find(approved: Plane, scan: Plane, part: Rect, tolerance: Tolerance) -> SparsePlane {
   require approved.area == scan.area, approved.area.covers(part.grown(reach(tolerance)))
 
   // Every pixel of the part gets the rule's answer, however many blocks are skipped.
@@ -70,7 +70,7 @@ pub fn find(approved: Plane, scan: Plane, part: Rect, tolerance: Tolerance) -> S
     if part.has(x, y) { result.at(x, y) == kind_at(approved, scan, x, y, tolerance) }
   }
 
-  var differences = Sheet.blank(part)
+  var differences = SparsePlane.blank(part)
   for top in part.top..part.bottom by block_height {
     invariant every x: Int, y: Int {
       if part.has(x, y) and y < top {
@@ -257,7 +257,7 @@ fn examine(
   scan: Plane,
   area: Rect,
   tolerance: Tolerance,
-  edit differences: Sheet,
+  edit differences: SparsePlane,
 ) {
   proved require has_only_differences(differences, approved, scan, tolerance)
   claim differences.area == old differences.area and differences.is_tidy()
@@ -294,7 +294,7 @@ fn examine(
       only_nearby_pixels_count(approved, scan, approved_band, scan_band, x, y, tolerance)
     }
 
-    (start, end) = sheet.extent(kinds, 1)
+    (start, end) = sparse.extent(kinds, 1)
     if start < end { differences.write(area.left + start, y, kinds[start..end]) }
   }
 }

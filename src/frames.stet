@@ -5,7 +5,7 @@
 import math { tau }
 import ./difference { Tolerance }
 import ./plane { Plane, Rect }
-import ./sheet { Sheet }
+import ./sparse { SparsePlane }
 import ./view { View }
 import ./warp { Point }
 import ./wobble { Wobble }
@@ -14,7 +14,7 @@ import ./wobble { Wobble }
 pub type Frame { pub readonly box: Rect, margin: Size, print: Plane }
 
 // Returns none if nothing is printed there.
-pub fn Frame.around(box: Rect, margin: Size, page: Sheet, boxes: [Rect]) -> Frame? {
+pub fn Frame.around(box: Rect, margin: Size, page: SparsePlane, boxes: [Rect]) -> Frame? {
   var print = page.crop(box.grown(margin))
   for other in boxes {
     if other.overlap(print.area) is some(both) { print.paste(Plane.blank(both)) }

@@ -55,12 +55,12 @@ pub type Outline {
 // Returns none if the page has no thumbnail.
 pub fn Outline.of(page: Page, boxes: [Rect], settings: Settings) -> Outline? {
   small = try Thumbnail.of_page(page)
-  (area, page_width) = (small.relief.area, page.sheet.area.short_side())
+  (area, page_width) = (small.relief.area, page.picture.area.short_side())
   shrink = Affine.scaling(F64(thumbnail.width) / F64(page_width))
   places = boxes.map(box => shrink.bounds(box).grown(thumbnail.filter_radius + 1))
   squares = align.squares_over(area, square_side, square_side)
     .filter_map(square => Square.of(small, square, places))
-  limits = compare.limits_for(page.sheet.area, settings)
+  limits = compare.limits_for(page.picture.area, settings)
   Outline { area, squares, most_cells: count_covered(small, places), page_width, limits }
 }
 

@@ -1,6 +1,6 @@
 import /test/paper { Printer }
 import ./prepare { RawScan }
-import ./sheet { Sheet }
+import ./sparse { SparsePlane }
 
 const area = Rect.sized(0, 0, 600, 780)
 
@@ -16,7 +16,8 @@ fn hint_for(
   boxes: [Rect] = [],
   settings: Settings = Settings {},
 ) -> Hint {
-  outline = Outline.of(Page.of(Sheet.of(page)), boxes, settings) else panic("it's large enough")
+  outline =
+    Outline.of(Page.of(SparsePlane.of(page)), boxes, settings) else panic("it's large enough")
   hints(
     [Frozen.of(outline)],
     Thumbnail.of_scan(RawScan { picture: scan }) else panic("it's large enough"),

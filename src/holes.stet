@@ -2,7 +2,7 @@
 import ./difference { Tolerance }
 import ./marks { Mark }
 import ./plane { Plane, Rect }
-import ./sheet { Sheet }
+import ./sparse { SparsePlane }
 
 // A hole's sides, and the margin that it lies in, are these parts of the page's shorter side.
 const least_side_divisor = 50
@@ -28,7 +28,7 @@ pub spec fn has_hole_measures(change: Mark, page: Rect) -> Bool {
 }
 
 // Whether the page has nothing but paper and its grain within `margin` of the area.
-pub spec fn has_no_print_near(area: Rect, page: Sheet, margin: Int) -> Bool {
+pub spec fn has_no_print_near(area: Rect, page: SparsePlane, margin: Int) -> Bool {
   every x: Int, y: Int {
     if area.left - margin <= x < area.right + margin
         and area.top - margin <= y < area.bottom + margin {
@@ -39,7 +39,7 @@ pub spec fn has_no_print_near(area: Rect, page: Sheet, margin: Int) -> Bool {
 
 // Whether each pixel was added that has any part in the area's middle, half as wide and half as
 // high.
-pub spec fn has_added_middle(area: Rect, differences: Sheet) -> Bool {
+pub spec fn has_added_middle(area: Rect, differences: SparsePlane) -> Bool {
   Rect { left, top, right, bottom } = area
   every x: Int, y: Int {
     if 3 * left + right < 4 * (x + 1)
@@ -51,7 +51,12 @@ pub spec fn has_added_middle(area: Rect, differences: Sheet) -> Bool {
   }
 }
 
-pub fn is_hole(change: Mark, page: Sheet, differences: Sheet, tolerance: Tolerance) -> Bool {
+pub fn is_hole(
+  change: Mark,
+  page: SparsePlane,
+  differences: SparsePlane,
+  tolerance: Tolerance,
+) -> Bool {
   spec margin = max(2 * tolerance, 1)
   claim result
     == (has_hole_measures(change, page.area)
@@ -75,7 +80,7 @@ fn middle_of(area: Rect) -> Rect {
   }
 }
 
-fn is_all(picture: Sheet, area: Rect, is_wanted: fn(u8) -> Bool) -> Bool {
+fn is_all(picture: SparsePlane, area: Rect, is_wanted: fn(u8) -> Bool) -> Bool {
   claim result == every x: Int, y: Int {
     if area.has(x, y) { is_wanted(picture.at(x, y)) }
   }
@@ -111,7 +116,7 @@ pub fn measures_like_hole(change: Mark, page: Rect) -> Bool {
 }
 
 // Splits what was added in a part of the scan into the pieces that no ink joins.
-pub fn pieces_in(take scan: Plane, differences: Sheet) -> List<Mark> {
+pub fn pieces_in(take scan: Plane, differences: SparsePlane) -> List<Mark> {
   area = scan.area
   var pieces = List<Mark>()
   for y in area.top..area.bottom {
@@ -126,7 +131,7 @@ pub fn pieces_in(take scan: Plane, differences: Sheet) -> List<Mark> {
 }
 
 // Erases an added pixel and all the ink that's joined to it, and returns the part that was added.
-fn lift_piece(edit scan: Plane, differences: Sheet, left: Int, top: Int) -> Mark {
+fn lift_piece(edit scan: Plane, differences: SparsePlane, left: Int, top: Int) -> Mark {
   var piece = Mark { area: Rect.sized(left, top, 1, 1), added: 0, removed: 0 }
   var to_visit: List<(Int, Int)> = [(left, top)]
   scan.set(left, top, 0)

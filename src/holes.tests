@@ -43,8 +43,8 @@ const spot = solid(10, 100, 10, 8)
 test "on each side, a hole is clear of print by twice the tolerance" {
   (tolerance, gap, shade) = (each(0, 1, 2), each(0..6), each(u8(15), 16))
   (x, y) = each((9 - gap, 104), (20 + gap, 104), (15, 99 - gap), (15, 108 + gap))
-  page = Sheet.of(painted(Rect.sized(x, y, 1, 1), shade))
-  expect is_hole(spot, page, Sheet.of(painted(spot.area, difference.added)), tolerance)
+  page = SparsePlane.of(painted(Rect.sized(x, y, 1, 1), shade))
+  expect is_hole(spot, page, SparsePlane.of(painted(spot.area, difference.added)), tolerance)
     == (shade == 15 or gap >= [1, 2, 4][tolerance])
 }
 
@@ -53,6 +53,6 @@ test "a hole has no gap in its middle, which isn't rounded" {
   (x, y) = (each(11, 12, 17, 18), each(101, 102, 105, 106))
   var differences = painted(spot.area, difference.added)
   differences.set(x, y, 0)
-  expect is_hole(spot, Sheet.blank(upright), Sheet.of(differences), 1)
+  expect is_hole(spot, SparsePlane.blank(upright), SparsePlane.of(differences), 1)
     == (x is 11 | 18 or y is 101 | 106)
 }

@@ -191,7 +191,7 @@ fn check_page(
   page_boxes = all_boxes.filter(box => box.page == index + 1)
   areas = page_boxes.map(box => box.area)
   (page, scan) = read_pictures(approved[index], scans[index], areas, settings)
-  refuse_boxes_beyond(page.sheet.area, page_boxes)
+  refuse_boxes_beyond(page.picture.area, page_boxes)
   :compared(compare.compare(page, scan, areas, settings) else return :unaligned)
 }
 

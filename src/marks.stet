@@ -3,7 +3,7 @@ part proofs/cells, proofs/marks
 
 import ./difference
 import ./plane { Rect }
-import ./sheet { Sheet }
+import ./sparse { SparsePlane }
 
 // The bounds of a group of differing pixels, and how many of them there are of each kind.
 pub data Mark { area: Rect, added: Size, removed: Size }
@@ -32,14 +32,14 @@ pub spec fn Mark.count(self, kind: Differing) -> Int {
 }
 
 // Counts the pixels of one kind in an area.
-pub spec fn count_in(differences: Sheet, area: Rect, kind: Differing) -> Int {
+pub spec fn count_in(differences: SparsePlane, area: Rect, kind: Differing) -> Int {
   claim if result > 0 { differs_in(differences, area) }
 
   count_down(differences, area.left, area.right, area.top, area.bottom, kind)
 }
 
 spec fn count_down(
-  differences: Sheet,
+  differences: SparsePlane,
   left: Int,
   right: Int,
   top: Int,
@@ -58,7 +58,13 @@ spec fn count_down(
     + count_along(differences, left, right, bottom - 1, kind)
 }
 
-spec fn count_along(differences: Sheet, left: Int, right: Int, y: Int, kind: Differing) -> Int {
+spec fn count_along(
+  differences: SparsePlane,
+  left: Int,
+  right: Int,
+  y: Int,
+  kind: Differing,
+) -> Int {
   claim result >= 0
   claim if result > 0 {
     any x in left..right { differences.shade(x, y) == kind }
@@ -82,12 +88,12 @@ pub spec fn is_small(patch: Rect, side: Int) -> Bool {
   patch.right - patch.left <= side and patch.bottom - patch.top <= side
 }
 
-pub spec fn differs_in(differences: Sheet, patch: Rect) -> Bool {
+pub spec fn differs_in(differences: SparsePlane, patch: Rect) -> Bool {
   any x: Int, y: Int { patch.has(x, y) and differences.at(x, y) != 0 }
 }
 
 // Whether the mark surrounds all the differing pixels of a patch, and counts at least as many.
-pub spec fn Mark.takes_in(self, differences: Sheet, patch: Rect) -> Bool {
+pub spec fn Mark.takes_in(self, differences: SparsePlane, patch: Rect) -> Bool {
   (every x: Int, y: Int {
     if patch.has(x, y) and differences.at(x, y) != 0 { @area.has(x, y) }
   }) and every kind: Differing { @count(kind) >= count_in(differences, patch, kind) }
@@ -96,10 +102,10 @@ pub spec fn Mark.takes_in(self, differences: Sheet, patch: Rect) -> Bool {
 // A cell's column and row.
 type Cell = (Int, Int)
 
-// Divides the sheet into square cells, and makes a mark of each group of touching cells that have
+// Divides the area into square cells, and makes a mark of each group of touching cells that have
 // differences. So pixels within `cell_side` of each other always share a mark. The marks are in
 // the order of their top rows.
-pub fn group(differences: Sheet, cell_side: Int) -> List<Mark> {
+pub fn group(differences: SparsePlane, cell_side: Int) -> List<Mark> {
   require cell_side >= 1, differences.area.width() < Int.max_value()
 
   // Together the marks count each differing pixel once, and there's no mark without one.
@@ -233,7 +239,7 @@ fn gather_neighbors(
   }
 }
 
-fn marks_by_cell(differences: Sheet, cell_side: Int) -> Map<Cell, Mark> {
+fn marks_by_cell(differences: SparsePlane, cell_side: Int) -> Map<Cell, Mark> {
   require cell_side >= 1
   spec area = differences.area
   claim every kind: Differing {
@@ -259,7 +265,7 @@ fn marks_by_cell(differences: Sheet, cell_side: Int) -> Map<Cell, Mark> {
   cells
 }
 
-fn add_row(edit cells: Map<Cell, Mark>, differences: Sheet, row: Size, cell_side: Int) {
+fn add_row(edit cells: Map<Cell, Mark>, differences: SparsePlane, row: Size, cell_side: Int) {
   require cell_side >= 1, row < differences.runs.size
   spec y = differences.area.top + row
   claim adds_pixels(old cells, cells, differences, row, cell_side, differences.area.right)

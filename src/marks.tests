@@ -20,7 +20,7 @@ test "every differing pixel is in a mark, and is counted once" (
   cell_side: CellSide,
 ) {
   differences = plotted(dots)
-  marks = group(Sheet.of(differences), cell_side)
+  marks = group(SparsePlane.of(differences), cell_side)
   expect marks.sum(mark => Int(mark.added))
     == differences.pixels.count(pixel => pixel == difference.added)
   expect marks.sum(mark => Int(mark.removed))
@@ -30,7 +30,7 @@ test "every differing pixel is in a mark, and is counted once" (
 
 test "near pixels share a mark, and far ones don't" (first: Dot, second: Dot, cell_side: CellSide) {
   distance = max((first.x - second.x).abs(), (first.y - second.y).abs())
-  marks = group(Sheet.of(plotted([first, second])), cell_side)
+  marks = group(SparsePlane.of(plotted([first, second])), cell_side)
   if distance <= cell_side { expect marks.size == 1 }
   if distance >= 2 * cell_side { expect marks.size == 2 }
 }
@@ -42,7 +42,7 @@ test "a mark has tight bounds and a kind" {
     Dot { x: 20, y: 9, is_added: true },
     Dot { x: 5, y: 20, is_added: false },
   ]
-  marks = group(Sheet.of(plotted(dots)), 3)
+  marks = group(SparsePlane.of(plotted(dots)), 3)
   expect marks[0] == Mark { area: Rect.sized(1, 1, 3, 4), added: 1, removed: 1 }
   expect marks.map(mark => mark.kind()) == [:altered, :added, :removed]
 }

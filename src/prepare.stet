@@ -6,7 +6,7 @@ import parallel
 import ./difference { Tolerance }
 import ./picture { Paper, whitened }
 import ./plane { Factor, Plane, Rect }
-import ./sheet { Run, Sheet }
+import ./sparse { Run, SparsePlane }
 import ./warp
 
 // The long side of the page, roughly, in the copies that are searched.
@@ -52,16 +52,16 @@ fn Copies.blurred(take self) -> Copies {
   }
 }
 
-pub data Page { sheet: Sheet, coarse: Small<Sheet>, fine: Small<Sheet> }
+pub data Page { picture: SparsePlane, coarse: Small<SparsePlane>, fine: Small<SparsePlane> }
 
 pub fn Page.of(
-  take approved: Sheet,
+  take approved: SparsePlane,
   paper: Paper = 0,
   tolerance: Tolerance = difference.max_tolerance,
 ) -> Page {
-  claim result.sheet.area == old approved.area
+  claim result.picture.area == old approved.area
   claim every x: Int, y: Int {
-    result.sheet.at(x, y) == whitened((old approved).at(x, y), paper)
+    result.picture.at(x, y) == whitened((old approved).at(x, y), paper)
   }
 
   area = approved.area
@@ -91,9 +91,9 @@ pub fn Page.of(
 
   soft = copies.blurred()
   Page {
-    sheet: approved,
-    coarse: Small { picture: Sheet.of(soft.coarse.picture), factor: coarse_factor },
-    fine: Small { picture: Sheet.of(soft.fine.picture), factor: fine_factor },
+    picture: approved,
+    coarse: Small { picture: SparsePlane.of(soft.coarse.picture), factor: coarse_factor },
+    fine: Small { picture: SparsePlane.of(soft.fine.picture), factor: fine_factor },
   }
 }
 
@@ -137,7 +137,7 @@ pub data Scan {
 // Returns none if the scan's resolution is too far from the page's.
 pub fn Scan.of(take scan: Plane, page: Page, paper: Paper = 0) -> Scan? {
   // A scan of its page's size is whitened just as the page is, and isn't shrunk.
-  claim if old scan.area == page.sheet.area and page.sheet.area.short_side() > 0 {
+  claim if old scan.area == page.picture.area and page.picture.area.short_side() > 0 {
     result is some(ready) and ready.factor == 1
   }
 
@@ -153,7 +153,7 @@ pub fn Scan.of(take scan: Plane, page: Page, paper: Paper = 0) -> Scan? {
   }
 
   area = scan.area
-  scale = nominal_scale(page.sheet.area, area)
+  scale = nominal_scale(page.picture.area, area)
   if max(scale, 1.0 / scale) > most_resolution_ratio { return none }
 
   coarse_factor = scaled(page.coarse.factor, scale)
@@ -198,7 +198,7 @@ fn ink_bounds(rows: [u8], area: Rect) -> Rect? {
 
   var bounds: Rect? = none
   for y in 0..area.height() {
-    (start, end) = sheet.extent(rows.chunk(y, area.width()), difference.least_ink)
+    (start, end) = sparse.extent(rows.chunk(y, area.width()), difference.least_ink)
     if start < end {
       bounds = Rect.sized(area.left + start, area.top + y, end - start, 1).joined(bounds)
     }

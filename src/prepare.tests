@@ -4,7 +4,7 @@ fn expect_copy(small: Small<Plane>, whitened: Plane, factor: Int) {
   expect small == Small { picture: whitened.shrunk(factor).blurred(), factor }
 }
 
-fn flat(small: Small<Sheet>) -> Small<Plane> {
+fn flat(small: Small<SparsePlane>) -> Small<Plane> {
   Small { picture: small.picture.crop(small.picture.area), factor: small.factor }
 }
 
@@ -22,12 +22,12 @@ test "working in bands gives what whole pictures do" (seed: u32) {
   (height, coarse, fine) = [(300, 1, 1), (1300, 3, 1), (3301, 8, 2), (4500, 11, 3)][rng.below(4)]
   (tint, scale) = (u8(rng.below(89)), rng.between(1, 2))
   var page = any_picture(edit rng, 5, height), scan = any_picture(edit rng, 5 * scale, height)
-  ready = Page.of(Sheet.of(page), tint)
+  ready = Page.of(SparsePlane.of(page), tint)
   scanned = Scan.of(scan, ready, tint) else panic("the resolutions are close")
 
   picture.whiten(edit page.pixels, tint)
   picture.whiten(edit scan.pixels, tint)
-  expect ready.sheet.crop(page.area) == page and scanned.source == scan.shrunk(scale)
+  expect ready.picture.crop(page.area) == page and scanned.source == scan.shrunk(scale)
   for i, pixel in scanned.source.pixels {
     if pixel >= difference.least_ink { expect scanned.inked.any(ink => ink.has(i % 5, i / 5)) }
   }

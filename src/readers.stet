@@ -5,25 +5,25 @@ import ./picture { Tints }
 import ./plane { Plane, Rect }
 import ./prepare { Page, RawScan }
 import ./raster { Canvas }
-import ./sheet { Sheet }
+import ./sparse { SparsePlane }
 
-pub type PageReader { sheet: Sheet, tints: Tints }
+pub type PageReader { picture: SparsePlane, tints: Tints }
 pub type ScanReader { canvas: Canvas, tints: Tints }
 
 // Until the scan is aligned, its boxes are taken to be where the page's are.
 pub fn pair(boxes: [Rect]) -> (PageReader, ScanReader) {
-  (sheet, tints) = (Sheet.blank(Rect.sized(0, 0, 0, 0)), Tints.new(boxes))
-  (PageReader { sheet, tints }, ScanReader { canvas: Canvas.new(), tints })
+  (picture, tints) = (SparsePlane.blank(Rect.sized(0, 0, 0, 0)), Tints.new(boxes))
+  (PageReader { picture, tints }, ScanReader { canvas: Canvas.new(), tints })
 }
 
 pub fn PageReader.add_row(edit self, area: Rect, y: Int, row: [u8]) {
   @tints.add_row(area, y, row)
-  @sheet.add_row(area, y, row)
+  @picture.add_row(area, y, row)
 }
 
 pub fn PageReader.finish(take self, settings: Settings) -> Page {
-  tolerance = compare.limits_for(@sheet.area, settings).tolerance
-  Page.of(take @sheet, @tints.paper(), tolerance)
+  tolerance = compare.limits_for(@picture.area, settings).tolerance
+  Page.of(take @picture, @tints.paper(), tolerance)
 }
 
 pub fn ScanReader.add_row(edit self, area: Rect, y: Int, row: [u8]) {
@@ -51,8 +51,8 @@ pub fn compare_with_itself(picture: Plane, boxes: [Rect], settings: Settings) ->
     }
 
     invariant if row > 0 {
-      page.sheet.area == area and every x: Int, y: Int {
-        if y < row { page.sheet.at(x, y) == picture.at(x, y) }
+      page.picture.area == area and every x: Int, y: Int {
+        if y < row { page.picture.at(x, y) == picture.at(x, y) }
       }
     }
 
@@ -64,7 +64,8 @@ pub fn compare_with_itself(picture: Plane, boxes: [Rect], settings: Settings) ->
 
   // Both readers now hold the picture itself.
   prove raw.picture == picture and raw.paper == page.tints.paper()
-  prove page.sheet.area == area and every x: Int, y: Int { page.sheet.at(x, y) == picture.at(x, y) }
+  prove page.picture.area == area
+    and every x: Int, y: Int { page.picture.at(x, y) == picture.at(x, y) }
 
   compare.compare(page.finish(settings), raw, boxes, settings)
 }

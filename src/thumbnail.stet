@@ -2,7 +2,7 @@
 // so they're filtered out, which leaves a relief that differs wherever the words do.
 import ./plane { Plane, Rect }
 import ./prepare { Page, RawScan, Scan }
-import ./sheet { Sheet }
+import ./sparse { SparsePlane }
 import ./view { View }
 import ./warp { Affine }
 
@@ -35,7 +35,7 @@ pub fn Thumbnail.of_page(page: Page) -> Thumbnail? {
 }
 
 pub fn Thumbnail.of_scan(raw: RawScan) -> Thumbnail? {
-  scan = Scan.of(raw.picture, Page.of(Sheet.blank(raw.picture.area)), raw.paper)
+  scan = Scan.of(raw.picture, Page.of(SparsePlane.blank(raw.picture.area)), raw.paper)
     else panic("a scan fits a page of its own size")
   Thumbnail.of(scan.copies.fine.picture)
 }

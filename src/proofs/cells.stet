@@ -11,7 +11,7 @@ spec fn shows(mark: Mark?, x: Int, y: Int) -> Bool {
 
 // Counts the pixels of a cell that are above `bottom`.
 spec fn count_in_cell(
-  differences: Sheet,
+  differences: SparsePlane,
   cell: Cell,
   side: Int,
   bottom: Int,
@@ -21,7 +21,12 @@ spec fn count_in_cell(
   count_down(differences, left, left + side, top, min(top + side, bottom), kind)
 }
 
-spec fn counts_rows(cells: Map<Cell, Mark>, differences: Sheet, side: Int, bottom: Int) -> Bool {
+spec fn counts_rows(
+  cells: Map<Cell, Mark>,
+  differences: SparsePlane,
+  side: Int,
+  bottom: Int,
+) -> Bool {
   every cell: Cell, kind: Differing {
     count_of(cells.get(cell), kind) == count_in_cell(differences, cell, side, bottom, kind)
   }
@@ -31,7 +36,12 @@ spec fn is_in_cell(area: Rect, cell: Cell, side: Int, x: Int, y: Int) -> Bool {
   0 <= x - area.left - cell.0 * side < side and 0 <= y - area.top - cell.1 * side < side
 }
 
-spec fn shows_rows(cells: Map<Cell, Mark>, differences: Sheet, side: Int, bottom: Int) -> Bool {
+spec fn shows_rows(
+  cells: Map<Cell, Mark>,
+  differences: SparsePlane,
+  side: Int,
+  bottom: Int,
+) -> Bool {
   every cell: Cell, x: Int, y: Int {
     if y < bottom and differences.at(x, y) != 0 and is_in_cell(differences.area, cell, side, x, y) {
       shows(cells.get(cell), x, y)
@@ -45,7 +55,7 @@ spec fn covers(outer: Mark?, inner: Mark?) -> Bool {
 
 // Counts the pixels that a cell has in one row, to the left of `right`.
 spec fn count_in_row(
-  differences: Sheet,
+  differences: SparsePlane,
   cell: Cell,
   row: Size,
   side: Int,
@@ -63,7 +73,7 @@ spec fn count_in_row(
 spec fn adds_pixels(
   before: Map<Cell, Mark>,
   after: Map<Cell, Mark>,
-  differences: Sheet,
+  differences: SparsePlane,
   row: Size,
   side: Int,
   right: Int,
@@ -107,7 +117,7 @@ spec fn adds_piece(
 }
 
 proof fn row_splits(
-  differences: Sheet,
+  differences: SparsePlane,
   left: Int,
   middle: Int,
   right: Int,
@@ -124,7 +134,7 @@ proof fn row_splits(
 }
 
 proof fn blank_end_adds_nothing(
-  differences: Sheet,
+  differences: SparsePlane,
   left: Int,
   middle: Int,
   right: Int,
@@ -141,7 +151,7 @@ proof fn blank_end_adds_nothing(
   }
 }
 
-proof fn count_of_slice(differences: Sheet, pixels: [u8], left: Int, y: Int) {
+proof fn count_of_slice(differences: SparsePlane, pixels: [u8], left: Int, y: Int) {
   require every i, pixel in pixels { pixel == differences.shade(left + i, y) }
   claim every kind: Differing {
     pixels.count_of(kind) == count_along(differences, left, left + pixels.size, y, kind)
@@ -155,7 +165,7 @@ proof fn count_of_slice(differences: Sheet, pixels: [u8], left: Int, y: Int) {
 proof fn blank_stretch(
   before: Map<Cell, Mark>,
   after: Map<Cell, Mark>,
-  differences: Sheet,
+  differences: SparsePlane,
   row: Size,
   side: Int,
   left: Int,
@@ -173,7 +183,7 @@ proof fn marked_stretch(
   first: Map<Cell, Mark>,
   before: Map<Cell, Mark>,
   after: Map<Cell, Mark>,
-  differences: Sheet,
+  differences: SparsePlane,
   row: Size,
   side: Int,
   column: Int,
@@ -211,7 +221,7 @@ proof fn marked_stretch(
 proof fn one_more_row(
   before: Map<Cell, Mark>,
   after: Map<Cell, Mark>,
-  differences: Sheet,
+  differences: SparsePlane,
   row: Size,
   side: Int,
 ) {

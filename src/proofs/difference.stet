@@ -155,7 +155,7 @@ proof fn agreeing_pictures_look_alike(a: Plane, b: Plane, x: Int, y: Int, tolera
 }
 
 spec fn has_only_differences(
-  found: Sheet,
+  found: SparsePlane,
   approved: Plane,
   scan: Plane,
   tolerance: Tolerance,

@@ -88,7 +88,7 @@ proof fn block_is_gathered_whole(
 }
 
 proof fn row_within_two(
-  differences: Sheet,
+  differences: SparsePlane,
   left: Int,
   right: Int,
   y: Int,
@@ -114,7 +114,7 @@ proof fn row_within_two(
 }
 
 proof fn patch_within_four(
-  differences: Sheet,
+  differences: SparsePlane,
   patch: Rect,
   bottom: Int,
   left: Int,
@@ -143,7 +143,7 @@ proof fn patch_within_four(
 }
 
 proof fn nothing_is_below(
-  differences: Sheet,
+  differences: SparsePlane,
   left: Int,
   right: Int,
   top: Int,
@@ -164,7 +164,7 @@ proof fn block_takes_in(
   mark: Mark,
   block: Block,
   cells: Map<Cell, Mark>,
-  differences: Sheet,
+  differences: SparsePlane,
   side: Int,
   patch: Rect,
 ) {
@@ -193,7 +193,7 @@ proof fn block_takes_in(
 proof fn patch_is_in_one_mark(
   marks: [Mark],
   cells: Map<Cell, Mark>,
-  differences: Sheet,
+  differences: SparsePlane,
   side: Int,
   patch: Rect,
 ) {

@@ -69,47 +69,49 @@ pub simd fn extent(row: [u8], least: u8) -> (Int, Int) {
   (start, end)
 }
 
-// There's a run for each row of the area. Like a plane, a sheet is 0 everywhere else.
-pub data Sheet { area: Rect, runs: List<Run> } where runs.size == area.height()
+// There's a run for each row of the area. Like a plane, it's 0 everywhere else.
+pub data SparsePlane { area: Rect, runs: List<Run> } where runs.size == area.height()
 
-pub fn Sheet.blank(area: Rect) -> Sheet { Sheet { area, runs: List.filled(area.height(), Run {}) } }
+pub fn SparsePlane.blank(area: Rect) -> SparsePlane {
+  SparsePlane { area, runs: List.filled(area.height(), Run {}) }
+}
 
-pub fn Sheet.of(picture: Plane) -> Sheet {
+pub fn SparsePlane.of(picture: Plane) -> SparsePlane {
   area = picture.area
-  Sheet {
+  SparsePlane {
     area,
     runs: List.filled_by(area.height(), i => Run.of(area.left, picture.row(area.top + i))),
   }
 }
 
 // Collects the rows from a reader, as a `raster.Canvas` does.
-pub fn Sheet.add_row(edit self, area: Rect, y: Int, row: [u8]) {
-  if y == 0 { self = Sheet.blank(area) }
+pub fn SparsePlane.add_row(edit self, area: Rect, y: Int, row: [u8]) {
+  if y == 0 { self = SparsePlane.blank(area) }
   @runs[y] = Run.of(0, row)
 }
 
-pub fn Sheet.at(self, x: Int, y: Int) -> u8 {
+pub fn SparsePlane.at(self, x: Int, y: Int) -> u8 {
   if @area.has(x, y) { @runs[y - @area.top].at(x) } else { 0 }
 }
 
 // The same for claims, whose coordinates have no limit.
-pub spec fn Sheet.shade(self, x: Int, y: Int) -> u8 {
+pub spec fn SparsePlane.shade(self, x: Int, y: Int) -> u8 {
   if @area.left <= x < @area.right and @area.top <= y < @area.bottom { @at(x, y) } else { 0 }
 }
 
-pub spec fn Sheet.is_all_zero(self) -> Bool {
+pub spec fn SparsePlane.is_all_zero(self) -> Bool {
   every x: Int, y: Int { @at(x, y) == 0 }
 }
 
 // Whether no run has ink to the left or the right of the area.
-pub spec fn Sheet.is_tidy(self) -> Bool {
+pub spec fn SparsePlane.is_tidy(self) -> Bool {
   every run in @runs {
     every x: Int { run.at(x) == 0 or @area.left <= x < @area.right }
   }
 }
 
 // Writes pixels along a row, from (`left`, `y`) on.
-pub fn Sheet.write(edit self, left: Int, y: Int, pixels: [u8]) {
+pub fn SparsePlane.write(edit self, left: Int, y: Int, pixels: [u8]) {
   require @area.covers(Rect.sized(left, y, pixels.size, 1))
   claim @area == old @area
   claim if (old self).is_tidy() { @is_tidy() }
@@ -133,7 +135,7 @@ pub fn Sheet.write(edit self, left: Int, y: Int, pixels: [u8]) {
 }
 
 // Copies in the pixels of one shade.
-pub fn Sheet.copy_shade(edit self, from: Sheet, shade: u8) {
+pub fn SparsePlane.copy_shade(edit self, from: SparsePlane, shade: u8) {
   require shade != 0
   claim @area == old @area
   claim every x: Int, y: Int {
@@ -154,7 +156,7 @@ pub fn Sheet.copy_shade(edit self, from: Sheet, shade: u8) {
 }
 
 // Returns the smallest rectangle that covers the runs in these rows, if they have any pixels.
-pub fn Sheet.bounds_in(self, top: Int, bottom: Int) -> Rect? {
+pub fn SparsePlane.bounds_in(self, top: Int, bottom: Int) -> Rect? {
   claim every x: Int, y: Int {
     if top <= y < bottom and @at(x, y) != 0 { result is some(bounds) and bounds.has(x, y) }
   }
@@ -170,7 +172,7 @@ pub fn Sheet.bounds_in(self, top: Int, bottom: Int) -> Rect? {
 }
 
 // The new area may reach beyond the old one.
-pub fn Sheet.crop(self, area: Rect) -> Plane {
+pub fn SparsePlane.crop(self, area: Rect) -> Plane {
   claim result.area == area
   claim every x: Int, y: Int {
     result.at(x, y) == if area.has(x, y) { @at(x, y) } else { 0 }
@@ -192,7 +194,7 @@ pub fn Sheet.crop(self, area: Rect) -> Plane {
   cropped
 }
 
-pub fn Sheet.has_same_pixels(self, picture: Plane) -> Bool {
+pub fn SparsePlane.has_same_pixels(self, picture: Plane) -> Bool {
   claim result == (@area == picture.area and every x: Int, y: Int { @at(x, y) == picture.at(x, y) })
 
   if @area != picture.area { return false }
