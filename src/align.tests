@@ -1,6 +1,7 @@
 import random
 import /test/paper { Printer, Scanner }
 import ./difference
+import ./helpers { page_of }
 
 // A slip of paper at 150 dpi.
 fn slip(seed: Int) -> Plane {
@@ -16,7 +17,7 @@ fn scanned(page: Plane, scanner: Scanner) -> Plane {
 }
 
 fn redrawn(page: Plane, scan: Plane) -> Plane? {
-  approved = Page.of(SparsePlane.of(page))
+  approved = page_of(page)
   ready = try Scan.of(scan, approved)
   view = try align(approved, ready)
   view.cover(ready.source, view.area).crop(view.area)
@@ -70,7 +71,7 @@ test "wherever the boxes are, a sheet with none of the print can't be aligned" (
   box = Rect { ..page.area, left: rng.below(60), right: rng.between(70, 128) }
   paper.paint(edit sheet, box, [u8(0), 255][rng.below(2)])
 
-  approved = Page.of(SparsePlane.of(page))
+  approved = page_of(page)
   scan = Scan.of(sheet, approved) else panic("they're the same size")
   for box_print in BoxPrint.all { expect align(approved, scan, [box], box_print) is none }
 }
@@ -154,7 +155,7 @@ test "a scan may be turned by 7 degrees, and not by 9" {
 test "a shifted copy of a box's print, or solid ink, doesn't drag the page" {
   set_time_limit(120s)
   page = slip(1).crop(Rect.sized(0, 0, 230, 200))
-  (approved, box) = (Page.of(SparsePlane.of(page)), Rect.sized(90, 100, 110, 70))
+  (approved, box) = (page_of(page), Rect.sized(90, 100, 110, 70))
   var signed = copy page
   if each(false, true) {
     signed.paste(Plane { area: box, pixels: page.crop(box.moved(3, -2)).pixels })
@@ -180,7 +181,7 @@ test "a shifted copy of a box's print, or solid ink, doesn't drag the page" {
 test "the right map is a rival of one that's two pixels off, and not of itself" {
   set_time_limit(120s)
   page = slip(1).crop(Rect.sized(0, 0, 230, 200))
-  approved = Page.of(SparsePlane.of(page))
+  approved = page_of(page)
   scan = Scan.of(page, approved) else panic("they're the same size")
   (coarse, error) = (Level.coarse(approved, scan, [], :ignored), each(0.0, 2.0))
   [:found(landmark)] =
@@ -192,7 +193,7 @@ test "the right map is a rival of one that's two pixels off, and not of itself" 
 
 test "a search by rows of tiles finds what each square does in the whole pictures" {
   page = slip(1).crop(Rect.sized(0, 0, 230, 200))
-  approved = Page.of(SparsePlane.of(page))
+  approved = page_of(page)
   scan = Scan.of(scanned(page, Scanner.any(3)), approved) else panic("they're the same size")
   box_print = each(BoxPrint.ignored, :followed)
   level = Level.of(approved.fine, scan.copies.fine, [Rect.sized(150, 140, 40, 30)], 7, box_print)

@@ -3,7 +3,6 @@ import ./compare { Settings }
 import ./plane { Rect }
 import ./prepare { Page, RawScan }
 import ./raster
-import ./sparse { SparsePlane }
 
 // What a picture has besides specks. Holes count as marks unless the settings ignore them.
 pub type Content = nothing | only_holes | marks
@@ -27,7 +26,7 @@ pub fn content_of(scan: RawScan, page_widths: [Int], settings: Settings) -> Cont
 
 // Returns none if the scan's resolution is too far from the area's.
 fn content_in(scan: RawScan, area: Rect, settings: Settings) -> Content? {
-  paper = Page.of(SparsePlane.blank(area))
+  paper = Page.blank(area)
   found = try compare.compare(paper, scan, [], Settings { ..settings, draws_crops: false })
   if not found.changes.is_empty() { return :marks }
   if found.holes.is_empty() { :nothing } else { :only_holes }

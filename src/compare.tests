@@ -1,5 +1,6 @@
 import random
 import /test/paper { Printer, Scanner }
+import ./helpers { page_of }
 import ./patch { Finding, Match }
 import ./warp { Point }
 import ./wobble { Wobble }
@@ -19,7 +20,7 @@ fn slip(amount: Str) -> Plane {
 }
 
 fn compare_planes(page: Plane, scan: Plane, boxes: [Rect], settings: Settings) -> Comparison? {
-  compare(Page.of(SparsePlane.of(page)), RawScan { picture: scan }, boxes, settings)
+  compare(page_of(page), RawScan { picture: scan }, boxes, settings)
 }
 
 // Compares two pictures just as they lie.
@@ -30,7 +31,7 @@ fn compare_aligned(
   limits: Limits,
   spill: Size,
 ) -> Comparison {
-  approved = Page.of(SparsePlane.of(page))
+  approved = page_of(page)
   ready = Scan.of(scan, approved) else panic("they're the same size")
   view = View { area: page.area, map: warp.identity }
   Overlay { page: approved.picture, scan: ready, view }.compare(boxes, limits, spill)
@@ -282,7 +283,7 @@ test "whatever is written in the boxes, the same changes are reported" (seed: u3
 }
 
 test "a box's place in a finer scan is in that scan's own pixels" {
-  (area, page) = (Rect.sized(0, 0, 120, 90), Page.of(SparsePlane.blank(Rect.sized(0, 0, 40, 30))))
+  (area, page) = (Rect.sized(0, 0, 120, 90), Page.blank(Rect.sized(0, 0, 40, 30)))
   scan = Scan.of(Plane.blank(area), page) else panic("the resolutions are close")
   center = warp.center_of(page.picture.area)
   upside_down = View {
@@ -398,7 +399,7 @@ test "judging only the inked parts of bands misses nothing in the whole pictures
     if rng.chance(0.6) { paper.paint(edit sheet, blot, darkness) }
   }
 
-  approved = Page.of(SparsePlane.of(page))
+  approved = page_of(page)
   scan = Scan.of(sheet, approved) else panic("they're the same size")
   angle = [0.0, 0.03, 1.57][rng.below(3)] * rng.float()
   center = warp.center_of(area)
@@ -425,7 +426,7 @@ test "a redrawn scan is one whole picture, whose ink is all where it's looked fo
     paper.paint(edit sheet, blot, [u8(56), 255][rng.below(2)])
   }
 
-  scan = Scan.of(sheet, Page.of(SparsePlane.blank(area))) else panic("the resolutions are close")
+  scan = Scan.of(sheet, Page.blank(area)) else panic("the resolutions are close")
   angle = [0.0, 0.15, 6.3][rng.below(3)] * rng.float()
   across = Point { x: angle.cos(), y: angle.sin() }.times(scale / F64(scan.factor))
   map = Affine.similarity(across, warp.center_of(area), warp.center_of(scan.source.area))

@@ -1,6 +1,6 @@
 import /test/paper { Printer }
+import ./helpers { page_of }
 import ./prepare { RawScan }
-import ./sparse { SparsePlane }
 
 const area = Rect.sized(0, 0, 600, 780)
 
@@ -16,8 +16,7 @@ fn hint_for(
   boxes: [Rect] = [],
   settings: Settings = Settings {},
 ) -> Hint {
-  outline =
-    Outline.of(Page.of(SparsePlane.of(page)), boxes, settings) else panic("it's large enough")
+  outline = Outline.of(page_of(page), boxes, settings) else panic("it's large enough")
   hints(
     [Frozen.of(outline)],
     Thumbnail.of_scan(RawScan { picture: scan }) else panic("it's large enough"),

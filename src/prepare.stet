@@ -11,7 +11,7 @@ import ./warp
 
 // The long side of the page, roughly, in the copies that are searched.
 const coarse_page_size = 420
-pub const fine_page_size = 1700
+const fine_page_size = 1700
 
 // How different the resolutions of a scan and its page may be. Beyond this, a pen's stroke in one
 // is lost in the other.
@@ -54,11 +54,19 @@ fn Copies.blurred(take self) -> Copies {
 
 pub data Page { picture: SparsePlane, coarse: Small<SparsePlane>, fine: Small<SparsePlane> }
 
-pub fn Page.of(
-  take approved: SparsePlane,
-  paper: Paper = 0,
-  tolerance: Tolerance = difference.max_tolerance,
-) -> Page {
+// Waves are measured in the fine copy, to well within the tolerance. They're no longer on a large
+// page than on a letter, so its copy is shrunk by no more than the tolerance, or 2.
+pub fn Page.of(take approved: SparsePlane, paper: Paper, tolerance: Tolerance) -> Page {
+  fine_factor = min(usual_fine_factor(approved.area), max(tolerance, 2))
+  Page.with_fine_factor(approved, paper, fine_factor)
+}
+
+// A page with no print has no waves to measure.
+pub fn Page.blank(area: Rect) -> Page {
+  Page.with_fine_factor(SparsePlane.blank(area), 0, usual_fine_factor(area))
+}
+
+fn Page.with_fine_factor(take approved: SparsePlane, paper: Paper, fine_factor: Factor) -> Page {
   claim result.picture.area == old approved.area
   claim every x: Int, y: Int {
     result.picture.at(x, y) == whitened((old approved).at(x, y), paper)
@@ -66,9 +74,6 @@ pub fn Page.of(
 
   area = approved.area
   coarse_factor = factor_for(area, coarse_page_size)
-
-  // Waves are no longer on a large sheet, and have to be measured to well within the tolerance.
-  fine_factor = min(factor_for(area, fine_page_size), max(tolerance, 2))
   var copies = Copies.blank(area, coarse_factor, fine_factor)
   (width, height) = (area.width(), copies.band_height())
   (coarse_share, fine_share) = (share_of(copies.coarse, height), share_of(copies.fine, height))
@@ -112,7 +117,9 @@ fn whiten_band(edit band: [Run], area: Rect, paper: Paper) -> List<u8>? {
   rows
 }
 
-pub fn factor_for(page: Rect, size: Int) -> Factor { max(1, (page.long_side() + size / 2) / size) }
+fn factor_for(page: Rect, size: Int) -> Factor { max(1, (page.long_side() + size / 2) / size) }
+
+pub fn usual_fine_factor(page: Rect) -> Factor { factor_for(page, fine_page_size) }
 
 // A scan is taken to show the page's whole width.
 pub fn nominal_scale(page: Rect, scan: Rect) -> F64 {

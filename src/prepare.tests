@@ -22,7 +22,7 @@ test "working in bands gives what whole pictures do" (seed: u32) {
   (height, coarse, fine) = [(300, 1, 1), (1300, 3, 1), (3301, 8, 2), (4500, 11, 3)][rng.below(4)]
   (tint, scale) = (u8(rng.below(89)), rng.between(1, 2))
   var page = any_picture(edit rng, 5, height), scan = any_picture(edit rng, 5 * scale, height)
-  ready = Page.of(SparsePlane.of(page), tint)
+  ready = Page.of(SparsePlane.of(page), tint, tolerance: 3)
   scanned = Scan.of(scan, ready, tint) else panic("the resolutions are close")
 
   picture.whiten(edit page.pixels, tint)
@@ -36,4 +36,10 @@ test "working in bands gives what whole pictures do" (seed: u32) {
   expect_copy(flat(ready.fine), page, fine)
   expect_copy(scanned.copies.coarse, scan, coarse * scale)
   expect_copy(scanned.copies.fine, scan, fine * scale)
+}
+
+test "a long page's fine copy is shrunk by no more than the tolerance, or 2" {
+  (area, tolerance) = (Rect.sized(0, 0, 5, 6800), each(0..6))
+  expect Page.of(SparsePlane.blank(area), 0, tolerance).fine.factor == [2, 2, 2, 3, 4, 4][tolerance]
+  expect Page.blank(area).fine.factor == 4
 }

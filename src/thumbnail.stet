@@ -2,7 +2,6 @@
 // so they're filtered out, which leaves a relief that differs wherever the words do.
 import ./plane { Plane, Rect }
 import ./prepare { Page, RawScan, Scan }
-import ./sparse { SparsePlane }
 import ./view { View }
 import ./warp { Affine }
 
@@ -29,20 +28,22 @@ const sure_ink = 96
 pub data Thumbnail { shades: Plane, heights: List<Int>, relief: Plane, dark: Plane }
 
 pub fn Thumbnail.of_page(page: Page) -> Thumbnail? {
-  // A large sheet's fine copy may be finer than a scan's is here.
-  fine = page.fine.picture
-  Thumbnail.of(fine.crop(fine.area).shrunk(prepare.factor_for(fine.area, prepare.fine_page_size)))
+  Thumbnail.of(page.fine.picture.crop(page.fine.picture.area))
 }
 
 pub fn Thumbnail.of_scan(raw: RawScan) -> Thumbnail? {
-  scan = Scan.of(raw.picture, Page.of(SparsePlane.blank(raw.picture.area)), raw.paper)
+  scan = Scan.of(raw.picture, Page.blank(raw.picture.area), raw.paper)
     else panic("a scan fits a page of its own size")
-  Thumbnail.of(scan.copies.fine.picture)
+  Thumbnail.of(take scan.copies.fine.picture)
 }
 
-// `fine` is the larger of the picture's small copies. Returns none for a small picture, which is
-// quick to compare anyway, and for a long strip, whose thumbnail would be huge.
-fn Thumbnail.of(fine: Plane) -> Thumbnail? {
+// Takes a blurred copy of any size. Returns none for a small picture, which is quick to compare
+// anyway, and for a long strip, whose thumbnail would be huge.
+fn Thumbnail.of(take fine: Plane) -> Thumbnail? {
+  // Redrawing reads only a few pixels for each one, so a large copy is averaged first.
+  factor = prepare.usual_fine_factor(fine.area)
+  if factor > 1 { fine = fine.shrunk(factor) }
+
   short_side = fine.area.short_side()
   if short_side < 3 * width or fine.area.long_side() > 4 * short_side { return none }
 
