@@ -3,14 +3,14 @@
 // Squares of the page are looked for in the scan, first in very small copies of both, where a wide
 // search is cheap, and then in larger ones. The matches give one map for the whole page. What
 // that leaves, such as the waves of a sheet feeder, is then measured tile by tile.
-part align_frames, align_rivals, align_scales
+part align_attempts, align_frames, align_rivals, align_search
 
 import parallel
 import ./fit
 import ./frames { Frame }
 import ./patch { Finding, Match, Tally }
 import ./plane { Plane, Rect }
-import ./prepare { Page, Scan, Small, nominal_scale }
+import ./prepare { Page, Scan, Small }
 import ./repeats
 import ./sparse { SparsePlane }
 import ./view { View }
@@ -50,7 +50,6 @@ type Level {
   boxes: List<Rect>,
   box_print: BoxPrint,
   framed: List<Rect> = [],  // the boxes whose frames are followed
-  reach_divisor: Int = landmark_reach_divisor,
 }
 
 // The boxes get a margin in this level's pixels.
@@ -87,7 +86,7 @@ fn Level.coarse(page: Page, scan: Scan, boxes: [Rect], box_print: BoxPrint) -> L
 
 fn Level.area(self) -> Rect { @page.picture.area }
 
-fn Level.wide_reach(self) -> Int { @area().long_side().ceil_div(@reach_divisor) }
+fn Level.wide_reach(self) -> Int { @area().long_side().ceil_div(landmark_reach_divisor) }
 
 // Returns a part of the small page, as the search is to see it.
 fn Level.printed(self, part: Rect) -> Plane {
@@ -287,7 +286,7 @@ simd fn detail(picture: Plane, square: Rect) -> Int {
 // The page takes up this `share` of the scan's width.
 pub fn placements(page: Rect, scan: Rect, share: F64 = 1.0) -> List<Affine> {
   var maps = List<Affine>()
-  scale = nominal_scale(page, scan)
+  scale = prepare.full_width_scale(page, scan)
   for (x, y) in [(1.0, 0.0), (-1.0, 0.0), (0.0, 1.0), (0.0, -1.0)] {
     (width, height) = if y == 0.0 {
       (scan.width(), scan.height())
@@ -316,32 +315,11 @@ pub fn placements(page: Rect, scan: Rect, share: F64 = 1.0) -> List<Affine> {
   maps
 }
 
-// A map for the whole page, and what was found of each tile near where it puts it.
-data Attempt { map: Affine, tiles: List<TileFinding> }
-
-fn Attempt.found_count(self) -> Int { @tiles.count(tile => tile.whole is :found(_)) }
-
 // Whether no tile has the contrast to be looked for, even in the boxes. Such a page may still have
 // a faint tint or solid ink.
 pub fn is_featureless(page: SparsePlane) -> Bool {
   squares_over(page.area, tile_side, tile_side)
     .all(square => not Tally.of(page.crop(square), square).has_contrast())
-}
-
-// Either the page is featureless, or some tile was found and no more were unlike than found.
-spec fn is_recognized(page: SparsePlane, tiles: [TileFinding]) -> Bool {
-  found = tiles.count(tile => tile.whole is :found(_))
-  is_featureless(page)
-    or (found > 0 and 2 * found >= found + tiles.count(tile => tile.whole is :unlike))
-}
-
-// Whether at least half of the tiles that could be compared were found. A tile that was erased has
-// no say, so that a page that lost most of its text is still aligned, and the loss is shown. Nor
-// has one that's covered by a signature.
-fn Attempt.is_convincing(self, page: SparsePlane) -> Bool {
-  claim result == is_recognized(page, @tiles)
-
-  @found_count() >= max(1, @tiles.count(tile => tile.whole is :unlike)) or is_featureless(page)
 }
 
 // Returns how to redraw the scan's source in the page's coordinates, or none if the page can't be
@@ -354,76 +332,11 @@ pub fn align(page: Page, scan: Scan, boxes: [Rect] = [], box_print: BoxPrint = :
 
   coarse = Level.coarse(page, scan, boxes, box_print)
   fine = Level.fine(page, scan, boxes, box_print)
-  chosen = try best_at_any_scale(coarse, fine, page.picture.area, scan.area)
+  chosen = try find_page(page.picture.area, scan.area, coarse, fine)
   most_wobble = tile_reach * fine.page.factor
   View {
     area: page.picture.area.union(chosen.map.inverse().bounds(scan.area)).grown(most_wobble),
     map: Affine.scaling(1.0 / F64(scan.factor)).after(chosen.map),
     wobble: fine.wobble(chosen.tiles),
   }
-}
-
-fn best_attempt(coarse: Level, fine: Level, starts: [Affine]) -> Attempt? {
-  // A map is accepted only if the page's tiles were recognized where that same map puts them.
-  claim if result is some(chosen) { fine.confirms(chosen, fine.tiles()) }
-
-  (landmarks, tiles) = (coarse.landmarks(), fine.tiles())
-
-  // A table can look convincing upside down too, so the placement that finds the most tiles wins.
-  var best: Attempt? = none, seeds = List<Seed>()
-  for start in starts {
-    matches = matches_in(coarse.search(start, landmarks, coarse.wide_reach()))
-    if matches.min_by(found => found.shift.length()) is some(nearest) {
-      seeds.push(Seed { start, landmark: nearest })
-    }
-
-    map = coarse.correct(start, fit.improve(fit.consensus(matches, 1.5), matches, 1.5))
-    attempt = attempt_near(map, start, coarse, fine, tiles) else continue
-    if best is none or best is some(other) and attempt.found_count() > other.found_count() {
-      best = attempt
-    }
-
-    if attempt.tiles.all(tile => tile.whole is :blank | :found(_)) { break }
-  }
-
-  // Where rows are alike, the landmarks may have agreed on the wrong ones.
-  if best is some(chosen) and chosen.fits_everywhere() { return best }
-  for rival in coarse.rivals(seeds, best?.map) {
-    attempt = attempt_near(rival.map, rival.start, coarse, fine, tiles) else break
-    if best is none or best is some(other) and attempt.placed_count() > other.placed_count() {
-      best = attempt
-    }
-
-    if attempt.fits_everywhere() { break }
-  }
-
-  best
-}
-
-// Refines a rough map. Returns none if the page isn't there, or is too distorted from its `start`.
-fn attempt_near(
-  rough: Affine,
-  start: Affine,
-  coarse: Level,
-  fine: Level,
-  tiles: [List<Tile>],
-) -> Attempt? {
-  claim if result is some(attempt) { fine.confirms(attempt, tiles) }
-
-  // These take in what's too plain to be a landmark, such as a page number far below the text.
-  coarse_tiles = squares_over(coarse.area(), landmark_side, landmark_side)
-  var map = coarse.refine(rough, coarse.search(rough, coarse_tiles, tile_reach))
-  map = fine.refine(
-    map,
-    fine.search_tiles(map, tiles, wants_quarters: false).map(tile => tile.whole),
-  )
-  if start.inverse().after(map).distance_from(warp.identity) > fit.most_distortion { return none }
-
-  attempt = Attempt { map, tiles: fine.search_tiles(map, tiles, wants_quarters: true) }
-  if attempt.is_convincing(fine.page.picture) { attempt } else { none }
-}
-
-spec fn Level.confirms(self, attempt: Attempt, tiles: [List<Tile>]) -> Bool {
-  is_recognized(@page.picture, attempt.tiles)
-    and if @search_tiles(attempt.map, tiles, true) returns found { identical(attempt.tiles, found) }
 }

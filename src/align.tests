@@ -187,7 +187,7 @@ test "the right map is a rival of one that's two pixels off, and not of itself" 
   [:found(landmark)] =
     coarse.search(warp.identity, coarse.landmarks()[..1], tile_reach) else panic("not found")
   known = coarse.moved(warp.identity, Point { x: 0.0, y: error })
-  rivals = coarse.rivals([Seed { start: warp.identity, landmark }], known)
+  rivals = coarse.rivals([Seed { start: warp.identity, landmark }], known, coarse.wide_reach())
   expect rivals.any(rival => rival.map.offset.length() < 0.5) == (error > 0.0)
 }
 

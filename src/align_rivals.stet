@@ -3,31 +3,10 @@
 // off, or on a false turn or scale.
 part of align
 
-// A page that doesn't fit everywhere is tried in at most this many other places, where it lacks at
-// most this many times as much ink in the smallest copies.
+// A page whose print isn't all in place is tried in at most this many other places, where it lacks
+// at most this many times as much ink in the smallest copies.
 const most_rivals = 4
 const most_rival_lack = 2.0
-
-fn Attempt.quarter_count(self, is_counted: fn(Finding) -> Bool) -> Int {
-  @tiles.sum(tile => tile.quarters.count(is_counted))
-}
-
-fn Attempt.placed_count(self) -> Int { @quarter_count(is_placed) }
-
-fn Attempt.fits_everywhere(self) -> Bool { @placed_count() > 0 and @quarter_count(is_lost) == 0 }
-
-// Whether a square's print surely isn't where the map puts it.
-fn is_lost(finding: Finding) -> Bool {
-  found = finding.best_match() else return finding is not :blank
-  (found.x_certainty != :guess and found.shift.x.abs() > tile_slack)
-    or (found.y_certainty != :guess and found.shift.y.abs() > tile_slack)
-}
-
-// Whether it surely is there.
-fn is_placed(finding: Finding) -> Bool {
-  :found(found) = finding else return false
-  found.x_certainty != :guess and found.y_certainty != :guess and not is_lost(finding)
-}
 
 // A placement, and a landmark that was found from it.
 data Seed { start: Affine, landmark: Match }
@@ -60,8 +39,8 @@ fn Level.moved(self, map: Affine, shift: Point) -> Affine {
 data Rival { start: Affine, map: Affine, lack: Int }
 
 // Returns the maps that may be better than the `known` one, with the likeliest first.
-fn Level.rivals(self, seeds: [Seed], known: Affine?) -> List<Rival> {
-  (area, reach) = (@area(), @wide_reach())
+fn Level.rivals(self, seeds: [Seed], known: Affine?, reach: Int) -> List<Rival> {
+  area = @area()
   printed = @printed(area)
   var rivals = List<Rival>()
   for seed in seeds {

@@ -121,8 +121,9 @@ fn factor_for(page: Rect, size: Int) -> Factor { max(1, (page.long_side() + size
 
 pub fn usual_fine_factor(page: Rect) -> Factor { factor_for(page, fine_page_size) }
 
-// A scan is taken to show the page's whole width.
-pub fn nominal_scale(page: Rect, scan: Rect) -> F64 {
+// Returns the scale at which the page would be just as wide as its scan. That's only a first guess,
+// since the scan may have white around the page, or lack a side.
+pub fn full_width_scale(page: Rect, scan: Rect) -> F64 {
   claim if page == scan and page.short_side() > 0 { 0.99 <= result <= 1.01 }
 
   F64(scan.short_side()) / F64(page.short_side())
@@ -160,7 +161,7 @@ pub fn Scan.of(take scan: Plane, page: Page, paper: Paper = 0) -> Scan? {
   }
 
   area = scan.area
-  scale = nominal_scale(page.picture.area, area)
+  scale = full_width_scale(page.picture.area, area)
   if max(scale, 1.0 / scale) > most_resolution_ratio { return none }
 
   coarse_factor = scaled(page.coarse.factor, scale)
