@@ -1,5 +1,6 @@
 // Tells whether a picture has no mark larger than a speck, apart from holes that are ignored.
-import ./compare { Settings }
+import ./compare
+import ./limits { Settings }
 import ./plane { Rect }
 import ./prepare { Page, RawScan }
 import ./raster

@@ -5,8 +5,8 @@
 // looked for in the sheet's.
 import cpu/simd512
 import ./align
-import ./compare { Limits, Settings }
 import ./holes
+import ./limits { Limits, Settings, limits_for }
 import ./matching { Hint }
 import ./plane { Plane, Rect }
 import ./prepare { Page }
@@ -60,7 +60,7 @@ pub fn Outline.of(page: Page, boxes: [Rect], settings: Settings) -> Outline? {
   places = boxes.map(box => shrink.bounds(box).grown(thumbnail.filter_radius + 1))
   squares = align.squares_over(area, square_side, square_side)
     .filter_map(square => Square.of(small, square, places))
-  limits = compare.limits_for(page.picture.area, settings)
+  limits = limits_for(page.picture.area, settings)
   Outline { area, squares, most_cells: count_covered(small, places), page_width, limits }
 }
 

@@ -11,11 +11,12 @@ import system
 import ./align
 import ./blank
 import ./boxes { SignatureBox }
-import ./compare { Comparison, Settings }
+import ./compare { Comparison }
 import ./contract { Outcome }
 import ./crop
 import ./difference { Tolerance }
 import ./glance { Outline }
+import ./limits { Settings }
 import ./matching { Fit, Hint }
 import ./page_order
 import ./picture

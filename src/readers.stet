@@ -1,6 +1,7 @@
 // Collects the rows of an approved page and of its scan, and judges their paper on the way. The two
 // are kept in different forms, and have to come out alike if their rows are.
-import ./compare { Comparison, Settings }
+import ./compare { Comparison }
+import ./limits { Settings, limits_for }
 import ./picture { Tints }
 import ./plane { Plane, Rect }
 import ./prepare { Page, RawScan }
@@ -22,7 +23,7 @@ pub fn PageReader.add_row(edit self, area: Rect, y: Int, row: [u8]) {
 }
 
 pub fn PageReader.finish(take self, settings: Settings) -> Page {
-  tolerance = compare.limits_for(@picture.area, settings).tolerance
+  tolerance = limits_for(@picture.area, settings).tolerance
   Page.of(take @picture, @tints.paper(), tolerance)
 }
 

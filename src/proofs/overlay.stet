@@ -1,4 +1,4 @@
-part of compare
+part of overlay
 
 proof fn crops_are_judged_alike(
   page: Plane,
