@@ -1,6 +1,7 @@
 import random
 import /test/paper { Printer, Scanner }
 import ./helpers { page_of }
+import ./limits { Limits }
 import ./plane { Plane }
 
 // A slip of paper is too small to have the defaults of a whole page at 300 dpi.
@@ -27,12 +28,15 @@ fn compare_aligned(
   scan: Plane,
   boxes: [Rect],
   limits: Limits,
-  spill: Size,
+  rim: Size,
 ) -> Comparison {
   approved = page_of(page)
   ready = Scan.of(scan, approved) else panic("they're the same size")
   view = View { area: page.area, map: warp.identity }
-  compare_overlay(Overlay { page: approved.picture, scan: ready, view }, boxes, limits, spill)
+  compare_overlay(
+    Overlay { page: approved.picture, scan: ready, view },
+    Allowance { boxes, limits, rim },
+  )
 }
 
 fn compared(page: Plane, sheet: Plane, scanner: Scanner, boxes: [Rect] = []) -> Comparison {
@@ -361,9 +365,9 @@ test "no ink that's written in a box takes away a change outside it" (seed: u32)
   }
 
   limits = Limits { tolerance: rng.below(4), speck_size: rng.below(5), cell_side: 2 }
-  spill = if rng.chance(0.5) { limits.tolerance } else { 0 }
-  reported = compare_aligned(page, signed, boxes, limits, spill).changes
-  for change in compare_aligned(page, clean, boxes, limits, spill).changes {
+  rim = if rng.chance(0.5) { limits.tolerance } else { 0 }
+  reported = compare_aligned(page, signed, boxes, limits, rim).changes
+  for change in compare_aligned(page, clean, boxes, limits, rim).changes {
     expect reported.any(
       mark => mark.area.union(change.area) == mark.area
         and mark.added >= change.added
@@ -389,11 +393,11 @@ fn count_with_holes(
   printed: [Rect],
   added: [Rect],
   boxes: [Rect] = [],
-  spill: Size = 0,
+  rim: Size = 0,
 ) -> (Int, Int) {
   limits = Limits { tolerance: 1, speck_size: 4, cell_side: 8, ignores_holes: true }
   scan = with_spots(printed.list() + added.list())
-  found = compare_aligned(with_spots(printed), scan, boxes, limits, spill)
+  found = compare_aligned(with_spots(printed), scan, boxes, limits, rim)
   (found.changes.size, found.holes.size)
 }
 
@@ -415,7 +419,7 @@ test "a hole that's punched through a ruled line is a change" {
 
 test "handwriting on the rim of a box doesn't make a change of the hole beside it" {
   (box, stroke) = (Rect.sized(40, 90, 50, 40), Rect.sized(39, 102, 20, 10))
-  expect count_with_holes([], [hole, stroke], [box], spill: 1) == (0, 1)
+  expect count_with_holes([], [hole, stroke], [box], rim: 1) == (0, 1)
 }
 
 // The claims go by the rectangle of what was added, and this goes by the spot itself.

@@ -1,6 +1,8 @@
 // Draws one place on a page three times, side by side: as approved, as scanned, and with its
 // differences in color.
+import parallel
 import ./difference
+import ./overlay { Differences, Overlay }
 import ./plane { Plane, Rect }
 import ./png
 
@@ -24,12 +26,35 @@ const palette: List<u8> = List.filled_by(
 fn gray(darkness: u8) -> u8 { darkness / (256 / gray_count) }
 
 // Returns what a crop shows. Text runs across, so the margin is wider than it's tall.
-pub fn surroundings(place: Rect, margin: Size) -> Rect {
+fn surroundings(place: Rect, margin: Size) -> Rect {
   Rect { ..place.grown(margin), left: place.left - 3 * margin, right: place.right + 3 * margin }
 }
 
-// Returns a PNG file of `place`, with a margin around it so that it can be read in its context.
-pub fn draw(page: Plane, scan: Plane, differences: Plane, place: Rect, margin: Size) -> List<u8> {
+// Returns a PNG file of each place, with a margin around it so that it can be read in its context.
+pub fn draw_all(
+  places: [Rect],
+  laid: Overlay,
+  differences: Differences,
+  margin: Size,
+) -> Map<Rect, List<u8>> {
+  Map.of_pairs(parallel.map(places, place => {
+    shown = surroundings(place, margin)
+    (page, scan) = (laid.page.crop(shown), laid.view.cover(laid.scan.source, shown))
+    (place, draw(page, scan, marked_in(shown, differences), place, margin))
+  }))
+}
+
+// Each box shows all the differences that are inside it, and not just those that count.
+fn marked_in(area: Rect, differences: Differences) -> Plane {
+  var marked = differences.counted.crop(area)
+  for inside in differences.insides {
+    if inside.area.overlap(area) is some(both) { marked.paste(inside.crop(both)) }
+  }
+
+  marked
+}
+
+fn draw(page: Plane, scan: Plane, differences: Plane, place: Rect, margin: Size) -> List<u8> {
   png.encode_indexed(panels(page, scan, differences, place, margin), palette)
 }
 

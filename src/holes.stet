@@ -1,6 +1,9 @@
 // Tells a punched hole, which scans as a dark spot in the margin, from other changes.
+import ./allowance { Allowance }
 import ./difference { Tolerance }
+import ./limits { Limits }
 import ./marks { Mark }
+import ./overlay { Overlay }
 import ./plane { Plane, Rect }
 import ./sparse { SparsePlane }
 
@@ -14,7 +17,7 @@ pub const margin_divisor = 10
 const least_print = 16
 
 // The rule in README.md, stated for claims in three parts.
-pub spec fn has_hole_measures(change: Mark, page: Rect) -> Bool {
+spec fn has_hole_measures(change: Mark, page: Rect) -> Bool {
   side = min(page.right - page.left, page.bottom - page.top)
   Rect { left, top, right, bottom } = change.area
   change.removed == 0
@@ -28,7 +31,7 @@ pub spec fn has_hole_measures(change: Mark, page: Rect) -> Bool {
 }
 
 // Whether the page has nothing but paper and its grain within `margin` of the area.
-pub spec fn has_no_print_near(area: Rect, page: SparsePlane, margin: Int) -> Bool {
+spec fn has_no_print_near(area: Rect, page: SparsePlane, margin: Int) -> Bool {
   every x: Int, y: Int {
     if area.left - margin <= x < area.right + margin
         and area.top - margin <= y < area.bottom + margin {
@@ -39,7 +42,7 @@ pub spec fn has_no_print_near(area: Rect, page: SparsePlane, margin: Int) -> Boo
 
 // Whether each pixel was added that has any part in the area's middle, half as wide and half as
 // high.
-pub spec fn has_added_middle(area: Rect, differences: SparsePlane) -> Bool {
+spec fn has_added_middle(area: Rect, differences: SparsePlane) -> Bool {
   Rect { left, top, right, bottom } = area
   every x: Int, y: Int {
     if 3 * left + right < 4 * (x + 1)
@@ -51,7 +54,48 @@ pub spec fn has_added_middle(area: Rect, differences: SparsePlane) -> Bool {
   }
 }
 
-pub fn is_hole(
+// Marks are passed over only if the user asked for that. Each has a hole's measures, hides none of
+// the page's print, and is solid in the middle, as few letters are.
+pub spec fn may_pass_over(
+  punched: [Mark],
+  page: SparsePlane,
+  differences: SparsePlane,
+  limits: Limits,
+) -> Bool {
+  (limits.ignores_holes or punched.is_empty()) and every mark in punched {
+    has_hole_measures(mark, page.area)
+      and has_no_print_near(mark.area, page, 2 * limits.tolerance)
+      and has_added_middle(mark.area, differences)
+  }
+}
+
+// Returns the changes that are left, and the holes.
+pub fn set_aside(
+  candidates: [Mark],
+  laid: Overlay,
+  differences: SparsePlane,
+  allowed: Allowance,
+) -> (List<Mark>, List<Mark>) {
+  claim may_pass_over(result.1, laid.page, differences, allowed.limits)
+  claim result.0.size + result.1.size == candidates.size
+  claim every mark in candidates { result.0.has(mark) or result.1.has(mark) }
+  claim if not allowed.limits.ignores_holes { result.0 == candidates }
+
+  var changes = List<Mark>(), punched = List<Mark>()
+  for mark in candidates {
+    if allowed.limits.ignores_holes
+        and is_hole(mark, laid.page, differences, allowed.limits.tolerance)
+        and not has_mark_beside_hole(mark, laid, differences, allowed) {
+      punched.push(mark)
+    } else {
+      changes.push(mark)
+    }
+  }
+
+  (changes, punched)
+}
+
+fn is_hole(
   change: Mark,
   page: SparsePlane,
   differences: SparsePlane,
@@ -94,7 +138,7 @@ fn is_all(picture: SparsePlane, area: Rect, is_wanted: fn(u8) -> Bool) -> Bool {
   true
 }
 
-pub fn measures_like_hole(change: Mark, page: Rect) -> Bool {
+fn measures_like_hole(change: Mark, page: Rect) -> Bool {
   claim result == has_hole_measures(change, page)
 
   // On a letter page at 300 dpi, nothing passes that touches the text within one-inch margins, or
@@ -115,8 +159,21 @@ pub fn measures_like_hole(change: Mark, page: Rect) -> Bool {
     and margin_divisor * min(reach_across, reach_down) <= side
 }
 
+// A comma that's close to a hole makes one change with it, which may still have a hole's measures.
+fn has_mark_beside_hole(
+  change: Mark,
+  laid: Overlay,
+  differences: SparsePlane,
+  allowed: Allowance,
+) -> Bool {
+  (_, seen) = laid.unsigned_around(change.area, allowed.boxes, allowed.limits.tolerance)
+  pieces = pieces_in(seen.crop(change.area), differences)
+    .filter(piece => not allowed.excuses(piece, differences))
+  pieces.size > 1 and pieces.any(piece => measures_like_hole(piece, laid.page.area))
+}
+
 // Splits what was added in a part of the scan into the pieces that no ink joins.
-pub fn pieces_in(take scan: Plane, differences: SparsePlane) -> List<Mark> {
+fn pieces_in(take scan: Plane, differences: SparsePlane) -> List<Mark> {
   area = scan.area
   var pieces = List<Mark>()
   for y in area.top..area.bottom {
