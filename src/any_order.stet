@@ -102,12 +102,12 @@ fn find_fit(sheet: Input, pages: [Approved], settings: Settings) -> Fit {
   )
 }
 
-fn check_pile(
+fn check_in_any_order(
   approved: [Input],
   sheets: [Input],
   all_boxes: [SignatureBox],
   settings: Settings,
-) -> Pile {
+) -> Contract {
   // No approved page, and no sheet, is passed over.
   claim if succeeds {
     result.page_count == approved.size and result.sheets.size == sheets.size
@@ -125,10 +125,10 @@ fn check_pile(
 
   scanned = cores.map(indexes_below(sheets.size), index => {
     pairing = places[index].map(page => pair_up(sheets[index], pages, page, settings))
-    Scanned { name: sheets[index].name, is_blank: fits[index] is :blank, pairing }
+    Sheet { name: sheets[index].name, is_blank: fits[index] is :blank, pairing }
   })
 
-  Pile { page_count: approved.size, sheets: scanned }
+  Contract { order: :any_order, page_count: approved.size, sheets: scanned }
 }
 
 // What's reported of a sheet comes from this comparison alone, whatever else it was tried with.
@@ -151,7 +151,7 @@ fn pair_up(sheet: Input, pages: [Approved], index: Int, settings: Settings) -> P
 }
 
 // Draws each unmatched sheet, and each page that wasn't found.
-fn draw_miniatures(checked: Pile, approved: [Input], sheets: [Input]) -> Map<Entry, List<u8>> {
+fn draw_miniatures(checked: Contract, approved: [Input], sheets: [Input]) -> Map<Entry, List<u8>> {
   shown = checked.entries().filter(entry => match entry {
     :sheet(index) => checked.sheets[index].is_unmatched()
     :not_found(_) => true

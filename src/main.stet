@@ -12,7 +12,7 @@ import ./align
 import ./blank
 import ./boxes { SignatureBox }
 import ./compare { Comparison }
-import ./contract { Outcome }
+import ./contract { Contract, Entry, Pairing, Sheet }
 import ./crop
 import ./difference { Tolerance }
 import ./glance { Outline }
@@ -20,7 +20,6 @@ import ./limits { Settings }
 import ./matching { Fit, Hint }
 import ./page_order
 import ./picture
-import ./pile { Entry, Pairing, Pile, Scanned }
 import ./plane { Rect }
 import ./png
 import ./prepare { Page, RawScan }
@@ -147,17 +146,24 @@ fn refuse_boxes_beyond(page: Rect, page_boxes: [SignatureBox]) {
 }
 
 // Pairs the approved pages with the scans, in order.
-fn check_pages(
+fn check_in_name_order(
   approved: [Path],
   scans: [Path],
   all_boxes: [SignatureBox],
   settings: Settings,
-) -> List<Outcome> {
+) -> Contract {
   // No approved page, and no scan, is passed over.
-  claim if succeeds { result.size >= approved.size and result.size >= scans.size }
+  claim if succeeds {
+    result.page_count == approved.size
+      and result.sheets.size == scans.size
+      and every sheet in result.sheets { not sheet.is_blank }
+  }
 
-  indexes = indexes_below(max(approved.size, scans.size))
-  cores.map(indexes, index => check_page(index, approved, scans, all_boxes, settings))
+  comparisons = cores.map(
+    indexes_below(scans.size),
+    index => check_page(index, approved, scans, all_boxes, settings),
+  )
+  Contract.in_name_order(approved.size, comparisons)
 }
 
 fn check_page(
@@ -166,7 +172,7 @@ fn check_page(
   scans: [Path],
   all_boxes: [SignatureBox],
   settings: Settings,
-) -> Outcome {
+) -> Comparison? {
   require index >= 0
 
   // A page is read with its own scan, and is compared with its own boxes and the user's settings.
@@ -182,18 +188,17 @@ fn check_page(
   claim before compare.compare(_, _, given, used) { given == own_boxes and used == settings }
 
   // It counts as compared only with the comparison that was made of it.
-  claim if succeeds and result is :compared(found) {
+  claim if succeeds and result is some(found) {
     last compare.compare returned made and identical(made, some(found))
   }
 
-  if index >= scans.size { return :missing }
-  if index >= approved.size { return :extra }
+  if index >= approved.size { return none }
 
   page_boxes = all_boxes.filter(box => box.page == index + 1)
   areas = page_boxes.map(box => box.area)
   (page, scan) = read_pictures(approved[index], scans[index], areas, settings)
   refuse_boxes_beyond(page.picture.area, page_boxes)
-  :compared(compare.compare(page, scan, areas, settings) else return :unaligned)
+  compare.compare(page, scan, areas, settings)
 }
 
 fn refuse_to_overwrite(report_path: Path, input: cli.File) {
@@ -223,39 +228,39 @@ fn Options.read_boxes(self, page_count: Int) -> List<SignatureBox> {
 fn run_in_order(options: Options) -> u8 {
   (approved, scans) = (list_pages(options.approved), list_pages(options.scan))
   all_boxes = options.read_boxes(approved.size)
-  pages = check_pages(approved, scans, all_boxes, options.settings())
+  pages = check_in_name_order(approved, scans, all_boxes, options.settings())
   if options.report is some(file) {
-    io.save(file.path(), report.html(options.title(), pages, all_boxes).text())
+    io.save(file.path(), report.html(options.title(), pages, all_boxes, Map()).text())
   }
 
   io.write_stdout(summary.text(pages, all_boxes))
-  contract.verdict(pages).exit_code
+  pages.verdict().exit_code
 }
 
 fn run_in_any_order(options: Options) -> u8 {
   (approved, sheets) = (list_inputs(options.approved), list_inputs(options.scan))
   all_boxes = options.read_boxes(approved.size)
-  checked = check_pile(approved, sheets, all_boxes, options.settings())
+  checked = check_in_any_order(approved, sheets, all_boxes, options.settings())
   if options.report is some(file) {
     miniatures = draw_miniatures(checked, approved, sheets)
-    io.save(file.path(), report.pile_html(options.title(), checked, all_boxes, miniatures).text())
+    io.save(file.path(), report.html(options.title(), checked, all_boxes, miniatures).text())
   }
 
-  io.write_stdout(summary.pile_text(checked, all_boxes))
+  io.write_stdout(summary.text(checked, all_boxes))
   checked.verdict().exit_code
 }
 
 fn run(options: Options) -> u8 {
   // It exits with 0 only if every page was compared, and none has a change or is cut short.
   claim if succeeds and result == 0 and not options.any_order {
-    last check_pages returned outcomes and every page in outcomes {
-      page is :compared(found) and found.changes.size == 0 and not found.is_cut_short
-    }
+    last check_in_name_order returned checked
+      and checked.is_whole_and_clean()
+      and every sheet in checked.sheets { sheet.pairing is not none }
   }
 
   // In any order, that goes for each of a page's sheets, and any that's left over has to be blank.
   claim if succeeds and result == 0 and options.any_order {
-    last check_pile returned checked and checked.is_whole_and_clean()
+    last check_in_any_order returned checked and checked.is_whole_and_clean()
   }
 
   if options.report is some(file) {

@@ -2,8 +2,7 @@
 import codec
 import markup
 import ./boxes { SignatureBox }
-import ./contract { Outcome, Verdict }
-import ./pile { Entry, Pile }
+import ./contract { Contract, Entry, Verdict }
 import ./plane { Rect }
 import ./summary
 
@@ -28,38 +27,55 @@ const legend: Html = """
 
   """
 
-// The crops are most of the report, so it's built in place, and none is copied twice.
-pub fn html(title: Str, pages: [Outcome], all_boxes: [SignatureBox]) -> Html {
-  var report = heading(title, contract.verdict(pages))
-  add_section(edit report, "Pages", pages.size, i => "{summary.describe_page(pages[i])}")
+// `miniatures` has a PNG file for some of the entries. The crops are most of the report, so it's
+// built in place, and none is copied twice.
+pub fn html(
+  title: Str,
+  checked: Contract,
+  all_boxes: [SignatureBox],
+  miniatures: Map<Entry, List<u8>>,
+) -> Html {
+  var report = heading(title, checked.verdict())
+  add_entries(edit report, checked, miniatures)
   report.add(legend)
 
-  changes = contract.ranked_changes(pages)
+  changes = checked.ranked_changes()
   add_section(edit report, "Changes, largest first", changes.size, i => {
     change = changes[i]
-    "{summary.describe_change(change)}{crop_of(pages[change.page - 1], change.mark.area)}"
+    "{summary.describe_change(checked, change)}{crop_of(checked, change.sheet, change.mark.area)}"
   })
 
-  states = contract.box_states(pages, all_boxes)
+  // A box that has no new ink is shown on each of its page's sheets.
+  states = checked.box_states(all_boxes)
   add_section(edit report, "Signature boxes", states.size, i => {
-    box = all_boxes[i]
-    "{summary.describe_box(box, states[i])}{crop_of(pages[box.page - 1], box.area)}"
+    (box, state) = (all_boxes[i], states[i])
+    shown: List<Int> = if state is :new_ink(_, sheet) {
+      [sheet]
+    } else {
+      checked.sheets_of(box.page)
+    }
+
+    var item: Html = "{summary.describe_box(checked, box, state)}"
+    for sheet in shown { item.add(crop_of(checked, sheet, box.area)) }
+    item
   })
 
   report.add("</html>")
   report
 }
 
-// The same for sheets in any order. `miniatures` has a PNG file for some of the entries.
-pub fn pile_html(
-  title: Str,
-  checked: Pile,
-  all_boxes: [SignatureBox],
-  miniatures: Map<Entry, List<u8>>,
-) -> Html {
-  var report = heading(title, checked.verdict())
+fn add_entries(edit report: Html, checked: Contract, miniatures: Map<Entry, List<u8>>) {
+  entries = checked.entries()
+
+  // In name order, the list's own numbers are the pages'.
+  if checked.order == :by_name {
+    return add_section(edit report, "Pages", entries.size, i => {
+      "{summary.describe_outcome(checked, entries[i])}"
+    })
+  }
+
   report.add("<h2>Pages and sheets</h2>\n<ul>\n")
-  for entry in checked.entries() {
+  for entry in entries {
     line = summary.describe_entry(checked, entry)
     shown: Html = if miniatures.get(entry) is some(file) { image(file, line) } else { "" }
     report.add("<li>{line}{shown}</li>\n")
@@ -67,30 +83,6 @@ pub fn pile_html(
 
   report.add("</ul>\n")
   if checked.is_out_of_order() { report.add("<p>{summary.out_of_order}</p>\n") }
-  report.add(legend)
-
-  changes = checked.ranked_changes()
-  add_section(edit report, "Changes, largest first", changes.size, i => {
-    change = changes[i]
-    crop = sheet_crop(checked, change.sheet, change.mark.area)
-    "{summary.describe_sheet_change(checked, change)}{crop}"
-  })
-
-  // A box that has no new ink is shown on each of its page's sheets.
-  add_section(edit report, "Signature boxes", all_boxes.size, i => {
-    (box, finding) = (all_boxes[i], checked.box_finding(all_boxes, i))
-    var item: Html = "{summary.describe_box_finding(checked, box, finding)}"
-    for sheet in checked.sheets_of(box.page) {
-      if finding.sheet is none or finding.sheet == sheet {
-        item.add(sheet_crop(checked, sheet, box.area))
-      }
-    }
-
-    item
-  })
-
-  report.add("</html>")
-  report
 }
 
 fn add_section(edit report: Html, name: Str, count: Size, item: fn(Int) -> Html) {
@@ -103,21 +95,14 @@ fn add_section(edit report: Html, name: Str, count: Size, item: fn(Int) -> Html)
   report.add("\n")
 }
 
-// A page that wasn't compared, or is identical to its scan, has no crops.
-fn crop_of(outcome: Outcome, place: Rect) -> Html {
-  :compared(found) = outcome else return ""
-  file = found.crops.get(place) else return ""
-  image(file, crop_description)
-}
-
-fn sheet_crop(checked: Pile, sheet: Int, place: Rect) -> Html {
+// A sheet that wasn't compared, or is identical to its page, has no crops.
+fn crop_of(checked: Contract, sheet: Int, place: Rect) -> Html {
   pairing = checked.sheets[sheet].pairing else return ""
   file = pairing.found.crops.get(place) else return ""
-  caption: Html = "<figcaption>{summary.name_sheet(checked, sheet)}</figcaption>"
-  "<figure>{caption}{image(file, crop_description)}</figure>"
+  crop = image(file, "The approved page, the scan and their differences")
+  name = summary.name_sheet(checked, sheet) else return crop
+  "<figure><figcaption>{name}</figcaption>{crop}</figure>"
 }
-
-const crop_description = "The approved page, the scan and their differences"
 
 fn image(file: [u8], description: Str) -> Html {
   source = Url.picture("data:image/png;base64,{codec.base64(file)}") else panic("it's a PNG file")

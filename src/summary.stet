@@ -2,31 +2,58 @@
 import printf
 import ./boxes { SignatureBox }
 import ./compare { Comparison }
-import ./contract { BoxState, Change, Outcome }
-import ./marks { Mark }
-import ./pile { BoxFinding, Entry, Pile }
+import ./contract { BoxState, Change, Contract, Entry }
 
-pub fn text(pages: [Outcome], all_boxes: [SignatureBox]) -> Text {
-  var lines = List<Text>()
-  for index, outcome in pages { lines.push("page {index + 1}: {describe_page(outcome)}") }
-  for index, change in contract.ranked_changes(pages) {
-    lines.push("change {index + 1}: {describe_change(change)}")
+pub const out_of_order = "the sheets are out of order"
+
+pub fn text(checked: Contract, all_boxes: [SignatureBox]) -> Text {
+  var lines = checked.entries().map(entry => describe_entry(checked, entry))
+  if checked.is_out_of_order() { lines.push(out_of_order) }
+  for index, change in checked.ranked_changes() {
+    lines.push("change {index + 1}: {describe_change(checked, change)}")
   }
 
-  for index, state in contract.box_states(pages, all_boxes) {
-    lines.push("box {describe_box(all_boxes[index], state)}")
+  for index, state in checked.box_states(all_boxes) {
+    lines.push("box {describe_box(checked, all_boxes[index], state)}")
   }
 
-  lines.push(contract.verdict(pages).sentence)
+  lines.push(checked.verdict().sentence)
   lines.join("\n") + "\n"
 }
 
-pub fn describe_page(outcome: Outcome) -> Text {
-  match outcome {
-    :compared(found) => describe_comparison(found)
-    :unaligned => "can't be aligned, so it wasn't compared"
-    :missing => "missing from the scan"
-    :extra => "in the scan, but not approved"
+// Returns none in name order, where a sheet goes by its page's number.
+pub fn name_sheet(checked: Contract, index: Int) -> Text? {
+  if checked.order == :by_name { return none }
+  "sheet \"{printf.replace_control_chars(checked.sheets[index].name)}\""
+}
+
+fn name_page_and_sheet(checked: Contract, index: Int) -> Text {
+  name = name_sheet(checked, index) else return "page {index + 1}"
+  if checked.sheets[index].pairing is some(pairing) { "page {pairing.page}, {name}" } else { name }
+}
+
+pub fn describe_entry(checked: Contract, entry: Entry) -> Text {
+  subject: Text = match entry {
+    :sheet(index) => name_page_and_sheet(checked, index)
+    :not_found(page) => "page {page}"
+  }
+
+  "{subject}: {describe_outcome(checked, entry)}"
+}
+
+pub fn describe_outcome(checked: Contract, entry: Entry) -> Text {
+  is_by_name = checked.order == :by_name
+  :sheet(index) = entry else {
+    return if is_by_name { "missing from the scan" } else { "not found in the scan" }
+  }
+
+  sheet = checked.sheets[index]
+  match sheet.pairing {
+    some(pairing) => describe_comparison(pairing.found)
+    none if sheet.is_blank => "blank"
+    none if not is_by_name => "matches no approved page"
+    none if index < checked.page_count => "can't be aligned, so it wasn't compared"
+    none => "in the scan, but not approved"
   }
 }
 
@@ -44,66 +71,22 @@ fn describe_comparison(found: Comparison) -> Text {
   if ignored.is_empty() { changes } else { "{changes} ({ignored.join(" and ")} ignored)" }
 }
 
-pub fn describe_change(change: Change) -> Text {
-  "page {change.page}, {describe_mark(change.mark)}"
+pub fn describe_change(checked: Contract, change: Change) -> Text {
+  (mark, area) = (change.mark, change.mark.area)
+  pixels = mark.pixel_count().with_noun("pixel", "pixels")
+  place = "{area.width()}x{area.height()} at {area.left},{area.top}"
+  "{name_page_and_sheet(checked, change.sheet)}, {mark.kind().name}, {pixels} in {place}"
 }
 
-fn describe_mark(mark: Mark) -> Text {
-  place = "{mark.area.width()}x{mark.area.height()} at {mark.area.left},{mark.area.top}"
-  "{mark.kind().name}, {mark.pixel_count().with_noun("pixel", "pixels")} in {place}"
-}
-
-pub fn describe_box(box: SignatureBox, state: BoxState) -> Text {
+pub fn describe_box(checked: Contract, box: SignatureBox, state: BoxState) -> Text {
   ink: Text = match state {
-    :new_ink(pixels) => "new ink ({pixels.with_noun("pixel", "pixels")})"
+    :new_ink(pixels, sheet) => {
+      amount = "new ink ({pixels.with_noun("pixel", "pixels")})"
+      if name_sheet(checked, sheet) is some(name) { "{amount} on {name}" } else { amount }
+    }
     :empty => "no new ink"
     :not_checked => "not checked"
   }
 
   "\"{printf.replace_control_chars(box.name)}\" on page {box.page}: {ink}"
-}
-
-pub const out_of_order = "the sheets are out of order"
-
-// The same for sheets in any order.
-pub fn pile_text(checked: Pile, all_boxes: [SignatureBox]) -> Text {
-  var lines = checked.entries().map(entry => describe_entry(checked, entry))
-  if checked.is_out_of_order() { lines.push(out_of_order) }
-  for index, change in checked.ranked_changes() {
-    lines.push("change {index + 1}: {describe_sheet_change(checked, change)}")
-  }
-
-  for index, box in all_boxes {
-    lines.push("box {describe_box_finding(checked, box, checked.box_finding(all_boxes, index))}")
-  }
-
-  lines.push(checked.verdict().sentence)
-  lines.join("\n") + "\n"
-}
-
-pub fn name_sheet(checked: Pile, index: Int) -> Text {
-  "sheet \"{printf.replace_control_chars(checked.sheets[index].name)}\""
-}
-
-pub fn describe_entry(checked: Pile, entry: Entry) -> Text {
-  match entry {
-    :not_found(page) => "page {page}: not found in the scan"
-    :sheet(index) => {
-      (sheet, name) = (checked.sheets[index], name_sheet(checked, index))
-      match sheet.pairing {
-        some(pairing) => "page {pairing.page}, {name}: {describe_comparison(pairing.found)}"
-        none if sheet.is_blank => "{name}: blank"
-        none => "{name}: matches no approved page"
-      }
-    }
-  }
-}
-
-pub fn describe_sheet_change(checked: Pile, change: pile.Change) -> Text {
-  "page {change.page}, {name_sheet(checked, change.sheet)}, {describe_mark(change.mark)}"
-}
-
-pub fn describe_box_finding(checked: Pile, box: SignatureBox, finding: BoxFinding) -> Text {
-  sheet = finding.sheet else return describe_box(box, finding.state)
-  "{describe_box(box, finding.state)} on {name_sheet(checked, sheet)}"
 }
