@@ -2,36 +2,10 @@
 // read again each time that it's needed.
 part of main
 
-// A pipe can be read only once, so its bytes are `held`.
-data Input { path: Path, name: Text, held: List<u8>? }
-
-fn list_inputs(given: cli.File) -> List<Input> {
-  list_files(given).map(((name, path)) => {
-    is_file = io.stat(path)?.kind == :file
-    Input { path, name, held: if is_file { none } else { some(io.open(path).read_all()) } }
-  })
-}
-
-fn Input.each_row(self, use: fn(Rect, Int, [u8])) {
-  read_rows(@path, if @held is some(bytes) { :whole(bytes) } else { open_picture(@path) }, use)
-}
-
-fn Input.read_page(self, areas: [Rect], settings: Settings) -> Page {
-  var (reader, _) = readers.pair(areas)
-  @each_row((area, y, row) => reader.add_row(area, y, row))
-  reader.finish(settings)
-}
-
-fn Input.read_scan(self, areas: [Rect]) -> RawScan {
-  var (_, reader) = readers.pair(areas)
-  @each_row((area, y, row) => reader.add_row(area, y, row))
-  reader.finish()
-}
-
 // What's kept of an approved page while the sheets are matched.
 data Approved {
   input: Input,
-  areas: List<Rect>,
+  boxes: List<SignatureBox>,
   width: Int,
   content: blank.Content,
   outline: Frozen<Outline>?,
@@ -39,48 +13,34 @@ data Approved {
 
 fn Approved.of(input: Input, page_boxes: [SignatureBox], settings: Settings) -> Approved {
   areas = page_boxes.map(box => box.area)
-  page = input.read_page(areas, settings)
+  page = input.open().read_page(areas, settings)
   refuse_boxes_beyond(page.picture.area, page_boxes)
   content = if align.is_featureless(page.fine.picture) {
     blank.Content.nothing
   } else {
-    blank.content_of(input.read_scan([]), [], settings)
+    blank.content_of(input.open().read_scan([]), [], settings)
   }
 
   outline = Outline.of(page, areas, settings).map(made => Frozen.of(made))
-  Approved { input, areas, width: page.picture.area.short_side(), content, outline }
+  Approved { input, boxes: page_boxes, width: page.picture.area.short_side(), content, outline }
 }
 
 fn Approved.is_blank(self) -> Bool { @content == :nothing }
 
 fn Approved.compare(self, sheet: Input, settings: Settings) -> Comparison? {
-  // The page is compared with this sheet, by its own boxes and the given settings.
-  claim before compare.compare(page, scan, given, used) {
-    given == @areas
-      and used == settings
-      and last Input.read_page(page_input, page_areas, page_settings) returned read_page
-      and page_input.path == @input.path
-      and page_areas == @areas
-      and page_settings == settings
-      and identical(page, read_page)
-      and last Input.read_scan(scan_input, scan_areas) returned read_scan
-      and scan_input.path == sheet.path
-      and scan_areas == @areas
-      and identical(scan, read_scan)
-  }
-
-  compare.compare(@input.read_page(@areas, settings), sheet.read_scan(@areas), @areas, settings)
+  compare_inputs(@input, sheet, @boxes, settings)
 }
 
 // The same for a sheet that has been read. Its paper is judged again, outside this page's boxes.
 fn Approved.changed_pixels(self, scan: RawScan, settings: Settings) -> Int? {
-  raw = RawScan { ..scan, paper: picture.paper_outside(scan.picture, @areas) }
-  found = try compare.compare(@input.read_page(@areas, settings), raw, @areas, settings)
+  areas = @boxes.map(box => box.area)
+  raw = RawScan { ..scan, paper: picture.paper_outside(scan.picture, areas) }
+  found = try compare.compare(@input.open().read_page(areas, settings), raw, areas, settings)
   found.changes.sum(mark => mark.pixel_count())
 }
 
 fn find_fit(sheet: Input, pages: [Approved], settings: Settings) -> Fit {
-  scan = sheet.read_scan([])
+  scan = sheet.open().read_scan([])
   if blank.is_blank(scan, pages.map(page => page.width), settings) {
     // What look like holes may be all of a page's print.
     own_pages = indexes_below(pages.size).filter(index => {
@@ -133,13 +93,16 @@ fn check_in_any_order(
 
 // What's reported of a sheet comes from this comparison alone, whatever else it was tried with.
 fn pair_up(sheet: Input, pages: [Approved], index: Int, settings: Settings) -> Pairing {
-  claim before Approved.compare(page, scanned, used) {
-    identical(page, pages[index]) and identical(scanned, sheet) and used == settings
+  claim before compare_inputs(page, scanned, given, used) {
+    identical(page, pages[index].input)
+      and identical(scanned, sheet)
+      and given == pages[index].boxes
+      and used == settings
   }
 
   claim if succeeds {
     result.page == index + 1
-      and last compare.compare returned made
+      and last compare_inputs returned made
       and identical(made, some(result.found))
   }
 
@@ -150,8 +113,10 @@ fn pair_up(sheet: Input, pages: [Approved], index: Int, settings: Settings) -> P
   Pairing { page: index + 1, found }
 }
 
-// Draws each unmatched sheet, and each page that wasn't found.
+// Draws each unmatched sheet, and each page that wasn't found. In name order, their numbers are
+// enough to find them by.
 fn draw_miniatures(checked: Contract, approved: [Input], sheets: [Input]) -> Map<Entry, List<u8>> {
+  if checked.order == :by_name { return Map() }
   shown = checked.entries().filter(entry => match entry {
     :sheet(index) => checked.sheets[index].is_unmatched()
     :not_found(_) => true
@@ -163,6 +128,6 @@ fn draw_miniatures(checked: Contract, approved: [Input], sheets: [Input]) -> Map
       :not_found(page) => approved[page - 1]
     }
 
-    (entry, crop.miniature(input.read_scan([]).picture))
+    (entry, crop.miniature(input.open().read_scan([]).picture))
   }))
 }

@@ -1,7 +1,7 @@
 // pagecheck APPROVED SCAN [--any-order] [--holes] [--boxes FILE] [--report FILE]
 //
 // This is the only module that reads or writes files.
-part any_order
+part any_order, inputs
 
 import cli
 import cores
@@ -24,7 +24,7 @@ import ./plane { Rect }
 import ./png
 import ./prepare { Page, RawScan }
 import ./raster
-import ./readers
+import ./readers { PageReader, ScanReader }
 import ./report
 import ./summary
 import ./thumbnail { Thumbnail }
@@ -53,152 +53,88 @@ data BadInput { message: Text }
 
 const error_code: u8 = 2
 
-// Returns the name and the path of the file itself, or of each file in a folder.
-fn list_files(given: cli.File) -> List<(Text, Path)> {
-  path = given.path()
-  if io.stat(path)?.kind != :folder {
-    return [(given.text().cut_last('/').1 else given.text(), path)]
-  }
-
-  names = page_order.sorted(io.list_names(path))
-  if names.is_empty() { fail BadInput { message: "{path}: the folder has no pages" } }
-  var files = List<(Text, Path)>()
-  for name in names { files.push((name, "{path}/{name}")) }
-  files
-}
-
-fn list_pages(given: cli.File) -> List<Path> { list_files(given).map(((_, path)) => path) }
-
 fn indexes_below(count: Size) -> List<Int> { List.filled_by(count, index => index) }
 
-// A PNG file is decoded as it's read. Any other file, or a pipe, is read whole.
-type PictureFile = open_png(io.File) | whole(List<u8>)
-
-fn open_picture(path: Path) -> PictureFile {
-  file = io.open(path)
-  is_png = file.stat().kind == :file
-    and file.read_exact(0, png.signature.size) is some(start)
-    and png.is_png(start)
-  if is_png { :open_png(file) } else { :whole(file.read_all()) }
-}
-
-// Passes each row of darkness to `use`.
-fn read_rows(path: Path, take source: PictureFile, use: fn(Rect, Int, [u8])) {
-  decode(path, source, use) catch raster.Problem(problem) {
-    fail BadInput { message: "{path}: {problem.message}" }
-  }
-}
-
-fn decode(path: Path, take source: PictureFile, use: fn(Rect, Int, [u8])) {
-  match source {
-    :whole(bytes) => picture.each_row(bytes, use)
-    :open_png(file) => stream_rows(file, use) catch io.Error { reason: :changed, .. } {
-      // Another program is rewriting the file, and `io.read` tries again until that's over.
-      picture.each_row(io.read(path), use)
-    }
-  }
-}
-
-fn stream_rows(file: io.File, use: fn(Rect, Int, [u8])) {
-  file.fail_if_changed(
-    () => png.stream_rows(file.size(), (at, edit into) => {
-      if file.read_at(at, edit into) < into.size { fail file.error(:changed) }
-    }, use)
-  )
-}
-
-fn read_pictures(
-  page_path: Path,
-  scan_path: Path,
-  areas: [Rect],
+// In either order, this is where all that's reported of a sheet comes from.
+fn compare_inputs(
+  approved: Input,
+  sheet: Input,
+  page_boxes: [SignatureBox],
   settings: Settings,
-) -> (Page, RawScan) {
-  claim before readers.pair(given) { given == areas }
+) -> Comparison? {
+  // The page is compared with this sheet, by its own boxes and the given settings.
+  spec own_areas = page_boxes.map(box => box.area)
+  claim before compare.compare(page, scan, given, used) {
+    given == own_areas
+      and used == settings
+      and last PictureFile.read_page(page_file, page_areas, page_settings) returned read_page
+      and page_file.path == approved.path
+      and page_areas == own_areas
+      and page_settings == settings
+      and identical(page, read_page)
+      and last PictureFile.read_scan(scan_file, scan_areas) returned read_scan
+      and scan_file.path == sheet.path
+      and scan_areas == own_areas
+      and identical(scan, read_scan)
+  }
+
   claim if succeeds {
-    open_picture(page_path) returned _ and open_picture(scan_path) returned _
+    last compare.compare returned made and identical(made, result)
   }
 
-  (page_file, scan_file) = (open_picture(page_path), open_picture(scan_path))
-  var (page_reader, scan_reader) = readers.pair(areas)
-  read_rows(page_path, page_file, (area, y, row) => page_reader.add_row(area, y, row))
-  page = page_reader.finish(settings)
-  read_rows(scan_path, scan_file, (area, y, row) => scan_reader.add_row(area, y, row))
-  (page, scan_reader.finish())
+  areas = page_boxes.map(box => box.area)
+  (page_file, scan_file) = (approved.open(), sheet.open())
+  (page, scan) = (page_file.read_page(areas, settings), scan_file.read_scan(areas))
+  refuse_boxes_beyond(page.picture.area, page_boxes)
+  compare.compare(page, scan, areas, settings)
 }
 
-fn read_boxes(path: Path, page_count: Int) -> List<SignatureBox> {
-  text = io.read_text(path)
-  listed = boxes.parse(text) catch bad {
-    fail BadInput { message: "{path}:{bad.number}: expected PAGE LEFT TOP WIDTH HEIGHT NAME" }
-  }
-
-  if listed.first_where(box => box.page > page_count) is some(box) {
-    fail BadInput { message: "the box \"{box.name}\" is on page {box.page}, which wasn't approved" }
-  }
-
-  listed
-}
-
-fn refuse_boxes_beyond(page: Rect, page_boxes: [SignatureBox]) {
-  if page_boxes.first_where(box => not page.covers(box.area)) is some(box) {
-    fail BadInput { message: "the box \"{box.name}\" goes beyond the edge of page {box.page}" }
-  }
-}
-
-// Pairs the approved pages with the scans, in order.
 fn check_in_name_order(
-  approved: [Path],
-  scans: [Path],
+  approved: [Input],
+  sheets: [Input],
   all_boxes: [SignatureBox],
   settings: Settings,
 ) -> Contract {
-  // No approved page, and no scan, is passed over.
+  // No approved page, and no sheet, is passed over.
   claim if succeeds {
     result.page_count == approved.size
-      and result.sheets.size == scans.size
+      and result.sheets.size == sheets.size
       and every sheet in result.sheets { not sheet.is_blank }
   }
 
-  comparisons = cores.map(
-    indexes_below(scans.size),
-    index => check_page(index, approved, scans, all_boxes, settings),
-  )
+  comparisons = cores.map(indexes_below(sheets.size), index => {
+    check_page(index, approved, sheets, all_boxes, settings)
+  })
+
   Contract.in_name_order(approved.size, comparisons)
 }
 
 fn check_page(
   index: Int,
-  approved: [Path],
-  scans: [Path],
+  approved: [Input],
+  sheets: [Input],
   all_boxes: [SignatureBox],
   settings: Settings,
 ) -> Comparison? {
-  require index >= 0
+  require 0 <= index < sheets.size
 
-  // A page is read with its own scan, and is compared with its own boxes and the user's settings.
-  spec own_boxes = all_boxes.filter(box => box.page == index + 1).map(box => box.area)
-  claim before read_pictures(page_path, scan_path, given, _) {
+  // A page is compared with its own scan, by its own boxes and the user's settings.
+  claim before compare_inputs(page, sheet, given, used) {
     index < approved.size
-      and index < scans.size
-      and page_path == approved[index]
-      and scan_path == scans[index]
-      and given == own_boxes
+      and identical(page, approved[index])
+      and identical(sheet, sheets[index])
+      and given == all_boxes.filter(box => box.page == index + 1)
+      and used == settings
   }
 
-  claim before compare.compare(_, _, given, used) { given == own_boxes and used == settings }
-
   // It counts as compared only with the comparison that was made of it.
-  claim if succeeds and result is some(found) {
-    last compare.compare returned made and identical(made, some(found))
+  claim if succeeds and result is not none {
+    last compare_inputs returned made and identical(made, result)
   }
 
   if index >= approved.size { return none }
-
   page_boxes = all_boxes.filter(box => box.page == index + 1)
-  areas = page_boxes.map(box => box.area)
-  (page, scan) = read_pictures(approved[index], scans[index], areas, settings)
-  refuse_boxes_beyond(page.picture.area, page_boxes)
-  compare.compare(page, scan, areas, settings)
+  compare_inputs(approved[index], sheets[index], page_boxes, settings)
 }
 
 fn refuse_to_overwrite(report_path: Path, input: cli.File) {
@@ -221,33 +157,13 @@ fn Options.settings(self) -> Settings {
   }
 }
 
+fn Options.inputs(self, given: cli.File) -> List<Input> {
+  inputs = list_inputs(given)
+  if @any_order { inputs.map(input => input.rereadable()) } else { inputs }
+}
+
 fn Options.read_boxes(self, page_count: Int) -> List<SignatureBox> {
   if @boxes is some(file) { read_boxes(file.path(), page_count) } else { [] }
-}
-
-fn run_in_order(options: Options) -> u8 {
-  (approved, scans) = (list_pages(options.approved), list_pages(options.scan))
-  all_boxes = options.read_boxes(approved.size)
-  pages = check_in_name_order(approved, scans, all_boxes, options.settings())
-  if options.report is some(file) {
-    io.save(file.path(), report.html(options.title(), pages, all_boxes, Map()).text())
-  }
-
-  io.write_stdout(summary.text(pages, all_boxes))
-  pages.verdict().exit_code
-}
-
-fn run_in_any_order(options: Options) -> u8 {
-  (approved, sheets) = (list_inputs(options.approved), list_inputs(options.scan))
-  all_boxes = options.read_boxes(approved.size)
-  checked = check_in_any_order(approved, sheets, all_boxes, options.settings())
-  if options.report is some(file) {
-    miniatures = draw_miniatures(checked, approved, sheets)
-    io.save(file.path(), report.html(options.title(), checked, all_boxes, miniatures).text())
-  }
-
-  io.write_stdout(summary.text(checked, all_boxes))
-  checked.verdict().exit_code
 }
 
 fn run(options: Options) -> u8 {
@@ -269,7 +185,21 @@ fn run(options: Options) -> u8 {
     if options.boxes is some(input) { refuse_to_overwrite(file.path(), input) }
   }
 
-  if options.any_order { run_in_any_order(options) } else { run_in_order(options) }
+  (approved, sheets) = (options.inputs(options.approved), options.inputs(options.scan))
+  all_boxes = options.read_boxes(approved.size)
+  checked = if options.any_order {
+    check_in_any_order(approved, sheets, all_boxes, options.settings())
+  } else {
+    check_in_name_order(approved, sheets, all_boxes, options.settings())
+  }
+
+  if options.report is some(file) {
+    miniatures = draw_miniatures(checked, approved, sheets)
+    io.save(file.path(), report.html(options.title(), checked, all_boxes, miniatures).text())
+  }
+
+  io.write_stdout(summary.text(checked, all_boxes))
+  checked.verdict().exit_code
 }
 
 fn main() -> u8 {

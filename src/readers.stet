@@ -11,10 +11,8 @@ import ./sparse { SparsePlane }
 pub type PageReader { picture: SparsePlane, tints: Tints }
 pub type ScanReader { canvas: Canvas, tints: Tints }
 
-// Until the scan is aligned, its boxes are taken to be where the page's are.
-pub fn pair(boxes: [Rect]) -> (PageReader, ScanReader) {
-  (picture, tints) = (SparsePlane.blank(Rect.sized(0, 0, 0, 0)), Tints.new(boxes))
-  (PageReader { picture, tints }, ScanReader { canvas: Canvas.new(), tints })
+pub fn PageReader.new(boxes: [Rect]) -> PageReader {
+  PageReader { picture: SparsePlane.blank(Rect.sized(0, 0, 0, 0)), tints: Tints.new(boxes) }
 }
 
 pub fn PageReader.add_row(edit self, area: Rect, y: Int, row: [u8]) {
@@ -25,6 +23,11 @@ pub fn PageReader.add_row(edit self, area: Rect, y: Int, row: [u8]) {
 pub fn PageReader.finish(take self, settings: Settings) -> Page {
   tolerance = limits_for(@picture.area, settings).tolerance
   Page.of(take @picture, @tints.paper(), tolerance)
+}
+
+// Until the scan is aligned, its boxes are taken to be where the page's are.
+pub fn ScanReader.new(boxes: [Rect]) -> ScanReader {
+  ScanReader { canvas: Canvas.new(), tints: Tints.new(boxes) }
 }
 
 pub fn ScanReader.add_row(edit self, area: Rect, y: Int, row: [u8]) {
@@ -44,7 +47,7 @@ pub fn compare_with_itself(picture: Plane, boxes: [Rect], settings: Settings) ->
   claim result is some(found) and found.is_clean()
 
   area = picture.area
-  var (page, scan) = pair(boxes)
+  var page = PageReader.new(boxes), scan = ScanReader.new(boxes)
   for row in 0..area.bottom {
     invariant identical(page.tints, scan.tints)
     invariant if row > 0 {
