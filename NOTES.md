@@ -34,19 +34,18 @@ Signature boxes:
 Ink and paper:
 - Everything in the scan is compared, even beyond the page's edge, where a place can be negative. So a
   scanner's dark border is reported as added.
-- A color's gray is rounded at its file's own depth, with halves going up. A change to another color of about
-  the same gray isn't seen. Nor is a mark that's paler than about a fifth of black, or that has little contrast
-  with its shading.
+- A color's gray is rounded at its file's own depth, with halves going up.
 - A picture's paper is the shade that a quarter of it doesn't exceed, up to about a third of black.
   Its boxes count as the palest paper, but an eighth of the rest has to be that pale too. What's in
   them has a say only if they cover the page. So on a mostly shaded page, a mark on a white part has
   to stand out from the shading too.
 
 Aligning:
-- A scan can't be aligned if it's turned by more than about 8 degrees from square, if its proportions differ
-  from its page's by more than 1.35 times or its shorter side by more than 4.5 times, if no tile matches, or if
-  fewer than half of the tiles that have ink in both versions do. A tile that's covered by handwriting in a box
-  doesn't count. That goes even for a page whose print is all in its boxes.
+- A scan is never aligned if it's turned by more than about 8 degrees from square, which is twice what README.md
+  calls safe. Nor is it if its proportions differ from its page's by more than 1.35 times, or its shorter side by
+  more than 4.5 times.
+- A page with print is aligned only if some tile matches, even if all its print is in its boxes. So must half of
+  the tiles that have ink in both versions, apart from those that are covered by handwriting in a box.
 - A page that fills under about four fifths of its scan's width is aligned only if all its print is in place.
 - A scan that's narrower than its page, and not shorter in proportion, is taken to lack a side if the print fits
   at the page's own resolution.
