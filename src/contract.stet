@@ -31,6 +31,7 @@ pub fn Contract.in_name_order(page_count: Size, take comparisons: List<Compariso
 
   var sheets = List<Sheet>()
   for index, compared in take comparisons {
+    // Each comparison so far has made one sheet, which stands for the page of its own number.
     invariant sheets.size == index
     invariant every i, sheet in sheets { sheet.stands_for(i + 1, given[i]) }
 
@@ -249,6 +250,7 @@ fn Contract.box_state(self, box: SignatureBox, position: Int) -> BoxState {
         and @has_at_most(most_ink - 1, box, position, signed)
     }
 
+    // The two flags sum up the sheets so far.
     invariant is_seen == @sheets[..at].any(done => done.is_of(box.page))
     invariant is_cut == @sheets[..at].any(done => done.cuts(box))
 

@@ -178,15 +178,9 @@ inline fn is_block_clear(
       }
     }
 
-    spec ink_before = most_ink
-    spec gap_before = most_gap
     at = (y + distance) * stride + distance
     (above, below) = (at - distance * stride, at + distance * stride)
     for k in 0..block_width {
-      invariant every j in 0..block_width {
-        most_ink[j] >= ink_before[j] and most_gap[j] >= gap_before[j]
-      }
-
       invariant every j in 0..k {
         if is_slight(most_ink[j], most_gap[j]) { is_cleared(ours, theirs, stride, distance, j, y) }
       }

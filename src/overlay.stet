@@ -145,13 +145,7 @@ fn inked_part(band: Rect, page: SparsePlane, scanned_ink: [Rect]) -> Rect? {
   }
 
   var inked = page.bounds_in(band.top, band.bottom)
-  for at, place in scanned_ink {
-    invariant every x: Int, y: Int {
-      if band.has(x, y) and (page.at(x, y) != 0 or scanned_ink[..at].any(done => done.has(x, y))) {
-        inked is some(part) and part.has(x, y)
-      }
-    }
-
+  for place in scanned_ink {
     if place.overlap(band) is some(both) { inked = both.joined(inked) }
   }
 

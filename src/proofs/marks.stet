@@ -180,11 +180,6 @@ proof fn block_takes_in(
   claim mark.takes_in(differences, patch)
 
   prove every kind: Differing { mark.count(kind) >= count_in(differences, patch, kind) } by {
-    prove block.count(cells, kind)
-      == count_in_cell(differences, (block.column, block.row), side, area.bottom, kind)
-        + count_in_cell(differences, (block.column + 1, block.row), side, area.bottom, kind)
-        + count_in_cell(differences, (block.column, block.row + 1), side, area.bottom, kind)
-        + count_in_cell(differences, (block.column + 1, block.row + 1), side, area.bottom, kind)
     nothing_is_below(differences, patch.left, patch.right, patch.top, patch.bottom, kind)
     patch_within_four(differences, patch, min(top + 2 * side, area.bottom), left, top, side, kind)
   }
